@@ -30,3 +30,13 @@ pub fn permit(user: User, job: Job) {
 
 // Everyone at the mill may see every roll. These come with their ids, newest first.
 pub fn rolls(db: State, _user: User) -> List<(Text, Roll)> { db.rolls.all().reversed().to_list() }
+
+pub fn roll(db: State, _user: User, id: Str) -> Roll {
+  db.rolls.get(id) else fail calls.not_found("There's no such roll. It may have been deleted.")
+}
+
+// Returns the roll if `user` may change what's recorded about it.
+pub fn roll_to_inspect(db: State, user: User, id: Str) -> Roll {
+  permit(user, :inspect)
+  roll(db, user, id)
+}

@@ -2,6 +2,7 @@
 import calls
 import fields
 import server/backend { Tx, User }
+import ../share/cloth { Cloth }
 import ../share/units { Length, Meters }
 import ./access
 import ./state { Fabric, RollNumber, State }
@@ -18,9 +19,20 @@ export query list(user: User, db: State) -> List<ListedRoll> {
     id,
     number: roll.number,
     fabric: roll.fabric,
-    length: roll.length,
+    length: roll.cloth.length,
     added_at: roll.added_at,
   })
+}
+
+pub data ShownRoll { id: Text, tag: Tag, cloth: Cloth, revision: Int }
+
+fn Tag.new(roll: state.Roll) -> Tag {
+  Tag { number: roll.number, fabric: roll.fabric, length: roll.cloth.length }
+}
+
+export query one(user: User, db: State, id: Text) -> ShownRoll {
+  roll = access.roll(db, user, id)
+  ShownRoll { id, tag: Tag(roll), cloth: roll.cloth, revision: roll.revision }
 }
 
 export mutation add(user: User, edit db: State, edit tx: Tx, tag: Tag) -> Text {
@@ -28,7 +40,7 @@ export mutation add(user: User, edit db: State, edit tx: Tx, tag: Tag) -> Text {
   id = tx.new_id()
   check_number_is_free(db, tag.number, id)
   Tag { number, fabric, length } = tag
-  db.rolls.insert(id, state.Roll { number, fabric, length, added_at: tx.now })
+  db.rolls.insert(id, state.Roll { number, fabric, cloth: Cloth { length }, added_at: tx.now })
   id
 }
 

@@ -4,7 +4,7 @@ import text_search
 import server/members
 import server/saved_state
 import server/store
-import ../share/units { Length }
+import ../share/cloth { Cloth }
 import ./access
 import ./roles { Role }
 
@@ -17,7 +17,18 @@ pub type RollNumber = Text
 
 pub type Fabric = Text where it.char_count() <= 80, "Describe the fabric in up to 80 characters."
 
-pub data Roll { number: RollNumber, fabric: Fabric, length: Length, added_at: Moment }
+// `revision` goes up with each change to the cloth, even one that puts it back as it was.
+pub data Roll {
+  number: RollNumber,
+  fabric: Fabric,
+  cloth: Cloth,
+  revision: Int = 1,
+  added_at: Moment,
+}
+
+pub fn Roll.with_cloth(self, take changed: Cloth) -> Roll {
+  Roll { ..self, cloth: changed, revision: @revision + 1 }
+}
 
 pub data RollIndexes { number: store.Index<Text> }
 
@@ -68,5 +79,13 @@ pub State is saved_state.Stored {
     only_inspectors = rolls.all_changes(before.rolls, (_, _, _) => access.may(tx.role, :inspect))
     kept_only_inspectors = tx.keeps_rule("only an inspector changes a roll", only_inspectors)
     proved require kept_only_inspectors
+
+    is_revised = rolls.all_changes(before.rolls, (_, old_roll, new_roll) => {
+      (some(was), some(now)) = (old_roll, new_roll) else return true
+      now.revision > was.revision or (now.revision == was.revision and now.cloth == was.cloth)
+    })
+
+    kept_is_revised = tx.keeps_rule("a change to the cloth makes a new revision", is_revised)
+    proved require kept_is_revised
   }
 }

@@ -1,7 +1,12 @@
 // These tests break each rule in `State.rules` on purpose. The mutations never do, so nothing else
 // would notice if a rule were weakened or removed.
 
-const roll = Roll { number: "R-1", fabric: "Poplin", length: 30.5, added_at: Moment.epoch() }
+const roll = Roll {
+  number: "R-1",
+  fabric: "Poplin",
+  cloth: Cloth { length: 30.5 },
+  added_at: Moment.epoch(),
+}
 
 // Returns whether the rules let Ann, in this role, make this edit to a State that has one roll.
 fn is_allowed(role: Role, make_edit: fn(edit State)) -> Bool {
@@ -20,7 +25,14 @@ test "only a manager can set someone else's name" {
 }
 
 test "only an inspector changes a roll" {
-  expect is_allowed(:inspector, db => db.rolls.put("1", Roll { ..roll, length: 31 }))
-  expect not is_allowed(:manager, db => db.rolls.put("1", Roll { ..roll, length: 31 }))
+  expect is_allowed(:inspector, db => db.rolls.put("1", Roll { ..roll, fabric: "Twill" }))
+  expect not is_allowed(:manager, db => db.rolls.put("1", Roll { ..roll, fabric: "Twill" }))
   expect not is_allowed(:manager, db => db.rolls.remove("1"))
+}
+
+test "a change to the cloth makes a new revision" {
+  longer = Cloth { length: 31 }
+  expect is_allowed(:inspector, db => db.rolls.put("1", roll.with_cloth(longer)))
+  expect not is_allowed(:inspector, db => db.rolls.put("1", Roll { ..roll, cloth: longer }))
+  expect not is_allowed(:inspector, db => db.rolls.put("1", Roll { ..roll, revision: 0 }))
 }

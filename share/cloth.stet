@@ -1,0 +1,54 @@
+// A roll's cloth, and how its defects are counted against a part of it.
+import ./units { Length, Position }
+
+pub type Points = Int where 1 <= it <= 4, "Score it from 1 to 4 points."
+pub type Note = Text where it.char_count() <= 200, "Keep the note to 200 characters."
+
+pub table Kind | label: Str {
+  hole         | "Hole"
+  stain        | "Stain"
+  slub         | "Slub"
+  broken_yarn  | "Broken yarn"
+  shade_bar    | "Shade bar"
+  other        | "Other"
+}
+
+// A defect that starts and ends at the same place is a spot.
+pub data Defect {
+  key id: Int,
+  start: Position,
+  end: Position,
+  points: Points,
+  kind: Kind = :other,
+  note: Note = "",
+} where start <= end
+
+pub const max_defects = 1_000
+
+pub data Cloth { length: Length, defects: List<Defect> = [] }
+  where defects.size <= max_defects and defects.all(defect => defect.end <= length)
+
+// Whether the defect counts against the cloth between two positions, in centimeters. One that only
+// touches an end doesn't, unless it's a spot, which could end up on either side of the cut.
+pub fn Defect.counts_between(self, from: Int, to: Int) -> Bool {
+  // A defect that crosses a cut counts on both sides of it.
+  claim if from < to and @start.units < to < @end.units { result }
+  claim if from < to and @start.units < from < @end.units { result }
+
+  // A buyer is never handed a defect that wasn't counted, or charged for one that's elsewhere.
+  claim if from <= @start.units and @end.units <= to { result }
+  claim if @end.units < from or @start.units > to { not result }
+
+  if @start == @end { from <= @start.units <= to } else { @start.units < to and @end.units > from }
+}
+
+// A defect counts with all of its points or none, however little of it is in this part.
+pub fn Defect.points_between(self, from: Int, to: Int) -> Int {
+  if @counts_between(from, to) { @points } else { 0 }
+}
+
+pub fn Cloth.points_between(self, from: Int, to: Int) -> Int {
+  @defects.sum(defect => defect.points_between(from, to))
+}
+
+pub fn Cloth.points(self) -> Int { @defects.sum(defect => defect.points) }

@@ -1,0 +1,76 @@
+// Recording, correcting and removing a roll's defects.
+import calls { Edit, Seen }
+import server/backend { User }
+import ../share/cloth { Cloth, Defect, Kind, Note, Points, max_defects }
+import ../share/units { Length, Position }
+import ./access
+import ./state { Roll, State }
+
+// What an inspector enters about a defect. One with no end is a spot.
+pub data Finding { start: Position, end: Position?, points: Points, kind: Kind, note: Note = "" }
+
+fn Finding.new(defect: Defect) -> Finding {
+  Defect { start, end, points, kind, note, .. } = defect
+  Finding { start, end: if end == start { none } else { some(end) }, points, kind, note }
+}
+
+fn Finding.to_defect(self, id: Int, roll_length: Length) -> Defect {
+  end = @end else @start
+  past_the_end = "This roll ends at {roll_length} m."
+  if @start > roll_length { fail calls.invalid(past_the_end, field: "start") }
+  if end > roll_length { fail calls.invalid(past_the_end, field: "end") }
+  if end < @start {
+    fail calls.invalid("A defect can't end before it starts.", field: "end")
+  }
+
+  Defect { id, start: @start, end, points: @points, kind: @kind, note: @note }
+}
+
+export mutation add(user: User, edit db: State, roll_id: Text, finding: Finding) {
+  roll = access.roll_to_inspect(db, user, roll_id)
+  if roll.cloth.defects.size >= max_defects {
+    fail calls.invalid("A roll can have at most {max_defects.with_commas()} defects.")
+  }
+
+  // No two changes start from the same revision, so it's an id that is never used again.
+  defect = finding.to_defect(roll.revision, roll.cloth.length)
+  var defects = copy roll.cloth.defects
+  defects.push(defect)
+  save(edit db, roll_id, roll, defects)
+}
+
+export mutation correct(
+  user: User,
+  edit db: State,
+  roll_id: Text,
+  defect_id: Int,
+  change: Edit<Finding>,
+) -> Finding {
+  roll = access.roll_to_inspect(db, user, roll_id)
+  index = roll.cloth.defects.find_where(it => it.id == defect_id)
+    else fail calls.not_found("Someone has removed that defect.")
+  was = roll.cloth.defects[index]
+  defect = change.over(Finding(was)).to_defect(defect_id, roll.cloth.length)
+
+  // Saving the form as it was mustn't make a new revision, which would spoil a waiting plan.
+  if defect != was {
+    var defects = copy roll.cloth.defects
+    defects[index] = defect
+    save(edit db, roll_id, roll, defects)
+  }
+
+  Finding(defect)
+}
+
+export mutation remove(user: User, edit db: State, roll_id: Text, seen: Seen<Defect>) {
+  roll = access.roll_to_inspect(db, user, roll_id)
+  index = roll.cloth.defects.find_where(it => it.id == seen.value.id) else return
+  seen.check_unchanged(roll.cloth.defects[index])
+  var defects = copy roll.cloth.defects
+  _ = defects.remove(index)
+  save(edit db, roll_id, roll, defects)
+}
+
+fn save(edit db: State, roll_id: Str, roll: Roll, take defects: List<Defect>) {
+  db.rolls.put(roll_id, roll.with_cloth(Cloth { length: roll.cloth.length, defects }))
+}

@@ -1,0 +1,89 @@
+import tasks
+import server/scenarios
+import ./main { play }
+import ./mill { add_roll, hole, inspector, manager, record, shown, stain }
+
+with scenarios
+
+test "a defect has to lie on its roll" {
+  play(() => {
+    elif = inspector()
+    id = add_roll(elif, "R-1", 30.5)
+    expect record(elif, id, [hole(30.51, 1)]) fails e and e.message == "This roll ends at 30.50 m."
+    expect record(elif, id, [stain(30, 30.51, 1)]) fails e and e.field == "end"
+    expect record(elif, id, [stain(5, 4.99, 1)]) fails e
+      and e.message == "A defect can't end before it starts."
+    record(elif, id, [hole(0, 1), hole(30.5, 2), stain(0, 30.5, 4)])
+    expect shown(elif, id).cloth.points() == 7
+  })
+}
+
+test "a score that isn't from one to four is refused, even without the page" {
+  play(() => {
+    elif = inspector()
+    id = add_roll(elif, "R-1", 30.5)
+    call = Server.defects.add(id, hole(7, 3))
+    for points in [0, 5, -1] {
+      body = call.body.replace(`"points":3`, "\"points\":{points}")
+      expect elif.post(call.path, body).status() != 200
+    }
+
+    expect elif.post(call.path, call.body).status() == 200
+    expect shown(elif, id).cloth.points() == 3
+  })
+}
+
+test "a manager can't add, correct or remove a defect" {
+  play(() => {
+    (elif, murat) = (inspector(), manager())
+    id = add_roll(elif, "R-1", 30.5)
+    record(elif, id, [hole(7, 4)])
+    seen = copy shown(murat, id).cloth.defects[0]
+    correction = Server.defects.correct(id, seen.id, Edit.of(hole(7, 4), hole(7, 1)))
+    expect record(murat, id, [hole(8, 1)]) fails e and e.kind is :forbidden
+    expect murat.send(correction) fails e and e.kind is :forbidden
+    expect murat.send(Server.defects.remove(id, Seen.of(seen))) fails e and e.kind is :forbidden
+  })
+}
+
+test "nobody overwrites or removes a correction that they haven't seen" {
+  play(() => {
+    (elif, can) = (inspector(), inspector("Can"))
+    id = add_roll(elif, "R-1", 30.5)
+    record(elif, id, [hole(3, 1), hole(7, 2)])
+    seen = copy shown(can, id).cloth.defects[1]
+    _ = elif.send(Server.defects.correct(id, seen.id, Edit.of(hole(7, 2), hole(7, 4))))
+
+    late_correction = Server.defects.correct(id, seen.id, Edit.of(hole(7, 2), hole(8, 2)))
+    expect can.send(late_correction) fails e and e.code == "changed_elsewhere"
+    expect can.send(Server.defects.remove(id, Seen.of(seen))) fails e
+      and e.code == "changed_elsewhere"
+
+    can.send(Server.defects.remove(id, Seen.of(shown(can, id).cloth.defects[1])))
+    record(can, id, [hole(7, 2)])
+    expect can.send(late_correction) fails e and e.message == "Someone has removed that defect."
+    expect shown(can, id).cloth.points() == 3
+  })
+}
+
+test "inspectors who record at the same time lose none of each other's defects" {
+  play(() => {
+    team = [inspector(), inspector("Can"), inspector("Deniz")]
+    id = add_roll(team[0], "R-1", 30.5)
+    simulate(only: [], () => {
+      _ = tasks.map_index(team.size, i => team[i].post_call(Server.defects.add(id, hole(7, 2))))
+      expect Set.of(shown(team[0], id).cloth.defects.map(defect => defect.id)).size == 3
+    })
+  })
+}
+
+test "a defect is saved once, even if the server crashes or its disk fails" {
+  play(() => {
+    elif = inspector()
+    id = add_roll(elif, "R-1", 30.5)
+    same_call = elif.with_header("idempotency-key", "first-defect")
+    _ = simulate(() => same_call.post_call(Server.defects.add(id, hole(7, 2))))
+    record(same_call, id, [hole(7, 2)])
+    expect shown(elif, id).cloth.defects.size == 1
+  })
+}
