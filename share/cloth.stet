@@ -1,4 +1,5 @@
 // A roll's cloth, and how its defects are counted against a part of it.
+import fields
 import ./units { Length, Position }
 
 pub type Points = Int where 1 <= it <= 4, "Score it from 1 to 4 points."
@@ -22,6 +23,8 @@ pub data Defect {
   kind: Kind = :other,
   note: Note = "",
 } where start <= end
+
+pub Defect is fields.Fields
 
 pub const max_defects = 1_000
 

@@ -15,3 +15,16 @@
 .sign-in-again > .row { order: -1 }
 .sign-in-again::backdrop { background: var(--background) }
 fieldset[name=code] { display: contents }
+
+/* A defect's score has the same color wherever it's shown, from straw for 1 to madder red for 4. */
+.score-1 { --score: #f3d270; --on-score: #3d2e00 }
+.score-2 { --score: #f2a04a; --on-score: #3d1f00 }
+.score-3 { --score: #c9481f; --on-score: #fff }
+.score-4 { --score: #8c1230; --on-score: #fff }
+
+.score {
+  display: inline-grid; place-items: center; min-width: 1.5rem; height: 1.5rem; border-radius: .375rem;
+  background: var(--score); color: var(--on-score); font-size: .8125rem; font-weight: 650;
+}
+
+.defects { max-height: 36rem }

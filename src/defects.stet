@@ -1,30 +1,10 @@
 // Recording, correcting and removing a roll's defects.
 import calls { Edit, Seen }
 import server/backend { User }
-import ../share/cloth { Cloth, Defect, Kind, Note, Points, max_defects }
-import ../share/units { Length, Position }
+import ../share/cloth { Cloth, Defect, max_defects }
+import ../share/finding { Finding }
 import ./access
 import ./state { Roll, State }
-
-// What an inspector enters about a defect. One with no end is a spot.
-pub data Finding { start: Position, end: Position?, points: Points, kind: Kind, note: Note = "" }
-
-fn Finding.new(defect: Defect) -> Finding {
-  Defect { start, end, points, kind, note, .. } = defect
-  Finding { start, end: if end == start { none } else { some(end) }, points, kind, note }
-}
-
-fn Finding.to_defect(self, id: Int, roll_length: Length) -> Defect {
-  end = @end else @start
-  past_the_end = "This roll ends at {roll_length} m."
-  if @start > roll_length { fail calls.invalid(past_the_end, field: "start") }
-  if end > roll_length { fail calls.invalid(past_the_end, field: "end") }
-  if end < @start {
-    fail calls.invalid("A defect can't end before it starts.", field: "end")
-  }
-
-  Defect { id, start: @start, end, points: @points, kind: @kind, note: @note }
-}
 
 export mutation add(user: User, edit db: State, roll_id: Text, finding: Finding) {
   roll = access.roll_to_inspect(db, user, roll_id)

@@ -1,4 +1,5 @@
 import tasks
+import test_tabs { BrowserTab, becomes_true, css, role, wait }
 import server/scenarios
 import ./main { play }
 import ./mill { add_roll, hole, inspector, manager, record, shown, stain }
@@ -85,5 +86,73 @@ test "a defect is saved once, even if the server crashes or its disk fails" {
     _ = simulate(() => same_call.post_call(Server.defects.add(id, hole(7, 2))))
     record(same_call, id, [hole(7, 2)])
     expect shown(elif, id).cloth.defects.size == 1
+  })
+}
+
+// ## Through the page
+
+fn fill_in(tab: BrowserTab, start: Str, end: Str, kind: Str, points: Str) {
+  tab.type("Starts at (m)", start)
+  tab.type("Ends at (m)", end)
+  tab.type(role(:field, "Kind"), kind)
+  tab.click(points)
+}
+
+test "defects are listed along the roll, and added up" with test_tabs {
+  play(() => {
+    elif = inspector()
+    tab = elif.open_tab("/rolls/{add_roll(elif, "R-1", 30.5)}")
+    expect tab.is_visible("No defects have been recorded.")
+    fill_in(tab, "12.4", "13", "Stain", "3 points")
+    tab.type("Note", "Loom oil")
+    tab.click("Record defect")
+    expect tab.is_focused("Starts at (m)") and tab.value("Starts at (m)") == ""
+    fill_in(tab, "2", "", "Hole", "4 points")
+    tab.click("Record defect")
+
+    expect tab.texts(css("tbody tr")) == ["2.00 m Hole 4", "12.40 – 13.00 m Stain 3 Loom oil"]
+    expect tab.texts(css(".stats dd")) == ["2", "7", "0.23"]  // 7 / 30.5 is 0.2295.
+  })
+}
+
+test "a mistake is explained beside its field, and what was typed stays" with test_tabs {
+  play(() => {
+    elif = inspector()
+    tab = elif.open_tab("/rolls/{add_roll(elif, "R-1", 30.5)}")
+    fill_in(tab, "12", "31", "Stain", "1 point")
+    tab.click("Record defect")
+    expect tab.texts(css(".field-error")) == ["This roll ends at 30.50 m."]
+    expect tab.value("Starts at (m)") == "12"
+  })
+}
+
+test "a defect is recorded once, whatever the network does" with test_tabs {
+  play(() => {
+    elif = inspector()
+    id = add_roll(elif, "R-1", 30.5)
+    tab = elif.open_tab("/rolls/{id}")
+    fill_in(tab, "12", "", "Hole", "1 point")
+    tab.set_network(each(:lost_request(1), :lost_reply(1), :repeat(5s)))
+    tab.click("Record defect")
+    wait(45s)
+    expect shown(elif, id).cloth.defects.size == 1
+  })
+}
+
+test "an inspector corrects and removes a defect, and a manager only watches" with test_tabs {
+  play(() => {
+    elif = inspector()
+    id = add_roll(elif, "R-1", 30.5)
+    record(elif, id, [hole(7, 2)])
+    (tab, office) = (elif.open_tab("/rolls/{id}"), manager().open_tab("/rolls/{id}"))
+    expect not office.is_visible("Record defect") and office.count(css("tbody button")) == 0
+
+    tab.click("Correct the hole at 7.00 m")
+    tab.type(css("dialog [placeholder='Same spot']"), "7.25")
+    tab.click("Save")
+    expect becomes_true(5s, () => office.texts(css("tbody tr")) == ["7.00 – 7.25 m Hole 2"])
+    tab.click("Remove the hole at 7.00 – 7.25 m")
+    tab.click("Remove")
+    expect tab.is_visible("No defects have been recorded.")
   })
 }

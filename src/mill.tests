@@ -2,7 +2,8 @@
 import server/scenarios { TestClient }
 import ../share/cloth { Points }
 import ../share/units { Length, Position }
-import ./defects { Finding }
+import ../share/finding { Finding }
+import ./defects
 import ./people { invited }
 import ./rolls { ShownRoll, Tag }
 import ./state { RollNumber }

@@ -1,4 +1,5 @@
 // The forms for what's on a roll's tag.
+import router
 import widgets/dialog { Dialog }
 import ../../src/rolls
 import ./layout { Field }
@@ -8,8 +9,8 @@ pub view NewRollDialog(on.close) {
     <h2>"New roll"</h2>
     <form
       on.submit={
-        _ = await Server.rolls.add(form)
-        on.close()
+        id = await Server.rolls.add(form)
+        router.push("/rolls/{id}")
       }
     >
       <Field label="Roll number" name="number" required autocomplete="off" autofocus/>

@@ -33,6 +33,7 @@ view RollsScreen() at "/" in Shell {
   <DataTable table={@table} label="Rolls" empty="No rolls have been recorded yet.">
     view cell(roll, field) {
       match field {
+        "number" => <a class="row-link" href="/rolls/{roll.id}">{roll.number}</a>
         "length" => "{words.meters(roll.length)}"
         "added_at" => <RelativeTime at={roll.added_at} is_past={true}/>
         else => "{@table.cell_text(roll, field)}"

@@ -1,5 +1,25 @@
 // How the page writes the mill's figures.
 import locale
+import ../../share/cloth { Defect }
 import ../../share/units { Meters }
 
 pub fn meters(length: Meters) -> Text { "{locale.number(length, decimals: 2)} m" }
+
+// Where something is on a roll, as in "12.40 – 12.90 m". A spot has just one position.
+pub fn span(from: Meters, to: Meters) -> Text {
+  if from == to { meters(from) } else { "{locale.number(from, decimals: 2)} – {meters(to)}" }
+}
+
+pub fn points(count: Int) -> Text { count.with_noun("point", "points") }
+
+// This rounds up, so that cloth which is over a limit never looks as if it met it.
+pub fn points_per_meter(count: Int, length: Meters) -> Text {
+  hundredths = (count * 100 * 100).ceil_div(length.units)
+  locale.number(F64(hundredths) / 100.0, decimals: 2)
+}
+
+// Reads as "stain at 12.40 – 12.90 m".
+pub fn defect(found: Defect) -> Text {
+  what = if found.kind is :other { "defect" } else { found.kind.label.lower_ascii() }
+  "{what} at {span(found.start, found.end)}"
+}
