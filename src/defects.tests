@@ -2,7 +2,7 @@ import tasks
 import test_tabs { BrowserTab, becomes_true, css, role, wait }
 import server/scenarios
 import ./main { play }
-import ./mill { add_roll, hole, inspector, manager, record, shown, stain }
+import ./mill { add_roll, hole, inspector, manager, meters_covered, record, shown, stain }
 
 with scenarios
 
@@ -154,5 +154,21 @@ test "an inspector corrects and removes a defect, and a manager only watches" wi
     tab.click("Remove the hole at 7.00 – 7.25 m")
     tab.click("Remove")
     expect tab.is_visible("No defects have been recorded.")
+  })
+}
+
+test "each defect is drawn where it is on the roll, with its score" with test_tabs {
+  play(() => {
+    elif = inspector()
+    id = add_roll(elif, "R-1", 40)
+    record(elif, id, [stain(10, 14, 3), hole(30, 4)])
+    tab = elif.open_tab("/rolls/{id}")
+    expect tab.texts(css(".cloth .score")) == ["3", "4"]
+    expect tab.texts(css(".ruler span"))
+      == ["0", "5", "10", "15", "20", "25", "30", "35", "40.00 m"]
+    expect meters_covered(tab, css(".extent"), 40.0) == [(10, 14), (30, 30)]
+
+    tab.click(css(".cloth .score", text: "4"))
+    expect tab.is_visible("Correct the hole at 30.00 m")
   })
 }

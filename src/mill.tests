@@ -1,4 +1,5 @@
 // What the scenes share: the mill's people, and short ways to do their everyday work.
+import test_tabs { BrowserTab, css }
 import server/scenarios { TestClient }
 import ../share/cloth { Points }
 import ../share/units { Length, Position }
@@ -29,3 +30,13 @@ pub fn record(who: TestClient, roll_id: Str, findings: [Finding]) {
 }
 
 pub fn shown(who: TestClient, roll_id: Str) -> ShownRoll { who.send(Server.rolls.one(roll_id)) }
+
+// Measures parts of a drawing that has one strip, to the nearest meter.
+pub fn meters_covered(tab: BrowserTab, parts: Str, roll_length: F64) -> List<(Int, Int)> {
+  cloth = tab.bounding_box(css(".cloth"))
+  tab.bounding_boxes(parts).map(part => {
+    from = (part.x - cloth.x) / cloth.width * roll_length
+    to = from + part.width / cloth.width * roll_length
+    (from.round().to_int_clamped(-1, 9_999), to.round().to_int_clamped(-1, 9_999))
+  })
+}

@@ -9,7 +9,7 @@
 .finding > .scores { display: flex; flex: 0 0 auto; flex-flow: row wrap; gap: .25rem; margin: 0; padding: 0; border: 0 }
 .scores legend { margin-bottom: .375rem; padding: 0; font-size: inherit; font-weight: 500 }
 .scores label {
-  position: relative; display: grid; place-items: center; width: 2.25rem; height: 2.25rem; font-size: 1rem;
+  position: relative; display: flex; align-items: center; justify-content: center; width: 2.25rem; height: 2.25rem; font-size: 1rem;
   background: none; color: inherit; border: 1px solid var(--input); border-bottom: 4px solid var(--score);
 }
 .scores label:has(:checked) { background: var(--score); color: var(--on-score); border-color: var(--score) }

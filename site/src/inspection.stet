@@ -7,6 +7,7 @@ import ../../share/cloth { Defect }
 import ../../src/defects
 import ../../src/rolls { ShownRoll }
 import ./defect_forms { CorrectionDialog, NewDefectForm }
+import ./drawing { RollDrawing }
 import ./words
 
 pub view Inspection(roll: ShownRoll, may_edit: Bool) {
@@ -21,6 +22,7 @@ pub view Inspection(roll: ShownRoll, may_edit: Bool) {
       <dd>{words.points_per_meter(@cloth.points(), @cloth.length)}</dd>
     </div>
   </dl>
+  <RollDrawing cloth={@cloth} on.pick={@open_id = value.id}/>
   if may_edit { <NewDefectForm roll_id={roll.id}/> }
   <DefectTable roll={roll} may_edit={may_edit} on.open={@open_id = value}/>
   if may_edit and @cloth.defects.first_where(it => it.id == @open_id) is some(defect) {
@@ -30,9 +32,9 @@ pub view Inspection(roll: ShownRoll, may_edit: Bool) {
 
 fn columns(may_edit: Bool) -> List<data_table.Column> {
   var all: List<data_table.Column> = [
-    data_table.column("start", "Where"),
-    data_table.column("kind", "Kind"),
-    data_table.column("points", "Points"),
+    data_table.column("start", "Where", width: 190),
+    data_table.column("kind", "Kind", width: 170),
+    data_table.column("points", "Points", width: 100),
     data_table.column("note", "Note", sortable: false, cell_class: "wrap"),
   ]
 
