@@ -1,4 +1,5 @@
 // What the scenes share: the mill's people, and short ways to do their everyday work.
+import calls { Seen }
 import test_tabs { BrowserTab, css }
 import server/scenarios { TestClient }
 import ../share/cloth { Points }
@@ -39,4 +40,8 @@ pub fn meters_covered(tab: BrowserTab, parts: Str, roll_length: F64) -> List<(In
     to = from + part.width / cloth.width * roll_length
     (from.round().to_int_clamped(-1, 9_999), to.round().to_int_clamped(-1, 9_999))
   })
+}
+
+pub fn finish(who: TestClient, roll_id: Str) {
+  who.send(Server.rolls.finish(Seen.of(shown(who, roll_id).version)))
 }

@@ -1,11 +1,11 @@
 // The mill's rolls.
-import calls
+import calls { Edit, Seen }
 import fields
 import server/backend { Tx, User }
 import ../share/cloth { Cloth }
 import ../share/units { Length, Meters }
 import ./access
-import ./state { Fabric, RollNumber, State }
+import ./state { Fabric, RollNumber, Stage, State }
 
 // What an inspector copies from a roll's tag.
 pub data Tag { number: RollNumber, fabric: Fabric, length: Length }
@@ -24,7 +24,14 @@ export query list(user: User, db: State) -> List<ListedRoll> {
   })
 }
 
-pub data ShownRoll { id: Text, tag: Tag, cloth: Cloth, revision: Int }
+// What a decision about a roll depends on.
+pub data Version { id: Text, number: Text, revision: Int, stage: Stage }
+
+fn Version.new(id: Str, roll: state.Roll) -> Version {
+  Version { id, number: roll.number, revision: roll.revision, stage: roll.stage }
+}
+
+pub data ShownRoll { id: Text, tag: Tag, cloth: Cloth, version: Version }
 
 fn Tag.new(roll: state.Roll) -> Tag {
   Tag { number: roll.number, fabric: roll.fabric, length: roll.cloth.length }
@@ -32,7 +39,7 @@ fn Tag.new(roll: state.Roll) -> Tag {
 
 export query one(user: User, db: State, id: Text) -> ShownRoll {
   roll = access.roll(db, user, id)
-  ShownRoll { id, tag: Tag(roll), cloth: roll.cloth, revision: roll.revision }
+  ShownRoll { id, tag: Tag(roll), cloth: roll.cloth, version: Version(id, roll) }
 }
 
 export mutation add(user: User, edit db: State, edit tx: Tx, tag: Tag) -> Text {
@@ -42,6 +49,50 @@ export mutation add(user: User, edit db: State, edit tx: Tx, tag: Tag) -> Text {
   Tag { number, fabric, length } = tag
   db.rolls.insert(id, state.Roll { number, fabric, cloth: Cloth { length }, added_at: tx.now })
   id
+}
+
+export mutation correct(user: User, edit db: State, id: Text, change: Edit<Tag>) -> Tag {
+  var roll = access.roll_to_inspect(db, user, id)
+  Tag { number, fabric, length } = change.over(Tag(roll))
+  check_number_is_free(db, number, id)
+  if roll.cloth.defects.any(defect => defect.end > length) {
+    fail calls.invalid("A defect is recorded past {length} m. Correct that first.", field: "length")
+  }
+
+  if length != roll.cloth.length {
+    roll = roll.with_cloth(Cloth { length, defects: roll.cloth.defects })
+  }
+
+  roll.number = number
+  roll.fabric = fabric
+  db.rolls.put(id, roll)
+  Tag(roll)
+}
+
+// Each of these decisions is about the roll as the inspector saw it, so it's refused if a colleague
+// has changed that since.
+
+export mutation finish(user: User, edit db: State, seen: Seen<Version>) {
+  var roll = unchanged_roll(db, user, seen)
+  roll.stage = :inspected
+  db.rolls.put(seen.value.id, roll)
+}
+
+export mutation reopen(user: User, edit db: State, seen: Seen<Version>) {
+  var roll = unchanged_roll(db, user, seen)
+  roll.stage = :inspecting
+  db.rolls.put(seen.value.id, roll)
+}
+
+export mutation delete(user: User, edit db: State, seen: Seen<Version>) {
+  _ = unchanged_roll(db, user, seen)
+  db.rolls.remove(seen.value.id)
+}
+
+fn unchanged_roll(db: State, user: User, seen: Seen<Version>) -> state.Roll {
+  roll = access.roll_to_inspect(db, user, seen.value.id)
+  seen.check_unchanged(Version(seen.value.id, roll))
+  roll
 }
 
 fn check_number_is_free(db: State, number: Str, own_id: Str) {

@@ -1,13 +1,13 @@
-import test_tabs { css }
+import test_tabs { css, role }
 import server/scenarios { anonymous, kill, start }
 import ./main { play }
-import ./people { invited }
+import ./mill { add_roll, hole, inspector, manager, record, shown }
 
 const poplin = Tag { number: "R-1", fabric: "Poplin", length: 30.5 }
 
 test "an inspector adds a roll, and everyone sees it" with scenarios, test_tabs {
   play(() => {
-    tab = invited("Elif").0.open_tab("/")
+    tab = inspector().open_tab("/")
     tab.click("New roll")
     tab.type("Roll number", "R-1")
     tab.type("Fabric", "Poplin")
@@ -17,7 +17,7 @@ test "an inspector adds a roll, and everyone sees it" with scenarios, test_tabs 
     tab.type("Length (m)", "30.5")
     tab.click("Add roll")
 
-    office = invited("Murat", :manager).0.open_tab("/")
+    office = manager().open_tab("/")
     expect office.texts(css("tbody tr")) == ["R-1 Poplin 30.50 m now"]
     expect not office.is_visible("New roll")
   })
@@ -25,7 +25,7 @@ test "an inspector adds a roll, and everyone sees it" with scenarios, test_tabs 
 
 test "a manager or a stranger can't add a roll" with scenarios {
   play(() => {
-    expect invited("Murat", :manager).0.send(Server.rolls.add(poplin)) fails e
+    expect manager().send(Server.rolls.add(poplin)) fails e
       and e.message == "Only an inspector can change what's recorded about a roll."
     expect anonymous().send(Server.rolls.add(poplin)) fails e and e.kind is :signed_out
   })
@@ -33,7 +33,7 @@ test "a manager or a stranger can't add a roll" with scenarios {
 
 test "a roll's number can't be used again, however it's typed" with scenarios {
   play(() => {
-    (elif, _) = invited("Elif")
+    elif = inspector()
     _ = elif.send(Server.rolls.add(Tag { ..poplin, number: "IŞIK-1" }))
     for number in ["IŞIK-1", " ışık-1 ", "isik-1"] {
       again = Tag { ..poplin, number: RollNumber.of(number) else panic("that's a number") }
@@ -45,11 +45,67 @@ test "a roll's number can't be used again, however it's typed" with scenarios {
 
 test "a roll is added once, even if it's sent again after a restart" with scenarios {
   play(() => {
-    (elif, _) = invited("Elif")
+    elif = inspector()
     same_call = elif.with_header("idempotency-key", "k1")
     id = same_call.send(Server.rolls.add(poplin))
     kill()
     start([])
     expect same_call.send(Server.rolls.add(poplin)) == id
+  })
+}
+
+test "an inspector corrects a roll's tag, but not so that a defect falls off"
+    with scenarios, test_tabs {
+  play(() => {
+    elif = inspector()
+    (id, _) = (add_roll(elif, "R-1", 30.5), add_roll(elif, "R-2", 20))
+    record(elif, id, [hole(29, 1)])
+    tab = elif.open_tab("/rolls/{id}")
+    tab.click("More")
+    tab.click("Edit number, fabric or length")
+    tab.type("Roll number", "r-2")
+    tab.click("Save")
+    expect tab.is_visible("There's already a roll R-2.")
+    tab.type("Roll number", "r-1")
+    tab.type("Length (m)", "28.99")
+    tab.click("Save")
+    expect tab.is_visible("A defect is recorded past 28.99 m. Correct that first.")
+    tab.type("Length (m)", "29")
+    tab.click("Save")
+    expect tab.is_visible("Roll r-1") and tab.is_visible("29.00 m · Poplin")
+  })
+}
+
+test "an inspector finishes an inspection, reopens it, and deletes the roll"
+    with scenarios, test_tabs {
+  play(() => {
+    elif = inspector()
+    id = add_roll(elif, "R-1", 30.5)
+    tab = elif.open_tab("/rolls/{id}")
+    tab.click("Finish inspection")
+    expect shown(elif, id).version.stage is :inspected
+    tab.click("Reopen inspection")
+    expect shown(elif, id).version.stage is :inspecting
+    tab.click("More")
+    tab.click("Delete roll")
+    tab.click("Delete")
+    expect tab.address() == "/" and tab.is_visible("No rolls have been recorded yet.")
+    tab.visit("/rolls/{id}")
+    expect tab.is_visible("There's no such roll. It may have been deleted.")
+  })
+}
+
+test "a roll isn't finished or deleted by a manager, or from a screen that's behind"
+    with scenarios {
+  play(() => {
+    (elif, murat) = (inspector(), manager())
+    id = add_roll(elif, "R-1", 30.5)
+    seen = Seen.of(shown(elif, id).version)
+    decisions = [Server.rolls.finish(seen), Server.rolls.reopen(seen), Server.rolls.delete(seen)]
+    for decision in decisions { expect murat.send(decision) fails e and e.kind is :forbidden }
+    record(inspector("Can"), id, [hole(7, 1)])
+    for decision in decisions {
+      expect elif.send(decision) fails e and e.code == "changed_elsewhere"
+    }
   })
 }

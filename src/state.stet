@@ -17,12 +17,15 @@ pub type RollNumber = Text
 
 pub type Fabric = Text where it.char_count() <= 80, "Describe the fabric in up to 80 characters."
 
+pub type Stage = inspecting | inspected
+
 // `revision` goes up with each change to the cloth, even one that puts it back as it was.
 pub data Roll {
   number: RollNumber,
   fabric: Fabric,
   cloth: Cloth,
   revision: Int = 1,
+  stage: Stage = :inspecting,
   added_at: Moment,
 }
 

@@ -1,8 +1,15 @@
 // One roll.
+import calls
+import icons { Icon }
+import router
+import widgets/dialog
+import widgets/menus
+import widgets/toasts
 import ../../src/account
-import ../../src/rolls
+import ../../src/rolls { ShownRoll }
 import ./inspection { Inspection }
 import ./layout { Shell }
+import ./roll_forms { TagDialog }
 import ./words
 
 view RollScreen(id: Text) at "/rolls/{id}" in Shell {
@@ -18,6 +25,41 @@ view RollScreen(id: Text) at "/rolls/{id}" in Shell {
         if not @roll.tag.fabric.is_blank() { " · {@roll.tag.fabric}" }
       </p>
     </hgroup>
+    if @me.may_inspect { <InspectorButtons roll={@roll}/> }
   </header>
   <Inspection roll={@roll} may_edit={@me.may_inspect}/>
+}
+
+view InspectorButtons(roll: ShownRoll) {
+  live decision = calls.deciding_on(roll.version)
+  var is_editing = false
+
+  fn delete() {
+    question = "Delete roll {roll.tag.number}?"
+    detail = "Its defects go with it. This can't be undone."
+    if not await dialog.confirm(question, detail, accept: "Delete", is_destructive: true) { return }
+    await Server.rolls.delete(@decision.seen)
+    router.replace("/")
+  }
+
+  <div class="row">
+    if roll.version.stage is :inspecting {
+      <button
+        on.click={
+          await Server.rolls.finish(@decision.seen)
+          toasts.show("Roll {roll.tag.number} is ready for a manager.", kind: :success)
+        }
+      >
+        <Icon name={icons.check}/>"Finish inspection"
+      </button>
+    } else {
+      <button on.click={await Server.rolls.reopen(@decision.seen)}>"Reopen inspection"</button>
+    }
+    <menus.Menu aria-label="More" class="icon">
+      view label() { <Icon name={icons.ellipsis}/> }
+      <menus.MenuItem on.click={@is_editing = true}>"Edit number, fabric or length"</menus.MenuItem>
+      <menus.MenuItem on.click={await delete()}>"Delete roll"</menus.MenuItem>
+    </menus.Menu>
+  </div>
+  if @is_editing { <TagDialog roll={roll} on.close={@is_editing = false}/> }
 }
