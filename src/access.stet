@@ -2,9 +2,10 @@
 // user themselves.
 import calls
 import server/backend { User }
+import server/private_rows { Private }
 import ./roles
 import ./roles { Role }
-import ./state { Roll, State }
+import ./state { Buyer, Roll, State }
 
 pub type Job = inspect | manage
 
@@ -39,4 +40,23 @@ pub fn roll(db: State, _user: User, id: Str) -> Roll {
 pub fn roll_to_inspect(db: State, user: User, id: Str) -> Roll {
   permit(user, :inspect)
   roll(db, user, id)
+}
+
+// Looks inside a row that has prices in it.
+pub fn unseal<T: Copy>(user: User, stored: Private<T>) -> T {
+  claim if succeeds { user.role >= Role.manager.rank() }
+
+  permit(user, :manage)
+  copy (stored.read(private_rows.read_as(stored.owner)) else never)
+}
+
+// These come with their ids, oldest first.
+pub fn buyers(db: State, user: User) -> List<(Text, Buyer)> {
+  permit(user, :manage)
+  db.buyers.all().to_list().map(((id, stored)) => (copy id, unseal(user, stored)))
+}
+
+pub fn buyer(db: State, user: User, id: Str) -> Buyer {
+  permit(user, :manage)
+  unseal(user, db.buyers.get(id) else fail calls.not_found("Someone has deleted that buyer."))
 }

@@ -5,6 +5,8 @@ import server/scenarios { TestClient }
 import ../share/cloth { Points }
 import ../share/units { Length, Position }
 import ../share/finding { Finding }
+import ../share/grade { Grade }
+import ./buyers { Terms }
 import ./defects
 import ./people { invited }
 import ./rolls { ShownRoll, Tag }
@@ -45,3 +47,18 @@ pub fn meters_covered(tab: BrowserTab, parts: Str, roll_length: F64) -> List<(In
 pub fn finish(who: TestClient, roll_id: Str) {
   who.send(Server.rolls.finish(Seen.of(shown(who, roll_id).version)))
 }
+
+// Ege pays well for long, nearly clean pieces.
+pub const ege = Terms {
+  name: "Ege",
+  grades: [Grade { id: 1, name: "First", min_length: 10, price: 100, max_points_per_meter: 0.1 }],
+}
+
+// Pazar takes short pieces with more defects, for less.
+pub const pazar = Terms {
+  name: "Pazar",
+  grades: [Grade { id: 1, name: "Seconds", min_length: 4, price: 40, max_points_per_meter: 0.5 }],
+}
+
+// Returns the new buyer's id.
+pub fn add_buyer(who: TestClient, terms: Terms) -> Text { who.send(Server.buyers.add(terms)) }

@@ -60,7 +60,7 @@ export mutation correct(user: User, edit db: State, id: Text, change: Edit<Tag>)
   }
 
   if length != roll.cloth.length {
-    roll = roll.with_cloth(Cloth { length, defects: roll.cloth.defects })
+    roll = roll.with_cloth(Cloth { length, defects: copy roll.cloth.defects })
   }
 
   roll.number = number

@@ -2,9 +2,11 @@
 // synced to a log on disk before the reply is sent.
 import text_search
 import server/members
+import server/private_rows { Private }
 import server/saved_state
 import server/store
 import ../share/cloth { Cloth }
+import ../share/grade { Grade }
 import ./access
 import ./roles { Role }
 
@@ -42,10 +44,24 @@ pub RollIndexes is store.Indexes<Text, Roll> {
 // Names are compared without case or accents, so that "IŞIK" and "Işık" are the same.
 pub fn name_key(name: Str) -> Text { text_search.fold(name.trim()) }
 
+pub type BuyerName = Text
+  where not it.is_blank() and it.char_count() <= 60, "Enter a name of up to 60 characters."
+
+pub type Grades = List<Grade> where 1 <= it.size <= 12, "A buyer needs from 1 to 12 grades."
+
+pub data Buyer { name: BuyerName, grades: Grades, is_paused: Bool = false }
+
+// The owner of every private row. Only access.stet can look inside one, and only for a manager.
+pub const office = "office"
+
 pub type State {
   // By user id. Show these to others, and not email addresses.
   pub names: store.Table<Text, UserName> = store.Table(),
   pub rolls: store.Table<Text, Roll, store.InMemory, RollIndexes> = store.Table(),  // by id
+  pub buyers: store.Table<Text, Private<Buyer>> = store.Table(),                    // by id
+
+  // This goes up with each change to the buyers, so a plan can tell that its prices are old.
+  pub price_revision: Int = 1,
 }
 
 pub State is store.Tables
@@ -71,7 +87,7 @@ pub State is saved_state.Stored {
   // nothing is saved.
   fn rules(before: State, after: State, edit tx: saved_state.Tx) {
     // A new table won't compile until it's listed here.
-    State { names, rolls } = after
+    State { names, rolls, buyers, price_revision } = after
 
     only_own_name = names.all_changes(before.names, (member_id, _, _) => member_id == tx.user_id)
     tx.guard_rule(
@@ -90,5 +106,16 @@ pub State is saved_state.Stored {
 
     kept_is_revised = tx.keeps_rule("a change to the cloth makes a new revision", is_revised)
     proved require kept_is_revised
+
+    same_buyers = buyers.all_changes(before.buyers, (_, _, _) => false)
+    only_managers = same_buyers or access.may(tx.role, :manage)
+    kept_only_managers = tx.keeps_rule("only a manager changes the buyers", only_managers)
+    proved require kept_only_managers
+
+    prices_are_revised = price_revision > before.price_revision
+      or (price_revision == before.price_revision and same_buyers)
+    kept_prices_are_revised =
+      tx.keeps_rule("a change to the buyers makes a new revision", prices_are_revised)
+    proved require kept_prices_are_revised
   }
 }

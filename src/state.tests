@@ -36,3 +36,20 @@ test "a change to the cloth makes a new revision" {
   expect not is_allowed(:inspector, db => db.rolls.put("1", Roll { ..roll, cloth: longer }))
   expect not is_allowed(:inspector, db => db.rolls.put("1", Roll { ..roll, revision: 0 }))
 }
+
+fn add_buyer(edit db: State) {
+  grade = Grade { id: 1, name: "First", min_length: 10, price: 100, max_points_per_meter: 0.1 }
+  db.buyers.put("1", Private(office, Buyer { name: "Ege", grades: [grade] }))
+}
+
+test "only a manager changes the buyers, and that makes a new revision" {
+  role = each(Role.inspector, Role.manager)
+  step = each(0, 1)
+  is_added = is_allowed(role, db => {
+    add_buyer(edit db)
+    db.price_revision += step
+  })
+
+  expect is_added == (role is :manager and step == 1)
+  expect not is_allowed(:manager, db => { db.price_revision -= 1 })
+}
