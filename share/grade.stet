@@ -8,6 +8,8 @@ pub type GradeName = Text
 pub type Price = Lira where 0 < it <= 1_000_000, "Enter a price above 0 and up to 1,000,000."
 pub type PointLimit = PointsPerMeter where 0 <= it <= 1_000, "Enter a limit from 0 to 1,000."
 
+pub const max_grades = 12  // for each buyer
+
 // `price` is for one meter. `id` only tells the grade from its buyer's others.
 pub data Grade {
   key id: Int,

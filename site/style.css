@@ -28,3 +28,8 @@ fieldset[name=code] { display: contents }
 }
 
 .defects { max-height: 36rem }
+
+dialog.wide-dialog { width: 52rem }
+dialog.wide-dialog form { max-width: none }
+.buyer h2 { margin: 0 }
+.buyer.paused tbody { color: var(--muted-foreground) }

@@ -6,7 +6,7 @@ import server/private_rows { Private }
 import server/saved_state
 import server/store
 import ../share/cloth { Cloth }
-import ../share/grade { Grade }
+import ../share/grade { Grade, max_grades }
 import ./access
 import ./roles { Role }
 
@@ -47,7 +47,7 @@ pub fn name_key(name: Str) -> Text { text_search.fold(name.trim()) }
 pub type BuyerName = Text
   where not it.is_blank() and it.char_count() <= 60, "Enter a name of up to 60 characters."
 
-pub type Grades = List<Grade> where 1 <= it.size <= 12, "A buyer needs from 1 to 12 grades."
+pub type Grades = List<Grade> where 1 <= it.size <= max_grades, "A buyer needs from 1 to 12 grades."
 
 pub data Buyer { name: BuyerName, grades: Grades, is_paused: Bool = false }
 

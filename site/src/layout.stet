@@ -41,6 +41,9 @@ pub view Shell(children: view()) in Layout {
           <Icon name={icons.cylinder}/>"Rolls"
         </a>
         if @me.may_manage {
+          <a href="/buyers" aria-current={if @place == "buyers" { "page" }}>
+            <Icon name={icons.handshake}/>"Buyers"
+          </a>
           <a href="/people" aria-current={if @place == "people" { "page" }}>
             <Icon name={icons.users}/>"People"
           </a>

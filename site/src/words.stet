@@ -1,9 +1,12 @@
 // How the page writes the mill's figures.
 import locale
 import ../../share/cloth { Defect }
-import ../../share/units { Meters }
+import ../../share/units { Lira, Meters, PointsPerMeter }
 
 pub fn meters(length: Meters) -> Text { "{locale.number(length, decimals: 2)} m" }
+
+pub fn lira(amount: Lira) -> Text { "₺{locale.number(amount, decimals: 2)}" }
+pub fn limit(rate: PointsPerMeter) -> Text { locale.number(rate, decimals: 2) }
 
 // Where something is on a roll, as in "12.40 – 12.90 m". A spot has just one position.
 pub fn span(from: Meters, to: Meters) -> Text {
@@ -14,8 +17,7 @@ pub fn points(count: Int) -> Text { count.with_noun("point", "points") }
 
 // This rounds up, so that cloth which is over a limit never looks as if it met it.
 pub fn points_per_meter(count: Int, length: Meters) -> Text {
-  hundredths = (count * 100 * 100).ceil_div(length.units)
-  locale.number(F64(hundredths) / 100.0, decimals: 2)
+  limit(PointsPerMeter.units((count * 100 * 100).ceil_div(length.units)))
 }
 
 // Reads as "stain at 12.40 – 12.90 m".
