@@ -17,22 +17,60 @@ pub fn Segment.worth(self) -> Int {
   if @offer is some(sold) { sold.grade.worth(@length()) } else { 0 }
 }
 
-pub fn worth(segments: [Segment]) -> Int { segments.sum(segment => segment.worth()) }
+pub fn worth(segments: [Segment]) -> Int {
+  claim result == total(segments)
+
+  segments.sum(segment => segment.worth())
+}
+
+// The same for claims, where it can't overflow.
+pub spec fn total(segments: [Segment]) -> Int { segments.sum(segment => segment.worth()) }
 
 // A segment starts at a whole meter, and if it's a piece, it meets its grade on its own.
 pub fn Segment.is_sound(self, cloth: Cloth) -> Bool {
-  if @from >= @to or @from % 100 != 0 { return false }
+  if @from >= @to or @to > cloth.length.units or @from % 100 != 0 { return false }
   sold = @offer else return true
   sold.grade.accepts(@length(), cloth.points_between(@from, @to))
 }
 
 // The segments are each sound, and follow one another from the roll's start to its exact end.
 pub fn is_sound(cloth: Cloth, segments: [Segment]) -> Bool {
+  claim result == is_cutting(cloth, segments)
+
+  // No cloth is lost, and none is sold twice.
+  claim if result {
+    segments.sum(segment => segment.length()) == cloth.length.units
+  }
+
   var at = 0
-  for segment in segments {
+  for done, segment in segments {
+    invariant is_begun(cloth, segments[..done], at)
+
     if segment.from != at or not segment.is_sound(cloth) { return false }
     at = segment.to
   }
 
   at == cloth.length.units
+}
+
+pub spec fn is_cutting(cloth: Cloth, segments: [Segment]) -> Bool {
+  is_begun(cloth, segments, cloth.length.units)
+}
+
+// The segments are a sound cutting of the cloth as far as `end`.
+pub spec fn is_begun(cloth: Cloth, segments: [Segment], end: Int) -> Bool {
+  end == start_of(segments, segments.size) and every i in 0..segments.size {
+    segments[i].from == start_of(segments, i) and segments[i].is_sound(cloth)
+  }
+}
+
+// Where the segment with this index has to start.
+pub spec fn start_of(segments: [Segment], index: Int) -> Int {
+  if 0 < index <= segments.size { segments[index - 1].to } else { 0 }
+}
+
+pub spec fn sells_only(segments: [Segment], offers: [Offer]) -> Bool {
+  every segment in segments {
+    if segment.offer is some(sold) { offers.has(sold) }
+  }
 }

@@ -38,9 +38,9 @@ test "good cloth is given up to make a bad patch long enough to sell" {
 }
 
 test "cutting through a defect doesn't share out its points" {
-  // Each half would pass with two of the points, but has to take all four.
-  cloth = Cloth { length: 20, defects: [defect(0, 20, 4), defect(0, 20, 1)] }
-  expect best_cutting(cloth, [offer(10, 0.24, 100)]) == [scrap(0, 20_00)]
+  // The first half would pass with two of the stain's points, but has to take all four.
+  cloth = Cloth { length: 20, defects: [defect(9.5, 10.5, 4), defect(15, 15, 2)] }
+  expect best_cutting(cloth, [offer(10, 0.2, 100)]) == [scrap(0, 20_00)]
 }
 
 // ## Against a model that tries every way to cut a short roll

@@ -31,6 +31,7 @@ view DefectMark(mark: Mark, on.pick) {
     <span class="extent" style.left="{mark.place.left}%" style.width="{mark.place.width}%"></span>
     <span
       class="score"
+      role="presentation"
       style.left="{mark.middle}%"
       data-tip="{words.points(@defect.points)} for the {words.defect(@defect)}"
       on.click={on.pick()}
