@@ -14,7 +14,7 @@ The brief leaves these open. Each says what the program does today.
 
 ### Who may do what
 - Nobody sees anything without signing in, and nobody gets an account without an invitation.
-- An **inspector** adds rolls, records their defects, and says when an inspection is finished. An inspector never sees a buyer, a price or a plan, only whether a roll has been approved.
+- An **inspector** adds rolls, records their defects, and says when an inspection is finished. An inspector never sees a buyer, a price or what's in a plan, only that a roll has been planned or approved.
 - A **manager** keeps the buyers and their grades, makes plans, approves them and withdraws approvals. A manager sees every roll, but can't change one's length or defects. Managers also invite and disable inspectors.
 - An **admin** may do both jobs, and gives out roles.
 

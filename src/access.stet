@@ -3,6 +3,7 @@
 import calls
 import server/backend { User }
 import server/private_rows { Private }
+import ./plan { Plan }
 import ./roles
 import ./roles { Role }
 import ./state { Buyer, Roll, State }
@@ -59,4 +60,15 @@ pub fn buyers(db: State, user: User) -> List<(Text, Buyer)> {
 pub fn buyer(db: State, user: User, id: Str) -> Buyer {
   permit(user, :manage)
   unseal(user, db.buyers.get(id) else fail calls.not_found("Someone has deleted that buyer."))
+}
+
+// Returns the roll if `user` may plan it, or decide on its plan.
+pub fn roll_to_plan(db: State, user: User, id: Str) -> Roll {
+  permit(user, :manage)
+  roll(db, user, id)
+}
+
+pub fn plan(db: State, user: User, roll_id: Str) -> Plan? {
+  permit(user, :manage)
+  unseal(user, try db.plans.get(roll_id))
 }

@@ -26,6 +26,10 @@ pub fn worth(segments: [Segment]) -> Int {
 // The same for claims, where it can't overflow.
 pub spec fn total(segments: [Segment]) -> Int { segments.sum(segment => segment.worth()) }
 
+pub fn centimeters_sold(segments: [Segment]) -> Int {
+  segments.sum(segment => if segment.offer is none { 0 } else { segment.length() })
+}
+
 // A segment starts at a whole meter, and if it's a piece, it meets its grade on its own.
 pub fn Segment.is_sound(self, cloth: Cloth) -> Bool {
   if @from >= @to or @to > cloth.length.units or @from % 100 != 0 { return false }

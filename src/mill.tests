@@ -9,6 +9,8 @@ import ../share/grade { Grade }
 import ./buyers { Terms }
 import ./defects
 import ./people { invited }
+import ./plan_view { ShownPlan }
+import ./plans
 import ./rolls { ShownRoll, Tag }
 import ./state { RollNumber }
 
@@ -62,3 +64,27 @@ pub const pazar = Terms {
 
 // Returns the new buyer's id.
 pub fn add_buyer(who: TestClient, terms: Terms) -> Text { who.send(Server.buyers.add(terms)) }
+
+// An inspector, a manager, the two buyers, and a roll that has been inspected.
+pub data Mill { elif: TestClient, murat: TestClient, roll_id: Text, ege_id: Text, pazar_id: Text }
+
+// The roll is 40.50 m long, and its best plan is worth 3,220:
+// - 0 to 12 m is clean, and goes to Ege for 1,200.
+// - 12 to 14 m has eight points, and is scrap.
+// - 14 to 30 m has one point, and goes to Ege for 1,600.
+// - The last 10.50 m has five points, and goes to Pazar for 420.
+pub fn open_mill() -> Mill {
+  (elif, murat) = (inspector(), manager())
+  roll_id = add_roll(elif, "R-1", 40.5)
+  record(elif, roll_id, [
+    hole(12.2, 4), stain(13, 14, 4), hole(20.5, 1), stain(30, 33, 4), hole(36.5, 1),
+  ])
+  finish(elif, roll_id)
+  Mill { elif, murat, roll_id, ege_id: add_buyer(murat, ege), pazar_id: add_buyer(murat, pazar) }
+}
+
+pub fn Mill.make_plan(self) { @murat.send(Server.plans.make(@roll_id, none)) }
+
+pub fn Mill.plan(self) -> ShownPlan {
+  @murat.send(Server.plans.of_roll(@roll_id)) else panic("the roll has no plan")
+}

@@ -47,6 +47,11 @@ pub fn best_cutting(cloth: Cloth, offers: [Offer]) -> List<Segment> {
   segments
 }
 
+// What the best offer for the whole roll in one piece comes to, in kuruş.
+pub fn worth_uncut(cloth: Cloth, offers: [Offer]) -> Int {
+  best_offer(offers, cloth.length.units, cloth.points()).1
+}
+
 fn last_mark(cloth: Cloth) -> Int { cloth.length.units.ceil_div(100) }
 fn position(cloth: Cloth, mark: Int) -> Centimeters { min(mark * 100, cloth.length.units) }
 

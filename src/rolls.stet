@@ -86,6 +86,10 @@ export mutation reopen(user: User, edit db: State, seen: Seen<Version>) {
 
 export mutation delete(user: User, edit db: State, seen: Seen<Version>) {
   _ = unchanged_roll(db, user, seen)
+  if db.plans.has(seen.value.id) {
+    fail calls.invalid("A manager has planned this roll, so it can't be deleted.")
+  }
+
   db.rolls.remove(seen.value.id)
 }
 

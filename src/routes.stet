@@ -6,6 +6,7 @@ import ./account_mail
 import ./buyers
 import ./defects
 import ./people
+import ./plans
 import ./reset
 import ./rolls
 import ./state { database }
@@ -23,6 +24,7 @@ pub fn add(edit router: backend.Router) {
   buyers.add_routes(edit router)
   defects.add_routes(edit router)
   people.add_routes(edit router)
+  plans.add_routes(edit router)
   reset.add_routes(edit router)
   rolls.add_routes(edit router)
   backend.add_sign_out(edit router, database)

@@ -8,6 +8,7 @@ import server/store
 import ../share/cloth { Cloth }
 import ../share/grade { Grade, max_grades }
 import ./access
+import ./plan { Plan }
 import ./roles { Role }
 
 // A form shows the message that follows each `where`.
@@ -51,6 +52,16 @@ pub type Grades = List<Grade> where 1 <= it.size <= max_grades, "A buyer needs f
 
 pub data Buyer { name: BuyerName, grades: Grades, is_paused: Bool = false }
 
+// Whether a plan is still up to date, or else the first reason why not.
+pub type Standing = current | cloth_changed | reopened | prices_changed
+
+pub fn standing(plan: Plan, roll: Roll, price_revision: Int) -> Standing {
+  if plan.roll_revision != roll.revision or plan.cloth != roll.cloth { return :cloth_changed }
+  if roll.stage is :inspecting { return :reopened }
+  if plan.price_revision != price_revision { return :prices_changed }
+  :current
+}
+
 // The owner of every private row. Only access.stet can look inside one, and only for a manager.
 pub const office = "office"
 
@@ -59,6 +70,7 @@ pub type State {
   pub names: store.Table<Text, UserName> = store.Table(),
   pub rolls: store.Table<Text, Roll, store.InMemory, RollIndexes> = store.Table(),  // by id
   pub buyers: store.Table<Text, Private<Buyer>> = store.Table(),                    // by id
+  pub plans: store.Table<Text, Private<Plan>> = store.Table(),                      // by roll id
 
   // This goes up with each change to the buyers, so a plan can tell that its prices are old.
   pub price_revision: Int = 1,
@@ -87,7 +99,7 @@ pub State is saved_state.Stored {
   // nothing is saved.
   fn rules(before: State, after: State, edit tx: saved_state.Tx) {
     // A new table won't compile until it's listed here.
-    State { names, rolls, buyers, price_revision } = after
+    State { names, rolls, buyers, plans, price_revision } = after
 
     only_own_name = names.all_changes(before.names, (member_id, _, _) => member_id == tx.user_id)
     tx.guard_rule(
@@ -108,8 +120,9 @@ pub State is saved_state.Stored {
     proved require kept_is_revised
 
     same_buyers = buyers.all_changes(before.buyers, (_, _, _) => false)
-    only_managers = same_buyers or access.may(tx.role, :manage)
-    kept_only_managers = tx.keeps_rule("only a manager changes the buyers", only_managers)
+    same_plans = plans.all_changes(before.plans, (_, _, _) => false)
+    only_managers = (same_buyers and same_plans) or access.may(tx.role, :manage)
+    kept_only_managers = tx.keeps_rule("only a manager changes a buyer or a plan", only_managers)
     proved require kept_only_managers
 
     prices_are_revised = price_revision > before.price_revision

@@ -1,0 +1,49 @@
+// A saved plan for one roll.
+import ../share/cloth { Cloth }
+import ./cutting
+import ./cutting { Offer, Segment }
+import ./planner
+
+// What the roll would bring in, in kuruş, if it were cut for just one buyer.
+pub data Bid { buyer_id: Text, buyer: Text, worth: Int, centimeters_sold: Int }
+
+// What a plan is compared with: the roll sold in one piece, cut for all the buyers, and cut for
+// each of them alone.
+pub data Comparison { uncut: Int, for_everyone: Int, bids: List<Bid> }
+
+pub data Signature { user_id: Text, at: Moment }
+
+// The two revisions and `cloth` are as they were when the plan was made. A decision names the
+// plan's `token`, which is replaced whenever an earlier decision should stop counting.
+pub data Plan {
+  token: Text,
+  roll_revision: Int,
+  price_revision: Int,
+  cloth: Cloth,
+  only_buyer_id: Text?,
+  segments: List<Segment>,
+  comparison: Comparison,
+  made: Signature,
+} where cutting.is_sound(cloth, segments)
+
+pub fn offers_of(buyer_id: Str, offers: [Offer]) -> List<Offer> {
+  offers.filter(offer => offer.buyer_id == buyer_id)
+}
+
+// `best` is the cutting for all of `offers`. The highest bid comes first.
+pub fn compare(cloth: Cloth, offers: [Offer], best: [Segment]) -> Comparison {
+  var bids = List<Bid>()
+  for Offer { buyer_id, buyer, .. } in offers {
+    if bids.any(bid => bid.buyer_id == buyer_id) { continue }
+    alone = planner.best_cutting(cloth, offers_of(buyer_id, offers))
+    bids.push(Bid {
+      buyer_id,
+      buyer,
+      worth: cutting.worth(alone),
+      centimeters_sold: cutting.centimeters_sold(alone),
+    })
+  }
+
+  bids.sort_by(bid => -bid.worth)
+  Comparison { uncut: planner.worth_uncut(cloth, offers), for_everyone: cutting.worth(best), bids }
+}
