@@ -40,7 +40,12 @@ pub fn roll(db: State, _user: User, id: Str) -> Roll {
 // Returns the roll if `user` may change what's recorded about it.
 pub fn roll_to_inspect(db: State, user: User, id: Str) -> Roll {
   permit(user, :inspect)
-  roll(db, user, id)
+  saved = roll(db, user, id)
+  if saved.stage is :approved(_) {
+    fail calls.invalid("This roll's plan has been approved. Ask a manager to withdraw that first.")
+  }
+
+  saved
 }
 
 // Looks inside a row that has prices in it.

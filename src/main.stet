@@ -17,8 +17,9 @@ import ./people
 import ./routes
 import ./state { database }
 
-// Only access.unseal can look inside a row that has prices in it, and it only does for a manager.
-claim never uses private_rows.read_as except [access.unseal]
+// Apart from the rules, only access.unseal can look inside a row that has prices in it, and it only
+// does for a manager.
+claim never uses private_rows.read_as except [access.unseal, state.State.rules]
 
 fn main() {
   system.private_file_modes()  // so that this machine's other users can't read what it saves

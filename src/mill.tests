@@ -6,6 +6,7 @@ import ../share/cloth { Points }
 import ../share/units { Length, Position }
 import ../share/finding { Finding }
 import ../share/grade { Grade }
+import ./approvals
 import ./buyers { Terms }
 import ./defects
 import ./people { invited }
@@ -87,4 +88,9 @@ pub fn Mill.make_plan(self) { @murat.send(Server.plans.make(@roll_id, none)) }
 
 pub fn Mill.plan(self) -> ShownPlan {
   @murat.send(Server.plans.of_roll(@roll_id)) else panic("the roll has no plan")
+}
+
+// Approves the plan as it is now.
+pub fn Mill.approve(self) {
+  @murat.send(Server.approvals.approve(Seen.of(@plan().token)))
 }

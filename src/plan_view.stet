@@ -37,6 +37,7 @@ pub data ShownPlan {
   worth_for_everyone: Lira,
   bids: List<ShownBid>,
   made: Signed,
+  approved: Signed?,
 }
 
 pub fn shown(db: State, roll_id: Str, roll: Roll, plan: Plan) -> ShownPlan {
@@ -57,6 +58,7 @@ pub fn shown(db: State, roll_id: Str, roll: Roll, plan: Plan) -> ShownPlan {
       sold: Meters.units(bid.centimeters_sold),
     }),
     made: signed(db, plan.made),
+    approved: if roll.stage is :approved(signature) { signed(db, signature) } else { none },
   }
 }
 

@@ -19,6 +19,9 @@ export query of_roll(user: User, db: State, roll_id: Text) -> ShownPlan? {
 export mutation make(user: User, edit db: State, edit tx: Tx, roll_id: Text, only_buyer_id: Text?) {
   roll = access.roll_to_plan(db, user, roll_id)
   if roll.stage is :inspecting { fail calls.invalid("This roll is still being inspected.") }
+  if roll.stage is :approved(_) {
+    fail calls.invalid("This roll has an approved plan. Withdraw the approval to make another.")
+  }
 
   offers = current_offers(db, user)
   if offers.is_empty() {

@@ -8,8 +8,9 @@ import server/store
 import ../share/cloth { Cloth }
 import ../share/grade { Grade, max_grades }
 import ./access
-import ./plan { Plan }
+import ./plan { Plan, Signature }
 import ./roles { Role }
+import ./rules
 
 // A form shows the message that follows each `where`.
 pub type UserName = Text
@@ -20,7 +21,7 @@ pub type RollNumber = Text
 
 pub type Fabric = Text where it.char_count() <= 80, "Describe the fabric in up to 80 characters."
 
-pub type Stage = inspecting | inspected
+pub type Stage = inspecting | inspected | approved(Signature)
 
 // `revision` goes up with each change to the cloth, even one that puts it back as it was.
 pub data Roll {
@@ -96,10 +97,10 @@ pub State is saved_state.Stored {
   staff_role = Role.manager.rank()  // The lowest rank for an export that takes `Staff`.
 
   // This runs after every change, whichever mutation, job or sign-up made it. If a rule is broken,
-  // nothing is saved.
+  // nothing is saved. `proved require` has `stet prove` show that no mutation can break it.
   fn rules(before: State, after: State, edit tx: saved_state.Tx) {
     // A new table won't compile until it's listed here.
-    State { names, rolls, buyers, plans, price_revision } = after
+    State { names, rolls: _, buyers: _, plans: _, price_revision: _ } = after
 
     only_own_name = names.all_changes(before.names, (member_id, _, _) => member_id == tx.user_id)
     tx.guard_rule(
@@ -107,28 +108,40 @@ pub State is saved_state.Stored {
       only_own_name or access.may(tx.role, :manage),
     )
 
-    only_inspectors = rolls.all_changes(before.rolls, (_, _, _) => access.may(tx.role, :inspect))
-    kept_only_inspectors = tx.keeps_rule("only an inspector changes a roll", only_inspectors)
-    proved require kept_only_inspectors
+    kept_roll_roles = tx.keeps_rule(
+      "only an inspector changes a roll, and only a manager approves one",
+      rules.rolls_keep_to_roles(before, after, tx.role),
+    )
+    proved require kept_roll_roles
 
-    is_revised = rolls.all_changes(before.rolls, (_, old_roll, new_roll) => {
-      (some(was), some(now)) = (old_roll, new_roll) else return true
-      now.revision > was.revision or (now.revision == was.revision and now.cloth == was.cloth)
-    })
+    kept_price_roles = tx.keeps_rule(
+      "only a manager changes a buyer or a plan",
+      rules.prices_keep_to_roles(before, after, tx.role),
+    )
+    proved require kept_price_roles
 
-    kept_is_revised = tx.keeps_rule("a change to the cloth makes a new revision", is_revised)
-    proved require kept_is_revised
+    kept_cloth_revision = tx.keeps_rule(
+      "a change to the cloth makes a new revision",
+      rules.cloth_is_revised(before, after),
+    )
+    proved require kept_cloth_revision
 
-    same_buyers = buyers.all_changes(before.buyers, (_, _, _) => false)
-    same_plans = plans.all_changes(before.plans, (_, _, _) => false)
-    only_managers = (same_buyers and same_plans) or access.may(tx.role, :manage)
-    kept_only_managers = tx.keeps_rule("only a manager changes a buyer or a plan", only_managers)
-    proved require kept_only_managers
+    kept_price_revision = tx.keeps_rule(
+      "a change to the buyers makes a new revision",
+      rules.prices_are_revised(before, after),
+    )
+    proved require kept_price_revision
 
-    prices_are_revised = price_revision > before.price_revision
-      or (price_revision == before.price_revision and same_buyers)
-    kept_prices_are_revised =
-      tx.keeps_rule("a change to the buyers makes a new revision", prices_are_revised)
-    proved require kept_prices_are_revised
+    kept_current = tx.keeps_rule(
+      "only an up-to-date plan is approved",
+      rules.approved_plans_are_current(before, after),
+    )
+    proved require kept_current
+
+    kept_fixed = tx.keeps_rule(
+      "an approved roll and its plan don't change",
+      rules.approved_rolls_are_fixed(before, after),
+    )
+    proved require kept_fixed
   }
 }

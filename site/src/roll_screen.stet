@@ -15,6 +15,7 @@ import ./words
 view RollScreen(id: Text) at "/rolls/{id}" in Shell {
   live me = await Server.account.me()
   live roll = await Server.rolls.one(id)
+  live may_edit = @me.may_inspect and @roll.version.stage is not :approved(_)
 
   <title>"Roll {@roll.tag.number} · Kesim"</title>
   <header>
@@ -25,9 +26,9 @@ view RollScreen(id: Text) at "/rolls/{id}" in Shell {
         if not @roll.tag.fabric.is_blank() { " · {@roll.tag.fabric}" }
       </p>
     </hgroup>
-    if @me.may_inspect { <InspectorButtons roll={@roll}/> }
+    if @may_edit { <InspectorButtons roll={@roll}/> }
   </header>
-  <Inspection roll={@roll} may_edit={@me.may_inspect}/>
+  <Inspection roll={@roll} may_edit={@may_edit}/>
 }
 
 view InspectorButtons(roll: ShownRoll) {

@@ -1,0 +1,56 @@
+// Approving a plan, and withdrawing an approval.
+import calls { Seen }
+import server/backend { Tx, User }
+import server/private_rows { Private }
+import ./access
+import ./account
+import ./plan { Plan, Signature }
+import ./plan_view { PlanToken }
+import ./state { Standing, State, office }
+
+export mutation approve(user: User, edit db: State, edit tx: Tx, seen: Seen<PlanToken>) {
+  roll_id = seen.value.roll_id
+  var roll = access.roll_to_plan(db, user, roll_id)
+  if roll.stage is :approved(signature) {
+    fail calls.invalid("{account.name_of(db, signature.user_id)} has already approved this roll.")
+  }
+
+  plan = seen_plan(db, user, seen)
+  if refusal(state.standing(plan, roll, db.price_revision)) is some(reason) {
+    fail calls.invalid(reason)
+  }
+
+  roll.stage = :approved(Signature { user_id: user.id, at: tx.now })
+  db.rolls.put(roll_id, roll)
+}
+
+table refusal(standing: Standing) -> Str? {
+  :current        => none
+  :cloth_changed  => "An inspector has changed this roll since the plan was made. Plan it again."
+  :reopened       => "An inspector has reopened this roll. Wait until they've finished."
+  :prices_changed => "The buyers' grades have changed since the plan was made. Plan it again."
+}
+
+// The plan gets a new token, so an approval that was delayed on its way can't undo this.
+export mutation withdraw(user: User, edit db: State, edit tx: Tx, seen: Seen<PlanToken>) {
+  roll_id = seen.value.roll_id
+  var roll = access.roll_to_plan(db, user, roll_id)
+  if roll.stage is not :approved(_) { fail calls.invalid("This roll is no longer approved.") }
+
+  var plan = seen_plan(db, user, seen)
+  plan.token = tx.new_id()
+  roll.stage = :inspected
+  db.plans.put(roll_id, Private(office, plan))
+  db.rolls.put(roll_id, roll)
+}
+
+fn seen_plan(db: State, user: User, seen: Seen<PlanToken>) -> Plan {
+  roll_id = seen.value.roll_id
+  plan = access.plan(db, user, roll_id) else fail calls.not_found("This roll has no plan.")
+  seen.check_unchanged(
+    PlanToken { roll_id, token: plan.token },
+    "A colleague has changed this plan since you saw it. Look at it again.",
+  )
+
+  plan
+}
