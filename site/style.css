@@ -33,3 +33,29 @@ dialog.wide-dialog { width: 52rem }
 dialog.wide-dialog form { max-width: none }
 .buyer h2 { margin: 0 }
 .buyer.paused tbody { color: var(--muted-foreground) }
+
+/* Grades get cool colors, so that they're never mistaken for a score. */
+.grade-0 { --grade: #3551b5 }
+.grade-1 { --grade: #0b7a6e }
+.grade-2 { --grade: #7d45b5 }
+.grade-3 { --grade: #0a74a6 }
+.grade-4 { --grade: #527a14 }
+.grade-5 { --grade: #56607a }
+.scrap {
+  --hatch: light-dark(rgb(60 50 40 / .3), rgb(255 255 255 / .25));
+  background: repeating-linear-gradient(135deg, var(--hatch) 0 1.5px, transparent 1.5px 6px);
+}
+
+.piece-name { display: flex; align-items: center; gap: .5rem }
+.piece-number {
+  display: inline-grid; place-items: center; flex: none; min-width: 1.5rem; height: 1.5rem; border-radius: .25rem;
+  background-color: var(--grade); color: #fff; font-size: .8125rem; font-weight: 650; print-color-adjust: exact;
+}
+
+.decision { display: flex; flex-wrap: wrap; align-items: center; gap: .5rem .75rem; min-height: 3.75rem }
+.decision > p { flex: 1 1 16rem; max-width: none; margin: 0 }
+.out-of-date { filter: grayscale(.85); opacity: .7 }
+.roll-panel { display: grid; grid-template-columns: minmax(0, 1fr); gap: 1.75rem }
+.roll-panel > section { display: grid; grid-template-columns: minmax(0, 1fr); gap: .5rem }
+.roll-panel > section > header { display: flex; flex-wrap: wrap; align-items: center; justify-content: space-between; gap: .5rem }
+.roll-panel h2 { margin: 0 }

@@ -1,7 +1,10 @@
 import calls { Seen }
+import test_tabs { BrowserTab, becomes_true, css }
 import server/scenarios
 import ./main { play }
-import ./mill { Mill, add_roll, finish, inspector, manager, open_mill, shown }
+import ./mill {
+  Mill, add_roll, finish, hole, inspector, manager, meters_covered, open_mill, record, shown,
+}
 import ./buyers
 import ./rolls
 
@@ -62,5 +65,102 @@ test "an inspector can't make or see a plan, or delete a roll that has one" {
     expect elif.send(Server.plans.of_roll(roll_id)) fails e and e.kind is :forbidden
     expect elif.send(Server.rolls.delete(Seen.of(shown(elif, roll_id).version))) fails e
       and e.message == "A manager has planned this roll, so it can't be deleted."
+  })
+}
+
+// ## Through the page
+
+fn open_plan(mill: Mill) -> BrowserTab { mill.murat.open_tab("/rolls/{mill.roll_id}") }
+
+test "a manager finds the best cuts, reads them, and approves" with test_tabs {
+  play(() => {
+    tab = open_plan(open_mill())
+    tab.click("Find the best cuts")
+    expect tab.texts(css(".stats > div")) == [
+      "Value ₺3,220.00 ₺1,600.00 more than uncut",
+      "Pieces 38.50 m 3 pieces, 3 cuts",
+      "Scrap 2.00 m 4.9% of the roll",
+    ]
+    expect tab.texts(css(".cut-list tbody tr")) == [
+      "1 Ege · First 0.00 – 12.00 m 12.00 m 0 of 1 allowed ₺100.00 ₺1,200.00",
+      "Scrap 12.00 – 14.00 m 2.00 m 8 – –",
+      "2 Ege · First 14.00 – 30.00 m 16.00 m 1 of 1 allowed ₺100.00 ₺1,600.00",
+      "3 Pazar · Seconds 30.00 – 40.50 m 10.50 m 5 of 5 allowed ₺40.00 ₺420.00",
+    ]
+
+    tab.click("Approve plan")
+    expect tab.has_text(css(".decision"), "Approved by Murat on Mar 1, 2027")
+    expect tab.count(css(".bids tbody button")) == 0
+    tab.click("Withdraw approval")
+    tab.click("Withdraw")
+    expect tab.is_visible("Approve plan")
+  })
+}
+
+test "the pieces and the scrap are drawn to scale, with a color for each grade" with test_tabs {
+  play(() => {
+    mill = open_mill()
+    mill.make_plan()
+    tab = open_plan(mill)
+    expect meters_covered(tab, css(".part.scrap"), 40.5) == [(12, 14)]
+    expect meters_covered(tab, css(".part.grade-0:not(.scrap)"), 40.5) == [(0, 12), (14, 30)]
+    expect meters_covered(tab, css(".part.grade-1"), 40.5)[0].0 == 30
+    expect tab.texts(css(".part.grade-1")) == ["3 Pazar · Seconds 30.00 – 40.50 m"]
+    expect tab.count(css(".after-cut")) == 3 and tab.count(css(".cloth .score")) == 5
+  })
+}
+
+test "a manager compares the buyers, and plans for just one" with test_tabs {
+  play(() => {
+    mill = open_mill()
+    mill.make_plan()
+    tab = open_plan(mill)
+    tab.click("Plan for Pazar only")
+    expect tab.texts(css(".bids tbody tr")) == [
+      "Ege 28.00 m ₺2,800.00 ₺420.00 Plan for them only",
+      "Pazar 40.50 m ₺1,620.00 ₺1,600.00 This plan",
+    ]
+    expect tab.is_visible("1 piece, 0 cuts") and tab.is_visible("₺1,620.00 if sold uncut")
+    tab.click("Plan for all buyers")
+    expect mill.plan().worth == 3_220
+  })
+}
+
+test "a new defect takes the Approve button away, until the roll is planned again" with test_tabs {
+  play(() => {
+    mill = open_mill()
+    mill.make_plan()
+    tab = open_plan(mill)
+    record(mill.elif, mill.roll_id, [hole(0.5, 4)])
+    expect becomes_true(5s, () => not tab.is_visible("Approve plan"))
+    expect tab.has_text(css(".decision"), "An inspector has changed the roll since it was made.")
+    tab.click("Plan again")
+    tab.click("Approve plan")
+    expect mill.plan().worth == 3_120 and mill.plan().approved is not none
+  })
+}
+
+test "an approval that's overtaken by a new defect is refused, and says why" with test_tabs {
+  play(() => {
+    mill = open_mill()
+    mill.make_plan()
+    tab = open_plan(mill)
+    tab.set_network(:late_request(2s))
+    tab.click("Approve plan")
+    record(mill.elif, mill.roll_id, [hole(0.5, 4)])
+    refusal = "An inspector has changed this roll since the plan was made. Plan it again."
+    expect becomes_true(10s, () => tab.is_visible(refusal))
+    expect mill.plan().approved is none
+  })
+}
+
+test "an inspector gets no plan, and no way to change an approved roll" with test_tabs {
+  play(() => {
+    mill = open_mill()
+    mill.make_plan()
+    mill.approve()
+    tab = mill.elif.open_tab("/rolls/{mill.roll_id}?show=plan")
+    expect tab.count(css("tbody tr")) == 5 and not tab.screen().contains("₺")
+    expect not tab.is_visible("Cutting plan") and not tab.is_visible("Record defect")
   })
 }

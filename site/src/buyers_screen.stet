@@ -70,7 +70,7 @@ view BuyerCard(buyer: ListedBuyer) {
 
 view GradeTable(grades: List<Grade>, label: Str) {
   live columns = [
-    data_table.column("name", "Grade", width: 280),
+    data_table.column("name", "Grade"),
     data_table.column("min_length", "Minimum length", width: 170),
     data_table.column("max_points_per_meter", "Most points per meter", width: 200),
     data_table.column("price", "Price per meter", width: 170),

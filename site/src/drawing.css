@@ -34,3 +34,26 @@
   .extent { height: .3125rem }
   .ruler > span:nth-last-child(2):not(:first-child) { display: none }
 }
+
+/* A part has its label above the cloth, and tints the cloth that it takes. */
+.planned .cloth { margin-top: 2.75rem }
+.part:not(.scrap) { background: oklch(from var(--grade) .7 .15 h / .2) }
+.part { position: absolute; inset-block: -3px }
+.part.after-cut::before {
+  content: ""; position: absolute; inset: -2.75rem auto 0 -1px; border-left: 2px dashed var(--foreground); z-index: 1;
+}
+.label {
+  position: absolute; inset: auto 0 100%; height: 2.5rem; container-type: inline-size; overflow: hidden;
+  display: grid; align-content: center; margin-inline: 1px; border-radius: .25rem .25rem 0 0;
+  background: var(--grade); color: #fff; font-size: .8125rem; line-height: 1.2;
+}
+.label > * { padding-inline: .5rem; overflow: hidden; white-space: nowrap; text-overflow: ellipsis; color: inherit }
+.label small { font-size: .75rem }
+.scrap .label { background: var(--muted); color: var(--muted-foreground) }
+
+@container (max-width: 6rem) {
+  .label > * { padding: 0; text-align: center; text-overflow: clip }
+  .label small, .label .sold-as { display: none }
+}
+@container (max-width: 2.5rem) { .scrap .label > * { display: none } }
+@container (max-width: .75rem) { .label > * { display: none } }

@@ -1,16 +1,25 @@
-// Draws a roll to scale, with its defects.
+// Draws a roll to scale, with its defects and any plan's pieces and scrap.
 import ../../share/cloth { Cloth, Defect }
 import ../../share/units { Meters }
+import ../../src/plan_view { Part }
 import ./strips
 import ./strips { Mark, Strip }
 import ./words
 
 // A table beside the drawing always says the same in words, so a screen reader skips it.
-pub view RollDrawing(cloth: Cloth, on.pick: Defect) {
-  <div class="drawing" role="img" aria-label="The roll, drawn to scale">
+pub view RollDrawing(cloth: Cloth, parts: List<Part> = [], on.pick: Defect) {
+  <div
+    class="drawing"
+    class.planned={not parts.is_empty()}
+    role="img"
+    aria-label="The roll, drawn to scale"
+  >
     for strip in strips.strips(cloth.length.units) {
       <div class="strip" style.width="{strip.width()}%">
         <div class="cloth">
+          for part in parts if part.from.units < strip.to and part.to.units > strip.from {
+            <PartBand part={part} strip={strip} hue={hue(parts, part)}/>
+          }
           for mark in strip.marks(cloth.defects) key mark.defect.id {
             <DefectMark mark={mark} on.pick={on.pick(mark.defect)}/>
           }
@@ -18,6 +27,44 @@ pub view RollDrawing(cloth: Cloth, on.pick: Defect) {
         <Ruler strip={strip}/>
       </div>
     }
+  </div>
+}
+
+const hue_count = 6
+
+// Pieces of the same grade have the same color. Those are given out in order along the roll.
+pub fn hue(parts: [Part], part: Part) -> Int {
+  sale = part.sale else return 0
+  var earlier = Set<(Text, Text)>()
+  for other in parts.filter_map(it => copy it.sale) {
+    if other.buyer == sale.buyer and other.grade == sale.grade { break }
+    _ = earlier.add((other.buyer, other.grade))
+  }
+
+  earlier.size % hue_count
+}
+
+view PartBand(part: Part, strip: Strip, hue: Int) {
+  live place = strip.place(part.from.units, part.to.units)
+  live span = words.span(part.from, part.to)
+  live name = if part.sale is some(sale) { "{sale.buyer} · {sale.grade}" } else { "Scrap" }
+
+  <div
+    class="part grade-{hue}"
+    class.scrap={part.sale is none}
+    class.after-cut={part.from > 0 and part.from.units >= strip.from}
+    style.left="{@place.left}%"
+    style.width="{@place.width}%"
+    data-tip="{@name}, {@span}"
+  >
+    <div class="label">
+      if part.sale is some(sale) {
+        <div><strong>"{sale.number}"</strong> <span class="sold-as">" {@name}"</span></div>
+      } else {
+        <div>{@name}</div>
+      }
+      <small>{@span}</small>
+    </div>
   </div>
 }
 

@@ -4,17 +4,32 @@ import icons { Icon }
 import router
 import widgets/dialog
 import widgets/menus
+import widgets/tabs
 import widgets/toasts
 import ../../src/account
 import ../../src/rolls { ShownRoll }
 import ./inspection { Inspection }
 import ./layout { Shell }
+import ./planning { Planning }
 import ./roll_forms { TagDialog }
 import ./words
 
-view RollScreen(id: Text) at "/rolls/{id}" in Shell {
+table Section | title: Str {
+  plan        | "Cutting plan"
+  defects     | "Defects"
+}
+
+view RollScreen(id: Text, edit show: Section? = none) at "/rolls/{id}" in Shell {
   live me = await Server.account.me()
   live roll = await Server.rolls.one(id)
+  live sections = Section.all.filter(it => @me.may_manage or it is not :plan)
+  live usual: Section = if @me.may_manage and @roll.version.stage is not :inspecting {
+    :plan
+  } else {
+    :defects
+  }
+
+  live section = @sections.first_where(it => it == @show) else @usual
   live may_edit = @me.may_inspect and @roll.version.stage is not :approved(_)
 
   <title>"Roll {@roll.tag.number} · Kesim"</title>
@@ -28,7 +43,21 @@ view RollScreen(id: Text) at "/rolls/{id}" in Shell {
     </hgroup>
     if @may_edit { <InspectorButtons roll={@roll}/> }
   </header>
-  <Inspection roll={@roll} may_edit={@may_edit}/>
+  <tabs.Tabs
+    id="roll"
+    aria-label="This roll"
+    items={@sections}
+    selected={@section}
+    on.select={@show = value}
+  >
+    view label(it) { "{it.title}" }
+  </tabs.Tabs>
+  <tabs.Panel id="roll" class="roll-panel">
+    match @section {
+      :plan => <Planning roll={@roll}/>
+      :defects => <Inspection roll={@roll} may_edit={@may_edit}/>
+    }
+  </tabs.Panel>
 }
 
 view InspectorButtons(roll: ShownRoll) {

@@ -13,6 +13,10 @@ pub fn span(from: Meters, to: Meters) -> Text {
   if from == to { meters(from) } else { "{locale.number(from, decimals: 2)} – {meters(to)}" }
 }
 
+pub fn share(part: Meters, whole: Meters) -> Text {
+  "{locale.number(100.0 * F64(part) / F64(whole), decimals: 1)}%"
+}
+
 pub fn points(count: Int) -> Text { count.with_noun("point", "points") }
 
 // This rounds up, so that cloth which is over a limit never looks as if it met it.

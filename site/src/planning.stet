@@ -1,0 +1,132 @@
+// A roll's cutting plan, which a manager makes and approves.
+import calls
+import icons { Icon }
+import locale
+import widgets/dialog
+import widgets/toasts
+import ../../src/approvals
+import ../../src/plan_view { ShownPlan, Signed }
+import ../../src/plans
+import ../../src/rolls { ShownRoll }
+import ./drawing { RollDrawing }
+import ./plan_tables { BidTable, CutList }
+import ./words
+
+pub view Planning(roll: ShownRoll) {
+  live loaded = Server.plans.of_roll(roll.id)
+
+  if @loaded is none {
+    if @loaded.failure is some(error) {
+      <p class="alert danger">{error.message}</p>
+    } else {
+      <div class="skeleton" style.height="20rem"></div>
+    }
+  } else if @loaded is some(some(made)) {
+    <Decision plan={made}/>
+    <Figures plan={made}/>
+    <div class.out-of-date={made.standing is not :current and made.approved is none}>
+      <RollDrawing cloth={made.cloth} parts={made.parts}/>
+    </div>
+    <CutList plan={made}/>
+    <BidTable plan={made}/>
+  } else {
+    <div class="alert decision">
+      if roll.version.stage is :inspecting {
+        <p>"This roll is still being inspected. It can be planned once that's finished."</p>
+      } else {
+        <p>"This roll has been inspected, and is ready to plan."</p>
+        <button class="primary" on.click={await Server.plans.make(roll.id, none)}>
+          <Icon name={icons.scissors}/>"Find the best cuts"
+        </button>
+      }
+    </div>
+    <RollDrawing cloth={roll.cloth}/>
+  }
+}
+
+fn by(signed: Signed) -> Text { "by {signed.name} on {locale.date_time(signed.at)}" }
+
+// Says where the plan stands, and offers the next step.
+view Decision(plan: ShownPlan) {
+  live decision = calls.deciding_on(plan.token)
+
+  fn approve() {
+    await Server.approvals.approve(@decision.seen)
+    toasts.show("The plan is approved.", kind: :success)
+  }
+
+  fn withdraw() {
+    detail = "Make sure that the roll hasn't been cut. Inspectors will be able to change it again."
+    if await dialog.confirm("Withdraw the approval?", detail, accept: "Withdraw") {
+      await Server.approvals.withdraw(@decision.seen)
+    }
+  }
+
+  if plan.approved is some(signed) {
+    <div class="alert success decision">
+      <p><strong>"Approved"</strong> " {by(signed)}."</p>
+      <button class="ghost" on.click={await withdraw()}>"Withdraw approval"</button>
+    </div>
+  } else if plan.standing is :current {
+    <div class="alert decision">
+      <p><strong>"Waiting for approval."</strong> " Planned {by(plan.made)}."</p>
+      <button class="primary" on.click={await approve()}>
+        <Icon name={icons.check}/>"Approve plan"
+      </button>
+    </div>
+  } else {
+    <OutOfDate plan={plan}/>
+  }
+}
+
+view OutOfDate(plan: ShownPlan) {
+  <div class="alert warning decision" role="status">
+    <p>
+      <strong>"This plan can't be approved. "</strong>
+      match plan.standing {
+        :cloth_changed => "An inspector has changed the roll since it was made."
+        :reopened => "An inspector has reopened the roll, and hasn't finished yet."
+        else => "The buyers' grades have changed since it was made."
+      }
+    </p>
+    if plan.standing is not :reopened {
+      <button class="primary" on.click={await Server.plans.make(plan.token.roll_id, none)}>
+        <Icon name={icons.refresh_cw}/>"Plan again"
+      </button>
+    }
+  </div>
+}
+
+view Figures(plan: ShownPlan) {
+  live length = plan.cloth.length
+  live pieces = plan.parts.count(part => part.sale is not none)
+  live gain = plan.worth - plan.worth_uncut
+
+  <dl class="stats">
+    <div class="money">
+      <dt>"Value"</dt>
+      <dd>{words.lira(plan.worth)}</dd>
+      <dd>
+        if plan.worth_uncut == 0 {
+          "No buyer would take it uncut"
+        } else if @gain > 0 {
+          "{words.lira(@gain)} more than uncut"
+        } else {
+          "{words.lira(plan.worth_uncut)} if sold uncut"
+        }
+      </dd>
+    </div>
+    <div>
+      <dt>"Pieces"</dt>
+      <dd>{words.meters(plan.sold)}</dd>
+      <dd>
+        "{@pieces.with_noun("piece", "pieces")}, {(plan.parts.size - 1).with_noun("cut", "cuts")}"
+      </dd>
+    </div>
+    <div>
+      <dt>"Scrap"</dt>
+      <dd>{words.meters(@length - plan.sold)}</dd>
+      <dd>"{words.share(@length - plan.sold, @length)} of the roll"</dd>
+    </div>
+  </dl>
+}
