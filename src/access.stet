@@ -3,6 +3,7 @@
 import calls
 import server/backend { User }
 import server/private_rows { Private }
+import ./history { Event }
 import ./plan { Plan }
 import ./roles
 import ./roles { Role }
@@ -35,6 +36,11 @@ pub fn rolls(db: State, _user: User) -> List<(Text, Roll)> { db.rolls.all().reve
 
 pub fn roll(db: State, _user: User, id: Str) -> Roll {
   db.rolls.get(id) else fail calls.not_found("There's no such roll. It may have been deleted.")
+}
+
+// These come with their ids, newest first.
+pub fn events(db: State, _user: User, roll_id: Str) -> List<(Text, Event)> {
+  db.events.all().under(roll_id).reversed().map(row => (row.key().1, row.value()))
 }
 
 // Returns the roll if `user` may change what's recorded about it.

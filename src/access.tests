@@ -14,6 +14,7 @@ test "each route keeps users apart" with scenarios {
     :shared("/_calls/reset/*"),
     :shared("/_calls/rolls/*"),
     :shared("/_calls/defects/*"),
+    :shared("/_calls/history/*"),
   ])
 }
 

@@ -4,6 +4,7 @@ import server/backend { Tx, User }
 import server/private_rows { Private }
 import ./access
 import ./account
+import ./history
 import ./plan { Plan, Signature }
 import ./plan_view { PlanToken }
 import ./state { Standing, State, office }
@@ -22,6 +23,7 @@ export mutation approve(user: User, edit db: State, edit tx: Tx, seen: Seen<Plan
 
   roll.stage = :approved(Signature { user_id: user.id, at: tx.now })
   db.rolls.put(roll_id, roll)
+  history.log(edit db, edit tx, roll_id, :approved)
 }
 
 table refusal(standing: Standing) -> Str? {
@@ -42,6 +44,7 @@ export mutation withdraw(user: User, edit db: State, edit tx: Tx, seen: Seen<Pla
   roll.stage = :inspected
   db.plans.put(roll_id, Private(office, plan))
   db.rolls.put(roll_id, roll)
+  history.log(edit db, edit tx, roll_id, :withdrawn)
 }
 
 fn seen_plan(db: State, user: User, seen: Seen<PlanToken>) -> Plan {

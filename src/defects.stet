@@ -1,12 +1,13 @@
 // Recording, correcting and removing a roll's defects.
 import calls { Edit, Seen }
-import server/backend { User }
+import server/backend { Tx, User }
 import ../share/cloth { Cloth, Defect, max_defects }
 import ../share/finding { Finding }
 import ./access
+import ./history
 import ./state { Roll, State }
 
-export mutation add(user: User, edit db: State, roll_id: Text, finding: Finding) {
+export mutation add(user: User, edit db: State, edit tx: Tx, roll_id: Text, finding: Finding) {
   roll = access.roll_to_inspect(db, user, roll_id)
   if roll.cloth.defects.size >= max_defects {
     fail calls.invalid("A roll can have at most {max_defects.with_commas()} defects.")
@@ -17,11 +18,13 @@ export mutation add(user: User, edit db: State, roll_id: Text, finding: Finding)
   var defects = copy roll.cloth.defects
   defects.push(defect)
   save(edit db, roll_id, roll, defects)
+  history.log(edit db, edit tx, roll_id, :defect_recorded(defect))
 }
 
 export mutation correct(
   user: User,
   edit db: State,
+  edit tx: Tx,
   roll_id: Text,
   defect_id: Int,
   change: Edit<Finding>,
@@ -37,18 +40,20 @@ export mutation correct(
     var defects = copy roll.cloth.defects
     defects[index] = defect
     save(edit db, roll_id, roll, defects)
+    history.log(edit db, edit tx, roll_id, :defect_corrected(was, defect))
   }
 
   Finding(defect)
 }
 
-export mutation remove(user: User, edit db: State, roll_id: Text, seen: Seen<Defect>) {
+export mutation remove(user: User, edit db: State, edit tx: Tx, roll_id: Text, seen: Seen<Defect>) {
   roll = access.roll_to_inspect(db, user, roll_id)
   index = roll.cloth.defects.find_where(it => it.id == seen.value.id) else return
   seen.check_unchanged(roll.cloth.defects[index])
   var defects = copy roll.cloth.defects
-  _ = defects.remove(index)
+  removed = defects.remove(index)
   save(edit db, roll_id, roll, defects)
+  history.log(edit db, edit tx, roll_id, :defect_removed(removed))
 }
 
 fn save(edit db: State, roll_id: Str, roll: Roll, take defects: List<Defect>) {

@@ -4,6 +4,7 @@ import server/backend { Tx, User }
 import server/private_rows { Private }
 import ./access
 import ./cutting { Offer }
+import ./history
 import ./plan
 import ./plan { Plan, Signature }
 import ./plan_view { ShownPlan }
@@ -50,6 +51,7 @@ export mutation make(user: User, edit db: State, edit tx: Tx, roll_id: Text, onl
   }
 
   db.plans.put(roll_id, Private(office, made))
+  history.log(edit db, edit tx, roll_id, :planned)
 }
 
 fn current_offers(db: State, user: User) -> List<Offer> {

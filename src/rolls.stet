@@ -5,6 +5,7 @@ import server/backend { Tx, User }
 import ../share/cloth { Cloth }
 import ../share/units { Length, Meters }
 import ./access
+import ./history
 import ./state { Fabric, RollNumber, Stage, State }
 
 // What an inspector copies from a roll's tag.
@@ -48,10 +49,17 @@ export mutation add(user: User, edit db: State, edit tx: Tx, tag: Tag) -> Text {
   check_number_is_free(db, tag.number, id)
   Tag { number, fabric, length } = tag
   db.rolls.insert(id, state.Roll { number, fabric, cloth: Cloth { length }, added_at: tx.now })
+  history.log(edit db, edit tx, id, :added(length))
   id
 }
 
-export mutation correct(user: User, edit db: State, id: Text, change: Edit<Tag>) -> Tag {
+export mutation correct(
+  user: User,
+  edit db: State,
+  edit tx: Tx,
+  id: Text,
+  change: Edit<Tag>,
+) -> Tag {
   var roll = access.roll_to_inspect(db, user, id)
   Tag { number, fabric, length } = change.over(Tag(roll))
   check_number_is_free(db, number, id)
@@ -60,11 +68,16 @@ export mutation correct(user: User, edit db: State, id: Text, change: Edit<Tag>)
   }
 
   if length != roll.cloth.length {
+    history.log(edit db, edit tx, id, :remeasured(roll.cloth.length, length))
     roll = roll.with_cloth(Cloth { length, defects: copy roll.cloth.defects })
   }
 
-  roll.number = number
-  roll.fabric = fabric
+  if number != roll.number or fabric != roll.fabric {
+    history.log(edit db, edit tx, id, :relabeled(number, fabric))
+    roll.number = number
+    roll.fabric = fabric
+  }
+
   db.rolls.put(id, roll)
   Tag(roll)
 }
@@ -72,16 +85,18 @@ export mutation correct(user: User, edit db: State, id: Text, change: Edit<Tag>)
 // Each of these decisions is about the roll as the inspector saw it, so it's refused if a colleague
 // has changed that since.
 
-export mutation finish(user: User, edit db: State, seen: Seen<Version>) {
+export mutation finish(user: User, edit db: State, edit tx: Tx, seen: Seen<Version>) {
   var roll = unchanged_roll(db, user, seen)
   roll.stage = :inspected
   db.rolls.put(seen.value.id, roll)
+  history.log(edit db, edit tx, seen.value.id, :finished)
 }
 
-export mutation reopen(user: User, edit db: State, seen: Seen<Version>) {
+export mutation reopen(user: User, edit db: State, edit tx: Tx, seen: Seen<Version>) {
   var roll = unchanged_roll(db, user, seen)
   roll.stage = :inspecting
   db.rolls.put(seen.value.id, roll)
+  history.log(edit db, edit tx, seen.value.id, :reopened)
 }
 
 export mutation delete(user: User, edit db: State, seen: Seen<Version>) {
@@ -91,6 +106,7 @@ export mutation delete(user: User, edit db: State, seen: Seen<Version>) {
   }
 
   db.rolls.remove(seen.value.id)
+  history.erase(edit db, seen.value.id)
 }
 
 fn unchanged_roll(db: State, user: User, seen: Seen<Version>) -> state.Roll {

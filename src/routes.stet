@@ -6,6 +6,7 @@ import ./account_mail
 import ./approvals
 import ./buyers
 import ./defects
+import ./history
 import ./people
 import ./plans
 import ./reset
@@ -25,6 +26,7 @@ pub fn add(edit router: backend.Router) {
   approvals.add_routes(edit router)
   buyers.add_routes(edit router)
   defects.add_routes(edit router)
+  history.add_routes(edit router)
   people.add_routes(edit router)
   plans.add_routes(edit router)
   reset.add_routes(edit router)

@@ -55,6 +55,17 @@ pub fn approved_rolls_are_fixed(before: State, after: State) -> Bool {
     and after.plans.all_changes(before.plans, (id, _, _) => not is_approved(after.rolls.get(id)))
 }
 
+// An event is in the name of whoever made the change, and only goes when its roll is deleted.
+pub fn history_is_kept(before: State, after: State, user_id: Str) -> Bool {
+  after.events.all_changes(before.events, (key, was, now) => {
+    if now is some(event) {
+      was is none and event.user_id == user_id
+    } else {
+      not after.rolls.has(key.0)
+    }
+  })
+}
+
 fn is_approved(roll: Roll?) -> Bool { roll?.stage is some(:approved(_)) }
 
 fn has_same_buyers(before: State, after: State) -> Bool {

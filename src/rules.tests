@@ -4,6 +4,7 @@ import server/private_rows { Private }
 import server/saved_state
 import ../share/cloth { Cloth, defect }
 import ./cutting { offer, scrap }
+import ./history { Event }
 import ./plan { Comparison, Signature }
 import ./roles { Role }
 import ./state { Buyer, Stage, office }
@@ -41,6 +42,7 @@ fn is_allowed(
 ) -> Bool {
   var before = State {}
   before.rolls.insert("1", Roll { ..roll, stage })
+  before.events.insert(("1", "a"), Event { what: :finished, user_id: "ann", at: Moment.epoch() })
   if saved is some(its_plan) { before.plans.insert("1", Private(office, its_plan)) }
   var after = copy before, tx = saved_state.fake_tx("ann", Moment.epoch(), role.rank())
   make_edit(edit after)
@@ -99,4 +101,12 @@ test "an approved roll and its plan don't change" {
   expect not is_allowed(:admin, approved, db => db.rolls.put("1", renamed))
   expect not is_allowed(:admin, approved, db => db.rolls.remove("1"))
   expect not is_allowed(:admin, approved, db => db.plans.remove("1"))
+}
+
+test "a roll's history is never rewritten" {
+  event = Event { what: :reopened, user_id: "ann", at: Moment.epoch() }
+  expect is_allowed(:admin, db => db.events.put(("1", "b"), event))
+  expect not is_allowed(:admin, db => db.events.put(("1", "b"), Event { ..event, user_id: "bo" }))
+  expect not is_allowed(:admin, db => db.events.put(("1", "a"), event))
+  expect not is_allowed(:admin, db => db.events.remove(("1", "a")))
 }

@@ -8,6 +8,7 @@ import server/store
 import ../share/cloth { Cloth }
 import ../share/grade { Grade, max_grades }
 import ./access
+import ./history { Event }
 import ./plan { Plan, Signature }
 import ./roles { Role }
 import ./rules
@@ -73,6 +74,9 @@ pub type State {
   pub buyers: store.Table<Text, Private<Buyer>> = store.Table(),                    // by id
   pub plans: store.Table<Text, Private<Plan>> = store.Table(),                      // by roll id
 
+  // The key is the roll's id and then the event's, so each roll's are together and in order.
+  pub events: store.Table<(Text, Text), Event> = store.Table(),
+
   // This goes up with each change to the buyers, so a plan can tell that its prices are old.
   pub price_revision: Int = 1,
 }
@@ -100,7 +104,7 @@ pub State is saved_state.Stored {
   // nothing is saved. `proved require` has `stet prove` show that no mutation can break it.
   fn rules(before: State, after: State, edit tx: saved_state.Tx) {
     // A new table won't compile until it's listed here.
-    State { names, rolls: _, buyers: _, plans: _, price_revision: _ } = after
+    State { names, rolls: _, buyers: _, plans: _, events: _, price_revision: _ } = after
 
     only_own_name = names.all_changes(before.names, (member_id, _, _) => member_id == tx.user_id)
     tx.guard_rule(
@@ -143,5 +147,10 @@ pub State is saved_state.Stored {
       rules.approved_rolls_are_fixed(before, after),
     )
     proved require kept_fixed
+
+    tx.guard_rule(
+      "a roll's history is never rewritten",
+      rules.history_is_kept(before, after, tx.user_id),
+    )
   }
 }

@@ -1,5 +1,6 @@
 // What the screens share.
 import avatar { Avatar }
+import calls { CallError }
 import icons { Icon }
 import router
 import widgets/dialog
@@ -64,3 +65,12 @@ pub view Shell(children: view()) in Layout {
 // An input and its label. If what's typed is refused, Stet puts the reason after the label, inside
 // the div.
 pub view Field(label: Str, ...input) {<div><label>{label} <input .../></label></div>}
+
+// Takes the place of a query's result until that has come, or says why it hasn't.
+pub view Loading(failure: CallError?) {
+  if failure is some(error) {
+    <p class="alert danger">{error.message}</p>
+  } else {
+    <div class="skeleton" style.height="16rem"></div>
+  }
+}

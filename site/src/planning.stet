@@ -9,18 +9,16 @@ import ../../src/plan_view { ShownPlan, Signed }
 import ../../src/plans
 import ../../src/rolls { ShownRoll }
 import ./drawing { RollDrawing }
+import ./layout { Loading }
 import ./plan_tables { BidTable, CutList }
+import ./timeline { SincePlanned }
 import ./words
 
 pub view Planning(roll: ShownRoll) {
   live loaded = Server.plans.of_roll(roll.id)
 
   if @loaded is none {
-    if @loaded.failure is some(error) {
-      <p class="alert danger">{error.message}</p>
-    } else {
-      <div class="skeleton" style.height="20rem"></div>
-    }
+    <Loading failure={@loaded.failure}/>
   } else if @loaded is some(some(made)) {
     <Decision plan={made}/>
     <Figures plan={made}/>
@@ -94,6 +92,7 @@ view OutOfDate(plan: ShownPlan) {
         <Icon name={icons.refresh_cw}/>"Plan again"
       </button>
     }
+    if plan.standing is :cloth_changed { <SincePlanned roll_id={plan.token.roll_id}/> }
   </div>
 }
 

@@ -12,11 +12,13 @@ import ./inspection { Inspection }
 import ./layout { Shell }
 import ./planning { Planning }
 import ./roll_forms { TagDialog }
+import ./timeline { History }
 import ./words
 
 table Section | title: Str {
   plan        | "Cutting plan"
   defects     | "Defects"
+  history     | "History"
 }
 
 view RollScreen(id: Text, edit show: Section? = none) at "/rolls/{id}" in Shell {
@@ -56,6 +58,7 @@ view RollScreen(id: Text, edit show: Section? = none) at "/rolls/{id}" in Shell 
     match @section {
       :plan => <Planning roll={@roll}/>
       :defects => <Inspection roll={@roll} may_edit={@may_edit}/>
+      :history => <History roll_id={id}/>
     }
   </tabs.Panel>
 }
@@ -66,7 +69,7 @@ view InspectorButtons(roll: ShownRoll) {
 
   fn delete() {
     question = "Delete roll {roll.tag.number}?"
-    detail = "Its defects go with it. This can't be undone."
+    detail = "Its defects and its history go with it. This can't be undone."
     if not await dialog.confirm(question, detail, accept: "Delete", is_destructive: true) { return }
     await Server.rolls.delete(@decision.seen)
     router.replace("/")
