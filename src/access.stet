@@ -31,8 +31,8 @@ pub fn permit(user: User, job: Job) {
   if not may(user.role, job) { fail calls.forbidden(refusal(job)) }
 }
 
-// Everyone at the mill may see every roll. These come with their ids, newest first.
-pub fn rolls(db: State, _user: User) -> List<(Text, Roll)> { db.rolls.all().reversed().to_list() }
+// Everyone at the mill may see every roll. These come with their ids, oldest first.
+pub fn rolls(db: State, _user: User) -> List<(Text, Roll)> { db.rolls.all().to_list() }
 
 pub fn roll(db: State, _user: User, id: Str) -> Roll {
   db.rolls.get(id) else fail calls.not_found("There's no such roll. It may have been deleted.")

@@ -1,29 +1,14 @@
-// The mill's rolls.
+// A roll's tag, and the start and end of its inspection.
 import calls { Edit, Seen }
-import fields
 import server/backend { Tx, User }
 import ../share/cloth { Cloth }
-import ../share/units { Length, Meters }
+import ../share/units { Length }
 import ./access
 import ./history
 import ./state { Fabric, RollNumber, Stage, State }
 
 // What an inspector copies from a roll's tag.
 pub data Tag { number: RollNumber, fabric: Fabric, length: Length }
-
-pub data ListedRoll { id: Text, number: Text, fabric: Text, length: Meters, added_at: Moment }
-
-pub ListedRoll is fields.Fields
-
-export query list(user: User, db: State) -> List<ListedRoll> {
-  access.rolls(db, user).map(((id, roll)) => ListedRoll {
-    id,
-    number: roll.number,
-    fabric: roll.fabric,
-    length: roll.cloth.length,
-    added_at: roll.added_at,
-  })
-}
 
 // What a decision about a roll depends on.
 pub data Version { id: Text, number: Text, revision: Int, stage: Stage }

@@ -18,7 +18,7 @@ test "an inspector adds a roll, and everyone sees it" with scenarios, test_tabs 
     tab.click("Add roll")
 
     office = manager().open_tab("/")
-    expect office.texts(css("tbody tr")) == ["R-1 Poplin 30.50 m now"]
+    expect office.texts(css("tbody tr")) == ["R-1 Poplin 30.50 m 0 Being inspected – now"]
     expect not office.is_visible("New roll")
   })
 }

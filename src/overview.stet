@@ -1,0 +1,113 @@
+// The list of rolls. A mill gathers thousands, so the server sends a page of them at a time.
+import fields
+import text_search
+import extra/data_table { Query, ServerPage }
+import extra/text_order
+import server/backend { User }
+import ../share/units { Lira, Meters }
+import ./access
+import ./cutting
+import ./state { Roll, State }
+
+// A manager is told whether an inspected roll is `to_plan` or `to_approve`.
+pub type Status = inspecting | inspected | to_plan | to_approve | approved
+
+// A defect in a roll's thumbnail.
+pub data Speck { at: Meters, points: Int }
+
+// Only a manager is sent `worth`, and only if the plan is approved or could be.
+pub data ListedRoll {
+  id: Text,
+  number: Text,
+  fabric: Text,
+  length: Meters,
+  points: Int,
+  specks: List<Speck>,
+  status: Status,
+  worth: Lira?,
+  added_at: Moment,
+}
+
+pub ListedRoll is fields.Fields
+
+pub data StatusCount { key status: Status, rolls: Int, length: Meters }
+
+// `counts` is for all the rolls, whatever the search and the filter.
+pub data Overview { page: ServerPage<ListedRoll>, counts: List<StatusCount> }
+
+data Entry { id: Text, roll: Roll, status: Status }
+
+export query list(user: User, db: State, query: Query) -> Overview {
+  var entries = List<Entry>()
+  for (id, roll) in take access.rolls(db, user) {
+    status = status_of(db, user, id, roll)
+    entries.push(Entry { id, roll, status })
+  }
+
+  counts = statuses(user).map(status => StatusCount {
+    status,
+    rolls: entries.count(entry => entry.status == status),
+    length: entries.sum(entry => if entry.status == status { entry.roll.cloth.length } else { 0 }),
+  })
+
+  narrow(edit entries, query)
+  sort(edit entries, query.order("-added_at"))
+  found = query.page_of(entries)
+  rows = found.rows.map(entry => listed(db, user, entry))
+  Overview { page: ServerPage { rows, total: found.total, query }, counts }
+}
+
+fn statuses(user: User) -> List<Status> {
+  if access.may(user.role, :manage) {
+    [:inspecting, :to_plan, :to_approve, :approved]
+  } else {
+    [:inspecting, :inspected, :approved]
+  }
+}
+
+fn status_of(db: State, user: User, id: Str, roll: Roll) -> Status {
+  if roll.stage is :inspecting { return :inspecting }
+  if roll.stage is :approved(_) { return :approved }
+  if not access.may(user.role, :manage) { return :inspected }
+  plan = access.plan(db, user, id) else return :to_plan
+  if state.standing(plan, roll, db.price_revision) is :current { :to_approve } else { :to_plan }
+}
+
+fn narrow(edit entries: List<Entry>, query: Query) {
+  (words, wanted) = (query.search_words(), query.filter_values("status"))
+  entries.retain(entry => wanted.is_empty() or wanted.has(entry.status.name))
+  entries.retain(entry => {
+    words.all(word => text_search.contains("{entry.roll.number} {entry.roll.fabric}", word))
+  })
+}
+
+// The entries come oldest first.
+fn sort(edit entries: List<Entry>, order: data_table.Sort) {
+  match order.field {
+    "number" => text_order.sort_by(edit entries, entry => entry.roll.number)
+    "fabric" => text_order.sort_by(edit entries, entry => entry.roll.fabric)
+    "length" => entries.sort_by(entry => entry.roll.cloth.length)
+    "points" => entries.sort_by(entry => entry.roll.cloth.points())
+    "status" => entries.sort_by(entry => Int(entry.status))
+    else => {}
+  }
+
+  if order.is_descending { entries.reverse() }
+}
+
+fn listed(db: State, user: User, entry: Entry) -> ListedRoll {
+  Entry { id, roll, status } = entry
+  has_worth = access.may(user.role, :manage) and status is :to_approve | :approved
+  plan = if has_worth { access.plan(db, user, id) } else { none }
+  ListedRoll {
+    id,
+    number: roll.number,
+    fabric: roll.fabric,
+    length: roll.cloth.length,
+    points: roll.cloth.points(),
+    specks: roll.cloth.defects.map(defect => Speck { at: defect.start, points: defect.points }),
+    status,
+    worth: plan.map(it => Lira.units(cutting.worth(it.segments))),
+    added_at: roll.added_at,
+  }
+}

@@ -1,0 +1,80 @@
+import test_tabs { BrowserTab, css, role }
+import server/scenarios
+import ./main { play }
+import ./mill { Mill, add_roll, finish, hole, inspector, open_mill, record }
+import ./plans
+
+with scenarios, test_tabs
+
+// R-1 is approved, R-2 has a plan, R-3 had one before a new defect, R-4 has none, and R-10 is still
+// being inspected.
+fn busy_mill() -> Mill {
+  mill = open_mill()
+  mill.make_plan()
+  mill.approve()
+  ids = [
+    add_roll(mill.elif, "R-2", 20),
+    add_roll(mill.elif, "R-3", 30),
+    add_roll(mill.elif, "R-4", 15.25),
+  ]
+  for id in ids { finish(mill.elif, id) }
+  for id in ids[..2] { mill.murat.send(Server.plans.make(id, none)) }
+  record(mill.elif, ids[1], [hole(15, 3)])
+  _ = add_roll(mill.elif, "R-10", 60)
+  mill
+}
+
+fn numbers(tab: BrowserTab) -> List<Text> { tab.texts(css("tbody a")) }
+
+test "a manager sees where each roll has got to, and what it's worth" {
+  play(() => {
+    tab = busy_mill().murat.open_tab("/")
+    expect tab.texts(css(".stats > div")) == [
+      "Being inspected 1 60.00 m",
+      "To plan 2 45.25 m",
+      "To approve 1 20.00 m",
+      "Approved 1 40.50 m",
+    ]
+    expect tab.texts(css("tbody tr")) == [
+      "R-10 Poplin 60.00 m 0 Being inspected – now",
+      "R-4 Poplin 15.25 m 0 To plan – now",
+      "R-3 Poplin 30.00 m 3 To plan – now",
+      "R-2 Poplin 20.00 m 0 To approve ₺2,000.00 now",
+      "R-1 Poplin 40.50 m 14 Approved ₺3,220.00 now",
+    ]
+    expect (tab.attribute(css(".thumbnail .score-3"), "style") else "").contains("left: 50%")
+  })
+}
+
+test "an inspector sees the same rolls, with no values" {
+  play(() => {
+    mill = busy_mill()
+    tab = mill.elif.open_tab("/")
+    expect tab.texts(css(".stats > div"))
+      == ["Being inspected 1 60.00 m", "With a manager 3 65.25 m", "Approved 1 40.50 m"]
+    expect not tab.is_visible("Value")
+    expect mill.elif.send(Server.overview.list(Query {})).page.rows.all(roll => roll.worth is none)
+  })
+}
+
+test "the rolls can be filtered, searched and sorted" {
+  play(() => {
+    tab = busy_mill().murat.open_tab("/")
+    tab.click(role(:link, "To plan"))
+    expect numbers(tab) == ["R-4", "R-3"]
+    tab.visit("/?search=poplin+r-1")
+    expect numbers(tab) == ["R-10", "R-1"]
+    tab.visit("/?sort=number")
+    expect numbers(tab) == ["R-1", "R-2", "R-3", "R-4", "R-10"]
+    tab.visit("/?sort=-length")
+    expect numbers(tab) == ["R-10", "R-1", "R-3", "R-2", "R-4"]
+  })
+}
+
+test "the second page starts where the first one ends" {
+  play(() => {
+    elif = inspector()
+    for number in 1..=27 { _ = add_roll(elif, "R-{number}", 10) }
+    expect numbers(elif.open_tab("/?page=2")) == ["R-2", "R-1"]
+  })
+}
