@@ -164,3 +164,29 @@ test "an inspector gets no plan, and no way to change an approved roll" with tes
     expect not tab.is_visible("Cutting plan") and not tab.is_visible("Record defect")
   })
 }
+
+test "the printed ticket has the cuts and who approved them, and no money" with test_tabs {
+  play(() => {
+    mill = open_mill()
+    mill.make_plan()
+    mill.approve()
+    tab = open_plan(mill)
+    expect tab.is_visible("Print cutting ticket")
+    tab.set_printing(true)
+    expect tab.texts(css("tbody tr"))[3]
+      == "3 Pazar · Seconds 30.00 – 40.50 m 10.50 m 5 of 5 allowed"
+    expect tab.has_text(css("main"), "Approved by Murat") and not tab.has_text(css("main"), "₺")
+  })
+}
+
+test "a plan for one buyer says so, and stays theirs when it's made again" with test_tabs {
+  play(() => {
+    mill = open_mill()
+    mill.murat.send(Server.plans.make(mill.roll_id, mill.pazar_id))
+    record(mill.elif, mill.roll_id, [hole(5, 1)])
+    tab = open_plan(mill)
+    expect tab.is_visible("Plan for all buyers")
+    tab.click("Plan again for the same buyer")
+    expect tab.has_text(css(".decision"), "Planned for Pazar only, by Murat")
+  })
+}

@@ -5,7 +5,7 @@ import ../../src/plans
 import ./drawing
 import ./words
 
-// The order is that of the cuts, so it can't be sorted.
+// The order is that of the cuts, so it can't be sorted. A printout leaves out the last two columns.
 pub view CutList(plan: ShownPlan) {
   live columns = [
     data_table.column("piece", "Piece", cell_class: "wrap", has_data: false),

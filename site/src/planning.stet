@@ -44,6 +44,11 @@ pub view Planning(roll: ShownRoll) {
 
 fn by(signed: Signed) -> Text { "by {signed.name} on {locale.date_time(signed.at)}" }
 
+fn only_for(plan: ShownPlan) -> Text {
+  bid = plan.bids.first_where(it => it.buyer_id == plan.only_buyer_id) else return ""
+  " for {bid.buyer} only,"
+}
+
 // Says where the plan stands, and offers the next step.
 view Decision(plan: ShownPlan) {
   live decision = calls.deciding_on(plan.token)
@@ -64,10 +69,13 @@ view Decision(plan: ShownPlan) {
     <div class="alert success decision">
       <p><strong>"Approved"</strong> " {by(signed)}."</p>
       <button class="ghost" on.click={await withdraw()}>"Withdraw approval"</button>
+      <button class="primary" on.click={Window.print()}>
+        <Icon name={icons.printer}/>"Print cutting ticket"
+      </button>
     </div>
   } else if plan.standing is :current {
     <div class="alert decision">
-      <p><strong>"Waiting for approval."</strong> " Planned {by(plan.made)}."</p>
+      <p><strong>"Waiting for approval."</strong> " Planned{only_for(plan)} {by(plan.made)}."</p>
       <button class="primary" on.click={await approve()}>
         <Icon name={icons.check}/>"Approve plan"
       </button>
@@ -78,6 +86,8 @@ view Decision(plan: ShownPlan) {
 }
 
 view OutOfDate(plan: ShownPlan) {
+  live roll_id = plan.token.roll_id
+
   <div class="alert warning decision" role="status">
     <p>
       <strong>"This plan can't be approved. "</strong>
@@ -88,11 +98,15 @@ view OutOfDate(plan: ShownPlan) {
       }
     </p>
     if plan.standing is not :reopened {
-      <button class="primary" on.click={await Server.plans.make(plan.token.roll_id, none)}>
-        <Icon name={icons.refresh_cw}/>"Plan again"
+      if plan.only_buyer_id is not none {
+        <button on.click={await Server.plans.make(@roll_id, none)}>"Plan for all buyers"</button>
+      }
+      <button class="primary" on.click={await Server.plans.make(@roll_id, plan.only_buyer_id)}>
+        <Icon name={icons.refresh_cw}/>
+        if plan.only_buyer_id is none { "Plan again" } else { "Plan again for the same buyer" }
       </button>
     }
-    if plan.standing is :cloth_changed { <SincePlanned roll_id={plan.token.roll_id}/> }
+    if plan.standing is :cloth_changed { <SincePlanned roll_id={@roll_id}/> }
   </div>
 }
 
