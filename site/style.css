@@ -60,6 +60,9 @@ dialog.wide-dialog form { max-width: none }
 .roll-panel > section > header { display: flex; flex-wrap: wrap; align-items: center; justify-content: space-between; gap: .5rem }
 .roll-panel h2 { margin: 0 }
 
+.share { display: flex; align-items: center; gap: .75rem }
+.share > progress { width: 8rem }
+
 /* A printed plan is the cutting ticket. It goes to the shop floor, so it has no money on it. */
 @media print {
   .money, .bids, .cut-list tr > :nth-last-child(-n + 2) { display: none !important }

@@ -83,3 +83,10 @@ pub fn plan(db: State, user: User, roll_id: Str) -> Plan? {
   permit(user, :manage)
   unseal(user, try db.plans.get(roll_id))
 }
+
+// With no `since`, this gives them all.
+pub fn approved_plans(db: State, user: User, since: Moment?) -> List<Plan> {
+  permit(user, :manage)
+  roll_ids = db.rolls.all_by(it => it.approved_at).after(since).keys()
+  roll_ids.map(id => plan(db, user, id) else panic("an approved roll has a plan"))
+}

@@ -38,10 +38,13 @@ pub fn Roll.with_cloth(self, take changed: Cloth) -> Roll {
   Roll { ..self, cloth: changed, revision: @revision + 1 }
 }
 
-pub data RollIndexes { number: store.Index<Text> }
+pub data RollIndexes { number: store.Index<Text>, approved_at: store.Index<Moment> }
 
 pub RollIndexes is store.Indexes<Text, Roll> {
-  fn add_keys(edit self, _id: Text, roll: Roll) { @number.add_unique(name_key(roll.number)) }
+  fn add_keys(edit self, _id: Text, roll: Roll) {
+    @number.add_unique(name_key(roll.number))
+    if roll.stage is :approved(signature) { @approved_at.add(signature.at) }
+  }
 }
 
 // Names are compared without case or accents, so that "IŞIK" and "Işık" are the same.

@@ -45,6 +45,9 @@ pub view Shell(children: view()) in Layout {
           <a href="/buyers" aria-current={if @place == "buyers" { "page" }}>
             <Icon name={icons.handshake}/>"Buyers"
           </a>
+          <a href="/output" aria-current={if @place == "output" { "page" }}>
+            <Icon name={icons.chart_column}/>"Output"
+          </a>
           <a href="/people" aria-current={if @place == "people" { "page" }}>
             <Icon name={icons.users}/>"People"
           </a>
