@@ -3,12 +3,16 @@
 /* Indigo, on the warm gray of undyed cloth. The build works out the page's colors from these. */
 @palette { color: #2f4699; gray: warm }
 
+main > .stats { margin-bottom: 1rem }
 .short-form { max-width: 28rem }
 
 .me { display: flex; align-items: center; gap: .5rem; color: inherit; text-decoration: none; line-height: 1.15 }
 .me small { display: block; color: var(--muted-foreground) }
 
 .sign-in { width: 100%; max-width: 24rem; margin-inline: auto }
+main > .sign-in { margin-top: 10vh }
+.emblem { display: grid; grid-template-columns: 5fr 1fr 3fr; gap: 3px; height: 2.5rem }
+.emblem > span { border-radius: .25rem; background-color: var(--grade) }
 .signed-out { visibility: hidden }
 .sign-in-again { width: 26rem; border: 0; background: none; box-shadow: none }
 .sign-in-again[open] { display: grid; gap: 1rem }
@@ -28,6 +32,8 @@ fieldset[name=code] { display: contents }
 }
 
 .defects { max-height: 36rem }
+.row-buttons { display: inline-flex; gap: .25rem }
+.stats.tallies { grid-template-columns: repeat(3, 1fr); column-gap: 1rem }
 
 dialog.wide-dialog { width: 52rem }
 dialog.wide-dialog form { max-width: none }
@@ -58,10 +64,16 @@ dialog.wide-dialog form { max-width: none }
 .roll-panel { display: grid; grid-template-columns: minmax(0, 1fr); gap: 1.75rem }
 .roll-panel > section { display: grid; grid-template-columns: minmax(0, 1fr); gap: .5rem }
 .roll-panel > section > header { display: flex; flex-wrap: wrap; align-items: center; justify-content: space-between; gap: .5rem }
-.roll-panel h2 { margin: 0 }
+.roll-panel > p { max-width: none; margin: 0 }
+.roll-panel > section h2 { margin: 0 }
 
 .share { display: flex; align-items: center; gap: .75rem }
 .share > progress { width: 8rem }
+
+@media screen and (max-width: 40rem) {
+  .stats > .money { grid-column: 1 / -1 }
+  .row-buttons { gap: 1.25rem }
+}
 
 /* A printed plan is the cutting ticket. It goes to the shop floor, so it has no money on it. */
 @media print {

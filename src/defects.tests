@@ -1,6 +1,7 @@
 import tasks
-import test_tabs { BrowserTab, becomes_true, css, role, wait }
+import test_tabs { BrowserTab, becomes_true, css, open_blank_tab, role, wait }
 import server/scenarios
+import ./account { sign_in_by_form, signed_in }
 import ./main { play }
 import ./mill { add_roll, hole, inspector, manager, meters_covered, record, shown, stain }
 
@@ -170,5 +171,19 @@ test "each defect is drawn where it is on the roll, with its score" with test_ta
 
     tab.click(css(".cloth .score", text: "4"))
     expect tab.is_visible("Correct the hole at 30.00 m")
+  })
+}
+
+test "an inspector whose browser is in Turkish can type a decimal comma" with test_tabs {
+  play(() => {
+    id = add_roll(inspector(), "R-1", 30.5)
+    tab = open_blank_tab()
+    tab.set_language("tr")
+    tab.visit("/rolls/{id}")
+    sign_in_by_form(tab, "Elif", "a-password")
+    fill_in(tab, "12,4", "13,05", "Stain", "3 points")
+    tab.click("Record defect")
+    expect shown(signed_in("Elif"), id).cloth.defects.map(it => "{it.start} {it.end}")
+      == ["12.40 13.05"]
   })
 }

@@ -161,6 +161,7 @@ test "an inspector gets no plan, and no way to change an approved roll" with tes
     mill.approve()
     tab = mill.elif.open_tab("/rolls/{mill.roll_id}?show=plan")
     expect tab.count(css("tbody tr")) == 5 and not tab.screen().contains("₺")
+    expect tab.has_text(css(".alert"), "it's locked until a manager withdraws the approval")
     expect not tab.is_visible("Cutting plan") and not tab.is_visible("Record defect")
   })
 }

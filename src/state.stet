@@ -61,8 +61,8 @@ pub data Buyer { name: BuyerName, grades: Grades, is_paused: Bool = false }
 pub type Standing = current | cloth_changed | reopened | prices_changed
 
 pub fn standing(plan: Plan, roll: Roll, price_revision: Int) -> Standing {
-  if plan.roll_revision != roll.revision or plan.cloth != roll.cloth { return :cloth_changed }
   if roll.stage is :inspecting { return :reopened }
+  if plan.roll_revision != roll.revision or plan.cloth != roll.cloth { return :cloth_changed }
   if plan.price_revision != price_revision { return :prices_changed }
   :current
 }

@@ -6,6 +6,7 @@
 .grade > small { grid-column: 1 / -1 }
 
 @media (max-width: 48rem) {
-  .grade { grid-template-columns: 1fr 1fr auto }
-  .grade > button { grid-area: 1 / 3 / 3 }
+  .grade { grid-template-columns: 1fr 1fr; align-items: end }
+  .grade > button { grid-area: 3 / 2; justify-self: end; margin: 0 }
+  .grade > small { grid-area: 3 / 1; align-self: center }
 }

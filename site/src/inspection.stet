@@ -14,16 +14,25 @@ pub view Inspection(roll: ShownRoll, may_edit: Bool) {
   live cloth = roll.cloth
   var open_id: Int? = none
 
-  <dl class="stats">
+  match roll.version.stage {
+    :inspecting => {}
+    :inspected => <p class="alert">
+      "The inspection is finished. If a defect changes now, any plan has to be made again."
+    </p>
+    :approved(_) => <p class="alert success">
+      "This roll's plan has been approved, so it's locked until a manager withdraws the approval."
+    </p>
+  }
+  <dl class="stats tallies">
     <div><dt>"Defects"</dt><dd>"{@cloth.defects.size}"</dd></div>
-    <div><dt>"Penalty points"</dt><dd>"{@cloth.points()}"</dd></div>
+    <div><dt>"Points"</dt><dd>"{@cloth.points()}"</dd></div>
     <div>
       <dt>"Points per meter"</dt>
       <dd>{words.points_per_meter(@cloth.points(), @cloth.length)}</dd>
     </div>
   </dl>
-  <RollDrawing cloth={@cloth} on.pick={@open_id = value.id}/>
   if may_edit { <NewDefectForm roll_id={roll.id}/> }
+  <RollDrawing cloth={@cloth} on.pick={@open_id = value.id}/>
   <DefectTable roll={roll} may_edit={may_edit} on.open={@open_id = value}/>
   if may_edit and @cloth.defects.first_where(it => it.id == @open_id) is some(defect) {
     <CorrectionDialog roll_id={roll.id} defect={defect} on.close={@open_id = none}/>
@@ -63,7 +72,9 @@ view DefectTable(roll: ShownRoll, may_edit: Bool, on.open: Int) {
         "kind" => "{defect.kind.label}"
         "points" => <span class="score score-{defect.points}">"{defect.points}"</span>
         "note" => "{defect.note}"
-        else => <DefectButtons roll_id={roll.id} defect={defect} on.open={on.open(defect.id)}/>
+        else => <span class="row-buttons">
+          <DefectButtons roll_id={roll.id} defect={defect} on.open={on.open(defect.id)}/>
+        </span>
       }
     }
   </data_table.Table>
