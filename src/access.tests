@@ -1,9 +1,16 @@
+import calls { Edit, Seen }
 import server/access_test { Customer }
-import server/scenarios { anonymous }
+import server/scenarios { TestClient, anonymous }
 import server/two_worlds
 import ./account { joined, signed_in }
+import ../share/grade { Grade, Price }
+import ./buyers { Terms }
+import ./defects
 import ./main { play }
+import ./mill { add_buyer, add_roll, ege, finish, hole, open_mill, pazar, record, shown }
 import ./people { invited }
+import ./plans
+import ./state { BuyerName, Grades, RollNumber }
 
 // This fails if someone can use what isn't for their role, or go on after they've left. It finds
 // each export by itself. The whole mill works on the same rolls, so those are listed as shared.
@@ -19,13 +26,43 @@ test "each route keeps users apart" with scenarios {
   ])
 }
 
-// The test above lets a `:shared` route send anything. This one plays a scene twice, changing only
-// a secret, and fails if any route then sends an outsider something different. Copy it for each
-// thing that your app hides, such as a private title or a bid.
-test "only staff can tell what a member's email address is" with scenarios {
+// The test above lets a `:shared` route send anything. These play a scene twice, changing only a
+// secret, and fail if any route then sends an outsider something different.
+test "an inspector can't tell what a buyer pays, or how a roll will be cut" with scenarios {
+  set_time_limit(5m)
+  is_approved = each(true, false)
+  two_worlds.run(play, worlds => {
+    mill = open_mill()
+    _ = worlds.secretly_either(
+      owner: mill.murat,
+      outsiders: [mill.elif, anonymous()],
+      () => mill.murat.post_call(Server.buyers.add(third_buyer(1))),
+      () => mill.murat.post_call(Server.buyers.add(third_buyer(500))),
+    )
+
+    mill.make_plan()
+    correct_a_defect(mill.elif, mill.roll_id)
+    mill.make_plan()
+    if is_approved { mill.approve() }
+  })
+}
+
+fn third_buyer(price: Price) -> Terms {
+  Terms { name: "Bursa", grades: [Grade { ..pazar.grades[0], price }] }
+}
+
+// The tests can't make up an edit that fits a saved defect, so they're shown one.
+fn correct_a_defect(who: TestClient, roll_id: Str) {
+  record(who, roll_id, [hole(1, 1)])
+  defect_id = shown(who, roll_id).version.revision - 1
+  _ = who.send(Server.defects.correct(roll_id, defect_id, Edit.of(hole(1, 1), hole(1, 2))))
+}
+
+test "only a manager can tell what someone's email address is" with scenarios {
   set_time_limit(5m)
   two_worlds.run(play, worlds => {
     (admin, (bo, _)) = (signed_in("admin"), invited("bo"))
+    correct_a_defect(bo, add_roll(bo, "R-1", 30))
     _ = worlds.secretly_either(
       owner: admin,
       outsiders: [bo, anonymous()],
@@ -41,6 +78,8 @@ const only_for_admins = """
   /_calls/people/set_disabled
   """
 
+const only_for_inspectors = "/_calls/defects/* /_calls/rolls/* except /_calls/rolls/one"
+
 // This is called for each of two users, on one server. If the test can't make an export work, it
 // prints a line to add here, and a release waits for that.
 fn set_up_users(name: Str) -> Customer {
@@ -48,6 +87,12 @@ fn set_up_users(name: Str) -> Customer {
   expect signed_out.post("/_calls/sign_out", "").status() == 204
   ((clerk, _), (leaver, leaver_id)) =
     (invited("clerk-{name}", :manager), invited("left-{name}", :manager))
+  roll_id = add_roll(user, RollNumber.of(name) else panic("that's short enough"), 30)
+  correct_a_defect(user, roll_id)
+  finish(user, roll_id)
+  grades: Grades = [ege.grades[0], Grade { ..pazar.grades[0], id: 2 }]
+  _ = add_buyer(clerk, Terms { name: BuyerName.of(name) else panic("that's short enough"), grades })
+  clerk.send(Server.plans.make(roll_id, none))
   Customer {
     people: [user],
     staff: [copy admin, copy clerk],  // They may see every user's data.
@@ -55,7 +100,11 @@ fn set_up_users(name: Str) -> Customer {
       "/_calls/people/*", "/_calls/buyers/*", "/_calls/plans/*", "/_calls/output/*",
       "/_calls/approvals/*",
     ],
-    refused: [(signed_out, "/_calls/account/me"), (clerk, only_for_admins)],
+    refused: [
+      (signed_out, "/_calls/account/me"),
+      (clerk, only_for_admins),
+      (clerk, only_for_inspectors),
+    ],
     leavers: [(leaver, admin.new_call(Server.people.set_disabled(leaver_id, true)))],
   }
 }
