@@ -1,0 +1,118 @@
+#!/usr/bin/env python3
+"""Plans and approves the largest roll that's allowed, for 20 buyers with 12 grades each, on the
+built server. It checks the plan with arithmetic of its own, and that the plan outlasts a kill."""
+import http.client
+import json
+import os
+import random
+import subprocess
+import time
+from decimal import Decimal
+
+PORT = int(os.environ["PORT"])
+ADMIN = {"email": "admin@example.com", "password": "a-long-password"}
+LENGTH = Decimal("999.99")
+headers = {"Content-Type": "application/json", "Origin": f"http://127.0.0.1:{PORT}"}
+
+
+def request(method, path, body=None):
+    connection = http.client.HTTPConnection("127.0.0.1", PORT, timeout=40)
+    connection.request(method, path, body, headers)
+    reply = connection.getresponse()
+    if cookie := reply.getheader("Set-Cookie"):
+        headers["Cookie"] = cookie.split(";")[0]
+    return reply.status, reply.read()
+
+
+def call(name, expected=200, **arguments):
+    status, body = request("POST", f"/_calls/{name}", json.dumps(arguments))
+    assert status == expected, (name, status, body)
+    return json.loads(body or "null", parse_float=Decimal)
+
+
+def start():
+    settings = {"ADMIN_EMAIL": ADMIN["email"], "ADMIN_PASSWORD": ADMIN["password"]}
+    server = subprocess.Popen([os.environ["PROGRAM"]], env=os.environ | settings)
+    for _ in range(200):
+        try:
+            request("GET", "/healthz")
+            return server
+        except OSError:
+            time.sleep(0.1)
+    server.kill()
+    raise SystemExit("the server didn't start")
+
+
+def add_buyers():
+    grades = {}
+    for buyer in range(20):
+        rows = []
+        for number in range(12):
+            limit = random.randint(0, 300)
+            rows.append({
+                "id": number,
+                "name": f"Grade {number}",
+                "min_length": random.randint(1, 30),
+                "max_points_per_meter": limit / 100,
+                "price": (40_000 - 100 * limit + random.randint(0, 999)) / 100,
+            })
+            grades[f"Buyer {buyer}", f"Grade {number}"] = rows[-1]
+        call("buyers/add", terms={"name": f"Buyer {buyer}", "grades": rows})
+    return grades
+
+
+def add_roll():
+    roll_id = call("rolls/add", tag={"number": "R-1", "fabric": "", "length": float(LENGTH)})
+    for _ in range(1_000):
+        at = random.randint(0, 99_800)
+        finding = {
+            "start": at / 100,
+            "end": (at + random.randint(1, 150)) / 100,
+            "points": random.randint(1, 4),
+            "kind": "stain",
+            "note": "ş" * 200,
+        }
+        call("defects/add", roll_id=roll_id, finding=finding)
+    refusal = call("defects/add", expected=400, roll_id=roll_id, finding=finding)
+    assert refusal["message"] == "A roll can have at most 1,000 defects.", refusal
+    call("rolls/finish", seen=call("rolls/one", id=roll_id)["version"])
+    return roll_id
+
+
+def check(plan, grades):
+    at = 0
+    for part in plan["parts"]:
+        assert part["from"] == at and at % 1 == 0, part
+        at = part["to"]
+        if sale := part.get("sale"):
+            grade, length = grades[sale["buyer"], sale["grade"]], part["to"] - part["from"]
+            points = sum(
+                defect["points"]
+                for defect in plan["cloth"]["defects"]
+                if defect["start"] < part["to"] and defect["end"] > part["from"]
+            )
+            assert length >= grade["min_length"], part
+            assert points <= Decimal(str(grade["max_points_per_meter"])) * length, part
+    assert at == LENGTH
+    assert plan["worth"] >= max(bid["worth"] for bid in plan["bids"]) > 0
+
+
+random.seed(1)
+server = start()
+try:
+    call("account/sign_in", **ADMIN)
+    grades, roll_id = add_buyers(), add_roll()
+    began = time.monotonic()
+    call("plans/make", roll_id=roll_id, only_buyer_id=None)
+    print(f"planned in {time.monotonic() - began:.2f} s")
+    plan = call("plans/of_roll", roll_id=roll_id)
+    check(plan, grades)
+    call("approvals/approve", seen=plan["token"])
+
+    server.kill()
+    server.wait()
+    server = start()
+    saved = call("plans/of_roll", roll_id=roll_id)
+    assert saved["parts"] == plan["parts"] and saved["approved"]["name"] == "Admin"
+finally:
+    server.kill()
