@@ -34,19 +34,20 @@ pub data Cloth { length: Length, defects: List<Defect> = [] }
 // Whether the defect counts against the cloth between two positions, in centimeters. One that only
 // touches an end doesn't, unless it's a spot, which could end up on either side of the cut.
 pub fn Defect.counts_between(self, from: Int, to: Int) -> Bool {
-  // A defect that crosses a cut counts on both sides of it.
-  claim if from < to and @start.units < to < @end.units { result }
-  claim if from < to and @start.units < from < @end.units { result }
-
-  // A buyer is never handed a defect that wasn't counted, or charged for one that's elsewhere.
-  claim if from <= @start.units and @end.units <= to { result }
-  claim if @end.units < from or @start.units > to { not result }
-
   if @start == @end { from <= @start.units <= to } else { @start.units < to and @end.units > from }
 }
 
 // A defect counts with all of its points or none, however little of it is in this part.
 pub fn Defect.points_between(self, from: Int, to: Int) -> Int {
+  // A defect that crosses a cut counts fully on both sides of it.
+  claim if from < to and @start.units < to < @end.units { result == @points }
+  claim if from < to and @start.units < from < @end.units { result == @points }
+
+  // A buyer is never handed a defect that wasn't counted, and one that's elsewhere costs nothing.
+  claim if from < to and @start.units < to and @end.units > from { result == @points }
+  claim if from <= @start.units and @end.units <= to and @start == @end { result == @points }
+  claim if @end.units < from or @start.units > to { result == 0 }
+
   if @counts_between(from, to) { @points } else { 0 }
 }
 

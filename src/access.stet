@@ -20,7 +20,15 @@ table does(role: Role, job: Job) -> Bool {
   _          | _        => false
 }
 
-pub fn may(rank: Int, job: Job) -> Bool { does(roles.with_rank(rank), job) }
+pub fn may(rank: Int, job: Job) -> Bool {
+  // The rules and the mutations both ask this, so only these claims would notice a slip in it.
+  claim if job is :manage { result == (rank >= Role.manager.rank()) }
+  claim if job is :inspect {
+    result == (rank < Role.manager.rank() or rank >= Role.admin.rank())
+  }
+
+  does(roles.with_rank(rank), job)
+}
 
 table refusal(job: Job) -> Str {
   :inspect => "Only an inspector can change what's recorded about a roll."

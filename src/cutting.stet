@@ -46,6 +46,16 @@ pub fn is_sound(cloth: Cloth, segments: [Segment]) -> Bool {
     segments.sum(segment => segment.length()) == cloth.length.units
   }
 
+  // No cut is between whole meters, and no buyer gets a piece that they could send back.
+  claim if result {
+    every segment in segments {
+      segment.from % 100 == 0
+        and if segment.offer is some(sold) {
+          is_fit_for(sold.grade, cloth, segment.from, segment.to)
+        }
+    }
+  }
+
   var at = 0
   for done, segment in segments {
     invariant is_begun(cloth, segments[..done], at)
@@ -55,6 +65,13 @@ pub fn is_sound(cloth: Cloth, segments: [Segment]) -> Bool {
   }
 
   at == cloth.length.units
+}
+
+// The buyer's own test of a piece, in ten-thousandths of a point.
+pub spec fn is_fit_for(grade: Grade, cloth: Cloth, from: Int, to: Int) -> Bool {
+  points = cloth.defects.sum(defect => defect.points_between(from, to))
+  to - from >= grade.min_length.units
+    and points * 10_000 <= grade.max_points_per_meter.units * (to - from)
 }
 
 pub spec fn is_cutting(cloth: Cloth, segments: [Segment]) -> Bool {

@@ -12,6 +12,8 @@ import ./cutting { Centimeters, Offer, Segment, is_begun, is_cutting, sells_only
 // Of the ways that are worth the most, this gives one with the fewest cuts.
 pub fn best_cutting(cloth: Cloth, offers: [Offer]) -> List<Segment> {
   claim is_cutting(cloth, result) and sells_only(result, offers)
+
+  // No other sound way to cut the roll for these offers is worth more.
   claim every other: List<Segment> {
     if is_cutting(cloth, other) and sells_only(other, offers) {
       cutting.total(other) <= cutting.total(result)
