@@ -11,6 +11,7 @@ import ./mill { add_buyer, add_roll, ege, finish, hole, open_mill, pazar, record
 import ./people { invited }
 import ./plans
 import ./state { BuyerName, Grades, RollNumber }
+import ./rolls
 
 // This fails if someone can use what isn't for their role, or go on after they've left. It finds
 // each export by itself. The whole mill works on the same rolls, so those are listed as shared.
@@ -42,6 +43,7 @@ test "an inspector can't tell what a buyer pays, or how a roll will be cut" with
 
     mill.make_plan()
     correct_a_defect(mill.elif, mill.roll_id)
+    try_each_decision(mill.elif, mill.roll_id)
     mill.make_plan()
     if is_approved { mill.approve() }
   })
@@ -49,6 +51,16 @@ test "an inspector can't tell what a buyer pays, or how a roll will be cut" with
 
 fn third_buyer(price: Price) -> Terms {
   Terms { name: "Bursa", grades: [Grade { ..pazar.grades[0], price }] }
+}
+
+// These need the roll as it's saved, which the tests can't make up. It ends up as it was.
+fn try_each_decision(who: TestClient, roll_id: Str) {
+  roll = shown(who, roll_id)
+  _ = who.send(Server.rolls.correct(roll_id, Edit.of(roll.tag, roll.tag)))
+  expect who.send(Server.rolls.delete(Seen.of(roll.version))) fails e and e.kind is :invalid
+  who.send(Server.rolls.reopen(Seen.of(roll.version)))
+  finish(who, roll_id)
+  who.send(Server.rolls.delete(Seen.of(shown(who, add_roll(who, "spare", 10)).version)))
 }
 
 // The tests can't make up an edit that fits a saved defect, so they're shown one.
