@@ -168,9 +168,21 @@ test "each defect is drawn where it is on the roll, with its score" with test_ta
     expect tab.texts(css(".ruler span"))
       == ["0", "5", "10", "15", "20", "25", "30", "35", "40.00 m"]
     expect meters_covered(tab, css(".extent"), 40.0) == [(10, 14), (30, 30)]
+    expect meters_covered(tab, css(".cloth .score"), 40.0) == [(12, 12), (30, 30)]
+    expect meters_covered(tab, css(".ruler span", text: "25"), 40.0)[0].0 == 25
 
     tab.click(css(".cloth .score", text: "4"))
     expect tab.is_visible("Correct the hole at 30.00 m")
+  })
+}
+
+test "a long roll is drawn in strips that all have the same scale" with test_tabs {
+  play(() => {
+    elif = inspector()
+    tab = elif.open_tab("/rolls/{add_roll(elif, "R-1", 90)}")
+    expect tab.texts(css(".ruler .last")) == ["50.00 m", "90.00 m"]
+    strips = tab.bounding_boxes(css(".cloth"))
+    expect (50.0 * strips[1].width / strips[0].width).round() == 40.0
   })
 }
 

@@ -71,6 +71,15 @@ test "the rolls can be filtered, searched and sorted" {
   })
 }
 
+test "rolls are sorted by their points, and not by how many defects they have" {
+  play(() => {
+    elif = inspector()
+    record(elif, add_roll(elif, "R-1", 10), [hole(1, 4)])
+    record(elif, add_roll(elif, "R-2", 10), [hole(1, 1), hole(2, 1)])
+    expect numbers(elif.open_tab("/?sort=-points")) == ["R-1", "R-2"]
+  })
+}
+
 test "the second page starts where the first one ends" {
   play(() => {
     elif = inspector()

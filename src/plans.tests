@@ -134,7 +134,9 @@ test "a new defect takes the Approve button away, until the roll is planned agai
     record(mill.elif, mill.roll_id, [hole(0.5, 4)])
     expect becomes_true(5s, () => not tab.is_visible("Approve plan"))
     expect tab.has_text(css(".decision"), "An inspector has changed the roll since it was made.")
+    expect tab.count(css(".cloth .score")) == 5  // The old plan is drawn with the defects it had.
     tab.click("Plan again")
+    expect tab.count(css(".cloth .score")) == 6
     tab.click("Approve plan")
     expect mill.plan().worth == 3_120 and mill.plan().approved is not none
   })

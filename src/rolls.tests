@@ -1,5 +1,6 @@
 import test_tabs { css, role }
 import server/scenarios { anonymous, kill, start }
+import ./history
 import ./main { play }
 import ./mill { add_roll, hole, inspector, manager, record, shown }
 
@@ -90,6 +91,7 @@ test "an inspector finishes an inspection, reopens it, and deletes the roll"
     tab.click("Delete roll")
     tab.click("Delete")
     expect tab.address() == "/" and tab.is_visible("No rolls have been recorded yet.")
+    expect elif.send(Server.history.of_roll(id)).is_empty()
     tab.visit("/rolls/{id}")
     expect tab.is_visible("There's no such roll. It may have been deleted.")
   })
