@@ -11,10 +11,10 @@ import ./state { Fabric, RollNumber, Stage, State }
 pub data Tag { number: RollNumber, fabric: Fabric, length: Length }
 
 // What a decision about a roll depends on.
-pub data Version { id: Text, number: Text, revision: Int, stage: Stage }
+pub data Version { id: Text, tag: Tag, revision: Int, stage: Stage }
 
 fn Version.new(id: Str, roll: state.Roll) -> Version {
-  Version { id, number: roll.number, revision: roll.revision, stage: roll.stage }
+  Version { id, tag: Tag(roll), revision: roll.revision, stage: roll.stage }
 }
 
 pub data ShownRoll { id: Text, tag: Tag, cloth: Cloth, version: Version }

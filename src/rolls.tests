@@ -111,3 +111,14 @@ test "a roll isn't finished or deleted by a manager, or from a screen that's beh
     }
   })
 }
+
+test "a roll isn't deleted by someone who hasn't seen its corrected tag" with scenarios {
+  play(() => {
+    elif = inspector()
+    id = elif.send(Server.rolls.add(poplin))
+    seen = Seen.of(shown(elif, id).version)
+    correction = Edit.of(poplin, Tag { ..poplin, fabric: "Twill" })
+    _ = inspector("Can").send(Server.rolls.correct(id, correction))
+    expect elif.send(Server.rolls.delete(seen)) fails e and e.code == "changed_elsewhere"
+  })
+}
