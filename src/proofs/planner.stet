@@ -61,6 +61,7 @@ proof fn none_is_better(
   claim cutting.total(other[..count]) + steps[(cutting.start_of(other, count) + 99) / 100].worth
     <= steps[0].worth
 
+  // By induction: the last of those segments runs between two marks, so the planner tried it.
   if count > 0 {
     none_is_better(cloth, offers, steps, other, count - 1)
     segment = other[count - 1]
