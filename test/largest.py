@@ -25,7 +25,7 @@ def request(method, path, body=None):
 
 
 def call(name, expected=200, **arguments):
-    status, body = request("POST", f"/_calls/{name}", json.dumps(arguments))
+    status, body = request("POST", f"/_calls/{name}", json.dumps(arguments, default=float))
     assert status == expected, (name, status, body)
     return json.loads(body or "null", parse_float=Decimal)
 
@@ -62,7 +62,7 @@ def add_buyers():
 
 
 def add_roll():
-    roll_id = call("rolls/add", tag={"number": "R-1", "fabric": "", "length": float(LENGTH)})
+    roll_id = call("rolls/add", tag={"number": "R-1", "fabric": "", "length": LENGTH})
     for _ in range(1_000):
         at = random.randint(0, 99_800)
         finding = {
