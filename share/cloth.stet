@@ -48,7 +48,17 @@ pub fn Defect.points_between(self, from: Int, to: Int) -> Int {
   claim if from <= @start.units and @end.units <= to and @start == @end { result == @points }
   claim if @end.units < from or @start.units > to { result == 0 }
 
+  // One that only touches a cut, as 9.50 to 10.00 m does at 10 m, doesn't count beyond it.
+  claim if @start < @end and (@end.units == from or @start.units == to) { result == 0 }
+
   if @counts_between(from, to) { @points } else { 0 }
+}
+
+// Cutting can't make a defect go away, wherever the cut falls.
+pub proof fn no_cut_hides(defect: Defect, from: Int, cut: Int, to: Int) {
+  require from < cut < to
+  claim max(defect.points_between(from, cut), defect.points_between(cut, to))
+    == defect.points_between(from, to)
 }
 
 pub fn Cloth.points_between(self, from: Int, to: Int) -> Int {
