@@ -5,7 +5,7 @@ import server/private_rows { Private }
 import ./access
 import ./account
 import ./history
-import ./plan { Plan, Signature }
+import ./plan { Plan, Signature, next_token }
 import ./plan_view { PlanToken }
 import ./state { Standing, State, office }
 
@@ -21,7 +21,7 @@ export mutation approve(user: User, edit db: State, edit tx: Tx, seen: Seen<Plan
     fail calls.invalid(reason)
   }
 
-  roll.stage = :approved(Signature { user_id: user.id, at: tx.now })
+  roll.stage = :approved(Signature { user_id: tx.user_id, at: tx.now })
   db.rolls.put(roll_id, roll)
   history.log(edit db, edit tx, roll_id, :approved)
 }
@@ -40,7 +40,7 @@ export mutation withdraw(user: User, edit db: State, edit tx: Tx, seen: Seen<Pla
   if roll.stage is not :approved(_) { fail calls.invalid("This roll is no longer approved.") }
 
   var plan = seen_plan(db, user, seen)
-  plan.token = tx.new_id()
+  plan.token = next_token(edit tx, plan.token)
   roll.stage = :inspected
   db.plans.put(roll_id, Private(office, plan))
   db.rolls.put(roll_id, roll)

@@ -1,4 +1,5 @@
 // A saved plan for one roll.
+import server/backend { Tx }
 import ../share/cloth { Cloth }
 import ./cutting
 import ./cutting { Offer, Segment }
@@ -25,6 +26,13 @@ pub data Plan {
   comparison: Comparison,
   made: Signature,
 } where cutting.is_sound(cloth, segments)
+
+// The store promises that its ids go up, but not in a claim, so the proofs need this check.
+pub fn next_token(edit tx: Tx, last: Str) -> Text {
+  token = tx.new_id()
+  if token <= last { panic("a new id sorts after every earlier one") }
+  token
+}
 
 pub fn offers_of(buyer_id: Str, offers: [Offer]) -> List<Offer> {
   offers.filter(offer => offer.buyer_id == buyer_id)

@@ -40,7 +40,7 @@ export mutation make(user: User, edit db: State, edit tx: Tx, roll_id: Text, onl
   }
 
   made = Plan {
-    token: tx.new_id(),
+    token: plan.next_token(edit tx, access.plan(db, user, roll_id)?.token else ""),
     roll_revision: roll.revision,
     price_revision: db.price_revision,
     cloth: roll.cloth,

@@ -2,7 +2,7 @@
 // rules.tests breaks each one on purpose.
 import server/private_rows
 import ./access
-import ./plan { Plan }
+import ./plan { Plan, Signature }
 import ./state { Roll, State }
 
 // The cloth, the tag and the inspection are an inspector's to change, and the approval a manager's.
@@ -55,6 +55,31 @@ pub fn approved_rolls_are_fixed(before: State, after: State) -> Bool {
     and after.plans.all_changes(before.plans, (id, _, _) => not is_approved(after.rolls.get(id)))
 }
 
+// `own` says who is making this change, and when.
+pub fn approvals_are_signed(before: State, after: State, own: Signature) -> Bool {
+  after.rolls.all_changes(before.rolls, (_, _, now) => {
+    some(:approved(signature)) = now?.stage else return true
+    signature == own
+  })
+}
+
+// A token only ever goes up, so one that has been replaced can't come back.
+pub fn tokens_are_replaced(before: State, after: State) -> Bool {
+  after.plans.all_changes(before.plans, (id, _, _) => has_later_token(before, after, id))
+    and after.rolls.all_changes(before.rolls, (id, was, _) => {
+      not is_approved(was) or has_later_token(before, after, id)
+    })
+}
+
+// The plan has to stay too, or its roll could be deleted in two steps.
+pub fn planned_rolls_are_kept(before: State, after: State) -> Bool {
+  after.rolls.all_changes(before.rolls, (id, _, now) => now is not none or not before.plans.has(id))
+    and after.plans.all_changes(
+      before.plans,
+      (id, _, now) => now is not none and after.rolls.has(id),
+    )
+}
+
 // An event is in the name of whoever made the change, and only goes when its roll is deleted.
 pub fn history_is_kept(before: State, after: State, user_id: Str) -> Bool {
   after.events.all_changes(before.events, (key, was, now) => {
@@ -70,6 +95,11 @@ fn is_approved(roll: Roll?) -> Bool { roll?.stage is some(:approved(_)) }
 
 fn has_same_buyers(before: State, after: State) -> Bool {
   after.buyers.all_changes(before.buyers, (_, _, _) => false)
+}
+
+fn has_later_token(before: State, after: State, roll_id: Str) -> Bool {
+  was = saved_plan(before, roll_id) else return true
+  saved_plan(after, roll_id) is some(now) and now.token > was.token
 }
 
 fn saved_plan(db: State, roll_id: Str) -> Plan? {

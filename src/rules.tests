@@ -40,6 +40,16 @@ fn is_allowed(
   saved: Plan? = current_plan,
   make_edit: fn(edit State),
 ) -> Bool {
+  broken_rule(role, stage, saved, make_edit) is none
+}
+
+// The same, but it names the first rule that's broken, so that another can't cover for it.
+fn broken_rule(
+  role: Role,
+  stage: Stage = :inspected,
+  saved: Plan? = current_plan,
+  make_edit: fn(edit State),
+) -> Text? {
   var before = State {}
   before.rolls.insert("1", Roll { ..roll, stage })
   before.events.insert(("1", "a"), Event { what: :finished, user_id: "ann", at: Moment.epoch() })
@@ -47,10 +57,19 @@ fn is_allowed(
   var after = copy before, tx = saved_state.fake_tx("ann", Moment.epoch(), role.rank())
   make_edit(edit after)
   saved_state.run_rules(before, after, edit tx)
-  tx.broken_rule is none
+  tx.broken_rule.map(rule => "{rule.text()}")
 }
 
 fn approve(edit db: State) { db.rolls.put("1", Roll { ..roll, stage: approved }) }
+
+const next_plan = Plan { ..current_plan, token: "u" }
+
+fn save_plan(edit db: State, made: Plan) { db.plans.put("1", Private(office, made)) }
+
+fn withdraw(edit db: State) {
+  db.rolls.put("1", roll)
+  save_plan(edit db, next_plan)
+}
 
 test "only a manager can set someone else's name" {
   expect is_allowed(:inspector, db => db.names.put("ann", "Ann"))
@@ -61,14 +80,14 @@ test "only a manager can set someone else's name" {
 test "only an inspector changes a roll" {
   expect is_allowed(:inspector, db => db.rolls.put("1", Roll { ..roll, fabric: "Twill" }))
   expect not is_allowed(:manager, db => db.rolls.put("1", Roll { ..roll, fabric: "Twill" }))
-  expect not is_allowed(:manager, db => db.rolls.remove("1"))
+  expect not is_allowed(:manager, saved: none, db => db.rolls.remove("1"))
 }
 
 test "only a manager approves, withdraws or plans" {
   role = each(Role.inspector, Role.manager)
   expect is_allowed(role, approve) == (role is :manager)
-  expect is_allowed(role, approved, db => db.rolls.put("1", roll)) == (role is :manager)
-  expect is_allowed(role, db => db.plans.remove("1")) == (role is :manager)
+  expect is_allowed(role, approved, withdraw) == (role is :manager)
+  expect is_allowed(role, db => save_plan(edit db, next_plan)) == (role is :manager)
 }
 
 test "a change to the cloth makes a new revision" {
@@ -99,8 +118,39 @@ test "only an up-to-date plan of an inspected roll is approved" {
 test "an approved roll and its plan don't change" {
   renamed = Roll { ..roll, fabric: "Twill", stage: each(approved, Stage.inspected) }
   expect not is_allowed(:admin, approved, db => db.rolls.put("1", renamed))
-  expect not is_allowed(:admin, approved, db => db.rolls.remove("1"))
-  expect not is_allowed(:admin, approved, db => db.plans.remove("1"))
+
+  rule = "an approved roll and its plan don't change"
+  expect broken_rule(:admin, approved, db => db.rolls.put("1", roll.with_cloth(holed))) == rule
+  expect broken_rule(:admin, approved, db => db.rolls.remove("1")) == rule
+  expect broken_rule(:admin, approved, db => db.plans.remove("1")) == rule
+  expect broken_rule(:admin, approved, db => save_plan(edit db, next_plan)) == rule
+}
+
+test "an approval isn't given in someone else's name, or backdated" {
+  forged =
+    each(Signature { ..signature, user_id: "bo" }, Signature { ..signature, at: signature.at - 1s })
+  expect broken_rule(:admin, db => db.rolls.put("1", Roll { ..roll, stage: :approved(forged) }))
+    == "an approval is signed by whoever gave it"
+}
+
+test "a withdrawal or a change of plan takes a token that hasn't been used" {
+  rule = "a withdrawal or a change of plan replaces the plan's token"
+  recut = Plan { ..current_plan, segments: [scrap(0, 1_00), scrap(1_00, 30_50)] }
+  expect broken_rule(:admin, approved, db => db.rolls.put("1", roll)) == rule
+  expect broken_rule(:admin, db => save_plan(edit db, recut)) == rule
+  expect broken_rule(:admin, saved: next_plan, db => save_plan(edit db, current_plan)) == rule
+}
+
+test "a roll can only be deleted until it has a plan" {
+  rule = "a roll that has a plan isn't deleted"
+  expect is_allowed(:inspector, saved: none, db => db.rolls.remove("1"))
+  expect broken_rule(:admin, db => db.rolls.remove("1")) == rule
+  expect broken_rule(:admin, db => db.plans.put("2", Private(office, next_plan))) == rule
+  expect not is_allowed(:admin, db => db.plans.remove("1"))
+  expect not is_allowed(:admin, db => {
+    db.plans.remove("1")
+    db.rolls.remove("1")
+  })
 }
 
 test "a roll's history is never rewritten" {

@@ -151,6 +151,25 @@ pub State is saved_state.Stored {
     )
     proved require kept_fixed
 
+    own_signature = Signature { user_id: tx.user_id, at: tx.now }
+    kept_signed = tx.keeps_rule(
+      "an approval is signed by whoever gave it",
+      rules.approvals_are_signed(before, after, own_signature),
+    )
+    proved require kept_signed
+
+    kept_tokens = tx.keeps_rule(
+      "a withdrawal or a change of plan replaces the plan's token",
+      rules.tokens_are_replaced(before, after),
+    )
+    proved require kept_tokens
+
+    kept_planned = tx.keeps_rule(
+      "a roll that has a plan isn't deleted",
+      rules.planned_rolls_are_kept(before, after),
+    )
+    proved require kept_planned
+
     tx.guard_rule(
       "a roll's history is never rewritten",
       rules.history_is_kept(before, after, tx.user_id),
