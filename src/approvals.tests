@@ -105,6 +105,16 @@ test "a manager doesn't approve a colleague's newer plan unseen" {
   })
 }
 
+test "an approval can be withdrawn after its buyer has gone, but not given again" {
+  play(() => {
+    (mill, seen) = planned_mill()
+    mill.approve()
+    mill.murat.send(Server.buyers.delete(Seen.of(mill.murat.send(Server.buyers.list())[0])))
+    mill.murat.send(Server.approvals.withdraw(seen))
+    expect mill.approve() fails e and e.message.starts_with("The buyers' grades have changed")
+  })
+}
+
 test "an inspector can't approve or withdraw" {
   play(() => {
     (mill, seen) = planned_mill()

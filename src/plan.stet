@@ -29,6 +29,8 @@ pub data Plan {
 
 // The store promises that its ids go up, but not in a claim, so the proofs need this check.
 pub fn next_token(edit tx: Tx, last: Str) -> Text {
+  claim result > last
+
   token = tx.new_id()
   if token <= last { panic("a new id sorts after every earlier one") }
   token

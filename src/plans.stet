@@ -9,7 +9,8 @@ import ./plan
 import ./plan { Plan, Signature }
 import ./plan_view { ShownPlan }
 import ./planner
-import ./state { State, office }
+import ./rules
+import ./state { Buyer, Roll, State, office }
 
 export query of_roll(user: User, db: State, roll_id: Text) -> ShownPlan? {
   saved = try access.plan(db, user, roll_id)
@@ -23,6 +24,33 @@ export mutation make(user: User, edit db: State, edit tx: Tx, roll_id: Text, onl
   if roll.stage is :approved(_) {
     fail calls.invalid("This roll has an approved plan. Withdraw the approval to make another.")
   }
+
+  token = plan.next_token(edit tx, access.plan(db, user, roll_id)?.token else "")
+  signature = Signature { user_id: tx.user_id, at: tx.now }
+  made = best_plan(db, user, roll, only_buyer_id, token, signature)
+  db.plans.put(roll_id, Private(office, made))
+  history.log(edit db, edit tx, roll_id, :planned)
+}
+
+fn best_plan(
+  db: State,
+  user: User,
+  roll: Roll,
+  only_buyer_id: Text?,
+  token: Str,
+  made: Signature,
+) -> Plan {
+  claim if succeeds {
+    result.token == token
+      and result.made == made
+      and result.only_buyer_id == only_buyer_id
+      and result.roll_revision == roll.revision
+      and result.cloth == roll.cloth
+      and result.price_revision == db.price_revision
+  }
+
+  claim if succeeds { rules.can_be_sold(db.buyers, only_buyer_id, result.segments) }
+  claim if succeeds { rules.is_best(db.buyers, result) }
 
   offers = current_offers(db, user)
   if offers.is_empty() {
@@ -39,27 +67,43 @@ export mutation make(user: User, edit db: State, edit tx: Tx, roll_id: Text, onl
     best
   }
 
-  made = Plan {
-    token: plan.next_token(edit tx, access.plan(db, user, roll_id)?.token else ""),
+  Plan {
+    token,
     roll_revision: roll.revision,
     price_revision: db.price_revision,
     cloth: roll.cloth,
     only_buyer_id,
     segments,
     comparison,
-    made: Signature { user_id: user.id, at: tx.now },
+    made,
   }
-
-  db.plans.put(roll_id, Private(office, made))
-  history.log(edit db, edit tx, roll_id, :planned)
 }
 
 fn current_offers(db: State, user: User) -> List<Offer> {
-  var offers = List<Offer>()
-  for (buyer_id, buyer) in access.buyers(db, user) {
-    if buyer.is_paused { continue }
-    for grade in buyer.grades { offers.push(Offer { buyer_id, buyer: buyer.name, grade }) }
+  claim if succeeds {
+    every offer in result { rules.is_on_offer(db.buyers, offer) }
   }
 
-  offers
+  claim if succeeds {
+    every offer: Offer {
+      if rules.is_on_offer(db.buyers, offer) { result.has(offer) }
+    }
+  }
+
+  offers_from(access.buyers(db, user))
+}
+
+fn offers_from(buyers: [(Text, Buyer)]) -> List<Offer> {
+  claim every offer: Offer {
+    result.has(offer) == any (id, buyer) in buyers {
+      id == offer.buyer_id
+        and not buyer.is_paused
+        and buyer.name == offer.buyer
+        and buyer.grades.has(offer.grade)
+    }
+  }
+
+  buyers.filter(((_, buyer)) => not buyer.is_paused).flat_map(((buyer_id, buyer)) => {
+    buyer.grades.map(grade => Offer { buyer_id, buyer: buyer.name, grade })
+  })
 }

@@ -1,9 +1,14 @@
 // What every change to the saved data has to keep to. `State.rules` puts these into force, and
 // rules.tests breaks each one on purpose.
-import server/private_rows
+import server/private_rows { Private }
+import server/store
 import ./access
+import ./cutting
+import ./cutting { Offer, Segment }
 import ./plan { Plan, Signature }
-import ./state { Roll, State }
+import ./state { Buyer, Roll, State }
+
+pub type Buyers = store.Table<Text, Private<Buyer>>
 
 // The cloth, the tag and the inspection are an inspector's to change, and the approval a manager's.
 pub fn rolls_keep_to_roles(before: State, after: State, rank: Int) -> Bool {
@@ -28,6 +33,61 @@ pub fn cloth_is_revised(before: State, after: State) -> Bool {
 pub fn prices_are_revised(before: State, after: State) -> Bool {
   after.price_revision > before.price_revision
     or (after.price_revision == before.price_revision and has_same_buyers(before, after))
+}
+
+// A plan is made from the roll and the buyers as they are now, and says so truthfully.
+pub fn new_plans_are_current(before: State, after: State, own: Signature) -> Bool {
+  after.plans.all_changes(before.plans, (id, _, _) => {
+    plan = new_plan(before, after, id) else return true
+    roll = after.rolls.get(id) else return false
+    plan.roll_revision == roll.revision
+      and plan.cloth == roll.cloth
+      and plan.price_revision == after.price_revision
+      and plan.made == own
+      and can_be_sold(after.buyers, plan.only_buyer_id, plan.segments)
+  })
+}
+
+pub spec fn new_plans_are_best(before: State, after: State) -> Bool {
+  every id: Text {
+    if new_plan(before, after, id) is some(plan) { is_best(after.buyers, plan) }
+  }
+}
+
+// For as long as a plan could be approved, it's still the best for the buyers as they are.
+pub spec fn current_plans_are_best(db: State) -> Bool {
+  every id: Text {
+    if saved_plan(db, id) is some(plan) {
+      plan.price_revision <= db.price_revision
+        and if plan.price_revision == db.price_revision {
+          can_be_sold(db.buyers, plan.only_buyer_id, plan.segments) and is_best(db.buyers, plan)
+        }
+    }
+  }
+}
+
+pub proof fn new_state_is_valid() { claim current_plans_are_best(State {}) }
+
+pub spec fn is_best(buyers: Buyers, plan: Plan) -> Bool {
+  every other: List<Segment> {
+    if cutting.is_cutting(plan.cloth, other) and can_be_sold(buyers, plan.only_buyer_id, other) {
+      cutting.total(other) <= cutting.total(plan.segments)
+    }
+  }
+}
+
+pub fn can_be_sold(buyers: Buyers, only_buyer_id: Text?, segments: [Segment]) -> Bool {
+  segments.all(segment => {
+    sold = segment.offer else return true
+    is_on_offer(buyers, sold) and (only_buyer_id is none or only_buyer_id == sold.buyer_id)
+  })
+}
+
+// This doesn't ask `plans.current_offers`, so that a slip there can't be in both.
+pub fn is_on_offer(buyers: Buyers, offer: Offer) -> Bool {
+  stored = buyers.get(offer.buyer_id) else return false
+  buyer = stored.read(private_rows.read_as(stored.owner)) else return false
+  not buyer.is_paused and buyer.name == offer.buyer and buyer.grades.has(offer.grade)
 }
 
 // This doesn't ask `state.standing`, so that a slip there can't let an old plan through.
@@ -100,6 +160,16 @@ fn has_same_buyers(before: State, after: State) -> Bool {
 fn has_later_token(before: State, after: State, roll_id: Str) -> Bool {
   was = saved_plan(before, roll_id) else return true
   saved_plan(after, roll_id) is some(now) and now.token > was.token
+}
+
+// A plan that has only been given another token isn't new.
+fn new_plan(before: State, after: State, roll_id: Str) -> Plan? {
+  plan = try saved_plan(after, roll_id)
+  if saved_plan(before, roll_id) is some(was) and plan == Plan { ..was, token: plan.token } {
+    return none
+  }
+
+  plan
 }
 
 fn saved_plan(db: State, roll_id: Str) -> Plan? {

@@ -3,14 +3,17 @@
 import server/private_rows { Private }
 import server/saved_state
 import ../share/cloth { Cloth, defect }
-import ./cutting { offer, scrap }
+import ./cutting { offer, piece, scrap }
 import ./history { Event }
 import ./plan { Comparison, Signature }
 import ./roles { Role }
-import ./state { Buyer, Stage, office }
+import ./state { Stage, office }
 
 const clean = Cloth { length: 30.5 }
 const holed = Cloth { length: 30.5, defects: [defect(7, 7, 4)] }
+const ege = offer(10, 0.1, 100)
+const pazar = Offer { ..offer(4, 0.5, 40), buyer_id: "2", buyer: "Pazar" }
+const paused = Offer { ..ege, buyer_id: "3", buyer: "Bursa" }
 const signature = Signature { user_id: "ann", at: Moment.epoch() }
 const approved = Stage.approved(signature)
 
@@ -33,7 +36,8 @@ const current_plan = Plan {
   made: signature,
 }
 
-// Returns whether the rules let Ann, in this role, make this edit to a State that has one roll.
+// Returns whether the rules let Ann, in this role, make this edit to a State that has one roll and
+// three buyers.
 fn is_allowed(
   role: Role,
   stage: Stage = :inspected,
@@ -54,6 +58,12 @@ fn broken_rule(
   before.rolls.insert("1", Roll { ..roll, stage })
   before.events.insert(("1", "a"), Event { what: :finished, user_id: "ann", at: Moment.epoch() })
   if saved is some(its_plan) { before.plans.insert("1", Private(office, its_plan)) }
+  for sold in [ege, pazar, paused] {
+    name = state.BuyerName.of(sold.buyer) else panic("that's a name")
+    buyer = Buyer { name, grades: [sold.grade], is_paused: sold == paused }
+    before.buyers.insert(sold.buyer_id, Private(office, buyer))
+  }
+
   var after = copy before, tx = saved_state.fake_tx("ann", Moment.epoch(), role.rank())
   make_edit(edit after)
   saved_state.run_rules(before, after, edit tx)
@@ -99,12 +109,45 @@ test "a change to the cloth makes a new revision" {
 test "only a manager changes the buyers, and that makes a new revision" {
   (role, step) = (each(Role.inspector, Role.manager), each(0, 1))
   is_added = is_allowed(role, db => {
-    db.buyers.put("1", Private(office, Buyer { name: "Ege", grades: [offer(10, 0.1, 100).grade] }))
+    db.buyers.put("4", Private(office, Buyer { name: "Denizli", grades: [ege.grade] }))
     db.price_revision += step
   })
 
   expect is_added == (role is :manager and step == 1)
   expect not is_allowed(:manager, db => { db.price_revision -= 1 })
+}
+
+const stale = "a plan is made for the present cloth and grades"
+
+fn selling(sold: Offer, only_buyer_id: Text? = none) -> Plan {
+  Plan { ..next_plan, only_buyer_id, segments: [piece(0, 30_50, sold)] }
+}
+
+test "a new plan sells only the present grades of buyers who aren't paused" {
+  expect is_allowed(:manager, db => save_plan(edit db, selling(ege)))
+  wrong = each(
+    paused,
+    offer(10, 0.1, 101),
+    Offer { ..ege, grade: pazar.grade },
+    Offer { ..ege, buyer: "Pazar" },
+    Offer { ..ege, buyer_id: "deleted" },
+  )
+  expect broken_rule(:manager, db => save_plan(edit db, selling(wrong))) == stale
+}
+
+test "a new plan for one buyer sells only to them" {
+  expect is_allowed(:manager, db => save_plan(edit db, selling(pazar, pazar.buyer_id)))
+  expect broken_rule(:manager, db => save_plan(edit db, selling(ege, pazar.buyer_id))) == stale
+}
+
+test "a new plan says truthfully what it was made from, and by whom" {
+  untrue = each(
+    Plan { ..next_plan, roll_revision: 2 },
+    Plan { ..next_plan, price_revision: 2 },
+    Plan { ..next_plan, cloth: holed },
+    Plan { ..next_plan, made: Signature { ..signature, user_id: "bo" } },
+  )
+  expect broken_rule(:manager, db => save_plan(edit db, untrue)) == stale
 }
 
 test "only an up-to-date plan of an inspected roll is approved" {
@@ -145,7 +188,7 @@ test "a roll can only be deleted until it has a plan" {
   rule = "a roll that has a plan isn't deleted"
   expect is_allowed(:inspector, saved: none, db => db.rolls.remove("1"))
   expect broken_rule(:admin, db => db.rolls.remove("1")) == rule
-  expect broken_rule(:admin, db => db.plans.put("2", Private(office, next_plan))) == rule
+  expect not is_allowed(:admin, db => db.plans.put("2", Private(office, next_plan)))
   expect not is_allowed(:admin, db => db.plans.remove("1"))
   expect not is_allowed(:admin, db => {
     db.plans.remove("1")

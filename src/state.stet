@@ -170,6 +170,19 @@ pub State is saved_state.Stored {
     )
     proved require kept_planned
 
+    kept_new_plans = tx.keeps_rule(
+      "a plan is made for the present cloth and grades",
+      rules.new_plans_are_current(before, after, own_signature),
+    )
+    proved require kept_new_plans
+
+    // No check could try every other cutting, so these two are proved and never run. Only the tests
+    // that break a rule on purpose skip the proofs.
+    if not tx.skips_proof {
+      proved require rules.new_plans_are_best(before, after)
+      proved require if rules.current_plans_are_best(before) { rules.current_plans_are_best(after) }
+    }
+
     tx.guard_rule(
       "a roll's history is never rewritten",
       rules.history_is_kept(before, after, tx.user_id),
