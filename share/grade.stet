@@ -23,6 +23,10 @@ pub Grade is fields.Fields
 
 // The most points that a piece of this many centimeters may have.
 pub fn Grade.points_allowed(self, centimeters: Int) -> Int {
+  claim if centimeters >= 0 {
+    result * 10_000 <= @max_points_per_meter.units * centimeters < (result + 1) * 10_000
+  }
+
   @max_points_per_meter.units * centimeters / (100 * 100)
 }
 

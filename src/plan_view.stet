@@ -41,6 +41,23 @@ pub data ShownPlan {
 }
 
 pub fn shown(db: State, roll_id: Str, roll: Roll, plan: Plan) -> ShownPlan {
+  // The cut list, the drawing and the ticket are the saved cutting, and a decision is about that.
+  claim result.cloth == plan.cloth and are_shown(plan.cloth, plan.segments, result.parts)
+  claim result.token.roll_id == roll_id and result.token.token == plan.token
+  claim (result.approved is not none) == (roll.stage is :approved(_))
+
+  // Whoever follows the list loses no cloth, and cuts no piece that's over its limit.
+  claim covers(result.parts, plan.cloth.length)
+  claim result.parts.sum(part => part.to.units - part.from.units) == plan.cloth.length.units
+  claim every part in result.parts {
+    if part.sale is some(sale) { part.points <= sale.points_allowed }
+  }
+
+  // The figures above the list are its sums.
+  claim result.worth.units == result.parts.sum(part => part.worth.units)
+  claim result.sold.units
+    == result.parts.sum(part => if part.sale is none { 0 } else { part.to.units - part.from.units })
+
   ShownPlan {
     token: PlanToken { roll_id, token: plan.token },
     standing: state.standing(plan, roll, db.price_revision),
@@ -67,6 +84,8 @@ fn signed(db: State, signature: Signature) -> Signed {
 }
 
 fn parts(cloth: Cloth, segments: [Segment]) -> List<Part> {
+  claim are_shown(cloth, segments, result)
+
   var all = List<Part>(), number = 0
   for segment in segments {
     if segment.offer is not none { number += 1 }
@@ -86,4 +105,36 @@ fn parts(cloth: Cloth, segments: [Segment]) -> List<Part> {
   }
 
   all
+}
+
+// Each part starts at a whole meter, where the one before it ended, and the last ends with the
+// roll.
+spec fn covers(listed: [Part], length: Meters) -> Bool {
+  listed.size > 0
+    and listed[0].from == 0
+    and listed[listed.size - 1].to == length
+    and (every i in 1..listed.size { listed[i].from == listed[i - 1].to })
+    and every part in listed { part.from < part.to and part.from.units % 100 == 0 }
+}
+
+spec fn are_shown(cloth: Cloth, segments: [Segment], listed: [Part]) -> Bool {
+  listed.size == segments.size and every i in 0..segments.size {
+    is_shown(cloth, segments[i], listed[i], 1 + segments[..i].count(it => it.offer is not none))
+  }
+}
+
+spec fn is_shown(cloth: Cloth, segment: Segment, part: Part, number: Int) -> Bool {
+  part.from.units == segment.from
+    and part.to.units == segment.to
+    and part.points == cloth.points_between(segment.from, segment.to)
+    and part.worth.units == segment.worth()
+    and match (segment.offer, part.sale) {
+      (some(offer), some(sale)) => sale.number == number
+        and sale.buyer == offer.buyer
+        and sale.grade == offer.grade.name
+        and sale.price == offer.grade.price
+        and sale.points_allowed == offer.grade.points_allowed(segment.to - segment.from)
+      (none, none) => true
+      else => false
+    }
 }

@@ -14,6 +14,17 @@ const lane_count = 4
 
 // Strips are about equally long, and each starts at a multiple of 10 m.
 pub fn strips(length: Int) -> List<Strip> {
+  // No cloth is left out of the drawing, and none is drawn twice.
+  claim if length > 0 {
+    result.size > 0
+      and result[0].from == 0
+      and result[result.size - 1].to == length
+      and (every i in 1..result.size { result[i].from == result[i - 1].to })
+      and every strip in result {
+        0 < strip.to - strip.from <= strip.scale and strip.scale == result[0].scale
+      }
+  }
+
   count = length.ceil_div(longest_strip)
   scale = if count == 1 { length } else { length.ceil_div(count * 10_00) * 10_00 }
   var all = List<Strip>()
