@@ -4,7 +4,7 @@ import server/scenarios { kill, start }
 import ./buyers { Terms }
 import ./defects
 import ./main { play }
-import ./mill { Mill, ege, finish, hole, manager, open_mill, record, shown }
+import ./mill { Lag, Mill, ege, finish, hole, manager, open_mill, record, shown, start_after }
 import ./plans
 import ./rolls { Tag }
 
@@ -146,11 +146,15 @@ test "an approved roll is locked through a restart, until the approval is withdr
   })
 }
 
-test "if an approval and a new defect arrive together, exactly one of them is saved" {
+test "if an approval and a new defect arrive together, exactly one of them is saved" (
+  lags: [Lag; 2],
+) {
+  set_time_limit(120s)
   play(() => {
     (mill, seen) = planned_mill()
     simulate(only: [], () => {
       replies = tasks.map_index(2, i => {
+        start_after(lags[i])
         if i == 0 {
           mill.murat.post_call(Server.approvals.approve(seen))
         } else {

@@ -3,7 +3,9 @@ import test_tabs { BrowserTab, becomes_true, css, open_blank_tab, role, wait }
 import server/scenarios
 import ./account { sign_in_by_form, signed_in }
 import ./main { play }
-import ./mill { add_roll, hole, inspector, manager, meters_covered, record, shown, stain }
+import ./mill {
+  Lag, add_roll, hole, inspector, manager, meters_covered, record, shown, stain, start_after,
+}
 
 with scenarios
 
@@ -68,12 +70,17 @@ test "nobody overwrites or removes a correction that they haven't seen" {
   })
 }
 
-test "inspectors who record at the same time lose none of each other's defects" {
+test "inspectors who record at the same time lose none of each other's defects" (lags: [Lag; 3]) {
+  set_time_limit(120s)
   play(() => {
     team = [inspector(), inspector("Can"), inspector("Deniz")]
     id = add_roll(team[0], "R-1", 30.5)
     simulate(only: [], () => {
-      _ = tasks.map_index(team.size, i => team[i].post_call(Server.defects.add(id, hole(7, 2))))
+      _ = tasks.map_index(team.size, i => {
+        start_after(lags[i])
+        team[i].post_call(Server.defects.add(id, hole(7, 2)))
+      })
+
       expect Set.of(shown(team[0], id).cloth.defects.map(defect => defect.id)).size == 3
     })
   })

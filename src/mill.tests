@@ -1,7 +1,7 @@
 // What the scenes share: the mill's people, and short ways to do their everyday work.
 import calls { Seen }
 import test_tabs { BrowserTab, css }
-import server/scenarios { TestClient }
+import server/scenarios { TestClient, wait }
 import ../share/cloth { Points }
 import ../share/units { Length, Position }
 import ../share/finding { Finding }
@@ -50,6 +50,12 @@ pub fn meters_covered(tab: BrowserTab, parts: Str, roll_length: F64) -> List<(In
 pub fn finish(who: TestClient, roll_id: Str) {
   who.send(Server.rolls.finish(Seen.of(shown(who, roll_id).version)))
 }
+
+// How many milliseconds late a caller is in a race. A long scene is only tried in about ten orders,
+// but one whose lags are generated gets a new order with each of its hundreds of inputs.
+pub type Lag = Int where 0 <= it <= 2
+
+pub fn start_after(lag: Lag) { if lag > 0 { wait(1ms * lag) } }
 
 // Ege pays well for long, nearly clean pieces.
 pub const ege = Terms {

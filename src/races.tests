@@ -1,0 +1,137 @@
+// Three people act on one roll at once, all from the same screen. What they're told, what's saved
+// and the roll's history have to be just as if they had taken turns, in some order.
+import calls { Edit, Seen }
+import tasks
+import server/scenarios { Reply }
+import ./approvals
+import ./buyers
+import ./defects
+import ./history
+import ./main { play }
+import ./mill { Lag, Mill, hole, open_mill, shown, start_after }
+import ./plan_view { PlanToken }
+import ./plans
+import ./rolls { Version }
+
+with scenarios
+
+type Act = approve | withdraw | replan | pause_buyer | record | rescore | reopen
+
+data Caller { act: Act, lag: Lag }
+
+fn send(mill: Mill, token: PlanToken, version: Version, act: Act) -> Reply {
+  Mill { elif, murat, roll_id, pazar_id, .. } = mill
+  match act {
+    :approve => murat.post_call(Server.approvals.approve(Seen.of(token)))
+    :withdraw => murat.post_call(Server.approvals.withdraw(Seen.of(token)))
+    :replan => murat.post_call(Server.plans.make(roll_id, none))
+    :pause_buyer => murat.post_call(Server.buyers.set_paused(pazar_id, true))
+    :record => elif.post_call(Server.defects.add(roll_id, hole(5, 2)))
+    :rescore =>
+      elif.post_call(Server.defects.correct(roll_id, 1, Edit.of(hole(12.2, 4), hole(12.2, 3))))
+    :reopen => elif.post_call(Server.rolls.reopen(Seen.of(version)))
+  }
+}
+
+// `history` has what was added to it in the race, oldest first.
+data Outcome {
+  is_approved: Bool,
+  is_current: Bool = true,
+  points: Int = 14,
+  history: List<Act> = [],
+}
+
+// The rules in NOTES.md, for calls that were all made from the screen as it was at first.
+data Model { outcome: Outcome, began_approved: Bool, done: List<Act> = [] }
+
+fn Model.has_done(self, acts: [Act]) -> Bool { acts.any(act => @done.has(act)) }
+
+fn Model.allows(self, act: Act) -> Bool {
+  (is_approved, is_seen_plan) = (@outcome.is_approved, not @has_done([:replan, :withdraw]))
+  match act {
+    :approve => not is_approved and is_seen_plan and @outcome.is_current
+    :withdraw => is_approved and is_seen_plan
+    :replan => not is_approved and not @has_done([:reopen])
+    :pause_buyer => true
+    :record => not is_approved
+    :rescore => not is_approved and not @has_done([:rescore])
+    :reopen =>
+      not is_approved and not @began_approved and not @has_done([:record, :rescore, :reopen])
+  }
+}
+
+fn Model.apply(edit self, act: Act) {
+  match act {
+    :approve => @outcome.is_approved = true
+    :withdraw => @outcome.is_approved = false
+    :replan => @outcome.is_current = true
+    :pause_buyer => if not @has_done([:pause_buyer]) { @outcome.is_current = false }
+    :record | :rescore | :reopen => @outcome.is_current = false
+  }
+
+  if act is :record { @outcome.points += 2 }
+  if act is :rescore { @outcome.points -= 1 }
+  if act is not :pause_buyer { @outcome.history.push(act) }
+  @done.push(act)
+}
+
+// Returns whose calls are accepted, and how the roll ends up.
+fn in_turn(callers: [Caller], order: [Int], is_approved: Bool) -> (List<Bool>, Outcome) {
+  var model = Model { outcome: Outcome { is_approved }, began_approved: is_approved }
+  var accepted = List.filled(callers.size, false)
+  for i in order {
+    accepted[i] = model.allows(callers[i].act)
+    if accepted[i] { model.apply(callers[i].act) }
+  }
+
+  (accepted, model.outcome)
+}
+
+// Oldest first.
+fn logged_acts(mill: Mill) -> List<Act> {
+  events = mill.elif.send(Server.history.of_roll(mill.roll_id))
+  events.reversed().filter_map(event => act_of(event.what))
+}
+
+fn act_of(what: history.Happening) -> Act? {
+  match what {
+    :approved => :approve
+    :withdrawn => :withdraw
+    :planned => :replan
+    :defect_recorded(_) => :record
+    :defect_corrected(_, _) => :rescore
+    :reopened => :reopen
+    else => none
+  }
+}
+
+const orders = [[0, 1, 2], [0, 2, 1], [1, 0, 2], [1, 2, 0], [2, 0, 1], [2, 1, 0]]
+
+test "people who act at once get what they would by taking turns" (
+  callers: [Caller; 3],
+  is_approved: Bool,
+) {
+  set_time_limit(120s)
+  play(() => {
+    mill = open_mill()
+    mill.make_plan()
+    if is_approved { mill.approve() }
+    (plan, roll, logged) = (mill.plan(), shown(mill.elif, mill.roll_id), logged_acts(mill).size)
+    replies = simulate(only: [], () => tasks.map_index(callers.size, i => {
+      start_after(callers[i].lag)
+      send(mill, plan.token, roll.version, callers[i].act)
+    }))
+
+    // A 500 would mean that a mutation let something through, and only a rule stopped it.
+    expect replies.all(reply => reply.status() < 500)
+    outcome = Outcome {
+      is_approved: mill.plan().approved is not none,
+      is_current: mill.plan().standing is :current,
+      points: shown(mill.elif, mill.roll_id).cloth.points(),
+      history: logged_acts(mill)[logged..],
+    }
+
+    found = (replies.map(reply => reply.status() == 200), outcome)
+    expect orders.any(order => in_turn(callers, order, is_approved) == found)
+  })
+}
