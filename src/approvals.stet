@@ -7,9 +7,19 @@ import ./account
 import ./history
 import ./plan { Plan, Signature, next_token }
 import ./plan_view { PlanToken }
+import ./rules
 import ./state { Standing, State, office }
 
 export mutation approve(user: User, edit db: State, edit tx: Tx, seen: Seen<PlanToken>) {
+  // The store's rules can't see what was asked for, and would be kept by refusing everything.
+  claim succeeds == (access.may(user.role, :manage) and is_waiting(old db, seen.value))
+  claim if succeeds {
+    db.rolls.row(seen.value.roll_id)?.stage is some(:approved(_))
+  }
+
+  claim db.rolls.differs_only_at(old db.rolls, seen.value.roll_id)
+  claim identical(db.plans, old db.plans)
+
   roll_id = seen.value.roll_id
   var roll = access.roll_to_plan(db, user, roll_id)
   if roll.stage is :approved(signature) {
@@ -24,6 +34,17 @@ export mutation approve(user: User, edit db: State, edit tx: Tx, seen: Seen<Plan
   roll.stage = :approved(Signature { user_id: tx.user_id, at: tx.now })
   db.rolls.put(roll_id, roll)
   history.log(edit db, edit tx, roll_id, :approved)
+}
+
+// The token names the roll's plan, which is up to date and hasn't been approved.
+spec fn is_waiting(db: State, seen: PlanToken) -> Bool {
+  roll = db.rolls.row(seen.roll_id) else return false
+  plan = rules.saved_plan(db, seen.roll_id) else return false
+  plan.token == seen.token
+    and roll.stage is :inspected
+    and plan.roll_revision == roll.revision
+    and plan.cloth == roll.cloth
+    and plan.price_revision == db.price_revision
 }
 
 table refusal(standing: Standing) -> Str? {

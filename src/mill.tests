@@ -55,7 +55,9 @@ pub fn finish(who: TestClient, roll_id: Str) {
 // but one whose lags are generated gets a new order with each of its hundreds of inputs.
 pub type Lag = Int where 0 <= it <= 2
 
-pub fn start_after(lag: Lag) { if lag > 0 { wait(1ms * lag) } }
+pub fn start_after(lag: Lag) {
+  if lag > 0 { wait(1ms * lag) }
+}
 
 // Ege pays well for long, nearly clean pieces.
 pub const ege = Terms {

@@ -172,7 +172,7 @@ fn new_plan(before: State, after: State, roll_id: Str) -> Plan? {
   plan
 }
 
-fn saved_plan(db: State, roll_id: Str) -> Plan? {
+pub fn saved_plan(db: State, roll_id: Str) -> Plan? {
   stored = try db.plans.get(roll_id)
   copy (try stored.read(private_rows.read_as(stored.owner)))
 }
