@@ -140,15 +140,26 @@ pub fn planned_rolls_are_kept(before: State, after: State) -> Bool {
     )
 }
 
-// An event is in the name of whoever made the change, and only goes when its roll is deleted.
-pub fn history_is_kept(before: State, after: State, user_id: Str) -> Bool {
+// An event says who made the change and when, and only goes when its roll is deleted.
+pub fn history_is_kept(before: State, after: State, own: Signature) -> Bool {
   after.events.all_changes(before.events, (key, was, now) => {
     if now is some(event) {
-      was is none and event.user_id == user_id
+      was is none and event.user_id == own.user_id and event.at == own.at
     } else {
       not after.rolls.has(key.0)
     }
   })
+}
+
+pub fn changes_are_logged(before: State, after: State) -> Bool {
+  after.rolls.all_changes(
+    before.rolls,
+    (id, _, now) => now is none or has_new_event(before, after, id),
+  ) and after.plans.all_changes(before.plans, (id, _, _) => has_new_event(before, after, id))
+}
+
+fn has_new_event(before: State, after: State, roll_id: Str) -> Bool {
+  after.events.count_under(roll_id) > before.events.count_under(roll_id)
 }
 
 fn is_approved(roll: Roll?) -> Bool { roll?.stage is some(:approved(_)) }

@@ -4,6 +4,7 @@ import server/private_rows { Private }
 import server/saved_state
 import ../share/cloth { Cloth, defect }
 import ./cutting { offer, piece, scrap }
+import ./history
 import ./history { Event }
 import ./plan { Comparison, Signature }
 import ./roles { Role }
@@ -52,6 +53,7 @@ fn broken_rule(
   role: Role,
   stage: Stage = :inspected,
   saved: Plan? = current_plan,
+  is_logged: Bool = true,
   make_edit: fn(edit State),
 ) -> Text? {
   var before = State {}
@@ -65,6 +67,7 @@ fn broken_rule(
   }
 
   var after = copy before, tx = saved_state.fake_tx("ann", Moment.epoch(), role.rank())
+  if is_logged { history.log(edit after, edit tx, "1", :reopened) }
   make_edit(edit after)
   saved_state.run_rules(before, after, edit tx)
   tx.broken_rule.map(rule => "{rule.text()}")
@@ -200,6 +203,17 @@ test "a roll's history is never rewritten" {
   event = Event { what: :reopened, user_id: "ann", at: Moment.epoch() }
   expect is_allowed(:admin, db => db.events.put(("1", "b"), event))
   expect not is_allowed(:admin, db => db.events.put(("1", "b"), Event { ..event, user_id: "bo" }))
+  expect not is_allowed(:admin, db => db.events.put(("1", "b"), Event {
+    ..event,
+    at: event.at - 1s,
+  }))
+
   expect not is_allowed(:admin, db => db.events.put(("1", "a"), event))
   expect not is_allowed(:admin, db => db.events.remove(("1", "a")))
+}
+
+test "a change to a roll or its plan gets into its history" {
+  rule = "a change to a roll or its plan gets into its history"
+  expect broken_rule(:admin, is_logged: false, approve) == rule
+  expect broken_rule(:admin, is_logged: false, db => save_plan(edit db, next_plan)) == rule
 }

@@ -170,6 +170,18 @@ pub State is saved_state.Stored {
     )
     proved require kept_planned
 
+    kept_history = tx.keeps_rule(
+      "a roll's history is never rewritten",
+      rules.history_is_kept(before, after, own_signature),
+    )
+    proved require kept_history
+
+    kept_logged = tx.keeps_rule(
+      "a change to a roll or its plan gets into its history",
+      rules.changes_are_logged(before, after),
+    )
+    proved require kept_logged
+
     kept_new_plans = tx.keeps_rule(
       "a plan is made for the present cloth and grades",
       rules.new_plans_are_current(before, after, own_signature),
@@ -182,10 +194,5 @@ pub State is saved_state.Stored {
       proved require rules.new_plans_are_best(before, after)
       proved require if rules.current_plans_are_best(before) { rules.current_plans_are_best(after) }
     }
-
-    tx.guard_rule(
-      "a roll's history is never rewritten",
-      rules.history_is_kept(before, after, tx.user_id),
-    )
   }
 }
