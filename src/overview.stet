@@ -38,11 +38,23 @@ pub data Overview { page: ServerPage<ListedRoll>, counts: List<StatusCount> }
 data Entry { id: Text, roll: Roll, status: Status }
 
 export query list(user: User, db: State, query: Query) -> Overview {
+  rolls = access.rolls(db, user)
+  reached = rolls.map(((id, roll)) => status_of(db, user, id, roll))
+  (found, counts) = search(rolls, reached, user, query)
+  rows = found.rows.map(entry => listed(db, user, entry))
+  Overview { page: ServerPage { rows, total: found.total, query }, counts }
+}
+
+// `reached` has each roll's status. This isn't given the State, so a price can't affect a count or
+// an order.
+fn search(
+  take rolls: List<(Text, Roll)>,
+  reached: [Status],
+  user: User,
+  query: Query,
+) -> (ServerPage<Entry>, List<StatusCount>) {
   var entries = List<Entry>()
-  for (id, roll) in take access.rolls(db, user) {
-    status = status_of(db, user, id, roll)
-    entries.push(Entry { id, roll, status })
-  }
+  for i, (id, roll) in take rolls { entries.push(Entry { id, roll, status: reached[i] }) }
 
   counts = statuses(user).map(status => StatusCount {
     status,
@@ -52,9 +64,7 @@ export query list(user: User, db: State, query: Query) -> Overview {
 
   narrow(edit entries, query)
   sort(edit entries, query.order("-added_at"))
-  found = query.page_of(entries)
-  rows = found.rows.map(entry => listed(db, user, entry))
-  Overview { page: ServerPage { rows, total: found.total, query }, counts }
+  (query.page_of(entries), counts)
 }
 
 fn statuses(user: User) -> List<Status> {
