@@ -3,9 +3,11 @@ import test_tabs { BrowserTab, becomes_true, css }
 import server/scenarios
 import ./main { play }
 import ./mill {
-  Mill, add_roll, finish, hole, inspector, manager, meters_covered, open_mill, record, shown,
+  Mill, add_buyer, add_roll, ege, pazar, finish, hole, inspector, manager, meters_covered,
+  open_mill, record, shown,
 }
-import ./buyers
+import ../share/grade { Grade }
+import ./buyers { Terms }
 import ./rolls
 
 with scenarios
@@ -42,6 +44,18 @@ test "a plan can be for one buyer, and leaves out one who is paused" {
       and e.message == "That buyer has been paused or deleted."
     mill.make_plan()
     expect mill.plan().worth == 2_800 and mill.plan().bids.size == 1
+  })
+}
+
+test "a buyer with several grades makes one bid, and the highest bid comes first" {
+  play(() => {
+    mill = open_mill()
+    both = Terms { name: "Bursa", grades: [ege.grades[0], Grade { ..pazar.grades[0], id: 2 }] }
+    too_long = Terms { name: "Uşak", grades: [Grade { ..ege.grades[0], min_length: 50 }] }
+    for terms in [too_long, both] { _ = add_buyer(mill.murat, terms) }
+    mill.make_plan()
+    expect mill.plan().bids.map(bid => "{bid.buyer} {bid.sold} {bid.worth}")
+      == ["Bursa 38.50 3220.00", "Ege 28.00 2800.00", "Pazar 40.50 1620.00", "Uşak 0.00 0.00"]
   })
 }
 
@@ -191,5 +205,19 @@ test "a plan for one buyer says so, and stays theirs when it's made again" with 
     expect tab.is_visible("Plan for all buyers")
     tab.click("Plan again for the same buyer")
     expect tab.has_text(css(".decision"), "Planned for Pazar only, by Murat")
+  })
+}
+
+test "a plan that hasn't been approved is printed as such, and with no money" with test_tabs {
+  is_out_of_date = each(false, true)
+  play(() => {
+    mill = open_mill()
+    mill.make_plan()
+    if is_out_of_date { record(mill.elif, mill.roll_id, [hole(5, 1)]) }
+    tab = open_plan(mill)
+    expect tab.is_visible("Cut list") and not tab.is_visible("Print cutting ticket")
+    tab.set_printing(true)
+    warning = if is_out_of_date { "This plan can't be approved." } else { "Waiting for approval." }
+    expect tab.has_text(css("main"), warning) and not tab.has_text(css("main"), "₺")
   })
 }

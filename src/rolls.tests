@@ -122,3 +122,15 @@ test "a roll isn't deleted by someone who hasn't seen its corrected tag" with sc
     expect elif.send(Server.rolls.delete(seen)) fails e and e.code == "changed_elsewhere"
   })
 }
+
+test "a correction doesn't undo a colleague's new length unseen" with scenarios {
+  play(() => {
+    elif = inspector()
+    id = elif.send(Server.rolls.add(poplin))
+    remeasured = Tag { ..poplin, length: 28 }
+    _ = inspector("Can").send(Server.rolls.correct(id, Edit.of(poplin, remeasured)))
+    late = Server.rolls.correct(id, Edit.of(poplin, Tag { ..poplin, fabric: "Twill" }))
+    expect elif.send(late) fails e and e.code == "changed_elsewhere"
+    expect shown(elif, id).tag == remeasured
+  })
+}
