@@ -14,6 +14,13 @@ pub fn Segment.length(self) -> Int { @to - @from }
 
 // Both of these are in kuruş.
 pub fn Segment.worth(self) -> Int {
+  // Every claim about money is written in terms of this function, so only these would notice a
+  // slip.
+  claim if @offer is none { result == 0 }
+  claim if @offer is some(offered) and @from <= @to {
+    result * 100 <= offered.grade.price.units * (@to - @from) < (result + 1) * 100
+  }
+
   if @offer is some(sold) { sold.grade.worth(@length()) } else { 0 }
 }
 
@@ -32,6 +39,12 @@ pub fn centimeters_sold(segments: [Segment]) -> Int {
 
 // A segment starts at a whole meter, and if it's a piece, it meets its grade on its own.
 pub fn Segment.is_sound(self, cloth: Cloth) -> Bool {
+  // If this were too strict, the planner could pass over a fair cutting and still be called best.
+  claim if @from < @to <= cloth.length.units and @from % 100 == 0 {
+    result
+      == if @offer is some(offered) { is_fit_for(offered.grade, cloth, @from, @to) } else { true }
+  }
+
   if @from >= @to or @to > cloth.length.units or @from % 100 != 0 { return false }
   sold = @offer else return true
   sold.grade.accepts(@length(), cloth.points_between(@from, @to))
