@@ -29,13 +29,16 @@ The brief leaves these open. Each says what the program does today.
 - Every cut is at a whole meter.
 - Every piece meets its grade on its own: it's long enough, and has no more points than its length allows.
 - A defect that crosses a cut counts fully on both sides.
+- A plan is made from the present grades of the buyers who aren't paused. A plan for one buyer sells only to them.
 - No other way of cutting the roll, for the same grades, is worth more.
 
 ### Approval
 - A manager can't approve a plan if an inspector has since changed the roll's defects or its length, even if they were changed back.
 - A manager can't approve a plan if the buyers or their grades have changed since.
 - A manager approves only the plan that they were shown, and only for a roll whose inspection is finished.
+- An approval is signed by whoever gave it.
 - An approved roll and its plan don't change until a manager withdraws the approval.
+- An approval that was sent before a withdrawal can't undo it.
 
 ## Other rules
 - Lengths are in meters, to the centimeter, and money is in Turkish lira.

@@ -14,26 +14,56 @@ To check a change, run `stet prove --thorough` and `stet test --thorough --scrip
 
 ## What's proved
 
-For every roll and every set of grades:
-- The planner's pieces and scrap follow one another and add up to the roll's exact length, and every cut is at a whole meter.
-- Every piece is long enough for its grade, and within its points per meter. A defect that crosses a cut counts fully on both sides.
-- No other cutting that keeps those rules is worth more, for the grades that the planner was given. Gathering those grades from the buyers is only tested.
+**Cutting,** for every roll and every set of grades:
+- A plan's pieces and scrap follow one another and add up to the roll's exact length, and every cut is at a whole meter.
+- Every piece is long enough for its grade, and within its points per meter.
+- A defect that crosses a cut counts fully on both sides, and so does a spot that's exactly on it. A longer one that only touches the cut counts on its own side alone.
+- No other cutting that keeps those rules is worth more than the planner's.
 
-For every mutation, including any that's added later:
-- A roll is approved only if its inspection is finished, and its plan was made from its present defects and length, with no change to those or to the buyers since. That an up-to-date plan can be approved is only tested.
+**What's saved,** for every mutation, including any that's added later:
+- A new plan is for the roll's present cloth. It sells only the present grades of buyers who aren't paused, and a plan for one buyer sells only to them. No other cutting for those grades is worth more. All of that stays true for as long as the plan can be approved.
+- A roll is approved only if its inspection is finished, and its plan was made from its present defects and length, with no change to those or to the buyers since.
+- A plan and an approval are each signed with who made them and when.
 - An approved roll and its plan don't change until the approval is withdrawn.
+- A withdrawal or a change of plan replaces the plan's token, by which a decision names it.
+- A roll that has a plan isn't deleted, and nor is a plan.
+- Adding or changing a roll or its plan adds an entry to the roll's history, with who did it and when. An entry is never changed, and only goes when its roll does.
 - Only an inspector or an admin changes what's recorded about a roll. Only a manager or an admin changes a buyer, a plan or an approval.
 
-Apart from the server's own rules, one function can read a saved buyer or plan, and it refuses anyone below a manager. The proofs take Stet's store on trust.
+**Approving.** The app accepts an approval exactly when a manager or an admin sends the token of an up-to-date plan that's waiting, and it approves just that roll.
+
+**What the page is sent:**
+- The parts in the cut list, the drawing and the ticket are the saved plan's, in order, each with its own number, buyer, grade, price, points and value. They cover the roll exactly, no piece has more points than it's shown to allow, and the plan's value and meters sold are their sums. They come with that plan's token.
+- The output's figures are the sums of the plans that it's given. Each buyer's grade has one row, with just its own pieces. The rows add up to the value, and with the scrap, to the cloth.
+- No query's reply or refusal to an inspector depends on the saved buyers or plans. That covers the queries listed in src/privacy.stet, which today are all that an inspector can reach.
+
+On the page, it's proved that a drawing's strips cover the roll exactly, at one scale.
+
+### Where the proofs stop
+- They take Stet's store and sign-in on trust, and say nothing of a call that panics, which saves nothing.
+- The rules about what's saved cover this build's changes. Rows that an earlier build saved aren't checked against them at a start.
+- They end with the values that the server sends, before the page turns those into words and shapes.
+
+## What's checked at run time
+
+- That a plan's new token has never been its token before. Each has to sort after the last, and a save is refused if it doesn't.
+- That no two rolls have the same number, and that only a manager or an admin sets someone else's name.
+- That a defect lies on its roll and scores from one to four points, and the other limits on what's entered.
+- The rules under "What's saved" are checked on every save as well, except that a plan is the best.
+
+The compiler checks that, apart from the server's own rules, only one function can read a saved buyer or plan. It's proved to refuse anyone below a manager.
 
 ## What's only tested
 
 - That ties go to the fewest cuts. The planner is compared with trying every way to cut short rolls.
-- That a manager approves only the plan that they saw, and that nobody overwrites a colleague's change.
-- That no reply tells an inspector a price or a cut, and that strangers get nothing.
-- That every change gets into a roll's history. That the history isn't rewritten is checked on every save.
-- Everything on the page: the drawings, the figures, the comparison of buyers, the output and the ticket.
-- Lost replies, people acting at once, crashes and restarts.
+- Which plans count in the output's period, what a roll is worth uncut, the comparison of buyers, and the list of rolls.
+- That valid requests other than an approval are accepted, and save what was asked for.
+- That nobody overwrites a colleague's change, and that no two buyers have the same name.
+- That a history's entry describes its change rightly.
+- That no mutation tells an inspector a price or a cut, or copies one to where they can read it, and that strangers get nothing.
+- The rest of the page: the drawings, the figures, the tables and the ticket, and that Approve sends the token of the plan on the screen.
+- People acting at once. Three races are each run some 200 times, with generated timing. One compares three callers with a model in which they take turns.
+- Lost replies, crashes and restarts.
 - The largest roll, of 1,000 defects, with 240 grades on offer. Planning it took about half a second, during which other saves wait.
 
 ## Reading the code
@@ -43,6 +73,7 @@ Apart from the server's own rules, one function can read a saved buyer or plan, 
 | share/cloth.stet, share/grade.stet | How defects count, and what a grade accepts and pays |
 | src/cutting.stet, src/planner.stet | What a sound cutting is, and how the best is found. src/proofs/ has the lemmas |
 | src/state.stet, src/rules.stet, src/access.stet | What's saved, how it may change, and who may do what |
+| src/plan_view.stet, src/output.stet, src/privacy.stet | What a manager reads, and the proof that an inspector can't |
 | src/routes.stet | The files whose queries and mutations the page calls |
 | site/src/app.stet | The page's screens |
 
