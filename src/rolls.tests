@@ -44,6 +44,15 @@ test "a roll's number can't be used again, however it's typed" with scenarios {
   })
 }
 
+test "a roll's number can't be used again with a doubled or a pasted space" with scenarios {
+  play(() => {
+    elif = inspector()
+    _ = add_roll(elif, "R 2", 30)
+    expect add_roll(elif, "R  2", 30) fails e and e.message == "There's already a roll R 2."
+    expect add_roll(elif, "R 2\u{a0}", 30) fails e and e.message == "There's already a roll R 2."
+  })
+}
+
 test "a roll is added once, even if it's sent again after a restart" with scenarios {
   play(() => {
     elif = inspector()
