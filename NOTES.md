@@ -43,7 +43,7 @@ The brief leaves these open. Each says what the program does today.
 ## Other rules
 - Lengths are in meters, to the centimeter, and money is in Turkish lira.
 - A roll is at most 1,000 m long, with at most 1,000 defects. A buyer has from 1 to 12 grades. These keep planning quick.
-- Roll numbers and buyers' names that differ only in case or accents count as the same.
+- Roll numbers, buyers' names and a buyer's grades' names count as the same if they differ only in case, accents, invisible characters or the width of a gap. If two that are already saved count as the same, neither one's tag or terms can be edited until one is renamed.
 - A defect's kind and note are for people. Only its place and its points affect a plan.
 - Of several plans that are worth the same, one with the fewest cuts is chosen.
 - A buyer can be paused, and new plans then leave them out.

@@ -47,7 +47,7 @@ On the page, it's proved that a drawing's strips cover the roll exactly, at one 
 ## What's checked at run time
 
 - That a plan's new token has never been its token before. Each has to sort after the last, and a save is refused if it doesn't.
-- That no two rolls have the same number, and that only a manager or an admin sets someone else's name.
+- That no roll is given another's number, and that only a manager or an admin sets someone else's name.
 - That a defect lies on its roll and scores from one to four points, and the other limits on what's entered.
 - The rules under "What's saved" are checked on every save as well, except that a plan is the best.
 

@@ -101,8 +101,9 @@ fn unchanged_roll(db: State, user: User, seen: Seen<Version>) -> state.Roll {
 }
 
 fn check_number_is_free(db: State, number: Str, own_id: Str) {
-  (id, other) = db.rolls.find(it => it.number, state.name_key(number)) else return
-  if id != own_id {
-    fail calls.invalid("There's already a roll {other.number}.", field: "number")
+  for (id, other) in db.rolls.all_with_key(it => it.number, state.name_key(number)).to_list() {
+    if id != own_id {
+      fail calls.invalid("There's already a roll {other.number}.", field: "number")
+    }
   }
 }

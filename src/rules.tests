@@ -90,6 +90,21 @@ test "only a manager can set someone else's name" {
   expect is_allowed(:manager, db => db.names.put("bo", "Bo"))
 }
 
+test "a roll isn't given another's number" {
+  rule = "a roll isn't given another's number"
+  expect broken_rule(:admin, db => db.rolls.put("2", Roll { ..roll, number: "r-1 " })) == rule
+}
+
+test "saved rolls that already share a number can still be worked on" {
+  var before = State {}
+  for id in ["1", "2"] { before.rolls.insert(id, roll) }
+  var after = copy before, tx = saved_state.fake_tx("ann", Moment.epoch())
+  history.log(edit after, edit tx, "1", :reopened)
+  after.rolls.put("1", each(roll.with_cloth(holed), Roll { ..roll, number: "R-2" }))
+  saved_state.run_rules(before, after, edit tx)
+  expect tx.broken_rule is none
+}
+
 test "only an inspector changes a roll" {
   expect is_allowed(:inspector, db => db.rolls.put("1", Roll { ..roll, fabric: "Twill" }))
   expect not is_allowed(:manager, db => db.rolls.put("1", Roll { ..roll, fabric: "Twill" }))

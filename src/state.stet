@@ -1,6 +1,7 @@
 // What the server saves, and the rules that it follows. Rows are held in memory, and each change is
 // synced to a log on disk before the reply is sent.
 import text_search
+import unicode
 import server/members
 import server/private_rows { Private }
 import server/saved_state
@@ -42,13 +43,25 @@ pub data RollIndexes { number: store.Index<Text>, approved_at: store.Index<Momen
 
 pub RollIndexes is store.Indexes<Text, Roll> {
   fn add_keys(edit self, _id: Text, roll: Roll) {
-    @number.add_unique(name_key(roll.number))
+    // `State.rules` keeps these unique. With `add_unique`, the server wouldn't start if a change to
+    // `name_key` gave two saved rolls the same key.
+    @number.add(name_key(roll.number))
     if roll.stage is :approved(signature) { @approved_at.add(signature.at) }
   }
 }
 
-// Names are compared without case or accents, so that "IŞIK" and "Işık" are the same.
-pub fn name_key(name: Str) -> Text { text_search.fold(name.trim()) }
+// Names are compared without case or accents, so that "IŞIK" and "Işık" are the same. What a reader
+// can't see doesn't count either, such as a doubled space or a mark that came with pasted text.
+pub fn name_key(name: Str) -> Text {
+  var visible = ""
+  for c in text_search.fold(name).chars {
+    if not unicode.is_default_ignorable(c) {
+      visible.push_char(if c.is_space() { ' ' } else { c })
+    }
+  }
+
+  visible.words().list().join(" ")
+}
 
 pub type BuyerName = Text
   where not it.is_blank() and it.char_count() <= 60, "Enter a name of up to 60 characters."
@@ -107,13 +120,20 @@ pub State is saved_state.Stored {
   // nothing is saved. `proved require` has `stet prove` show that no mutation can break it.
   fn rules(before: State, after: State, edit tx: saved_state.Tx) {
     // A new table won't compile until it's listed here.
-    State { names, rolls: _, buyers: _, plans: _, events: _, price_revision: _ } = after
+    State { names, rolls, buyers: _, plans: _, events: _, price_revision: _ } = after
 
     only_own_name = names.all_changes(before.names, (member_id, _, _) => member_id == tx.user_id)
     tx.guard_rule(
       "only a manager can set someone else's name",
       only_own_name or access.may(tx.role, :manage),
     )
+
+    has_own_numbers = rolls.all_new_values(
+      before.rolls,
+      roll => name_key(roll.number),
+      key => rolls.count_by(it => it.number, key) == 1,
+    )
+    tx.guard_rule("a roll isn't given another's number", has_own_numbers)
 
     kept_roll_roles = tx.keeps_rule(
       "only an inspector changes a roll, and only a manager approves one",
