@@ -1,5 +1,5 @@
 import calls { Seen }
-import test_tabs { BrowserTab, becomes_true, css }
+import test_tabs { BrowserTab, becomes_true, css, wait }
 import server/scenarios
 import ./main { play }
 import ./mill {
@@ -167,6 +167,21 @@ test "an approval that's overtaken by a new defect is refused, and says why" wit
     refusal = "An inspector has changed this roll since the plan was made. Plan it again."
     expect becomes_true(10s, () => tab.is_visible(refusal))
     expect mill.plan().approved is none
+  })
+}
+
+test "a late plan doesn't replace the one that a colleague has just made" with test_tabs {
+  play(() => {
+    mill = open_mill()
+    selin = manager("Selin").open_tab("/rolls/{mill.roll_id}")
+    selin.set_network(:late_request(5s))
+    selin.click("Find the best cuts")
+    tab = open_plan(mill)
+    tab.click("Find the best cuts")
+    tab.click("Plan for Pazar only")
+    wait(20s)
+    expect mill.plan().only_buyer_id == mill.pazar_id
+    expect selin.is_visible("A colleague has changed this plan since you saw it. Look at it again.")
   })
 }
 

@@ -121,6 +121,17 @@ test "a roll isn't finished or deleted by a manager, or from a screen that's beh
   })
 }
 
+test "a late Finish doesn't undo a colleague's reopening" with scenarios {
+  play(() => {
+    (elif, can) = (inspector(), inspector("Can"))
+    id = add_roll(elif, "R-1", 30.5)
+    late = Server.rolls.finish(Seen.of(shown(elif, id).version))
+    can.send(late)
+    can.send(Server.rolls.reopen(Seen.of(shown(can, id).version)))
+    expect elif.send(late) fails e and e.code == "changed_elsewhere"
+  })
+}
+
 test "a roll isn't deleted by someone who hasn't seen its corrected tag" with scenarios {
   play(() => {
     elif = inspector()
