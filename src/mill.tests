@@ -1,5 +1,5 @@
 // What the scenes share: the mill's people, and short ways to do their everyday work.
-import calls { Seen }
+import calls { ExportCall, Seen }
 import test_tabs { BrowserTab, css }
 import server/scenarios { TestClient, wait }
 import ../share/cloth { Points }
@@ -92,7 +92,12 @@ pub fn open_mill() -> Mill {
   Mill { elif, murat, roll_id, ege_id: add_buyer(murat, ege), pazar_id: add_buyer(murat, pazar) }
 }
 
-pub fn Mill.make_plan(self) { @murat.send(Server.plans.make(@roll_id, none)) }
+// The call that a manager's screen would make now, to plan this roll.
+pub fn planning(_who: TestClient, roll_id: Str, only_buyer_id: Text? = none) -> ExportCall<()> {
+  Server.plans.make(roll_id, only_buyer_id)
+}
+
+pub fn Mill.make_plan(self) { @murat.send(planning(@murat, @roll_id)) }
 
 pub fn Mill.plan(self) -> ShownPlan {
   @murat.send(Server.plans.of_roll(@roll_id)) else panic("the roll has no plan")

@@ -1,14 +1,15 @@
 // Three people act on one roll at once, all from the same screen. What they're told, what's saved
 // and the roll's history have to be just as if they had taken turns, in some order.
-import calls { Edit, Seen }
+import calls { Edit, ExportCall, Seen }
 import tasks
 import server/scenarios { Reply }
+import ./account { signed_in }
 import ./approvals
 import ./buyers
 import ./defects
 import ./history
 import ./main { play }
-import ./mill { Lag, Mill, hole, open_mill, shown, start_after }
+import ./mill { Lag, Mill, hole, open_mill, planning, shown, start_after }
 import ./plan_view { PlanToken }
 import ./plans
 import ./rolls { Version }
@@ -133,5 +134,71 @@ test "people who act at once get what they would by taking turns" (
 
     found = (replies.map(reply => reply.status() == 200), outcome)
     expect orders.any(order => in_turn(callers, order, is_approved) == found)
+  })
+}
+
+// ## Presses that arrive late
+
+table Button | is_about_plan: Bool {
+  finish     | false
+  reopen     | false
+  plan       | true
+  approve    | true
+  withdraw   | true
+}
+
+// The buttons that an admin has for this roll now, each with the call that it makes.
+fn buttons(mill: Mill) -> List<(Button, ExportCall<()>)> {
+  version = Seen.of(shown(mill.elif, mill.roll_id).version)
+  plan = mill.murat.send(Server.plans.of_roll(mill.roll_id))
+  match version.value.stage {
+    :inspecting => [(:finish, Server.rolls.finish(version))]
+    :inspected => {
+      var all: List<(Button, ExportCall<()>)> = [
+        (:reopen, Server.rolls.reopen(version)),
+        (:plan, planning(mill.murat, mill.roll_id)),
+      ]
+      if plan is some(made) {
+        all.push((:approve, Server.approvals.approve(Seen.of(made.token))))
+      }
+
+      all
+    }
+    :approved(_) => [(:withdraw, Server.approvals.withdraw(Seen.of(mill.plan().token)))]
+  }
+}
+
+// Which of the buttons that are there to press.
+type Choice = Int where 0 <= it < 6
+type Choices = List<Choice> where it.size <= 4
+
+fn choose(mill: Mill, choice: Choice) -> (Button, ExportCall<()>) {
+  all = buttons(mill)
+  all[choice % all.size]
+}
+
+test "a late press never undoes a colleague's decision, even one that was taken back" (
+  earlier: Choices,
+  late: Choice,
+  meanwhile: Choices,
+) {
+  set_time_limit(120s)
+  play(() => {
+    (mill, admin) = (open_mill(), signed_in("admin"))
+    for choice in earlier { admin.send(choose(mill, choice).1) }
+    (pressed, late_call) = choose(mill, late)
+
+    var is_overtaken = false
+    for choice in meanwhile {
+      (button, call) = choose(mill, choice)
+      admin.send(call)
+      if button.is_about_plan == pressed.is_about_plan { is_overtaken = true }
+    }
+
+    // A decision about something else only matters if it has taken the button away.
+    is_offered = buttons(mill).any(it => it.0 == pressed)
+    reply = (if pressed.is_about_plan { mill.murat } else { mill.elif }).post_call(late_call)
+    expect reply.status() < 500
+    expect (reply.status() == 200) == (is_offered and not is_overtaken)
   })
 }
