@@ -21,7 +21,7 @@ The brief leaves these open. Each says what the program does today.
 ### Rolls
 - Every defect lies on its roll, doesn't end before it starts, and scores from one to four points.
 - No two rolls have the same number.
-- Nobody overwrites or removes a colleague's change without having seen it.
+- Nobody overwrites or removes a colleague's change without having seen it. A late Finish or Reopen is refused even if the stage has been changed back.
 - A roll's history says who did what and when, and is never rewritten.
 
 ### Plans
@@ -29,6 +29,7 @@ The brief leaves these open. Each says what the program does today.
 - Every cut is at a whole meter.
 - Every piece meets its grade on its own: it's long enough, and has no more points than its length allows.
 - A defect that crosses a cut counts fully on both sides.
+- A manager replaces only the plan that they were shown.
 - A plan is made from the present grades of the buyers who aren't paused. A plan for one buyer sells only to them.
 - No other way of cutting the roll, for the same grades, is worth more.
 

@@ -4,12 +4,12 @@ import server/scenarios { TestClient, anonymous }
 import server/two_worlds
 import ./account { joined, signed_in }
 import ../share/grade { Grade, Price }
+import ./approvals
 import ./buyers { Terms }
 import ./defects
 import ./main { play }
-import ./mill { add_buyer, add_roll, ege, finish, hole, open_mill, pazar, record, shown }
+import ./mill { add_buyer, add_roll, ege, finish, hole, open_mill, pazar, planning, record, shown }
 import ./people { invited }
-import ./plans
 import ./state { BuyerName, Grades, RollNumber }
 import ./rolls
 
@@ -46,6 +46,8 @@ test "an inspector can't tell what a buyer pays, or how a roll will be cut" with
     try_each_decision(mill.elif, mill.roll_id)
     mill.make_plan()
     if is_approved { mill.approve() }
+    withdrawal = Server.approvals.withdraw(Seen.of(mill.plan().token))
+    expect mill.elif.send(withdrawal) fails e and e.kind is :forbidden
   })
 }
 
@@ -104,7 +106,7 @@ fn set_up_users(name: Str) -> Customer {
   finish(user, roll_id)
   grades: Grades = [ege.grades[0], Grade { ..pazar.grades[0], id: 2 }]
   _ = add_buyer(clerk, Terms { name: BuyerName.of(name) else panic("that's short enough"), grades })
-  clerk.send(Server.plans.make(roll_id, none))
+  clerk.send(planning(clerk, roll_id))
   Customer {
     people: [user],
     staff: [copy admin, copy clerk],  // They may see every user's data.

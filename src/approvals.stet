@@ -71,10 +71,6 @@ export mutation withdraw(user: User, edit db: State, edit tx: Tx, seen: Seen<Pla
 fn seen_plan(db: State, user: User, seen: Seen<PlanToken>) -> Plan {
   roll_id = seen.value.roll_id
   plan = access.plan(db, user, roll_id) else fail calls.not_found("This roll has no plan.")
-  seen.check_unchanged(
-    PlanToken { roll_id, token: plan.token },
-    "A colleague has changed this plan since you saw it. Look at it again.",
-  )
-
+  seen.check_unchanged(PlanToken { roll_id, token: plan.token }, plan_view.changed_elsewhere)
   plan
 }

@@ -100,7 +100,7 @@ test "a plan waits while its roll's inspection is reopened" {
 test "a manager doesn't approve a colleague's newer plan unseen" {
   play(() => {
     (mill, seen) = planned_mill()
-    manager("Selin").send(Server.plans.make(mill.roll_id, mill.pazar_id))
+    manager("Selin").send(Server.plans.make(seen, mill.pazar_id))
     expect mill.murat.send(Server.approvals.approve(seen)) fails e and e.code == "changed_elsewhere"
   })
 }

@@ -10,7 +10,7 @@ import ./approvals
 import ./buyers { Terms }
 import ./defects
 import ./people { invited }
-import ./plan_view { ShownPlan }
+import ./plan_view { PlanToken, ShownPlan }
 import ./plans
 import ./rolls { ShownRoll, Tag }
 import ./state { RollNumber }
@@ -93,11 +93,14 @@ pub fn open_mill() -> Mill {
 }
 
 // The call that a manager's screen would make now, to plan this roll.
-pub fn planning(_who: TestClient, roll_id: Str, only_buyer_id: Text? = none) -> ExportCall<()> {
-  Server.plans.make(roll_id, only_buyer_id)
+pub fn planning(who: TestClient, roll_id: Str, only_buyer_id: Text? = none) -> ExportCall<()> {
+  seen = who.send(Server.plans.of_roll(roll_id))?.token else PlanToken { roll_id }
+  Server.plans.make(Seen.of(seen), only_buyer_id)
 }
 
-pub fn Mill.make_plan(self) { @murat.send(planning(@murat, @roll_id)) }
+pub fn Mill.make_plan(self, only_buyer_id: Text? = none) {
+  @murat.send(planning(@murat, @roll_id, only_buyer_id))
+}
 
 pub fn Mill.plan(self) -> ShownPlan {
   @murat.send(Server.plans.of_roll(@roll_id)) else panic("the roll has no plan")

@@ -1,8 +1,7 @@
 import test_tabs { BrowserTab, css, role }
 import server/scenarios
 import ./main { play }
-import ./mill { Mill, add_roll, finish, hole, inspector, open_mill, record }
-import ./plans
+import ./mill { Mill, add_roll, finish, hole, inspector, open_mill, planning, record }
 
 with scenarios, test_tabs
 
@@ -18,7 +17,7 @@ fn busy_mill() -> Mill {
     add_roll(mill.elif, "R-4", 15.25),
   ]
   for id in ids { finish(mill.elif, id) }
-  for id in ids[..2] { mill.murat.send(Server.plans.make(id, none)) }
+  for id in ids[..2] { mill.murat.send(planning(mill.murat, id)) }
   record(mill.elif, ids[1], [hole(15, 3)])
   _ = add_roll(mill.elif, "R-10", 60)
   mill

@@ -8,8 +8,12 @@ import ./cutting { Segment }
 import ./plan { Plan, Signature }
 import ./state { Roll, Standing, State }
 
-// The plan that a manager is deciding on.
-pub data PlanToken { roll_id: Text, token: Text }
+// The plan that a manager is deciding on. `token` is empty if the roll has none yet.
+pub data PlanToken { roll_id: Text, token: Text = "" }
+
+// What they're told if it's no longer the saved one.
+pub const changed_elsewhere =
+  "A colleague has changed this plan since you saw it. Look at it again."
 
 // Pieces are numbered from 1 along the roll.
 pub data Sale { number: Int, buyer: Text, grade: Text, price: Lira, points_allowed: Int }

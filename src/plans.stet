@@ -1,5 +1,5 @@
 // Making a roll's plan, which only managers do.
-import calls
+import calls { Seen }
 import server/backend { Tx, User }
 import server/private_rows { Private }
 import ./access
@@ -7,7 +7,7 @@ import ./cutting { Offer }
 import ./history
 import ./plan
 import ./plan { Plan, Signature }
-import ./plan_view { ShownPlan }
+import ./plan_view { PlanToken, ShownPlan }
 import ./planner
 import ./rules
 import ./state { Buyer, Roll, State, office }
@@ -17,15 +17,24 @@ export query of_roll(user: User, db: State, roll_id: Text) -> ShownPlan? {
   plan_view.shown(db, roll_id, access.roll(db, user, roll_id), saved)
 }
 
-// Replaces any plan that the roll has. With `only_buyer_id`, the other buyers get nothing.
-export mutation make(user: User, edit db: State, edit tx: Tx, roll_id: Text, only_buyer_id: Text?) {
+// Replaces the plan that the manager saw, if any. With `only_buyer_id`, other buyers get nothing.
+export mutation make(
+  user: User,
+  edit db: State,
+  edit tx: Tx,
+  seen: Seen<PlanToken>,
+  only_buyer_id: Text?,
+) {
+  roll_id = seen.value.roll_id
   roll = access.roll_to_plan(db, user, roll_id)
   if roll.stage is :inspecting { fail calls.invalid("This roll is still being inspected.") }
   if roll.stage is :approved(_) {
     fail calls.invalid("This roll has an approved plan. Withdraw the approval to make another.")
   }
 
-  token = plan.next_token(edit tx, access.plan(db, user, roll_id)?.token else "")
+  last_token = access.plan(db, user, roll_id)?.token else ""
+  seen.check_unchanged(PlanToken { roll_id, token: last_token }, plan_view.changed_elsewhere)
+  token = plan.next_token(edit tx, last_token)
   signature = Signature { user_id: tx.user_id, at: tx.now }
   made = best_plan(db, user, roll, only_buyer_id, token, signature)
   db.plans.put(roll_id, Private(office, made))

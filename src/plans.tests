@@ -4,7 +4,7 @@ import server/scenarios
 import ./main { play }
 import ./mill {
   Mill, add_buyer, add_roll, ege, pazar, finish, hole, inspector, manager, meters_covered,
-  open_mill, record, shown,
+  open_mill, planning, record, shown,
 }
 import ../share/grade { Grade }
 import ./buyers { Terms }
@@ -36,11 +36,11 @@ test "a plan sells each part of the roll to whoever pays most for it" {
 test "a plan can be for one buyer, and leaves out one who is paused" {
   play(() => {
     mill = open_mill()
-    mill.murat.send(Server.plans.make(mill.roll_id, mill.pazar_id))
+    mill.make_plan(mill.pazar_id)
     expect mill.plan().worth == 1_620 and mill.plan().worth_for_everyone == 3_220
 
     mill.murat.send(Server.buyers.set_paused(mill.pazar_id, true))
-    expect mill.murat.send(Server.plans.make(mill.roll_id, mill.pazar_id)) fails e
+    expect mill.make_plan(mill.pazar_id) fails e
       and e.message == "That buyer has been paused or deleted."
     mill.make_plan()
     expect mill.plan().worth == 2_800 and mill.plan().bids.size == 1
@@ -63,10 +63,10 @@ test "a roll isn't planned until it has been inspected and there's a buyer" {
   play(() => {
     (elif, murat) = (inspector(), manager())
     id = add_roll(elif, "R-1", 30)
-    expect murat.send(Server.plans.make(id, none)) fails e
+    expect murat.send(planning(murat, id)) fails e
       and e.message == "This roll is still being inspected."
     finish(elif, id)
-    expect murat.send(Server.plans.make(id, none)) fails e
+    expect murat.send(planning(murat, id)) fails e
       and e.message.starts_with("There's nobody to plan for.")
   })
 }
@@ -74,8 +74,8 @@ test "a roll isn't planned until it has been inspected and there's a buyer" {
 test "an inspector can't make or see a plan, or delete a roll that has one" {
   play(() => {
     Mill { elif, murat, roll_id, .. } = open_mill()
-    expect elif.send(Server.plans.make(roll_id, none)) fails e and e.kind is :forbidden
-    murat.send(Server.plans.make(roll_id, none))
+    expect elif.send(planning(murat, roll_id)) fails e and e.kind is :forbidden
+    murat.send(planning(murat, roll_id))
     expect elif.send(Server.plans.of_roll(roll_id)) fails e and e.kind is :forbidden
     expect elif.send(Server.rolls.delete(Seen.of(shown(elif, roll_id).version))) fails e
       and e.message == "A manager has planned this roll, so it can't be deleted."
@@ -185,6 +185,28 @@ test "a late plan doesn't replace the one that a colleague has just made" with t
   })
 }
 
+test "a manager who hasn't noticed a colleague's new plan is stopped once" with test_tabs {
+  play(() => {
+    mill = open_mill()
+    mill.make_plan()
+    selin = manager("Selin").open_tab("/rolls/{mill.roll_id}")
+    mill.make_plan(mill.pazar_id)
+    expect becomes_true(5s, () => selin.is_visible("This plan"))
+    selin.click("Plan for Ege only")
+    expect mill.plan().only_buyer_id == mill.pazar_id
+    selin.click("Plan for Ege only")
+    expect mill.plan().only_buyer_id == mill.ege_id
+
+    // Her own changes don't stop her.
+    record(mill.elif, mill.roll_id, [hole(5, 1)])
+    expect becomes_true(5s, () => selin.is_visible("Plan again for the same buyer"))
+    selin.click("Plan again for the same buyer")
+    selin.click("Plan for Pazar only")
+    selin.click("Approve plan")
+    expect mill.plan().only_buyer_id == mill.pazar_id and mill.plan().approved is not none
+  })
+}
+
 test "an inspector gets no plan, and no way to change an approved roll" with test_tabs {
   play(() => {
     mill = open_mill()
@@ -214,7 +236,7 @@ test "the printed ticket has the cuts and who approved them, and no money" with 
 test "a plan for one buyer says so, and stays theirs when it's made again" with test_tabs {
   play(() => {
     mill = open_mill()
-    mill.murat.send(Server.plans.make(mill.roll_id, mill.pazar_id))
+    mill.make_plan(mill.pazar_id)
     record(mill.elif, mill.roll_id, [hole(5, 1)])
     tab = open_plan(mill)
     expect tab.is_visible("Plan for all buyers")

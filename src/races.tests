@@ -25,7 +25,7 @@ fn send(mill: Mill, token: PlanToken, version: Version, act: Act) -> Reply {
   match act {
     :approve => murat.post_call(Server.approvals.approve(Seen.of(token)))
     :withdraw => murat.post_call(Server.approvals.withdraw(Seen.of(token)))
-    :replan => murat.post_call(Server.plans.make(roll_id, none))
+    :replan => murat.post_call(Server.plans.make(Seen.of(token), none))
     :pause_buyer => murat.post_call(Server.buyers.set_paused(pazar_id, true))
     :record => elif.post_call(Server.defects.add(roll_id, hole(5, 2)))
     :rescore =>
@@ -52,7 +52,7 @@ fn Model.allows(self, act: Act) -> Bool {
   match act {
     :approve => not is_approved and is_seen_plan and @outcome.is_current
     :withdraw => is_approved and is_seen_plan
-    :replan => not is_approved and not @has_done([:reopen])
+    :replan => not is_approved and is_seen_plan and not @has_done([:reopen])
     :pause_buyer => true
     :record => not is_approved
     :rescore => not is_approved and not @has_done([:rescore])

@@ -11,10 +11,16 @@ import ./state { Fabric, RollNumber, Stage, State }
 pub data Tag { number: RollNumber, fabric: Fabric, length: Length }
 
 // What a decision about a roll depends on.
-pub data Version { id: Text, tag: Tag, revision: Int, stage: Stage }
+pub data Version { id: Text, tag: Tag, revision: Int, stage: Stage, reopenings: Int }
 
 fn Version.new(id: Str, roll: state.Roll) -> Version {
-  Version { id, tag: Tag(roll), revision: roll.revision, stage: roll.stage }
+  Version {
+    id,
+    tag: Tag(roll),
+    revision: roll.revision,
+    stage: roll.stage,
+    reopenings: roll.reopenings,
+  }
 }
 
 pub data ShownRoll { id: Text, tag: Tag, cloth: Cloth, version: Version }
@@ -80,6 +86,7 @@ export mutation finish(user: User, edit db: State, edit tx: Tx, seen: Seen<Versi
 export mutation reopen(user: User, edit db: State, edit tx: Tx, seen: Seen<Version>) {
   var roll = unchanged_roll(db, user, seen)
   roll.stage = :inspecting
+  roll.reopenings += 1
   db.rolls.put(seen.value.id, roll)
   history.log(edit db, edit tx, seen.value.id, :reopened)
 }

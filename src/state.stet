@@ -26,12 +26,14 @@ pub type Fabric = Text where it.char_count() <= 80, "Describe the fabric in up t
 pub type Stage = inspecting | inspected | approved(Signature)
 
 // `revision` goes up with each change to the cloth, even one that puts it back as it was.
+// `reopenings` likewise tells a stage from the same one in an earlier round of inspection.
 pub data Roll {
   number: RollNumber,
   fabric: Fabric,
   cloth: Cloth,
   revision: Int = 1,
   stage: Stage = :inspecting,
+  reopenings: Int = 0,
   added_at: Moment,
 }
 

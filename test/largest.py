@@ -103,7 +103,7 @@ try:
     call("account/sign_in", **ADMIN)
     grades, roll_id = add_buyers(), add_roll()
     began = time.monotonic()
-    call("plans/make", roll_id=roll_id, only_buyer_id=None)
+    call("plans/make", seen={"roll_id": roll_id, "token": ""}, only_buyer_id=None)
     print(f"planned in {time.monotonic() - began:.2f} s")
     plan = call("plans/of_roll", roll_id=roll_id)
     check(plan, grades)

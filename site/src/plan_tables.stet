@@ -1,7 +1,6 @@
 // The tables under a plan's drawing.
 import extra/data_table
 import ../../src/plan_view { Part, ShownBid, ShownPlan }
-import ../../src/plans
 import ./drawing
 import ./words
 
@@ -49,7 +48,7 @@ view PartCell(part: Part, field: Text, hue: Int) {
 }
 
 // What each buyer would pay for the roll if it were cut for them alone, beside the best mix.
-pub view BidTable(plan: ShownPlan) {
+pub view BidTable(plan: ShownPlan, on.replan: Text?) {
   live may_replan = plan.approved is none and plan.standing is :current
   live columns = [
     data_table.column("buyer", "Buyer"),
@@ -65,9 +64,7 @@ pub view BidTable(plan: ShownPlan) {
     <header>
       <h2>"If it all went to one buyer"</h2>
       if @may_replan and plan.only_buyer_id is not none {
-        <button on.click={await Server.plans.make(plan.token.roll_id, none)}>
-          "Plan for all buyers"
-        </button>
+        <button on.click={await on.replan(none)}>"Plan for all buyers"</button>
       }
     </header>
     <data_table.Table table={@table} label="Buyers compared">
@@ -77,22 +74,23 @@ pub view BidTable(plan: ShownPlan) {
           "sold" => "{words.meters(bid.sold)}"
           "worth" => "{words.lira(bid.worth)}"
           "loss" => "{words.lira(plan.worth_for_everyone - bid.worth)}"
-          else => <BidChoice plan={plan} bid={bid} may_replan={@may_replan}/>
+          else => <BidChoice
+            plan={plan}
+            bid={bid}
+            may_replan={@may_replan}
+            on.choose={await on.replan(bid.buyer_id)}
+          />
         }
       }
     </data_table.Table>
   </section>
 }
 
-view BidChoice(plan: ShownPlan, bid: ShownBid, may_replan: Bool) {
+view BidChoice(plan: ShownPlan, bid: ShownBid, may_replan: Bool, on.choose) {
   if plan.only_buyer_id == bid.buyer_id {
     <span class="badge primary">"This plan"</span>
   } else if may_replan and bid.worth > 0 {
-    <button
-      class="small"
-      aria-label="Plan for {bid.buyer} only"
-      on.click={await Server.plans.make(plan.token.roll_id, bid.buyer_id)}
-    >
+    <button class="small" aria-label="Plan for {bid.buyer} only" on.click={await on.choose()}>
       "Plan for them only"
     </button>
   }
