@@ -1,9 +1,11 @@
 // What a request may cost. A mill keeps its rolls for years, so these scenes have a lower limit on
 // each request in place of tens of thousands of rolls.
+import extra/data_table { Query }
 import server/scenarios
 import ../share/finding { Finding }
 import ./main { play_with }
 import ./mill { Mill, add_roll, finish, hole, open_mill, record }
+import ./output { Period }
 
 with scenarios
 
@@ -25,9 +27,25 @@ fn old_mill() -> Mill {
   mill
 }
 
-test "the output still adds up when the plans outgrow a request's memory" {
+test "every screen still works when the rolls and plans outgrow a request's memory" {
   set_time_limit(120s)
   play_with(small_memory, () => {
-    expect old_mill().murat.send(Server.output.totals(:ever)).rolls == roll_count
+    Mill { elif, murat, roll_id, .. } = old_mill()
+    for who in [elif, murat] {
+      for sort in ["", "number", "fabric", "-length", "points", "status"] {
+        expect who.send(Server.overview.list(Query { search: "old", sort })).page.total
+          == roll_count
+      }
+
+      expect who.send(Server.rolls.one(roll_id)).cloth.points() == 20
+      expect who.send(Server.history.of_roll(roll_id)).size == 24
+    }
+
+    for period in Period.all {
+      expect murat.send(Server.output.totals(period)).rolls == roll_count
+    }
+
+    expect murat.send(Server.plans.of_roll(roll_id))?.approved is not none
+    expect murat.send(Server.buyers.list()).size == 2
   })
 }
