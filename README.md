@@ -34,7 +34,7 @@ To check a change, run `stet prove --thorough` and `stet test --thorough --scrip
 
 **What the page is sent:**
 - The parts in the cut list, the drawing and the ticket are the saved plan's, in order, each with its own number, buyer, grade, price, points and value. They cover the roll exactly, no piece has more points than it's shown to allow, and the plan's value and meters sold are their sums. They come with that plan's token.
-- The output's figures are the sums of the plans that it's given. Each buyer's grade has one row, with just its own pieces. The rows add up to the value, and with the scrap, to the cloth.
+- The output's figures are the sums of the saved plans of the rolls that were found for its period. Each buyer's grade has one row, with just its own pieces. The rows add up to the value, and with the scrap, to the cloth.
 - No query's reply or refusal to an inspector depends on the saved buyers or plans. That covers the queries listed in src/privacy.stet, which today are all that an inspector can reach.
 
 On the page, it's proved that a drawing's strips cover the roll exactly, at one scale.

@@ -7,7 +7,7 @@ import ./history { Event }
 import ./plan { Plan }
 import ./roles
 import ./roles { Role }
-import ./state { Buyer, Roll, State }
+import ./state { Buyer, Roll, RollSummary, State }
 
 pub type Job = inspect | manage
 
@@ -39,8 +39,11 @@ pub fn permit(user: User, job: Job) {
   if not may(user.role, job) { fail calls.forbidden(refusal(job)) }
 }
 
-// Everyone at the mill may see every roll. These come with their ids, oldest first.
-pub fn rolls(db: State, _user: User) -> List<(Text, Roll)> { db.rolls.all().to_list() }
+// Everyone at the mill may see every roll. All of them wouldn't fit in a request's memory, so this
+// gives just their summaries, oldest first.
+pub fn roll_summaries(db: State, _user: User) -> List<RollSummary> {
+  db.rolls.all().map(row => RollSummary(row.key(), row.value()))
+}
 
 pub fn roll(db: State, _user: User, id: Str) -> Roll {
   db.rolls.get(id) else fail calls.not_found("There's no such roll. It may have been deleted.")
@@ -93,8 +96,7 @@ pub fn plan(db: State, user: User, roll_id: Str) -> Plan? {
 }
 
 // With no `since`, this gives them all.
-pub fn approved_plans(db: State, user: User, since: Moment?) -> List<Plan> {
+pub fn approved_roll_ids(db: State, user: User, since: Moment?) -> List<Text> {
   permit(user, :manage)
-  roll_ids = db.rolls.all_by(it => it.approved_at).after(since).keys()
-  roll_ids.map(id => plan(db, user, id) else panic("an approved roll has a plan"))
+  db.rolls.all_by(it => it.approved_at).after(since).keys()
 }

@@ -7,7 +7,10 @@ pub fn play(scene: fn()) { scenarios.run(main, settings: test_settings(), scene)
 
 // The same, with other limits on each request.
 pub fn play_with(limits: http.Config, scene: fn()) {
-  scenarios.run(() => { serve(limits); 0 }, settings: test_settings(), scene)
+  scenarios.run(() => {
+    serve(limits)
+    0
+  }, settings: test_settings(), scene)
 }
 
 // Put any settings that the server needs here, as in "LIMIT=5".

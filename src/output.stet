@@ -5,6 +5,7 @@ import ../share/units { Lira, Meters }
 import ./access
 import ./cutting { Segment }
 import ./plan { Plan }
+import ./rules
 import ./state { State }
 
 // A period reaches back from now, so it's the same in every time zone.
@@ -38,50 +39,52 @@ pub data Output {
 }
 
 export query totals(user: User, db: State, now: Now, period: Period) -> Output {
-  add_up(access.approved_plans(db, user, since: reach(period).map(back => now - back)))
+  add_up(db, user, access.approved_roll_ids(db, user, since: reach(period).map(back => now - back)))
 }
 
-fn add_up(plans: [Plan]) -> Output {
-  claim result.rolls == plans.size
-  claim result.length.units == plans.sum(plan => plan.cloth.length.units)
-  claim result.worth.units == plans.sum(plan => cutting.total(plan.segments))
-  claim result.gain.units == result.worth.units - plans.sum(plan => plan.comparison.uncut)
-  claim result.scrap.units == plans.sum(plan => plan.segments.sum(it => scrap_in(it)))
-
-  // No cloth and no money goes missing between the figures and the rows.
-  claim result.length.units == result.scrap.units + result.grades.sum(row => row.length.units)
-  claim result.worth.units == result.grades.sum(row => row.worth.units)
-
-  // A grade has one row, which has just the pieces that were sold under its name.
-  claim are_distinct(result.grades)
-  claim every cell: Cell { cell.in_rows(result.grades) == cell.in_plans(plans) }
+// The plans wouldn't all fit in a request's memory, so this reads one at a time.
+fn add_up(db: State, user: User, roll_ids: [Text]) -> Output {
+  claim if access.may(user.role, :manage) { succeeds }
+  claim if succeeds { is_sum_of(result, db, roll_ids) and is_consistent(result) }
 
   var output = Output {}
-  for done, plan in plans {
-    invariant output.length.units == output.scrap.units + output.grades.sum(row => row.length.units)
-    invariant are_distinct(output.grades)
-    invariant every cell: Cell { cell.in_rows(output.grades) == cell.in_plans(plans[..done]) }
+  for done, id in roll_ids {
+    invariant is_sum_of(output, db, roll_ids[..done]) and is_consistent(output)
 
-    output.rolls += 1
-    output.length += plan.cloth.length
-    output.gain += Lira.units(cutting.worth(plan.segments) - plan.comparison.uncut)
-    spec earlier = output
-    for i, segment in plan.segments {
-      invariant output.scrap.units + output.grades.sum(row => row.length.units)
-        == earlier.length.units
-          - plan.cloth.length.units
-          + plan.segments[..i].sum(it => it.length())
-      invariant are_distinct(output.grades)
-      invariant every cell: Cell {
-        cell.in_rows(output.grades)
-          == cell.in_rows(earlier.grades) + plan.segments[..i].sum(it => cell.share_of(it))
-      }
-
-      output.add(segment)
-    }
+    output.add_plan(access.plan(db, user, id) else panic("an approved roll has a plan"))
   }
 
   output
+}
+
+fn Output.add_plan(edit self, plan: Plan) {
+  claim @rolls == old @rolls + 1
+  claim @length.units == (old @length).units + plan.cloth.length.units
+  claim @worth.units == (old @worth).units + cutting.total(plan.segments)
+  claim @gain.units == (old @gain).units + cutting.total(plan.segments) - plan.comparison.uncut
+  claim @scrap.units == (old @scrap).units + plan.segments.sum(it => scrap_in(it))
+  claim if is_consistent(old self) { is_consistent(self) }
+  claim every cell: Cell {
+    cell.in_rows(@grades) == cell.in_rows(old @grades) + cell.in_plan(plan)
+  }
+
+  @rolls += 1
+  @length += plan.cloth.length
+  @gain += Lira.units(cutting.worth(plan.segments) - plan.comparison.uncut)
+  spec earlier = self
+  for i, segment in plan.segments {
+    invariant @scrap.units + @grades.sum(row => row.length.units)
+      == earlier.scrap.units
+        + earlier.grades.sum(row => row.length.units)
+        + plan.segments[..i].sum(it => it.length())
+    invariant if are_distinct(earlier.grades) { are_distinct(@grades) }
+    invariant every cell: Cell {
+      cell.in_rows(@grades)
+        == cell.in_rows(earlier.grades) + plan.segments[..i].sum(it => cell.share_of(it))
+    }
+
+    @add(segment)
+  }
 }
 
 fn Output.add(edit self, segment: Segment) {
@@ -115,6 +118,31 @@ fn Output.add(edit self, segment: Segment) {
 
 // ## What the claims above are written in
 
+// Each figure is the sum of these rolls' saved plans, and a row has just the pieces that were sold
+// under its name.
+spec fn is_sum_of(output: Output, db: State, roll_ids: [Text]) -> Bool {
+  output.rolls == roll_ids.size
+    and output.length.units == sum_plans(db, roll_ids, plan => plan.cloth.length.units)
+    and output.worth.units == sum_plans(db, roll_ids, plan => cutting.total(plan.segments))
+    and output.gain.units
+      == output.worth.units - sum_plans(db, roll_ids, plan => plan.comparison.uncut)
+    and output.scrap.units == sum_plans(db, roll_ids, plan => plan.segments.sum(it => scrap_in(it)))
+    and every cell: Cell {
+      cell.in_rows(output.grades) == sum_plans(db, roll_ids, plan => cell.in_plan(plan))
+    }
+}
+
+spec fn sum_plans(db: State, roll_ids: [Text], figure: fn(Plan) -> Int) -> Int {
+  roll_ids.sum(id => if rules.saved_plan(db, id) is some(plan) { figure(plan) } else { 0 })
+}
+
+// No cloth and no money goes missing between the figures and the rows, and a grade has one row.
+spec fn is_consistent(output: Output) -> Bool {
+  output.length.units == output.scrap.units + output.grades.sum(row => row.length.units)
+    and output.worth.units == output.grades.sum(row => row.worth.units)
+    and are_distinct(output.grades)
+}
+
 type Column = pieces | length | worth
 
 // One figure in the table of grades.
@@ -131,9 +159,7 @@ spec fn Cell.in_row(self, row: GradeTotal) -> Int {
   }
 }
 
-spec fn Cell.in_plans(self, plans: [Plan]) -> Int {
-  plans.sum(plan => plan.segments.sum(segment => @share_of(segment)))
-}
+spec fn Cell.in_plan(self, plan: Plan) -> Int { plan.segments.sum(segment => @share_of(segment)) }
 
 spec fn Cell.share_of(self, segment: Segment) -> Int {
   sold = segment.offer else return 0

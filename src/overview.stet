@@ -7,7 +7,7 @@ import server/backend { User }
 import ../share/units { Lira, Meters }
 import ./access
 import ./cutting
-import ./state { Roll, State }
+import ./state { RollSummary, State }
 
 // A manager is told whether an inspected roll is `to_plan` or `to_approve`.
 pub type Status = inspecting | inspected | to_plan | to_approve | approved
@@ -35,11 +35,11 @@ pub data StatusCount { key status: Status, rolls: Int, length: Meters }
 // `counts` is for all the rolls, whatever the search and the filter.
 pub data Overview { page: ServerPage<ListedRoll>, counts: List<StatusCount> }
 
-data Entry { id: Text, roll: Roll, status: Status }
+data Entry { roll: RollSummary, status: Status }
 
 export query list(user: User, db: State, query: Query) -> Overview {
-  rolls = access.rolls(db, user)
-  reached = rolls.map(((id, roll)) => status_of(db, user, id, roll))
+  rolls = access.roll_summaries(db, user)
+  reached = rolls.map(roll => status_of(db, user, roll))
   (found, counts) = search(rolls, reached, user, query)
   rows = found.rows.map(entry => listed(db, user, entry))
   Overview { page: ServerPage { rows, total: found.total, query }, counts }
@@ -48,18 +48,18 @@ export query list(user: User, db: State, query: Query) -> Overview {
 // `reached` has each roll's status. This isn't given the State, so a price can't affect a count or
 // an order.
 fn search(
-  take rolls: List<(Text, Roll)>,
+  take rolls: List<RollSummary>,
   reached: [Status],
   user: User,
   query: Query,
 ) -> (ServerPage<Entry>, List<StatusCount>) {
   var entries = List<Entry>()
-  for i, (id, roll) in take rolls { entries.push(Entry { id, roll, status: reached[i] }) }
+  for i, roll in take rolls { entries.push(Entry { roll, status: reached[i] }) }
 
   counts = statuses(user).map(status => StatusCount {
     status,
     rolls: entries.count(entry => entry.status == status),
-    length: entries.sum(entry => if entry.status == status { entry.roll.cloth.length } else { 0 }),
+    length: entries.sum(entry => if entry.status == status { entry.roll.length } else { 0 }),
   })
 
   narrow(edit entries, query)
@@ -75,12 +75,13 @@ fn statuses(user: User) -> List<Status> {
   }
 }
 
-fn status_of(db: State, user: User, id: Str, roll: Roll) -> Status {
+fn status_of(db: State, user: User, roll: RollSummary) -> Status {
   if roll.stage is :inspecting { return :inspecting }
   if roll.stage is :approved(_) { return :approved }
   if not access.may(user.role, :manage) { return :inspected }
-  plan = access.plan(db, user, id) else return :to_plan
-  if state.standing(plan, roll, db.price_revision) is :current { :to_approve } else { :to_plan }
+  plan = access.plan(db, user, roll.id) else return :to_plan
+  standing = state.standing(plan, access.roll(db, user, roll.id), db.price_revision)
+  if standing is :current { :to_approve } else { :to_plan }
 }
 
 fn narrow(edit entries: List<Entry>, query: Query) {
@@ -96,8 +97,8 @@ fn sort(edit entries: List<Entry>, order: data_table.Sort) {
   match order.field {
     "number" => text_order.sort_by(edit entries, entry => entry.roll.number)
     "fabric" => text_order.sort_by(edit entries, entry => entry.roll.fabric)
-    "length" => entries.sort_by(entry => entry.roll.cloth.length)
-    "points" => entries.sort_by(entry => entry.roll.cloth.points())
+    "length" => entries.sort_by(entry => entry.roll.length)
+    "points" => entries.sort_by(entry => entry.roll.points)
     "status" => entries.sort_by(entry => Int(entry.status))
     else => {}
   }
@@ -106,7 +107,8 @@ fn sort(edit entries: List<Entry>, order: data_table.Sort) {
 }
 
 fn listed(db: State, user: User, entry: Entry) -> ListedRoll {
-  Entry { id, roll, status } = entry
+  (id, status) = (entry.roll.id, entry.status)
+  roll = access.roll(db, user, id)
   has_worth = access.may(user.role, :manage) and status is :to_approve | :approved
   plan = if has_worth { access.plan(db, user, id) } else { none }
   ListedRoll {

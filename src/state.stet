@@ -8,6 +8,7 @@ import server/saved_state
 import server/store
 import ../share/cloth { Cloth }
 import ../share/grade { Grade, max_grades }
+import ../share/units { Meters }
 import ./access
 import ./history { Event }
 import ./plan { Plan, Signature }
@@ -39,6 +40,21 @@ pub data Roll {
 
 pub fn Roll.with_cloth(self, take changed: Cloth) -> Roll {
   Roll { ..self, cloth: changed, revision: @revision + 1 }
+}
+
+// What the list of rolls is searched, sorted and counted by.
+pub data RollSummary {
+  id: Text,
+  number: Text,
+  fabric: Text,
+  length: Meters,
+  points: Int,
+  stage: Stage,
+}
+
+pub fn RollSummary.new(id: Str, roll: Roll) -> RollSummary {
+  Roll { number, fabric, cloth, stage, .. } = roll
+  RollSummary { id, number, fabric, length: cloth.length, points: cloth.points(), stage }
 }
 
 pub data RollIndexes { number: store.Index<Text>, approved_at: store.Index<Moment> }
