@@ -1,10 +1,10 @@
 // What a request may cost. A mill keeps its rolls for years, so these scenes have a lower limit on
 // each request in place of tens of thousands of rolls.
 import extra/data_table { Query }
-import server/scenarios
+import server/scenarios { TestClient }
 import ../share/finding { Finding }
 import ./main { play_with }
-import ./mill { Mill, add_roll, finish, hole, open_mill, record }
+import ./mill { Mill, add_roll, finish, hole, inspector, open_mill, record }
 import ./output { Period }
 
 with scenarios
@@ -47,5 +47,22 @@ test "every screen still works when the rolls and plans outgrow a request's memo
 
     expect murat.send(Server.plans.of_roll(roll_id))?.approved is not none
     expect murat.send(Server.buyers.list()).size == 2
+  })
+}
+
+// This is enough to read a long query once, but not once for each roll.
+const short_time = http.Config { ..config(), cpu: 100ms }
+
+fn inspector_with_rolls() -> TestClient {
+  elif = inspector()
+  for number in 0..500 { _ = add_roll(elif, "R-{number}", 20) }
+  elif
+}
+
+test "a very long search doesn't tie up the server" {
+  set_time_limit(120s)
+  play_with(short_time, () => {
+    query = Query { search: "ж".repeat(50_000) }
+    expect inspector_with_rolls().send(Server.overview.list(query)).page.total == 0
   })
 }
