@@ -1,7 +1,7 @@
 // What a request may cost. A mill keeps its rolls for years, so these scenes have a lower limit on
 // each request in place of tens of thousands of rolls.
 import extra/data_table { Query }
-import server/scenarios { TestClient }
+import server/scenarios
 import ../share/finding { Finding }
 import ./main { play_with }
 import ./mill { Mill, add_roll, finish, hole, inspector, open_mill, record }
@@ -53,16 +53,28 @@ test "every screen still works when the rolls and plans outgrow a request's memo
 // This is enough to read a long query once, but not once for each roll.
 const short_time = http.Config { ..config(), cpu: 100ms }
 
-fn inspector_with_rolls() -> TestClient {
-  elif = inspector()
-  for number in 0..500 { _ = add_roll(elif, "R-{number}", 20) }
-  elif
+// Texts of about 50 KB, which are one long word, one word many times, or many different words.
+fn long_texts(prefix: Str, separator: Str) -> List<Text> {
+  count = 50_000 / (prefix.size + 5)
+  [
+    "{prefix}{"ж".repeat(25_000)}",
+    "{prefix}r{separator}".repeat(count),
+    List.filled_by(count, i => "{prefix}{i}").join(separator),
+  ]
 }
 
-test "a very long search doesn't tie up the server" {
+test "no long search, filter or sort ties up the server" {
   set_time_limit(120s)
+  part = each("filter", "search", "sort")
   play_with(short_time, () => {
-    query = Query { search: "ж".repeat(50_000) }
-    expect inspector_with_rolls().send(Server.overview.list(query)).page.total == 0
+    elif = inspector()
+    for number in 0..1_000 { _ = add_roll(elif, "R-{number}", 20) }
+    queries = match part {
+      "search" => long_texts("", " ").map(search => Query { search })
+      "filter" => long_texts("status:", ",").map(filter => Query { filter })
+      else => long_texts("-", ",").map(sort => Query { sort })
+    }
+
+    for query in queries { expect elif.send(Server.overview.list(query)) succeeds }
   })
 }
