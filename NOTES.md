@@ -49,5 +49,6 @@ The brief leaves these open. Each says what the program does today.
 - Of several plans that are worth the same, one with the fewest cuts is chosen.
 - A buyer can be paused, and new plans then leave them out.
 - The output counts a roll from the moment of its approval, and lists buyers and grades by the names that they had then.
+- A search of the rolls that's over 2,000 bytes long is refused.
 - A printed plan has no prices on it.
 - A roll that was entered by mistake can be deleted, with its history, until a plan has been made for it.

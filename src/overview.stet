@@ -1,4 +1,5 @@
 // The list of rolls. A mill gathers thousands, so the server sends a page of them at a time.
+import calls
 import fields
 import text_search
 import extra/data_table { Query, ServerPage }
@@ -37,7 +38,15 @@ pub data Overview { page: ServerPage<ListedRoll>, counts: List<StatusCount> }
 
 data Entry { roll: RollSummary, status: Status }
 
+// Reading a query takes time that grows with the square of its length. This is over four times the
+// most bytes that a roll's number and fabric can have.
+pub const max_query_bytes = 2_000
+
 export query list(user: User, db: State, query: Query) -> Overview {
+  if [query.search.size, query.filter.size, query.sort.size].any(size => size > max_query_bytes) {
+    fail calls.invalid("That search is too long.")
+  }
+
   rolls = access.roll_summaries(db, user)
   reached = rolls.map(roll => status_of(db, user, roll))
   (found, counts) = search(rolls, reached, user, query)
@@ -84,11 +93,15 @@ fn status_of(db: State, user: User, roll: RollSummary) -> Status {
   if standing is :current { :to_approve } else { :to_plan }
 }
 
+// The query is read once, and not for each roll. Its words come folded.
 fn narrow(edit entries: List<Entry>, query: Query) {
-  (words, wanted) = (query.search_words(), query.filter_values("status"))
-  entries.retain(entry => wanted.is_empty() or wanted.has(entry.status.name))
+  (words, checked) = (query.search_words(), query.filter_values("status"))
+  wanted = Status.all.filter(status => checked.is_empty() or checked.has(status.name))
+  entries.retain(entry => wanted.has(entry.status))
+  if words.is_empty() { return }
   entries.retain(entry => {
-    words.all(word => text_search.contains("{entry.roll.number} {entry.roll.fabric}", word))
+    text = text_search.fold("{entry.roll.number} {entry.roll.fabric}")
+    words.all(word => text.contains(word))
   })
 }
 

@@ -2,6 +2,7 @@ import test_tabs { BrowserTab, css, role }
 import server/scenarios
 import ./main { play }
 import ./mill { Mill, add_roll, finish, hole, inspector, open_mill, planning, record }
+import ./rolls { Tag }
 
 with scenarios, test_tabs
 
@@ -67,6 +68,23 @@ test "the rolls can be filtered, searched and sorted" {
     expect numbers(tab) == ["R-1", "R-2", "R-3", "R-4", "R-10"]
     tab.visit("/?sort=-length")
     expect numbers(tab) == ["R-10", "R-1", "R-3", "R-2", "R-4"]
+  })
+}
+
+test "a search ignores case and accents" {
+  play(() => {
+    elif = inspector()
+    _ = (add_roll(elif, "IŞIK-1", 10), add_roll(elif, "R-2", 10))
+    found = elif.send(Server.overview.list(Query { search: each("ışık", "ISIK", "İşik POPLİN") }))
+    expect found.page.rows.map(roll => copy roll.number) == ["IŞIK-1"]
+  })
+}
+
+test "the longest number and fabric can be searched for whole" {
+  play(() => {
+    (elif, number, fabric) = (inspector(), "🧵".repeat(30), "🧶".repeat(80))
+    _ = elif.send(Server.rolls.add(Tag { number, fabric, length: 10 }))
+    expect elif.send(Server.overview.list(Query { search: "{number} {fabric}" })).page.total == 1
   })
 }
 

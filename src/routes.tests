@@ -6,6 +6,7 @@ import ../share/finding { Finding }
 import ./main { play_with }
 import ./mill { Mill, add_roll, finish, hole, inspector, open_mill, record }
 import ./output { Period }
+import ./overview { max_query_bytes }
 
 with scenarios
 
@@ -50,31 +51,37 @@ test "every screen still works when the rolls and plans outgrow a request's memo
   })
 }
 
-// This is enough to read a long query once, but not once for each roll.
+// This is enough to read the longest query once, but not once for each roll.
 const short_time = http.Config { ..config(), cpu: 100ms }
 
-// Texts of about 50 KB, which are one long word, one word many times, or many different words.
-fn long_texts(prefix: Str, separator: Str) -> List<Text> {
-  count = 50_000 / (prefix.size + 5)
-  [
-    "{prefix}{"ж".repeat(25_000)}",
-    "{prefix}r{separator}".repeat(count),
-    List.filled_by(count, i => "{prefix}{i}").join(separator),
+// Texts of this many bytes, which are one long word, one word many times, or many different words.
+fn long_texts(size: Int, prefix: Str, separator: Str) -> List<Text> {
+  texts = [
+    "{prefix}{"ж".repeat(size)}",
+    "{prefix}r{separator}".repeat(size),
+    List.filled_by(size, i => "{prefix}{i}").join(separator),
   ]
+  texts.map(text => Text(text.first_bytes(size)))
+}
+
+fn long_queries(size: Int) -> List<Query> {
+  long_texts(size, "", " ").map(search => Query { search })
+    + long_texts(size, "status:", ",").map(filter => Query { filter })
+    + long_texts(size, "-", ",").map(sort => Query { sort })
 }
 
 test "no long search, filter or sort ties up the server" {
   set_time_limit(120s)
-  part = each("filter", "search", "sort")
   play_with(short_time, () => {
     elif = inspector()
     for number in 0..1_000 { _ = add_roll(elif, "R-{number}", 20) }
-    queries = match part {
-      "search" => long_texts("", " ").map(search => Query { search })
-      "filter" => long_texts("status:", ",").map(filter => Query { filter })
-      else => long_texts("-", ",").map(sort => Query { sort })
+    for query in long_queries(max_query_bytes) {
+      expect elif.send(Server.overview.list(query)) succeeds
     }
 
-    for query in queries { expect elif.send(Server.overview.list(query)) succeeds }
+    for query in long_queries(max_query_bytes + 2) + long_queries(50_000) {
+      expect elif.send(Server.overview.list(query)) fails e
+        and e.message == "That search is too long."
+    }
   })
 }
