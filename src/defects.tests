@@ -1,10 +1,12 @@
 import tasks
 import test_tabs { BrowserTab, becomes_true, css, open_blank_tab, role, wait }
 import server/scenarios
+import ./approvals
 import ./account { sign_in_by_form, signed_in }
 import ./main { play }
 import ./mill {
-  Lag, add_roll, hole, inspector, manager, meters_covered, record, shown, stain, start_after,
+  Lag, add_roll, hole, inspector, manager, meters_covered, finish, open_mill, record, shown, stain,
+  start_after,
 }
 
 with scenarios
@@ -162,6 +164,33 @@ test "an inspector corrects and removes a defect, and a manager only watches" wi
     tab.click("Remove the hole at 7.00 – 7.25 m")
     tab.click("Remove")
     expect tab.is_visible("No defects have been recorded.")
+  })
+}
+
+test "an admin who is typing a defect keeps it when a colleague finishes" with test_tabs {
+  play(() => {
+    elif = inspector()
+    id = add_roll(elif, "R-1", 30.5)
+    tab = signed_in("admin").open_tab("/rolls/{id}")
+    fill_in(tab, "12", "", "Hole", "4 points")
+    finish(elif, id)
+    expect becomes_true(5s, () => tab.is_visible("Reopen inspection"))
+    expect tab.is_visible("Record defect")
+    tab.click("Record defect")
+    expect shown(elif, id).cloth.points() == 4
+  })
+}
+
+test "a click on a locked roll's defect doesn't open it when the lock goes" with test_tabs {
+  play(() => {
+    mill = open_mill()
+    mill.make_plan()
+    mill.approve()
+    tab = mill.elif.open_tab("/rolls/{mill.roll_id}")
+    tab.click(css(".cloth .mark:last-child .score"))
+    mill.murat.send(Server.approvals.withdraw(Seen.of(mill.plan().token)))
+    expect becomes_true(5s, () => tab.is_visible("Reopen inspection"))
+    expect tab.count(css("dialog[open]")) == 0
   })
 }
 
