@@ -2,7 +2,8 @@
 // and the roll's history have to be just as if they had taken turns, in some order.
 import calls { Edit, ExportCall, Seen }
 import tasks
-import server/scenarios { Reply }
+import test_tabs { css, wait }
+import server/scenarios { Reply, TestClient }
 import ./account { signed_in }
 import ./approvals
 import ./buyers
@@ -200,5 +201,35 @@ test "a late press never undoes a colleague's decision, even one that was taken 
     reply = (if pressed.is_about_plan { mill.murat } else { mill.elif }).post_call(late_call)
     expect reply.status() < 500
     expect (reply.status() == 200) == (is_offered and not is_overtaken)
+  })
+}
+
+// ## Someone who only watches
+
+// This takes an inspected roll through every stage, and back to where it was.
+const round: List<Button> = [:plan, :approve, :withdraw, :reopen, :finish]
+
+fn press(mill: Mill, who: TestClient, wanted: Button) {
+  (_, call) = buttons(mill).first_where(it => it.0 == wanted) else panic("that button isn't there")
+  who.send(call)
+}
+
+test "no colleague's decision changes someone's tab, or opens a dialog" with test_tabs {
+  set_time_limit(120s)
+  (watcher, steps_before) = (each("admin", "Murat", "Elif"), each(0, 2, 4))
+  play(() => {
+    (mill, admin) = (open_mill(), signed_in("admin"))
+    for button in round[..steps_before] { press(mill, admin, button) }
+    tab = signed_in(watcher).open_tab("/rolls/{mill.roll_id}")
+    chosen = tab.texts(css("[role=tab][aria-selected=true]"))
+    expect chosen.size == 1
+    for i in 0..round.size {
+      // Such a click opens nothing at the time, so it mustn't later either.
+      if not tab.is_visible("Record defect") { tab.click(css(".cloth .mark:last-child .score")) }
+      press(mill, admin, round[(steps_before + i) % round.size])
+      wait(3s)
+      expect tab.texts(css("[role=tab][aria-selected=true]")) == chosen
+      expect tab.count(css("dialog[open]")) == 0
+    }
   })
 }
