@@ -25,13 +25,10 @@ view RollScreen(id: Text, edit show: Section? = none) at "/rolls/{id}" in Shell 
   live me = await Server.account.me()
   live roll = await Server.rolls.one(id)
   live sections = Section.all.filter(it => @me.may_manage or it is not :plan)
-  live usual: Section = if @me.may_manage and @roll.version.stage is not :inspecting {
-    :plan
-  } else {
-    :defects
-  }
 
-  live section = @sections.first_where(it => it == @show) else @usual
+  // This is chosen once, so that a colleague's decision doesn't move anyone to another tab.
+  var usual: Section = if @roll.version.stage is :inspecting { :defects } else { :plan }
+  live section = @sections.first_where(it => it == (@show else @usual)) else :defects
   live may_edit = @me.may_inspect and @roll.version.stage is not :approved(_)
 
   <title>"Roll {@roll.tag.number} · Kesim"</title>
@@ -57,7 +54,8 @@ view RollScreen(id: Text, edit show: Section? = none) at "/rolls/{id}" in Shell 
   <tabs.Panel id="roll" class="roll-panel">
     match @section {
       :plan => <Planning roll={@roll}/>
-      :defects => <Inspection roll={@roll} may_edit={@may_edit}/>
+      // The key closes any correction when the roll is locked, so it can't open again by itself.
+      :defects => <Inspection key={@may_edit} roll={@roll} may_edit={@may_edit}/>
       :history => <History roll_id={id}/>
     }
   </tabs.Panel>
