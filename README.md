@@ -30,7 +30,7 @@ To check a change, run `stet prove --thorough` and `stet test --thorough --scrip
 - Adding or changing a roll or its plan adds an entry to the roll's history, with who did it and when. An entry is never changed, and only goes when its roll does.
 - Only an inspector or an admin changes what's recorded about a roll. Only a manager or an admin changes a buyer, a plan or an approval.
 
-**Approving.** The app accepts an approval exactly when a manager or an admin sends the token of an up-to-date plan that's waiting, and it approves just that roll.
+**Approving.** The app accepts an approval exactly when a manager or an admin sends the token of an up-to-date plan that's waiting, and it approves just that roll. It accepts a withdrawal exactly when they send the token of the plan that's approved now, and it unlocks just that roll.
 
 **What the page is sent:**
 - The parts in the cut list, the drawing and the ticket are the saved plan's, in order, each with its own number, buyer, grade, price, points and value. They cover the roll exactly, no piece has more points than it's shown to allow, and the plan's value and meters sold are their sums. They come with that plan's token.

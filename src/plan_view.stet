@@ -121,7 +121,7 @@ spec fn covers(listed: [Part], length: Meters) -> Bool {
     and every part in listed { part.from < part.to and part.from.units % 100 == 0 }
 }
 
-spec fn are_shown(cloth: Cloth, segments: [Segment], listed: [Part]) -> Bool {
+pub spec fn are_shown(cloth: Cloth, segments: [Segment], listed: [Part]) -> Bool {
   listed.size == segments.size and every i in 0..segments.size {
     is_shown(cloth, segments[i], listed[i], 1 + segments[..i].count(it => it.offer is not none))
   }

@@ -3,6 +3,7 @@ import calls { Seen }
 import server/backend { Tx, User }
 import server/private_rows { Private }
 import ./access
+import ./cutting
 import ./cutting { Offer }
 import ./history
 import ./plan
@@ -13,6 +14,18 @@ import ./rules
 import ./state { Buyer, Roll, State, office }
 
 export query of_roll(user: User, db: State, roll_id: Text) -> ShownPlan? {
+  // `plan_view.shown` only answers for the plan that it's given, so this says which one that is.
+  claim if succeeds {
+    match (rules.saved_plan(db, roll_id), result) {
+      (some(stored), some(sent)) => sent.token == PlanToken { roll_id, token: stored.token }
+        and sent.cloth == stored.cloth
+        and plan_view.are_shown(stored.cloth, stored.segments, sent.parts)
+        and sent.worth.units == cutting.total(stored.segments)
+      (none, none) => true
+      else => false
+    }
+  }
+
   saved = try access.plan(db, user, roll_id)
   plan_view.shown(db, roll_id, access.roll(db, user, roll_id), saved)
 }
