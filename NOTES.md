@@ -9,6 +9,12 @@ The brief leaves these open. Each says what the program does today.
 4. **Does a change of prices stop an approval too?** Yes. After any change to the buyers, a waiting plan has to be made again. Approved plans keep the prices that they were approved at.
 5. **What if a defect is found after approval?** The roll is locked, so a manager withdraws the approval first. The app doesn't know whether the cloth has been cut yet.
 6. **Will a buyer take any amount?** Yes. A grade has no quota and no longest piece, and a cut costs nothing and wastes no cloth.
+7. **Should only an admin invite inspectors?** Today a manager can, so they can invite a second address of their own and change defects through it. They can give it a colleague's name, which is all that a roll's history shows. That account or invitation still works after the manager is disabled.
+8. **Do a buyer's grades depend on the fabric?** No, every grade is offered every roll at one price. So correcting a roll's fabric or number doesn't stop its waiting plan from being approved.
+9. **May a manager approve a plan that isn't the most valuable?** Yes, if it's the best for one buyer. The page shows how much less that is, but the history doesn't record the choice.
+10. **Should a deleted roll leave a trace?** It leaves none. Until it's planned, any inspector can delete a colleague's roll, with its defects and its history.
+11. **How many buyers will there be?** There's no limit, but other saves wait while a roll is planned. With 12 grades each, a 1,000 m roll takes about 3 s for 100 buyers, and is refused at about 350. A 100 m roll takes 0.2 s for 600.
+12. **Should a late press be refused when it pauses a buyer, or changes someone's role or access?** Today the last one to arrive wins.
 
 ## Rules that always hold
 
@@ -43,12 +49,13 @@ The brief leaves these open. Each says what the program does today.
 
 ## Other rules
 - Lengths are in meters, to the centimeter, and money is in Turkish lira.
-- A roll is at most 1,000 m long, with at most 1,000 defects. A buyer has from 1 to 12 grades. These keep planning quick.
+- A roll is at most 1,000 m long, with at most 1,000 defects. A buyer has from 1 to 12 grades.
 - Roll numbers, buyers' names and a buyer's grades' names count as the same if they differ only in case, accents, invisible characters or the width of a gap. If two that are already saved count as the same, neither one's tag or terms can be edited until one is renamed.
-- A defect's kind and note are for people. Only its place and its points affect a plan.
+- A defect's kind and note are for people. Only its place and its points affect the cuts, but any change to it means planning again.
 - Of several plans that are worth the same, one with the fewest cuts is chosen.
 - A buyer can be paused, and new plans then leave them out.
 - The output counts a roll from the moment of its approval, and lists buyers and grades by the names that they had then.
 - A search of the rolls that's over 2,000 bytes long is refused.
+- A roll opens on its plan for a manager, or on its defects while it's being inspected, and stays on that tab whatever happens to it.
 - A printed plan has no prices on it.
 - A roll that was entered by mistake can be deleted, with its history, until a plan has been made for it.
