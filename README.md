@@ -30,7 +30,7 @@ To check a change, run `stet prove --thorough` and `stet test --thorough --scrip
 - Adding or changing a roll or its plan adds an entry to the roll's history, with who did it and when. An entry is never changed, and only goes when its roll does.
 - Only an inspector or an admin changes what's recorded about a roll. Only a manager or an admin changes a buyer, a plan or an approval.
 
-**Approving.** The app accepts an approval exactly when a manager or an admin sends the token of an up-to-date plan that's waiting, and it approves just that roll. It accepts a withdrawal exactly when they send the token of the plan that's approved now, and it unlocks just that roll.
+**Approving.** The app accepts an approval exactly when a manager or an admin sends the token of an up-to-date plan that's waiting, and it approves just that roll. It accepts a withdrawal exactly when they send the token of the plan that's approved now, and it unlocks just that roll. A new plan replaces only the one that the manager named, and is for the buyer whom they chose.
 
 **What the page is sent:**
 - The parts in the cut list, the drawing and the ticket are the saved plan's, in order, each with its own number, buyer, grade, price, points and value. They cover the roll exactly, no piece has more points than it's shown to allow, and the plan's value and meters sold are their sums. They come with that plan's token.
@@ -57,8 +57,8 @@ The compiler checks that, apart from the server's own rules, only one function c
 
 - That ties go to the fewest cuts. The planner is compared with trying every way to cut short rolls.
 - Which plans count in the output's period, what a roll is worth uncut, the comparison of buyers, and the list of rolls.
-- That valid requests other than an approval or a withdrawal are accepted, and save what was asked for, such as a plan for the buyer who was chosen.
-- That nobody overwrites a colleague's change to a roll, a defect, a plan or a buyer's terms, and that a late Finish or Reopen doesn't undo a newer one.
+- That valid requests other than an approval or a withdrawal are accepted, and save what was asked for.
+- That nobody overwrites a colleague's change to a roll, a defect or a buyer's terms, and that a late Finish or Reopen doesn't undo a newer one.
 - Which names count as the same, and that no two buyers share one.
 - That a history's entry describes its change rightly.
 - That no mutation tells an inspector a price or a cut, or copies one to where they can read it, and that strangers get nothing.
@@ -75,6 +75,7 @@ The compiler checks that, apart from the server's own rules, only one function c
 | share/cloth.stet, share/grade.stet | How defects count, and what a grade accepts and pays |
 | src/cutting.stet, src/planner.stet | What a sound cutting is, and how the best is found. src/proofs/ has the lemmas |
 | src/state.stet, src/rules.stet, src/access.stet | What's saved, how it may change, and who may do what |
+| src/decisions.stet | The proofs of what a withdrawal and a new plan may replace |
 | src/plan_view.stet, src/output.stet, src/privacy.stet | What a manager reads, and the proof that an inspector can't |
 | src/routes.stet | The files whose queries and mutations the page calls |
 | site/src/app.stet | The page's screens |

@@ -56,11 +56,6 @@ table refusal(standing: Standing) -> Str? {
 
 // The plan gets a new token, so an approval that was delayed on its way can't undo this.
 export mutation withdraw(user: User, edit db: State, edit tx: Tx, seen: Seen<PlanToken>) {
-  // The store's rules would let a late withdrawal unlock a roll that has been approved anew.
-  claim succeeds == (access.may(user.role, :manage) and is_approved(old db, seen.value))
-  claim if succeeds { db.rolls.row(seen.value.roll_id)?.stage == :inspected }
-  claim db.rolls.differs_only_at(old db.rolls, seen.value.roll_id)
-
   roll_id = seen.value.roll_id
   var roll = access.roll_to_plan(db, user, roll_id)
   if roll.stage is not :approved(_) { fail calls.invalid("This roll is no longer approved.") }
@@ -71,11 +66,6 @@ export mutation withdraw(user: User, edit db: State, edit tx: Tx, seen: Seen<Pla
   db.plans.put(roll_id, Private(office, plan))
   db.rolls.put(roll_id, roll)
   history.log(edit db, edit tx, roll_id, :withdrawn)
-}
-
-spec fn is_approved(db: State, seen: PlanToken) -> Bool {
-  db.rolls.row(seen.roll_id)?.stage is some(:approved(_))
-    and rules.saved_plan(db, seen.roll_id)?.token == seen.token
 }
 
 fn seen_plan(db: State, user: User, seen: Seen<PlanToken>) -> Plan {
