@@ -3,18 +3,8 @@
 ## Open questions
 The brief leaves these open. Each says what the program does today.
 
-1. **Is "points per meter" an average over the piece, or a limit on each single meter?** It's an average, as in the four-point system. A grade that allows 0.25 takes a 20 m piece with up to 5 points, wherever they are.
-2. **May the last piece run to the end of a roll that isn't a whole number of meters?** Yes, since the roll's end isn't a cut. On a 52.40 m roll the last piece may end at 52.40 m. It's paid by its exact length, rounded down to the kuruş.
-3. **Does a defect that only touches a cut cross it?** A defect from 9.50 to 10.00 m doesn't count after a cut at 10 m. But a spot recorded at exactly 10.00 m counts on both sides, since nobody can say which it'll end up on.
-4. **Does a change of prices stop an approval too?** Yes. After any change to the buyers, a waiting plan has to be made again. Approved plans keep the prices that they were approved at.
-5. **What if a defect is found after approval?** The roll is locked, so a manager withdraws the approval first. The app doesn't know whether the cloth has been cut yet.
-6. **Will a buyer take any amount?** Yes. A grade has no quota and no longest piece, and a cut costs nothing and wastes no cloth.
 7. **Should only an admin invite inspectors?** Today a manager can, so they can invite a second address of their own and change defects through it. They can give it a colleague's name, which is all that a roll's history shows. That account or invitation still works after the manager is disabled.
-8. **Do a buyer's grades depend on the fabric?** No, every grade is offered every roll at one price. So correcting a roll's fabric or number doesn't stop its waiting plan from being approved.
-9. **May a manager approve a plan that isn't the most valuable?** Yes, if it's the best for one buyer. The page shows how much less that is, but the history doesn't record the choice.
 10. **Should a deleted roll leave a trace?** It leaves none. Until it's planned, any inspector can delete a colleague's roll, with its defects and its history.
-11. **How many buyers will there be?** There's no limit, but other saves wait while a roll is planned. With 12 grades each, a 1,000 m roll takes about 3 s for 100 buyers, and is refused at about 350. A 100 m roll takes 0.2 s for 600.
-12. **Should a late press be refused when it pauses a buyer, or changes someone's role or access?** Today the last one to arrive wins.
 
 ## Rules that always hold
 
@@ -33,27 +23,32 @@ The brief leaves these open. Each says what the program does today.
 ### Plans
 - Pieces and scrap add up to the roll's exact length, with no gap and no overlap.
 - Every cut is at a whole meter.
-- Every piece meets its grade on its own: it's long enough, and has no more points than its length allows.
-- A defect that crosses a cut counts fully on both sides.
+- Every piece meets its grade on its own: it's long enough, and has no more points than its length allows. Points are averaged over the piece, so a grade that allows 0.25 a meter takes a 20 m piece with up to 5 points, wherever they are.
+- A defect that crosses a cut counts fully on both sides, and so does a spot that's exactly on it. A longer one that only touches the cut doesn't cross it, so one from 9.50 to 10.00 m doesn't count after a cut at 10 m.
 - A manager replaces only the plan that they were shown.
 - A plan is made from the present grades of the buyers who aren't paused. A plan for one buyer sells only to them.
 - No other way of cutting the roll, for the same grades, is worth more.
 
 ### Approval
 - A manager can't approve a plan if an inspector has since changed the roll's defects or its length, even if they were changed back.
-- A manager can't approve a plan if the buyers or their grades have changed since.
+- A manager can't approve a plan if the buyers or their grades have changed since. An approved plan keeps the prices that it was approved at.
 - A manager approves only the plan that they were shown, and only for a roll whose inspection is finished.
 - An approval is signed by whoever gave it.
-- An approved roll and its plan don't change until a manager withdraws the approval.
+- An approved roll and its plan don't change until a manager withdraws the approval, so a defect that's found late needs a withdrawal first.
 - An approval that was sent before a withdrawal can't undo it.
 
 ## Other rules
 - Lengths are in meters, to the centimeter, and money is in Turkish lira.
-- A roll is at most 1,000 m long, with at most 1,000 defects. A buyer has from 1 to 12 grades.
+- A roll is at most 1,000 m long, with at most 1,000 defects. A buyer has from 1 to 12 grades. There's no limit on the number of buyers.
+- The last piece may run to the roll's end, which isn't a cut, so on a 52.40 m roll it may end at 52.40 m. It's paid by its exact length, rounded down to the kuruş.
+- A grade takes any amount of any fabric, at one price. So correcting a roll's fabric or number doesn't stop its waiting plan from being approved.
+- A cut costs nothing and wastes no cloth.
 - Roll numbers, buyers' names and a buyer's grades' names count as the same if they differ only in case, accents, invisible characters or the width of a gap. If two that are already saved count as the same, neither one's tag or terms can be edited until one is renamed.
 - A defect's kind and note are for people. Only its place and its points affect the cuts, but any change to it means planning again.
 - Of several plans that are worth the same, one with the fewest cuts is chosen.
+- A manager may approve the best plan for one buyer, though it's worth less than the best for all. The page shows how much less, but the history doesn't record the choice.
 - A buyer can be paused, and new plans then leave them out.
+- For pausing a buyer, and for someone's role or access, the last press to arrive wins.
 - The output counts a roll from the moment of its approval, and lists buyers and grades by the names that they had then.
 - A search of the rolls that's over 2,000 bytes long is refused.
 - A roll opens on its plan for a manager, or on its defects while it's being inspected, and stays on that tab whatever happens to it.

@@ -65,8 +65,20 @@ The compiler checks that, apart from the server's own rules, only one function c
 - The rest of the page: the drawings, the figures, the tables and the ticket, and that Approve sends the token of the plan on the screen.
 - People acting at once. Three races are each run some 200 times, with generated timing. One compares three callers with a model in which they take turns. Another test sends each of a roll's decisions late, after a colleague's.
 - Lost replies, crashes and restarts.
-- The largest roll, of 1,000 defects, with 240 grades on offer. Planning it took about half a second, during which other saves wait.
+- The largest roll, of 1,000 defects, with 240 grades on offer.
 - That each screen works when the rolls outgrow a request's memory, and that a long search can't tie up the server. With 80,000 approved rolls, the list took 0.05 s and the output 0.13 s.
+
+## How long planning takes
+
+There's no limit on buyers, but other saves wait while a roll is planned, and a plan that needs over 10 s is refused. These times were measured with 12 grades for each buyer.
+
+| Buyers | 100 m, with 20 defects | 1,000 m, with 1,000 defects |
+|-:|-:|-:|
+| 20 | 0.01 s | 0.6 s |
+| 100 | 0.04 s | 3 s |
+| 300 | 0.11 s | 9 s |
+| 350 | 0.14 s | refused |
+| 600 | 0.25 s | refused |
 
 ## Reading the code
 
