@@ -1,5 +1,5 @@
-import test_tabs { open_tab }
-import server/scenarios { TestClient, anonymous, checkpoint }
+import test_tabs { css, open_tab }
+import server/scenarios { TestClient, anonymous, checkpoint, wait }
 import ./account { mailed_code, signed_in }
 import ./main { play }
 import ./people
@@ -55,5 +55,75 @@ test "an admin can disable another, even the first, but not themselves" with sce
     ann.send(Server.people.set_disabled(id_of(ann, "admin"), true))
     expect first.send(Server.people.list()) fails e and e.kind is :signed_out
     expect ann.send(Server.people.set_disabled(ann_id, true)) fails e and e.kind is :forbidden
+  })
+}
+
+// ## Only an admin lets someone in
+
+const ask_an_admin = "Only an admin can invite someone or enable an account. Ask an admin."
+
+test "a manager can't invite an inspector, but an admin can" with scenarios {
+  play(() => {
+    ((murat, _), admin) = (invited("Murat", :manager), signed_in("admin"))
+    (everyone, since) = (murat.send(Server.people.list()), checkpoint())
+    inviting = Server.people.invite("Deniz", "murat2@example.com", :inspector)
+    expect murat.send(inviting) fails e and e.kind is :forbidden and e.message == ask_an_admin
+    wait(1m)
+    expect since.outgoing_calls("MAIL").is_empty()
+    expect murat.send(Server.people.list()) == everyone
+
+    admin.send(inviting)
+    anonymous().send(Server.reset.set_password(mailed_code("murat2", since), "a-password"))
+    expect signed_in("murat2").send(Server.account.me()).name == "Deniz"
+    expect since.outgoing_calls("MAIL").size == 1
+  })
+}
+
+test "a manager can't send an invitation again, under any name" with scenarios {
+  play(() => {
+    ((murat, _), since) = (invited("Murat", :manager), checkpoint())
+    signed_in("admin").send(Server.people.invite("Deniz", "deniz@example.com", :inspector))
+    code = mailed_code("deniz", since)
+    for name in ["Deniz", "Derya"] {
+      again = Server.people.invite(name, "deniz@example.com", :inspector)
+      expect murat.send(again) fails e and e.message == ask_an_admin
+    }
+
+    wait(1m)
+    expect since.outgoing_calls("MAIL").size == 1
+    anonymous().send(Server.reset.set_password(code, "a-password"))
+    expect signed_in("deniz").send(Server.account.me()).name == "Deniz"
+  })
+}
+
+test "a manager disables an inspector, and only an admin enables her" with scenarios, test_tabs {
+  play(() => {
+    ((murat, _), (elif, elif_id)) = (invited("Murat", :manager), invited("Elif"))
+    tab = murat.open_tab("/people")
+    tab.click("Disable Elif@example.com")
+    expect elif.send(Server.account.me()) fails e and e.kind is :signed_out
+    enabling = Server.people.set_disabled(elif_id, false)
+    expect murat.send(enabling) fails e and e.message == ask_an_admin
+    expect anonymous().send(Server.account.sign_in("Elif@example.com", "a-password")) fails _
+    expect tab.texts(css("main li small")) == ["admin", "manager", "inspector, disabled"]
+    expect tab.count(css("main button")) == 0 and tab.count(css("main form")) == 0
+    expect tab.is_visible(
+      "Ask an admin to invite someone, send an invitation again or enable an account."
+    )
+
+    signed_in("admin").open_tab("/people").click("Enable Elif@example.com")
+    expect signed_in("Elif").send(Server.account.me()).name == "Elif"
+  })
+}
+
+test "a manager deletes an inspector's invitation, until it's accepted" with scenarios, test_tabs {
+  play(() => {
+    ((murat, _), (_, elif_id), since) = (invited("Murat", :manager), invited("Elif"), checkpoint())
+    signed_in("admin").send(Server.people.invite("Deniz", "deniz@example.com", :inspector))
+    code = mailed_code("deniz", since)
+    murat.open_tab("/people").click("Delete deniz@example.com")
+    expect anonymous().send(Server.reset.set_password(code, "a-password")) fails _
+    expect murat.post_call(Server.people.withdraw(elif_id)).status() == 409
+    expect murat.send(Server.people.list()).map(it => it.name) == ["Admin", "Murat", "Elif"]
   })
 }
