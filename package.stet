@@ -9,6 +9,10 @@ limits src/main.stet
   may edit ($DATA or data) including $MORE_DATA
   // A change that called this would be left out of the proofs of `State.rules`.
   nobody may use saved_state.Tx.skip_proof
+  // These would add an account without an admin's invitation.
+  nobody may use backend.sign_up, password_reset.invite_by_hand, members.add_account
+  nobody may use members.sign_up, members.sign_up_and_log_in, members.sign_up_by_name
+  nobody may use members.sign_up_as_guest, members.sign_up_with_identity
 
 // The sites that the page may load from or send to. It checks each address against this as it runs (stet doc NEEDS, Pages).
 limits site

@@ -87,10 +87,8 @@ test "only a manager can tell what someone's email address is" with scenarios {
 }
 
 // List what a lower role may use after `except`, so that a route that's added later is refused too.
-const only_for_admins = """
-  /_calls/people/* except /_calls/people/list /_calls/people/invite /_calls/people/withdraw
-  /_calls/people/set_disabled
-  """
+const only_for_admins =
+  "/_calls/people/* except /_calls/people/list /_calls/people/withdraw /_calls/people/set_disabled"
 
 const only_for_inspectors = "/_calls/defects/* /_calls/rolls/* except /_calls/rolls/one"
 

@@ -10,9 +10,12 @@ import server/compression
 import server/config
 import server/earlier_pages
 import server/http
+import server/members
+import server/password_reset
 import server/private_rows
 import server/saved_state
 import ./access
+import ./account
 import ./decisions
 import ./people
 import ./privacy
@@ -22,6 +25,12 @@ import ./state { database }
 // Apart from the rules, only access.unseal can look inside a row that has prices in it, and it only
 // does for a manager.
 claim never uses private_rows.read_as except [access.unseal, state.State.rules]
+
+// Only these functions add an account or enable one, and each has a claim about who may use it.
+// package.stet rules out the library's other ways, apart from the admin in the server's settings.
+claim never uses password_reset.invite except [people.Invitation.save]
+claim never uses members.enable except [people.set_disabled]
+claim never uses backend.sign_up_with_code except [account.join]
 
 fn main() { serve(routes.config()) }
 
