@@ -3,7 +3,6 @@
 ## Open questions
 The brief leaves these open. Each says what the program does today.
 
-7. **Should only an admin invite inspectors?** Today a manager can, so they can invite a second address of their own and change defects through it. They can give it a colleague's name, which is all that a roll's history shows. That account or invitation still works after the manager is disabled.
 10. **Should a deleted roll leave a trace?** It leaves none. Until it's planned, any inspector can delete a colleague's roll, with its defects and its history.
 
 ## Rules that always hold
@@ -11,8 +10,9 @@ The brief leaves these open. Each says what the program does today.
 ### Who may do what
 - Nobody sees anything without signing in, and nobody gets an account without an invitation.
 - An **inspector** adds rolls, records their defects, and says when an inspection is finished. An inspector never sees a buyer, a price or what's in a plan, only that a roll has been planned or approved.
-- A **manager** keeps the buyers and their grades, makes plans, approves them and withdraws approvals. A manager sees every roll, but can't change one's length or defects. Managers also invite and disable inspectors.
+- A **manager** keeps the buyers and their grades, makes plans, approves them and withdraws approvals. A manager sees every roll, but can't change one's length or defects. Managers also see People, disable inspectors, and delete an inspector's invitation that hasn't been accepted.
 - An **admin** may do both jobs, and gives out roles.
+- Of those who sign in, only an admin adds an account, sends an invitation again, enables a disabled account or sets anyone's name. A manager who tries is told to ask an admin, nothing changes and no mail goes out.
 
 ### Rolls
 - Every defect lies on its roll, doesn't end before it starts, and scores from one to four points.

@@ -8,7 +8,9 @@ A weaving mill's cutting planner. (*Kesim* is Turkish for "cutting".) Inspectors
 
     ADMIN_EMAIL=you@example.com ADMIN_PASSWORD=a-long-password stet run --watch
 
-That needs Node 22.15 or later. Sign in at http://127.0.0.1:8081, add a buyer, add a roll, finish its inspection, and open its cutting plan. An admin can do all of that alone. Invite inspectors and managers under People, and `stet run` prints the mail that it would send them. Admins can demote or disable each other.
+That needs Node 22.15 or later. Sign in at http://127.0.0.1:8081, add a buyer, add a roll, finish its inspection, and open its cutting plan. An admin can do all of that alone. Only an admin can invite inspectors and managers, under People, and `stet run` prints the mail that it would send them. Admins can demote or disable each other.
+
+**The app can't tell who is behind an address.** Accounts and invitations that are already saved keep working, even those that a manager made with an earlier version, and even two of one name. So an admin should look through People once, and disable any account or delete any invitation whose address they can't vouch for.
 
 To check a change, run `stet prove --thorough` and `stet test --thorough --scripts`. The scripts need Python 3.9 or later, and the page tests need Chromium.
 
@@ -30,6 +32,8 @@ To check a change, run `stet prove --thorough` and `stet test --thorough --scrip
 - Adding or changing a roll or its plan adds an entry to the roll's history, with who did it and when. An entry is never changed, and only goes when its roll does.
 - Only an inspector or an admin changes what's recorded about a roll. Only a manager or an admin changes a buyer, a plan or an approval.
 
+**Accounts.** Only an admin's call invites someone, sends an invitation again or enables an account, and nobody joins by themselves.
+
 **Approving.** The app accepts an approval exactly when a manager or an admin sends the token of an up-to-date plan that's waiting, and it approves just that roll. It accepts a withdrawal exactly when they send the token of the plan that's approved now, and it unlocks just that roll. A new plan replaces only the one that the manager named, and is for the buyer whom they chose.
 
 **What the page is sent:**
@@ -47,11 +51,11 @@ On the page, it's proved that a drawing's strips cover the roll exactly, at one 
 ## What's checked at run time
 
 - That a plan's new token has never been its token before. Each has to sort after the last, and a save is refused if it doesn't.
-- That no roll is given another's number, and that only a manager or an admin sets someone else's name.
+- That no roll is given another's number, and that only an admin sets anyone's name.
 - That a defect lies on its roll and scores from one to four points, and the other limits on what's entered.
 - The rules under "What's saved" are checked on every save as well, except that a plan is the best.
 
-The compiler checks that, apart from the server's own rules, only one function can read a saved buyer or plan. It's proved to refuse anyone below a manager.
+The compiler checks that, apart from the server's own rules, only one function can read a saved buyer or plan. It's proved to refuse anyone below a manager. The compiler also checks that only the proved functions invite or enable, and that the ways to add an account that package.stet lists go unused. ADMIN_EMAIL still adds an admin.
 
 ## What's only tested
 

@@ -9,7 +9,7 @@ import ./roles
 import ./roles { Role }
 import ./state { Buyer, Roll, RollSummary, State }
 
-pub type Job = inspect | manage
+pub type Job = inspect | manage | administer
 
 // Whoever answers for a roll's value can't improve it by taking a defect away, so a manager doesn't
 // inspect.
@@ -23,6 +23,7 @@ table does(role: Role, job: Job) -> Bool {
 pub fn may(rank: Int, job: Job) -> Bool {
   // The rules and the mutations both ask this, so only these claims would notice a slip in it.
   claim if job is :manage { result == (rank >= Role.manager.rank()) }
+  claim if job is :administer { result == (rank >= Role.admin.rank()) }
   claim if job is :inspect {
     result == (rank < Role.manager.rank() or rank >= Role.admin.rank())
   }
@@ -31,8 +32,9 @@ pub fn may(rank: Int, job: Job) -> Bool {
 }
 
 table refusal(job: Job) -> Str {
-  :inspect => "Only an inspector can change what's recorded about a roll."
-  :manage  => "Only a manager can work with buyers, prices and plans."
+  :inspect    => "Only an inspector can change what's recorded about a roll."
+  :manage     => "Only a manager can work with buyers, prices and plans."
+  :administer => "Only an admin can invite someone or enable an account. Ask an admin."
 }
 
 pub fn permit(user: User, job: Job) {

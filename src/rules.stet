@@ -10,6 +10,13 @@ import ./state { Buyer, Roll, State }
 
 pub type Buyers = store.Table<Text, Private<Buyer>>
 
+// A name is removed when its invitation is deleted.
+pub fn names_keep_to_roles(before: State, after: State, rank: Int) -> Bool {
+  after.names.all_changes(before.names, (_, _, now) => {
+    access.may(rank, if now is none { :manage } else { :administer })
+  })
+}
+
 // The cloth, the tag and the inspection are an inspector's to change, and the approval a manager's.
 pub fn rolls_keep_to_roles(before: State, after: State, rank: Int) -> Bool {
   after.rolls.all_changes(before.rolls, (_, was, now) => {

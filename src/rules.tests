@@ -57,6 +57,7 @@ fn broken_rule(
   make_edit: fn(edit State),
 ) -> Text? {
   var before = State {}
+  before.names.insert("bo", "Bo")
   before.rolls.insert("1", Roll { ..roll, stage })
   before.events.insert(("1", "a"), Event { what: :finished, user_id: "ann", at: Moment.epoch() })
   if saved is some(its_plan) { before.plans.insert("1", Private(office, its_plan)) }
@@ -84,10 +85,13 @@ fn withdraw(edit db: State) {
   save_plan(edit db, next_plan)
 }
 
-test "only a manager can set someone else's name" {
-  expect is_allowed(:inspector, db => db.names.put("ann", "Ann"))
-  expect not is_allowed(:inspector, db => db.names.put("bo", "Bo"))
-  expect is_allowed(:manager, db => db.names.put("bo", "Bo"))
+test "only an admin sets a name, and only a manager removes one" {
+  role = each(Role.inspector, Role.manager, Role.admin)
+  for id in ["ann", "bo", "cy"] {
+    expect is_allowed(role, db => db.names.put(id, "Derya")) == (role is :admin)
+  }
+
+  expect is_allowed(role, db => db.names.remove("bo")) == (role is not :inspector)
 }
 
 test "a roll isn't given another's number" {

@@ -138,12 +138,11 @@ pub State is saved_state.Stored {
   // nothing is saved. `proved require` has `stet prove` show that no mutation can break it.
   fn rules(before: State, after: State, edit tx: saved_state.Tx) {
     // A new table won't compile until it's listed here.
-    State { names, rolls, buyers: _, plans: _, events: _, price_revision: _ } = after
+    State { names: _, rolls, buyers: _, plans: _, events: _, price_revision: _ } = after
 
-    only_own_name = names.all_changes(before.names, (member_id, _, _) => member_id == tx.user_id)
     tx.guard_rule(
-      "only a manager can set someone else's name",
-      only_own_name or access.may(tx.role, :manage),
+      "only an admin sets a name, and only a manager removes one",
+      rules.names_keep_to_roles(before, after, tx.role),
     )
 
     has_own_numbers = rolls.all_new_values(

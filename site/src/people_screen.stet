@@ -19,6 +19,16 @@ view PeopleScreen() at "/people" in Shell {
   <ul class="list">
     for person in @everyone { <PersonRow person={person} is_admin={@is_admin}/> }
   </ul>
+  if @is_admin {
+    <InvitationForm/>
+  } else {
+    <p class="muted">
+      "Ask an admin to invite someone, send an invitation again or enable an account."
+    </p>
+  }
+}
+
+view InvitationForm() {
   <h2>"Invite someone"</h2>
   <form
     class="card short-form"
@@ -32,14 +42,12 @@ view PeopleScreen() at "/people" in Shell {
     <label>
       "Their role"
       <select name="role">
-        for role in Role.all.filter(it => @is_admin or it is :inspector) key role {
+        for role in Role.all key role {
           <option value={role}>{role.name}</option>
         }
       </select>
     </label>
-    if @is_admin {
-      <p class="muted">"An admin can demote or disable any other admin, including you."</p>
-    }
+    <p class="muted">"An admin can demote or disable any other admin, including you."</p>
     <button class="primary">"Invite"</button>
   </form>
 }
@@ -63,13 +71,15 @@ view PersonRow(person: Person, is_admin: Bool) {
           "Make {role.name}"
         </button>
       }
-      verb = if person.is_disabled { "Enable" } else { "Disable" }
-      <button
-        aria-label="{verb} {person.email}"
-        on.click={await Server.people.set_disabled(person.id, not person.is_disabled)}
-      >
-        {verb}
-      </button>
+      if is_admin or not person.is_disabled {
+        verb = if person.is_disabled { "Enable" } else { "Disable" }
+        <button
+          aria-label="{verb} {person.email}"
+          on.click={await Server.people.set_disabled(person.id, not person.is_disabled)}
+        >
+          {verb}
+        </button>
+      }
       if person.is_invited {
         <button
           aria-label="Delete {person.email}"

@@ -37,7 +37,7 @@ pub view SignInForm() {
         if @is_joining { "Back" } else { "Create an account" }
       </button>
     } else {
-      <small class="muted">"New here? Ask a manager to invite you."</small>
+      <small class="muted">"New here? Ask an admin to invite you."</small>
     }
   </div>
 }
