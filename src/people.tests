@@ -127,3 +127,55 @@ test "a manager deletes an inspector's invitation, until it's accepted" with sce
     expect murat.send(Server.people.list()).map(it => it.name) == ["Admin", "Murat", "Elif"]
   })
 }
+
+// ## Names
+
+test "an invitation can't take the name of an account, disabled or not" with scenarios, test_tabs {
+  is_disabled = each(false, true)
+  play(() => {
+    (admin, since) = (signed_in("admin"), checkpoint())
+    admin.send(Server.people.invite("Ayşe", "ayse@example.com", :inspector))
+    anonymous().send(Server.reset.set_password(mailed_code("ayse", since), "a-password"))
+    admin.send(Server.people.set_disabled(id_of(admin, "ayse"), is_disabled))
+
+    (everyone, tab) = (admin.send(Server.people.list()), admin.open_tab("/people"))
+    tab.type("Their name", "AYSE")
+    tab.type("Their email", "new@example.com")
+    tab.click("Invite")
+    expect tab.texts(css(".field-error")) == ["There's already someone called Ayşe."]
+    expect tab.attribute("Their name", "aria-invalid") == "true"
+    wait(1m)
+    expect since.outgoing_calls("MAIL new@example.com").is_empty()
+    expect admin.send(Server.people.list()) == everyone
+
+    tab.type("Their name", "Ayşe K.")
+    tab.click("Invite")
+    expect admin.send(Server.people.list()).map(it => it.name) == ["Admin", "Ayşe", "Ayşe K."]
+  })
+}
+
+test "an invitation holds its name until it's deleted, and can be sent again" with scenarios {
+  play(() => {
+    admin = signed_in("admin")
+    first = Server.people.invite("Ayşe K.", "first@example.com", :inspector)
+    second = Server.people.invite("Ayşe K.", "second@example.com", :inspector)
+    admin.send(first)
+    expect admin.send(first) succeeds
+    expect admin.send(second) fails e and e.field == "name"
+    admin.send(Server.people.withdraw(id_of(admin, "first")))
+    expect admin.send(second) succeeds
+  })
+}
+
+test "an invitation that's refused another's name keeps its own, and its link" with scenarios {
+  play(() => {
+    (_, admin, since) = (invited("Elif"), signed_in("admin"), checkpoint())
+    admin.send(Server.people.invite("Deniz", "deniz@example.com", :inspector))
+    code = mailed_code("deniz", since)
+    again = Server.people.invite("Elif", "deniz@example.com", :manager)
+    expect admin.send(again) fails e and e.field == "name"
+    anonymous().send(Server.reset.set_password(code, "a-password"))
+    deniz = signed_in("deniz").send(Server.account.me())
+    expect deniz.name == "Deniz" and deniz.role is :inspector
+  })
+}
