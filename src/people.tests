@@ -1,7 +1,9 @@
+import tasks
 import test_tabs { css, open_tab }
 import server/scenarios { TestClient, anonymous, checkpoint, wait }
 import ./account { mailed_code, signed_in }
 import ./main { play }
+import ./mill { Lag, start_after }
 import ./people
 import ./reset
 import ./roles { Role }
@@ -177,5 +179,57 @@ test "an invitation that's refused another's name keeps its own, and its link" w
     anonymous().send(Server.reset.set_password(code, "a-password"))
     deniz = signed_in("deniz").send(Server.account.me())
     expect deniz.name == "Deniz" and deniz.role is :inspector
+  })
+}
+
+table Spelling | text: Str | reads_as: Str {
+  ayse         | "Ayşe"    | "Ayşe"
+  shouted      | " AYSE"   | "Ayşe"
+  ayse_k       | "Ayşe K." | "Ayşe K."
+  admin        | "admin"   | "Admin"
+}
+
+type Address = first | second | third
+type Step = invite(Address, Spelling) | withdraw(Address)
+
+test "through any invitations, a name is refused just while someone else has it" (steps: [Step; 6])
+    with scenarios {
+  set_time_limit(120s)
+  play(() => {
+    admin = signed_in("admin")
+    var names = Map<Text, Text>()  // by address
+    names["admin"] = "Admin"
+    for step in steps {
+      match step {
+        :invite(address, spelling) => {
+          inviting = Server.people.invite(spelling.text, "{address.name}@example.com", :inspector)
+          if names.any((other, name) => other != address.name and name == spelling.reads_as) {
+            expect admin.send(inviting) fails e and e.field == "name"
+          } else {
+            admin.send(inviting)
+            names[address.name] = spelling.reads_as
+          }
+        }
+        :withdraw(address) => if names.swap_remove(address.name) is not none {
+          admin.send(Server.people.withdraw(id_of(admin, address.name)))
+        }
+      }
+    }
+  })
+}
+
+test "of two admins who invite under one name at once, just one succeeds" (lags: [Lag; 2])
+    with scenarios {
+  set_time_limit(120s)
+  play(() => {
+    admins = [signed_in("admin"), invited("ann", :admin).0]
+    statuses = simulate(only: [], () => tasks.map_index(2, i => {
+      start_after(lags[i])
+      admins[i].post_call(Server.people.invite("Deniz", "deniz{i}@example.com", :inspector))
+        .status()
+    }))
+
+    expect statuses.sorted() == [200, 400]
+    expect admins[0].send(Server.people.list()).count(it => it.name == "Deniz") == 1
   })
 }

@@ -2,6 +2,7 @@ import server/scenarios { TestClient }
 import ./buyers { Terms }
 import ./main { play }
 import ./mill { add_buyer, add_roll, ege }
+import ./people
 import ./account { signed_in }
 import ../share/grade { Grade, GradeName }
 
@@ -34,7 +35,7 @@ fn disguised(gaps: [Gap; 3], inside: Unseen, number: Str = "12") -> Text {
   "{gaps[0].text(0)}E{inside.text}ge{gaps[1].text(1)}{number}{gaps[2].text(0)}"
 }
 
-type Named = roll | buyer | grade
+type Named = roll | buyer | grade | person
 
 // Gives one of these the name "Ege 12", and another the name `second`.
 fn name_two(admin: TestClient, named: Named, second: Str) {
@@ -42,6 +43,9 @@ fn name_two(admin: TestClient, named: Named, second: Str) {
   match named {
     :roll => for number in [RollNumber("Ege 12"), name] { _ = add_roll(admin, number, 10) }
     :buyer => for buyer in ["Ege 12", second] { _ = add_buyer(admin, Terms { ..ege, name: buyer }) }
+    :person => for i, person in ["Ege 12", second] {
+      admin.send(Server.people.invite(person, "person{i}@example.com", :inspector))
+    }
     :grade => {
       first = Grade { ..ege.grades[0], name: "Ege 12" }
       _ = add_buyer(admin, Terms { ..ege, grades: [first, Grade { ..first, id: 2, name: second }] })
