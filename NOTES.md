@@ -44,6 +44,7 @@ The brief leaves these open. Each says what the program does today.
 - A grade takes any amount of any fabric, at one price. So correcting a roll's fabric or number doesn't stop its waiting plan from being approved.
 - A cut costs nothing and wastes no cloth.
 - Roll numbers, buyers' names and a buyer's grades' names count as the same if they differ only in case, accents, invisible characters or the width of a gap. If two that are already saved count as the same, neither one's tag or terms can be edited until one is renamed.
+- An invitation is refused, at its name, if that counts as the same as another account's or waiting invitation's, disabled or not. People's names are compared as buyers' are. Two who already share a name keep working, and an invitation can be sent again under its own name. Each admin whom ADMIN_EMAIL adds is called Admin.
 - A defect's kind and note are for people. Only its place and its points affect the cuts, but any change to it means planning again.
 - Of several plans that are worth the same, one with the fewest cuts is chosen.
 - A manager may approve the best plan for one buyer, though it's worth less than the best for all. The page shows how much less, but the history doesn't record the choice.

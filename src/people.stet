@@ -5,6 +5,7 @@
 //
 // Nothing here sets a password or an address, since whoever can do that can sign in as anyone, and
 // read what's private to them. People choose their own passwords, by a link that's mailed to them.
+import calls
 import server/backend { After, Staff, Tx, User }
 import server/members
 import server/password_reset
@@ -14,7 +15,7 @@ import ./account { UserName }
 import ./account_mail
 import ./roles
 import ./roles { Role }
-import ./state { database, State }
+import ./state { database, name_key, State }
 
 // If the role went to whoever joined first, a stranger could take over a new server. If no admin
 // can sign in, a new ADMIN_EMAIL adds another, who can then disable the old ones.
@@ -68,7 +69,20 @@ Invitation is backend.Change {
     access.permit(User.of_staff(staff), :administer)
     member = password_reset.invite(edit tx, @email, members.as_staff(staff), database)
     members.set_role(edit tx, member.id, @role.rank(), members.as_staff(staff), database)
+    check_name_is_free(db, @name, member.id)  // A refusal undoes the lines above, and their mail.
     db.names.put(member.id, @name)
+  }
+}
+
+// A history shows only names, so those have to tell people apart. Two who already share one may
+// each keep it.
+fn check_name_is_free(db: State, name: Str, own_id: Str) {
+  key = name_key(name)
+  if db.names.get(own_id) is some(own) and name_key(own) == key { return }
+  for other in db.names.all() {
+    if name_key(other.value()) == key {
+      fail calls.invalid("There's already someone called {other.value()}.", field: "name")
+    }
   }
 }
 

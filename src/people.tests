@@ -1,6 +1,6 @@
 import tasks
 import test_tabs { css, open_tab }
-import server/scenarios { TestClient, anonymous, checkpoint, wait }
+import server/scenarios { TestClient, anonymous, checkpoint, kill, start, wait }
 import ./account { mailed_code, signed_in }
 import ./main { play }
 import ./mill { Lag, start_after }
@@ -231,5 +231,28 @@ test "of two admins who invite under one name at once, just one succeeds" (lags:
 
     expect statuses.sorted() == [200, 400]
     expect admins[0].send(Server.people.list()).count(it => it.name == "Deniz") == 1
+  })
+}
+
+test "a saved invitation that already shares a name can be sent again under it" {
+  var db = State {}
+  for id in ["account", "invitation"] { db.names.insert(id, "Ayşe") }
+  expect check_name_is_free(db, "Ayşe", "invitation") succeeds
+  expect check_name_is_free(db, "Ayşe", "new") fails e and e.field == "name"
+}
+
+test "a new ADMIN_EMAIL adds an admin, though the first has the same name" with scenarios {
+  play(() => {
+    _ = signed_in("admin")
+    kill()
+    start(["ADMIN_EMAIL=rescue@example.com"])
+    rescue = signed_in("rescue")
+    rescue.send(Server.people.invite("Deniz", "deniz@example.com", :inspector))
+    for is_disabled in [true, false] {
+      rescue.send(Server.people.set_disabled(id_of(rescue, "admin"), is_disabled))
+    }
+
+    everyone = signed_in("admin").send(Server.people.list())
+    expect everyone.map(it => it.name) == ["Admin", "Admin", "Deniz"]
   })
 }
