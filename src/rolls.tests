@@ -1,8 +1,10 @@
-import test_tabs { css, role }
-import server/scenarios { anonymous, kill, start }
+import test_tabs { css, role, wait }
+import server/scenarios { TestClient, anonymous, kill, start }
+import ./account { signed_in }
+import ./defects
 import ./history
 import ./main { play }
-import ./mill { add_roll, hole, inspector, manager, record, shown }
+import ./mill { add_roll, hole, inspector, manager, open_mill, record, shown }
 
 const poplin = Tag { number: "R-1", fabric: "Poplin", length: 30.5 }
 
@@ -152,5 +154,94 @@ test "a correction doesn't undo a colleague's new length unseen" with scenarios 
     late = Server.rolls.correct(id, Edit.of(poplin, Tag { ..poplin, fabric: "Twill" }))
     expect elif.send(late) fails e and e.code == "changed_elsewhere"
     expect shown(elif, id).tag == remeasured
+  })
+}
+
+// ## Deleting
+
+const ask_an_admin = "You can only delete a roll that you alone have worked on, and that has never been finished. Ask an admin."
+
+fn delete_roll(who: TestClient, id: Str) {
+  who.send(Server.rolls.delete(Seen.of(shown(who, id).version)))
+}
+
+fn is_offered_delete(who: TestClient, id: Str) -> Bool {
+  tab = who.open_tab("/rolls/{id}")
+  expect tab.is_visible("Roll {shown(who, id).tag.number}")
+  if tab.is_visible("More") { tab.click("More") }
+  tab.is_visible("Delete roll")
+}
+
+test "an inspector deletes her own slip, but not a colleague's" with scenarios, test_tabs {
+  play(() => {
+    (ayse, elif) = (inspector("Ayse"), inspector())
+    id = add_roll(ayse, "R-1", 30)
+    record(ayse, id, [hole(7, 4)])
+    expect delete_roll(elif, id) fails e and e.kind is :forbidden and e.message == ask_an_admin
+    expect not is_offered_delete(elif, id)
+    expect is_offered_delete(ayse, id)
+    delete_roll(ayse, id)
+    expect add_roll(elif, "R-1", 20) succeeds
+  })
+}
+
+test "only an admin deletes a roll that two have worked on" with scenarios, test_tabs {
+  play(() => {
+    (ayse, elif, admin) = (inspector("Ayse"), inspector(), signed_in("admin"))
+    id = add_roll(ayse, "R-2", 30)
+    record(elif, id, [hole(7, 4)])
+    elif.send(Server.defects.remove(id, Seen.of(shown(elif, id).cloth.defects[0])))
+    for who in [ayse, elif] {
+      expect delete_roll(who, id) fails e and e.message == ask_an_admin
+      expect not is_offered_delete(who, id)
+    }
+
+    expect is_offered_delete(admin, id)
+    delete_roll(admin, id)
+    expect shown(ayse, id) fails e and e.kind is :not_found
+  })
+}
+
+test "reopening an inspection doesn't make its roll deletable again" with scenarios, test_tabs {
+  play(() => {
+    ayse = inspector("Ayse")
+    id = add_roll(ayse, "R-3", 30)
+    mill.finish(ayse, id)
+    ayse.send(Server.rolls.reopen(Seen.of(shown(ayse, id).version)))
+    expect delete_roll(ayse, id) fails e and e.message == ask_an_admin
+    expect not is_offered_delete(ayse, id)
+    expect ayse.send(Server.history.of_roll(id)).map(it => it.what)
+      == [:reopened, :finished, :added(30)]
+    expect delete_roll(signed_in("admin"), id) succeeds
+  })
+}
+
+test "nobody deletes a planned roll, or is offered that" with scenarios, test_tabs {
+  is_approved = each(false, true)
+  play(() => {
+    (works, admin) = (open_mill(), signed_in("admin"))
+    works.make_plan()
+    if is_approved { works.approve() }
+    for who in [works.elif, works.murat, admin] { expect not is_offered_delete(who, works.roll_id) }
+    for who in [works.elif, admin] {
+      expect delete_roll(who, works.roll_id) fails e
+        and e.message == "A manager has planned this roll, so it can't be deleted."
+    }
+  })
+}
+
+test "an inspector is told to ask an admin if a colleague joins in before she confirms"
+    with scenarios, test_tabs {
+  play(() => {
+    (ayse, elif) = (inspector("Ayse"), inspector())
+    id = add_roll(ayse, "R-1", 30)
+    tab = ayse.open_tab("/rolls/{id}")
+    tab.click("More")
+    tab.click("Delete roll")
+    record(elif, id, [hole(7, 4)])
+    wait(3s)
+    tab.click("Delete")
+    expect tab.is_visible(ask_an_admin)
+    expect shown(ayse, id).cloth.points() == 4
   })
 }
