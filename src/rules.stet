@@ -147,6 +147,25 @@ pub fn planned_rolls_are_kept(before: State, after: State) -> Bool {
     )
 }
 
+// A deletion takes the history too, so unless it's an admin's, all that may be lost is the user's
+// own unfinished work.
+pub fn inspections_are_kept(before: State, after: State, rank: Int, user_id: Str) -> Bool {
+  after.rolls.all_changes(before.rolls, (id, _, now) => {
+    if now is not none or access.may(rank, :administer) { return true }
+    before.events.all().under(id).all(row => {
+      row.value().user_id == user_id and row.value().what is not :finished
+    })
+  })
+}
+
+// The rule above goes by the history, so that has to show every inspection that was finished.
+pub fn finishing_is_logged(before: State, after: State) -> Bool {
+  after.rolls.all_changes(before.rolls, (id, was, now) => {
+    if is_finished(was) or not is_finished(now) { return true }
+    after.events.all().under(id).any(row => row.value().what is :finished)
+  })
+}
+
 // An event says who made the change and when, and only goes when its roll is deleted.
 pub fn history_is_kept(before: State, after: State, own: Signature) -> Bool {
   after.events.all_changes(before.events, (key, was, now) => {
@@ -168,6 +187,8 @@ pub fn changes_are_logged(before: State, after: State) -> Bool {
 fn has_new_event(before: State, after: State, roll_id: Str) -> Bool {
   after.events.count_under(roll_id) > before.events.count_under(roll_id)
 }
+
+fn is_finished(roll: Roll?) -> Bool { roll?.stage is some(:inspected | :approved(_)) }
 
 fn is_approved(roll: Roll?) -> Bool { roll?.stage is some(:approved(_)) }
 

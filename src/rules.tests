@@ -208,7 +208,7 @@ test "a withdrawal or a change of plan takes a token that hasn't been used" {
 
 test "a roll can only be deleted until it has a plan" {
   rule = "a roll that has a plan isn't deleted"
-  expect is_allowed(:inspector, saved: none, db => db.rolls.remove("1"))
+  expect is_allowed(:admin, saved: none, db => db.rolls.remove("1"))
   expect broken_rule(:admin, db => db.rolls.remove("1")) == rule
   expect not is_allowed(:admin, db => db.plans.put("2", Private(office, next_plan)))
   expect not is_allowed(:admin, db => db.plans.remove("1"))
@@ -216,6 +216,38 @@ test "a roll can only be deleted until it has a plan" {
     db.plans.remove("1")
     db.rolls.remove("1")
   })
+}
+
+test "only an admin deletes a colleague's work, or a roll that was ever finished" {
+  (role, author) = (each(Role.inspector, Role.admin), each("ann", "bo"))
+  what = each(history.Happening.remeasured(30, 30.5), history.Happening.finished)
+  own = Event { what: :added(30), user_id: "ann", at: Moment.epoch() }
+  var before = State {}
+  before.rolls.insert("1", Roll { ..roll, stage: :inspecting })
+  before.events.insert(("1", "a"), own)
+  before.events.insert(("1", "b"), Event { ..own, what, user_id: author })
+  before.events.insert(("1", "c"), Event { ..own, what: :reopened })
+  before.events.insert(("2", "a"), Event { ..own, what: :finished, user_id: "bo" })
+
+  var after = copy before, tx = saved_state.fake_tx("ann", Moment.epoch(), role.rank())
+  after.rolls.remove("1")
+  if each(true, false) { history.erase(edit after, "1") }
+  saved_state.run_rules(before, after, edit tx)
+  expect (tx.broken_rule is none) == (role is :admin or (author == "ann" and what is not :finished))
+}
+
+test "a roll's history says that its inspection was finished" {
+  what = each(history.Happening.finished, history.Happening.reopened)
+  var before = State {}
+  if each(true, false) {
+    before.rolls.insert("1", Roll { ..roll, stage: :inspecting })
+  }
+
+  var after = copy before, tx = saved_state.fake_tx("ann", Moment.epoch())
+  after.rolls.put("1", roll)
+  history.log(edit after, edit tx, "1", what)
+  saved_state.run_rules(before, after, edit tx)
+  expect (tx.broken_rule is none) == (what is :finished)
 }
 
 test "a roll's history is never rewritten" {

@@ -219,6 +219,18 @@ pub State is saved_state.Stored {
     )
     proved require kept_logged
 
+    kept_inspections = tx.keeps_rule(
+      "only an admin deletes a colleague's work, or a roll that was ever finished",
+      rules.inspections_are_kept(before, after, tx.role, tx.user_id),
+    )
+    proved require kept_inspections
+
+    kept_finishing = tx.keeps_rule(
+      "a roll's history says that its inspection was finished",
+      rules.finishing_is_logged(before, after),
+    )
+    proved require kept_finishing
+
     kept_new_plans = tx.keeps_rule(
       "a plan is made for the present cloth and grades",
       rules.new_plans_are_current(before, after, own_signature),
