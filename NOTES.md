@@ -1,9 +1,9 @@
 # Notes
 
 ## Open questions
-The brief leaves these open. Each says what the program does today.
+Each says what the program does today.
 
-10. **Should a deleted roll leave a trace?** It leaves none. Until it's planned, any inspector can delete a colleague's roll, with its defects and its history.
+1. **Should "Forgot your password?" work for a waiting invitation?** It does, for anyone who knows the address, signed in or not. It mails that address a new link in place of the admin's, with the same name, role and expiry. It sends nothing to someone who is disabled.
 
 ## Rules that always hold
 
@@ -19,6 +19,7 @@ The brief leaves these open. Each says what the program does today.
 - No two rolls have the same number.
 - Nobody overwrites or removes a colleague's change without having seen it. A late Finish or Reopen is refused even if the stage has been changed back.
 - A roll's history says who did what and when, and is never rewritten.
+- An inspector may delete a roll only if every entry in its history is their own, and its inspection has never been finished, even if it was then reopened. Nobody deletes a planned roll.
 
 ### Plans
 - Pieces and scrap add up to the roll's exact length, with no gap and no overlap.
@@ -54,4 +55,5 @@ The brief leaves these open. Each says what the program does today.
 - A search of the rolls that's over 2,000 bytes long is refused.
 - A roll opens on its plan for a manager, or on its defects while it's being inspected, and stays on that tab whatever happens to it.
 - A printed plan has no prices on it.
-- A roll that was entered by mistake can be deleted, with its history, until a plan has been made for it.
+- An admin may delete any roll that has never been planned, and a manager deletes none. A deleted roll's history goes with it, and its number is free again.
+- "Delete roll" is offered only to someone who may delete that roll. An inspector who is refused is told to ask an admin, if an admin could delete it.

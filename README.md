@@ -29,6 +29,7 @@ To check a change, run `stet prove --thorough` and `stet test --thorough --scrip
 - An approved roll and its plan don't change until the approval is withdrawn.
 - A withdrawal or a change of plan replaces the plan's token, by which a decision names it.
 - A roll that has a plan isn't deleted, and nor is a plan.
+- Only an admin deletes a roll whose history has someone else's entry or a finished inspection. Finishing an inspection always leaves such an entry.
 - Adding or changing a roll or its plan adds an entry to the roll's history, with who did it and when. An entry is never changed, and only goes when its roll does.
 - Only an inspector or an admin changes what's recorded about a roll. Only a manager or an admin changes a buyer, a plan or an approval.
 
@@ -64,10 +65,11 @@ The compiler checks that, apart from the server's own rules, only one function c
 - That valid requests other than an approval or a withdrawal are accepted, and save what was asked for.
 - That nobody overwrites a colleague's change to a roll, a defect or a buyer's terms, and that a late Finish or Reopen doesn't undo a newer one.
 - Which names count as the same, that no two buyers share one, and that no invitation takes someone else's.
+- Who is offered "Delete roll", Enable and the invitation form, and that a refused invitation sends no mail.
 - That a history's entry describes its change rightly.
 - That no mutation tells an inspector a price or a cut, or copies one to where they can read it, and that strangers get nothing.
 - The rest of the page: the drawings, the figures, the tables and the ticket, and that Approve sends the token of the plan on the screen.
-- People acting at once. Four races are each run some 200 times, with generated timing. One compares three callers with a model in which they take turns. Another test sends each of a roll's decisions late, after a colleague's.
+- People acting at once. Five races are each run some 200 times, with generated timing. One compares three callers with a model in which they take turns. Another test sends each of a roll's decisions late, after a colleague's.
 - Lost replies, crashes and restarts.
 - The largest roll, of 1,000 defects, with 240 grades on offer.
 - That each screen works when the rolls outgrow a request's memory, and that a long search can't tie up the server. With 80,000 approved rolls, the list took 0.05 s and the output 0.13 s.

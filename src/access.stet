@@ -67,6 +67,34 @@ pub fn roll_to_inspect(db: State, user: User, id: Str) -> Roll {
   saved
 }
 
+// A planned roll has been finished, so the answer for an inspector needn't look at the plans.
+pub fn may_delete_roll(db: State, user: User, id: Str) -> Bool {
+  if may(user.role, :administer) { return not db.plans.has(id) }
+  may(user.role, :inspect)
+    and db.events.all().under(id).all(row => is_own_draft(row.value(), user))
+}
+
+fn is_own_draft(event: Event, user: User) -> Bool {
+  event.user_id == user.id and event.what is not :finished
+}
+
+// Returns the roll if `user` may delete it.
+pub fn roll_to_delete(db: State, user: User, id: Str) -> Roll {
+  permit(user, :inspect)
+  saved = roll(db, user, id)
+  if db.plans.has(id) or saved.stage is :approved(_) {
+    fail calls.invalid("A manager has planned this roll, so it can't be deleted.")
+  }
+
+  if not may_delete_roll(db, user, id) {
+    fail calls.forbidden(
+      "You can only delete a roll that you alone have worked on, and that has never been finished. Ask an admin.",
+    )
+  }
+
+  saved
+}
+
 // Looks inside a row that has prices in it.
 pub fn unseal<T: Copy>(user: User, stored: Private<T>) -> T {
   claim if succeeds { user.role >= Role.manager.rank() }

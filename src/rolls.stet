@@ -23,7 +23,7 @@ fn Version.new(id: Str, roll: state.Roll) -> Version {
   }
 }
 
-pub data ShownRoll { id: Text, tag: Tag, cloth: Cloth, version: Version }
+pub data ShownRoll { id: Text, tag: Tag, cloth: Cloth, version: Version, may_delete: Bool }
 
 fn Tag.new(roll: state.Roll) -> Tag {
   Tag { number: roll.number, fabric: roll.fabric, length: roll.cloth.length }
@@ -31,7 +31,13 @@ fn Tag.new(roll: state.Roll) -> Tag {
 
 export query one(user: User, db: State, id: Text) -> ShownRoll {
   roll = access.roll(db, user, id)
-  ShownRoll { id, tag: Tag(roll), cloth: roll.cloth, version: Version(id, roll) }
+  ShownRoll {
+    id,
+    tag: Tag(roll),
+    cloth: roll.cloth,
+    version: Version(id, roll),
+    may_delete: access.may_delete_roll(db, user, id),
+  }
 }
 
 export mutation add(user: User, edit db: State, edit tx: Tx, tag: Tag) -> Text {
@@ -92,13 +98,10 @@ export mutation reopen(user: User, edit db: State, edit tx: Tx, seen: Seen<Versi
 }
 
 export mutation delete(user: User, edit db: State, seen: Seen<Version>) {
-  _ = unchanged_roll(db, user, seen)
-  if db.plans.has(seen.value.id) {
-    fail calls.invalid("A manager has planned this roll, so it can't be deleted.")
-  }
-
-  db.rolls.remove(seen.value.id)
-  history.erase(edit db, seen.value.id)
+  id = seen.value.id
+  seen.check_unchanged(Version(id, access.roll_to_delete(db, user, id)))
+  db.rolls.remove(id)
+  history.erase(edit db, id)
 }
 
 fn unchanged_roll(db: State, user: User, seen: Seen<Version>) -> state.Roll {

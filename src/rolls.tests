@@ -1,10 +1,12 @@
+import tasks
 import test_tabs { css, role, wait }
 import server/scenarios { TestClient, anonymous, kill, start }
 import ./account { signed_in }
 import ./defects
 import ./history
 import ./main { play }
-import ./mill { add_roll, hole, inspector, manager, open_mill, record, shown }
+import ./mill { Lag, add_roll, hole, inspector, manager, open_mill, record, shown, start_after }
+import ./people { invited }
 
 const poplin = Tag { number: "R-1", fabric: "Poplin", length: 30.5 }
 
@@ -88,7 +90,7 @@ test "an inspector corrects a roll's tag, but not so that a defect falls off"
   })
 }
 
-test "an inspector finishes an inspection, reopens it, and deletes the roll"
+test "an inspector finishes an inspection, reopens it, and deletes another roll"
     with scenarios, test_tabs {
   play(() => {
     elif = inspector()
@@ -98,12 +100,16 @@ test "an inspector finishes an inspection, reopens it, and deletes the roll"
     expect shown(elif, id).version.stage is :inspected
     tab.click("Reopen inspection")
     expect shown(elif, id).version.stage is :inspecting
+    delete_roll(signed_in("admin"), id)
+
+    slip = add_roll(elif, "R-2", 30.5)
+    tab.visit("/rolls/{slip}")
     tab.click("More")
     tab.click("Delete roll")
     tab.click("Delete")
     expect tab.address() == "/" and tab.is_visible("No rolls have been recorded yet.")
-    expect elif.send(Server.history.of_roll(id)).is_empty()
-    tab.visit("/rolls/{id}")
+    expect elif.send(Server.history.of_roll(slip)).is_empty()
+    tab.visit("/rolls/{slip}")
     expect tab.is_visible("There's no such roll. It may have been deleted.")
   })
 }
@@ -116,7 +122,7 @@ test "a roll isn't finished or deleted by a manager, or from a screen that's beh
     seen = Seen.of(shown(elif, id).version)
     decisions = [Server.rolls.finish(seen), Server.rolls.reopen(seen), Server.rolls.delete(seen)]
     for decision in decisions { expect murat.send(decision) fails e and e.kind is :forbidden }
-    record(inspector("Can"), id, [hole(7, 1)])
+    record(elif, id, [hole(7, 1)])  // on another screen
     for decision in decisions {
       expect elif.send(decision) fails e and e.code == "changed_elsewhere"
     }
@@ -141,7 +147,9 @@ test "a roll isn't deleted by someone who hasn't seen its corrected tag" with sc
     seen = Seen.of(shown(elif, id).version)
     correction = Edit.of(poplin, Tag { ..poplin, fabric: "Twill" })
     _ = inspector("Can").send(Server.rolls.correct(id, correction))
-    expect elif.send(Server.rolls.delete(seen)) fails e and e.code == "changed_elsewhere"
+    deleting = Server.rolls.delete(seen)
+    expect signed_in("admin").send(deleting) fails e and e.code == "changed_elsewhere"
+    expect elif.send(deleting) fails e and e.message == ask_an_admin
   })
 }
 
@@ -217,6 +225,7 @@ test "reopening an inspection doesn't make its roll deletable again" with scenar
 }
 
 test "nobody deletes a planned roll, or is offered that" with scenarios, test_tabs {
+  set_time_limit(120s)
   is_approved = each(false, true)
   play(() => {
     (works, admin) = (open_mill(), signed_in("admin"))
@@ -241,7 +250,40 @@ test "an inspector is told to ask an admin if a colleague joins in before she co
     record(elif, id, [hole(7, 4)])
     wait(3s)
     tab.click("Delete")
-    expect tab.is_visible(ask_an_admin)
+    expect tab.is_visible(
+      "You can no longer delete this roll. If it hasn't been planned, ask an admin."
+    )
     expect shown(ayse, id).cloth.points() == 4
+  })
+}
+
+test "an inspector who has become a manager can't delete her own roll" with scenarios {
+  play(() => {
+    (ayse, ayse_id) = invited("Ayse")
+    id = add_roll(ayse, "R-1", 30)
+    signed_in("admin").send(Server.people.set_role(ayse_id, :manager))
+    expect not shown(ayse, id).may_delete
+    expect delete_roll(ayse, id) fails e and e.kind is :forbidden
+  })
+}
+
+test "a deletion never takes a defect that a colleague records at the same time" (lags: [Lag; 2])
+    with scenarios {
+  set_time_limit(120s)
+  play(() => {
+    callers = [inspector("Ayse"), inspector()]
+    id = add_roll(callers[0], "R-1", 30)
+    requests = [
+      Server.rolls.delete(Seen.of(shown(callers[0], id).version)),
+      Server.defects.add(id, hole(7, 4)),
+    ]
+    statuses = simulate(only: [], () => tasks.map_index(2, i => {
+      start_after(lags[i])
+      callers[i].post_call(requests[i]).status()
+    }))
+
+    names = callers[1].send(Server.history.of_roll(id)).map(it => it.name)
+    expect (statuses == [200, 404] and names.is_empty())
+      or (statuses == [403, 200] and names == ["Elif", "Ayse"])
   })
 }

@@ -69,6 +69,13 @@ view InspectorButtons(roll: ShownRoll) {
     question = "Delete roll {roll.tag.number}?"
     detail = "Its defects and its history go with it. This can't be undone."
     if not await dialog.confirm(question, detail, accept: "Delete", is_destructive: true) { return }
+
+    // If a colleague's change has just taken this away, `decision` would only say to try again.
+    latest = await Server.rolls.one(roll.id)
+    if not latest.may_delete {
+      fail calls.forbidden("You can no longer delete this roll. If it hasn't been planned, ask an admin.")
+    }
+
     await Server.rolls.delete(@decision.seen)
     router.replace("/")
   }
@@ -89,7 +96,9 @@ view InspectorButtons(roll: ShownRoll) {
     <menus.Menu aria-label="More" class="icon">
       view label() { <Icon name={icons.ellipsis}/> }
       <menus.MenuItem on.click={@is_editing = true}>"Edit number, fabric or length"</menus.MenuItem>
-      <menus.MenuItem on.click={await delete()}>"Delete roll"</menus.MenuItem>
+      if roll.may_delete {
+        <menus.MenuItem on.click={await delete()}>"Delete roll"</menus.MenuItem>
+      }
     </menus.Menu>
   </div>
   if @is_editing { <TagDialog roll={roll} on.close={@is_editing = false}/> }
