@@ -3,7 +3,7 @@
 ## Open questions
 Each says what the program does today.
 
-1. **Should "Forgot your password?" work for a waiting invitation?** It does, for anyone who knows the address, signed in or not. It mails that address a new link in place of the admin's, with the same name, role and expiry. It sends nothing to someone who is disabled.
+1. **Should "Forgot your password?" work for a waiting invitation?** It does, for anyone who knows the address, signed in or not. It mails that address a new link in place of the admin's, with the same name, role and expiry. It sends nothing once the invitation has expired, or to someone who is disabled.
 
 ## Rules that always hold
 

@@ -130,6 +130,24 @@ test "a manager deletes an inspector's invitation, until it's accepted" with sce
   })
 }
 
+test "asking for a link doesn't revive an expired invitation or a disabled account" with scenarios {
+  play(() => {
+    ((_, elif_id), admin, at_first) = (invited("Elif"), signed_in("admin"), checkpoint())
+    admin.send(Server.people.set_disabled(elif_id, true))
+    admin.send(Server.people.invite("Deniz", "deniz@example.com", :inspector))
+    _ = mailed_code("deniz", at_first)
+    wait(24h * 8)
+
+    since = checkpoint()
+    for name in ["Elif", "deniz"] {
+      anonymous().send(Server.reset.send_link("{name}@example.com"))
+    }
+
+    wait(1m)
+    expect since.outgoing_calls("MAIL").is_empty()
+  })
+}
+
 // ## Names
 
 test "an invitation can't take the name of an account, disabled or not" with scenarios, test_tabs {
