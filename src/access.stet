@@ -70,8 +70,7 @@ pub fn roll_to_inspect(db: State, user: User, id: Str) -> Roll {
 // A planned roll has been finished, so the answer for an inspector needn't look at the plans.
 pub fn may_delete_roll(db: State, user: User, id: Str) -> Bool {
   if may(user.role, :administer) { return not db.plans.has(id) }
-  may(user.role, :inspect)
-    and db.events.all().under(id).all(row => is_own_draft(row.value(), user))
+  may(user.role, :inspect) and db.events.all().under(id).all(row => is_own_draft(row.value(), user))
 }
 
 fn is_own_draft(event: Event, user: User) -> Bool {
@@ -88,7 +87,7 @@ pub fn roll_to_delete(db: State, user: User, id: Str) -> Roll {
 
   if not may_delete_roll(db, user, id) {
     fail calls.forbidden(
-      "You can only delete a roll that you alone have worked on, and that has never been finished. Ask an admin.",
+      "You can only delete a roll that you alone have worked on, and that has never been finished. Ask an admin."
     )
   }
 

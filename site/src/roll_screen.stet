@@ -73,7 +73,9 @@ view InspectorButtons(roll: ShownRoll) {
     // If a colleague's change has just taken this away, `decision` would only say to try again.
     latest = await Server.rolls.one(roll.id)
     if not latest.may_delete {
-      fail calls.forbidden("You can no longer delete this roll. If it hasn't been planned, ask an admin.")
+      fail calls.forbidden(
+        "You can no longer delete this roll. If it hasn't been planned, ask an admin."
+      )
     }
 
     await Server.rolls.delete(@decision.seen)
