@@ -33,7 +33,7 @@ To check a change, run `stet prove --thorough` and `stet test --thorough --scrip
 - Adding or changing a roll or its plan adds an entry to the roll's history, with who did it and when. An entry is never changed, and only goes when its roll does.
 - Only an inspector or an admin changes what's recorded about a roll. Only a manager or an admin changes a buyer, a plan or an approval.
 
-**Accounts.** Only an admin's call invites someone, sends an invitation again or enables an account, and nobody joins by themselves.
+**Accounts.** Only an admin's call invites someone, sends an invitation again or enables an account, and nobody joins by themselves. That leaves out "Forgot your password?", by which anyone can have a new link mailed to a waiting invitation's address. It's only tested that this revives no expired invitation or disabled account.
 
 **Approving.** The app accepts an approval exactly when a manager or an admin sends the token of an up-to-date plan that's waiting, and it approves just that roll. It accepts a withdrawal exactly when they send the token of the plan that's approved now, and it unlocks just that roll. A new plan replaces only the one that the manager named, and is for the buyer whom they chose.
 
@@ -69,7 +69,7 @@ The compiler checks that, apart from the server's own rules, only one function c
 - That a history's entry describes its change rightly.
 - That no mutation tells an inspector a price or a cut, or copies one to where they can read it, and that strangers get nothing.
 - The rest of the page: the drawings, the figures, the tables and the ticket, and that Approve sends the token of the plan on the screen.
-- People acting at once. Five races are each run some 200 times, with generated timing. One compares three callers with a model in which they take turns. Another test sends each of a roll's decisions late, after a colleague's.
+- People acting at once. Five races are run with generated timing. One compares three callers with a model in which they take turns. Another test sends each of a roll's decisions late, after a colleague's.
 - Lost replies, crashes and restarts.
 - The largest roll, of 1,000 defects, with 240 grades on offer.
 - That each screen works when the rolls outgrow a request's memory, and that a long search can't tie up the server. With 80,000 approved rolls, the list took 0.05 s and the output 0.13 s.
