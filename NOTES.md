@@ -3,14 +3,15 @@
 ## Open questions
 Each says what the program does today.
 
-1. **Should "Forgot your password?" work for a waiting invitation?** It does, for anyone who knows the address, signed in or not. It mails that address a new link in place of the admin's, with the same name, role and expiry. It sends nothing once the invitation has expired, or to someone who is disabled.
+1. **Should a waiting plan be stopped if other approvals leave two of its orders with less than the roll's length?** It isn't, so long as its pieces fit. The limit of one such order applies when a plan is made.
+2. **Should an older order with plenty left come before a newer one that's nearly full, at the same price?** It doesn't. Giving most to the nearly full order comes first, and age only decides what's still tied.
 
 ## Rules that always hold
 
 ### Who may do what
 - Nobody sees anything without signing in, and nobody gets an account without an invitation.
-- An **inspector** adds rolls, records their defects, and says when an inspection is finished. An inspector never sees a buyer, a price or what's in a plan, only that a roll has been planned or approved.
-- A **manager** keeps the buyers and their grades, makes plans, approves them and withdraws approvals. A manager sees every roll, but can't change one's length or defects. Managers also see People, disable inspectors, and delete an inspector's invitation that hasn't been accepted.
+- An **inspector** adds rolls, records their defects, and says when an inspection is finished. An inspector never sees a buyer, a price or what's in a plan, only that a roll has been planned or approved, and learns nothing about any order.
+- A **manager** keeps the buyers, their grades and their orders, makes plans, approves them and withdraws approvals. A manager sees every roll, but can't change one's length or defects. Managers also see People, disable inspectors, and delete an inspector's invitation that hasn't been accepted.
 - An **admin** may do both jobs, and gives out roles.
 - Of those who sign in, only an admin adds an account, sends an invitation again, enables a disabled account or sets anyone's name. A manager who tries is told to ask an admin, nothing changes and no mail goes out.
 
@@ -21,18 +22,31 @@ Each says what the program does today.
 - A roll's history says who did what and when, and is never rewritten.
 - An inspector may delete a roll only if every entry in its history is their own, and its inspection has never been finished, even if it was then reopened. Nobody deletes a planned roll.
 
+### Orders
+- An order's filled meters are exactly its pieces in approved plans, and never more than it wants, even when managers act at once.
+- No two orders have the same number, open or closed. Neither a number nor a fabric is blank.
+- Once an order has meters filled, only its price and meters can change, and the meters not to less than is filled.
+- Nobody overwrites a colleague's change to an order without having seen it.
+- An order stays open, even when full, until a manager closes it for good. It's never deleted.
+- A buyer or a grade that has an open order can't be deleted.
+
 ### Plans
 - Pieces and scrap add up to the roll's exact length, with no gap and no overlap.
 - Every cut is at a whole meter.
 - Every piece meets its grade on its own: it's long enough, and has no more points than its length allows. Points are averaged over the piece, so a grade that allows 0.25 a meter takes a 20 m piece with up to 5 points, wherever they are.
 - A defect that crosses a cut counts fully on both sides, and so does a spot that's exactly on it. A longer one that only touches the cut doesn't cross it, so one from 9.50 to 10.00 m doesn't count after a cut at 10 m.
 - A manager replaces only the plan that they were shown.
-- A plan is made from the present grades of the buyers who aren't paused. A plan for one buyer sells only to them.
-- No other way of cutting the roll, for the same grades, is worth more.
+- A plan is made from the present grades of the buyers who aren't paused, and their open orders for the roll's fabric. A grade that's on order only sells to nothing but an order. A plan for one buyer sells only to them.
+- A piece for an order meets its grade's present length and points, and fetches the order's price. An order's pieces together never exceed what it has left.
+- Of the orders with less left than the roll's length, a plan serves one at most.
+- For the same buyers and these rules, no cutting is worth more than a plan that can be approved.
 
 ### Approval
-- A manager can't approve a plan if an inspector has since changed the roll's defects or its length, even if they were changed back.
+- A manager can't approve a plan if an inspector has since changed the roll's defects or its length, or corrected its fabric to a different one, even if they were changed back.
 - A manager can't approve a plan if the buyers or their grades have changed since. An approved plan keeps the prices that it was approved at.
+- Nor if an order for the roll's fabric has since been added, changed or closed, or an open one has been given meters back. An order that moves to another fabric counts for both.
+- A waiting plan reserves nothing. Another roll's approval stops it only if its pieces no longer fit, and the page and the refusal then name the order and what's left.
+- Approving fills the orders. Withdrawing gives the meters back, even to a closed order, which stays closed.
 - A manager approves only the plan that they were shown, and only for a roll whose inspection is finished.
 - An approval is signed by whoever gave it.
 - An approved roll and its plan don't change until a manager withdraws the approval, so a defect that's found late needs a withdrawal first.
@@ -42,18 +56,25 @@ Each says what the program does today.
 - Lengths are in meters, to the centimeter, and money is in Turkish lira.
 - A roll is at most 1,000 m long, with at most 1,000 defects. A buyer has from 1 to 12 grades. There's no limit on the number of buyers.
 - The last piece may run to the roll's end, which isn't a cut, so on a 52.40 m roll it may end at 52.40 m. It's paid by its exact length, rounded down to the kuruş.
-- A grade takes any amount of any fabric, at one price. So correcting a roll's fabric or number doesn't stop its waiting plan from being approved.
+- A grade that isn't on order only also sells freely: it takes any amount of any fabric, at its own price.
+- An order wants more than 0 and up to 1,000,000 m. Its price has a grade's limits, and its fabric a roll's. A paused buyer can be given one.
+- Correcting a roll's number, or only how its fabric is spelled, doesn't stop its waiting plan. Nor does saving an order unchanged.
+- An open order shows its buyer's and grade's present names, and a closed one those that they had when it was closed.
+- Closing an order is refused once if its terms or its filled meters have changed since the manager saw them.
+- The Orders page lists open orders before closed ones, and the newest first.
 - A cut costs nothing and wastes no cloth.
-- Roll numbers, buyers' names and a buyer's grades' names count as the same if they differ only in case, accents, invisible characters or the width of a gap. If two that are already saved count as the same, neither one's tag or terms can be edited until one is renamed.
+- Roll numbers, order numbers, fabrics, buyers' names and a buyer's grades' names count as the same if they differ only in case, accents, invisible characters or the width of a gap. If two that are already saved count as the same, neither one's tag or terms can be edited until one is renamed.
 - An invitation is refused, at its name, if that counts as the same as another account's or waiting invitation's, disabled or not. People's names are compared as buyers' are. Two who already share a name keep working, and an invitation can be sent again under its own name. Each admin whom ADMIN_EMAIL adds is called Admin.
+- "Forgot your password?" works for a waiting invitation, for anyone who knows the address. It mails that address a new link in place of the admin's, with the same name, role and expiry. It sends nothing once the invitation has expired, or to someone who is disabled.
 - A defect's kind and note are for people. Only its place and its points affect the cuts, but any change to it means planning again.
-- Of several plans that are worth the same, one with the fewest cuts is chosen.
+- Of several plans that are worth the same, the one that gives most to an order with less left than the roll's length is chosen, and then one with the fewest cuts. A piece that fetches the same either way goes to an order before a free sale, and to the older order first.
+- The comparison of buyers and the uncut value follow the rules for plans, with what the orders had left when the plan was made. A buyer who has no use for the roll's fabric is compared at ₺0, and a roll that no buyer wants is planned as scrap.
 - A manager may approve the best plan for one buyer, though it's worth less than the best for all. The page shows how much less, but the history doesn't record the choice.
 - A buyer can be paused, and new plans then leave them out.
 - For pausing a buyer, and for someone's role or access, the last press to arrive wins.
 - The output counts a roll from the moment of its approval, and lists buyers and grades by the names that they had then.
 - A search of the rolls that's over 2,000 bytes long is refused.
 - A roll opens on its plan for a manager, or on its defects while it's being inspected, and stays on that tab whatever happens to it.
-- A printed plan has no prices on it.
+- A printed plan names each piece's order, and has no prices on it.
 - An admin may delete any roll that has never been planned, and a manager deletes none. A deleted roll's history goes with it, and its number is free again.
 - "Delete roll" is offered only to someone who may delete that roll. An inspector who is refused is told to ask an admin, if an admin could delete it.
