@@ -10,13 +10,15 @@ pub type PointLimit = PointsPerMeter where 0 <= it <= 1_000, "Enter a limit from
 
 pub const max_grades = 12  // for each buyer
 
-// `price` is for one meter. `id` only tells the grade from its buyer's others.
+// `price` is for one meter. `id` only tells the grade from its buyer's others. A grade that's
+// on order only has no free sales.
 pub data Grade {
   key id: Int,
   name: GradeName,
   min_length: Length,
   price: Price,
   max_points_per_meter: PointLimit,
+  is_on_order_only: Bool = false,
 }
 
 pub Grade is fields.Fields

@@ -98,6 +98,19 @@ test "a manager changes a price, pauses the buyer, and deletes them" with test_t
   })
 }
 
+test "a manager marks a grade as on order only" with test_tabs {
+  play(() => {
+    murat = manager()
+    _ = add_buyer(murat, ege)
+    tab = murat.open_tab("/buyers")
+    tab.click("Edit Ege")
+    expect not tab.is_checked("On order only")
+    tab.click("On order only")
+    tab.click("Save")
+    expect tab.texts(css("tbody tr")) == ["First On order only 10.00 m 0.10 ₺100.00"]
+  })
+}
+
 test "an inspector who types the address is told that it's for managers" with test_tabs {
   play(() => {
     tab = inspector().open_tab("/")

@@ -40,11 +40,11 @@ pub fn offers_of(buyer_id: Str, offers: [Offer]) -> List<Offer> {
   offers.filter(offer => offer.buyer_id == buyer_id)
 }
 
-// `best` is the cutting for all of `offers`. The highest bid comes first.
-pub fn compare(cloth: Cloth, offers: [Offer], best: [Segment]) -> Comparison {
+// `bidders` has each buyer's id and name, and `best` is the cutting for all of `offers`. The highest
+// bid comes first.
+pub fn compare(cloth: Cloth, bidders: [(Text, Text)], offers: [Offer], best: [Segment]) -> Comparison {
   var bids = List<Bid>()
-  for Offer { buyer_id, buyer, .. } in offers {
-    if bids.any(bid => bid.buyer_id == buyer_id) { continue }
+  for (buyer_id, buyer) in bidders {
     alone = planner.best_cutting(cloth, offers_of(buyer_id, offers))
     bids.push(Bid {
       buyer_id,

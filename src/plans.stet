@@ -74,17 +74,12 @@ fn best_plan(
   claim if succeeds { rules.can_be_sold(db.buyers, only_buyer_id, result.segments) }
   claim if succeeds { rules.is_best(db.buyers, result) }
 
+  bidders = bidders_for(db, user, only_buyer_id)
   offers = current_offers(db, user)
-  if offers.is_empty() {
-    fail calls.invalid("There's nobody to plan for. Add a buyer, or include one who is paused.")
-  }
-
   best = planner.best_cutting(roll.cloth, offers)
-  comparison = plan.compare(roll.cloth, offers, best)
+  comparison = plan.compare(roll.cloth, bidders, offers, best)
   segments = if only_buyer_id is some(id) {
-    theirs = plan.offers_of(id, offers)
-    if theirs.is_empty() { fail calls.invalid("That buyer has been paused or deleted.") }
-    planner.best_cutting(roll.cloth, theirs)
+    planner.best_cutting(roll.cloth, plan.offers_of(id, offers))
   } else {
     best
   }
@@ -99,6 +94,20 @@ fn best_plan(
     comparison,
     made,
   }
+}
+
+// The id and name of each buyer who isn't paused, whether or not they have any use for this roll.
+fn bidders_for(db: State, user: User, only_buyer_id: Text?) -> List<(Text, Text)> {
+  active = access.buyers(db, user).filter(((_, buyer)) => not buyer.is_paused)
+  if active.is_empty() {
+    fail calls.invalid("There's nobody to plan for. Add a buyer, or include one who is paused.")
+  }
+
+  if only_buyer_id is some(wanted) and not active.any(((id, _)) => id == wanted) {
+    fail calls.invalid("That buyer has been paused or deleted.")
+  }
+
+  active.map(((id, buyer)) => (copy id, Text(buyer.name)))
 }
 
 fn current_offers(db: State, user: User) -> List<Offer> {
@@ -122,10 +131,13 @@ fn offers_from(buyers: [(Text, Buyer)]) -> List<Offer> {
         and not buyer.is_paused
         and buyer.name == offer.buyer
         and buyer.grades.has(offer.grade)
+        and not offer.grade.is_on_order_only
     }
   }
 
   buyers.filter(((_, buyer)) => not buyer.is_paused).flat_map(((buyer_id, buyer)) => {
-    buyer.grades.map(grade => Offer { buyer_id, buyer: buyer.name, grade })
+    buyer.grades
+      .filter(it => not it.is_on_order_only)
+      .map(grade => Offer { buyer_id, buyer: buyer.name, grade })
   })
 }

@@ -1,4 +1,4 @@
-import calls { Seen }
+import calls { Edit, Seen }
 import test_tabs { BrowserTab, becomes_true, css, wait }
 import server/scenarios
 import ./main { play }
@@ -56,6 +56,19 @@ test "a buyer with several grades makes one bid, and the highest bid comes first
     mill.make_plan()
     expect mill.plan().bids.map(bid => "{bid.buyer} {bid.sold} {bid.worth}")
       == ["Bursa 38.50 3220.00", "Ege 28.00 2800.00", "Pazar 40.50 1620.00", "Uşak 0.00 0.00"]
+  })
+}
+
+test "a grade that's on order only has no free sales, though its buyer is still compared" {
+  play(() => {
+    mill = open_mill()
+    on_order = Terms { ..ege, grades: [Grade { ..ege.grades[0], is_on_order_only: true }] }
+    _ = mill.murat.send(Server.buyers.change(mill.ege_id, Edit.of(ege, on_order)))
+    mill.make_plan()
+    expect mill.plan().worth == 1_620
+    expect mill.plan().bids.map(bid => "{bid.buyer} {bid.worth}") == ["Pazar 1620.00", "Ege 0.00"]
+    mill.make_plan(mill.ege_id)
+    expect mill.plan().sold == 0
   })
 }
 

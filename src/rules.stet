@@ -94,7 +94,10 @@ pub fn can_be_sold(buyers: Buyers, only_buyer_id: Text?, segments: [Segment]) ->
 pub fn is_on_offer(buyers: Buyers, offer: Offer) -> Bool {
   stored = buyers.get(offer.buyer_id) else return false
   buyer = stored.read(private_rows.read_as(stored.owner)) else return false
-  not buyer.is_paused and buyer.name == offer.buyer and buyer.grades.has(offer.grade)
+  not buyer.is_paused
+    and buyer.name == offer.buyer
+    and buyer.grades.has(offer.grade)
+    and not offer.grade.is_on_order_only
 }
 
 // This doesn't ask `state.standing`, so that a slip there can't let an old plan through.

@@ -3,6 +3,7 @@
 import server/private_rows { Private }
 import server/saved_state
 import ../share/cloth { Cloth, defect }
+import ../share/grade { Grade }
 import ./cutting { offer, piece, scrap }
 import ./history
 import ./history { Event }
@@ -15,6 +16,13 @@ const holed = Cloth { length: 30.5, defects: [defect(7, 7, 4)] }
 const ege = offer(10, 0.1, 100)
 const pazar = Offer { ..offer(4, 0.5, 40), buyer_id: "2", buyer: "Pazar" }
 const paused = Offer { ..ege, buyer_id: "3", buyer: "Bursa" }
+
+const on_order = Offer {
+  buyer_id: "5",
+  buyer: "Uşak",
+  grade: Grade { ..ege.grade, is_on_order_only: true },
+}
+
 const signature = Signature { user_id: "ann", at: Moment.epoch() }
 const approved = Stage.approved(signature)
 
@@ -38,7 +46,7 @@ const current_plan = Plan {
 }
 
 // Returns whether the rules let Ann, in this role, make this edit to a State that has one roll and
-// three buyers.
+// four buyers.
 fn is_allowed(
   role: Role,
   stage: Stage = :inspected,
@@ -61,7 +69,7 @@ fn broken_rule(
   before.rolls.insert("1", Roll { ..roll, stage })
   before.events.insert(("1", "a"), Event { what: :finished, user_id: "ann", at: Moment.epoch() })
   if saved is some(its_plan) { before.plans.insert("1", Private(office, its_plan)) }
-  for sold in [ege, pazar, paused] {
+  for sold in [ege, pazar, paused, on_order] {
     name = state.BuyerName.of(sold.buyer) else panic("that's a name")
     buyer = Buyer { name, grades: [sold.grade], is_paused: sold == paused }
     before.buyers.insert(sold.buyer_id, Private(office, buyer))
@@ -149,6 +157,7 @@ test "a new plan sells only the present grades of buyers who aren't paused" {
   expect is_allowed(:manager, db => save_plan(edit db, selling(ege)))
   wrong = each(
     paused,
+    on_order,
     offer(10, 0.1, 101),
     Offer { ..ege, grade: pazar.grade },
     Offer { ..ege, buyer: "Pazar" },

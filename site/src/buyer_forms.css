@@ -3,10 +3,12 @@
   padding-top: 1rem; border-top: 1px solid var(--border);
 }
 .grade > button { margin-top: 1.6rem }
-.grade > small { grid-column: 1 / -1 }
+.grade > .on-order { grid-column: 1 }
+.grade > small { grid-column: 2 / -1; align-self: center }
 
 @media (max-width: 48rem) {
   .grade { grid-template-columns: 1fr 1fr; align-items: end }
   .grade > button { grid-area: 3 / 2; justify-self: end; margin: 0 }
-  .grade > small { grid-area: 3 / 1; align-self: center }
+  .grade > .on-order { grid-area: 3 / 1; align-self: center }
+  .grade > small { grid-column: 1 / -1 }
 }

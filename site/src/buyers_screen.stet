@@ -80,7 +80,10 @@ view GradeTable(grades: List<Grade>, label: Str) {
   <data_table.Table table={@table} label={label}>
     view cell(grade, field) {
       match field {
-        "name" => "{grade.name}"
+        "name" => <span>
+          "{grade.name} "
+          if grade.is_on_order_only { <span class="badge">"On order only"</span> }
+        </span>
         "min_length" => "{words.meters(grade.min_length)}"
         "max_points_per_meter" => "{words.limit(grade.max_points_per_meter)}"
         else => <strong>{words.lira(grade.price)}</strong>
