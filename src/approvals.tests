@@ -4,7 +4,9 @@ import server/scenarios { kill, start }
 import ./buyers { Terms }
 import ./defects
 import ./main { play }
-import ./mill { Lag, Mill, ege, finish, hole, manager, open_mill, record, shown, start_after }
+import ./mill {
+  Lag, Mill, correct_fabric, ege, finish, hole, manager, open_mill, record, shown, start_after,
+}
 import ./plans
 import ./rolls { Tag }
 
@@ -19,7 +21,7 @@ fn planned_mill() -> (Mill, Seen<PlanToken>) {
   (mill, seen)
 }
 
-type Change = add | rescore | remove | remeasure | add_and_remove
+type Change = add | rescore | remove | remeasure | add_and_remove | fabric | fabric_and_back
 
 fn make_change(mill: Mill, change: Change) {
   Mill { elif, roll_id, .. } = mill
@@ -42,6 +44,11 @@ fn make_change(mill: Mill, change: Change) {
     :add_and_remove => {
       record(elif, roll_id, [hole(5, 1)])
       elif.send(Server.defects.remove(roll_id, Seen.of(shown(elif, roll_id).cloth.defects[5])))
+    }
+    :fabric => correct_fabric(elif, roll_id, "Denim")
+    :fabric_and_back => {
+      correct_fabric(elif, roll_id, "Denim")
+      correct_fabric(elif, roll_id, "Poplin")
     }
   }
 }
@@ -79,7 +86,12 @@ test "a save that changes neither the cloth nor the buyers doesn't spoil a plan"
     (mill, seen) = planned_mill()
     Mill { elif, murat, roll_id, ege_id, .. } = mill
     tag = shown(elif, roll_id).tag
-    _ = elif.send(Server.rolls.correct(roll_id, Edit.of(tag, Tag { ..tag, fabric: "Twill" })))
+    _ = elif.send(Server.rolls.correct(roll_id, Edit.of(tag, Tag {
+      ..tag,
+      number: "R-2",
+      fabric: "poplin",
+    })))
+
     _ = elif.send(Server.defects.correct(roll_id, 1, Edit.of(hole(12.2, 4), hole(12.2, 4))))
     _ = murat.send(Server.buyers.change(ege_id, Edit.of(ege, ege)))
     murat.send(Server.buyers.set_paused(ege_id, false))

@@ -1,5 +1,5 @@
 // What the scenes share: the mill's people, and short ways to do their everyday work.
-import calls { ExportCall, Seen }
+import calls { Edit, ExportCall, Seen }
 import test_tabs { BrowserTab, css }
 import server/scenarios { TestClient, wait }
 import ../share/cloth { Points }
@@ -13,7 +13,7 @@ import ./people { invited }
 import ./plan_view { PlanToken, ShownPlan }
 import ./plans
 import ./rolls { ShownRoll, Tag }
-import ./state { RollNumber }
+import ./state { Fabric, RollNumber }
 
 pub fn inspector(name: Str = "Elif") -> TestClient { invited(name, :inspector).0 }
 pub fn manager(name: Str = "Murat") -> TestClient { invited(name, :manager).0 }
@@ -36,6 +36,11 @@ pub fn record(who: TestClient, roll_id: Str, findings: [Finding]) {
 }
 
 pub fn shown(who: TestClient, roll_id: Str) -> ShownRoll { who.send(Server.rolls.one(roll_id)) }
+
+pub fn correct_fabric(who: TestClient, roll_id: Str, fabric: Fabric) {
+  tag = shown(who, roll_id).tag
+  _ = who.send(Server.rolls.correct(roll_id, Edit.of(tag, Tag { ..tag, fabric })))
+}
 
 // Measures parts of a drawing that has one strip, to the nearest meter.
 pub fn meters_covered(tab: BrowserTab, parts: Str, roll_length: F64) -> List<(Int, Int)> {

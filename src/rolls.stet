@@ -72,7 +72,7 @@ export mutation correct(
   if number != roll.number or fabric != roll.fabric {
     history.log(edit db, edit tx, id, :relabeled(number, fabric))
     roll.number = number
-    roll.fabric = fabric
+    roll = roll.with_fabric(fabric)
   }
 
   db.rolls.put(id, roll)

@@ -6,7 +6,7 @@ import ./access
 import ./cutting
 import ./cutting { Offer, Segment }
 import ./plan { Plan, Signature }
-import ./state { Buyer, Roll, State }
+import ./state { Buyer, Roll, State, name_key }
 
 pub type Buyers = store.Table<Text, Private<Buyer>>
 
@@ -33,7 +33,10 @@ pub fn prices_keep_to_roles(before: State, after: State, rank: Int) -> Bool {
 pub fn cloth_is_revised(before: State, after: State) -> Bool {
   after.rolls.all_changes(before.rolls, (_, old_roll, new_roll) => {
     (some(was), some(now)) = (old_roll, new_roll) else return true
-    now.revision > was.revision or (now.revision == was.revision and now.cloth == was.cloth)
+    now.revision > was.revision
+      or (now.revision == was.revision
+        and now.cloth == was.cloth
+        and name_key(now.fabric) == name_key(was.fabric))
   })
 }
 

@@ -118,8 +118,8 @@ test "saved rolls that already share a number can still be worked on" {
 }
 
 test "only an inspector changes a roll" {
-  expect is_allowed(:inspector, db => db.rolls.put("1", Roll { ..roll, fabric: "Twill" }))
-  expect not is_allowed(:manager, db => db.rolls.put("1", Roll { ..roll, fabric: "Twill" }))
+  expect is_allowed(:inspector, db => db.rolls.put("1", roll.with_fabric("Twill")))
+  expect not is_allowed(:manager, db => db.rolls.put("1", roll.with_fabric("Twill")))
   expect not is_allowed(:manager, saved: none, db => db.rolls.remove("1"))
 }
 
@@ -134,6 +134,11 @@ test "a change to the cloth makes a new revision" {
   expect is_allowed(:inspector, db => db.rolls.put("1", roll.with_cloth(holed)))
   expect not is_allowed(:inspector, db => db.rolls.put("1", Roll { ..roll, cloth: holed }))
   expect not is_allowed(:inspector, db => db.rolls.put("1", Roll { ..roll, revision: 0 }))
+}
+
+test "a change to a different fabric makes a new revision" {
+  expect is_allowed(:inspector, db => db.rolls.put("1", Roll { ..roll, fabric: "POPLİN" }))
+  expect not is_allowed(:inspector, db => db.rolls.put("1", Roll { ..roll, fabric: "Twill" }))
 }
 
 test "only a manager changes the buyers, and that makes a new revision" {
@@ -190,7 +195,7 @@ test "only an up-to-date plan of an inspected roll is approved" {
 }
 
 test "an approved roll and its plan don't change" {
-  renamed = Roll { ..roll, fabric: "Twill", stage: each(approved, Stage.inspected) }
+  renamed = Roll { ..roll, fabric: "POPLIN", stage: each(approved, Stage.inspected) }
   expect not is_allowed(:admin, approved, db => db.rolls.put("1", renamed))
 
   rule = "an approved roll and its plan don't change"

@@ -26,7 +26,8 @@ pub type Fabric = Text where it.char_count() <= 80, "Describe the fabric in up t
 
 pub type Stage = inspecting | inspected | approved(Signature)
 
-// `revision` goes up with each change to the cloth, even one that puts it back as it was.
+// `revision` goes up with each change to the cloth or to which fabric it is, even one that puts it
+// back as it was.
 // `reopenings` likewise tells a stage from the same one in an earlier round of inspection.
 pub data Roll {
   number: RollNumber,
@@ -40,6 +41,12 @@ pub data Roll {
 
 pub fn Roll.with_cloth(self, take changed: Cloth) -> Roll {
   Roll { ..self, cloth: changed, revision: @revision + 1 }
+}
+
+// Another spelling of the same fabric makes no difference to a plan.
+pub fn Roll.with_fabric(self, take fabric: Fabric) -> Roll {
+  revision = if name_key(fabric) == name_key(@fabric) { @revision } else { @revision + 1 }
+  Roll { ..self, fabric, revision }
 }
 
 // What the list of rolls is searched, sorted and counted by.
@@ -165,7 +172,7 @@ pub State is saved_state.Stored {
     proved require kept_price_roles
 
     kept_cloth_revision = tx.keeps_rule(
-      "a change to the cloth makes a new revision",
+      "a change to the cloth or its fabric makes a new revision",
       rules.cloth_is_revised(before, after),
     )
     proved require kept_cloth_revision
