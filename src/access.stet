@@ -4,6 +4,7 @@ import calls
 import server/backend { User }
 import server/private_rows { Private }
 import ./history { Event }
+import ./order { Order }
 import ./plan { Plan }
 import ./roles
 import ./roles { Role }
@@ -111,6 +112,24 @@ pub fn buyers(db: State, user: User) -> List<(Text, Buyer)> {
 pub fn buyer(db: State, user: User, id: Str) -> Buyer {
   permit(user, :manage)
   unseal(user, db.buyers.get(id) else fail calls.not_found("Someone has deleted that buyer."))
+}
+
+// The open orders come first, and the newest first among those and among the rest.
+pub fn order_ids(db: State, user: User) -> List<Text> {
+  permit(user, :manage)
+  db.orders.all_by(it => it.stage).reversed().keys()
+}
+
+pub fn order(db: State, user: User, id: Str) -> Order {
+  permit(user, :manage)
+  unseal(user, db.orders.get(id) else fail calls.not_found("There's no such order."))
+}
+
+// The oldest of the grade's open orders.
+pub fn open_order_of(db: State, user: User, buyer_id: Str, grade_id: Int) -> Order? {
+  permit(user, :manage)
+  found = db.orders.all_with_key(it => it.open_for_grade, (buyer_id, grade_id)).limit(1).values()
+  unseal(user, try found.first())
 }
 
 // Returns the roll if `user` may plan it, or decide on its plan.

@@ -9,6 +9,8 @@ import ./buyers { Terms }
 import ./defects
 import ./main { play }
 import ./mill { add_buyer, add_roll, ege, finish, hole, open_mill, pazar, planning, record, shown }
+import ./order { OrderTerms }
+import ./orders
 import ./people { invited }
 import ./state { BuyerName, Grades, RollNumber }
 import ./rolls
@@ -103,14 +105,25 @@ fn set_up_users(name: Str) -> Customer {
   correct_a_defect(user, roll_id)
   finish(user, roll_id)
   grades: Grades = [ege.grades[0], Grade { ..pazar.grades[0], id: 2 }]
-  _ = add_buyer(clerk, Terms { name: BuyerName.of(name) else panic("that's short enough"), grades })
+  buyer_id =
+    add_buyer(clerk, Terms { name: BuyerName.of(name) else panic("that's short enough"), grades })
+  order = OrderTerms {
+    number: name,
+    buyer_id,
+    grade_id: 1,
+    fabric: "Poplin",
+    price: 120,
+    wanted: 20,
+  }
+
+  _ = clerk.send(Server.orders.add(order))
   clerk.send(planning(clerk, roll_id))
   Customer {
     people: [user],
     staff: [copy admin, copy clerk],  // They may see every user's data.
     staff_only: [
       "/_calls/people/*", "/_calls/buyers/*", "/_calls/plans/*", "/_calls/output/*",
-      "/_calls/approvals/*",
+      "/_calls/approvals/*", "/_calls/orders/*",
     ],
     refused: [
       (signed_out, "/_calls/account/me"),

@@ -2,6 +2,7 @@
 import calls { Edit, Seen }
 import server/backend { Tx, User }
 import server/private_rows { Private }
+import ../share/grade { Grade }
 import ./access
 import ./state { Buyer, BuyerName, Grades, State, name_key, office }
 
@@ -31,6 +32,7 @@ export mutation change(user: User, edit db: State, id: Text, edited: Edit<Terms>
   saved = access.buyer(db, user, id)
   terms = edited.over(Terms(saved))
   check_names(db, user, id, terms)
+  check_no_orders_lost(db, user, id, saved, kept: terms.grades)
   if terms != Terms(saved) {
     save(edit db, id, Buyer { ..saved, name: terms.name, grades: terms.grades })
   }
@@ -45,7 +47,9 @@ export mutation set_paused(user: User, edit db: State, id: Text, is_paused: Bool
 
 export mutation delete(user: User, edit db: State, seen: Seen<ListedBuyer>) {
   id = seen.value.id
-  seen.check_unchanged(ListedBuyer(id, access.buyer(db, user, id)))
+  saved = access.buyer(db, user, id)
+  check_no_orders_lost(db, user, id, saved, kept: [])
+  seen.check_unchanged(ListedBuyer(id, saved))
   db.buyers.remove(id)
   db.price_revision += 1
 }
@@ -53,6 +57,14 @@ export mutation delete(user: User, edit db: State, seen: Seen<ListedBuyer>) {
 fn save(edit db: State, id: Str, take buyer: Buyer) {
   db.buyers.put(id, Private(office, buyer))
   db.price_revision += 1
+}
+
+fn check_no_orders_lost(db: State, user: User, id: Str, saved: Buyer, kept: [Grade]) {
+  for grade in saved.grades {
+    if kept.any(it => it.id == grade.id) { continue }
+    order = access.open_order_of(db, user, id, grade.id) else continue
+    fail calls.invalid("{saved.name}'s {grade.name} has an open order, {order.terms.number}. Close that first.")
+  }
 }
 
 // A cutting ticket names each piece's buyer and grade, so those have to tell them apart.

@@ -1,14 +1,17 @@
 // What the scenes share: the mill's people, and short ways to do their everyday work.
 import calls { Edit, ExportCall, Seen }
+import extra/data_table { Query }
 import test_tabs { BrowserTab, css }
 import server/scenarios { TestClient, wait }
 import ../share/cloth { Points }
 import ../share/units { Length, Position }
 import ../share/finding { Finding }
-import ../share/grade { Grade }
+import ../share/grade { Grade, Price }
 import ./approvals
 import ./buyers { Terms }
 import ./defects
+import ./order { OrderTerms, Wanted }
+import ./orders { ListedOrder }
 import ./people { invited }
 import ./plan_view { PlanToken, ShownPlan }
 import ./plans
@@ -114,4 +117,46 @@ pub fn Mill.plan(self) -> ShownPlan {
 // Approves the plan as it is now.
 pub fn Mill.approve(self) {
   @murat.send(Server.approvals.approve(Seen.of(@plan().token)))
+}
+
+// ## Orders
+
+pub const ege_on_order = Terms { ..ege, grades: [Grade { ..ege.grades[0], is_on_order_only: true }] }
+
+const pazar_by_the_meter = Terms {
+  ..pazar,
+  grades: [Grade { ..pazar.grades[0], min_length: 1, max_points_per_meter: 1 }],
+}
+
+// A mill with no rolls yet, where Ege buys on order only, and Pazar takes almost anything for 40.
+pub data Desk { elif: TestClient, murat: TestClient, ege_id: Text, pazar_id: Text }
+
+pub fn open_desk() -> Desk {
+  (elif, murat) = (inspector(), manager())
+  (ege_id, pazar_id) = (add_buyer(murat, ege_on_order), add_buyer(murat, pazar_by_the_meter))
+  Desk { elif, murat, ege_id, pazar_id }
+}
+
+// An order for Ege's First, in poplin.
+pub fn Desk.terms(self, number: Str, wanted: Wanted, price: Price = 120) -> OrderTerms {
+  OrderTerms { number, buyer_id: @ege_id, grade_id: 1, fabric: "Poplin", price, wanted }
+}
+
+// Returns the new order's id.
+pub fn Desk.add_order(self, number: Str, wanted: Wanted, price: Price = 120) -> Text {
+  @murat.send(Server.orders.add(@terms(number, wanted, price)))
+}
+
+pub fn Desk.order(self, id: Str) -> ListedOrder {
+  listed = @murat.send(Server.orders.list(Query {})).rows
+  copy (listed.first_where(it => it.id == id) else panic("that order isn't listed"))
+}
+
+pub fn Desk.change_order(self, id: Str, change: fn(OrderTerms) -> OrderTerms) {
+  terms = @order(id).terms
+  _ = @murat.send(Server.orders.change(id, Edit.of(terms, change(terms))))
+}
+
+pub fn Desk.close_order(self, id: Str) {
+  @murat.send(Server.orders.close(Seen.of(@order(id).version)))
 }

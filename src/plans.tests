@@ -3,7 +3,7 @@ import test_tabs { BrowserTab, becomes_true, css, wait }
 import server/scenarios
 import ./main { play }
 import ./mill {
-  Mill, add_buyer, add_roll, ege, pazar, finish, hole, inspector, manager, meters_covered,
+  Mill, add_buyer, add_roll, ege, ege_on_order, pazar, finish, hole, inspector, manager, meters_covered,
   open_mill, planning, record, shown,
 }
 import ../share/grade { Grade }
@@ -62,8 +62,7 @@ test "a buyer with several grades makes one bid, and the highest bid comes first
 test "a grade that's on order only has no free sales, though its buyer is still compared" {
   play(() => {
     mill = open_mill()
-    on_order = Terms { ..ege, grades: [Grade { ..ege.grades[0], is_on_order_only: true }] }
-    _ = mill.murat.send(Server.buyers.change(mill.ege_id, Edit.of(ege, on_order)))
+    _ = mill.murat.send(Server.buyers.change(mill.ege_id, Edit.of(ege, ege_on_order)))
     mill.make_plan()
     expect mill.plan().worth == 1_620
     expect mill.plan().bids.map(bid => "{bid.buyer} {bid.worth}") == ["Pazar 1620.00", "Ege 0.00"]

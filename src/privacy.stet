@@ -1,10 +1,11 @@
-// Proves that an inspector's queries give away nothing about buyers or plans. Nothing calls this
-// code.
+// Proves that an inspector's queries give away nothing about buyers, orders or plans. Nothing calls
+// this code.
 import extra/data_table { Query }
 import server/backend { Now, User }
 import ./account
 import ./buyers
 import ./history
+import ./orders
 import ./output
 import ./output { Period }
 import ./overview
@@ -20,11 +21,12 @@ pub type Question =
   | roll_list(Query)
   | history(id: Text)
   | buyers
+  | orders(Query)
   | plan(id: Text)
   | output(Period)
 
 // Two mills that have the same names, rolls and history give an inspector the same reply or the
-// same refusal, whatever their buyers and plans.
+// same refusal, whatever their buyers, orders and plans.
 pub fn secrets_change_no_reply(
   user: User,
   db: State,
@@ -45,6 +47,7 @@ pub fn secrets_change_no_reply(
     :roll_list(query) => agree(db, other, it => overview.list(user, it, query))
     :history(id) => agree(db, other, it => history.of_roll(user, it, id))
     :buyers => agree(db, other, it => buyers.list(user, it))
+    :orders(query) => agree(db, other, it => orders.list(user, it, query))
     :plan(id) => agree(db, other, it => plans.of_roll(user, it, id))
     :output(period) => agree(db, other, it => output.totals(user, it, now, period))
   }

@@ -7,6 +7,7 @@ import ./approvals
 import ./buyers
 import ./defects
 import ./history
+import ./orders
 import ./output
 import ./overview
 import ./people
@@ -29,6 +30,7 @@ pub fn add(edit router: backend.Router) {
   buyers.add_routes(edit router)
   defects.add_routes(edit router)
   history.add_routes(edit router)
+  orders.add_routes(edit router)
   output.add_routes(edit router)
   overview.add_routes(edit router)
   people.add_routes(edit router)

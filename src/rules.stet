@@ -5,6 +5,7 @@ import server/store
 import ./access
 import ./cutting
 import ./cutting { Offer, Segment }
+import ./order { Order, OrderTerms }
 import ./plan { Plan, Signature }
 import ./state { Buyer, Roll, State, name_key }
 
@@ -27,7 +28,49 @@ pub fn rolls_keep_to_roles(before: State, after: State, rank: Int) -> Bool {
 pub fn prices_keep_to_roles(before: State, after: State, rank: Int) -> Bool {
   access.may(rank, :manage)
     or (has_same_buyers(before, after)
+      and after.orders.all_changes(before.orders, (_, _, _) => false)
       and after.plans.all_changes(before.plans, (_, _, _) => false))
+}
+
+pub fn orders_have_own_numbers(before: State, after: State) -> Bool {
+  after.orders.all_new_values(
+    before.orders,
+    stored => name_key(inside(stored).terms.number),
+    key => after.orders.count_by(it => it.number, key) == 1,
+  )
+}
+
+// This could be broken by saving an order, or by changing a buyer.
+pub fn open_orders_have_grades(before: State, after: State) -> Bool {
+  orders_have_grades = after.orders.all_changes(before.orders, (_, _, now) => {
+    order = inside(now else return true)
+    not order.is_open() or has_grade(after, order.terms.buyer_id, order.terms.grade_id)
+  })
+
+  orders_have_grades and after.buyers.all_changes(before.buyers, (id, was, _) => {
+    inside(was else return true).grades.all(grade => {
+      has_grade(after, id, grade.id)
+        or after.orders.count_by(it => it.open_for_grade, (id, grade.id)) == 0
+    })
+  })
+}
+
+fn has_grade(db: State, buyer_id: Str, grade_id: Int) -> Bool {
+  db.buyers.get(buyer_id) is some(stored) and inside(stored).grades.any(it => it.id == grade_id)
+}
+
+// All that can happen to a closed order is that it's given meters back.
+pub fn orders_are_kept(before: State, after: State) -> Bool {
+  after.orders.all_changes(before.orders, (_, old_order, new_order) => {
+    was = inside(old_order else return true)
+    now = inside(new_order else return false)
+    if not was.is_open() {
+      return now.terms == was.terms and now.closed_as == was.closed_as and now.filled <= was.filled
+    }
+
+    was.filled == 0
+      or now.terms == OrderTerms { ..was.terms, price: now.terms.price, wanted: now.terms.wanted }
+  })
 }
 
 pub fn cloth_is_revised(before: State, after: State) -> Bool {
@@ -95,8 +138,7 @@ pub fn can_be_sold(buyers: Buyers, only_buyer_id: Text?, segments: [Segment]) ->
 
 // This doesn't ask `plans.current_offers`, so that a slip there can't be in both.
 pub fn is_on_offer(buyers: Buyers, offer: Offer) -> Bool {
-  stored = buyers.get(offer.buyer_id) else return false
-  buyer = stored.read(private_rows.read_as(stored.owner)) else return false
+  buyer = inside(buyers.get(offer.buyer_id) else return false)
   not buyer.is_paused
     and buyer.name == offer.buyer
     and buyer.grades.has(offer.grade)
@@ -217,7 +259,8 @@ fn new_plan(before: State, after: State, roll_id: Str) -> Plan? {
   plan
 }
 
-pub fn saved_plan(db: State, roll_id: Str) -> Plan? {
-  stored = try db.plans.get(roll_id)
-  copy (try stored.read(private_rows.read_as(stored.owner)))
+pub fn saved_plan(db: State, roll_id: Str) -> Plan? { inside(try db.plans.get(roll_id)) }
+
+fn inside<T: Copy>(stored: Private<T>) -> T {
+  copy (stored.read(private_rows.read_as(stored.owner)) else never)
 }

@@ -7,6 +7,7 @@ import ../share/grade { Grade }
 import ./cutting { offer, piece, scrap }
 import ./history
 import ./history { Event }
+import ./order { Names }
 import ./plan { Comparison, Signature }
 import ./roles { Role }
 import ./state { Stage, office }
@@ -64,6 +65,10 @@ fn broken_rule(
   is_logged: Bool = true,
   make_edit: fn(edit State),
 ) -> Text? {
+  broken_from(mill(stage, saved), role, is_logged, make_edit)
+}
+
+fn mill(stage: Stage, saved: Plan?) -> State {
   var before = State {}
   before.names.insert("bo", "Bo")
   before.rolls.insert("1", Roll { ..roll, stage })
@@ -75,6 +80,10 @@ fn broken_rule(
     before.buyers.insert(sold.buyer_id, Private(office, buyer))
   }
 
+  before
+}
+
+fn broken_from(before: State, role: Role, is_logged: Bool, make_edit: fn(edit State)) -> Text? {
   var after = copy before, tx = saved_state.fake_tx("ann", Moment.epoch(), role.rank())
   if is_logged { history.log(edit after, edit tx, "1", :reopened) }
   make_edit(edit after)
@@ -185,6 +194,86 @@ test "a new plan says truthfully what it was made from, and by whom" {
   )
   expect broken_rule(:manager, db => save_plan(edit db, untrue)) == stale
 }
+
+// ## Orders
+
+const open_order = Order {
+  terms: OrderTerms {
+    number: "E-1",
+    buyer_id: "1",
+    grade_id: 1,
+    fabric: "Poplin",
+    price: 120,
+    wanted: 70,
+  },
+}
+
+const closed_order = Order { ..open_order, closed_as: Names { buyer: "Ege", grade: "A" } }
+
+fn save_order(edit db: State, id: Str, saved: Order) { db.orders.put(id, Private(office, saved)) }
+
+// Names the rule that's broken, if any, when a manager makes this edit to a State that has this
+// order.
+fn broken_by(saved: Order, make_edit: fn(edit State)) -> Text? {
+  var before = mill(:inspected, current_plan)
+  save_order(edit before, "e", saved)
+  broken_from(before, :manager, true, make_edit)
+}
+
+test "only a manager adds an order" {
+  role = each(Role.inspector, Role.manager)
+  expect is_allowed(role, db => save_order(edit db, "e", open_order)) == (role is :manager)
+}
+
+test "an order isn't given another's number" {
+  twin = Order { terms: OrderTerms { ..open_order.terms, number: "e-1" } }
+  expect broken_by(each(open_order, closed_order), db => save_order(edit db, "f", twin))
+    == "an order isn't given another's number"
+}
+
+test "an open order's buyer and grade are there" {
+  rule = "an open order's buyer and grade are there"
+  lost = each(
+    OrderTerms { ..open_order.terms, buyer_id: "9" },
+    OrderTerms { ..open_order.terms, grade_id: 9 },
+  )
+  expect broken_by(open_order, db => save_order(edit db, "e", Order { terms: lost })) == rule
+
+  (saved, is_deleted) = (each(open_order, closed_order), each(true, false))
+  broken = broken_by(saved, db => {
+    db.buyers.put("1", Private(office, Buyer {
+      name: "Ege",
+      grades: [Grade { ..ege.grade, id: 2 }],
+    }))
+
+    if is_deleted { db.buyers.remove("1") }
+    db.price_revision += 1
+  })
+
+  expect broken == if saved.is_open() { some(rule) } else { none }
+}
+
+test "an order is kept, and so are the terms that it was filled or closed on" {
+  rule = "an order is kept, and so are the terms that it was filled or closed on"
+  (dearer, denim) = (
+    OrderTerms { ..open_order.terms, price: 130 },
+    OrderTerms { ..open_order.terms, fabric: "Denim" },
+  )
+  filled = Order { ..open_order, filled: 10 }
+  expect broken_by(filled, db => save_order(edit db, "e", Order { ..filled, terms: dearer }))
+    is none
+  expect broken_by(filled, db => save_order(edit db, "e", Order { ..filled, terms: denim })) == rule
+  expect broken_by(each(open_order, closed_order), db => db.orders.remove("e")) == rule
+  for changed in [
+    open_order,
+    Order { ..closed_order, terms: dearer },
+    Order { ..closed_order, filled: 10 },
+  ] {
+    expect broken_by(closed_order, db => save_order(edit db, "e", changed)) == rule
+  }
+}
+
+// ## Approvals and history
 
 test "only an up-to-date plan of an inspected roll is approved" {
   expect not is_allowed(:admin, saved: none, approve)

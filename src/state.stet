@@ -11,6 +11,7 @@ import ../share/grade { Grade, max_grades }
 import ../share/units { Meters }
 import ./access
 import ./history { Event }
+import ./order { Orders }
 import ./plan { Plan, Signature }
 import ./roles { Role }
 import ./rules
@@ -95,6 +96,8 @@ pub type Grades = List<Grade> where 1 <= it.size <= max_grades, "A buyer needs f
 
 pub data Buyer { name: BuyerName, grades: Grades, is_paused: Bool = false }
 
+pub fn Buyer.grade(self, id: Int) -> Grade? { copy (try @grades.first_where(it => it.id == id)) }
+
 // Whether a plan is still up to date, or else the first reason why not.
 pub type Standing = current | cloth_changed | reopened | prices_changed
 
@@ -114,6 +117,7 @@ pub type State {
   pub rolls: store.Table<Text, Roll, store.InMemory, RollIndexes> = store.Table(),  // by id
   pub buyers: store.Table<Text, Private<Buyer>> = store.Table(),                    // by id
   pub plans: store.Table<Text, Private<Plan>> = store.Table(),                      // by roll id
+  pub orders: Orders = store.Table(),  // by id
 
   // The key is the roll's id and then the event's, so each roll's are together and in order.
   pub events: store.Table<(Text, Text), Event> = store.Table(),
@@ -145,7 +149,7 @@ pub State is saved_state.Stored {
   // nothing is saved. `proved require` has `stet prove` show that no mutation can break it.
   fn rules(before: State, after: State, edit tx: saved_state.Tx) {
     // A new table won't compile until it's listed here.
-    State { names: _, rolls, buyers: _, plans: _, events: _, price_revision: _ } = after
+    State { names: _, rolls, buyers: _, plans: _, orders: _, events: _, price_revision: _ } = after
 
     tx.guard_rule(
       "only an admin sets a name, and only a manager removes one",
@@ -159,6 +163,15 @@ pub State is saved_state.Stored {
     )
     tx.guard_rule("a roll isn't given another's number", has_own_numbers)
 
+    tx.guard_rule("an order isn't given another's number", rules.orders_have_own_numbers(before, after))
+    tx.guard_rule("an open order's buyer and grade are there", rules.open_orders_have_grades(before, after))
+
+    kept_orders = tx.keeps_rule(
+      "an order is kept, and so are the terms that it was filled or closed on",
+      rules.orders_are_kept(before, after),
+    )
+    proved require kept_orders
+
     kept_roll_roles = tx.keeps_rule(
       "only an inspector changes a roll, and only a manager approves one",
       rules.rolls_keep_to_roles(before, after, tx.role),
@@ -166,7 +179,7 @@ pub State is saved_state.Stored {
     proved require kept_roll_roles
 
     kept_price_roles = tx.keeps_rule(
-      "only a manager changes a buyer or a plan",
+      "only a manager changes a buyer, an order or a plan",
       rules.prices_keep_to_roles(before, after, tx.role),
     )
     proved require kept_price_roles

@@ -1,0 +1,124 @@
+// The buyers' orders, which only managers see.
+import calls { Edit, Seen }
+import fields
+import extra/data_table { Query, ServerPage }
+import server/backend { Tx, User }
+import server/private_rows { Private }
+import ../share/units { Meters }
+import ./access
+import ./order { Names, Order, OrderTerms }
+import ./state { State, name_key, office }
+
+// What the decision to close an order depends on.
+pub data OrderVersion { id: Text, terms: OrderTerms, filled: Meters }
+
+fn OrderVersion.new(id: Str, order: Order) -> OrderVersion {
+  OrderVersion { id, terms: order.terms, filled: order.filled }
+}
+
+pub data ListedOrder {
+  key id: Text,
+  terms: OrderTerms,
+  names: Names,
+  filled: Meters,
+  left: Meters,
+  is_open: Bool,
+  version: OrderVersion,
+}
+
+pub ListedOrder is fields.Fields
+
+// Orders are kept for good, so this sends a page at a time. Of the query, it reads only which page.
+export query list(user: User, db: State, query: Query) -> ServerPage<ListedOrder> {
+  found = query.page_of(access.order_ids(db, user))
+  ServerPage { rows: found.rows.map(id => listed(db, user, id)), total: found.total, query }
+}
+
+fn listed(db: State, user: User, id: Str) -> ListedOrder {
+  order = access.order(db, user, id)
+  ListedOrder {
+    id,
+    terms: order.terms,
+    names: order.closed_as else present_names(db, user, order.terms),
+    filled: order.filled,
+    left: order.left(),
+    is_open: order.is_open(),
+    version: OrderVersion(id, order),
+  }
+}
+
+export mutation add(user: User, edit db: State, edit tx: Tx, terms: OrderTerms) -> Text {
+  access.permit(user, :manage)
+  id = tx.new_id()
+  check_terms(db, user, id, terms)
+  db.orders.insert(id, Private(office, Order { terms }))
+  id
+}
+
+export mutation change(
+  user: User,
+  edit db: State,
+  id: Text,
+  edited: Edit<OrderTerms>,
+) -> OrderTerms {
+  saved = open_order(db, user, id)
+  terms = edited.over(saved.terms)
+  if terms == saved.terms { return terms }
+  check_keeps_fills(saved, terms)
+  check_terms(db, user, id, terms)
+  db.orders.put(id, Private(office, Order { ..saved, terms }))
+  terms
+}
+
+export mutation close(user: User, edit db: State, seen: Seen<OrderVersion>) {
+  id = seen.value.id
+  saved = open_order(db, user, id)
+  seen.check_unchanged(OrderVersion(id, saved))
+  db.orders.put(id, Private(office, Order {
+    ..saved,
+    closed_as: present_names(db, user, saved.terms),
+  }))
+}
+
+fn open_order(db: State, user: User, id: Str) -> Order {
+  order = access.order(db, user, id)
+  if not order.is_open() {
+    fail calls.invalid("Order {order.terms.number} has been closed.")
+  }
+
+  order
+}
+
+// This refuses terms whose buyer or grade isn't there.
+fn present_names(db: State, user: User, terms: OrderTerms) -> Names {
+  buyer = access.buyer(db, user, terms.buyer_id)
+  grade = buyer.grade(terms.grade_id)
+    else fail calls.invalid("Choose one of {buyer.name}'s grades.", field: "grade_id")
+  Names { buyer: buyer.name, grade: grade.name }
+}
+
+fn check_terms(db: State, user: User, own_id: Str, terms: OrderTerms) {
+  // A lone accent counts as the same as no text, and so would match a roll with no fabric.
+  if name_key(terms.number).is_empty() { fail calls.invalid("Enter a number.", field: "number") }
+  if name_key(terms.fabric).is_empty() { fail calls.invalid("Enter a fabric.", field: "fabric") }
+  for id in db.orders.all_with_key(it => it.number, name_key(terms.number)).keys() {
+    if id != own_id {
+      taken = access.order(db, user, id).terms.number
+      fail calls.invalid("There's already an order {taken}.", field: "number")
+    }
+  }
+
+  _ = present_names(db, user, terms)
+}
+
+fn check_keeps_fills(saved: Order, terms: OrderTerms) {
+  if saved.filled == 0 { return }
+  is_filled = "Order {saved.terms.number} has {saved.filled} m filled"
+  if terms != (OrderTerms { ..saved.terms, price: terms.price, wanted: terms.wanted }) {
+    fail calls.invalid("{is_filled}, so only its price and its meters can be changed.")
+  }
+
+  if terms.wanted < saved.filled {
+    fail calls.invalid("{is_filled}, so it can't want less.", field: "wanted")
+  }
+}
