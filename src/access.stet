@@ -114,6 +114,14 @@ pub fn buyer(db: State, user: User, id: Str) -> Buyer {
   unseal(user, db.buyers.get(id) else fail calls.not_found("Someone has deleted that buyer."))
 }
 
+// Each way that a roll's fabric has been written, oldest first.
+pub fn fabrics(db: State, user: User) -> Set<Text> {
+  permit(user, :manage)
+  var found = Set<Text>()
+  for row in db.rolls.all() { _ = found.add(row.value().fabric) }
+  found
+}
+
 // The open orders come first, and the newest first among those and among the rest.
 pub fn order_ids(db: State, user: User) -> List<Text> {
   permit(user, :manage)

@@ -22,8 +22,8 @@ pub fn inspector(name: Str = "Elif") -> TestClient { invited(name, :inspector).0
 pub fn manager(name: Str = "Murat") -> TestClient { invited(name, :manager).0 }
 
 // Returns the new roll's id.
-pub fn add_roll(who: TestClient, number: RollNumber, length: Length) -> Text {
-  who.send(Server.rolls.add(Tag { number, fabric: "Poplin", length }))
+pub fn add_roll(who: TestClient, number: RollNumber, length: Length, fabric: Fabric = "Poplin") -> Text {
+  who.send(Server.rolls.add(Tag { number, fabric, length }))
 }
 
 pub fn stain(start: Position, end: Position, points: Points) -> Finding {

@@ -47,6 +47,14 @@ fn listed(db: State, user: User, id: Str) -> ListedOrder {
   }
 }
 
+// The rolls' fabrics, each as it was first spelled.
+export query fabrics(user: User, db: State) -> List<Text> {
+  var by_key = Map<Text, Text>()
+  for fabric in access.fabrics(db, user) { _ = by_key.get_or_insert(name_key(fabric), fabric) }
+  by_key.retain((key, _) => not key.is_empty())
+  by_key.values().sorted_by(name_key)
+}
+
 export mutation add(user: User, edit db: State, edit tx: Tx, terms: OrderTerms) -> Text {
   access.permit(user, :manage)
   id = tx.new_id()

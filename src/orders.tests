@@ -1,8 +1,9 @@
+import test_tabs { BrowserTab, css }
 import server/scenarios { TestClient }
 import ../share/grade { Grade }
 import ./buyers { Terms }
 import ./main { play }
-import ./mill { Desk, ege_on_order, manager, open_desk, pazar }
+import ./mill { Desk, add_roll, ege_on_order, manager, open_desk, pazar }
 
 with scenarios
 
@@ -121,9 +122,76 @@ test "an inspector can't see or change an order" {
     ListedOrder { id, terms, version, .. } = desk.order(desk.add_order("E-1", 70))
     elif = copy desk.elif
     expect elif.send(Server.orders.list(Query {})) fails e and e.kind is :forbidden
+    expect elif.send(Server.orders.fabrics()) fails e and e.kind is :forbidden
     expect elif.send(Server.orders.add(terms)) fails e and e.kind is :forbidden
     expect elif.send(Server.orders.change(each(id, "none"), Edit.of(terms, terms))) fails e
       and e.kind is :forbidden
     expect elif.send(Server.orders.close(Seen.of(version))) fails e and e.kind is :forbidden
+  })
+}
+
+// ## Through the page
+
+fn rows(tab: BrowserTab) -> List<Text> { tab.texts(css("tbody tr")) }
+
+test "a manager enters an order, with a fabric that the form suggests" with test_tabs {
+  play(() => {
+    desk = open_desk()
+    for i, fabric in ["Poplin", "", "POPLİN", "Denim", "Fine poplin"] {
+      _ = add_roll(desk.elif, "R-{i}", 50, fabric)
+    }
+
+    expect desk.murat.send(Server.orders.fabrics()) == ["Denim", "Fine poplin", "Poplin"]
+    tab = desk.murat.open_tab("/")
+    tab.click("Orders")
+    expect tab.is_visible("There are no orders yet.")
+    tab.click("New order")
+    tab.type("Order number", "P-1")
+    tab.type("Buyer", "Pazar")
+    tab.type("Price per meter (₺)", "55.5")
+    tab.type("Meters wanted", each("0", "1000000.01"))
+    tab.click("Add order")
+    expect tab.texts(css(".field-error"))
+      == ["Enter a fabric of up to 80 characters.", "Enter a length above 0 and up to 1,000,000 m."]
+
+    tab.type("Meters wanted", "1200.25")
+    tab.type("Fabric", "pop")
+    expect tab.texts(css("[role=option]")) == ["Fine poplin", "Poplin"]
+    tab.click(css("[role=option]", text: "Fine poplin"))
+    tab.click("Add order")
+    expect rows(tab)
+      == ["P-1 Pazar · Seconds Fine poplin ₺55.50 1,200.25 m 0.00 m 1,200.25 m Edit Close"]
+  })
+}
+
+test "a manager changes an order, and closes it" with test_tabs {
+  play(() => {
+    desk = open_desk()
+    _ = (desk.add_order("E-1", 70), desk.add_order("E-2", 30))
+    tab = desk.murat.open_tab("/orders")
+    tab.click("Edit E-2")
+    tab.type("Order number", "e-1")
+    tab.click("Save")
+    expect tab.texts(css(".field-error")) == ["There's already an order E-1."]
+    tab.type("Order number", "E-3")
+    tab.type("Fabric", "Denim")
+    tab.click("Save")
+    tab.click("Close E-3")
+    tab.click("Close for good")
+    expect rows(tab) == [
+      "E-1 Ege · First Poplin ₺120.00 70.00 m 0.00 m 70.00 m Edit Close",
+      "E-3 Ege · First Denim ₺120.00 30.00 m 0.00 m 30.00 m Closed",
+    ]
+  })
+}
+
+test "an inspector has no Orders page" with test_tabs {
+  play(() => {
+    desk = open_desk()
+    _ = desk.add_order("E-1", 70)
+    tab = desk.elif.open_tab("/")
+    expect not tab.is_visible("Orders")
+    tab.visit("/orders")
+    expect tab.is_visible("Only a manager can work with buyers, prices and plans.")
   })
 }

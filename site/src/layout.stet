@@ -45,6 +45,9 @@ pub view Shell(children: view()) in Layout {
           <a href="/buyers" aria-current={if @place == "buyers" { "page" }}>
             <Icon name={icons.handshake}/>"Buyers"
           </a>
+          <a href="/orders" aria-current={if @place == "orders" { "page" }}>
+            <Icon name={icons.clipboard_list}/>"Orders"
+          </a>
           <a href="/output" aria-current={if @place == "output" { "page" }}>
             <Icon name={icons.chart_column}/>"Output"
           </a>

@@ -1,0 +1,107 @@
+// The forms that add an order and change one.
+import editing { Draft }
+import text_search
+import widgets/combobox { Combobox }
+import widgets/dialog { Dialog }
+import ../../src/buyers { ListedBuyer }
+import ../../src/order { OrderFabric, OrderTerms }
+import ../../src/orders { ListedOrder }
+import ./layout { Field }
+import ./words
+
+pub view NewOrderDialog(buyers: List<ListedBuyer>, on.close) {
+  var draft = Draft<OrderTerms>.blank()
+
+  <Dialog aria-label="New order" on.close={on.close()}>
+    <h2>"New order"</h2>
+    <form
+      edits={edit @draft}
+      key={1}
+      on.submit={
+        _ = await Server.orders.add(form)
+        on.close()
+      }
+    >
+      <OrderFields terms={edit @draft} buyers={buyers}/>
+      <footer>
+        <button type="button" on.click={on.close()}>"Cancel"</button>
+        <button class="primary">"Add order"</button>
+      </footer>
+    </form>
+  </Dialog>
+}
+
+pub view OrderDialog(order: ListedOrder, buyers: List<ListedBuyer>, on.close) {
+  var draft = Draft.of(order.terms)
+
+  <Dialog aria-label="Edit an order" on.close={on.close()}>
+    <h2>"Edit order {order.terms.number}"</h2>
+    <form
+      edits={edit @draft}
+      key={order.id}
+      on.submit={
+        await Server.orders.change(order.id, form)
+        on.close()
+      }
+    >
+      <OrderFields terms={edit @draft} buyers={buyers}/>
+      <footer>
+        <button type="button" on.click={on.close()}>"Cancel"</button>
+        <button class="primary">"Save"</button>
+      </footer>
+    </form>
+  </Dialog>
+}
+
+view OrderFields(edit terms: Draft<OrderTerms>, buyers: List<ListedBuyer>) {
+  live grades = buyers.first_where(it => it.id == @terms.buyer_id.text())?.terms.grades else []
+
+  // A grade's id means something else to another buyer.
+  fn choose_first_grade() {
+    if @grades.first() is some(grade) { @terms.grade_id.set(grade.id) }
+  }
+
+  <Field label="Order number" value={edit @terms.number} required autocomplete="off" autofocus/>
+  <div>
+    <label>
+      "Buyer"
+      <select value={edit @terms.buyer_id} required on.change={choose_first_grade()}>
+        <option value="">"Choose a buyer"</option>
+        for buyer in buyers { <option value={buyer.id}>{buyer.terms.name}</option> }
+      </select>
+    </label>
+  </div>
+  <div>
+    <label>
+      "Grade"
+      <select value={edit @terms.grade_id} required>
+        for grade in @grades { <option value="{grade.id}">{grade.name}</option> }
+      </select>
+    </label>
+  </div>
+  <FabricField fabric={edit @terms.fabric}/>
+  <Field label="Price per meter (₺)" value={edit @terms.price} inputmode="decimal" required/>
+  <Field label="Meters wanted" value={edit @terms.wanted} inputmode="decimal" required/>
+}
+
+const max_suggestions = 20
+
+view FabricField(edit fabric: Draft<OrderFabric>) {
+  live known = Server.orders.fabrics()
+  live matches = (@known else []).filter(it => text_search.contains(it, @fabric.text()))
+
+  <div>
+    <label>
+      "Fabric"
+      <Combobox
+        text={@fabric.text()}
+        options={@matches[..min(@matches.size, max_suggestions)]}
+        form-part={edit @fabric}
+        on.input={editing.enter(edit @fabric, value)}
+        on.pick={editing.enter(edit @fabric, value)}
+      >
+        view row(name) { {name} }
+      </Combobox>
+    </label>
+  </div>
+}

@@ -1,0 +1,99 @@
+// The buyers' orders. For an inspector the queries are refused, and they get the error page.
+import calls
+import icons { Icon }
+import extra/data_table { Query }
+import widgets/dialog
+import ../../src/buyers
+import ../../src/orders { ListedOrder }
+import ./layout { Shell }
+import ./order_forms { NewOrderDialog, OrderDialog }
+import ./words
+
+fn columns() -> List<data_table.Column> {
+  [
+    data_table.column("number", "Order", cell_class: "wrap", has_data: false),
+    data_table.column("buyer", "Buyer and grade", cell_class: "wrap", has_data: false),
+    data_table.column("fabric", "Fabric", cell_class: "wrap", has_data: false),
+    data_table.column("price", "Per meter", numeric: true, has_data: false),
+    data_table.column("wanted", "Wanted", numeric: true, has_data: false),
+    data_table.column("filled", "Filled", sortable: false),
+    data_table.column("left", "Left", sortable: false),
+    data_table.actions_column("Change", width: 140),
+  ]
+}
+
+view OrdersScreen(edit page: Int = 1, edit page_size: Int = 25) at "/orders" in Shell {
+  live found = await Server.orders.list(Query { page: @page, page_size: @page_size })
+  live known_buyers = await Server.buyers.list()
+  live query = Query { page: @page, page_size: @page_size }
+  live table = data_table.table(
+    @found.rows,
+    order => order.id,
+    columns(),
+    @query,
+    server_total: @found.total,
+    is_loading: @found.query != @query,
+    on.query: (@page, @page_size) = (value.page, value.page_size),
+  )
+  var is_adding = false
+  var edited_id: Text? = none
+
+  <title>"Orders · Kesim"</title>
+  <header>
+    <hgroup>
+      <h1>"Orders"</h1>
+      <p>
+        "Only approved plans fill an order. After a change here, that fabric's waiting plans have to be made again."
+      </p>
+    </hgroup>
+    <button class="primary" disabled={@known_buyers.is_empty()} on.click={@is_adding = true}>
+      <Icon name={icons.plus}/>"New order"
+    </button>
+  </header>
+  <data_table.Table
+    table={@table}
+    label="Orders"
+    empty={if @known_buyers.is_empty() { "Add a buyer first." } else { "There are no orders yet." }}
+  >
+    view cell(order, field) { <OrderCell order={order} field={field} on.open={@edited_id = order.id}/> }
+  </data_table.Table>
+  <data_table.Footer table={@table}/>
+  if @is_adding { <NewOrderDialog buyers={@known_buyers} on.close={@is_adding = false}/> }
+  if @found.rows.first_where(it => it.id == @edited_id) is some(order) {
+    <OrderDialog order={order} buyers={@known_buyers} on.close={@edited_id = none}/>
+  }
+}
+
+view OrderCell(order: ListedOrder, field: Text, on.open) {
+  match field {
+    "number" => <strong>{order.terms.number}</strong>
+    "buyer" => "{order.names.buyer} · {order.names.grade}"
+    "fabric" => "{order.terms.fabric}"
+    "price" => "{words.lira(order.terms.price)}"
+    "wanted" => "{words.meters(order.terms.wanted)}"
+    "filled" => "{words.meters(order.filled)}"
+    "left" => <strong>{words.meters(order.left)}</strong>
+    else => if order.is_open {
+      <OrderButtons order={order} on.open={on.open()}/>
+    } else {
+      <span class="badge">"Closed"</span>
+    }
+  }
+}
+
+view OrderButtons(order: ListedOrder, on.open) {
+  live decision = calls.deciding_on(order.version)
+  live number = order.terms.number
+
+  fn close() {
+    detail = "New plans won't sell to it, and it can't be changed or opened again."
+    if await dialog.confirm("Close order {@number}?", detail, accept: "Close for good", is_destructive: true) {
+      await Server.orders.close(@decision.seen)
+    }
+  }
+
+  <span class="row-buttons">
+    <button class="small" aria-label="Edit {@number}" on.click={on.open()}>"Edit"</button>
+    <button class="small ghost" aria-label="Close {@number}" on.click={await close()}>"Close"</button>
+  </span>
+}
