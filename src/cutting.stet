@@ -2,8 +2,14 @@
 import ../share/cloth { Cloth }
 import ../share/grade { Grade }
 
-// One buyer's grade. A plan keeps its own copy, so it still makes sense after the buyer changes.
-pub data Offer { buyer_id: Text, buyer: Text, grade: Grade }
+pub data OrderName { id: Text, number: Text }
+
+// One buyer's grade, for a free sale, or else for an order and at that order's price. A plan keeps
+// its own copy, so it still makes sense after the buyer or the order changes.
+pub data Offer { buyer_id: Text, buyer: Text, grade: Grade, order: OrderName? = none }
+
+// How many centimeters each order has left, by its id.
+pub type Left = Map<Text, Int>
 
 pub type Centimeters = Int where 0 <= it <= 1_000_00
 
@@ -35,6 +41,14 @@ pub spec fn total(segments: [Segment]) -> Int { segments.sum(segment => segment.
 
 pub fn centimeters_sold(segments: [Segment]) -> Int {
   segments.sum(segment => if segment.offer is none { 0 } else { segment.length() })
+}
+
+pub fn Segment.length_for(self, order_id: Str) -> Int {
+  if @offer is some(sold) and sold.order is some(order) and order.id == order_id { @length() } else { 0 }
+}
+
+pub spec fn given(segments: [Segment], order_id: Str) -> Int {
+  segments.sum(segment => segment.length_for(order_id))
 }
 
 // A segment starts at a whole meter, and if it's a piece, it meets its grade on its own.
@@ -107,4 +121,21 @@ pub spec fn sells_only(segments: [Segment], offers: [Offer]) -> Bool {
   every segment in segments {
     if segment.offer is some(sold) { offers.has(sold) }
   }
+}
+
+// No order gets more than it has left, and of those with less left than the roll's length, one is
+// served at most.
+pub spec fn keeps_to_orders(cloth: Cloth, segments: [Segment], left: Left) -> Bool {
+  every segment in segments {
+    if segment.offer is some(sold) and sold.order is some(order) {
+      given(segments, order.id) <= (left.get(order.id) else 0)
+        and every other in segments {
+          if other.offer is some(also) and is_short(sold, cloth, left) and is_short(also, cloth, left) { also == sold }
+        }
+    }
+  }
+}
+
+pub spec fn is_short(offer: Offer, cloth: Cloth, left: Left) -> Bool {
+  offer.order is some(order) and (left.get(order.id) else 0) < cloth.length.units
 }

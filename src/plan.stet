@@ -2,7 +2,7 @@
 import server/backend { Tx }
 import ../share/cloth { Cloth }
 import ./cutting
-import ./cutting { Offer, Segment }
+import ./cutting { Left, Offer, Segment }
 import ./planner
 
 // What the roll would bring in, in kuruş, if it were cut for just one buyer.
@@ -42,10 +42,10 @@ pub fn offers_of(buyer_id: Str, offers: [Offer]) -> List<Offer> {
 
 // `bidders` has each buyer's id and name, and `best` is the cutting for all of `offers`. The highest
 // bid comes first.
-pub fn compare(cloth: Cloth, bidders: [(Text, Text)], offers: [Offer], best: [Segment]) -> Comparison {
+pub fn compare(cloth: Cloth, bidders: [(Text, Text)], offers: [Offer], left: Left, best: [Segment]) -> Comparison {
   var bids = List<Bid>()
   for (buyer_id, buyer) in bidders {
-    alone = planner.best_cutting(cloth, offers_of(buyer_id, offers))
+    alone = planner.best_cutting(cloth, offers_of(buyer_id, offers), left)
     bids.push(Bid {
       buyer_id,
       buyer,
@@ -55,5 +55,5 @@ pub fn compare(cloth: Cloth, bidders: [(Text, Text)], offers: [Offer], best: [Se
   }
 
   bids.sort_by(bid => -bid.worth)
-  Comparison { uncut: planner.worth_uncut(cloth, offers), for_everyone: cutting.worth(best), bids }
+  Comparison { uncut: planner.worth_uncut(cloth, offers, left), for_everyone: cutting.worth(best), bids }
 }

@@ -76,10 +76,11 @@ fn best_plan(
 
   bidders = bidders_for(db, user, only_buyer_id)
   offers = current_offers(db, user)
-  best = planner.best_cutting(roll.cloth, offers)
-  comparison = plan.compare(roll.cloth, bidders, offers, best)
+  left = Map<Text, Int>()
+  best = planner.best_cutting(roll.cloth, offers, left)
+  comparison = plan.compare(roll.cloth, bidders, offers, left, best)
   segments = if only_buyer_id is some(id) {
-    planner.best_cutting(roll.cloth, plan.offers_of(id, offers))
+    planner.best_cutting(roll.cloth, plan.offers_of(id, offers), left)
   } else {
     best
   }

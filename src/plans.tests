@@ -3,8 +3,8 @@ import test_tabs { BrowserTab, becomes_true, css, wait }
 import server/scenarios
 import ./main { play }
 import ./mill {
-  Mill, add_buyer, add_roll, ege, ege_on_order, pazar, finish, hole, inspector, manager, meters_covered,
-  open_mill, planning, record, shown,
+  Mill, add_buyer, add_roll, ege, ege_on_order, pazar, finish, hole, inspector, manager,
+  meters_covered, open_mill, planning, record, shown,
 }
 import ../share/grade { Grade }
 import ./buyers { Terms }
