@@ -8,7 +8,7 @@ import ./order { Order }
 import ./plan { Plan }
 import ./roles
 import ./roles { Role }
-import ./state { Buyer, Roll, RollSummary, State }
+import ./state { Buyer, Roll, RollSummary, State, name_key }
 
 pub type Job = inspect | manage | administer
 
@@ -131,6 +131,12 @@ pub fn order_ids(db: State, user: User) -> List<Text> {
 pub fn order(db: State, user: User, id: Str) -> Order {
   permit(user, :manage)
   unseal(user, db.orders.get(id) else fail calls.not_found("There's no such order."))
+}
+
+// The oldest comes first.
+pub fn open_order_ids(db: State, user: User, fabric: Str) -> List<Text> {
+  permit(user, :manage)
+  db.orders.all_with_key(it => it.open_for_fabric, name_key(fabric)).keys()
 }
 
 // The oldest of the grade's open orders.

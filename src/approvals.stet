@@ -8,7 +8,8 @@ import ./history
 import ./plan { Plan, Signature, next_token }
 import ./plan_view { PlanToken }
 import ./rules
-import ./state { Standing, State, office }
+import ./standing { Standing }
+import ./state { State, office }
 
 export mutation approve(user: User, edit db: State, edit tx: Tx, seen: Seen<PlanToken>) {
   // The store's rules can't see what was asked for, and would be kept by refusing everything.
@@ -27,9 +28,7 @@ export mutation approve(user: User, edit db: State, edit tx: Tx, seen: Seen<Plan
   }
 
   plan = seen_plan(db, user, seen)
-  if refusal(state.standing(plan, roll, db.price_revision)) is some(reason) {
-    fail calls.invalid(reason)
-  }
+  if refusal(standing.of(db, user, plan, roll)) is some(reason) { fail calls.invalid(reason) }
 
   roll.stage = :approved(Signature { user_id: tx.user_id, at: tx.now })
   db.rolls.put(roll_id, roll)
@@ -45,13 +44,15 @@ spec fn is_waiting(db: State, seen: PlanToken) -> Bool {
     and plan.roll_revision == roll.revision
     and plan.cloth == roll.cloth
     and plan.price_revision == db.price_revision
+    and plan.order_revision == db.order_revision(roll.fabric)
 }
 
-table refusal(standing: Standing) -> Str? {
+table refusal(reason: Standing) -> Str? {
   :current        => none
   :cloth_changed  => "An inspector has changed this roll since the plan was made. Plan it again."
   :reopened       => "An inspector has reopened this roll. Wait until they've finished."
   :prices_changed => "The buyers' grades have changed since the plan was made. Plan it again."
+  :orders_changed => "The orders for this fabric have changed since the plan was made. Plan it again."
 }
 
 // The plan gets a new token, so an approval that was delayed on its way can't undo this.

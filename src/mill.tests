@@ -160,3 +160,20 @@ pub fn Desk.change_order(self, id: Str, change: fn(OrderTerms) -> OrderTerms) {
 pub fn Desk.close_order(self, id: Str) {
   @murat.send(Server.orders.close(Seen.of(@order(id).version)))
 }
+
+// Has a roll inspected and planned.
+pub fn Desk.roll(self, number: RollNumber, length: Length, fabric: Fabric = "Poplin", findings: [Finding] = []) -> Mill {
+  roll_id = add_roll(@elif, number, length, fabric)
+  record(@elif, roll_id, findings)
+  finish(@elif, roll_id)
+  mill = Mill { elif: @elif, murat: @murat, roll_id, ege_id: @ege_id, pazar_id: @pazar_id }
+  mill.make_plan()
+  mill
+}
+
+// Reads as "0.00-20.00 E-1, 20.00-50.00 Pazar = 3600.00", with the buyer's name for a free sale.
+pub fn Mill.cuts(self) -> Text {
+  made = @plan()
+  parts = made.parts.map(part => "{part.from}-{part.to} {part.sale?.order else part.sale?.buyer else "scrap"}")
+  "{parts.join(", ")} = {made.worth}"
+}

@@ -37,6 +37,7 @@ pub type Orders = store.Table<Text, Private<Order>, store.InMemory, OrderIndexes
 pub data OrderIndexes {
   number: store.Index<Text>,
   stage: store.Index<Int>,
+  open_for_fabric: store.Index<Text>,
   open_for_grade: store.Index<(Text, Int)>,
 }
 
@@ -45,6 +46,8 @@ pub OrderIndexes is store.Indexes<Text, Private<Order>> {
     order = stored.read_for_index(@number)
     @number.add(name_key(order.terms.number))
     @stage.add(if order.is_open() { 1 } else { 0 })
-    if order.is_open() { @open_for_grade.add((order.terms.buyer_id, order.terms.grade_id)) }
+    if not order.is_open() { return }
+    @open_for_fabric.add(name_key(order.terms.fabric))
+    @open_for_grade.add((order.terms.buyer_id, order.terms.grade_id))
   }
 }

@@ -60,9 +60,11 @@ export mutation add(user: User, edit db: State, edit tx: Tx, terms: OrderTerms) 
   id = tx.new_id()
   check_terms(db, user, id, terms)
   db.orders.insert(id, Private(office, Order { terms }))
+  db.revise_orders(terms.fabric)
   id
 }
 
+// Saving the form as it was mustn't make a new revision, which would spoil the waiting plans.
 export mutation change(
   user: User,
   edit db: State,
@@ -75,6 +77,8 @@ export mutation change(
   check_keeps_fills(saved, terms)
   check_terms(db, user, id, terms)
   db.orders.put(id, Private(office, Order { ..saved, terms }))
+  db.revise_orders(saved.terms.fabric)
+  db.revise_orders(terms.fabric)
   terms
 }
 
@@ -82,10 +86,9 @@ export mutation close(user: User, edit db: State, seen: Seen<OrderVersion>) {
   id = seen.value.id
   saved = open_order(db, user, id)
   seen.check_unchanged(OrderVersion(id, saved))
-  db.orders.put(id, Private(office, Order {
-    ..saved,
-    closed_as: present_names(db, user, saved.terms),
-  }))
+  closed_as = present_names(db, user, saved.terms)
+  db.orders.put(id, Private(office, Order { ..saved, closed_as }))
+  db.revise_orders(saved.terms.fabric)
 }
 
 fn open_order(db: State, user: User, id: Str) -> Order {

@@ -8,6 +8,7 @@ import server/backend { User }
 import ../share/units { Lira, Meters }
 import ./access
 import ./cutting
+import ./standing
 import ./state { RollSummary, State }
 
 // A manager is told whether an inspected roll is `to_plan` or `to_approve`.
@@ -89,8 +90,8 @@ fn status_of(db: State, user: User, roll: RollSummary) -> Status {
   if roll.stage is :approved(_) { return :approved }
   if not access.may(user.role, :manage) { return :inspected }
   plan = access.plan(db, user, roll.id) else return :to_plan
-  standing = state.standing(plan, access.roll(db, user, roll.id), db.price_revision)
-  if standing is :current { :to_approve } else { :to_plan }
+  is_current = standing.of(db, user, plan, access.roll(db, user, roll.id)) is :current
+  if is_current { :to_approve } else { :to_plan }
 }
 
 // The query is read once, and not for each roll. Its words come folded.

@@ -14,12 +14,13 @@ pub data Comparison { uncut: Int, for_everyone: Int, bids: List<Bid> }
 
 pub data Signature { user_id: Text, at: Moment }
 
-// The two revisions and `cloth` are as they were when the plan was made. A decision names the
+// The three revisions and `cloth` are as they were when the plan was made. A decision names the
 // plan's `token`, which is replaced whenever an earlier decision should stop counting.
 pub data Plan {
   token: Text,
   roll_revision: Int,
   price_revision: Int,
+  order_revision: Int = 0,
   cloth: Cloth,
   only_buyer_id: Text?,
   segments: List<Segment>,

@@ -6,7 +6,8 @@ import ./account
 import ./cutting
 import ./cutting { Segment }
 import ./plan { Plan, Signature }
-import ./state { Roll, Standing, State }
+import ./standing { Standing }
+import ./state { Roll, State }
 
 // The plan that a manager is deciding on. `token` is empty if the roll has none yet.
 pub data PlanToken { roll_id: Text, token: Text = "" }
@@ -16,7 +17,7 @@ pub const changed_elsewhere =
   "A colleague has changed this plan since you saw it. Look at it again."
 
 // Pieces are numbered from 1 along the roll.
-pub data Sale { number: Int, buyer: Text, grade: Text, price: Lira, points_allowed: Int }
+pub data Sale { number: Int, buyer: Text, grade: Text, order: Text?, price: Lira, points_allowed: Int }
 
 // A piece, or else scrap if it has no sale.
 pub data Part { key from: Meters, to: Meters, points: Int, worth: Lira, sale: Sale? }
@@ -44,7 +45,7 @@ pub data ShownPlan {
   approved: Signed?,
 }
 
-pub fn shown(db: State, roll_id: Str, roll: Roll, plan: Plan) -> ShownPlan {
+pub fn shown(db: State, roll_id: Str, roll: Roll, plan: Plan, standing: Standing) -> ShownPlan {
   // The cut list, the drawing and the ticket are the saved cutting, and a decision is about that.
   claim result.cloth == plan.cloth and are_shown(plan.cloth, plan.segments, result.parts)
   claim result.token.roll_id == roll_id and result.token.token == plan.token
@@ -64,7 +65,7 @@ pub fn shown(db: State, roll_id: Str, roll: Roll, plan: Plan) -> ShownPlan {
 
   ShownPlan {
     token: PlanToken { roll_id, token: plan.token },
-    standing: state.standing(plan, roll, db.price_revision),
+    standing,
     cloth: plan.cloth,
     parts: parts(plan.cloth, plan.segments),
     worth: Lira.units(cutting.worth(plan.segments)),
@@ -102,6 +103,7 @@ fn parts(cloth: Cloth, segments: [Segment]) -> List<Part> {
         number,
         buyer: offer.buyer,
         grade: offer.grade.name,
+        order: offer.order?.number,
         price: offer.grade.price,
         points_allowed: offer.grade.points_allowed(segment.length()),
       }),
@@ -136,6 +138,7 @@ spec fn is_shown(cloth: Cloth, segment: Segment, part: Part, number: Int) -> Boo
       (some(offer), some(sale)) => sale.number == number
         and sale.buyer == offer.buyer
         and sale.grade == offer.grade.name
+        and sale.order == offer.order?.number
         and sale.price == offer.grade.price
         and sale.points_allowed == offer.grade.points_allowed(segment.to - segment.from)
       (none, none) => true

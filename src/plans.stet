@@ -4,14 +4,15 @@ import server/backend { Tx, User }
 import server/private_rows { Private }
 import ./access
 import ./cutting
-import ./cutting { Offer }
+import ./demand { Demand }
 import ./history
 import ./plan
 import ./plan { Plan, Signature }
 import ./plan_view { PlanToken, ShownPlan }
 import ./planner
 import ./rules
-import ./state { Buyer, Roll, State, office }
+import ./standing
+import ./state { Roll, State, office }
 
 export query of_roll(user: User, db: State, roll_id: Text) -> ShownPlan? {
   // `plan_view.shown` only answers for the plan that it's given, so this says which one that is.
@@ -27,7 +28,8 @@ export query of_roll(user: User, db: State, roll_id: Text) -> ShownPlan? {
   }
 
   saved = try access.plan(db, user, roll_id)
-  plan_view.shown(db, roll_id, access.roll(db, user, roll_id), saved)
+  roll = access.roll(db, user, roll_id)
+  plan_view.shown(db, roll_id, roll, saved, standing.of(db, user, saved, roll))
 }
 
 // Replaces the plan that the manager saw, if any. With `only_buyer_id`, other buyers get nothing.
@@ -69,14 +71,15 @@ fn best_plan(
       and result.roll_revision == roll.revision
       and result.cloth == roll.cloth
       and result.price_revision == db.price_revision
+      and result.order_revision == db.order_revision(roll.fabric)
   }
 
-  claim if succeeds { rules.can_be_sold(db.buyers, only_buyer_id, result.segments) }
-  claim if succeeds { rules.is_best(db.buyers, result) }
+  claim if succeeds { rules.can_be_sold(db, roll.fabric, only_buyer_id, result.segments) }
+  claim if succeeds { rules.keeps_to_orders(db, roll.cloth, result.segments) }
+  claim if succeeds { rules.is_best(db, roll.fabric, result) }
 
   bidders = bidders_for(db, user, only_buyer_id)
-  offers = current_offers(db, user)
-  left = Map<Text, Int>()
+  Demand { offers, left } = demand.for_fabric(db, user, roll.fabric)
   best = planner.best_cutting(roll.cloth, offers, left)
   comparison = plan.compare(roll.cloth, bidders, offers, left, best)
   segments = if only_buyer_id is some(id) {
@@ -89,6 +92,7 @@ fn best_plan(
     token,
     roll_revision: roll.revision,
     price_revision: db.price_revision,
+    order_revision: db.order_revision(roll.fabric),
     cloth: roll.cloth,
     only_buyer_id,
     segments,
@@ -109,36 +113,4 @@ fn bidders_for(db: State, user: User, only_buyer_id: Text?) -> List<(Text, Text)
   }
 
   active.map(((id, buyer)) => (copy id, Text(buyer.name)))
-}
-
-fn current_offers(db: State, user: User) -> List<Offer> {
-  claim if succeeds {
-    every offer in result { rules.is_on_offer(db.buyers, offer) }
-  }
-
-  claim if succeeds {
-    every offer: Offer {
-      if rules.is_on_offer(db.buyers, offer) { result.has(offer) }
-    }
-  }
-
-  offers_from(access.buyers(db, user))
-}
-
-fn offers_from(buyers: [(Text, Buyer)]) -> List<Offer> {
-  claim every offer: Offer {
-    result.has(offer) == any (id, buyer) in buyers {
-      id == offer.buyer_id
-        and not buyer.is_paused
-        and buyer.name == offer.buyer
-        and buyer.grades.has(offer.grade)
-        and not offer.grade.is_on_order_only
-    }
-  }
-
-  buyers.filter(((_, buyer)) => not buyer.is_paused).flat_map(((buyer_id, buyer)) => {
-    buyer.grades
-      .filter(it => not it.is_on_order_only)
-      .map(grade => Offer { buyer_id, buyer: buyer.name, grade })
-  })
 }

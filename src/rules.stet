@@ -1,15 +1,14 @@
 // What every change to the saved data has to keep to. `State.rules` puts these into force, and
 // rules.tests breaks each one on purpose.
 import server/private_rows { Private }
-import server/store
+import ../share/cloth { Cloth }
+import ../share/grade { Grade }
 import ./access
 import ./cutting
 import ./cutting { Offer, Segment }
 import ./order { Order, OrderTerms }
 import ./plan { Plan, Signature }
-import ./state { Buyer, Roll, State, name_key }
-
-pub type Buyers = store.Table<Text, Private<Buyer>>
+import ./state { Roll, State, name_key }
 
 // A name is removed when its invitation is deleted.
 pub fn names_keep_to_roles(before: State, after: State, rank: Int) -> Bool {
@@ -29,6 +28,7 @@ pub fn prices_keep_to_roles(before: State, after: State, rank: Int) -> Bool {
   access.may(rank, :manage)
     or (has_same_buyers(before, after)
       and after.orders.all_changes(before.orders, (_, _, _) => false)
+      and after.order_revisions.all_changes(before.order_revisions, (_, _, _) => false)
       and after.plans.all_changes(before.plans, (_, _, _) => false))
 }
 
@@ -88,7 +88,26 @@ pub fn prices_are_revised(before: State, after: State) -> Bool {
     or (after.price_revision == before.price_revision and has_same_buyers(before, after))
 }
 
-// A plan is made from the roll and the buyers as they are now, and says so truthfully.
+// Only filling an order, or giving meters back to a closed one, leaves its fabric's plans standing.
+pub fn orders_are_revised(before: State, after: State) -> Bool {
+  only_go_up = after.order_revisions.all_changes(
+    before.order_revisions,
+    (_, was, now) => (now else 0) >= (was else 0),
+  )
+  only_go_up and after.orders.all_changes(before.orders, (id, _, _) => {
+    now = saved_order(after, id) else return false
+    was = saved_order(before, id) else return is_revised(before, after, now)
+    is_harmless =
+      now == Order { ..was, filled: now.filled } and (now.filled >= was.filled or not now.is_open())
+    is_harmless or (is_revised(before, after, was) and is_revised(before, after, now))
+  })
+}
+
+fn is_revised(before: State, after: State, order: Order) -> Bool {
+  after.order_revision(order.terms.fabric) > before.order_revision(order.terms.fabric)
+}
+
+// A plan is made from the roll, the buyers and the orders as they are now, and says so truthfully.
 pub fn new_plans_are_current(before: State, after: State, own: Signature) -> Bool {
   after.plans.all_changes(before.plans, (id, _, _) => {
     plan = new_plan(before, after, id) else return true
@@ -96,56 +115,97 @@ pub fn new_plans_are_current(before: State, after: State, own: Signature) -> Boo
     plan.roll_revision == roll.revision
       and plan.cloth == roll.cloth
       and plan.price_revision == after.price_revision
+      and plan.order_revision == after.order_revision(roll.fabric)
       and plan.made == own
-      and can_be_sold(after.buyers, plan.only_buyer_id, plan.segments)
+      and can_be_sold(after, roll.fabric, plan.only_buyer_id, plan.segments)
+      and keeps_to_orders(after, plan.cloth, plan.segments)
   })
 }
 
 pub spec fn new_plans_are_best(before: State, after: State) -> Bool {
   every id: Text {
-    if new_plan(before, after, id) is some(plan) { is_best(after.buyers, plan) }
-  }
-}
-
-// For as long as a plan could be approved, it's still the best for the buyers as they are.
-pub spec fn current_plans_are_best(db: State) -> Bool {
-  every id: Text {
-    if saved_plan(db, id) is some(plan) {
-      plan.price_revision <= db.price_revision
-        and if plan.price_revision == db.price_revision {
-          can_be_sold(db.buyers, plan.only_buyer_id, plan.segments) and is_best(db.buyers, plan)
-        }
+    if new_plan(before, after, id) is some(plan) {
+      after.rolls.row(id) is some(roll) and is_best(after, roll.fabric, plan)
     }
   }
 }
 
+// For as long as a plan could be approved, it's still the best for the buyers and the orders as
+// they are.
+pub spec fn current_plans_are_best(db: State) -> Bool {
+  every id: Text {
+    if saved_plan(db, id) is some(plan) {
+      db.rolls.row(id) is some(roll) and is_best_while_current(db, roll, plan)
+    }
+  }
+}
+
+spec fn is_best_while_current(db: State, roll: Roll, plan: Plan) -> Bool {
+  if plan.price_revision < db.price_revision or plan.roll_revision < roll.revision { return true }
+  plan.order_revision < db.order_revision(roll.fabric)
+    or (can_be_sold(db, roll.fabric, plan.only_buyer_id, plan.segments)
+      and is_best(db, roll.fabric, plan))
+}
+
 pub proof fn new_state_is_valid() { claim current_plans_are_best(State {}) }
 
-pub spec fn is_best(buyers: Buyers, plan: Plan) -> Bool {
+pub spec fn is_best(db: State, fabric: Str, plan: Plan) -> Bool {
   every other: List<Segment> {
-    if cutting.is_cutting(plan.cloth, other) and can_be_sold(buyers, plan.only_buyer_id, other) {
+    if cutting.is_cutting(plan.cloth, other)
+        and can_be_sold(db, fabric, plan.only_buyer_id, other)
+        and keeps_to_orders(db, plan.cloth, other) {
       cutting.total(other) <= cutting.total(plan.segments)
     }
   }
 }
 
-pub fn can_be_sold(buyers: Buyers, only_buyer_id: Text?, segments: [Segment]) -> Bool {
+pub fn can_be_sold(db: State, fabric: Str, only_buyer_id: Text?, segments: [Segment]) -> Bool {
   segments.all(segment => {
     sold = segment.offer else return true
-    is_on_offer(buyers, sold) and (only_buyer_id is none or only_buyer_id == sold.buyer_id)
+    is_on_offer(db, fabric, sold) and (only_buyer_id is none or only_buyer_id == sold.buyer_id)
   })
 }
 
-// This doesn't ask `plans.current_offers`, so that a slip there can't be in both.
-pub fn is_on_offer(buyers: Buyers, offer: Offer) -> Bool {
-  buyer = inside(buyers.get(offer.buyer_id) else return false)
-  not buyer.is_paused
-    and buyer.name == offer.buyer
-    and buyer.grades.has(offer.grade)
-    and not offer.grade.is_on_order_only
+// This doesn't ask `demand.for_fabric`, so that a slip there can't be in both.
+pub fn is_on_offer(db: State, fabric: Str, offer: Offer) -> Bool {
+  buyer = inside(db.buyers.get(offer.buyer_id) else return false)
+  if buyer.is_paused or buyer.name != offer.buyer { return false }
+  name = offer.order else return buyer.grades.has(offer.grade) and not offer.grade.is_on_order_only
+  order = saved_order(db, name.id) else return false
+  grade = buyer.grades.first_where(it => it.id == order.terms.grade_id) else return false
+  order.is_open()
+    and name_key(order.terms.fabric) == name_key(fabric)
+    and order.terms.number == name.number
+    and order.terms.buyer_id == offer.buyer_id
+    and offer.grade == Grade { ..grade, price: order.terms.price }
 }
 
-// This doesn't ask `state.standing`, so that a slip there can't let an old plan through.
+// In centimeters.
+pub fn left_of(db: State, order_id: Str) -> Int {
+  order = saved_order(db, order_id) else return 0
+  order.terms.wanted.units - order.filled.units
+}
+
+// No order is given more than it has left.
+pub fn fits_orders(db: State, segments: [Segment]) -> Bool {
+  segments.all(segment => {
+    name = segment.offer?.order else return true
+    segments.sum(it => it.length_for(name.id)) <= left_of(db, name.id)
+  })
+}
+
+// Of the orders with less left than the roll's length, a plan serves one at most.
+pub fn keeps_to_orders(db: State, cloth: Cloth, segments: [Segment]) -> Bool {
+  first = segments.first_where(it => is_short(db, cloth, it))
+  fits_orders(db, segments)
+    and segments.all(it => not is_short(db, cloth, it) or it.offer == first?.offer)
+}
+
+fn is_short(db: State, cloth: Cloth, segment: Segment) -> Bool {
+  segment.offer?.order is some(name) and left_of(db, name.id) < cloth.length.units
+}
+
+// This doesn't ask `standing.of`, so that a slip there can't let an old plan through.
 pub fn approved_plans_are_current(before: State, after: State) -> Bool {
   after.rolls.all_changes(before.rolls, (id, was, now) => {
     roll = now else return true
@@ -155,6 +215,7 @@ pub fn approved_plans_are_current(before: State, after: State) -> Bool {
       and plan.roll_revision == roll.revision
       and plan.cloth == roll.cloth
       and plan.price_revision == after.price_revision
+      and plan.order_revision == after.order_revision(roll.fabric)
   })
 }
 
@@ -260,6 +321,8 @@ fn new_plan(before: State, after: State, roll_id: Str) -> Plan? {
 }
 
 pub fn saved_plan(db: State, roll_id: Str) -> Plan? { inside(try db.plans.get(roll_id)) }
+
+pub fn saved_order(db: State, id: Str) -> Order? { inside(try db.orders.get(id)) }
 
 fn inside<T: Copy>(stored: Private<T>) -> T {
   copy (stored.read(private_rows.read_as(stored.owner)) else never)

@@ -2,15 +2,14 @@
 // rule were weakened or removed.
 import server/private_rows { Private }
 import server/saved_state
-import ../share/cloth { Cloth, defect }
-import ../share/grade { Grade }
-import ./cutting { offer, piece, scrap }
+import ../share/cloth { defect }
+import ./cutting { OrderName, offer, piece, scrap }
 import ./history
 import ./history { Event }
-import ./order { Names }
+import ./order { Names, Wanted }
 import ./plan { Comparison, Signature }
 import ./roles { Role }
-import ./state { Stage, office }
+import ./state { Buyer, Stage, office }
 
 const clean = Cloth { length: 30.5 }
 const holed = Cloth { length: 30.5, defects: [defect(7, 7, 4)] }
@@ -161,7 +160,7 @@ test "only a manager changes the buyers, and that makes a new revision" {
   expect not is_allowed(:manager, db => { db.price_revision -= 1 })
 }
 
-const stale = "a plan is made for the present cloth and grades"
+const stale = "a plan is made for the present cloth, grades and orders"
 
 fn selling(sold: Offer, only_buyer_id: Text? = none) -> Plan {
   Plan { ..next_plan, only_buyer_id, segments: [piece(0, 30_50, sold)] }
@@ -189,6 +188,7 @@ test "a new plan says truthfully what it was made from, and by whom" {
   untrue = each(
     Plan { ..next_plan, roll_revision: 2 },
     Plan { ..next_plan, price_revision: 2 },
+    Plan { ..next_plan, order_revision: 1 },
     Plan { ..next_plan, cloth: holed },
     Plan { ..next_plan, made: Signature { ..signature, user_id: "bo" } },
   )
@@ -210,13 +210,16 @@ const open_order = Order {
 
 const closed_order = Order { ..open_order, closed_as: Names { buyer: "Ege", grade: "A" } }
 
-fn save_order(edit db: State, id: Str, saved: Order) { db.orders.put(id, Private(office, saved)) }
+fn save_order(edit db: State, id: Str, saved: Order) {
+  db.orders.put(id, Private(office, saved))
+  db.revise_orders(saved.terms.fabric)
+}
 
 // Names the rule that's broken, if any, when a manager makes this edit to a State that has this
 // order.
 fn broken_by(saved: Order, make_edit: fn(edit State)) -> Text? {
   var before = mill(:inspected, current_plan)
-  save_order(edit before, "e", saved)
+  before.orders.insert("e", Private(office, saved))
   broken_from(before, :manager, true, make_edit)
 }
 
@@ -273,6 +276,57 @@ test "an order is kept, and so are the terms that it was filled or closed on" {
   }
 }
 
+test "a change to an order makes a new revision of its fabric, and of the one that it had" {
+  (revises_old, revises_new) = (each(true, false), each(true, false))
+  broken = broken_by(open_order, db => {
+    db.orders.put("e", Private(office, Order {
+      terms: OrderTerms { ..open_order.terms, fabric: "Denim" },
+    }))
+
+    if revises_old { db.revise_orders("POPLIN") }
+    if revises_new { db.revise_orders("denim") }
+  })
+
+  rule = "a change to an order makes a new revision of its fabric"
+  expect broken == if revises_old and revises_new { none } else { some(rule) }
+  expect broken_by(open_order, db => db.orders.put("e", Private(office, closed_order))) == rule
+  expect broken_by(open_order, db => db.order_revisions.put("poplin", -1)) == rule
+}
+
+const for_e = Offer { ..offer(10, 0.1, 120), order: OrderName { id: "e", number: "E-1" } }
+
+test "a new plan sells only to open orders for its fabric, at their prices, and within what's left" {
+  expect broken_by(open_order, db => save_plan(edit db, selling(for_e))) is none
+  expect broken_by(open_order, db => save_plan(edit db, selling(Offer {
+    ..for_e,
+    grade: ege.grade,
+  }))) == stale
+
+  unfit = each(
+    closed_order,
+    Order { terms: OrderTerms { ..open_order.terms, fabric: "Denim" } },
+    Order { terms: OrderTerms { ..open_order.terms, number: "E-2" } },
+    Order { terms: OrderTerms { ..open_order.terms, buyer_id: "2" } },
+    Order { ..open_order, filled: 39.51 },
+  )
+  expect broken_by(unfit, db => save_plan(edit db, selling(for_e))) == stale
+}
+
+test "a new plan serves at most one order that has less left than the roll" {
+  wanted = each(Wanted(30.49), Wanted(30.5))
+  for_f = Offer { ..for_e, order: OrderName { id: "f", number: "E-2" } }
+  broken = broken_by(Order { ..open_order, filled: 50 }, db => {
+    save_order(edit db, "f", Order {
+      terms: OrderTerms { ..open_order.terms, number: "E-2", wanted },
+    })
+
+    segments = [piece(0, 10_00, for_e), piece(10_00, 30_50, for_f)]
+    save_plan(edit db, Plan { ..next_plan, order_revision: 1, segments })
+  })
+
+  expect broken == if wanted < 30.5 { some(stale) } else { none }
+}
+
 // ## Approvals and history
 
 test "only an up-to-date plan of an inspected roll is approved" {
@@ -281,6 +335,7 @@ test "only an up-to-date plan of an inspected roll is approved" {
   expect not is_allowed(:admin, saved: Plan { ..current_plan, roll_revision: 0 }, approve)
   expect not is_allowed(:admin, saved: Plan { ..current_plan, cloth: holed }, approve)
   expect not is_allowed(:admin, saved: Plan { ..current_plan, price_revision: 0 }, approve)
+  expect not is_allowed(:admin, saved: Plan { ..current_plan, order_revision: -1 }, approve)
 }
 
 test "an approved roll and its plan don't change" {

@@ -98,16 +98,6 @@ pub data Buyer { name: BuyerName, grades: Grades, is_paused: Bool = false }
 
 pub fn Buyer.grade(self, id: Int) -> Grade? { copy (try @grades.first_where(it => it.id == id)) }
 
-// Whether a plan is still up to date, or else the first reason why not.
-pub type Standing = current | cloth_changed | reopened | prices_changed
-
-pub fn standing(plan: Plan, roll: Roll, price_revision: Int) -> Standing {
-  if roll.stage is :inspecting { return :reopened }
-  if plan.roll_revision != roll.revision or plan.cloth != roll.cloth { return :cloth_changed }
-  if plan.price_revision != price_revision { return :prices_changed }
-  :current
-}
-
 // The owner of every private row. Only access.stet can look inside one, and only for a manager.
 pub const office = "office"
 
@@ -124,6 +114,16 @@ pub type State {
 
   // This goes up with each change to the buyers, so a plan can tell that its prices are old.
   pub price_revision: Int = 1,
+
+  // The same for each fabric's orders, by its `name_key`. Filling an order doesn't count.
+  pub order_revisions: store.Table<Text, Int> = store.Table(),
+}
+
+pub fn State.order_revision(self, fabric: Str) -> Int { @order_revisions.get(name_key(fabric)) else 0 }
+
+// Stops the waiting plans for this fabric.
+pub fn State.revise_orders(edit self, fabric: Str) {
+  @order_revisions.put(name_key(fabric), @order_revision(fabric) + 1)
 }
 
 pub State is store.Tables
@@ -149,7 +149,7 @@ pub State is saved_state.Stored {
   // nothing is saved. `proved require` has `stet prove` show that no mutation can break it.
   fn rules(before: State, after: State, edit tx: saved_state.Tx) {
     // A new table won't compile until it's listed here.
-    State { names: _, rolls, buyers: _, plans: _, orders: _, events: _, price_revision: _ } = after
+    State { names: _, rolls, buyers: _, plans: _, orders: _, events: _, price_revision: _, order_revisions: _ } = after
 
     tx.guard_rule(
       "only an admin sets a name, and only a manager removes one",
@@ -195,6 +195,12 @@ pub State is saved_state.Stored {
       rules.prices_are_revised(before, after),
     )
     proved require kept_price_revision
+
+    kept_order_revisions = tx.keeps_rule(
+      "a change to an order makes a new revision of its fabric",
+      rules.orders_are_revised(before, after),
+    )
+    proved require kept_order_revisions
 
     kept_current = tx.keeps_rule(
       "only an up-to-date plan is approved",
@@ -252,7 +258,7 @@ pub State is saved_state.Stored {
     proved require kept_finishing
 
     kept_new_plans = tx.keeps_rule(
-      "a plan is made for the present cloth and grades",
+      "a plan is made for the present cloth, grades and orders",
       rules.new_plans_are_current(before, after, own_signature),
     )
     proved require kept_new_plans

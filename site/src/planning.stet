@@ -110,6 +110,7 @@ view OutOfDate(plan: ShownPlan, on.replan: Text?) {
       match plan.standing {
         :cloth_changed => "An inspector has changed the roll since it was made."
         :reopened => "An inspector has reopened the roll, and hasn't finished yet."
+        :orders_changed => "The orders for this fabric have changed since it was made."
         else => "The buyers' grades have changed since it was made."
       }
     </p>

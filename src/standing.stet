@@ -1,0 +1,23 @@
+// Whether a plan could be approved as it is.
+import server/backend { User }
+import ../share/units { Meters }
+import ./access
+import ./cutting
+import ./plan { Plan }
+import ./state { Roll, State }
+
+// A plan is up to date, or else this is the first reason why not.
+pub type Standing =
+  | current
+  | cloth_changed
+  | reopened
+  | prices_changed
+  | orders_changed
+
+pub fn of(db: State, user: User, plan: Plan, roll: Roll) -> Standing {
+  if roll.stage is :inspecting { return :reopened }
+  if plan.roll_revision != roll.revision or plan.cloth != roll.cloth { return :cloth_changed }
+  if plan.price_revision != db.price_revision { return :prices_changed }
+  if plan.order_revision != db.order_revision(roll.fabric) { return :orders_changed }
+  :current
+}
