@@ -4,7 +4,7 @@ import calls
 import server/backend { User }
 import server/private_rows { Private }
 import ./history { Event }
-import ./order { Order }
+import ./order { Fill, Order }
 import ./plan { Plan }
 import ./roles
 import ./roles { Role }
@@ -131,6 +131,19 @@ pub fn order_ids(db: State, user: User) -> List<Text> {
 pub fn order(db: State, user: User, id: Str) -> Order {
   permit(user, :manage)
   unseal(user, db.orders.get(id) else fail calls.not_found("There's no such order."))
+}
+
+// For an order that a plan names.
+pub fn named_order(db: State, user: User, id: Str) -> Order {
+  permit(user, :manage)
+  unseal(user, db.orders.get(id) else panic("an order is never deleted"))
+}
+
+// These come with their rolls' ids, the newest roll first.
+pub fn fills(db: State, user: User, order_id: Str, limit: Int) -> List<(Text, Fill)> {
+  permit(user, :manage)
+  newest = db.fills.all().under(order_id).reversed().limit(limit).to_list()
+  newest.map(((key, stored)) => (copy key.1, unseal(user, stored)))
 }
 
 // The oldest comes first.

@@ -4,6 +4,7 @@ import server/backend { Tx, User }
 import server/private_rows { Private }
 import ./access
 import ./account
+import ./fills
 import ./history
 import ./plan { Plan, Signature, next_token }
 import ./plan_view { PlanToken }
@@ -30,12 +31,13 @@ export mutation approve(user: User, edit db: State, edit tx: Tx, seen: Seen<Plan
   plan = seen_plan(db, user, seen)
   if refusal(standing.of(db, user, plan, roll)) is some(reason) { fail calls.invalid(reason) }
 
+  fills.add(edit db, user, roll_id, plan.segments)
   roll.stage = :approved(Signature { user_id: tx.user_id, at: tx.now })
   db.rolls.put(roll_id, roll)
   history.log(edit db, edit tx, roll_id, :approved)
 }
 
-// The token names the roll's plan, which is up to date and hasn't been approved.
+// The token names the roll's plan, which is up to date, fits its orders and hasn't been approved.
 spec fn is_waiting(db: State, seen: PlanToken) -> Bool {
   roll = db.rolls.row(seen.roll_id) else return false
   plan = rules.saved_plan(db, seen.roll_id) else return false
@@ -45,14 +47,20 @@ spec fn is_waiting(db: State, seen: PlanToken) -> Bool {
     and plan.cloth == roll.cloth
     and plan.price_revision == db.price_revision
     and plan.order_revision == db.order_revision(roll.fabric)
+    and rules.fits_orders(db, plan.segments)
 }
 
-table refusal(reason: Standing) -> Str? {
-  :current        => none
-  :cloth_changed  => "An inspector has changed this roll since the plan was made. Plan it again."
-  :reopened       => "An inspector has reopened this roll. Wait until they've finished."
-  :prices_changed => "The buyers' grades have changed since the plan was made. Plan it again."
-  :orders_changed => "The orders for this fabric have changed since the plan was made. Plan it again."
+fn refusal(reason: Standing) -> Text? {
+  match reason {
+    :current => none
+    :cloth_changed => "An inspector has changed this roll since the plan was made. Plan it again."
+    :reopened => "An inspector has reopened this roll. Wait until they've finished."
+    :prices_changed => "The buyers' grades have changed since the plan was made. Plan it again."
+    :orders_changed =>
+      "The orders for this fabric have changed since the plan was made. Plan it again."
+    :overfills(order, left) =>
+      "Order {order} has {left} m left, which is less than this plan gives it. Plan it again."
+  }
 }
 
 // The plan gets a new token, so an approval that was delayed on its way can't undo this.
@@ -62,6 +70,7 @@ export mutation withdraw(user: User, edit db: State, edit tx: Tx, seen: Seen<Pla
   if roll.stage is not :approved(_) { fail calls.invalid("This roll is no longer approved.") }
 
   var plan = seen_plan(db, user, seen)
+  fills.give_back(edit db, user, roll_id, plan.segments)
   plan.token = next_token(edit tx, plan.token)
   roll.stage = :inspected
   db.plans.put(roll_id, Private(office, plan))

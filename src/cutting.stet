@@ -51,6 +51,20 @@ pub spec fn given(segments: [Segment], order_id: Str) -> Int {
   segments.sum(segment => segment.length_for(order_id))
 }
 
+// How many centimeters go to each order that has a piece, by its id.
+pub fn by_order(segments: [Segment]) -> Map<Text, Int> {
+  claim every id: Text { (result.get(id) else 0) == given(segments, id) }
+
+  var totals = Map<Text, Int>()
+  for segment in segments {
+    if segment.offer is some(sold) and sold.order is some(order) {
+      totals.get_or_insert(order.id, 0) += segment.length()
+    }
+  }
+
+  totals
+}
+
 // A segment starts at a whole meter, and if it's a piece, it meets its grade on its own.
 pub fn Segment.is_sound(self, cloth: Cloth) -> Bool {
   // If this were too strict, the planner could pass over a fair cutting and still be called best.

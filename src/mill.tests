@@ -119,6 +119,10 @@ pub fn Mill.approve(self) {
   @murat.send(Server.approvals.approve(Seen.of(@plan().token)))
 }
 
+pub fn Mill.withdraw(self) {
+  @murat.send(Server.approvals.withdraw(Seen.of(@plan().token)))
+}
+
 // ## Orders
 
 pub const ege_on_order = Terms { ..ege, grades: [Grade { ..ege.grades[0], is_on_order_only: true }] }

@@ -31,6 +31,9 @@ pub data Order { terms: OrderTerms, filled: Meters = 0, closed_as: Names? = none
 pub fn Order.is_open(self) -> Bool { @closed_as is none }
 pub fn Order.left(self) -> Meters { @terms.wanted - @filled }
 
+// What one approved roll gives to an order.
+pub data Fill { order_id: Text, length: Meters }
+
 pub type Orders = store.Table<Text, Private<Order>, store.InMemory, OrderIndexes>
 
 // `stage` is 0 for a closed order, and 1 for an open one. A grade's key begins with its buyer's id.

@@ -16,12 +16,19 @@ fn OrderVersion.new(id: Str, order: Order) -> OrderVersion {
   OrderVersion { id, terms: order.terms, filled: order.filled }
 }
 
+// A roll, and how much of an order it fills.
+pub data Filling { key roll_id: Text, number: Text, length: Meters }
+
+const rolls_listed = 3
+
+// `latest_rolls` has the newest few of the rolls that fill it.
 pub data ListedOrder {
   key id: Text,
   terms: OrderTerms,
   names: Names,
   filled: Meters,
   left: Meters,
+  latest_rolls: List<Filling>,
   is_open: Bool,
   version: OrderVersion,
 }
@@ -42,6 +49,7 @@ fn listed(db: State, user: User, id: Str) -> ListedOrder {
     names: order.closed_as else present_names(db, user, order.terms),
     filled: order.filled,
     left: order.left(),
+    latest_rolls: access.fills(db, user, id, rolls_listed).map(((roll_id, fill)) => Filling { roll_id, number: access.roll(db, user, roll_id).number, length: fill.length }),
     is_open: order.is_open(),
     version: OrderVersion(id, order),
   }

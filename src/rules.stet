@@ -28,6 +28,7 @@ pub fn prices_keep_to_roles(before: State, after: State, rank: Int) -> Bool {
   access.may(rank, :manage)
     or (has_same_buyers(before, after)
       and after.orders.all_changes(before.orders, (_, _, _) => false)
+      and after.fills.all_changes(before.fills, (_, _, _) => false)
       and after.order_revisions.all_changes(before.order_revisions, (_, _, _) => false)
       and after.plans.all_changes(before.plans, (_, _, _) => false))
 }
@@ -217,6 +218,39 @@ pub fn approved_plans_are_current(before: State, after: State) -> Bool {
       and plan.price_revision == after.price_revision
       and plan.order_revision == after.order_revision(roll.fabric)
   })
+}
+
+// This could be broken by changing a fill, or by an approval or a withdrawal.
+pub fn fills_match_plans(before: State, after: State) -> Bool {
+  fills_are_right =
+    after.fills.all_changes(before.fills, (key, _, _) => is_fill_right(after, key.0, key.1))
+  fills_are_right and after.rolls.all_changes(before.rolls, (id, _, _) => {
+    (approved_segments(before, id) + approved_segments(after, id)).all(segment => {
+      is_fill_right(after, (segment.offer?.order else return true).id, id)
+    })
+  })
+}
+
+fn is_fill_right(db: State, order_id: Str, roll_id: Str) -> Bool {
+  centimeters = approved_segments(db, roll_id).sum(it => it.length_for(order_id))
+  fill = inside(db.fills.get((order_id, roll_id)) else return centimeters == 0)
+  fill.order_id == order_id and fill.length.units == centimeters
+}
+
+fn approved_segments(db: State, roll_id: Str) -> List<Segment> {
+  if not is_approved(db.rolls.get(roll_id)) { return [] }
+  saved_plan(db, roll_id)?.segments else []
+}
+
+pub fn filled_meters_add_up(before: State, after: State) -> Bool {
+  after.fills.totals_match(
+    before.fills,
+    key: stored => inside(stored).order_id,
+    amount: stored => inside(stored).length.units,
+    totals: after.orders,
+    totals_before: before.orders,
+    total: stored => inside(stored).filled.units,
+  )
 }
 
 // All that can happen to an approved roll is that the approval is withdrawn.

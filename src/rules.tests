@@ -3,10 +3,11 @@
 import server/private_rows { Private }
 import server/saved_state
 import ../share/cloth { defect }
+import ../share/units { Meters }
 import ./cutting { OrderName, offer, piece, scrap }
 import ./history
 import ./history { Event }
-import ./order { Names, Wanted }
+import ./order { Fill, Names, Wanted }
 import ./plan { Comparison, Signature }
 import ./roles { Role }
 import ./state { Buyer, Stage, office }
@@ -325,6 +326,59 @@ test "a new plan serves at most one order that has less left than the roll" {
   })
 
   expect broken == if wanted < 30.5 { some(stale) } else { none }
+}
+
+// Gives the order this many meters filled, and says that the roll fills this many, if any.
+fn fill(edit db: State, filled: Meters, by_roll: Meters?) {
+  db.orders.put("e", Private(office, Order { ..open_order, filled }))
+  db.fills.remove(("e", "1"))
+  if by_roll is some(length) {
+    db.fills.put(("e", "1"), Private(office, Fill { order_id: "e", length }))
+  }
+}
+
+const unmatched = "each roll fills an order with just its pieces in an approved plan"
+const miscounted = "an order's filled meters are the sum of what its rolls fill"
+
+test "an approval fills an order with just its pieces, and nothing else does" {
+  var before = mill(:inspected, selling(for_e))
+  fill(edit before, 0, none)
+  expect broken_from(before, :manager, true, db => {
+    approve(edit db)
+    fill(edit db, 30.5, 30.5)
+  }) is none
+
+  expect broken_from(before, :manager, true, approve) == unmatched
+  expect broken_from(before, :manager, true, db => {
+    approve(edit db)
+    fill(edit db, 30, 30)
+  }) == unmatched
+
+  expect broken_from(before, :manager, true, db => fill(edit db, 30.5, 30.5)) == unmatched
+  expect broken_from(before, :manager, true, db => {
+    approve(edit db)
+    fill(edit db, 30, 30.5)
+  }) == miscounted
+
+  expect broken_from(before, :manager, true, db => fill(edit db, 1, none)) == miscounted
+}
+
+test "a withdrawal gives all the meters back, which makes a new revision" {
+  var before = mill(approved, Plan { ..selling(for_e), token: "t" })
+  fill(edit before, 30.5, 30.5)
+  (filled, by_roll, is_revised, rule) = each<(Meters, Meters?, Bool, Text?)>(
+    (0, none, true, none),
+    (0, none, false, "a change to an order makes a new revision of its fabric"),
+    (30.5, 30.5, true, unmatched),
+    (30.5, none, true, miscounted),
+  )
+
+  expect rule == broken_from(before, :manager, true, db => {
+    db.rolls.put("1", roll)
+    save_plan(edit db, selling(for_e))
+    fill(edit db, filled, by_roll)
+    if is_revised { db.revise_orders("Poplin") }
+  })
 }
 
 // ## Approvals and history

@@ -13,11 +13,20 @@ pub type Standing =
   | reopened
   | prices_changed
   | orders_changed
+  | overfills(order: Text, left: Meters)
 
 pub fn of(db: State, user: User, plan: Plan, roll: Roll) -> Standing {
   if roll.stage is :inspecting { return :reopened }
   if plan.roll_revision != roll.revision or plan.cloth != roll.cloth { return :cloth_changed }
   if plan.price_revision != db.price_revision { return :prices_changed }
   if plan.order_revision != db.order_revision(roll.fabric) { return :orders_changed }
+
+  // An approved plan's pieces are already among what's filled.
+  if roll.stage is :approved(_) { return :current }
+  for id, centimeters in cutting.by_order(plan.segments) {
+    order = access.named_order(db, user, id)
+    if centimeters > order.left().units { return :overfills(order.terms.number, order.left()) }
+  }
+
   :current
 }

@@ -11,7 +11,7 @@ import ../share/grade { Grade, max_grades }
 import ../share/units { Meters }
 import ./access
 import ./history { Event }
-import ./order { Orders }
+import ./order { Fill, Orders }
 import ./plan { Plan, Signature }
 import ./roles { Role }
 import ./rules
@@ -45,7 +45,7 @@ pub fn Roll.with_cloth(self, take changed: Cloth) -> Roll {
 }
 
 // Another spelling of the same fabric makes no difference to a plan.
-pub fn Roll.with_fabric(self, take fabric: Fabric) -> Roll {
+pub fn Roll.with_fabric(take self, take fabric: Fabric) -> Roll {
   revision = if name_key(fabric) == name_key(@fabric) { @revision } else { @revision + 1 }
   Roll { ..self, fabric, revision }
 }
@@ -109,6 +109,9 @@ pub type State {
   pub plans: store.Table<Text, Private<Plan>> = store.Table(),                      // by roll id
   pub orders: Orders = store.Table(),  // by id
 
+  // The key is the order's id and then the roll's.
+  pub fills: store.Table<(Text, Text), Private<Fill>> = store.Table(),
+
   // The key is the roll's id and then the event's, so each roll's are together and in order.
   pub events: store.Table<(Text, Text), Event> = store.Table(),
 
@@ -149,7 +152,7 @@ pub State is saved_state.Stored {
   // nothing is saved. `proved require` has `stet prove` show that no mutation can break it.
   fn rules(before: State, after: State, edit tx: saved_state.Tx) {
     // A new table won't compile until it's listed here.
-    State { names: _, rolls, buyers: _, plans: _, orders: _, events: _, price_revision: _, order_revisions: _ } = after
+    State { names: _, rolls, buyers: _, plans: _, orders: _, fills: _, events: _, price_revision: _, order_revisions: _ } = after
 
     tx.guard_rule(
       "only an admin sets a name, and only a manager removes one",
@@ -207,6 +210,18 @@ pub State is saved_state.Stored {
       rules.approved_plans_are_current(before, after),
     )
     proved require kept_current
+
+    kept_fills = tx.keeps_rule(
+      "each roll fills an order with just its pieces in an approved plan",
+      rules.fills_match_plans(before, after),
+    )
+    proved require kept_fills
+
+    kept_filled = tx.keeps_rule(
+      "an order's filled meters are the sum of what its rolls fill",
+      rules.filled_meters_add_up(before, after),
+    )
+    proved require kept_filled
 
     kept_fixed = tx.keeps_rule(
       "an approved roll and its plan don't change",

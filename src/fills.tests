@@ -1,0 +1,167 @@
+import calls { Edit, Seen }
+import tasks
+import server/scenarios { kill, start }
+import ../share/grade { Grade }
+import ./approvals
+import ./buyers { Terms }
+import ./history
+import ./main { play }
+import ./mill { Desk, Lag, Mill, ege_on_order, hole, manager, open_desk, shown, start_after }
+import ./order { Names, OrderTerms }
+import ./output
+import ./orders
+
+with scenarios
+
+// Reads as "50.00 by R-1 50.00, 20.00 left".
+fn progress(desk: Desk, order_id: Str) -> Text {
+  order = desk.order(order_id)
+  rolls = order.latest_rolls.map(it => " by {it.number} {it.length}")
+  "{order.filled}{rolls.join(" and")}, {order.left} left"
+}
+
+// E-1 wants 70 m, and R-1 has been approved for 50 of them.
+fn partly_filled() -> (Desk, Text, Mill) {
+  desk = open_desk()
+  id = desk.add_order("E-1", 70)
+  first = desk.roll("R-1", 50, "POPLİN")
+  first.approve()
+  (desk, id, first)
+}
+
+test "approving fills an order, through a restart, and the next roll gets only what's left" {
+  play(() => {
+    (desk, id, _) = partly_filled()
+    kill()
+    start([])
+    expect progress(desk, id) == "50.00 by R-1 50.00, 20.00 left"
+    next = desk.roll("R-2", 50)
+    expect next.cuts() == "0.00-20.00 E-1, 20.00-50.00 Pazar = 3600.00"
+    expect next.plan().worth_uncut == 2_000 and next.plan().bids[0].worth == 2_400
+    next.approve()
+    expect progress(desk, id) == "70.00 by R-2 20.00 and by R-1 50.00, 0.00 left"
+    expect desk.order(id).is_open and desk.roll("R-3", 50).plan().worth == 2_000
+  })
+}
+
+test "a roll fills each of its orders with all of that order's pieces" {
+  play(() => {
+    desk = open_desk()
+    (small, large) = (desk.add_order("E-1", 50), desk.add_order("E-2", 500, 110))
+    roll = desk.roll("R-1", 80, findings: [hole(20.5, 4), hole(21.5, 4), hole(22.5, 4)])
+
+    // A piece of 40 m can carry the last spot, so only the two meters before it are lost.
+    expect roll.plan().parts.count(part => part.sale?.order is not none) == 4
+    roll.approve()
+    expect progress(desk, small) == "50.00 by R-1 50.00, 0.00 left"
+    expect progress(desk, large) == "28.00 by R-1 28.00, 472.00 left"
+    roll.withdraw()
+    expect (progress(desk, small), progress(desk, large))
+      == ("0.00, 50.00 left", "0.00, 500.00 left")
+  })
+}
+
+test "of two approvals at once that don't both fit, exactly one is saved" (lags: [Lag; 2]) {
+  set_time_limit(120s)
+  play(() => {
+    desk = open_desk()
+    id = desk.add_order("E-1", 100)
+    rolls = [1, 2, 3].map(number => desk.roll("R-{number}", 40))
+    expect rolls.all(roll => roll.plan().worth == 4_800) and desk.order(id).left == 100
+    rolls[2].approve()
+    managers = [copy desk.murat, manager("Selin")]
+    approving = rolls.map(roll => Server.approvals.approve(Seen.of(roll.plan().token)))
+    replies = simulate(only: [], () => tasks.map_index(2, i => {
+      start_after(lags[i])
+      managers[i].post_call(approving[i])
+    }))
+
+    expect replies.map(reply => reply.status()).sorted() == [200, 400]
+    late = if replies[0].status() == 200 { 1 } else { 0 }
+    expect replies[late].body.contains("Order E-1 has 20.00 m left") and desk.order(id).left == 20
+    rolls[late].make_plan()
+    expect rolls[late].plan().worth == 3_200
+  })
+}
+
+test "giving meters back stops that fabric's plans, including the one just withdrawn" {
+  play(() => {
+    (desk, id, first) = partly_filled()
+    (second, denim) = (desk.roll("R-2", 50), desk.roll("D-1", 50, "Denim"))
+    expect second.plan().worth == 3_600 and denim.plan().worth == 2_000
+    first.withdraw()
+    expect progress(desk, id) == "0.00, 70.00 left"
+    for roll in [first, second] {
+      expect roll.approve() fails e
+        and e.message.starts_with("The orders for this fabric have changed")
+      roll.make_plan()
+      expect roll.plan().worth == 6_000
+    }
+
+    denim.approve()
+  })
+}
+
+test "a closed order is given its meters back, and stays closed" {
+  play(() => {
+    (desk, id, first) = partly_filled()
+    desk.close_order(id)
+    waiting = desk.roll("R-2", 50)
+    first.withdraw()
+    expect progress(desk, id) == "0.00, 70.00 left" and not desk.order(id).is_open
+    expect first.approve() fails e
+      and e.message.starts_with("The orders for this fabric have changed")
+    first.make_plan()
+    expect first.cuts() == "0.00-50.00 Pazar = 2000.00"
+    waiting.approve()
+  })
+}
+
+test "a withdrawal that gives nothing back stops no plan" {
+  play(() => {
+    (desk, _, _) = partly_filled()
+    (short, waiting) = (desk.roll("R-2", 5), desk.roll("R-3", 50))
+    short.approve()
+    short.withdraw()
+    waiting.approve()
+    short.approve()
+  })
+}
+
+test "once an order has meters filled, only its price and meters change" {
+  play(() => {
+    (desk, id, first) = partly_filled()
+    was = desk.order(id).terms
+    for terms in [
+      OrderTerms { ..was, fabric: "Denim" },
+      OrderTerms { ..was, number: "E-2" },
+      OrderTerms { ..was, buyer_id: desk.pazar_id },
+    ] {
+      expect desk.change_order(id, _ => copy terms) fails e
+        and e.message
+          == "Order E-1 has 50.00 m filled, so only its price and its meters can be changed."
+    }
+
+    expect desk.change_order(id, it => OrderTerms { ..it, wanted: 49.99 }) fails e
+      and e.field == "wanted"
+    desk.change_order(id, it => OrderTerms { ..it, wanted: 50, price: 130 })
+    expect first.plan().worth == 6_000
+    expect desk.murat.send(Server.output.totals(:ever)).grades
+        .map(it => "{it.buyer} {it.grade} {it.worth}")
+      == ["Ege First 6000.00"]
+
+    desk.close_order(id)
+    desk.murat.send(Server.buyers.delete(Seen.of(desk.murat.send(Server.buyers.list())[0])))
+    expect desk.order(id).names == Names { buyer: "Ege", grade: "First" }
+    expect progress(desk, id) == "50.00 by R-1 50.00, 0.00 left"
+  })
+}
+
+test "an order isn't closed as full by a manager who hasn't seen a withdrawal" {
+  play(() => {
+    (desk, id, first) = partly_filled()
+    seen = Seen.of(desk.order(id).version)
+    first.withdraw()
+    expect desk.murat.send(Server.orders.close(seen)) fails e and e.code == "changed_elsewhere"
+  })
+}
