@@ -139,6 +139,11 @@ pub fn named_order(db: State, user: User, id: Str) -> Order {
   unseal(user, db.orders.get(id) else panic("an order is never deleted"))
 }
 
+pub fn fill_count(db: State, user: User, order_id: Str) -> Int {
+  permit(user, :manage)
+  db.fills.count_under(order_id)
+}
+
 // These come with their rolls' ids, the newest roll first.
 pub fn fills(db: State, user: User, order_id: Str, limit: Int) -> List<(Text, Fill)> {
   permit(user, :manage)

@@ -1,5 +1,7 @@
 import calls { Edit, Seen }
 import tasks
+import test_tabs { becomes_true, css }
+import extra/data_table { Query }
 import server/scenarios { kill, start }
 import ../share/grade { Grade }
 import ./approvals
@@ -9,6 +11,7 @@ import ./main { play }
 import ./mill { Desk, Lag, Mill, ege_on_order, hole, manager, open_desk, shown, start_after }
 import ./order { Names, OrderTerms }
 import ./output
+import ./overview
 import ./orders
 
 with scenarios
@@ -163,5 +166,89 @@ test "an order isn't closed as full by a manager who hasn't seen a withdrawal" {
     seen = Seen.of(desk.order(id).version)
     first.withdraw()
     expect desk.murat.send(Server.orders.close(seen)) fails e and e.code == "changed_elsewhere"
+  })
+}
+
+// ## Through the page
+
+test "the cut list, the drawing and the ticket name the order, and the ticket no price"
+    with test_tabs {
+  play(() => {
+    (desk, _, _) = partly_filled()
+    tab = desk.murat.open_tab("/rolls/{desk.roll("R-2", 50).roll_id}")
+    expect tab.texts(css(".cut-list tbody tr")) == [
+      "1 Order E-1 · Ege · First 0.00 – 20.00 m 20.00 m 0 of 2 allowed ₺120.00 ₺2,400.00",
+      "2 Pazar · Seconds 20.00 – 50.00 m 30.00 m 0 of 30 allowed ₺40.00 ₺1,200.00",
+    ]
+    expect tab.texts(css(".part"))[0] == "1 Order E-1 · Ege · First 0.00 – 20.00 m"
+    tab.click("Approve plan")
+    tab.set_printing(true)
+    expect tab.texts(css("tbody tr"))[0]
+      == "1 Order E-1 · Ege · First 0.00 – 20.00 m 20.00 m 0 of 2 allowed"
+    expect not tab.has_text(css("main"), "₺")
+  })
+}
+
+test "a plan's page says when its order has too little left, or has changed" with test_tabs {
+  play(() => {
+    desk = open_desk()
+    id = desk.add_order("E-1", 70)
+    (first, second) = (desk.roll("R-1", 50), desk.roll("R-2", 50))
+    tab = desk.murat.open_tab("/rolls/{second.roll_id}")
+    first.approve()
+    expect becomes_true(5s, () => not tab.is_visible("Approve plan"))
+    expect tab.has_text(
+      css(".decision"),
+      "Order E-1 has 20.00 m left, which is less than this plan gives it.",
+    )
+    expect desk.murat.send(Server.overview.list(Query {})).page.rows[0].status is :to_plan
+    tab.click("Plan again")
+    expect tab.is_visible("Approve plan") and tab.is_visible("₺3,600.00")
+    desk.close_order(id)
+    expect becomes_true(5s, () => not tab.is_visible("Approve plan"))
+    expect tab.has_text(
+      css(".decision"),
+      "The orders for this fabric have changed since it was made.",
+    )
+  })
+}
+
+test "the Orders page shows what's filled and left, and by which rolls" with test_tabs {
+  play(() => {
+    desk = open_desk()
+    _ = desk.add_order("E-1", 70)
+    desk.roll("R-1", 10.5).approve()
+    _ = desk.roll("waiting", 10)
+    tab = desk.murat.open_tab("/orders")
+    expect tab.texts(css("tbody tr"))
+      == ["E-1 Ege · First Poplin ₺120.00 70.00 m 10.50 m 59.50 m R-1 10.50 m Edit Close"]
+    for number in 2..=4 { desk.roll("R-{number}", 12).approve() }
+    expect becomes_true(5s, () => tab.is_visible("All 4 rolls"))
+    tab.click("All 4 rolls")
+    expect tab.texts(css("dialog tbody tr"))
+      == ["R-4 12.00 m", "R-3 12.00 m", "R-2 12.00 m", "R-1 10.50 m"]
+    tab.click("R-1")
+    expect tab.is_visible("Roll R-1")
+  })
+}
+
+test "an approval locks all but the price and the meters in an open form" with test_tabs {
+  play(() => {
+    desk = open_desk()
+    id = desk.add_order("E-1", 70)
+    roll = desk.roll("R-1", 50)
+    tab = desk.murat.open_tab("/orders")
+    tab.click("Edit E-1")
+    tab.type("Order number", "E-9")
+    tab.type("Meters wanted", "49.99")
+    roll.approve()
+    expect becomes_true(5s, () => tab.is_disabled("Fabric"))
+    expect tab.value("Order number") == "E-1" and tab.is_disabled("Buyer")
+    tab.click("Save")
+    expect tab.texts(css(".field-error"))
+      == ["Order E-1 has 50.00 m filled, so it can't want less."]
+    tab.type("Meters wanted", "50")
+    tab.click("Save")
+    expect progress(desk, id) == "50.00 by R-1 50.00, 0.00 left"
   })
 }

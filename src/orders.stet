@@ -19,6 +19,8 @@ fn OrderVersion.new(id: Str, order: Order) -> OrderVersion {
 // A roll, and how much of an order it fills.
 pub data Filling { key roll_id: Text, number: Text, length: Meters }
 
+pub Filling is fields.Fields
+
 const rolls_listed = 3
 
 // `latest_rolls` has the newest few of the rolls that fill it.
@@ -29,6 +31,7 @@ pub data ListedOrder {
   filled: Meters,
   left: Meters,
   latest_rolls: List<Filling>,
+  roll_count: Int,
   is_open: Bool,
   version: OrderVersion,
 }
@@ -49,10 +52,24 @@ fn listed(db: State, user: User, id: Str) -> ListedOrder {
     names: order.closed_as else present_names(db, user, order.terms),
     filled: order.filled,
     left: order.left(),
-    latest_rolls: access.fills(db, user, id, rolls_listed).map(((roll_id, fill)) => Filling { roll_id, number: access.roll(db, user, roll_id).number, length: fill.length }),
+    latest_rolls: fillings(db, user, id, rolls_listed),
+    roll_count: access.fill_count(db, user, id),
     is_open: order.is_open(),
     version: OrderVersion(id, order),
   }
+}
+
+// All the rolls that fill the order, newest first.
+export query rolls(user: User, db: State, id: Text) -> List<Filling> {
+  fillings(db, user, id, access.fill_count(db, user, id))
+}
+
+fn fillings(db: State, user: User, order_id: Str, limit: Int) -> List<Filling> {
+  access.fills(db, user, order_id, limit).map(((roll_id, fill)) => Filling {
+    roll_id,
+    number: access.roll(db, user, roll_id).number,
+    length: fill.length,
+  })
 }
 
 // The rolls' fabrics, each as it was first spelled.

@@ -123,6 +123,7 @@ test "an inspector can't see or change an order" {
     elif = copy desk.elif
     expect elif.send(Server.orders.list(Query {})) fails e and e.kind is :forbidden
     expect elif.send(Server.orders.fabrics()) fails e and e.kind is :forbidden
+    expect elif.send(Server.orders.rolls(id)) fails e and e.kind is :forbidden
     expect elif.send(Server.orders.add(terms)) fails e and e.kind is :forbidden
     expect elif.send(Server.orders.change(each(id, "none"), Edit.of(terms, terms))) fails e
       and e.kind is :forbidden
@@ -160,7 +161,7 @@ test "a manager enters an order, with a fabric that the form suggests" with test
     tab.click(css("[role=option]", text: "Fine poplin"))
     tab.click("Add order")
     expect rows(tab)
-      == ["P-1 Pazar · Seconds Fine poplin ₺55.50 1,200.25 m 0.00 m 1,200.25 m Edit Close"]
+      == ["P-1 Pazar · Seconds Fine poplin ₺55.50 1,200.25 m 0.00 m 1,200.25 m – Edit Close"]
   })
 }
 
@@ -179,8 +180,8 @@ test "a manager changes an order, and closes it" with test_tabs {
     tab.click("Close E-3")
     tab.click("Close for good")
     expect rows(tab) == [
-      "E-1 Ege · First Poplin ₺120.00 70.00 m 0.00 m 70.00 m Edit Close",
-      "E-3 Ege · First Denim ₺120.00 30.00 m 0.00 m 30.00 m Closed",
+      "E-1 Ege · First Poplin ₺120.00 70.00 m 0.00 m 70.00 m – Edit Close",
+      "E-3 Ege · First Denim ₺120.00 30.00 m 0.00 m 30.00 m – Closed",
     ]
   })
 }

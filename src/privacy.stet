@@ -22,6 +22,7 @@ pub type Question =
   | history(id: Text)
   | buyers
   | orders(Query)
+  | order_rolls(id: Text)
   | fabrics
   | plan(id: Text)
   | output(Period)
@@ -49,6 +50,7 @@ pub fn secrets_change_no_reply(
     :history(id) => agree(db, other, it => history.of_roll(user, it, id))
     :buyers => agree(db, other, it => buyers.list(user, it))
     :orders(query) => agree(db, other, it => orders.list(user, it, query))
+    :order_rolls(id) => agree(db, other, it => orders.rolls(user, it, id))
     :fabrics => agree(db, other, it => orders.fabrics(user, it))
     :plan(id) => agree(db, other, it => plans.of_roll(user, it, id))
     :output(period) => agree(db, other, it => output.totals(user, it, now, period))

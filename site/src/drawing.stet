@@ -47,7 +47,7 @@ pub fn hue(parts: [Part], part: Part) -> Int {
 view PartBand(part: Part, strip: Strip, hue: Int) {
   live place = strip.place(part.from.units, part.to.units)
   live span = words.span(part.from, part.to)
-  live name = if part.sale is some(sale) { "{sale.buyer} · {sale.grade}" } else { "Scrap" }
+  live name = if part.sale is some(sale) { words.sold_as(sale) } else { "Scrap" }
 
   <div
     class="part grade-{hue}"

@@ -33,9 +33,23 @@ pub view NewOrderDialog(buyers: List<ListedBuyer>, on.close) {
 
 pub view OrderDialog(order: ListedOrder, buyers: List<ListedBuyer>, on.close) {
   var draft = Draft.of(order.terms)
+  live is_filled = order.filled > 0
+
+  // A colleague's approval can lock a field that has been typed in.
+  task take_back_locked_fields {
+    run while @is_filled
+
+    @draft.number.set(order.terms.number)
+    @draft.buyer_id.set(order.terms.buyer_id)
+    @draft.grade_id.set(order.terms.grade_id)
+    @draft.fabric.set(order.terms.fabric)
+  }
 
   <Dialog aria-label="Edit an order" on.close={on.close()}>
     <h2>"Edit order {order.terms.number}"</h2>
+    if @is_filled {
+      <p class="muted">"It has {words.meters(order.filled)} filled, so only its price and its meters can be changed."</p>
+    }
     <form
       edits={edit @draft}
       key={order.id}
@@ -44,7 +58,7 @@ pub view OrderDialog(order: ListedOrder, buyers: List<ListedBuyer>, on.close) {
         on.close()
       }
     >
-      <OrderFields terms={edit @draft} buyers={buyers}/>
+      <OrderFields terms={edit @draft} buyers={buyers} is_locked={@is_filled}/>
       <footer>
         <button type="button" on.click={on.close()}>"Cancel"</button>
         <button class="primary">"Save"</button>
@@ -53,7 +67,7 @@ pub view OrderDialog(order: ListedOrder, buyers: List<ListedBuyer>, on.close) {
   </Dialog>
 }
 
-view OrderFields(edit terms: Draft<OrderTerms>, buyers: List<ListedBuyer>) {
+view OrderFields(edit terms: Draft<OrderTerms>, buyers: List<ListedBuyer>, is_locked: Bool = false) {
   live grades = buyers.first_where(it => it.id == @terms.buyer_id.text())?.terms.grades else []
 
   // A grade's id means something else to another buyer.
@@ -61,11 +75,11 @@ view OrderFields(edit terms: Draft<OrderTerms>, buyers: List<ListedBuyer>) {
     if @grades.first() is some(grade) { @terms.grade_id.set(grade.id) }
   }
 
-  <Field label="Order number" value={edit @terms.number} required autocomplete="off" autofocus/>
+  <Field label="Order number" value={edit @terms.number} required disabled={is_locked} autocomplete="off" autofocus/>
   <div>
     <label>
       "Buyer"
-      <select value={edit @terms.buyer_id} required on.change={choose_first_grade()}>
+      <select value={edit @terms.buyer_id} required disabled={is_locked} on.change={choose_first_grade()}>
         <option value="">"Choose a buyer"</option>
         for buyer in buyers { <option value={buyer.id}>{buyer.terms.name}</option> }
       </select>
@@ -74,12 +88,16 @@ view OrderFields(edit terms: Draft<OrderTerms>, buyers: List<ListedBuyer>) {
   <div>
     <label>
       "Grade"
-      <select value={edit @terms.grade_id} required>
+      <select value={edit @terms.grade_id} required disabled={is_locked}>
         for grade in @grades { <option value="{grade.id}">{grade.name}</option> }
       </select>
     </label>
   </div>
-  <FabricField fabric={edit @terms.fabric}/>
+  if is_locked {
+    <Field label="Fabric" value={edit @terms.fabric} disabled/>
+  } else {
+    <FabricField fabric={edit @terms.fabric}/>
+  }
   <Field label="Price per meter (₺)" value={edit @terms.price} inputmode="decimal" required/>
   <Field label="Meters wanted" value={edit @terms.wanted} inputmode="decimal" required/>
 }

@@ -2,10 +2,10 @@
 import calls
 import icons { Icon }
 import extra/data_table { Query }
-import widgets/dialog
+import widgets/dialog { Dialog }
 import ../../src/buyers
-import ../../src/orders { ListedOrder }
-import ./layout { Shell }
+import ../../src/orders { Filling, ListedOrder }
+import ./layout { Loading, Shell }
 import ./order_forms { NewOrderDialog, OrderDialog }
 import ./words
 
@@ -18,6 +18,7 @@ fn columns() -> List<data_table.Column> {
     data_table.column("wanted", "Wanted", numeric: true, has_data: false),
     data_table.column("filled", "Filled", sortable: false),
     data_table.column("left", "Left", sortable: false),
+    data_table.column("rolls", "Filled by", has_data: false),
     data_table.actions_column("Change", width: 140),
   ]
 }
@@ -36,7 +37,10 @@ view OrdersScreen(edit page: Int = 1, edit page_size: Int = 25) at "/orders" in 
     on.query: (@page, @page_size) = (value.page, value.page_size),
   )
   var is_adding = false
-  var edited_id: Text? = none
+
+  // A dialog keeps its order, since a colleague's change can move that to another page.
+  var edited: ListedOrder? = none
+  var opened: ListedOrder? = none
 
   <title>"Orders · Kesim"</title>
   <header>
@@ -55,16 +59,19 @@ view OrdersScreen(edit page: Int = 1, edit page_size: Int = 25) at "/orders" in 
     label="Orders"
     empty={if @known_buyers.is_empty() { "Add a buyer first." } else { "There are no orders yet." }}
   >
-    view cell(order, field) { <OrderCell order={order} field={field} on.open={@edited_id = order.id}/> }
+    view cell(order, field) { <OrderCell order={order} field={field} on.open={@edited = order} on.list={@opened = order}/> }
   </data_table.Table>
   <data_table.Footer table={@table}/>
   if @is_adding { <NewOrderDialog buyers={@known_buyers} on.close={@is_adding = false}/> }
-  if @found.rows.first_where(it => it.id == @edited_id) is some(order) {
-    <OrderDialog order={order} buyers={@known_buyers} on.close={@edited_id = none}/>
+  if @edited is some(order) {
+    <OrderDialog key={order.id} order={@found.rows.first_where(it => it.id == order.id) else order} buyers={@known_buyers} on.close={@edited = none}/>
+  }
+  if @opened is some(order) {
+    <AllRolls order={order} on.close={@opened = none}/>
   }
 }
 
-view OrderCell(order: ListedOrder, field: Text, on.open) {
+view OrderCell(order: ListedOrder, field: Text, on.open, on.list) {
   match field {
     "number" => <strong>{order.terms.number}</strong>
     "buyer" => "{order.names.buyer} · {order.names.grade}"
@@ -73,12 +80,48 @@ view OrderCell(order: ListedOrder, field: Text, on.open) {
     "wanted" => "{words.meters(order.terms.wanted)}"
     "filled" => "{words.meters(order.filled)}"
     "left" => <strong>{words.meters(order.left)}</strong>
+    "rolls" => <LatestRolls order={order} on.list={on.list()}/>
     else => if order.is_open {
       <OrderButtons order={order} on.open={on.open()}/>
     } else {
       <span class="badge">"Closed"</span>
     }
   }
+}
+
+view LatestRolls(order: ListedOrder, on.list) {
+  <div>
+    if order.roll_count == 0 { "–" }
+    for filling in order.latest_rolls {
+      <div><RollLink filling={filling}/> <span class="muted">" {words.meters(filling.length)}"</span></div>
+    }
+    if order.roll_count > order.latest_rolls.size {
+      <button class="link" on.click={on.list()}>"All {order.roll_count.with_commas()} rolls"</button>
+    }
+  </div>
+}
+
+view RollLink(filling: Filling) {<a href="/rolls/{filling.roll_id}">{filling.number}</a>}
+
+view AllRolls(order: ListedOrder, on.close) {
+  live loaded = Server.orders.rolls(order.id)
+  live shown = [data_table.column("number", "Roll"), data_table.column("length", "Fills")]
+  live table = data_table.table(@loaded, filling => copy filling.roll_id, @shown)
+
+  <Dialog aria-label="An order's rolls" on.close={on.close()}>
+    <h2>"Rolls that fill {order.terms.number}"</h2>
+    if @loaded is none {
+      <Loading failure={@loaded.failure}/>
+    } else {
+      <data_table.Table table={@table} label="Rolls">
+        view cell(filling, field) {
+          if field == "number" { <RollLink filling={filling}/> } else { "{words.meters(filling.length)}" }
+        }
+      </data_table.Table>
+      <data_table.Footer table={@table}/>
+    }
+    <footer><button on.click={on.close()}>"Done"</button></footer>
+  </Dialog>
 }
 
 view OrderButtons(order: ListedOrder, on.open) {

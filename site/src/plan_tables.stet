@@ -30,7 +30,7 @@ view PartCell(part: Part, field: Text, hue: Int) {
   match (field, part.sale) {
     ("piece", some(sale)) => <span class="piece-name">
       <span class="piece-number grade-{hue}">"{sale.number}"</span>
-      " {sale.buyer} · {sale.grade}"
+      " {words.sold_as(sale)}"
     </span>
     ("piece", none) => <span class="piece-name muted">
       <span class="piece-number scrap"></span>"Scrap"

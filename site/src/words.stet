@@ -2,6 +2,7 @@
 import locale
 import ../../share/cloth { Defect }
 import ../../share/units { Lira, Meters, PointsPerMeter }
+import ../../src/plan_view { Sale }
 
 pub fn meters(length: Meters) -> Text { "{locale.number(length, decimals: 2)} m" }
 
@@ -22,6 +23,12 @@ pub fn points(count: Int) -> Text { count.with_noun("point", "points") }
 // This rounds up, so that cloth which is over a limit never looks as if it met it.
 pub fn points_per_meter(count: Int, length: Meters) -> Text {
   limit(PointsPerMeter.units((count * 100 * 100).ceil_div(length.units)))
+}
+
+// Reads as "Order E-1 · Ege · First". The order comes first, since a narrow label is cut short.
+pub fn sold_as(sale: Sale) -> Text {
+  grade = "{sale.buyer} · {sale.grade}"
+  if sale.order is some(number) { "Order {number} · {grade}" } else { grade }
 }
 
 // Reads as "stain at 12.40 – 12.90 m".
