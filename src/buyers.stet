@@ -63,7 +63,9 @@ fn check_no_orders_lost(db: State, user: User, id: Str, saved: Buyer, kept: [Gra
   for grade in saved.grades {
     if kept.any(it => it.id == grade.id) { continue }
     order = access.open_order_of(db, user, id, grade.id) else continue
-    fail calls.invalid("{saved.name}'s {grade.name} has an open order, {order.terms.number}. Close that first.")
+    fail calls.invalid(
+      "{saved.name}'s {grade.name} has an open order, {order.terms.number}. Close that first."
+    )
   }
 }
 

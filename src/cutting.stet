@@ -44,7 +44,11 @@ pub fn centimeters_sold(segments: [Segment]) -> Int {
 }
 
 pub fn Segment.length_for(self, order_id: Str) -> Int {
-  if @offer is some(sold) and sold.order is some(order) and order.id == order_id { @length() } else { 0 }
+  if @offer is some(sold) and sold.order is some(order) and order.id == order_id {
+    @length()
+  } else {
+    0
+  }
 }
 
 pub spec fn given(segments: [Segment], order_id: Str) -> Int {
@@ -142,10 +146,13 @@ pub spec fn sells_only(segments: [Segment], offers: [Offer]) -> Bool {
 pub spec fn keeps_to_orders(cloth: Cloth, segments: [Segment], left: Left) -> Bool {
   every segment in segments {
     if segment.offer is some(sold) and sold.order is some(order) {
-      given(segments, order.id) <= (left.get(order.id) else 0)
-        and every other in segments {
-          if other.offer is some(also) and is_short(sold, cloth, left) and is_short(also, cloth, left) { also == sold }
+      given(segments, order.id) <= (left.get(order.id) else 0) and every other in segments {
+        if other.offer is some(also)
+            and is_short(sold, cloth, left)
+            and is_short(also, cloth, left) {
+          also == sold
         }
+      }
     }
   }
 }

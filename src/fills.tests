@@ -3,10 +3,8 @@ import tasks
 import test_tabs { becomes_true, css }
 import extra/data_table { Query }
 import server/scenarios { kill, start }
-import ../share/grade { Grade }
 import ./approvals
 import ./buyers { Terms }
-import ./history
 import ./main { play }
 import ./mill { Desk, Lag, Mill, ege_on_order, hole, manager, open_desk, shown, start_after }
 import ./order { Names, OrderTerms }

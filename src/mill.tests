@@ -1,7 +1,7 @@
 // What the scenes share: the mill's people, and short ways to do their everyday work.
 import calls { Edit, ExportCall, Seen }
-import extra/data_table { Query }
 import test_tabs { BrowserTab, css }
+import extra/data_table { Query }
 import server/scenarios { TestClient, wait }
 import ../share/cloth { Points }
 import ../share/units { Length, Position }
@@ -22,7 +22,12 @@ pub fn inspector(name: Str = "Elif") -> TestClient { invited(name, :inspector).0
 pub fn manager(name: Str = "Murat") -> TestClient { invited(name, :manager).0 }
 
 // Returns the new roll's id.
-pub fn add_roll(who: TestClient, number: RollNumber, length: Length, fabric: Fabric = "Poplin") -> Text {
+pub fn add_roll(
+  who: TestClient,
+  number: RollNumber,
+  length: Length,
+  fabric: Fabric = "Poplin",
+) -> Text {
   who.send(Server.rolls.add(Tag { number, fabric, length }))
 }
 
@@ -125,7 +130,10 @@ pub fn Mill.withdraw(self) {
 
 // ## Orders
 
-pub const ege_on_order = Terms { ..ege, grades: [Grade { ..ege.grades[0], is_on_order_only: true }] }
+pub const ege_on_order = Terms {
+  ..ege,
+  grades: [Grade { ..ege.grades[0], is_on_order_only: true }],
+}
 
 const pazar_by_the_meter = Terms {
   ..pazar,
@@ -166,7 +174,13 @@ pub fn Desk.close_order(self, id: Str) {
 }
 
 // Has a roll inspected and planned.
-pub fn Desk.roll(self, number: RollNumber, length: Length, fabric: Fabric = "Poplin", findings: [Finding] = []) -> Mill {
+pub fn Desk.roll(
+  self,
+  number: RollNumber,
+  length: Length,
+  fabric: Fabric = "Poplin",
+  findings: [Finding] = [],
+) -> Mill {
   roll_id = add_roll(@elif, number, length, fabric)
   record(@elif, roll_id, findings)
   finish(@elif, roll_id)
@@ -178,6 +192,8 @@ pub fn Desk.roll(self, number: RollNumber, length: Length, fabric: Fabric = "Pop
 // Reads as "0.00-20.00 E-1, 20.00-50.00 Pazar = 3600.00", with the buyer's name for a free sale.
 pub fn Mill.cuts(self) -> Text {
   made = @plan()
-  parts = made.parts.map(part => "{part.from}-{part.to} {part.sale?.order else part.sale?.buyer else "scrap"}")
+  parts = made.parts.map(
+    part => "{part.from}-{part.to} {part.sale?.order else part.sale?.buyer else "scrap"}"
+  )
   "{parts.join(", ")} = {made.worth}"
 }

@@ -41,9 +41,15 @@ pub fn offers_of(buyer_id: Str, offers: [Offer]) -> List<Offer> {
   offers.filter(offer => offer.buyer_id == buyer_id)
 }
 
-// `bidders` has each buyer's id and name, and `best` is the cutting for all of `offers`. The highest
-// bid comes first.
-pub fn compare(cloth: Cloth, bidders: [(Text, Text)], offers: [Offer], left: Left, best: [Segment]) -> Comparison {
+// `bidders` has each buyer's id and name, and `best` is the cutting for all of `offers`. The
+// highest bid comes first.
+pub fn compare(
+  cloth: Cloth,
+  bidders: [(Text, Text)],
+  offers: [Offer],
+  left: Left,
+  best: [Segment],
+) -> Comparison {
   var bids = List<Bid>()
   for (buyer_id, buyer) in bidders {
     alone = planner.best_cutting(cloth, offers_of(buyer_id, offers), left)
@@ -56,5 +62,9 @@ pub fn compare(cloth: Cloth, bidders: [(Text, Text)], offers: [Offer], left: Lef
   }
 
   bids.sort_by(bid => -bid.worth)
-  Comparison { uncut: planner.worth_uncut(cloth, offers, left), for_everyone: cutting.worth(best), bids }
+  Comparison {
+    uncut: planner.worth_uncut(cloth, offers, left),
+    for_everyone: cutting.worth(best),
+    bids,
+  }
 }

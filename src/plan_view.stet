@@ -17,7 +17,14 @@ pub const changed_elsewhere =
   "A colleague has changed this plan since you saw it. Look at it again."
 
 // Pieces are numbered from 1 along the roll.
-pub data Sale { number: Int, buyer: Text, grade: Text, order: Text?, price: Lira, points_allowed: Int }
+pub data Sale {
+  number: Int,
+  buyer: Text,
+  grade: Text,
+  order: Text?,
+  price: Lira,
+  points_allowed: Int,
+}
 
 // A piece, or else scrap if it has no sale.
 pub data Part { key from: Meters, to: Meters, points: Int, worth: Lira, sale: Sale? }

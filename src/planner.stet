@@ -32,10 +32,30 @@ pub fn best_cutting(cloth: Cloth, offers: [Offer], left: Left) -> List<Segment> 
 
   market = Market(cloth, without_quotas(cloth, offers, left))
   var best = best_with(market, none)
-  for offer in offers {
-    quota = quota_of(cloth, offer, left) else continue
+  proof is_allowed(cloth, offers, left, market, none, best.segments)
+  for done, offer in offers {
+    invariant best.is_sound(cloth) and sells_only(best.segments, offers)
+    invariant keeps_to_orders(cloth, best.segments, left)
+    invariant is_unbeaten(market, none, best.merit)
+    invariant every i in 0..done {
+      is_unbeaten(market, quota_of(cloth, offers[i], left), best.merit)
+    }
+
+    quota = quota_of(cloth, offer, left)
+    if quota is none { continue }
     found = best_with(market, quota)
+    proof is_allowed(cloth, offers, left, market, quota, found.segments)
     if found.merit > best.merit { best = found }
+  }
+
+  prove every other: List<Segment> {
+    if is_cutting(cloth, other)
+        and sells_only(other, offers)
+        and keeps_to_orders(cloth, other, left) {
+      cutting.total(other) * kurus_merit <= best.merit
+    }
+  } by {
+    was_tried(cloth, offers, left, market, best.merit, other)
   }
 
   best.segments
@@ -82,13 +102,30 @@ fn Quota.merit_of(self, length: Int, marks: Int) -> Int {
 data Market { cloth: Cloth, tally: Tally, offers: List<Offer>, worths: List<List<Int>> }
 
 fn Market.new(cloth: Cloth, take offers: List<Offer>) -> Market {
-  (count, tally) = (last_mark(cloth) + 1, Tally(cloth))
-  worths = List.filled_by(count, from => List.filled_by(count - from, marks => {
-    length = position(cloth, from + marks) - position(cloth, from)
-    best_offer(offers, length, tally.points_between(from, from + marks)).1
-  }))
+  claim result.cloth == cloth and result.offers == old offers and result.is_valid()
 
+  (count, tally) = (last_mark(cloth) + 1, Tally(cloth))
+  worths = List.filled_by(count, from => worths_from(cloth, offers, tally, from))
   Market { cloth, tally, offers, worths }
+}
+
+fn worths_from(cloth: Cloth, offers: [Offer], tally: Tally, from: Int) -> List<Int> {
+  proved require tally.is_of(cloth) and 0 <= from <= last_mark(cloth)
+  claim result.size == last_mark(cloth) + 1 - from
+  claim every marks in 1..result.size { is_most(cloth, offers, from, from + marks, result[marks]) }
+
+  var worths: List<Int> = [0]
+  for to in from + 1..=last_mark(cloth) {
+    invariant worths.size == to - from
+    invariant every marks in 1..worths.size {
+      is_most(cloth, offers, from, from + marks, worths[marks])
+    }
+
+    length = position(cloth, to) - position(cloth, from)
+    worths.push(best_offer(offers, length, tally.points_between(cloth, from, to)).1)
+  }
+
+  worths
 }
 
 fn Market.length(self, from: Int, to: Int) -> Int { position(@cloth, to) - position(@cloth, from) }
@@ -96,9 +133,12 @@ fn Market.merit(self, from: Int, to: Int) -> Int { merit_of(@worths[from][to - f
 
 // The quota can take this segment if it has used fewer meters than this.
 fn Market.room(self, quota: Quota, from: Int, to: Int) -> Int {
+  proved require @is_valid() and 0 <= from < to <= last_mark(@cloth)
+  claim every used in 0..=from { (used < result) == has_room(self, quota, from, to, used) }
+
   length = @length(from, to)
-  is_fit =
-    length <= quota.left and quota.offer.grade.accepts(length, @tally.points_between(from, to))
+  is_fit = length <= quota.left
+    and quota.offer.grade.accepts(length, @tally.points_between(@cloth, from, to))
   if is_fit { (quota.left - length) / 100 + 1 } else { 0 }
 }
 
@@ -111,17 +151,31 @@ fn row_size(quota: Quota?, mark: Int) -> Int {
 }
 
 fn best_merits(market: Market, quota: Quota?) -> Merits {
+  proved require market.is_valid()
+  claim are_best_from(market, quota, result, 0)
+
   last = last_mark(market.cloth)
   var merits = List.filled(last + 1, List<Int>())
   merits[last] = List.filled(row_size(quota, last), 0)
-  for mark in reverse 0..last { merits[mark] = best_row(market, quota, merits, mark) }
+  for mark in reverse 0..last {
+    invariant are_best_from(market, quota, merits, mark + 1)
+
+    merits[mark] = best_row(market, quota, merits, mark)
+  }
+
   merits
 }
 
 // This uses the rows of the later marks.
 fn best_row(market: Market, quota: Quota?, merits: Merits, from: Int) -> List<Int> {
+  proved require market.is_valid() and 0 <= from < last_mark(market.cloth)
+  proved require are_best_from(market, quota, merits, from + 1)
+  claim is_best_row(market, quota, merits, from, merits.size, result)
+
   var row = List.filled(row_size(quota, from), -1)
   for to in from + 1..merits.size {
+    invariant is_best_row(market, quota, merits, from, to, row)
+
     raise(edit row, merits[to][..row.size], market.merit(from, to))
     if quota is some(it) {
       (count, marks) = (min(row.size, market.room(it, from, to)), to - from)
@@ -140,15 +194,30 @@ fn best_row(market: Market, quota: Quota?, merits: Merits, from: Int) -> List<In
 
 // Tries one first segment, whose merit is `gain`, for each amount that may have been used.
 fn raise(edit row: [Int], rest: [Int], gain: Int) {
+  claim every used in 0..row.size {
+    row[used]
+      == if used < rest.size { max((old row)[used], gain + rest[used]) } else { (old row)[used] }
+  }
+
   for used, merit in rest { row[used] = max(row[used], gain + merit) }
 }
 
 data Found { segments: List<Segment>, merit: Int }
 
 fn best_with(market: Market, quota: Quota?) -> Found {
+  proved require market.is_valid() and market.leaves_out(quota)
+  claim result.is_sound(market.cloth) and is_within(market, quota, result.segments)
+  claim is_unbeaten(market, quota, result.merit)
+
   merits = best_merits(market, quota)
   var segments = List<Segment>(), mark = 0, used = 0
   while mark < last_mark(market.cloth) {
+    invariant 0 <= mark <= last_mark(market.cloth) and has_used(market, quota, segments, mark, used)
+    invariant is_begun(market.cloth, segments, position(market.cloth, mark))
+    invariant is_within(market, quota, segments)
+    invariant merits[0][0] - merits[mark][used]
+      <= cutting.total(segments) * kurus_merit + mark * most_for_ties
+
     step = best_step(market, quota, merits, mark, used)
     segments.push(Segment {
       from: position(market.cloth, mark),
@@ -159,6 +228,14 @@ fn best_with(market: Market, quota: Quota?) -> Found {
     (mark, used) = (step.to, step.used)
   }
 
+  prove every other: List<Segment> {
+    if is_cutting(market.cloth, other) and is_within(market, quota, other) {
+      cutting.total(other) * kurus_merit <= merits[0][0]
+    }
+  } by {
+    none_is_better(market, quota, merits, other, other.size)
+  }
+
   Found { segments, merit: merits[0][0] }
 }
 
@@ -167,8 +244,16 @@ data Step { to: Int, offer: Offer?, used: Int }
 
 // Finds the first segment that `merits[from][used]` came from.
 fn best_step(market: Market, quota: Quota?, merits: Merits, from: Int, used: Int) -> Step {
+  proved require market.is_valid() and are_best_from(market, quota, merits, 0)
+  proved require 0 <= from < last_mark(market.cloth) and 0 <= used < row_size(quota, from)
+  claim is_possible(market, quota, merits, from, used, result)
+
   best = merits[from][used]
   for to in from + 1..merits.size {
+    invariant every tried in from + 1..to {
+      not is_reached(market, quota, merits, from, tried, used, best)
+    }
+
     (length, marks) = (market.length(from, to), to - from)
     if quota is some(it)
         and used < market.room(it, from, to)
@@ -177,12 +262,15 @@ fn best_step(market: Market, quota: Quota?, merits: Merits, from: Int, used: Int
     }
 
     if market.merit(from, to) + merits[to][used] == best {
-      (index, _) = best_offer(market.offers, length, market.tally.points_between(from, to))
+      (index, _) =
+        best_offer(market.offers, length, market.tally.points_between(market.cloth, from, to))
       return Step { to, offer: index.map(it => copy market.offers[it]), used }
     }
   }
 
-  panic("each merit comes from some step")
+  // Each merit came from one of those, so this is proved and not left to a guard.
+  prove false
+  never
 }
 
 // Returns the index of the offer that pays the most for a piece, and what it pays.
@@ -215,4 +303,10 @@ fn Tally.new(cloth: Cloth) -> Tally {
 }
 
 // A defect between the marks is in both lists, and any other is in just one.
-fn Tally.points_between(self, from: Int, to: Int) -> Int { @up_to[to] + @onward[from] - @total }
+fn Tally.points_between(self, cloth: Cloth, from: Int, to: Int) -> Int {
+  proved require @is_of(cloth) and 0 <= from < to <= last_mark(cloth)
+  claim result == cloth.points_between(position(cloth, from), position(cloth, to))
+
+  proof points_add_up(cloth.defects, position(cloth, from), position(cloth, to), cloth.length.units)
+  @up_to[to] + @onward[from] - @total
+}

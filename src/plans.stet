@@ -74,7 +74,10 @@ fn best_plan(
       and result.order_revision == db.order_revision(roll.fabric)
   }
 
-  claim if succeeds { rules.can_be_sold(db, roll.fabric, only_buyer_id, result.segments) }
+  claim if succeeds {
+    rules.can_be_sold(db, roll.fabric, only_buyer_id, result.segments)
+  }
+
   claim if succeeds { rules.keeps_to_orders(db, roll.cloth, result.segments) }
   claim if succeeds { rules.is_best(db, roll.fabric, result) }
 

@@ -107,7 +107,7 @@ pub type State {
   pub rolls: store.Table<Text, Roll, store.InMemory, RollIndexes> = store.Table(),  // by id
   pub buyers: store.Table<Text, Private<Buyer>> = store.Table(),                    // by id
   pub plans: store.Table<Text, Private<Plan>> = store.Table(),                      // by roll id
-  pub orders: Orders = store.Table(),  // by id
+  pub orders: Orders = store.Table(),                                               // by id
 
   // The key is the order's id and then the roll's.
   pub fills: store.Table<(Text, Text), Private<Fill>> = store.Table(),
@@ -122,7 +122,9 @@ pub type State {
   pub order_revisions: store.Table<Text, Int> = store.Table(),
 }
 
-pub fn State.order_revision(self, fabric: Str) -> Int { @order_revisions.get(name_key(fabric)) else 0 }
+pub fn State.order_revision(self, fabric: Str) -> Int {
+  @order_revisions.get(name_key(fabric)) else 0
+}
 
 // Stops the waiting plans for this fabric.
 pub fn State.revise_orders(edit self, fabric: Str) {
@@ -152,7 +154,17 @@ pub State is saved_state.Stored {
   // nothing is saved. `proved require` has `stet prove` show that no mutation can break it.
   fn rules(before: State, after: State, edit tx: saved_state.Tx) {
     // A new table won't compile until it's listed here.
-    State { names: _, rolls, buyers: _, plans: _, orders: _, fills: _, events: _, price_revision: _, order_revisions: _ } = after
+    State {
+      names: _,
+      rolls,
+      buyers: _,
+      plans: _,
+      orders: _,
+      fills: _,
+      events: _,
+      price_revision: _,
+      order_revisions: _,
+    } = after
 
     tx.guard_rule(
       "only an admin sets a name, and only a manager removes one",
@@ -166,8 +178,14 @@ pub State is saved_state.Stored {
     )
     tx.guard_rule("a roll isn't given another's number", has_own_numbers)
 
-    tx.guard_rule("an order isn't given another's number", rules.orders_have_own_numbers(before, after))
-    tx.guard_rule("an open order's buyer and grade are there", rules.open_orders_have_grades(before, after))
+    tx.guard_rule(
+      "an order isn't given another's number",
+      rules.orders_have_own_numbers(before, after),
+    )
+    tx.guard_rule(
+      "an open order's buyer and grade are there",
+      rules.open_orders_have_grades(before, after),
+    )
 
     kept_orders = tx.keeps_rule(
       "an order is kept, and so are the terms that it was filled or closed on",

@@ -93,7 +93,9 @@ view GradeFields(edit grade: Draft<Grade>, number: Int, is_only: Bool, on.remove
       <Icon name={icons.x}/>
     </button>
 
-    <label class="on-order"><input type="checkbox" checked={edit @grade.is_on_order_only}/> "On order only"</label>
+    <label class="on-order">
+      <input type="checkbox" checked={edit @grade.is_on_order_only}/> "On order only"
+    </label>
 
     // Buyers often quote points per 100 m, so this helps to catch a limit that's 100 times too big.
     if @grade.value() is some(whole) {

@@ -48,7 +48,9 @@ pub view OrderDialog(order: ListedOrder, buyers: List<ListedBuyer>, on.close) {
   <Dialog aria-label="Edit an order" on.close={on.close()}>
     <h2>"Edit order {order.terms.number}"</h2>
     if @is_filled {
-      <p class="muted">"It has {words.meters(order.filled)} filled, so only its price and its meters can be changed."</p>
+      <p class="muted">
+        "It has {words.meters(order.filled)} filled, so only its price and its meters can be changed."
+      </p>
     }
     <form
       edits={edit @draft}
@@ -67,7 +69,11 @@ pub view OrderDialog(order: ListedOrder, buyers: List<ListedBuyer>, on.close) {
   </Dialog>
 }
 
-view OrderFields(edit terms: Draft<OrderTerms>, buyers: List<ListedBuyer>, is_locked: Bool = false) {
+view OrderFields(
+  edit terms: Draft<OrderTerms>,
+  buyers: List<ListedBuyer>,
+  is_locked: Bool = false,
+) {
   live grades = buyers.first_where(it => it.id == @terms.buyer_id.text())?.terms.grades else []
 
   // A grade's id means something else to another buyer.
@@ -75,11 +81,23 @@ view OrderFields(edit terms: Draft<OrderTerms>, buyers: List<ListedBuyer>, is_lo
     if @grades.first() is some(grade) { @terms.grade_id.set(grade.id) }
   }
 
-  <Field label="Order number" value={edit @terms.number} required disabled={is_locked} autocomplete="off" autofocus/>
+  <Field
+    label="Order number"
+    value={edit @terms.number}
+    required
+    disabled={is_locked}
+    autocomplete="off"
+    autofocus
+  />
   <div>
     <label>
       "Buyer"
-      <select value={edit @terms.buyer_id} required disabled={is_locked} on.change={choose_first_grade()}>
+      <select
+        value={edit @terms.buyer_id}
+        required
+        disabled={is_locked}
+        on.change={choose_first_grade()}
+      >
         <option value="">"Choose a buyer"</option>
         for buyer in buyers { <option value={buyer.id}>{buyer.terms.name}</option> }
       </select>

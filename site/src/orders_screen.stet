@@ -59,12 +59,21 @@ view OrdersScreen(edit page: Int = 1, edit page_size: Int = 25) at "/orders" in 
     label="Orders"
     empty={if @known_buyers.is_empty() { "Add a buyer first." } else { "There are no orders yet." }}
   >
-    view cell(order, field) { <OrderCell order={order} field={field} on.open={@edited = order} on.list={@opened = order}/> }
+    view cell(order, field) {
+      <OrderCell order={order} field={field} on.open={@edited = order} on.list={@opened = order}/>
+    }
   </data_table.Table>
   <data_table.Footer table={@table}/>
-  if @is_adding { <NewOrderDialog buyers={@known_buyers} on.close={@is_adding = false}/> }
+  if @is_adding {
+    <NewOrderDialog buyers={@known_buyers} on.close={@is_adding = false}/>
+  }
   if @edited is some(order) {
-    <OrderDialog key={order.id} order={@found.rows.first_where(it => it.id == order.id) else order} buyers={@known_buyers} on.close={@edited = none}/>
+    <OrderDialog
+      key={order.id}
+      order={@found.rows.first_where(it => it.id == order.id) else order}
+      buyers={@known_buyers}
+      on.close={@edited = none}
+    />
   }
   if @opened is some(order) {
     <AllRolls order={order} on.close={@opened = none}/>
@@ -93,15 +102,19 @@ view LatestRolls(order: ListedOrder, on.list) {
   <div>
     if order.roll_count == 0 { "–" }
     for filling in order.latest_rolls {
-      <div><RollLink filling={filling}/> <span class="muted">" {words.meters(filling.length)}"</span></div>
+      <div>
+        <RollLink filling={filling}/> <span class="muted">" {words.meters(filling.length)}"</span>
+      </div>
     }
     if order.roll_count > order.latest_rolls.size {
-      <button class="link" on.click={on.list()}>"All {order.roll_count.with_commas()} rolls"</button>
+      <button class="link" on.click={on.list()}>
+        "All {order.roll_count.with_commas()} rolls"
+      </button>
     }
   </div>
 }
 
-view RollLink(filling: Filling) {<a href="/rolls/{filling.roll_id}">{filling.number}</a>}
+view RollLink(filling: Filling) { <a href="/rolls/{filling.roll_id}">{filling.number}</a> }
 
 view AllRolls(order: ListedOrder, on.close) {
   live loaded = Server.orders.rolls(order.id)
@@ -115,7 +128,11 @@ view AllRolls(order: ListedOrder, on.close) {
     } else {
       <data_table.Table table={@table} label="Rolls">
         view cell(filling, field) {
-          if field == "number" { <RollLink filling={filling}/> } else { "{words.meters(filling.length)}" }
+          if field == "number" {
+            <RollLink filling={filling}/>
+          } else {
+            "{words.meters(filling.length)}"
+          }
         }
       </data_table.Table>
       <data_table.Footer table={@table}/>
@@ -130,13 +147,20 @@ view OrderButtons(order: ListedOrder, on.open) {
 
   fn close() {
     detail = "New plans won't sell to it, and it can't be changed or opened again."
-    if await dialog.confirm("Close order {@number}?", detail, accept: "Close for good", is_destructive: true) {
+    if await dialog.confirm(
+      "Close order {@number}?",
+      detail,
+      accept: "Close for good",
+      is_destructive: true,
+    ) {
       await Server.orders.close(@decision.seen)
     }
   }
 
   <span class="row-buttons">
     <button class="small" aria-label="Edit {@number}" on.click={on.open()}>"Edit"</button>
-    <button class="small ghost" aria-label="Close {@number}" on.click={await close()}>"Close"</button>
+    <button class="small ghost" aria-label="Close {@number}" on.click={await close()}>
+      "Close"
+    </button>
   </span>
 }

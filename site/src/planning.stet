@@ -111,7 +111,9 @@ view OutOfDate(plan: ShownPlan, on.replan: Text?) {
         :cloth_changed => "An inspector has changed the roll since it was made."
         :reopened => "An inspector has reopened the roll, and hasn't finished yet."
         :orders_changed => "The orders for this fabric have changed since it was made."
-        :overfills(order, left) => "Order {order} has {words.meters(left)} left, which is less than this plan gives it."
+        :overfills(
+          order, left,
+        ) => "Order {order} has {words.meters(left)} left, which is less than this plan gives it."
         else => "The buyers' grades have changed since it was made."
       }
     </p>
