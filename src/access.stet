@@ -8,7 +8,8 @@ import ./order { Fill, Order }
 import ./plan { Plan }
 import ./roles
 import ./roles { Role }
-import ./state { Buyer, Roll, RollSummary, State, name_key }
+import ./rules
+import ./state { Buyer, Roll, RollSummary, State, key_of_fabric }
 
 pub type Job = inspect | manage | administer
 
@@ -139,6 +140,12 @@ pub fn named_order(db: State, user: User, id: Str) -> Order {
   unseal(user, db.orders.get(id) else panic("an order is never deleted"))
 }
 
+// For an order that the roll's approved plan names.
+pub fn fill(db: State, user: User, order_id: Str, roll_id: Str) -> Fill {
+  permit(user, :manage)
+  unseal(user, db.fills.get((order_id, roll_id)) else panic("an approval fills its orders"))
+}
+
 pub fn fill_count(db: State, user: User, order_id: Str) -> Int {
   permit(user, :manage)
   db.fills.count_under(order_id)
@@ -153,8 +160,12 @@ pub fn fills(db: State, user: User, order_id: Str, limit: Int) -> List<(Text, Fi
 
 // The oldest comes first.
 pub fn open_order_ids(db: State, user: User, fabric: Str) -> List<Text> {
+  claim if succeeds {
+    every id: Text { result.has(id) == rules.is_open_for(db.orders, id, fabric) }
+  }
+
   permit(user, :manage)
-  db.orders.all_with_key(it => it.open_for_fabric, name_key(fabric)).keys()
+  db.orders.all_with_key(it => it.open_for_fabric, key_of_fabric(fabric) else return []).keys()
 }
 
 // The oldest of the grade's open orders.

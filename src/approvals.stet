@@ -8,20 +8,10 @@ import ./fills
 import ./history
 import ./plan { Plan, Signature, next_token }
 import ./plan_view { PlanToken }
-import ./rules
 import ./standing { Standing }
 import ./state { State, office }
 
 export mutation approve(user: User, edit db: State, edit tx: Tx, seen: Seen<PlanToken>) {
-  // The store's rules can't see what was asked for, and would be kept by refusing everything.
-  claim succeeds == (access.may(user.role, :manage) and is_waiting(old db, seen.value))
-  claim if succeeds {
-    db.rolls.row(seen.value.roll_id)?.stage is some(:approved(_))
-  }
-
-  claim db.rolls.differs_only_at(old db.rolls, seen.value.roll_id)
-  claim identical(db.plans, old db.plans)
-
   roll_id = seen.value.roll_id
   var roll = access.roll_to_plan(db, user, roll_id)
   if roll.stage is :approved(signature) {
@@ -35,19 +25,6 @@ export mutation approve(user: User, edit db: State, edit tx: Tx, seen: Seen<Plan
   roll.stage = :approved(Signature { user_id: tx.user_id, at: tx.now })
   db.rolls.put(roll_id, roll)
   history.log(edit db, edit tx, roll_id, :approved)
-}
-
-// The token names the roll's plan, which is up to date, fits its orders and hasn't been approved.
-spec fn is_waiting(db: State, seen: PlanToken) -> Bool {
-  roll = db.rolls.row(seen.roll_id) else return false
-  plan = rules.saved_plan(db, seen.roll_id) else return false
-  plan.token == seen.token
-    and roll.stage is :inspected
-    and plan.roll_revision == roll.revision
-    and plan.cloth == roll.cloth
-    and plan.price_revision == db.price_revision
-    and plan.order_revision == db.order_revision(roll.fabric)
-    and rules.fits_orders(db, plan.segments)
 }
 
 fn refusal(reason: Standing) -> Text? {

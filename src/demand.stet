@@ -12,29 +12,51 @@ pub data Demand { offers: List<Offer>, left: Left }
 // Orders come before free sales, and the oldest first, since that's how the planner breaks a tie.
 pub fn for_fabric(db: State, user: User, fabric: Str) -> Demand {
   claim if succeeds {
-    every offer in result.offers { rules.is_on_offer(db, fabric, offer) }
+    every offer: Offer {
+      result.offers.has(offer) == rules.is_offered(db.buyers, db.orders, fabric, offer)
+    }
   }
 
+  claim if succeeds { result.is_counted(db) }
+
+  Demand { offers, left } = from_orders(db, user, fabric)
+  Demand { offers: offers + free_offers(db, user), left }
+}
+
+spec fn Demand.is_counted(self, db: State) -> Bool {
+  every offer in @offers {
+    if offer.order is some(name) { @left.get(name.id) == rules.left_of(db.orders, name.id) }
+  }
+}
+
+fn from_orders(db: State, user: User, fabric: Str) -> Demand {
+  claim if succeeds { result.is_counted(db) }
   claim if succeeds {
     every offer: Offer {
-      if rules.is_on_offer(db, fabric, offer) { result.offers.has(offer) }
+      result.offers.has(offer)
+        == (offer.order is not none and rules.is_offered(db.buyers, db.orders, fabric, offer))
     }
   }
 
-  claim if succeeds {
-    every offer in result.offers {
-      if offer.order is some(name) { result.left.get(name.id) == rules.left_of(db, name.id) }
+  ids = access.open_order_ids(db, user, fabric)
+  var demand = Demand { offers: [], left: Map() }
+  for done, id in ids {
+    invariant demand.is_counted(db)
+    invariant every offer: Offer {
+      demand.offers.has(offer)
+        == (offer.order is some(name)
+          and ids[..done].has(name.id)
+          and rules.is_offered(db.buyers, db.orders, fabric, offer))
     }
-  }
 
-  var offers = List<Offer>(), left = Map<Text, Int>()
-  for id in access.open_order_ids(db, user, fabric) {
     order = access.order(db, user, id)
-    offers.push(offer_for(id, order, access.buyer(db, user, order.terms.buyer_id)) else continue)
-    left[id] = order.left().units
+    demand.offers.push(
+      offer_for(id, order, access.buyer(db, user, order.terms.buyer_id)) else continue
+    )
+    demand.left[id] = order.left().units
   }
 
-  Demand { offers: offers + free_offers(access.buyers(db, user)), left }
+  demand
 }
 
 fn offer_for(id: Str, order: Order, buyer: Buyer) -> Offer? {
@@ -48,7 +70,25 @@ fn offer_for(id: Str, order: Order, buyer: Buyer) -> Offer? {
   }
 }
 
-fn free_offers(buyers: [(Text, Buyer)]) -> List<Offer> {
+fn free_offers(db: State, user: User) -> List<Offer> {
+  claim if succeeds {
+    every offer in result {
+      offer.order is none and rules.is_offered(db.buyers, db.orders, "", offer)
+    }
+  }
+
+  claim if succeeds {
+    every offer: Offer {
+      if offer.order is none and rules.is_offered(db.buyers, db.orders, "", offer) {
+        result.has(offer)
+      }
+    }
+  }
+
+  offers_from(access.buyers(db, user))
+}
+
+fn offers_from(buyers: [(Text, Buyer)]) -> List<Offer> {
   claim every offer: Offer {
     result.has(offer) == any (id, buyer) in buyers {
       id == offer.buyer_id

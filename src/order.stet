@@ -2,8 +2,8 @@
 import server/private_rows { Private }
 import server/store
 import ../share/grade { Price }
-import ../share/units { Meters }
-import ./state { name_key }
+import ../share/units { Length, Meters }
+import ./state { key_of_fabric, name_key }
 
 pub type OrderNumber = Text where not it.is_blank(), "Enter a number."
 
@@ -29,11 +29,13 @@ pub data Order { terms: OrderTerms, filled: Meters = 0, closed_as: Names? = none
   where 0 <= filled <= terms.wanted
 
 pub fn Order.is_open(self) -> Bool { @closed_as is none }
+
 pub fn Order.left(self) -> Meters { @terms.wanted - @filled }
 
 // What one approved roll gives to an order.
-pub data Fill { order_id: Text, length: Meters }
+pub data Fill { order_id: Text, length: Length }
 
+pub type Fills = store.Table<(Text, Text), Private<Fill>>
 pub type Orders = store.Table<Text, Private<Order>, store.InMemory, OrderIndexes>
 
 // `stage` is 0 for a closed order, and 1 for an open one. A grade's key begins with its buyer's id.
@@ -50,7 +52,7 @@ pub OrderIndexes is store.Indexes<Text, Private<Order>> {
     @number.add(name_key(order.terms.number))
     @stage.add(if order.is_open() { 1 } else { 0 })
     if not order.is_open() { return }
-    @open_for_fabric.add(name_key(order.terms.fabric))
+    if key_of_fabric(order.terms.fabric) is some(key) { @open_for_fabric.add(key) }
     @open_for_grade.add((order.terms.buyer_id, order.terms.grade_id))
   }
 }

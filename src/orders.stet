@@ -7,7 +7,7 @@ import server/private_rows { Private }
 import ../share/units { Meters }
 import ./access
 import ./order { Names, Order, OrderTerms }
-import ./state { State, name_key, office }
+import ./state { State, key_of_fabric, name_key, office }
 
 // What the decision to close an order depends on.
 pub data OrderVersion { id: Text, terms: OrderTerms, filled: Meters }
@@ -75,8 +75,10 @@ fn fillings(db: State, user: User, order_id: Str, limit: Int) -> List<Filling> {
 // The rolls' fabrics, each as it was first spelled.
 export query fabrics(user: User, db: State) -> List<Text> {
   var by_key = Map<Text, Text>()
-  for fabric in access.fabrics(db, user) { _ = by_key.get_or_insert(name_key(fabric), fabric) }
-  by_key.retain((key, _) => not key.is_empty())
+  for fabric in access.fabrics(db, user) {
+    _ = by_key.get_or_insert(key_of_fabric(fabric) else continue, fabric)
+  }
+
   by_key.values().sorted_by(name_key)
 }
 
@@ -134,9 +136,9 @@ fn present_names(db: State, user: User, terms: OrderTerms) -> Names {
 }
 
 fn check_terms(db: State, user: User, own_id: Str, terms: OrderTerms) {
-  // A lone accent counts as the same as no text, and so would match a roll with no fabric.
+  // Some text that isn't blank, such as a lone accent, still counts as the same as none.
   if name_key(terms.number).is_empty() { fail calls.invalid("Enter a number.", field: "number") }
-  if name_key(terms.fabric).is_empty() { fail calls.invalid("Enter a fabric.", field: "fabric") }
+  if key_of_fabric(terms.fabric) is none { fail calls.invalid("Enter a fabric.", field: "fabric") }
   for id in db.orders.all_with_key(it => it.number, name_key(terms.number)).keys() {
     if id != own_id {
       taken = access.order(db, user, id).terms.number

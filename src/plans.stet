@@ -71,15 +71,18 @@ fn best_plan(
       and result.roll_revision == roll.revision
       and result.cloth == roll.cloth
       and result.price_revision == db.price_revision
-      and result.order_revision == db.order_revision(roll.fabric)
+      and result.order_revision == rules.revision_of(db, roll.fabric)
   }
 
   claim if succeeds {
-    rules.can_be_sold(db, roll.fabric, only_buyer_id, result.segments)
+    rules.is_within_orders(db.orders, roll.cloth, result.segments)
   }
 
-  claim if succeeds { rules.keeps_to_orders(db, roll.cloth, result.segments) }
-  claim if succeeds { rules.is_best(db, roll.fabric, result) }
+  claim if succeeds {
+    rules.are_offered(db.buyers, db.orders, roll.fabric, only_buyer_id, result.segments)
+  }
+
+  claim if succeeds { rules.is_best(db.buyers, db.orders, roll.fabric, result) }
 
   bidders = bidders_for(db, user, only_buyer_id)
   Demand { offers, left } = demand.for_fabric(db, user, roll.fabric)

@@ -1,14 +1,19 @@
 // What every change to the saved data has to keep to. `State.rules` puts these into force, and
 // rules.tests breaks each one on purpose.
+part proofs/rules
+
 import server/private_rows { Private }
+import server/store
 import ../share/cloth { Cloth }
 import ../share/grade { Grade }
 import ./access
 import ./cutting
 import ./cutting { Offer, Segment }
-import ./order { Order, OrderTerms }
+import ./order { Fill, Fills, Order, OrderTerms, Orders }
 import ./plan { Plan, Signature }
-import ./state { Roll, State, name_key }
+import ./state { Buyer, Roll, State, key_of_fabric, name_key }
+
+pub type Buyers = store.Table<Text, Private<Buyer>>
 
 // A name is removed when its invitation is deleted.
 pub fn names_keep_to_roles(before: State, after: State, rank: Int) -> Bool {
@@ -80,7 +85,7 @@ pub fn cloth_is_revised(before: State, after: State) -> Bool {
     now.revision > was.revision
       or (now.revision == was.revision
         and now.cloth == was.cloth
-        and name_key(now.fabric) == name_key(was.fabric))
+        and key_of_fabric(now.fabric) == key_of_fabric(was.fabric))
   })
 }
 
@@ -96,12 +101,16 @@ pub fn orders_are_revised(before: State, after: State) -> Bool {
     (_, was, now) => (now else 0) >= (was else 0),
   )
   only_go_up and after.orders.all_changes(before.orders, (id, _, _) => {
-    now = saved_order(after, id) else return false
-    was = saved_order(before, id) else return is_revised(before, after, now)
-    is_harmless =
-      now == Order { ..was, filled: now.filled } and (now.filled >= was.filled or not now.is_open())
-    is_harmless or (is_revised(before, after, was) and is_revised(before, after, now))
+    now = saved_order(after.orders, id) else return false
+    was = saved_order(before.orders, id) else return is_revised(before, after, now)
+    is_harmless(was, now) or (is_revised(before, after, was) and is_revised(before, after, now))
   })
+}
+
+fn is_harmless(was: Order, now: Order) -> Bool {
+  now.terms == was.terms
+    and now.closed_as == was.closed_as
+    and (now.filled >= was.filled or not now.is_open())
 }
 
 fn is_revised(before: State, after: State, order: Order) -> Bool {
@@ -118,17 +127,36 @@ pub fn new_plans_are_current(before: State, after: State, own: Signature) -> Boo
       and plan.price_revision == after.price_revision
       and plan.order_revision == after.order_revision(roll.fabric)
       and plan.made == own
-      and can_be_sold(after, roll.fabric, plan.only_buyer_id, plan.segments)
-      and keeps_to_orders(after, plan.cloth, plan.segments)
+      and can_be_sold(after.buyers, after.orders, roll.fabric, plan.only_buyer_id, plan.segments)
+      and keeps_to_orders(after.orders, plan.cloth, plan.segments)
   })
 }
 
 pub spec fn new_plans_are_best(before: State, after: State) -> Bool {
   every id: Text {
-    if new_plan(before, after, id) is some(plan) {
-      after.rolls.row(id) is some(roll) and is_best(after, roll.fabric, plan)
+    if saved_plan(after, id) is some(plan) {
+      (saved_plan(before, id) is some(was) and is_same_plan(was, plan))
+        or (after.rolls.row(id) is some(roll) and is_current_and_best(after, roll, plan))
     }
   }
+}
+
+// It may have another token.
+spec fn is_same_plan(was: Plan, now: Plan) -> Bool {
+  identical(now.cloth, was.cloth)
+    and identical(now.segments, was.segments)
+    and now.only_buyer_id == was.only_buyer_id
+    and now.roll_revision == was.roll_revision
+    and now.price_revision == was.price_revision
+    and now.order_revision == was.order_revision
+}
+
+spec fn is_current_and_best(db: State, roll: Roll, plan: Plan) -> Bool {
+  plan.roll_revision == roll.revision
+    and plan.price_revision == db.price_revision
+    and plan.order_revision == revision_of(db, roll.fabric)
+    and are_offered(db.buyers, db.orders, roll.fabric, plan.only_buyer_id, plan.segments)
+    and is_best(db.buyers, db.orders, roll.fabric, plan)
 }
 
 // For as long as a plan could be approved, it's still the best for the buyers and the orders as
@@ -142,68 +170,102 @@ pub spec fn current_plans_are_best(db: State) -> Bool {
 }
 
 spec fn is_best_while_current(db: State, roll: Roll, plan: Plan) -> Bool {
-  if plan.price_revision < db.price_revision or plan.roll_revision < roll.revision { return true }
-  plan.order_revision < db.order_revision(roll.fabric)
-    or (can_be_sold(db, roll.fabric, plan.only_buyer_id, plan.segments)
-      and is_best(db, roll.fabric, plan))
+  if plan.price_revision > db.price_revision or plan.roll_revision > roll.revision { return false }
+  if plan.roll_revision < roll.revision { return true }
+  if plan.order_revision > revision_of(db, roll.fabric) { return false }
+  plan.price_revision < db.price_revision
+    or plan.order_revision < revision_of(db, roll.fabric)
+    or is_current_and_best(db, roll, plan)
 }
 
-pub proof fn new_state_is_valid() { claim current_plans_are_best(State {}) }
+pub proof fn new_state_is_valid() {
+  claim current_plans_are_best(State {}) and fills_are_exact(State {})
+}
 
-pub spec fn is_best(db: State, fabric: Str, plan: Plan) -> Bool {
+pub spec fn is_best(buyers: Buyers, orders: Orders, fabric: Str, plan: Plan) -> Bool {
+  opaque
   every other: List<Segment> {
-    if cutting.is_cutting(plan.cloth, other)
-        and can_be_sold(db, fabric, plan.only_buyer_id, other)
-        and keeps_to_orders(db, plan.cloth, other) {
+    if is_rival(buyers, orders, fabric, plan, other) {
       cutting.total(other) <= cutting.total(plan.segments)
     }
   }
 }
 
-pub fn can_be_sold(db: State, fabric: Str, only_buyer_id: Text?, segments: [Segment]) -> Bool {
+// The plan could have had these segments instead.
+spec fn is_rival(
+  buyers: Buyers,
+  orders: Orders,
+  fabric: Str,
+  plan: Plan,
+  other: [Segment],
+) -> Bool {
+  cutting.is_cutting(plan.cloth, other)
+    and are_offered(buyers, orders, fabric, plan.only_buyer_id, other)
+    and is_within_orders(orders, plan.cloth, other)
+}
+
+fn can_be_sold(
+  buyers: Buyers,
+  orders: Orders,
+  fabric: Str,
+  only_buyer_id: Text?,
+  segments: [Segment],
+) -> Bool {
+  claim result == are_offered(buyers, orders, fabric, only_buyer_id, segments)
+
   segments.all(segment => {
     sold = segment.offer else return true
-    is_on_offer(db, fabric, sold) and (only_buyer_id is none or only_buyer_id == sold.buyer_id)
+    is_on_offer(buyers, orders, fabric, sold)
+      and (only_buyer_id is none or only_buyer_id == sold.buyer_id)
   })
 }
 
-// This doesn't ask `demand.for_fabric`, so that a slip there can't be in both.
-pub fn is_on_offer(db: State, fabric: Str, offer: Offer) -> Bool {
-  buyer = inside(db.buyers.get(offer.buyer_id) else return false)
+// These don't ask `demand.for_fabric`, so that a slip there can't be in both.
+fn is_on_offer(buyers: Buyers, orders: Orders, fabric: Str, offer: Offer) -> Bool {
+  claim result == is_offered(buyers, orders, fabric, offer)
+
+  if not has_present_terms(buyers, orders, offer) { return false }
+  order = saved_order(orders, (offer.order else return true).id) else return false
+  key_of_fabric(fabric) is some(key) and key_of_fabric(order.terms.fabric) == key
+}
+
+fn has_present_terms(buyers: Buyers, orders: Orders, offer: Offer) -> Bool {
+  buyer = inside(buyers.get(offer.buyer_id) else return false)
   if buyer.is_paused or buyer.name != offer.buyer { return false }
   name = offer.order else return buyer.grades.has(offer.grade) and not offer.grade.is_on_order_only
-  order = saved_order(db, name.id) else return false
+  order = saved_order(orders, name.id) else return false
   grade = buyer.grades.first_where(it => it.id == order.terms.grade_id) else return false
   order.is_open()
-    and name_key(order.terms.fabric) == name_key(fabric)
     and order.terms.number == name.number
     and order.terms.buyer_id == offer.buyer_id
     and offer.grade == Grade { ..grade, price: order.terms.price }
 }
 
 // In centimeters.
-pub fn left_of(db: State, order_id: Str) -> Int {
-  order = saved_order(db, order_id) else return 0
+pub fn left_of(orders: Orders, order_id: Str) -> Int {
+  order = saved_order(orders, order_id) else return 0
   order.terms.wanted.units - order.filled.units
 }
 
 // No order is given more than it has left.
-pub fn fits_orders(db: State, segments: [Segment]) -> Bool {
+pub fn fits_orders(orders: Orders, segments: [Segment]) -> Bool {
   segments.all(segment => {
     name = segment.offer?.order else return true
-    segments.sum(it => it.length_for(name.id)) <= left_of(db, name.id)
+    segments.sum(it => it.length_for(name.id)) <= left_of(orders, name.id)
   })
 }
 
 // Of the orders with less left than the roll's length, a plan serves one at most.
-pub fn keeps_to_orders(db: State, cloth: Cloth, segments: [Segment]) -> Bool {
-  first = segments.first_where(it => is_short(db, cloth, it))
-  fits_orders(db, segments)
-    and segments.all(it => not is_short(db, cloth, it) or it.offer == first?.offer)
+fn keeps_to_orders(orders: Orders, cloth: Cloth, segments: [Segment]) -> Bool {
+  claim result == is_within_orders(orders, cloth, segments)
+
+  first = segments.first_where(it => is_short(orders, cloth, it))
+  fits_orders(orders, segments)
+    and segments.all(it => not is_short(orders, cloth, it) or it.offer == first?.offer)
 }
 
-fn is_short(db: State, cloth: Cloth, segment: Segment) -> Bool {
-  segment.offer?.order is some(name) and left_of(db, name.id) < cloth.length.units
+fn is_short(orders: Orders, cloth: Cloth, segment: Segment) -> Bool {
+  segment.offer?.order is some(name) and left_of(orders, name.id) < cloth.length.units
 }
 
 // This doesn't ask `standing.of`, so that a slip there can't let an old plan through.
@@ -218,6 +280,38 @@ pub fn approved_plans_are_current(before: State, after: State) -> Bool {
       and plan.price_revision == after.price_revision
       and plan.order_revision == after.order_revision(roll.fabric)
   })
+}
+
+// An order's filled meters are exactly its pieces in approved plans. The next two rules check that
+// of each change, and this is what's proved.
+pub spec fn fills_are_exact(db: State) -> Bool {
+  (every order_id: Text {
+    every roll_id: Text {
+      filled_by(db.fills, order_id, roll_id) == approved_for(db, order_id, roll_id)
+    }
+  }) and are_added_up(db.orders, db.fills)
+}
+
+pub spec fn approved_for(db: State, order_id: Str, roll_id: Str) -> Int {
+  plan = saved_plan(db, roll_id) else return 0
+  if is_approved(db.rolls.row(roll_id)) { cutting.given(plan.segments, order_id) } else { 0 }
+}
+
+pub spec fn filled_by(fills: Fills, order_id: Str, roll_id: Str) -> Int {
+  if fills.row((order_id, roll_id)) is some(stored) { inside(stored).length.units } else { 0 }
+}
+
+pub spec fn are_added_up(orders: Orders, fills: Fills) -> Bool {
+  (every key: (Text, Text) {
+    if fills.row(key) is some(stored) { inside(stored).order_id == key.0 }
+  })
+    and every id: Text {
+      (saved_order(orders, id)?.filled.units else 0) == fills.sum(stored => length_for(stored, id))
+    }
+}
+
+spec fn length_for(stored: Private<Fill>, order_id: Str) -> Int {
+  if inside(stored).order_id == order_id { inside(stored).length.units } else { 0 }
 }
 
 // This could be broken by changing a fill, or by an approval or a withdrawal.
@@ -356,7 +450,7 @@ fn new_plan(before: State, after: State, roll_id: Str) -> Plan? {
 
 pub fn saved_plan(db: State, roll_id: Str) -> Plan? { inside(try db.plans.get(roll_id)) }
 
-pub fn saved_order(db: State, id: Str) -> Order? { inside(try db.orders.get(id)) }
+pub fn saved_order(orders: Orders, id: Str) -> Order? { inside(try orders.get(id)) }
 
 fn inside<T: Copy>(stored: Private<T>) -> T {
   copy (stored.read(private_rows.read_as(stored.owner)) else never)

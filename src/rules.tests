@@ -3,7 +3,7 @@
 import server/private_rows { Private }
 import server/saved_state
 import ../share/cloth { defect }
-import ../share/units { Meters }
+import ../share/units { Length, Meters }
 import ./cutting { OrderName, offer, piece, scrap }
 import ./history
 import ./history { Event }
@@ -329,7 +329,7 @@ test "a new plan serves at most one order that has less left than the roll" {
 }
 
 // Gives the order this many meters filled, and says that the roll fills this many, if any.
-fn fill(edit db: State, filled: Meters, by_roll: Meters?) {
+fn fill(edit db: State, filled: Meters, by_roll: Length?) {
   db.orders.put("e", Private(office, Order { ..open_order, filled }))
   db.fills.remove(("e", "1"))
   if by_roll is some(length) {
@@ -366,7 +366,7 @@ test "an approval fills an order with just its pieces, and nothing else does" {
 test "a withdrawal gives all the meters back, which makes a new revision" {
   var before = mill(approved, Plan { ..selling(for_e), token: "t" })
   fill(edit before, 30.5, 30.5)
-  (filled, by_roll, is_revised, rule) = each<(Meters, Meters?, Bool, Text?)>(
+  (filled, by_roll, is_revised, rule) = each<(Meters, Length?, Bool, Text?)>(
     (0, none, true, none),
     (0, none, false, "a change to an order makes a new revision of its fabric"),
     (30.5, 30.5, true, unmatched),

@@ -3,7 +3,9 @@ import server/backend { User }
 import ../share/units { Meters }
 import ./access
 import ./cutting
+import ./cutting { Segment }
 import ./plan { Plan }
+import ./rules
 import ./state { Roll, State }
 
 // A plan is up to date, or else this is the first reason why not.
@@ -23,7 +25,16 @@ pub fn of(db: State, user: User, plan: Plan, roll: Roll) -> Standing {
 
   // An approved plan's pieces are already among what's filled.
   if roll.stage is :approved(_) { return :current }
-  for id, centimeters in cutting.by_order(plan.segments) {
+  fit(db, user, plan.segments)
+}
+
+fn fit(db: State, user: User, segments: [Segment]) -> Standing {
+  claim if access.may(user.role, :manage) { succeeds }
+  claim if succeeds {
+    (result is :current) == rules.fits_orders(db.orders, segments)
+  }
+
+  for id, centimeters in cutting.by_order(segments) {
     order = access.named_order(db, user, id)
     if centimeters > order.left().units { return :overfills(order.terms.number, order.left()) }
   }

@@ -11,7 +11,7 @@ import ../share/grade { Grade, max_grades }
 import ../share/units { Meters }
 import ./access
 import ./history { Event }
-import ./order { Fill, Orders }
+import ./order { Fills, Orders }
 import ./plan { Plan, Signature }
 import ./roles { Role }
 import ./rules
@@ -46,7 +46,7 @@ pub fn Roll.with_cloth(self, take changed: Cloth) -> Roll {
 
 // Another spelling of the same fabric makes no difference to a plan.
 pub fn Roll.with_fabric(take self, take fabric: Fabric) -> Roll {
-  revision = if name_key(fabric) == name_key(@fabric) { @revision } else { @revision + 1 }
+  revision = if key_of_fabric(fabric) == key_of_fabric(@fabric) { @revision } else { @revision + 1 }
   Roll { ..self, fabric, revision }
 }
 
@@ -89,6 +89,12 @@ pub fn name_key(name: Str) -> Text {
   visible.words().list().join(" ")
 }
 
+// A roll whose fabric isn't given has no key, and so no order is for it.
+pub fn key_of_fabric(fabric: Str) -> Text? {
+  key = name_key(fabric)
+  if key.is_empty() { none } else { key }
+}
+
 pub type BuyerName = Text
   where not it.is_blank() and it.char_count() <= 60, "Enter a name of up to 60 characters."
 
@@ -110,7 +116,7 @@ pub type State {
   pub orders: Orders = store.Table(),                                               // by id
 
   // The key is the order's id and then the roll's.
-  pub fills: store.Table<(Text, Text), Private<Fill>> = store.Table(),
+  pub fills: Fills = store.Table(),
 
   // The key is the roll's id and then the event's, so each roll's are together and in order.
   pub events: store.Table<(Text, Text), Event> = store.Table(),
@@ -118,17 +124,20 @@ pub type State {
   // This goes up with each change to the buyers, so a plan can tell that its prices are old.
   pub price_revision: Int = 1,
 
-  // The same for each fabric's orders, by its `name_key`. Filling an order doesn't count.
+  // The same for each fabric's orders, by its key. Filling an order doesn't count.
   pub order_revisions: store.Table<Text, Int> = store.Table(),
 }
 
 pub fn State.order_revision(self, fabric: Str) -> Int {
-  @order_revisions.get(name_key(fabric)) else 0
+  claim result == rules.revision_of(self, fabric)
+
+  @order_revisions.get(key_of_fabric(fabric) else return 0) else 0
 }
 
-// Stops the waiting plans for this fabric.
+// Stops the waiting plans for an order's fabric.
 pub fn State.revise_orders(edit self, fabric: Str) {
-  @order_revisions.put(name_key(fabric), @order_revision(fabric) + 1)
+  key = key_of_fabric(fabric) else panic("an order has a fabric")
+  @order_revisions.put(key, @order_revision(fabric) + 1)
 }
 
 pub State is store.Tables
@@ -229,17 +238,15 @@ pub State is saved_state.Stored {
     )
     proved require kept_current
 
-    kept_fills = tx.keeps_rule(
+    tx.guard_rule(
       "each roll fills an order with just its pieces in an approved plan",
       rules.fills_match_plans(before, after),
     )
-    proved require kept_fills
 
-    kept_filled = tx.keeps_rule(
+    tx.guard_rule(
       "an order's filled meters are the sum of what its rolls fill",
       rules.filled_meters_add_up(before, after),
     )
-    proved require kept_filled
 
     kept_fixed = tx.keeps_rule(
       "an approved roll and its plan don't change",
@@ -296,11 +303,13 @@ pub State is saved_state.Stored {
     )
     proved require kept_new_plans
 
-    // No check could try every other cutting, so these two are proved and never run. Only the tests
-    // that break a rule on purpose skip the proofs.
+    // No check could try every other cutting or read every plan, so these are proved and never run.
+    // Only the tests that break a rule on purpose skip the proofs.
     if not tx.skips_proof {
-      proved require rules.new_plans_are_best(before, after)
-      proved require if rules.current_plans_are_best(before) { rules.current_plans_are_best(after) }
+      proved require if rules.fills_are_exact(before) { rules.fills_are_exact(after) }
+
+      // This requires that each new plan is the best, and shows that a waiting one stays so.
+      proof rules.best_plans_stay_best(before, after)
     }
   }
 }
