@@ -8,7 +8,9 @@ import ./approvals
 import ./buyers { Terms }
 import ./defects
 import ./main { play }
-import ./mill { add_buyer, add_roll, ege, finish, hole, open_mill, pazar, planning, record, shown }
+import ./mill {
+  add_buyer, add_roll, ege, finish, hole, open_desk, open_mill, pazar, planning, record, shown,
+}
 import ./order { OrderTerms }
 import ./orders
 import ./people { invited }
@@ -55,6 +57,29 @@ test "an inspector can't tell what a buyer pays, or how a roll will be cut" with
 
 fn third_buyer(price: Price) -> Terms {
   Terms { name: "Bursa", grades: [Grade { ..pazar.grades[0], price }] }
+}
+
+test "an inspector can't tell whether there's an order, or whether a roll fills it" with scenarios {
+  set_time_limit(5m)
+  two_worlds.run(play, worlds => {
+    desk = open_desk()
+    denim = OrderTerms { ..desk.terms("D-7", 500), fabric: "Denim" }
+    _ = worlds.secretly_either(
+      owner: desk.murat,
+      outsiders: [desk.elif, anonymous()],
+      () => desk.murat.post_call(Server.orders.add(desk.terms("E-1", 70))),
+      () => desk.murat.post_call(Server.orders.add(denim)),
+    )
+
+    roll = desk.roll("R-1", 50)
+    correct_a_defect(desk.elif, roll.roll_id)
+    try_each_decision(desk.elif, roll.roll_id)
+    roll.make_plan()
+    roll.approve()
+    roll.withdraw()
+    roll.make_plan()
+    roll.approve()
+  })
 }
 
 // These need the roll as it's saved, which the tests can't make up. It ends up as it was.

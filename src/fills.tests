@@ -2,23 +2,26 @@ import calls { Edit, Seen }
 import tasks
 import test_tabs { becomes_true, css }
 import extra/data_table { Query }
-import server/scenarios { kill, start }
+import server/scenarios { Call, kill, start }
 import ./approvals
 import ./buyers { Terms }
 import ./main { play }
 import ./mill { Desk, Lag, Mill, ege_on_order, hole, manager, open_desk, shown, start_after }
-import ./order { Names, OrderTerms }
+import ./order { Names, OrderTerms, Wanted }
 import ./output
 import ./overview
+import ./plans
+import ./rolls
 import ./orders
+import ./history
 
 with scenarios
 
 // Reads as "50.00 by R-1 50.00, 20.00 left".
 fn progress(desk: Desk, order_id: Str) -> Text {
   order = desk.order(order_id)
-  rolls = order.latest_rolls.map(it => " by {it.number} {it.length}")
-  "{order.filled}{rolls.join(" and")}, {order.left} left"
+  by_rolls = order.latest_rolls.map(it => " by {it.number} {it.length}")
+  "{order.filled}{by_rolls.join(" and")}, {order.left} left"
 }
 
 // E-1 wants 70 m, and R-1 has been approved for 50 of them.
@@ -164,6 +167,86 @@ test "an order isn't closed as full by a manager who hasn't seen a withdrawal" {
     seen = Seen.of(desk.order(id).version)
     first.withdraw()
     expect desk.murat.send(Server.orders.close(seen)) fails e and e.code == "changed_elsewhere"
+  })
+}
+
+test "nothing that an inspector is sent about an approved roll names its order" {
+  play(() => {
+    (desk, _, first) = partly_filled()
+    for reply in [
+      desk.elif.post_call(Server.rolls.one(first.roll_id)),
+      desk.elif.post_call(Server.history.of_roll(first.roll_id)),
+      desk.elif.post_call(Server.overview.list(Query {})),
+    ] {
+      expect reply.status() == 200 and not reply.body.contains("E-1")
+    }
+  })
+}
+
+// ## Managers acting at once
+
+type Act = approve | withdraw | replan | want_less | want_more | close
+
+// `target` picks one of three rolls, or of two orders.
+data Caller { act: Act, target: Lag, lag: Lag }
+
+// The call that a manager's screen would make now.
+fn call_for(desk: Desk, rolls: [Mill], order_ids: [Text], caller: Caller) -> Call {
+  (seen, order) =
+    (Seen.of(rolls[caller.target].plan().token), desk.order(order_ids[caller.target % 2]))
+  wanted: Wanted = if caller.act is :want_less { 45 } else { 200 }
+  match caller.act {
+    :approve => desk.murat.new_call(Server.approvals.approve(seen))
+    :withdraw => desk.murat.new_call(Server.approvals.withdraw(seen))
+    :replan => desk.murat.new_call(Server.plans.make(seen, none))
+    :want_less | :want_more => desk.murat.new_call(
+      Server.orders.change(order.id, Edit.of(order.terms, OrderTerms { ..order.terms, wanted }))
+    )
+    :close => desk.murat.new_call(Server.orders.close(Seen.of(order.version)))
+  }
+}
+
+// This goes by the cut lists that the page is sent.
+fn approved_for(rolls: [Mill], number: Str) -> Meters {
+  approved = rolls.map(roll => roll.plan()).filter(plan => plan.approved is not none)
+  approved.sum(plan => plan.parts.sum(part => if part.sale?.order == number {
+    part.to - part.from
+  } else {
+    0
+  }))
+}
+
+test "whatever managers do at once, orders match the approved plans, and a waiting plan is the best" (
+  rounds: [[Caller; 3]; 2],
+) {
+  set_time_limit(120s)
+  play(() => {
+    desk = open_desk()
+    order_ids = [desk.add_order("E-1", 100), desk.add_order("E-2", 55, 110)]
+    rolls = [desk.roll("R-1", 40), desk.roll("R-2", 40.5), desk.roll("R-3", 50)]
+    rolls[0].approve()
+    for callers in rounds {
+      pressed = callers.map(caller => call_for(desk, rolls, order_ids, caller))
+      replies = simulate(only: [], () => tasks.map_index(callers.size, i => {
+        start_after(callers[i].lag)
+        pressed[i].send()
+      }))
+
+      // A 500 would mean that a mutation let something through, and only a rule stopped it.
+      expect replies.all(reply => reply.status() < 500)
+      for order in order_ids.map(id => desk.order(id)) {
+        expect order.filled == approved_for(rolls, order.terms.number)
+        expect order.filled == order.latest_rolls.sum(it => it.length)
+          and order.filled <= order.terms.wanted
+      }
+    }
+
+    for roll in rolls {
+      waiting = roll.plan()
+      if waiting.approved is not none or waiting.standing is not :current { continue }
+      roll.make_plan()
+      expect roll.plan().worth <= waiting.worth
+    }
   })
 }
 

@@ -5,6 +5,8 @@ import server/scenarios
 import ../share/finding { Finding }
 import ./main { play_with }
 import ./mill { Mill, add_roll, finish, hole, inspector, open_mill, record }
+import ./order { OrderTerms }
+import ./orders
 import ./output { Period }
 import ./overview { max_query_bytes }
 
@@ -16,6 +18,16 @@ const roll_count = 100
 // Its approved rolls have 1.6 MB of notes, and their plans have the same again.
 fn old_mill() -> Mill {
   var mill = open_mill()
+  terms = OrderTerms {
+    number: "P-1",
+    buyer_id: mill.pazar_id,
+    grade_id: 1,
+    fabric: "Poplin",
+    price: 150,
+    wanted: 5_000,
+  }
+
+  _ = mill.murat.send(Server.orders.add(terms))
   noted = Finding { ..hole(1, 1), note: "🧵".repeat(200) }
   for number in 0..roll_count {
     mill.roll_id = add_roll(mill.elif, "Old {number}", 20)
@@ -48,6 +60,10 @@ test "every screen still works when the rolls and plans outgrow a request's memo
 
     expect murat.send(Server.plans.of_roll(roll_id))?.approved is not none
     expect murat.send(Server.buyers.list()).size == 2
+    order = murat.send(Server.orders.list(Query {})).rows[0]
+    expect order.roll_count == roll_count
+      and murat.send(Server.orders.rolls(order.id)).size == roll_count
+    expect murat.send(Server.orders.fabrics()) == ["Poplin"]
   })
 }
 
