@@ -1,12 +1,14 @@
 #!/usr/bin/env python3
 """Plans and approves the largest roll that's allowed, for 20 buyers with 12 grades each, on the
-built server. It checks the plan with arithmetic of its own, and that the plan outlasts a kill."""
+built server, and then again with 50 orders. It checks the plans with arithmetic of its own, that
+they outlast a kill, and that a roll of 300 m with 50 orders is planned within 3 seconds."""
 import http.client
 import json
 import os
 import random
 import subprocess
 import time
+from collections import Counter
 from decimal import Decimal
 
 PORT = int(os.environ["PORT"])
@@ -61,8 +63,29 @@ def add_buyers():
     return grades
 
 
-def add_roll():
-    roll_id = call("rolls/add", tag={"number": "R-1", "fabric": "", "length": LENGTH})
+def add_orders(fabric, roll_length):
+    """Ten of them want a little less than the roll, which is the slowest to plan, and pay more."""
+    buyers = call("buyers/list")
+    for number in range(50):
+        is_short = number % 5 == 0
+        call("orders/add", terms={
+            "number": f"{fabric} {number}",
+            "buyer_id": random.choice(buyers)["id"],
+            "grade_id": random.randrange(12),
+            "fabric": fabric,
+            "price": random.randint(400, 450) if is_short else random.randint(100, 400),
+            "wanted": roll_length - random.randint(1, 50) if is_short else 1_000_000,
+        })
+
+
+def add_clean_roll(fabric, length):
+    roll_id = call("rolls/add", tag={"number": fabric, "fabric": fabric, "length": length})
+    call("rolls/finish", seen=call("rolls/one", id=roll_id)["version"])
+    return roll_id
+
+
+def add_largest_roll():
+    roll_id = call("rolls/add", tag={"number": "R-1", "fabric": "Poplin", "length": LENGTH})
     for _ in range(1_000):
         at = random.randint(0, 99_800)
         finding = {
@@ -93,26 +116,55 @@ def check(plan, grades):
             )
             assert length >= grade["min_length"], part
             assert points <= Decimal(str(grade["max_points_per_meter"])) * length, part
-    assert at == LENGTH
+    assert at == plan["cloth"]["length"]
     assert plan["worth"] >= max(bid["worth"] for bid in plan["bids"]) > 0
+
+
+def approve_new_plan(roll_id, grades, name):
+    """Returns the plan, and how long it took to make."""
+    seen = (call("plans/of_roll", roll_id=roll_id) or {}).get("token", {"roll_id": roll_id, "token": ""})
+    began = time.monotonic()
+    call("plans/make", seen=seen, only_buyer_id=None)
+    took = time.monotonic() - began
+    print(f"{name}: planned in {took:.2f} s")
+    plan = call("plans/of_roll", roll_id=roll_id)
+    check(plan, grades)
+    call("approvals/approve", seen=plan["token"])
+    return plan, took
+
+
+def check_orders(plans):
+    given = Counter()
+    for plan in plans:
+        for part in plan["parts"]:
+            if number := (part.get("sale") or {}).get("order"):
+                given[number] += part["to"] - part["from"]
+    orders = call("orders/list", query={"page_size": 100})["rows"]
+    assert len(orders) == 100 and given
+    for order in orders:
+        assert order["filled"] == given[order["terms"]["number"]] <= order["terms"]["wanted"], order
 
 
 random.seed(1)
 server = start()
 try:
     call("account/sign_in", **ADMIN)
-    grades, roll_id = add_buyers(), add_roll()
-    began = time.monotonic()
-    call("plans/make", seen={"roll_id": roll_id, "token": ""}, only_buyer_id=None)
-    print(f"planned in {time.monotonic() - began:.2f} s")
-    plan = call("plans/of_roll", roll_id=roll_id)
-    check(plan, grades)
-    call("approvals/approve", seen=plan["token"])
+    grades, roll_id = add_buyers(), add_largest_roll()
+    free, _ = approve_new_plan(roll_id, grades, "the largest roll")
+    call("approvals/withdraw", seen=free["token"])
+    add_orders("Poplin", LENGTH)
+    plan, _ = approve_new_plan(roll_id, grades, "the largest roll, with 50 orders")
+    assert plan["worth"] > free["worth"]
+
+    add_orders("Denim", 300)
+    denim, took = approve_new_plan(add_clean_roll("Denim", 300), grades, "300 m, with 50 orders")
+    assert took < 3
 
     server.kill()
     server.wait()
     server = start()
     saved = call("plans/of_roll", roll_id=roll_id)
     assert saved["parts"] == plan["parts"] and saved["approved"]["name"] == "Admin"
+    check_orders([plan, denim])
 finally:
     server.kill()
