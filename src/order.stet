@@ -38,6 +38,9 @@ pub data Fill { order_id: Text, length: Length }
 pub type Fills = store.Table<(Text, Text), Private<Fill>>
 pub type Orders = store.Table<Text, Private<Order>, store.InMemory, OrderIndexes>
 
+// A number can be of any length, but an index's key can't, so it's found by how it begins.
+pub fn number_prefix(number: Str) -> Text { name_key(number).first_bytes(1_000) }
+
 // `stage` is 0 for a closed order, and 1 for an open one. A grade's key begins with its buyer's id.
 pub data OrderIndexes {
   number: store.Index<Text>,
@@ -49,7 +52,7 @@ pub data OrderIndexes {
 pub OrderIndexes is store.Indexes<Text, Private<Order>> {
   fn add_keys(edit self, _id: Text, stored: Private<Order>) {
     order = stored.read_for_index(@number)
-    @number.add(name_key(order.terms.number))
+    @number.add(number_prefix(order.terms.number))
     @stage.add(if order.is_open() { 1 } else { 0 })
     if not order.is_open() { return }
     if key_of_fabric(order.terms.fabric) is some(key) { @open_for_fabric.add(key) }

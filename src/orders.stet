@@ -6,7 +6,7 @@ import server/backend { Tx, User }
 import server/private_rows { Private }
 import ../share/units { Meters }
 import ./access
-import ./order { Names, Order, OrderTerms }
+import ./order { Names, Order, OrderTerms, number_prefix }
 import ./state { State, key_of_fabric, name_key, office }
 
 // What the decision to close an order depends on.
@@ -139,9 +139,9 @@ fn check_terms(db: State, user: User, own_id: Str, terms: OrderTerms) {
   // Some text that isn't blank, such as a lone accent, still counts as the same as none.
   if name_key(terms.number).is_empty() { fail calls.invalid("Enter a number.", field: "number") }
   if key_of_fabric(terms.fabric) is none { fail calls.invalid("Enter a fabric.", field: "fabric") }
-  for id in db.orders.all_with_key(it => it.number, name_key(terms.number)).keys() {
-    if id != own_id {
-      taken = access.order(db, user, id).terms.number
+  for id in db.orders.all_with_key(it => it.number, number_prefix(terms.number)).keys() {
+    taken = access.order(db, user, id).terms.number
+    if id != own_id and name_key(taken) == name_key(terms.number) {
       fail calls.invalid("There's already an order {taken}.", field: "number")
     }
   }

@@ -51,6 +51,14 @@ test "an order needs a number of its own, a fabric, and one of its buyer's grade
   })
 }
 
+test "numbers that are longer than an index's keys are told apart by their ends" {
+  play(() => {
+    (desk, long) = (open_desk(), "x".repeat(10_000))
+    _ = (desk.add_order("{long}a", 70), desk.add_order("{long}b", 70))
+    expect desk.add_order("{long}A", 70) fails e and e.field == "number"
+  })
+}
+
 test "a manager doesn't overwrite or close a colleague's change that they haven't seen" {
   play(() => {
     (desk, selin) = (open_desk(), manager("Selin"))

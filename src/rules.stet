@@ -9,7 +9,7 @@ import ../share/grade { Grade }
 import ./access
 import ./cutting
 import ./cutting { Offer, Segment }
-import ./order { Fill, Fills, Order, OrderTerms, Orders }
+import ./order { Fill, Fills, Order, OrderTerms, Orders, number_prefix }
 import ./plan { Plan, Signature }
 import ./state { Buyer, Roll, State, key_of_fabric, name_key }
 
@@ -41,9 +41,14 @@ pub fn prices_keep_to_roles(before: State, after: State, rank: Int) -> Bool {
 pub fn orders_have_own_numbers(before: State, after: State) -> Bool {
   after.orders.all_new_values(
     before.orders,
-    stored => name_key(inside(stored).terms.number),
-    key => after.orders.count_by(it => it.number, key) == 1,
+    stored => Text(inside(stored).terms.number),
+    number => orders_numbered(after.orders, number) == 1,
   )
+}
+
+fn orders_numbered(orders: Orders, number: Str) -> Int {
+  alike = orders.all_with_key(it => it.number, number_prefix(number)).values()
+  alike.count(stored => name_key(inside(stored).terms.number) == name_key(number))
 }
 
 // This could be broken by saving an order, or by changing a buyer.
