@@ -57,11 +57,11 @@ Each says what the program does today.
 - A roll is at most 1,000 m long, with at most 1,000 defects. A buyer has from 1 to 12 grades. There's no limit on the number of buyers.
 - The last piece may run to the roll's end, which isn't a cut, so on a 52.40 m roll it may end at 52.40 m. It's paid by its exact length, rounded down to the kuruş.
 - A grade that isn't on order only also sells freely: it takes any amount of any fabric, at its own price.
-- An order wants more than 0 and up to 1,000,000 m. Its price has a grade's limits, and its fabric a roll's. A paused buyer can be given one.
+- An order wants more than 0 and up to 1,000,000 m. Its price has a grade's limits, its fabric has a roll's, and its number has none. A paused buyer can be given one.
 - Correcting a roll's number, or only how its fabric is spelled, doesn't stop its waiting plan. Nor does saving an order unchanged.
 - An open order shows its buyer's and grade's present names, and a closed one those that they had when it was closed.
 - Closing an order is refused once if its terms or its filled meters have changed since the manager saw them.
-- The Orders page lists open orders before closed ones, and the newest first.
+- The Orders page lists open orders before closed ones, and the newest first. It names an order's three newest rolls, and lists the rest on request.
 - A cut costs nothing and wastes no cloth.
 - Roll numbers, order numbers, fabrics, buyers' names and a buyer's grades' names count as the same if they differ only in case, accents, invisible characters or the width of a gap. If two that are already saved count as the same, neither one's tag or terms can be edited until one is renamed.
 - An invitation is refused, at its name, if that counts as the same as another account's or waiting invitation's, disabled or not. People's names are compared as buyers' are. Two who already share a name keep working, and an invitation can be sent again under its own name. Each admin whom ADMIN_EMAIL adds is called Admin.

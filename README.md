@@ -1,6 +1,8 @@
 # Kesim
 
-A weaving mill's cutting planner. (*Kesim* is Turkish for "cutting".) Inspectors record each roll's defects, and managers enter what each buyer accepts and pays. Kesim finds the most valuable cuts, draws the pieces and the scrap for a manager to approve, and prints the cutting ticket. It also compares the buyers for each roll, keeps each roll's history, and adds up the approved plans.
+A weaving mill's cutting planner. (*Kesim* is Turkish for "cutting".) Inspectors record each roll's defects, and managers enter what each buyer accepts, pays and has ordered. Kesim finds the most valuable cuts, draws the pieces and the scrap for a manager to approve, and prints the cutting ticket. It also compares the buyers for each roll, shows which rolls fill each order, keeps each roll's history, and adds up the approved plans.
+
+**One limit on a plan:** of the orders that have less left than the roll's length, it serves one at most, whichever makes it worth the most. So a 60 m roll doesn't fill both an order of 20 m and one of 30 m. It may serve any number of larger orders.
 
 [NOTES.md](NOTES.md) has the rules, and the questions that the brief left open.
 
@@ -16,31 +18,34 @@ To check a change, run `stet prove --thorough` and `stet test --thorough --scrip
 
 ## What's proved
 
-**Cutting,** for every roll and every set of grades:
+**Cutting,** for every roll and every set of grades and orders:
 - A plan's pieces and scrap follow one another and add up to the roll's exact length, and every cut is at a whole meter.
 - Every piece is long enough for its grade, and within its points per meter.
 - A defect that crosses a cut counts fully on both sides, and so does a spot that's exactly on it. A longer one that only touches the cut counts on its own side alone.
+- An order's pieces together never exceed what it has left, and of the orders with less left than the roll's length, one is served at most.
 - No other cutting that keeps those rules is worth more than the planner's.
 
 **What's saved,** for every mutation, including any that's added later:
-- A new plan is for the roll's present cloth. It sells only the present grades of buyers who aren't paused, and a plan for one buyer sells only to them. No other cutting for those grades is worth more. All of that stays true for as long as the plan can be approved.
-- A roll is approved only if its inspection is finished, and its plan was made from its present defects and length, with no change to those or to the buyers since.
+- A new plan is for the roll's present cloth. It sells only to buyers who aren't paused, and a plan for one buyer only to them. Each piece is a free sale of a present grade that isn't on order only, or is for an open order for the roll's fabric, under its present grade and at the order's price. No other cutting that keeps the rules above is worth more. All of that stays true for as long as the plan can be approved, though other rolls fill its orders meanwhile. The limit of one nearly full order is only proved of a plan when it's made.
+- A roll is approved only if its inspection is finished, and its plan was made from its present defects, length and fabric, with no change to those or to the buyers since. Nor has an order for that fabric been added, changed or closed since, or an open one given meters back.
+- An order's filled meters are exactly its pieces in approved plans, roll by roll.
+- An order is never deleted or opened again, and a closed one only has meters given back. Once an order has meters filled, only its price and its meters can be edited.
 - A plan and an approval are each signed with who made them and when.
 - An approved roll and its plan don't change until the approval is withdrawn.
 - A withdrawal or a change of plan replaces the plan's token, by which a decision names it.
 - A roll that has a plan isn't deleted, and nor is a plan.
 - Only an admin deletes a roll whose history has someone else's entry or a finished inspection. Finishing an inspection always leaves such an entry.
 - Adding or changing a roll or its plan adds an entry to the roll's history, with who did it and when. An entry is never changed, and only goes when its roll does.
-- Only an inspector or an admin changes what's recorded about a roll. Only a manager or an admin changes a buyer, a plan or an approval.
+- Only an inspector or an admin changes what's recorded about a roll. Only a manager or an admin changes a buyer, an order, a plan or an approval.
 
 **Accounts.** Only an admin's call invites someone, sends an invitation again or enables an account, and nobody joins by themselves. That leaves out "Forgot your password?", by which anyone can have a new link mailed to a waiting invitation's address. It's only tested that this revives no expired invitation or disabled account.
 
-**Approving.** The app accepts an approval exactly when a manager or an admin sends the token of an up-to-date plan that's waiting, and it approves just that roll. It accepts a withdrawal exactly when they send the token of the plan that's approved now, and it unlocks just that roll. A new plan replaces only the one that the manager named, and is for the buyer whom they chose.
+**Approving.** The app accepts an approval exactly when a manager or an admin sends the token of an up-to-date plan that's waiting and whose pieces fit what its orders have left, and it approves just that roll. It accepts a withdrawal exactly when they send the token of the plan that's approved now, and it unlocks just that roll. A new plan replaces only the one that the manager named, and is for the buyer whom they chose.
 
 **What the page is sent:**
-- The parts in the cut list, the drawing and the ticket are the saved plan's, in order, each with its own number, buyer, grade, price, points and value. They cover the roll exactly, no piece has more points than it's shown to allow, and the plan's value and meters sold are their sums. They come with that plan's token.
+- The parts in the cut list, the drawing and the ticket are the saved plan's, in order, each with its own number, buyer, grade, order, price, points and value. They cover the roll exactly, no piece has more points than it's shown to allow, and the plan's value and meters sold are their sums. They come with that plan's token.
 - The output's figures are the sums of the saved plans of the rolls that were found for its period. Each buyer's grade has one row, with just its own pieces. The rows add up to the value, and with the scrap, to the cloth.
-- No query's reply or refusal to an inspector depends on the saved buyers or plans. That covers the queries listed in src/privacy.stet, which today are all that an inspector can reach.
+- No query's reply or refusal to an inspector depends on the saved buyers, orders or plans. That covers the queries listed in src/privacy.stet, which today are all that an inspector can reach.
 
 On the page, it's proved that a drawing's strips cover the roll exactly, at one scale.
 
@@ -52,39 +57,50 @@ On the page, it's proved that a drawing's strips cover the roll exactly, at one 
 ## What's checked at run time
 
 - That a plan's new token has never been its token before. Each has to sort after the last, and a save is refused if it doesn't.
-- That no roll is given another's number, and that only an admin sets anyone's name.
+- That an order never has more filled than it wants, and that an open order's buyer and grade are there.
+- That no roll or order is given another's number, and that only an admin sets anyone's name.
 - That a defect lies on its roll and scores from one to four points, and the other limits on what's entered.
 - The rules under "What's saved" are checked on every save as well, except that a plan is the best.
 
-The compiler checks that, apart from the server's own rules, only one function can read a saved buyer or plan. It's proved to refuse anyone below a manager. The compiler also checks that only the proved functions invite or enable, and that the ways to add an account that package.stet lists go unused. ADMIN_EMAIL still adds an admin.
+The compiler checks that, apart from the server's own rules, only one function can read a saved buyer, order or plan. It's proved to refuse anyone below a manager. That leaves out the keys that orders are found by, such as their numbers and fabrics, which the proof about an inspector's queries covers. The compiler also checks that only the proved functions invite or enable, and that the ways to add an account that package.stet lists go unused. ADMIN_EMAIL still adds an admin.
 
 ## What's only tested
 
-- That ties go to the fewest cuts. The planner is compared with trying every way to cut short rolls.
-- Which plans count in the output's period, what a roll is worth uncut, the comparison of buyers, and the list of rolls.
+- How ties are broken: most to a nearly full order, the fewest cuts, an order before a free sale, and the older order first. For the first two, the planner is compared with trying every way to cut and sell short rolls.
+- That other fabrics' plans stand when an order changes, and that saving one unchanged stops nothing.
+- Which plans count in the output's period, what a roll is worth uncut, the comparison of buyers, the list of rolls, and what the Orders page is sent.
 - That valid requests other than an approval or a withdrawal are accepted, and save what was asked for.
-- That nobody overwrites a colleague's change to a roll, a defect or a buyer's terms, and that a late Finish or Reopen doesn't undo a newer one.
-- Which names count as the same, that no two buyers share one, and that no invitation takes someone else's.
+- That nobody overwrites a colleague's change to a roll, a defect, a buyer's terms or an order, and that a late Finish or Reopen doesn't undo a newer one.
+- Which names, numbers and fabrics count as the same, that no two buyers share one, and that no invitation takes someone else's.
 - Who is offered "Delete roll", Enable and the invitation form, and that a refused invitation sends no mail.
 - That a history's entry describes its change rightly.
-- That no mutation tells an inspector a price or a cut, or copies one to where they can read it, and that strangers get nothing.
+- That no mutation tells an inspector a price, a cut or anything about an order, or copies one to where they can read it, and that strangers get nothing.
 - The rest of the page: the drawings, the figures, the tables and the ticket, and that Approve sends the token of the plan on the screen.
-- People acting at once. Five races are run with generated timing. One compares three callers with a model in which they take turns. Another test sends each of a roll's decisions late, after a colleague's.
+- People acting at once. Seven races are run with generated timing. One compares three callers with a model in which they take turns, and in another three calls at a time approve, withdraw, plan and change orders. Another test sends each of a roll's decisions late, after a colleague's.
 - Lost replies, crashes and restarts.
-- The largest roll, of 1,000 defects, with 240 grades on offer.
+- The largest roll, of 1,000 defects, with 240 grades and 50 orders on offer, and that a 300 m roll with 50 orders is planned within 3 s.
 - That each screen works when the rolls outgrow a request's memory, and that a long search can't tie up the server. With 80,000 approved rolls, the list took 0.05 s and the output 0.13 s.
 
 ## How long planning takes
 
-There's no limit on buyers, but other saves wait while a roll is planned, and a plan that needs over 10 s is refused. These times were measured with 12 grades for each buyer.
+There's no limit on buyers or orders, but other saves wait while a roll is planned, and a plan that needs over 10 s is refused. These times were measured with 12 grades for each buyer, and no orders.
 
 | Buyers | 100 m, with 20 defects | 1,000 m, with 1,000 defects |
 |-:|-:|-:|
-| 20 | 0.01 s | 0.6 s |
-| 100 | 0.04 s | 3 s |
-| 300 | 0.11 s | 9 s |
-| 350 | 0.14 s | refused |
-| 600 | 0.25 s | refused |
+| 20 | 0.01 s | 0.4 s |
+| 100 | 0.03 s | 2.2 s |
+| 300 | 0.10 s | 7 s |
+| 350 | 0.12 s | 8.5 s |
+| 600 | 0.23 s | refused |
+
+Each order with less left than the roll's length adds a search of its own, which is slowest when it has almost that much left. These times are for that case, with 20 buyers and 50 orders for the roll's fabric. On a clean roll of 1,000 m, about 70 such orders reach the limit of 10 s.
+
+| Orders with less left than the roll | 300 m, clean | 1,000 m, with 1,000 defects | 1,000 m, clean |
+|-:|-:|-:|-:|
+| 0 | 0.07 s | 0.5 s | 0.6 s |
+| 10 | 0.10 s | 1.3 s | 2 s |
+| 25 | 0.15 s | 2.4 s | 4 s |
+| 50 | 0.25 s | 4.4 s | 7.3 s |
 
 ## Reading the code
 
@@ -92,13 +108,15 @@ There's no limit on buyers, but other saves wait while a roll is planned, and a 
 |-|-|
 | share/cloth.stet, share/grade.stet | How defects count, and what a grade accepts and pays |
 | src/cutting.stet, src/planner.stet | What a sound cutting is, and how the best is found. src/proofs/ has the lemmas |
+| src/order.stet, src/demand.stet, src/fills.stet | What an order is, what a roll can be sold as, and how an approval fills its orders |
+| src/standing.stet | Whether a plan can still be approved |
 | src/state.stet, src/rules.stet, src/access.stet | What's saved, how it may change, and who may do what |
-| src/decisions.stet | The proofs of what a withdrawal and a new plan may replace |
+| src/decisions.stet | The proofs of what an approval, a withdrawal and a new plan do with the plan that's named |
 | src/plan_view.stet, src/output.stet, src/privacy.stet | What a manager reads, and the proof that an inspector can't |
 | src/routes.stet | The files whose queries and mutations the page calls |
 | site/src/app.stet | The page's screens |
 
-The page uses Stet's look, data tables, dialogs, tabs, menus, toasts, tooltips and icons. It leaves out extra/zoomable, because a long roll is wrapped into strips instead, which show all of it at once and can be printed. It leaves out the combobox too, since its only choices are among a few fixed options.
+The page uses Stet's look, data tables, dialogs, tabs, menus, toasts, tooltips, icons and, to suggest a fabric, the combobox. It leaves out extra/zoomable, because a long roll is wrapped into strips instead, which show all of it at once and can be printed. An order's buyer and grade are plain selects, since a mill has few.
 
 ## Putting it online
 Stet's pages are experimental, and `stet doc KNOWN.pages` lists their known bugs.
