@@ -3,8 +3,7 @@
 ## Open questions
 Each says what the program does today.
 
-1. **Should a waiting plan be stopped if other approvals leave two of its orders with less than the roll's length?** It isn't, so long as its pieces fit. The limit of one such order applies when a plan is made.
-2. **Should an older order with plenty left come before a newer one that's nearly full, at the same price?** It doesn't. Giving most to the nearly full order comes first, and age only decides what's still tied.
+1. **Should an inspector be suggested the open orders' fabrics?** They aren't, because an inspector learns nothing about any order, and a suggestion would show which fabrics are on order, and when an order is added or closed. So an inspector types a fabric's first roll unaided, and can still misspell it. Managers and admins are suggested both.
 
 ## Rules that always hold
 
@@ -38,19 +37,25 @@ Each says what the program does today.
 - A manager replaces only the plan that they were shown.
 - A plan is made from the present grades of the buyers who aren't paused, and their open orders for the roll's fabric. A grade that's on order only sells to nothing but an order. A plan for one buyer sells only to them.
 - A piece for an order meets its grade's present length and points, and fetches the order's price. An order's pieces together never exceed what it has left.
-- Of the orders with less left than the roll's length, a plan serves one at most.
+- Of the orders that are nearly full when a plan is made, which means that they have less left than the roll's length, it serves one at most.
+- At one price, a nearly full order comes before an older one.
 - For the same buyers and these rules, no cutting is worth more than a plan that can be approved.
 
 ### Approval
 - A manager can't approve a plan if an inspector has since changed the roll's defects or its length, or corrected its fabric to a different one, even if they were changed back.
 - A manager can't approve a plan if the buyers or their grades have changed since. An approved plan keeps the prices that it was approved at.
 - Nor if an order for the roll's fabric has since been added, changed or closed, or an open one has been given meters back. An order that moves to another fabric counts for both.
-- A waiting plan reserves nothing. Another roll's approval stops it only if its pieces no longer fit, and the page and the refusal then name the order and what's left.
+- A waiting plan reserves nothing. Another roll's approval stops it only if its pieces no longer fit, and the page and the refusal then name the order and what's left. While they fit it stands, however many of its orders have become nearly full.
 - Approving fills the orders. Withdrawing gives the meters back, even to a closed order, which stays closed.
 - A manager approves only the plan that they were shown, and only for a roll whose inspection is finished.
 - An approval is signed by whoever gave it.
 - An approved roll and its plan don't change until a manager withdraws the approval, so a defect that's found late needs a withdrawal first.
 - An approval that was sent before a withdrawal can't undo it.
+
+### Suggested fabrics
+- No fabric is suggested twice, however it has been spelled, and a blank one never is.
+- Picking a suggestion saves exactly what typing it would, and text that's typed is never replaced unasked.
+- What an inspector is suggested, and how it's spelled, depends on the rolls alone.
 
 ## Other rules
 - Lengths are in meters, to the centimeter, and money is in Turkish lira.
@@ -64,6 +69,9 @@ Each says what the program does today.
 - The Orders page lists open orders before closed ones, and the newest first. It names an order's three newest rolls, and lists the rest on request.
 - A cut costs nothing and wastes no cloth.
 - Roll numbers, order numbers, fabrics, buyers' names and a buyer's grades' names count as the same if they differ only in case, accents, invisible characters or the width of a gap. If two that are already saved count as the same, neither one's tag or terms can be edited until one is renamed.
+- The forms that add or edit a roll or an order suggest the fabrics that are in use now: those of the rolls and, for a manager or an admin, of the open orders. Each is spelled as on the oldest of those orders, or else as on the oldest roll.
+- Typing narrows the suggestions to those that contain the text, whatever its case or accents, and the first 20 are shown in alphabetical order. Until something is typed, the fabric that a roll already has doesn't narrow them, so a misspelled one can be corrected by a pick.
+- A suggestion is picked by mouse or keyboard, which fills the field and doesn't send the form. Any other fabric can be typed, a roll may have none, and the forms work if the suggestions fail to load.
 - An invitation is refused, at its name, if that counts as the same as another account's or waiting invitation's, disabled or not. People's names are compared as buyers' are. Two who already share a name keep working, and an invitation can be sent again under its own name. Each admin whom ADMIN_EMAIL adds is called Admin.
 - "Forgot your password?" works for a waiting invitation, for anyone who knows the address. It mails that address a new link in place of the admin's, with the same name, role and expiry. It sends nothing once the invitation has expired, or to someone who is disabled.
 - A defect's kind and note are for people. Only its place and its points affect the cuts, but any change to it means planning again.
