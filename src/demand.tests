@@ -70,6 +70,14 @@ test "a piece that fetches the same goes to an order before a free sale, and to 
   })
 }
 
+test "at one price, a nearly full order comes before an older one" {
+  play(() => {
+    desk = open_desk()
+    _ = (desk.add_order("E-1", 500), desk.add_order("E-2", 20))
+    expect desk.roll("R-1", 60).cuts() == "0.00-20.00 E-2, 20.00-60.00 E-1 = 7200.00"
+  })
+}
+
 test "a piece for an order meets its grade as that is now" {
   play(() => {
     desk = open_desk()

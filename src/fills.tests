@@ -88,6 +88,21 @@ test "of two approvals at once that don't both fit, exactly one is saved" (lags:
   })
 }
 
+test "a waiting plan whose pieces fit stands, though two of its orders have become nearly full" {
+  play(() => {
+    desk = open_desk()
+    small = desk.add_order("E-1", 20)
+    for_pazar = OrderTerms { ..desk.terms("P-1", 70, 110), buyer_id: desk.pazar_id }
+    large = desk.murat.send(Server.orders.add(for_pazar))
+    (waiting, other) = (desk.roll("R-1", 60), desk.roll("R-2", 20))
+    other.make_plan(desk.pazar_id)
+    other.approve()
+    expect (desk.order(small).left, desk.order(large).left) == (20, 50)
+    waiting.approve()
+    expect waiting.cuts() == "0.00-20.00 E-1, 20.00-60.00 P-1 = 6800.00"
+  })
+}
+
 test "giving meters back stops that fabric's plans, including the one just withdrawn" {
   play(() => {
     (desk, id, first) = partly_filled()
