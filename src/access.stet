@@ -115,10 +115,16 @@ pub fn buyer(db: State, user: User, id: Str) -> Buyer {
   unseal(user, db.buyers.get(id) else fail calls.not_found("Someone has deleted that buyer."))
 }
 
-// Each way that a roll's fabric has been written, oldest first.
+// Each way that a fabric is written on the open orders and then on the rolls, oldest first. An
+// inspector learns nothing about any order, and so is given just the rolls'.
 pub fn fabrics(db: State, user: User) -> Set<Text> {
-  permit(user, :manage)
   var found = Set<Text>()
+  if may(user.role, :manage) {
+    for row in db.orders.all_with_key(it => it.stage, 1) {
+      _ = found.add(unseal(user, row.value()).terms.fabric)
+    }
+  }
+
   for row in db.rolls.all() { _ = found.add(row.value().fabric) }
   found
 }

@@ -28,6 +28,7 @@ test "each route keeps users apart" with scenarios {
     :shared("/_calls/overview/*"),
     :shared("/_calls/defects/*"),
     :shared("/_calls/history/*"),
+    :shared("/_calls/fabrics/*"),
   ])
 }
 

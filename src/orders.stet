@@ -72,16 +72,6 @@ fn fillings(db: State, user: User, order_id: Str, limit: Int) -> List<Filling> {
   })
 }
 
-// The rolls' fabrics, each as it was first spelled.
-export query fabrics(user: User, db: State) -> List<Text> {
-  var by_key = Map<Text, Text>()
-  for fabric in access.fabrics(db, user) {
-    _ = by_key.get_or_insert(key_of_fabric(fabric) else continue, fabric)
-  }
-
-  by_key.values().sorted_by(name_key)
-}
-
 export mutation add(user: User, edit db: State, edit tx: Tx, terms: OrderTerms) -> Text {
   access.permit(user, :manage)
   id = tx.new_id()

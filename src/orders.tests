@@ -2,6 +2,7 @@ import test_tabs { BrowserTab, css }
 import server/scenarios { TestClient }
 import ../share/grade { Grade }
 import ./buyers { Terms }
+import ./fabrics
 import ./main { play }
 import ./mill { Desk, add_roll, ege_on_order, manager, open_desk, pazar }
 
@@ -130,7 +131,7 @@ test "an inspector can't see or change an order" {
     ListedOrder { id, terms, version, .. } = desk.order(desk.add_order("E-1", 70))
     elif = copy desk.elif
     expect elif.send(Server.orders.list(Query {})) fails e and e.kind is :forbidden
-    expect elif.send(Server.orders.fabrics()) fails e and e.kind is :forbidden
+    expect elif.send(Server.fabrics.in_use()).is_empty()
     expect elif.send(Server.orders.rolls(id)) fails e and e.kind is :forbidden
     expect elif.send(Server.orders.add(terms)) fails e and e.kind is :forbidden
     expect elif.send(Server.orders.change(each(id, "none"), Edit.of(terms, terms))) fails e
@@ -150,7 +151,7 @@ test "a manager enters an order, with a fabric that the form suggests" with test
       _ = add_roll(desk.elif, "R-{i}", 50, fabric)
     }
 
-    expect desk.murat.send(Server.orders.fabrics()) == ["Denim", "Fine poplin", "Poplin"]
+    expect desk.murat.send(Server.fabrics.in_use()) == ["Denim", "Fine poplin", "Poplin"]
     tab = desk.murat.open_tab("/")
     tab.click("Orders")
     expect tab.is_visible("There are no orders yet.")

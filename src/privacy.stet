@@ -4,6 +4,7 @@ import extra/data_table { Query }
 import server/backend { Now, User }
 import ./account
 import ./buyers
+import ./fabrics
 import ./history
 import ./orders
 import ./output
@@ -51,7 +52,7 @@ pub fn secrets_change_no_reply(
     :buyers => agree(db, other, it => buyers.list(user, it))
     :orders(query) => agree(db, other, it => orders.list(user, it, query))
     :order_rolls(id) => agree(db, other, it => orders.rolls(user, it, id))
-    :fabrics => agree(db, other, it => orders.fabrics(user, it))
+    :fabrics => agree(db, other, it => fabrics.in_use(user, it))
     :plan(id) => agree(db, other, it => plans.of_roll(user, it, id))
     :output(period) => agree(db, other, it => output.totals(user, it, now, period))
   }

@@ -6,6 +6,7 @@ import ./account_mail
 import ./approvals
 import ./buyers
 import ./defects
+import ./fabrics
 import ./history
 import ./orders
 import ./output
@@ -29,6 +30,7 @@ pub fn add(edit router: backend.Router) {
   approvals.add_routes(edit router)
   buyers.add_routes(edit router)
   defects.add_routes(edit router)
+  fabrics.add_routes(edit router)
   history.add_routes(edit router)
   orders.add_routes(edit router)
   output.add_routes(edit router)

@@ -52,6 +52,7 @@ test "every screen still works when the rolls and plans outgrow a request's memo
 
       expect who.send(Server.rolls.one(roll_id)).cloth.points() == 20
       expect who.send(Server.history.of_roll(roll_id)).size == 24
+      expect who.send(Server.fabrics.in_use()) == ["Poplin"]
     }
 
     for period in Period.all {
@@ -63,7 +64,6 @@ test "every screen still works when the rolls and plans outgrow a request's memo
     order = murat.send(Server.orders.list(Query {})).rows[0]
     expect order.roll_count == roll_count
       and murat.send(Server.orders.rolls(order.id)).size == roll_count
-    expect murat.send(Server.orders.fabrics()) == ["Poplin"]
   })
 }
 

@@ -4,6 +4,7 @@ import text_search
 import widgets/combobox { Combobox }
 import widgets/dialog { Dialog }
 import ../../src/buyers { ListedBuyer }
+import ../../src/fabrics
 import ../../src/order { OrderFabric, OrderTerms }
 import ../../src/orders { ListedOrder }
 import ./layout { Field }
@@ -123,7 +124,7 @@ view OrderFields(
 const max_suggestions = 20
 
 view FabricField(edit fabric: Draft<OrderFabric>) {
-  live known = Server.orders.fabrics()
+  live known = Server.fabrics.in_use()
   live matches = (@known else []).filter(it => text_search.contains(it, @fabric.text()))
 
   <div>
