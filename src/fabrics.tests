@@ -1,12 +1,17 @@
 import calls { Seen }
+import test_tabs { BrowserTab, becomes_true, css }
+import extra/data_table { Query }
 import server/scenarios { TestClient, anonymous }
 import ./account { signed_in }
 import ./main { play }
-import ./mill { Desk, add_roll, correct_fabric, inspector, open_desk, shown }
+import ./mill {
+  Desk, Mill, add_buyer, add_roll, correct_fabric, ege_on_order, inspector, open_desk, shown,
+}
 import ./order { OrderFabric, OrderTerms }
 import ./rolls
 import ./state { Fabric }
 import ./orders
+import ./overview
 
 with scenarios
 
@@ -119,5 +124,142 @@ test "the suggestions follow every change to the rolls and the orders" (steps: S
       expect suggested(desk.murat) == first_spellings(on_orders + on_rolls)
       expect suggested(desk.elif) == first_spellings(on_rolls)
     }
+  })
+}
+
+// ## Through the page
+
+fn options(tab: BrowserTab) -> List<Text> { tab.texts(css("[role=option]")) }
+
+fn options_for(tab: BrowserTab, typed: Str) -> List<Text> {
+  tab.type("Fabric", typed)
+  options(tab)
+}
+
+fn pick(tab: BrowserTab, fabric: Str) { tab.click(css("[role=option]", text: fabric)) }
+
+// Opens the form, and fills in all but the fabric.
+fn new_roll_form(who: TestClient, number: Str = "New") -> BrowserTab {
+  tab = who.open_tab("/")
+  tab.click("New roll")
+  tab.type("Roll number", number)
+  tab.type("Length (m)", "50")
+  tab
+}
+
+fn edit_roll_form(who: TestClient, id: Str) -> BrowserTab {
+  tab = who.open_tab("/rolls/{id}")
+  tab.click("More")
+  tab.click("Edit number, fabric or length")
+  tab
+}
+
+// Oldest first, each as "R-1=Poplin".
+fn saved_rolls(who: TestClient) -> List<Text> {
+  rows = who.send(Server.overview.list(Query { sort: "added_at" })).page.rows
+  rows.map(row => "{row.number}={row.fabric}")
+}
+
+test "the New roll form suggests each fabric once, and typing narrows them" with test_tabs {
+  play(() => {
+    elif = inspector()
+    _ = add_rolls(elif, ["Poplin", "POPLİN", "denim", "Denim", "Çuha", ""])
+    tab = new_roll_form(elif)
+    tab.click("Fabric")
+    expect options(tab) == ["Çuha", "denim", "Poplin"]
+    expect options_for(tab, "PO") == ["Poplin"]
+    expect options_for(tab, "cu") == ["Çuha"]
+  })
+}
+
+test "a pick only fills the field, and a roll may have any other fabric, or none" with test_tabs {
+  play(() => {
+    elif = inspector()
+    _ = add_rolls(elif, ["Poplin"])
+    picked = new_roll_form(elif, "R-2")
+    picked.type("Fabric", "pop")
+    picked.press("arrowdown")
+    picked.press("enter")
+    expect picked.value("Fabric") == "Poplin" and saved_rolls(elif) == ["R-1=Poplin"]
+    picked.click("Add roll")
+
+    typed = new_roll_form(elif, "R-3")
+    expect options_for(typed, "Pop") == ["Poplin"]
+    typed.click("Add roll")
+    new_roll_form(elif, "R-4").click("Add roll")
+    expect saved_rolls(elif) == ["R-1=Poplin", "R-2=Poplin", "R-3=Pop", "R-4="]
+  })
+}
+
+test "a correction is the same picked as typed, and takes the misspelling away" with test_tabs {
+  is_picked = each(true, false)
+  play(() => {
+    desk = open_desk()
+    _ = add_rolls(desk.elif, ["Poplin"])
+    roll = desk.roll("R-2", 50, "Popiln")
+    tab = edit_roll_form(desk.elif, roll.roll_id)
+    tab.click("Fabric")
+    expect options(tab) == ["Popiln", "Poplin"]
+    if is_picked { pick(tab, "Poplin") } else { expect options_for(tab, "Poplin") == ["Poplin"] }
+    tab.click("Save")
+    expect roll.approve() fails e and e.message.starts_with("An inspector has changed this roll")
+    tab.click("History")
+    expect tab.texts(css(".timeline span"))[0] == "Elif relabeled the roll as “R-2 Poplin”."
+    expect options_for(new_roll_form(desk.elif), "pop") == ["Poplin"]
+  })
+}
+
+test "the New order form spells a fabric as its oldest open order does" with test_tabs {
+  play(() => {
+    desk = open_desk()
+    _ = add_rolls(desk.elif, ["poplin"])
+    first = order_fabric(desk, "E-1", "Poplin")
+    second = order_fabric(desk, "E-2", "Gabardine")
+    third = order_fabric(desk, "E-3", "GABARDINE")
+    tab = desk.murat.open_tab("/orders")
+    tab.click("New order")
+    tab.click("Fabric")
+    expect options(tab) == ["Gabardine", "Poplin"]
+    desk.close_order(second)
+    expect becomes_true(5s, () => options(tab) == ["GABARDINE", "Poplin"])
+    desk.close_order(first)
+    desk.close_order(third)
+    expect becomes_true(5s, () => options(tab) == ["poplin"])
+  })
+}
+
+test "an admin picks an order's fabric for its first roll, which then goes to it" with test_tabs {
+  play(() => {
+    admin = signed_in("admin")
+    ege_id = add_buyer(admin, ege_on_order)
+    desk = Desk { elif: inspector(), murat: copy admin, ege_id, pazar_id: "" }
+    _ = order_fabric(desk, "E-1", "Gabardine")
+    expect options_for(new_roll_form(desk.elif), "gab").is_empty()
+
+    tab = new_roll_form(admin)
+    tab.type("Fabric", "gab")
+    pick(tab, "Gabardine")
+    tab.click("Add roll")
+    tab.click("Finish inspection")
+    roll_id = admin.send(Server.overview.list(Query {})).page.rows[0].id
+    roll = Mill { elif: desk.elif, murat: admin, roll_id, ege_id, pazar_id: "" }
+    roll.make_plan()
+    expect roll.cuts() == "0.00-50.00 E-1 = 6000.00"
+  })
+}
+
+fn twills(first: Int, last: Int) -> List<Fabric> {
+  List.filled_by(last - first + 1, i => Fabric("Twill {(first + i).zero_pad(2)}"))
+}
+
+test "the first 20 that match are shown, and a deleted roll's fabric goes" with test_tabs {
+  play(() => {
+    elif = inspector()
+    ids = add_rolls(elif, twills(1, 25))
+    tab = new_roll_form(elif)
+    expect options_for(tab, "twill") == twills(1, 20)
+    expect options_for(tab, "twill 2") == twills(20, 25)
+    delete_roll(signed_in("admin"), ids[24])
+    expect becomes_true(5s, () => options(tab) == twills(20, 24))
   })
 }

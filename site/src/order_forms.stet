@@ -1,12 +1,10 @@
 // The forms that add an order and change one.
 import editing { Draft }
-import text_search
-import widgets/combobox { Combobox }
 import widgets/dialog { Dialog }
 import ../../src/buyers { ListedBuyer }
-import ../../src/fabrics
-import ../../src/order { OrderFabric, OrderTerms }
+import ../../src/order { OrderTerms }
 import ../../src/orders { ListedOrder }
+import ./fabric_field { FabricField }
 import ./layout { Field }
 import ./words
 
@@ -115,30 +113,12 @@ view OrderFields(
   if is_locked {
     <Field label="Fabric" value={edit @terms.fabric} disabled/>
   } else {
-    <FabricField fabric={edit @terms.fabric}/>
+    <FabricField
+      text={@terms.fabric.text()}
+      form-part={edit @terms.fabric}
+      on.enter={editing.enter(edit @terms.fabric, value)}
+    />
   }
   <Field label="Price per meter (₺)" value={edit @terms.price} inputmode="decimal" required/>
   <Field label="Meters wanted" value={edit @terms.wanted} inputmode="decimal" required/>
-}
-
-const max_suggestions = 20
-
-view FabricField(edit fabric: Draft<OrderFabric>) {
-  live known = Server.fabrics.in_use()
-  live matches = (@known else []).filter(it => text_search.contains(it, @fabric.text()))
-
-  <div>
-    <label>
-      "Fabric"
-      <Combobox
-        text={@fabric.text()}
-        options={@matches[..min(@matches.size, max_suggestions)]}
-        form-part={edit @fabric}
-        on.input={editing.enter(edit @fabric, value)}
-        on.pick={editing.enter(edit @fabric, value)}
-      >
-        view row(name) { {name} }
-      </Combobox>
-    </label>
-  </div>
 }

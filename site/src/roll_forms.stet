@@ -3,6 +3,7 @@ import editing { Draft }
 import router
 import widgets/dialog { Dialog }
 import ../../src/rolls { ShownRoll, Tag }
+import ./fabric_field { FabricField }
 import ./layout { Field }
 
 pub view NewRollDialog(on.close) {
@@ -51,7 +52,13 @@ pub view TagDialog(roll: ShownRoll, on.close) {
 
 view TagFields(edit tag: Draft<Tag>) {
   <Field label="Roll number" value={edit @tag.number} required autocomplete="off" autofocus/>
-  <Field label="Fabric" value={edit @tag.fabric} placeholder="Cotton poplin, 150 cm"/>
+  <FabricField
+    text={@tag.fabric.text()}
+    form-part={edit @tag.fabric}
+    on.enter={editing.enter(edit @tag.fabric, value)}
+    placeholder="Cotton poplin, 150 cm"
+    starts_unnarrowed
+  />
   <Field
     label="Length (m)"
     value={edit @tag.length}
