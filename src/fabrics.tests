@@ -1,5 +1,6 @@
 import calls { Seen }
-import test_tabs { BrowserTab, becomes_true, css }
+import test_server { NetworkMode, every_time }
+import test_tabs { BrowserTab, becomes_true, css, wait }
 import extra/data_table { Query }
 import server/scenarios { TestClient, anonymous }
 import ./account { signed_in }
@@ -261,5 +262,167 @@ test "the first 20 that match are shown, and a deleted roll's fabric goes" with 
     expect options_for(tab, "twill 2") == twills(20, 25)
     delete_roll(signed_in("admin"), ids[24])
     expect becomes_true(5s, () => options(tab) == twills(20, 24))
+  })
+}
+
+// ## What's typed stays
+
+test "typed text isn't replaced by Enter, by leaving the field or by a hover" with test_tabs {
+  way = each("enter", "hover", "tab", "escape")
+  play(() => {
+    elif = inspector()
+    _ = add_rolls(elif, ["Poplin"])
+    tab = new_roll_form(elif)
+
+    // Even text that counts as the same as a suggestion keeps its own spelling.
+    expect options_for(tab, "POPLİN") == ["Poplin"]
+    match way {
+      "hover" => tab.hover(css("[role=option]"))
+      "tab" | "escape" => {
+        tab.press("arrowdown")
+        tab.press(way)
+      }
+      else => {}
+    }
+
+    tab.press("enter")
+    expect saved_rolls(elif) == ["R-1=Poplin", "New=POPLİN"]
+  })
+}
+
+test "a colleague's roll changes the suggestions, but not the text or the choice" with test_tabs {
+  play(() => {
+    (elif, can) = (inspector(), inspector("Can"))
+    _ = add_rolls(can, ["Poplin"])
+    tab = new_roll_form(elif)
+    tab.type("Fabric", "pop")
+    tab.press("arrowdown")
+    _ = add_roll(can, "R-2", 50, "Fine poplin")
+    expect becomes_true(5s, () => options(tab) == ["Fine poplin", "Poplin"])
+    expect tab.value("Fabric") == "pop"
+    tab.press("enter")
+    expect tab.value("Fabric") == "Poplin"
+  })
+}
+
+test "a pick doesn't overwrite a colleague's correction unseen, nor is it replaced" with test_tabs {
+  play(() => {
+    (elif, can) = (inspector(), inspector("Can"))
+    ids = add_rolls(elif, ["Poplin", "Popiln"])
+    tab = edit_roll_form(elif, ids[1])
+    tab.click("Fabric")
+    pick(tab, "Poplin")
+    correct_fabric(can, ids[1], "Denim")
+    wait(2s)
+    tab.click("Save")
+    expect tab.value("Fabric") == "Poplin" and saved_rolls(elif) == ["R-1=Poplin", "R-2=Denim"]
+    tab.click("Use theirs")
+    expect tab.value("Fabric") == "Denim"
+  })
+}
+
+test "a pick saves the same as typing, to the last space" with test_tabs {
+  fabric = each(Fabric(" Çuha  150\u{a0}cm "), Fabric("007"), Fabric("ş".repeat(80)))
+  play(() => {
+    elif = inspector()
+    _ = add_rolls(elif, [fabric])
+    picked = new_roll_form(elif, "R-2")
+    picked.click("Fabric")
+    picked.click(css("[role=option]"))
+    picked.click("Add roll")
+    typed = new_roll_form(elif, "R-3")
+    typed.type("Fabric", fabric)
+    typed.click("Add roll")
+    expect saved_rolls(elif) == ["R-1={fabric}", "R-2={fabric}", "R-3={fabric}"]
+  })
+}
+
+test "a roll's fabric can be left alone or cleared, and one that's too long is refused"
+    with test_tabs {
+  play(() => {
+    elif = inspector()
+    ids = add_rolls(elif, ["Poplin", "poplin "])
+    untouched = edit_roll_form(elif, ids[1])
+    untouched.click("Fabric")
+    untouched.press("enter")
+    expect not untouched.is_visible("Save")
+
+    tab = edit_roll_form(elif, ids[0])
+    tab.type("Fabric", "x".repeat(81))
+    tab.click("Save")
+    expect tab.texts(css(".field-error")) == ["Describe the fabric in up to 80 characters."]
+    expect tab.is_focused("Fabric")
+    tab.type("Fabric", "")
+    tab.click("Save")
+    expect saved_rolls(elif) == ["R-1=", "R-2=poplin "]
+  })
+}
+
+// ## When the suggestions don't come
+
+test "each form is saved while its suggestions are late or lost" with test_tabs {
+  set_time_limit(120s)
+  (fault, pause) = each(
+    (NetworkMode.late_reply(10s), 0s),
+    (NetworkMode.lost_request(every_time), 0s),
+    (NetworkMode.lost_request(every_time), 40s),
+  )
+  play(() => {
+    (desk, admin) = (open_desk(), signed_in("admin"))
+    (_, order_id) = (add_rolls(desk.elif, ["Poplin"]), desk.add_order("E-1", 70))
+    tab = admin.open_tab("/")
+
+    tab.set_network(fault, only: "fabrics/in_use")
+    tab.click("New roll")
+    tab.type("Roll number", "R-2")
+    tab.type("Length (m)", "50")
+    save_fabric(tab, "Pop", fault, pause, "Add roll")
+    expect saved_rolls(admin) == ["R-1=Poplin", "R-2=Pop"]
+
+    tab.set_network(fault, only: "fabrics/in_use")
+    tab.click("More")
+    tab.click("Edit number, fabric or length")
+    save_fabric(tab, "Popl", fault, pause, "Save")
+    expect saved_rolls(admin) == ["R-1=Poplin", "R-2=Popl"]
+
+    tab.set_network(fault, only: "fabrics/in_use")
+    tab.click("Orders")
+    tab.click("Edit E-1")
+    save_fabric(tab, "Pop", fault, pause, "Save")
+    expect desk.order(order_id).terms.fabric == "Pop"
+
+    tab.set_network(fault, only: "fabrics/in_use")
+    tab.click("New order")
+    tab.type("Order number", "E-2")
+    tab.type("Buyer", "Ege")
+    tab.type("Price per meter (₺)", "120")
+    tab.type("Meters wanted", "70")
+    save_fabric(tab, "Po", fault, pause, "Add order")
+    expect admin.send(Server.orders.list(Query {})).rows[0].terms.fabric == "Po"
+  })
+}
+
+// A late reply holds just one request, and the field asks again when it gets the focus.
+fn save_fabric(tab: BrowserTab, fabric: Str, fault: NetworkMode, pause: Duration, button: Str) {
+  tab.set_network(fault, only: "fabrics/in_use")
+  tab.type("Fabric", fabric)
+  wait(pause)
+  expect options(tab).is_empty() and not tab.is_visible("No matches")
+  tab.click(button)
+  expect not tab.is_visible(button)
+}
+
+test "suggestions that come after an outage leave the text as it's typed" with test_tabs {
+  play(() => {
+    elif = inspector()
+    _ = add_rolls(elif, ["Poplin"])
+    tab = elif.open_tab("/")
+    tab.set_network(:lost_request(every_time), only: "fabrics/in_use")
+    tab.click("New roll")
+    tab.type("Fabric", "Pop")
+    wait(40s)
+    tab.set_network(:ok)
+    expect becomes_true(10s, () => options(tab) == ["Poplin"])
+    expect tab.value("Fabric") == "Pop"
   })
 }
