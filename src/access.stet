@@ -115,18 +115,31 @@ pub fn buyer(db: State, user: User, id: Str) -> Buyer {
   unseal(user, db.buyers.get(id) else fail calls.not_found("Someone has deleted that buyer."))
 }
 
-// Each way that a fabric is written on the open orders and then on the rolls, oldest first. An
-// inspector learns nothing about any order, and so is given just the rolls'.
-pub fn fabrics(db: State, user: User) -> Set<Text> {
-  var found = Set<Text>()
-  if may(user.role, :manage) {
-    for row in db.orders.all_with_key(it => it.stage, 1) {
-      _ = found.add(unseal(user, row.value()).terms.fabric)
+// The open orders' fabrics and then the rolls', oldest first. An inspector learns nothing about any
+// order, and so is given just the rolls'.
+pub fn fabrics(db: State, user: User) -> List<Text> {
+  claim if user.role < Role.manager.rank() {
+    succeeds and result == db.rolls.entries().map(((_, saved)) => saved.fabric)
+  }
+
+  claim if succeeds {
+    every id: Text {
+      if db.rolls.get(id) is some(saved) { result.has(saved.fabric) }
     }
   }
 
-  for row in db.rolls.all() { _ = found.add(row.value().fabric) }
-  found
+  claim if succeeds and user.role >= Role.manager.rank() {
+    every id: Text {
+      if rules.saved_order(db.orders, id) is some(saved) and saved.is_open() {
+        result.has(saved.terms.fabric)
+      }
+    }
+  }
+
+  on_rolls = db.rolls.all().keys().map(id => Text(roll(db, user, id).fabric))
+  if not may(user.role, :manage) { return on_rolls }
+  open_ids = db.orders.all_with_key(it => it.stage, 1).keys()
+  open_ids.map(id => Text(order(db, user, id).terms.fabric)) + on_rolls
 }
 
 // The open orders come first, and the newest first among those and among the rest.
