@@ -69,7 +69,7 @@ Each says what the program does today.
 - The Orders page lists open orders before closed ones, and the newest first. It names an order's three newest rolls, and lists the rest on request.
 - A cut costs nothing and wastes no cloth.
 - Roll numbers, order numbers, fabrics, buyers' names and a buyer's grades' names count as the same if they differ only in case, accents, invisible characters or the width of a gap. If two that are already saved count as the same, neither one's tag or terms can be edited until one is renamed.
-- The forms that add or edit a roll or an order suggest the fabrics that are in use now: those of the rolls and, for a manager or an admin, of the open orders. Each is spelled as on the oldest of those orders, or else as on the oldest roll.
+- The forms that add or edit a roll or an order suggest the fabrics that are in use now: those of the rolls and, for a manager or an admin, of the open orders. Each is spelled as on the oldest of those orders, or else as on the oldest roll. They're loaded when the form opens, and again each second while the field has the focus.
 - Typing narrows the suggestions to those that contain the text, whatever its case or accents, and the first 20 are shown in alphabetical order. Until something is typed, the fabric that a roll already has doesn't narrow them, so a misspelled one can be corrected by a pick.
 - A suggestion is picked by mouse or keyboard, which fills the field and doesn't send the form. Any other fabric can be typed, a roll may have none, and the forms work if the suggestions fail to load.
 - An invitation is refused, at its name, if that counts as the same as another account's or waiting invitation's, disabled or not. People's names are compared as buyers' are. Two who already share a name keep working, and an invitation can be sent again under its own name. Each admin whom ADMIN_EMAIL adds is called Admin.

@@ -4,6 +4,8 @@ A weaving mill's cutting planner. (*Kesim* is Turkish for "cutting".) Inspectors
 
 **One limit on a plan:** of the orders that have less left than the roll's length, it serves one at most, whichever makes it worth the most. So a 60 m roll doesn't fill both an order of 20 m and one of 30 m. It may serve any number of larger orders.
 
+**A roll only finds its orders if its fabric is typed right,** so the forms for rolls and orders suggest the fabrics that are in use. An inspector is suggested just the rolls' fabrics, since inspectors learn nothing about orders. Managers and admins get the open orders' too.
+
 [NOTES.md](NOTES.md) has the rules, and the questions that the brief left open.
 
 ## Starting it
@@ -45,6 +47,7 @@ To check a change, run `stet prove --thorough` and `stet test --thorough --scrip
 **What the page is sent:**
 - The parts in the cut list, the drawing and the ticket are the saved plan's, in order, each with its own number, buyer, grade, order, price, points and value. They cover the roll exactly, no piece has more points than it's shown to allow, and the plan's value and meters sold are their sums. They come with that plan's token.
 - The output's figures are the sums of the saved plans of the rolls that were found for its period. Each buyer's grade has one row, with just its own pieces. The rows add up to the value, and with the scrap, to the cloth.
+- The fabrics to suggest have no two that count as the same, and none that's blank. They include every roll's fabric and, for a manager or an admin, every open order's, under some spelling.
 - No query's reply or refusal to an inspector depends on the saved buyers, orders or plans. That covers the queries listed in src/privacy.stet, which today are all that an inspector can reach.
 
 On the page, it's proved that a drawing's strips cover the roll exactly, at one scale.
@@ -72,6 +75,8 @@ The compiler checks that, apart from the server's own rules, only one function c
 - That valid requests other than an approval or a withdrawal are accepted, and save what was asked for.
 - That nobody overwrites a colleague's change to a roll, a defect, a buyer's terms or an order, and that a late Finish or Reopen doesn't undo a newer one.
 - Which names, numbers and fabrics count as the same, that no two buyers share one, and that no invitation takes someone else's.
+- That a fabric which nothing uses isn't suggested, and the suggestions' spelling and order, which are compared with a model after generated changes to rolls and orders.
+- That typing narrows the suggestions, that a pick saves what typing would, that nothing else replaces what's typed, and that each form is saved while its suggestions are late or lost.
 - Who is offered "Delete roll", Enable and the invitation form, and that a refused invitation sends no mail.
 - That a history's entry describes its change rightly.
 - That no mutation tells an inspector a price, a cut or anything about an order, or copies one to where they can read it, and that strangers get nothing.
@@ -79,7 +84,7 @@ The compiler checks that, apart from the server's own rules, only one function c
 - People acting at once. Seven races are run with generated timing. One compares three callers with a model in which they take turns, and in another three calls at a time approve, withdraw, plan and change orders. Another test sends each of a roll's decisions late, after a colleague's.
 - Lost replies, crashes and restarts.
 - The largest roll, of 1,000 defects, with 240 grades and 50 orders on offer, and that a 300 m roll with 50 orders is planned within 3 s.
-- That each screen works when the rolls outgrow a request's memory, and that a long search can't tie up the server. With 80,000 approved rolls, the list took 0.05 s and the output 0.13 s.
+- That each screen works when the rolls outgrow a request's memory, and that a long search can't tie up the server. With 80,000 approved rolls, the list took 0.05 s and the output 0.13 s. With 80,000 new ones and 2,000 open orders, the suggestions took 0.02 s, or 0.15 s if no two rolls shared a fabric.
 
 ## How long planning takes
 
@@ -109,6 +114,7 @@ Each order with less left than the roll's length adds a search of its own, which
 | share/cloth.stet, share/grade.stet | How defects count, and what a grade accepts and pays |
 | src/cutting.stet, src/planner.stet | What a sound cutting is, and how the best is found. src/proofs/ has the lemmas |
 | src/order.stet, src/demand.stet, src/fills.stet | What an order is, what a roll can be sold as, and how an approval fills its orders |
+| src/fabrics.stet, site/src/fabric_field.stet | Which fabrics are suggested, and the field that shows them |
 | src/standing.stet | Whether a plan can still be approved |
 | src/state.stet, src/rules.stet, src/access.stet | What's saved, how it may change, and who may do what |
 | src/decisions.stet | The proofs of what an approval, a withdrawal and a new plan do with the plan that's named |
