@@ -35,6 +35,9 @@ fieldset[name=code] { display: contents }
 .row-buttons { display: inline-flex; gap: .25rem }
 .stats.tallies { grid-template-columns: repeat(3, 1fr); column-gap: 1rem }
 
+/* Two fabrics may differ only at their ends, so a long one is wrapped and not cut off. */
+.fabric-option { padding-block: .3125rem; white-space: normal; overflow-wrap: anywhere }
+
 dialog.wide-dialog { width: 52rem }
 dialog.wide-dialog form { max-width: none }
 .buyer h2 { margin: 0 }

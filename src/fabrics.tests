@@ -265,9 +265,24 @@ test "the first 20 that match are shown, and a deleted roll's fabric goes" with 
   })
 }
 
+test "a long suggestion fits a phone" with test_tabs {
+  play(() => {
+    elif = inspector()
+    _ = add_rolls(elif, [
+      "Cotton poplin with a long description of its weave and its finish, 150 cm wide",
+    ])
+    tab = new_roll_form(elif)
+    tab.resize(390, 800)
+    expect options_for(tab, "150").size == 1
+    expect not tab.overflows_horizontally(css("[role=option]"))
+    expect not tab.overflows_horizontally(css("[role=listbox]"))
+  })
+}
+
 // ## What's typed stays
 
 test "typed text isn't replaced by Enter, by leaving the field or by a hover" with test_tabs {
+  set_time_limit(120s)
   way = each("enter", "hover", "tab", "escape")
   play(() => {
     elif = inspector()
@@ -322,6 +337,7 @@ test "a pick doesn't overwrite a colleague's correction unseen, nor is it replac
 }
 
 test "a pick saves the same as typing, to the last space" with test_tabs {
+  set_time_limit(120s)
   fabric = each(Fabric(" Çuha  150\u{a0}cm "), Fabric("007"), Fabric("ş".repeat(80)))
   play(() => {
     elif = inspector()

@@ -38,6 +38,7 @@ pub view FabricField(text: Str, starts_unnarrowed: Bool = false, on.enter: Text,
         text={text}
         options={@matches[..min(@matches.size, max_suggestions)]}
         no_options={if @known is none { "" } else { none }}
+        option_class="fabric-option"
         on.input={enter(value)}
         on.pick={enter(value)}
         ...
