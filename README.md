@@ -24,17 +24,22 @@ To check a change, run `stet prove --thorough` and `stet test --thorough --scrip
 - A plan's pieces and scrap follow one another and add up to the roll's exact length, and every cut is at a whole meter.
 - Every piece is long enough for its grade, and within its points per meter.
 - A defect that crosses a cut counts fully on both sides, and so does a spot that's exactly on it. A longer one that only touches the cut counts on its own side alone.
-- An order's pieces together never exceed what it has left, and of the orders with less left than the roll's length, one is served at most.
+- An order's pieces together never exceed what it has left. A plan serves at most one *nearly full* order, which is one with less left than the roll's length.
 - No other cutting that keeps those rules is worth more than the planner's.
 
-**What's saved,** for every mutation, including any that's added later:
-- A new plan is for the roll's present cloth. It sells only to buyers who aren't paused, and a plan for one buyer only to them. Each piece is a free sale of a present grade that isn't on order only, or is for an open order for the roll's fabric, under its present grade and at the order's price. No other cutting that keeps the rules above is worth more. All of that stays true for as long as the plan can be approved, though other rolls fill its orders meanwhile. The limit of one nearly full order is only proved of a plan when it's made.
-- A roll is approved only if its inspection is finished, and its plan was made from its present defects, length and fabric, with no change to those or to the buyers since. Nor has an order for that fabric been added, changed or closed since, or an open one given meters back.
+**What's saved,** for every request that changes it, including any that's added later:
+- A new plan is made from the roll's present length and defects. It sells only to buyers who aren't paused, and a plan for one buyer only to them.
+- Each piece meets one of its buyer's present grades. It either goes to an open order for the roll's fabric, at the order's price, or is sold at the grade's price, if the grade isn't on order only.
+- No other cutting for the same buyers that keeps the rules above is worth more.
+- Those three rules hold for as long as the plan can be approved, even while other rolls fill its orders. But which orders are nearly full is judged only when the plan is made.
+- A roll is approved only if its inspection is finished and its plan is *up to date*. That means that since the plan was made:
+  - the roll's defects, length and fabric haven't changed, and nor have the buyers
+  - no order for that fabric has been added, changed or closed, and no open one has been given meters back.
 - An order's filled meters are exactly its pieces in approved plans, roll by roll.
-- An order is never deleted or opened again, and a closed one only has meters given back. Once an order has meters filled, only its price and its meters can be edited.
+- An order is never deleted or opened again, and a closed one only has meters given back. While an order has meters filled, only its price and its meters can be edited.
 - A plan and an approval are each signed with who made them and when.
 - An approved roll and its plan don't change until the approval is withdrawn.
-- A withdrawal or a change of plan replaces the plan's token, by which a decision names it.
+- Each plan has a *token*, by which the page says which plan a manager is deciding on. A withdrawal or a new plan replaces it.
 - A roll that has a plan isn't deleted, and nor is a plan.
 - Only an admin deletes a roll whose history has someone else's entry or a finished inspection. Finishing an inspection always leaves such an entry.
 - Adding or changing a roll or its plan adds an entry to the roll's history, with who did it and when. An entry is never changed, and only goes when its roll does.
@@ -42,20 +47,25 @@ To check a change, run `stet prove --thorough` and `stet test --thorough --scrip
 
 **Accounts.** Only an admin's call invites someone, sends an invitation again or enables an account, and nobody joins by themselves. That leaves out "Forgot your password?", by which anyone can have a new link mailed to a waiting invitation's address. It's only tested that this revives no expired invitation or disabled account.
 
-**Approving.** The app accepts an approval exactly when a manager or an admin sends the token of an up-to-date plan that's waiting and whose pieces fit what its orders have left, and it approves just that roll. It accepts a withdrawal exactly when they send the token of the plan that's approved now, and it unlocks just that roll. A new plan replaces only the one that the manager named, and is for the buyer whom they chose.
+**A manager's or an admin's decisions:**
+- An approval is accepted exactly when it has the token of a waiting plan that's up to date, and whose pieces fit what its orders have left. It approves just that roll.
+- A withdrawal is accepted exactly when it has the token of the plan that's approved now. It unlocks just that roll.
+- A new plan replaces only the one whose token was sent, and is for the buyer who was chosen.
 
 **What the page is sent:**
 - The parts in the cut list, the drawing and the ticket are the saved plan's, in order, each with its own number, buyer, grade, order, price, points and value. They cover the roll exactly, no piece has more points than it's shown to allow, and the plan's value and meters sold are their sums. They come with that plan's token.
-- The output's figures are the sums of the saved plans of the rolls that were found for its period. Each buyer's grade has one row, with just its own pieces. The rows add up to the value, and with the scrap, to the cloth.
-- The fabrics to suggest have no two that count as the same, and none that's blank. They include every roll's fabric and, for a manager or an admin, every open order's, under some spelling.
-- No query's reply or refusal to an inspector depends on the saved buyers, orders or plans. That covers the queries listed in src/privacy.stet, which today are all that an inspector can reach.
+- The Output page's figures are the sums of the saved plans that were found for its period. Finding those is only tested. Each buyer's grade has one row, with just its own pieces. The rows add up to the value, and with the scrap, to the cloth.
+- The list of fabrics has no blank one, and no two that count as the same. It has every roll's fabric under some spelling and, for a manager or an admin, every open order's. Which of them the form then shows is only tested.
+- When an inspector asks to see something, neither the answer nor a refusal depends on the saved buyers, orders or plans, though a roll's history does say that it was planned or approved. That covers the queries listed in src/privacy.stet, which today are all that an inspector can reach.
 
 On the page, it's proved that a drawing's strips cover the roll exactly, at one scale.
 
 ### Where the proofs stop
-- They take Stet's store and sign-in on trust, and say nothing of a call that panics, which saves nothing.
+- They take Stet's store and sign-in on trust. They say nothing of a request that crashes or fails a check at run time, which saves nothing.
+- Which spellings count as the same fabric, or as a blank one, is only tested. Every rule above that mentions a fabric relies on it.
+- Apart from approvals and withdrawals, it's only tested that a valid request isn't refused, such as one for a plan or for the list of fabrics.
 - The rules about what's saved cover this build's changes. Rows that an earlier build saved aren't checked against them at a start.
-- They end with the values that the server sends, before the page turns those into words and shapes.
+- The proofs end with the values that the server sends, before the page turns those into words and shapes.
 
 ## What's checked at run time
 
@@ -72,14 +82,15 @@ The compiler checks that, apart from the server's own rules, only one function c
 - How ties are broken: most to a nearly full order, the fewest cuts, an order before a free sale, and the older order first. For the first two, the planner is compared with trying every way to cut and sell short rolls.
 - That other fabrics' plans stand when an order changes, and that saving one unchanged stops nothing.
 - Which plans count in the output's period, what a roll is worth uncut, the comparison of buyers, the list of rolls, and what the Orders page is sent.
-- That valid requests other than an approval or a withdrawal are accepted, and save what was asked for.
+- That a roll, a defect, a buyer or an order is saved as it was entered.
 - That nobody overwrites a colleague's change to a roll, a defect, a buyer's terms or an order, and that a late Finish or Reopen doesn't undo a newer one.
-- Which names, numbers and fabrics count as the same, that no two buyers share one, and that no invitation takes someone else's.
+- Which names and numbers count as the same, that no two buyers share a name, and that no invitation takes someone else's.
 - That a fabric which nothing uses isn't suggested, and the suggestions' spelling and order, which are compared with a model after generated changes to rolls and orders.
-- That typing narrows the suggestions, that a pick saves what typing would, that nothing else replaces what's typed, and that each form is saved while its suggestions are late or lost.
+- That typing narrows the suggestions, that a pick saves what typing would, that the suggestions don't otherwise replace what's typed, and that each form is saved while they're late or lost. [REVIEWS.md](REVIEWS.md) has a case where narrowing hides a fabric, and one where a colleague's approval replaces what's typed.
+- That only an admin changes someone's role, and whom a manager may disable.
 - Who is offered "Delete roll", Enable and the invitation form, and that a refused invitation sends no mail.
 - That a history's entry describes its change rightly.
-- That no mutation tells an inspector a price, a cut or anything about an order, or copies one to where they can read it, and that strangers get nothing.
+- That no save tells an inspector a price, a cut or anything about an order, or copies one to where they can read it, and that strangers get nothing.
 - The rest of the page: the drawings, the figures, the tables and the ticket, and that Approve sends the token of the plan on the screen.
 - People acting at once. Seven races are run with generated timing. One compares three callers with a model in which they take turns, and in another three calls at a time approve, withdraw, plan and change orders. Another test sends each of a roll's decisions late, after a colleague's.
 - Lost replies, crashes and restarts.
