@@ -1,9 +1,7 @@
 # Notes
 
 ## Open questions
-Each says what the program does today.
-
-1. **Should an inspector be suggested the open orders' fabrics?** They aren't, because an inspector learns nothing about any order, and a suggestion would show which fabrics are on order, and when an order is added or closed. So an inspector types a fabric's first roll unaided, and can still misspell it. Managers and admins are suggested both.
+There are none.
 
 ## Rules that always hold
 
@@ -55,7 +53,7 @@ Each says what the program does today.
 ### Suggested fabrics
 - No fabric is suggested twice, however it has been spelled, and a blank one never is.
 - Picking a suggestion saves exactly what typing it would, and text that's typed is never replaced unasked.
-- What an inspector is suggested, and how it's spelled, depends on the rolls alone.
+- An inspector isn't suggested the open orders' fabrics. What they're suggested, and how it's spelled, depends on the rolls alone.
 
 ## Other rules
 - Lengths are in meters, to the centimeter, and money is in Turkish lira.
