@@ -1,9 +1,12 @@
 // An inspection isn't finished past a defect that's typed but not recorded.
-import test_tabs { BrowserTab, role }
+import calls { Seen }
+import test_tabs { BrowserTab, role, wait }
 import server/scenarios { TestClient }
 import ./history
 import ./main { play }
-import ./mill { add_roll, inspector, shown }
+import ./account { signed_in }
+import ./mill { Mill, add_roll, finish, hole, inspector, open_mill, record, shown }
+import ./rolls
 
 with scenarios, test_tabs
 
@@ -68,4 +71,110 @@ test "one press finishes a roll whose form is untouched, or has only another kin
     tab.click("Finish inspection")
     expect is_finished(elif, id) and recorded(elif, id).is_empty()
   })
+}
+
+// ## Whatever comes between the typing and the press
+
+// What the form for a new defect holds. Any text counts, even if it couldn't be recorded.
+data Typed { start: Text = "", end: Text = "", has_score: Bool = false, note: Text = "" }
+
+type Entry = start | bad_start | end | score | note
+type Detour = history | plan | another_screen | reload | colleague_records | locked_for_a_while
+type Step = enter(Entry) | erase_texts | choose_kind | detour(Detour)
+type Steps = List<Step> where it.size <= 5
+
+fn enter(tab: BrowserTab, edit typed: Typed, entry: Entry) {
+  match entry {
+    :start => typed.start = "25.50"
+    :bad_start => typed.start = "near the end"
+    :end => typed.end = "26"
+    :score => typed.has_score = true
+    :note => typed.note = "Loom oil"
+  }
+
+  tab.click(role(:tab, "Defects"))
+  match entry {
+    :start | :bad_start => tab.type("Starts at (m)", typed.start)
+    :end => tab.type("Ends at (m)", typed.end)
+    :score => tab.click("4 points")
+    :note => tab.type("Note", typed.note)
+  }
+}
+
+fn take_detour(tab: BrowserTab, mill: Mill, detour: Detour) {
+  match detour {
+    :history => tab.click("History")
+    :plan => tab.click("Cutting plan")
+    :another_screen => {
+      tab.click("Rolls")
+      tab.click("R-2")
+    }
+    :reload => tab.reload()
+    :colleague_records => {
+      record(mill.elif, mill.roll_id, [hole(3, 1)])
+      wait(1s)
+    }
+    :locked_for_a_while => {
+      finish(mill.elif, mill.roll_id)
+      mill.make_plan()
+      mill.approve()
+      wait(1s)
+      mill.withdraw()
+      mill.elif.send(Server.rolls.reopen(Seen.of(shown(mill.elif, mill.roll_id).version)))
+      wait(1s)
+    }
+  }
+}
+
+// This is an admin's page, which has all three tabs.
+fn try_finishing_after(steps: [Step]) {
+  var mill = open_mill()
+  mill.roll_id = add_roll(mill.elif, "R-2", 50)
+  tab = signed_in("admin").open_tab("/rolls/{mill.roll_id}")
+  var typed = Typed {}
+  for step in steps {
+    match step {
+      :enter(entry) => enter(tab, edit typed, entry)
+      :erase_texts => {
+        tab.click(role(:tab, "Defects"))
+        for label in ["Starts at (m)", "Ends at (m)", "Note"] { tab.type(label, "") }
+        typed = Typed { has_score: typed.has_score }
+      }
+      :choose_kind => {
+        tab.click(role(:tab, "Defects"))
+        tab.type(role(:field, "Kind"), "Hole")
+      }
+      :detour(detour) => take_detour(tab, mill, detour)
+    }
+  }
+
+  if typed != (Typed {}) {
+    expect_finish_stopped(tab, mill.elif, mill.roll_id)
+    tab.click(role(:tab, "Defects"))
+    expect typed == Typed {
+      start: tab.value("Starts at (m)"),
+      end: tab.value("Ends at (m)"),
+      has_score: tab.is_checked("4 points"),
+      note: tab.value("Note"),
+    }
+
+    tab.click("Discard")
+  }
+
+  // The first press after a colleague's change is stopped, to show them that.
+  has_news = steps.any(it => it is :detour(:colleague_records | :locked_for_a_while))
+  tab.click("Finish inspection")
+  if has_news and not is_finished(mill.elif, mill.roll_id) { tab.click("Finish inspection") }
+  expect is_finished(mill.elif, mill.roll_id)
+}
+
+test "Finish is stopped exactly while the form holds a defect, which is never lost" (steps: Steps) {
+  set_time_limit(5m)
+  play(() => try_finishing_after(steps))
+}
+
+test "no detour loses a score or a note" {
+  set_time_limit(5m)
+  (entry, detour) = (each(Entry.score, Entry.note), each(Detour.all))
+  play(() => try_finishing_after([:enter(entry), :detour(detour)]))
 }
