@@ -54,7 +54,7 @@ test "a score alone stops Finish, until it's discarded" {
     tab = elif.open_tab("/rolls/{id}")
     tab.click("2 points")
     expect_finish_stopped(tab, elif, id)
-    tab.click("Discard")
+    tab.click("Discard defect")
     expect not tab.is_checked("2 points")
     tab.click("Finish inspection")
     expect is_finished(elif, id) and recorded(elif, id).is_empty()
@@ -70,6 +70,23 @@ test "one press finishes a roll whose form is untouched, or has only another kin
     if has_kind { tab.type(role(:field, "Kind"), "Hole") }
     tab.click("Finish inspection")
     expect is_finished(elif, id) and recorded(elif, id).is_empty()
+  })
+}
+
+test "a defect that's typed in another of her tabs stops Finish too, but only for its own roll" {
+  play(() => {
+    elif = inspector()
+    (id, other_id) = (add_roll(elif, "R-1", 50), add_roll(elif, "R-2", 50))
+    (first, second) = (elif.open_tab("/rolls/{id}"), elif.open_tab("/rolls/{id}"))
+    first.click("2 points")
+    expect_finish_stopped(second, elif, id)
+    elif.open_tab("/rolls/{other_id}").click("Finish inspection")
+    expect is_finished(elif, other_id)
+
+    first.click("Discard defect")
+    first.type(role(:field, "Kind"), "Hole")
+    second.click("Finish inspection")
+    expect is_finished(elif, id)
   })
 }
 
@@ -158,7 +175,7 @@ fn try_finishing_after(steps: [Step]) {
       note: tab.value("Note"),
     }
 
-    tab.click("Discard")
+    tab.click("Discard defect")
   }
 
   // The first press after a colleague's change is stopped, to show them that.

@@ -1,5 +1,8 @@
 .new-defect { display: flex; flex-flow: row wrap; align-items: start; gap: 1rem; max-width: none }
-.new-defect > button { margin-top: 1.6rem }
+.new-defect[hidden] { display: none }
+.new-defect > .finding { flex-basis: 48rem }
+.new-defect > :global(.draft) { flex-basis: 100% }
+.buttons { margin-top: 1.6rem }
 
 .finding { display: flex; flex: 1 1 auto; flex-wrap: wrap; align-items: start; gap: 1rem }
 .finding > :global(*) { flex: 1 1 8rem; min-width: 0 }
@@ -17,5 +20,6 @@
 .scores input { position: absolute; inset: 0; width: 100%; height: 100%; margin: 0; opacity: 0; cursor: pointer }
 
 @media (max-width: 40rem) {
-  .new-defect > button { width: 100%; margin-top: 0 }
+  .buttons { width: 100%; margin-top: 0 }
+  .buttons > button { flex: 1 }
 }

@@ -1,4 +1,5 @@
 // The forms that record a defect and correct one.
+import drafts
 import editing { Draft }
 import widgets/dialog { Dialog }
 import ../../share/cloth { Defect, Kind }
@@ -8,12 +9,27 @@ import ./layout { Field }
 import ./words
 
 // An inspector enters one defect after another, so the focus goes back to the first field.
-pub view NewDefectForm(roll_id: Text) {
+pub view NewDefectForm(roll_id: Text, is_hidden: Bool, edit has_unrecorded: Bool) {
   var draft = Draft<Finding>.blank()
+
+  // The form always has a kind, so that alone isn't a defect.
+  live is_begun =
+    has_text([@draft.start.text(), @draft.end.text(), @draft.points.text(), @draft.note.text()])
+
+  // Autosave lists what has been typed in the browser's other tabs.
+  live elsewhere = drafts.all.filter(it => it.has_form).flat_map(it => copy it.unshown)
+  live is_begun_elsewhere = has_text(@elsewhere.filter(it => it.label != "Kind").map(it => it.text))
+
+  task report_unrecorded {
+    restart on @is_begun, @is_begun_elsewhere
+
+    @has_unrecorded = @is_begun or @is_begun_elsewhere
+  }
 
   <form
     class="card new-defect"
     aria-label="Record a defect"
+    hidden={is_hidden}
     edits={edit @draft}
     key={roll_id}
     on.submit={
@@ -23,9 +39,17 @@ pub view NewDefectForm(roll_id: Text) {
     }
   >
     <FindingFields finding={edit @draft} form_name="new"/>
-    <button class="primary">"Record defect"</button>
+    <div class="row buttons">
+      <button class="primary">"Record defect"</button>
+      <button type="button" disabled={not @is_begun} on.click={form.reset()}>
+        "Discard defect"
+      </button>
+    </div>
+    <drafts.Autosave name="new defect"/>
   </form>
 }
+
+fn has_text(entries: [Text]) -> Bool { entries.any(it => not it.is_blank()) }
 
 pub view CorrectionDialog(roll_id: Text, defect: Defect, on.close) {
   var draft = Draft.of(Finding(defect))

@@ -6,13 +6,12 @@ import widgets/dialog
 import ../../share/cloth { Defect }
 import ../../src/defects
 import ../../src/rolls { ShownRoll }
-import ./defect_forms { CorrectionDialog, NewDefectForm }
+import ./defect_forms { CorrectionDialog }
 import ./drawing { RollDrawing }
 import ./words
 
-pub view Inspection(roll: ShownRoll, may_edit: Bool) {
+pub view InspectionSummary(roll: ShownRoll) {
   live cloth = roll.cloth
-  var open_id: Int? = none
 
   match roll.version.stage {
     :inspecting => {}
@@ -31,7 +30,12 @@ pub view Inspection(roll: ShownRoll, may_edit: Bool) {
       <dd>{words.points_per_meter(@cloth.points(), @cloth.length)}</dd>
     </div>
   </dl>
-  if may_edit { <NewDefectForm roll_id={roll.id}/> }
+}
+
+pub view RecordedDefects(roll: ShownRoll, may_edit: Bool) {
+  live cloth = roll.cloth
+  var open_id: Int? = none
+
   <RollDrawing cloth={@cloth} on.pick={@open_id = value.id}/>
   <DefectTable roll={roll} may_edit={may_edit} on.open={@open_id = value}/>
   if may_edit and @cloth.defects.first_where(it => it.id == @open_id) is some(defect) {

@@ -8,7 +8,8 @@ import widgets/tabs
 import widgets/toasts
 import ../../src/account
 import ../../src/rolls { ShownRoll }
-import ./inspection { Inspection }
+import ./defect_forms { NewDefectForm }
+import ./inspection { InspectionSummary, RecordedDefects }
 import ./layout { Shell }
 import ./planning { Planning }
 import ./roll_forms { TagDialog }
@@ -30,6 +31,7 @@ view RollScreen(id: Text, edit show: Section? = none) at "/rolls/{id}" in Shell 
   var usual: Section = if @roll.version.stage is :inspecting { :defects } else { :plan }
   live section = @sections.first_where(it => it == (@show else @usual)) else :defects
   live may_edit = @me.may_inspect and @roll.version.stage is not :approved(_)
+  var has_unrecorded_defect = false
 
   <title>"Roll {@roll.tag.number} · Kesim"</title>
   <header>
@@ -40,7 +42,9 @@ view RollScreen(id: Text, edit show: Section? = none) at "/rolls/{id}" in Shell 
         if not @roll.tag.fabric.is_blank() { " · {@roll.tag.fabric}" }
       </p>
     </hgroup>
-    if @may_edit { <InspectorButtons roll={@roll}/> }
+    if @may_edit {
+      <InspectorButtons roll={@roll} has_unrecorded_defect={@has_unrecorded_defect}/>
+    }
   </header>
   <tabs.Tabs
     id="roll"
@@ -54,16 +58,40 @@ view RollScreen(id: Text, edit show: Section? = none) at "/rolls/{id}" in Shell 
   <tabs.Panel id="roll" class="roll-panel">
     match @section {
       :plan => <Planning roll={@roll}/>
-      // The key closes any correction when the roll is locked, so it can't open again by itself.
-      :defects => <Inspection key={@may_edit} roll={@roll} may_edit={@may_edit}/>
+      :defects => <InspectionSummary roll={@roll}/>
       :history => <History roll_id={id}/>
+    }
+
+    // The other tabs only hide this, since Finish has to know what it holds.
+    if @may_edit {
+      <NewDefectForm
+        roll_id={id}
+        is_hidden={@section is not :defects}
+        has_unrecorded={edit @has_unrecorded_defect}
+      />
+    }
+
+    // The key closes any correction when the roll is locked, so it can't open again by itself.
+    if @section is :defects {
+      <RecordedDefects key={@may_edit} roll={@roll} may_edit={@may_edit}/>
     }
   </tabs.Panel>
 }
 
-view InspectorButtons(roll: ShownRoll) {
+view InspectorButtons(roll: ShownRoll, has_unrecorded_defect: Bool) {
   live decision = calls.deciding_on(roll.version)
   var is_editing = false
+
+  fn finish() {
+    if has_unrecorded_defect {
+      fail calls.invalid(
+        "A defect hasn't been recorded. Record it or discard it, under Defects, before you finish."
+      )
+    }
+
+    await Server.rolls.finish(@decision.seen)
+    toasts.show("Roll {roll.tag.number} is ready for a manager.", kind: :success)
+  }
 
   fn delete() {
     question = "Delete roll {roll.tag.number}?"
@@ -84,14 +112,7 @@ view InspectorButtons(roll: ShownRoll) {
 
   <div class="row">
     if roll.version.stage is :inspecting {
-      <button
-        on.click={
-          await Server.rolls.finish(@decision.seen)
-          toasts.show("Roll {roll.tag.number} is ready for a manager.", kind: :success)
-        }
-      >
-        <Icon name={icons.check}/>"Finish inspection"
-      </button>
+      <button on.click={await finish()}><Icon name={icons.check}/>"Finish inspection"</button>
     } else {
       <button on.click={await Server.rolls.reopen(@decision.seen)}>"Reopen inspection"</button>
     }
