@@ -1,8 +1,11 @@
 // "Edit order" keeps what's typed, and saves all of it or none, whatever colleagues do meanwhile.
+import calls { Edit }
 import test_tabs { BrowserTab, css, wait }
 import server/scenarios
+import ../share/grade { Grade }
+import ./buyers { Terms }
 import ./main { play }
-import ./mill { Desk, Mill, manager, open_desk }
+import ./mill { Desk, Mill, ege_on_order, manager, open_desk }
 import ./order { OrderTerms }
 
 with scenarios, test_tabs
@@ -18,6 +21,9 @@ data Scene { desk: Desk, order_id: Text, roll: Mill, tab: BrowserTab }
 
 fn start_editing() -> Scene {
   desk = open_desk()
+  first = ege_on_order.grades[0]
+  two_grades = Terms { name: "Ege", grades: [first, Grade { ..first, id: 2, name: "Second" }] }
+  _ = desk.murat.send(Server.buyers.change(desk.ege_id, Edit.of(ege_on_order, two_grades)))
   order_id = desk.add_order("E-1", 70)
   roll = desk.roll("R-1", 50)
   tab = manager("Selin").open_tab("/orders")
@@ -73,4 +79,118 @@ test "an approval doesn't stop a new price" {
     tab.click("Save")
     expect desk.order(order_id).terms == desk.terms("E-1", 70, 200)
   })
+}
+
+// ## Against a model
+
+type Entry = number | buyer | grade | fabric | no_fabric | price
+type Step = enter(Entry) | approve_or_withdraw | take_back
+type Steps = List<Step> where it.size <= 6
+
+// The form's texts. A select has its option's value.
+data Shown { number: Text, buyer: Text, grade: Text, fabric: Text, price: Text, wanted: Text }
+
+fn Shown.new(terms: OrderTerms) -> Shown {
+  Shown {
+    number: terms.number,
+    buyer: terms.buyer_id,
+    grade: "{terms.grade_id}",
+    fabric: terms.fabric,
+    price: "{terms.price}",
+    wanted: "{terms.wanted}",
+  }
+}
+
+fn shown_in(tab: BrowserTab) -> Shown {
+  Shown {
+    number: tab.value("Order number"),
+    buyer: tab.value("Buyer"),
+    grade: tab.value("Grade"),
+    fabric: tab.value("Fabric"),
+    price: tab.value(price),
+    wanted: tab.value("Meters wanted"),
+  }
+}
+
+fn enter(scene: Scene, edit given: Shown, entry: Entry) {
+  tab = scene.tab
+  match entry {
+    :number => {
+      tab.type("Order number", "E-9")
+      given.number = "E-9"
+    }
+    :buyer => {
+      tab.type("Buyer", "Pazar")
+      (given.buyer, given.grade) = (copy scene.desk.pazar_id, "1")
+    }
+    :grade => if given.buyer == scene.desk.ege_id {
+      tab.type("Grade", "Second")
+      given.grade = "2"
+    }
+    :fabric | :no_fabric => {
+      given.fabric = if entry is :fabric { "Gabardine" } else { "" }
+      tab.type("Fabric", given.fabric)
+      tab.focus(price)  // This closes the suggestions, which may cover a button.
+    }
+    :price => {
+      tab.type(price, "200.50")
+      given.price = "200.50"
+    }
+  }
+}
+
+fn save_after(steps: [Step]) {
+  scene = start_editing()
+  Scene { desk, order_id, roll, tab } = scene
+  saved = Shown(desk.order(order_id).terms)
+  var given = copy saved, is_filled = false
+  for step in steps {
+    taken_back = Shown { ..saved, price: given.price, wanted: given.wanted }
+    match step {
+      :enter(entry) if entry is :price or not is_filled => enter(scene, edit given, entry)
+      :approve_or_withdraw => {
+        if is_filled {
+          roll.withdraw()
+        } else {
+          roll.make_plan()
+          roll.approve()
+        }
+
+        is_filled = not is_filled
+        wait(1s)
+      }
+      :take_back if is_filled and given != taken_back => {
+        tab.click(take_back)
+        given = taken_back
+      }
+      else => {}
+    }
+
+    expect shown_in(tab) == given
+  }
+
+  tab.click("Save")
+  refusal = if is_filled
+      and given != (Shown { ..saved, price: given.price, wanted: given.wanted }) {
+    is_locked
+  } else if given.fabric.is_empty() {
+    "Enter a fabric of up to 80 characters."
+  } else {
+    expect Shown(desk.order(order_id).terms) == given and not tab.is_visible("Save")
+    return
+  }
+
+  expect errors(tab) == [refusal]
+  expect shown_in(tab) == given and Shown(desk.order(order_id).terms) == saved
+}
+
+test "the form keeps all that it's given, and Save saves all of that or none" (steps: Steps) {
+  set_time_limit(5m)
+  play(() => save_after(steps))
+}
+
+test "each field that an approval locks keeps its entry, and stops Save" {
+  set_time_limit(5m)
+  entry = each(Entry.all)
+  play(() => save_after([:enter(entry), :approve_or_withdraw]))
 }
