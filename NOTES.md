@@ -25,6 +25,7 @@ There are none.
 - No two orders have the same number, open or closed. Neither a number nor a fabric is blank.
 - Once an order has meters filled, only its price and meters can change, and the meters not to less than is filled.
 - Nobody overwrites a colleague's change to an order without having seen it.
+- Saving an order saves all that its form was given or none of it, and what's typed is never replaced unasked.
 - An order stays open, even when full, until a manager closes it for good. It's never deleted.
 - A buyer or a grade that has an open order can't be deleted.
 
@@ -64,6 +65,7 @@ There are none.
 - An order wants more than 0 and up to 1,000,000 m. Its price has a grade's limits, its fabric has a roll's, and its number has none. A paused buyer can be given one.
 - Correcting a roll's number, or only how its fabric is spelled, doesn't stop its waiting plan. Nor does saving an order unchanged.
 - An open order shows its buyer's and grade's present names, and a closed one those that they had when it was closed.
+- If an approval locks an order's number, buyer, grade and fabric while it's being edited, they keep what was entered. While any differs from the saved one, even in spelling, Save saves nothing and says why. A button brings back the saved four, and leaves the price and the meters. A withdrawal unlocks them.
 - Closing an order is refused once if its terms or its filled meters have changed since the manager saw them.
 - The Orders page lists open orders before closed ones, and the newest first. It names an order's three newest rolls, and lists the rest on request.
 - A cut costs nothing and wastes no cloth.

@@ -1,6 +1,6 @@
 import calls { Edit, Seen }
 import tasks
-import test_tabs { becomes_true, css }
+import test_tabs { becomes_true, css, wait }
 import extra/data_table { Query }
 import server/scenarios { Call, kill, start }
 import ./approvals
@@ -339,7 +339,10 @@ test "an approval locks all but the price and the meters in an open form" with t
     tab.type("Meters wanted", "49.99")
     roll.approve()
     expect becomes_true(5s, () => tab.is_disabled("Fabric"))
-    expect tab.value("Order number") == "E-1" and tab.is_disabled("Buyer")
+    expect tab.value("Order number") == "E-9" and tab.is_disabled("Buyer")
+    wait(1s)
+    tab.click("Use saved number, buyer, grade and fabric")
+    expect tab.value("Order number") == "E-1"
     tab.click("Save")
     expect tab.texts(css(".field-error"))
       == ["Order E-1 has 50.00 m filled, so it can't want less."]

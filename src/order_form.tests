@@ -11,7 +11,7 @@ import ./order { OrderTerms }
 with scenarios, test_tabs
 
 const price = "Price per meter (₺)"
-const take_back = "Use the saved number, buyer, grade and fabric"
+const take_back = "Use saved number, buyer, grade and fabric"
 const is_locked = "Order E-1 has 50.00 m filled, so only its price and its meters can be changed."
 
 fn errors(tab: BrowserTab) -> List<Text> { tab.texts(css(".form-error, .field-error")) }

@@ -1,4 +1,5 @@
 // The forms that add an order and change one.
+import calls
 import editing { Draft }
 import widgets/dialog { Dialog }
 import ../../src/buyers { ListedBuyer }
@@ -34,10 +35,17 @@ pub view OrderDialog(order: ListedOrder, buyers: List<ListedBuyer>, on.close) {
   var draft = Draft.of(order.terms)
   live is_filled = order.filled > 0
 
-  // A colleague's approval can lock a field that has been typed in.
-  task take_back_locked_fields {
-    run while @is_filled
+  live lock_reason =
+    "has {words.meters(order.filled)} filled, so only its price and its meters can be changed."
 
+  // A colleague's approval can lock a field that has been typed in.
+  live has_locked_edit = @is_filled
+    and (@draft.number.value() != order.terms.number
+      or @draft.buyer_id.value() != order.terms.buyer_id
+      or @draft.grade_id.value() != order.terms.grade_id
+      or @draft.fabric.value() != order.terms.fabric)
+
+  fn take_back_locked_edits() {
     @draft.number.set(order.terms.number)
     @draft.buyer_id.set(order.terms.buyer_id)
     @draft.grade_id.set(order.terms.grade_id)
@@ -46,20 +54,25 @@ pub view OrderDialog(order: ListedOrder, buyers: List<ListedBuyer>, on.close) {
 
   <Dialog aria-label="Edit an order" on.close={on.close()}>
     <h2>"Edit order {order.terms.number}"</h2>
-    if @is_filled {
-      <p class="muted">
-        "It has {words.meters(order.filled)} filled, so only its price and its meters can be changed."
-      </p>
-    }
+    if @is_filled { <p class="muted">"It {@lock_reason}"</p> }
     <form
       edits={edit @draft}
       key={order.id}
       on.submit={
+        // The server would refuse this too, but a locked field that's blank never gets that far.
+        if @has_locked_edit {
+          fail calls.invalid("Order {order.terms.number} {@lock_reason}")
+        }
         await Server.orders.change(order.id, form)
         on.close()
       }
     >
       <OrderFields terms={edit @draft} buyers={buyers} is_locked={@is_filled}/>
+      if @has_locked_edit {
+        <button type="button" on.click={take_back_locked_edits()}>
+          "Use saved number, buyer, grade and fabric"
+        </button>
+      }
       <footer>
         <button type="button" on.click={on.close()}>"Cancel"</button>
         <button class="primary">"Save"</button>
