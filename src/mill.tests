@@ -160,7 +160,7 @@ pub fn Desk.add_order(self, number: Str, wanted: Wanted, price: Price = 120) -> 
 }
 
 pub fn Desk.order(self, id: Str) -> ListedOrder {
-  listed = @murat.send(Server.orders.list(Query {})).rows
+  listed = @murat.send(Server.orders.list(Query { page_size: 100 })).rows
   copy (listed.first_where(it => it.id == id) else panic("that order isn't listed"))
 }
 

@@ -81,6 +81,35 @@ test "an approval doesn't stop a new price" {
   })
 }
 
+test "the form follows its order to another page of the list" {
+  is_added_first = each(true, false)
+  play(() => {
+    desk = open_desk()
+    id = desk.add_order("E-1", 70)
+    for number in 2..=25 { _ = desk.add_order("E-{number}", 70) }
+    tab = manager("Selin").open_tab("/orders")
+    tab.click("Edit E-1")
+    tab.type("Meters wanted", "90")
+    for adds in [is_added_first, not is_added_first] {
+      if adds {
+        _ = desk.add_order("E-26", 70)
+      } else {
+        desk.change_order(id, it => OrderTerms { ..it, price: 130 })
+      }
+
+      wait(1s)
+    }
+
+    expect not tab.is_visible("Edit E-1")
+    expect tab.value(price) == "130.00" and tab.value("Meters wanted") == "90"
+    tab.click("Save")
+    expect desk.order(id).terms == desk.terms("E-1", 70, 130)
+    wait(1s)
+    tab.click("Save")
+    expect desk.order(id).terms == desk.terms("E-1", 90, 130)
+  })
+}
+
 // ## Against a model
 
 type Entry = number | buyer | grade | fabric | no_fabric | price
