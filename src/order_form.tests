@@ -17,6 +17,7 @@ const is_locked = "Order E-1 has 50.00 m filled, so only its price and its meter
 fn errors(tab: BrowserTab) -> List<Text> { tab.texts(css(".form-error, .field-error")) }
 
 // Selin has the form for E-1 open, which wants 70 m at 120. Murat can approve a 50 m roll for it.
+// Her list has one order to a page, so any new one moves E-1 off it.
 data Scene { desk: Desk, order_id: Text, roll: Mill, tab: BrowserTab }
 
 fn start_editing() -> Scene {
@@ -26,7 +27,7 @@ fn start_editing() -> Scene {
   _ = desk.murat.send(Server.buyers.change(desk.ege_id, Edit.of(ege_on_order, two_grades)))
   order_id = desk.add_order("E-1", 70)
   roll = desk.roll("R-1", 50)
-  tab = manager("Selin").open_tab("/orders")
+  tab = manager("Selin").open_tab("/orders?page_size=1")
   tab.click("Edit E-1")
   Scene { desk, order_id, roll, tab }
 }
@@ -113,7 +114,7 @@ test "the form follows its order to another page of the list" {
 // ## Against a model
 
 type Entry = number | buyer | grade | fabric | no_fabric | price
-type Step = enter(Entry) | approve_or_withdraw | take_back
+type Step = enter(Entry) | take_back | approve_or_withdraw | add_order | change_meters
 type Steps = List<Step> where it.size <= 6
 
 // The form's texts. A select has its option's value.
@@ -171,9 +172,10 @@ fn enter(scene: Scene, edit given: Shown, entry: Entry) {
 fn save_after(steps: [Step]) {
   scene = start_editing()
   Scene { desk, order_id, roll, tab } = scene
-  saved = Shown(desk.order(order_id).terms)
-  var given = copy saved, is_filled = false
-  for step in steps {
+  var saved = Shown(desk.order(order_id).terms), is_filled = false
+  var given = Shown { ..saved, price: "150.25" }
+  tab.type(price, given.price)
+  for number, step in steps {
     taken_back = Shown { ..saved, price: given.price, wanted: given.wanted }
     match step {
       :enter(entry) if entry is :price or not is_filled => enter(scene, edit given, entry)
@@ -192,10 +194,21 @@ fn save_after(steps: [Step]) {
         tab.click(take_back)
         given = taken_back
       }
+      :add_order => {
+        _ = desk.add_order("New {number}", 70, 100)
+        wait(1s)
+        expect not tab.is_visible("Edit E-1")
+      }
+      :change_meters => {
+        desk.change_order(order_id, it => OrderTerms { ..it, wanted: it.wanted + 1 })
+        saved = Shown(desk.order(order_id).terms)
+        given.wanted = saved.wanted
+        wait(1s)
+      }
       else => {}
     }
 
-    expect shown_in(tab) == given
+    expect shown_in(tab) == given and tab.is_disabled("Fabric") == is_filled
   }
 
   tab.click("Save")
@@ -205,6 +218,13 @@ fn save_after(steps: [Step]) {
   } else if given.fabric.is_empty() {
     "Enter a fabric of up to 80 characters."
   } else {
+    // A colleague's change stops one press, to show it.
+    if steps.has(:change_meters) {
+      expect Shown(desk.order(order_id).terms) == saved
+      wait(1s)
+      tab.click("Save")
+    }
+
     expect Shown(desk.order(order_id).terms) == given and not tab.is_visible("Save")
     return
   }
@@ -222,4 +242,10 @@ test "each field that an approval locks keeps its entry, and stops Save" {
   set_time_limit(5m)
   entry = each(Entry.all)
   play(() => save_after([:enter(entry), :approve_or_withdraw]))
+}
+
+test "an approval and a withdrawal reach a form whose order is on another page" {
+  set_time_limit(5m)
+  last = each(Step.take_back, Step.approve_or_withdraw)
+  play(() => save_after([:enter(:fabric), :add_order, :approve_or_withdraw, last]))
 }
