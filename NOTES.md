@@ -66,6 +66,7 @@ There are none.
 - Correcting a roll's number, or only how its fabric is spelled, doesn't stop its waiting plan. Nor does saving an order unchanged.
 - An open order shows its buyer's and grade's present names, and a closed one those that they had when it was closed.
 - If an approval locks an order's number, buyer, grade and fabric while it's being edited, they keep what was entered. While any differs from the saved one, even in spelling, Save saves nothing and says why. A button brings back the saved four, and leaves the price and the meters. A withdrawal unlocks them.
+- "Edit order" shows a colleague's change to its order, and stops one Save for it, whichever page of the list the order is then on.
 - Closing an order is refused once if its terms or its filled meters have changed since the manager saw them.
 - The Orders page lists open orders before closed ones, and the newest first. It names an order's three newest rolls, and lists the rest on request.
 - A cut costs nothing and wastes no cloth.

@@ -111,6 +111,30 @@ test "the form follows its order to another page of the list" {
   })
 }
 
+test "a form whose order is on the page waits for nothing more" {
+  play(() => {
+    Scene { desk, order_id, tab, .. } = start_editing()
+    tab.click("Cancel")
+    tab.set_network(:late_reply(10s), only: "orders/one", optional: true)
+    tab.click("Edit E-1")
+    tab.type(price, "200")
+    tab.click("Save")
+    expect desk.order(order_id).terms.price == 200
+  })
+}
+
+test "a form doesn't go back to an old price while its moved order is being fetched" {
+  play(() => {
+    Scene { desk, order_id, tab, .. } = start_editing()
+    desk.change_order(order_id, it => OrderTerms { ..it, price: 130 })
+    wait(1s)
+    tab.set_network(:late_reply(10s), only: "orders/one")
+    _ = desk.add_order("E-2", 70)
+    wait(1s)
+    expect not tab.is_visible("Edit E-1") and tab.value(price) == "130.00"
+  })
+}
+
 // ## Against a model
 
 type Entry = number | buyer | grade | fabric | no_fabric | price

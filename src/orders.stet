@@ -44,6 +44,8 @@ export query list(user: User, db: State, query: Query) -> ServerPage<ListedOrder
   ServerPage { rows: found.rows.map(id => listed(db, user, id)), total: found.total, query }
 }
 
+export query one(user: User, db: State, id: Text) -> ListedOrder { listed(db, user, id) }
+
 fn listed(db: State, user: User, id: Str) -> ListedOrder {
   order = access.order(db, user, id)
   ListedOrder {

@@ -132,6 +132,7 @@ test "an inspector can't see or change an order" {
     elif = copy desk.elif
     expect elif.send(Server.orders.list(Query {})) fails e and e.kind is :forbidden
     expect elif.send(Server.fabrics.in_use()).is_empty()
+    expect elif.send(Server.orders.one(each(id, "none"))) fails e and e.kind is :forbidden
     expect elif.send(Server.orders.rolls(id)) fails e and e.kind is :forbidden
     expect elif.send(Server.orders.add(terms)) fails e and e.kind is :forbidden
     expect elif.send(Server.orders.change(each(id, "none"), Edit.of(terms, terms))) fails e

@@ -23,6 +23,7 @@ pub type Question =
   | history(id: Text)
   | buyers
   | orders(Query)
+  | order(id: Text)
   | order_rolls(id: Text)
   | fabrics
   | plan(id: Text)
@@ -51,6 +52,7 @@ pub fn secrets_change_no_reply(
     :history(id) => agree(db, other, it => history.of_roll(user, it, id))
     :buyers => agree(db, other, it => buyers.list(user, it))
     :orders(query) => agree(db, other, it => orders.list(user, it, query))
+    :order(id) => agree(db, other, it => orders.one(user, it, id))
     :order_rolls(id) => agree(db, other, it => orders.rolls(user, it, id))
     :fabrics => agree(db, other, it => fabrics.in_use(user, it))
     :plan(id) => agree(db, other, it => plans.of_roll(user, it, id))

@@ -62,6 +62,7 @@ test "every screen still works when the rolls and plans outgrow a request's memo
     expect murat.send(Server.plans.of_roll(roll_id))?.approved is not none
     expect murat.send(Server.buyers.list()).size == 2
     order = murat.send(Server.orders.list(Query {})).rows[0]
+    expect murat.send(Server.orders.one(order.id)) == order
     expect order.roll_count == roll_count
       and murat.send(Server.orders.rolls(order.id)).size == roll_count
   })

@@ -41,6 +41,13 @@ view OrdersScreen(edit page: Int = 1, edit page_size: Int = 25) at "/orders" in 
   // A dialog keeps its order, since a colleague's change can move that to another page.
   var edited: ListedOrder? = none
   var opened: ListedOrder? = none
+  live edited_row = @found.rows.first_where(it => it.id == @edited?.id).map(it => copy it)
+
+  task remember_edited_row {
+    restart on @edited_row
+
+    if @edited_row is some(row) { @edited = row }
+  }
 
   <title>"Orders · Kesim"</title>
   <header>
@@ -70,13 +77,26 @@ view OrdersScreen(edit page: Int = 1, edit page_size: Int = 25) at "/orders" in 
   if @edited is some(order) {
     <OrderDialog
       key={order.id}
-      order={@found.rows.first_where(it => it.id == order.id) else order}
+      order={@edited_row else order}
       buyers={@known_buyers}
       on.close={@edited = none}
     />
+    if @edited_row is none { <MovedOrder id={order.id} on.load={@edited = value}/> }
   }
   if @opened is some(order) {
     <AllRolls order={order} on.close={@opened = none}/>
+  }
+}
+
+// Follows an order that has left the page. One that's on it isn't asked for again, since no form
+// can be sent while a query is loading.
+view MovedOrder(id: Text, on.load: ListedOrder) {
+  live loaded = Server.orders.one(id)
+
+  task report {
+    restart on @loaded
+
+    if @loaded is some(order) { on.load(order) }
   }
 }
 
