@@ -86,6 +86,7 @@ There are none.
 - The output counts a roll from the moment of its approval, and lists buyers and grades by the names that they had then.
 - A search of the rolls that's over 2,000 bytes long is refused.
 - A roll opens on its plan for a manager, or on its defects while it's being inspected, and stays on that tab whatever happens to it.
+- The cut list and the ticket show each piece's order number, buyer and grade whole, on several lines if need be, at any width from 390 px up.
 - A printed plan names each piece's order, and has no prices on it.
 - An admin may delete any roll that has never been planned, and a manager deletes none. A deleted roll's history goes with it, and its number is free again.
 - "Delete roll" is offered only to someone who may delete that roll. An inspector who is refused is told to ask an admin, if an admin could delete it.

@@ -55,7 +55,8 @@ dialog.wide-dialog form { max-width: none }
   background: repeating-linear-gradient(135deg, var(--hatch) 0 1.5px, transparent 1.5px 6px);
 }
 
-.piece-name { display: flex; align-items: center; gap: .5rem }
+/* Two orders' numbers may differ only at their ends, so a long one is wrapped and not cut off. */
+.piece-name { display: flex; align-items: center; gap: .5rem; overflow-wrap: anywhere }
 .piece-number {
   display: inline-grid; place-items: center; flex: none; min-width: 1.5rem; height: 1.5rem; border-radius: .25rem;
   background-color: var(--grade); color: #fff; font-size: .8125rem; font-weight: 650; print-color-adjust: exact;
@@ -73,6 +74,16 @@ dialog.wide-dialog form { max-width: none }
 .share { display: flex; align-items: center; gap: .75rem }
 .share > progress { width: 8rem }
 
+/* On a tablet, the figures close up to leave room for the names. Their columns are still fixed,
+   since only the rows in view are drawn. */
+@media screen and (48rem < width <= 70rem) {
+  .cut-list table { min-width: 0 }
+  .cut-list .numeric { padding-inline-start: 0; white-space: normal; overflow-wrap: anywhere }
+  .cut-list th:nth-child(2) { width: 8.5rem }
+  .cut-list th:is(:nth-child(3), :nth-child(5)) { width: 5.25rem }
+  .cut-list th:is(:nth-child(4), :nth-child(6)) { width: 6.75rem }
+}
+
 @media screen and (max-width: 40rem) {
   .stats > .money { grid-column: 1 / -1 }
   .row-buttons { gap: 1.25rem }
@@ -82,4 +93,5 @@ dialog.wide-dialog form { max-width: none }
 @media print {
   .money, .bids, .cut-list tr > :nth-last-child(-n + 2) { display: none !important }
   .shell > header, .decision > button, [role=tablist] { display: none }
+  .cut-list :is(th, td) { width: auto; min-width: 0 }
 }
