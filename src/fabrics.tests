@@ -173,6 +173,19 @@ test "the New roll form suggests each fabric once, and typing narrows them" with
   })
 }
 
+test "a stray space or the width of a gap hides no fabric" with test_tabs {
+  play(() => {
+    elif = inspector()
+    _ = add_rolls(elif, ["Cotton  twill", "Cotton twill", "Poplin"])
+    tab = new_roll_form(elif)
+    for typed in ["cotton t", "Cotton twill"] { expect options_for(tab, typed) == ["Cotton twill"] }
+    expect options_for(tab, "cottont").is_empty()
+    for typed in [" pop", "poplin "] { expect options_for(tab, typed) == ["Poplin"] }
+    tab.press("enter")
+    expect saved_rolls(elif)[3] == "New=poplin "
+  })
+}
+
 test "a pick only fills the field, and a roll may have any other fabric, or none" with test_tabs {
   play(() => {
     elif = inspector()

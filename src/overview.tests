@@ -1,4 +1,4 @@
-import test_tabs { BrowserTab, css, role }
+import test_tabs { BrowserTab, css, role, wait }
 import server/scenarios
 import ./main { play }
 import ./mill { Mill, add_roll, finish, hole, inspector, open_mill, planning, record }
@@ -25,6 +25,11 @@ fn busy_mill() -> Mill {
 }
 
 fn numbers(tab: BrowserTab) -> List<Text> { tab.texts(css("tbody a")) }
+
+fn search_for(tab: BrowserTab, typed: Str) {
+  tab.type(css("[type=search]"), typed)
+  wait(1s)
+}
 
 test "a manager sees where each roll has got to, and what it's worth" {
   play(() => {
@@ -77,6 +82,21 @@ test "a search ignores case and accents" {
     _ = (add_roll(elif, "IŞIK-1", 10), add_roll(elif, "R-2", 10))
     found = elif.send(Server.overview.list(Query { search: each("ışık", "ISIK", "İşik POPLİN") }))
     expect found.page.rows.map(roll => copy roll.number) == ["IŞIK-1"]
+  })
+}
+
+test "an invisible character hides no roll from the search" {
+  play(() => {
+    elif = inspector()
+    _ = add_roll(elif, "R-\u{200b}77", 50, "Cotton  twill")
+    _ = (add_roll(elif, "R-78", 50, "Cotton twill"), add_roll(elif, "R-79", 50))
+    tab = elif.open_tab("/")
+    search_for(tab, "R-77")
+    expect numbers(tab) == ["R-\u{200b}77"]
+    for typed in ["R-78", "R-78\u{200b}", "\u{feff}R-78"] {
+      search_for(tab, typed)
+      expect numbers(tab) == ["R-78"]
+    }
   })
 }
 
