@@ -3,8 +3,9 @@ import calls { Edit, Seen }
 import server/backend { Tx, User }
 import server/private_rows { Private }
 import ../share/grade { Grade }
+import ../share/names { name_key }
 import ./access
-import ./state { Buyer, BuyerName, Grades, State, name_key, office }
+import ./state { Buyer, BuyerName, Grades, State, office }
 
 pub data Terms { name: BuyerName, grades: Grades }
 pub data ListedBuyer { key id: Text, terms: Terms, is_paused: Bool }

@@ -2,6 +2,7 @@
 import calls { Edit, Seen }
 import server/backend { Tx, User }
 import ../share/cloth { Cloth }
+import ../share/names { name_key }
 import ../share/units { Length }
 import ./access
 import ./history
@@ -111,7 +112,7 @@ fn unchanged_roll(db: State, user: User, seen: Seen<Version>) -> state.Roll {
 }
 
 fn check_number_is_free(db: State, number: Str, own_id: Str) {
-  for (id, other) in db.rolls.all_with_key(it => it.number, state.name_key(number)).to_list() {
+  for (id, other) in db.rolls.all_with_key(it => it.number, name_key(number)).to_list() {
     if id != own_id {
       fail calls.invalid("There's already a roll {other.number}.", field: "number")
     }

@@ -6,12 +6,13 @@ import server/private_rows { Private }
 import server/store
 import ../share/cloth { Cloth }
 import ../share/grade { Grade }
+import ../share/names { name_key }
 import ./access
 import ./cutting
 import ./cutting { Offer, Segment }
 import ./order { Fill, Fills, Order, OrderTerms, Orders, number_prefix }
 import ./plan { Plan, Signature }
-import ./state { Buyer, Roll, State, key_of_fabric, name_key }
+import ./state { Buyer, Roll, State, key_of_fabric }
 
 pub type Buyers = store.Table<Text, Private<Buyer>>
 

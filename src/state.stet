@@ -1,13 +1,12 @@
 // What the server saves, and the rules that it follows. Rows are held in memory, and each change is
 // synced to a log on disk before the reply is sent.
-import text_search
-import unicode
 import server/members
 import server/private_rows { Private }
 import server/saved_state
 import server/store
 import ../share/cloth { Cloth }
 import ../share/grade { Grade, max_grades }
+import ../share/names { name_key }
 import ../share/units { Meters }
 import ./access
 import ./history { Event }
@@ -74,19 +73,6 @@ pub RollIndexes is store.Indexes<Text, Roll> {
     @number.add(name_key(roll.number))
     if roll.stage is :approved(signature) { @approved_at.add(signature.at) }
   }
-}
-
-// Names are compared without case or accents, so that "IŞIK" and "Işık" are the same. What a reader
-// can't see doesn't count either, such as a doubled space or a mark that came with pasted text.
-pub fn name_key(name: Str) -> Text {
-  var visible = ""
-  for c in text_search.fold(name).chars {
-    if not unicode.is_default_ignorable(c) {
-      visible.push_char(if c.is_space() { ' ' } else { c })
-    }
-  }
-
-  visible.words().list().join(" ")
 }
 
 // A roll whose fabric isn't given has no key, and so no order is for it.

@@ -1,10 +1,8 @@
 // The field for a fabric, which suggests those that are in use.
 import tab
-import text_search
 import widgets/combobox { Combobox }
 import ../../src/fabrics
-
-const max_suggestions = 20
+import ./suggestions
 
 // `on.enter` is given what's typed and what's picked alike, so the two can't be saved differently.
 // With `starts_unnarrowed`, the text that the field begins with doesn't narrow the suggestions.
@@ -12,7 +10,7 @@ pub view FabricField(text: Str, starts_unnarrowed: Bool = false, on.enter: Text,
   var known: List<Text>? = none
   var has_focus = false
   var is_narrowed = not starts_unnarrowed
-  live matches = (@known else []).filter(it => not @is_narrowed or text_search.contains(it, text))
+  live matches = suggestions.narrow(@known else [], if @is_narrowed { text } else { "" })
 
   // A live query would be simpler, but no form can be sent until such a query has been answered.
   task load_fabrics {
@@ -36,7 +34,7 @@ pub view FabricField(text: Str, starts_unnarrowed: Bool = false, on.enter: Text,
       "Fabric"
       <Combobox
         text={text}
-        options={@matches[..min(@matches.size, max_suggestions)]}
+        options={@matches}
         no_options={if @known is none { "" } else { none }}
         option_class="fabric-option"
         on.input={enter(value)}
