@@ -100,6 +100,62 @@ test "an invisible character hides no roll from the search" {
   })
 }
 
+table Invisible    | text: Str {
+  zero_width_space | "\u{200b}"
+  joiner           | "\u{200d}"
+  byte_order_mark  | "\u{feff}"
+  soft_hyphen      | "\u{ad}"
+  direction_mark   | "\u{200e}"
+}
+
+table Gap  | text: Str {
+  space    | " "
+  double   | "  "
+  no_break | "\u{a0}"
+  wide     | "\u{3000}"
+  tab      | "\t"
+}
+
+// A way to write a text of two words, which still counts as the same.
+data Disguise {
+  before: Gap?,
+  gap: Gap,
+  after: Gap?,
+  is_capitals: Bool,
+  hidden: [(u8, Invisible)?; 3],
+}
+
+fn Disguise.of(self, text: Str) -> Text {
+  cased = if @is_capitals { text.upper_ascii().replace("I", "İ") } else { Text(text) }
+  var parts = List<Text>()
+  for c in "{@before?.text else ""}{cased.replace(" ", @gap.text)}{@after?.text else ""}".chars {
+    parts.push("{c}")
+  }
+
+  for (at, invisible) in @hidden.filter_map(it => it) {
+    parts.insert(Int(at) % (parts.size + 1), invisible.text)
+  }
+
+  parts.join("")
+}
+
+test "whatever is refused as a roll's number finds just that roll, and so does its fabric" (
+  saved: Disguise,
+  typed: Disguise,
+) {
+  set_time_limit(120s)
+  play(() => {
+    elif = inspector()
+    (number, fabric) = (saved.of("Sip r-77"), saved.of("Fine twill"))
+    _ = (add_roll(elif, number, 50, fabric), add_roll(elif, "Sip r-78", 50, "Fine poplin"))
+    expect add_roll(elif, typed.of("Sip r-77"), 50) fails e and e.field == "number"
+    for search in [typed.of("Sip r-77"), typed.of("Fine twill")] {
+      found = elif.send(Server.overview.list(Query { search })).page.rows
+      expect found.map(roll => (copy roll.number, copy roll.fabric)) == [(number, fabric)]
+    }
+  })
+}
+
 test "the longest number and fabric can be searched for whole" {
   play(() => {
     (elif, number, fabric) = (inspector(), "🧵".repeat(30), "🧶".repeat(80))
