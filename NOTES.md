@@ -15,6 +15,7 @@ There are none.
 ### Rolls
 - Every defect lies on its roll, doesn't end before it starts, and scores from one to four points.
 - No two rolls have the same number.
+- Typing a roll's number in the search, or anything that counts as the same, finds that roll.
 - Nobody overwrites or removes a colleague's change without having seen it. A late Finish or Reopen is refused even if the stage has been changed back.
 - Nobody finishes an inspection past a defect that they've typed, without recording or discarding it.
 - A roll's history says who did what and when, and is never rewritten.
@@ -54,6 +55,7 @@ There are none.
 
 ### Suggested fabrics
 - No fabric is suggested twice, however it has been spelled, and a blank one never is.
+- Typing a fabric that's in use, or anything that counts as the same, finds it among the suggestions, within their limit of 20.
 - Picking a suggestion saves exactly what typing it would, and text that's typed is never replaced unasked.
 - An inspector isn't suggested the open orders' fabrics. What they're suggested, and how it's spelled, depends on the rolls alone.
 
@@ -72,7 +74,7 @@ There are none.
 - A cut costs nothing and wastes no cloth.
 - Roll numbers, order numbers, fabrics, buyers' names and a buyer's grades' names count as the same if they differ only in case, accents, invisible characters or the width of a gap. If two that are already saved count as the same, neither one's tag or terms can be edited until one is renamed.
 - The forms that add or edit a roll or an order suggest the fabrics that are in use now: those of the rolls and, for a manager or an admin, of the open orders. Each is spelled as on the oldest of those orders, or else as on the oldest roll. They're loaded when the form opens, and again each second while the field has the focus.
-- Typing narrows the suggestions to those that contain the text, whatever its case or accents, and the first 20 are shown in alphabetical order. Until something is typed, the fabric that a roll already has doesn't narrow them, so a misspelled one can be corrected by a pick.
+- Typing narrows the suggestions to those that contain the text, ignoring case, accents, invisible characters, the width of a gap and spaces at either end, in it and in them. The first 20 are shown in alphabetical order. Until something is typed, the fabric that a roll already has doesn't narrow them, so a misspelled one can be corrected by a pick.
 - A suggestion is picked by mouse or keyboard, which fills the field and doesn't send the form. Any other fabric can be typed, a roll may have none, and the forms work if the suggestions fail to load.
 - An invitation is refused, at its name, if that counts as the same as another account's or waiting invitation's, disabled or not. People's names are compared as buyers' are. Two who already share a name keep working, and an invitation can be sent again under its own name. Each admin whom ADMIN_EMAIL adds is called Admin.
 - "Forgot your password?" works for a waiting invitation, for anyone who knows the address. It mails that address a new link in place of the admin's, with the same name, role and expiry. It sends nothing once the invitation has expired, or to someone who is disabled.
@@ -84,6 +86,7 @@ There are none.
 - A buyer can be paused, and new plans then leave them out.
 - For pausing a buyer, and for someone's role or access, the last press to arrive wins.
 - The output counts a roll from the moment of its approval, and lists buyers and grades by the names that they had then.
+- A search lists the rolls that have each of its words in their number or their fabric, and ignores all that the suggestions do.
 - A search of the rolls that's over 2,000 bytes long is refused.
 - A roll opens on its plan for a manager, or on its defects while it's being inspected, and stays on that tab whatever happens to it.
 - The cut list and the ticket show each piece's order number, buyer and grade whole, on several lines if need be, at any width from 390 px up.

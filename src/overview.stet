@@ -1,10 +1,10 @@
 // The list of rolls. A mill gathers thousands, so the server sends a page of them at a time.
 import calls
 import fields
-import text_search
 import extra/data_table { Query, ServerPage }
 import extra/text_order
 import server/backend { User }
+import ../share/names { name_key }
 import ../share/units { Lira, Meters }
 import ./access
 import ./cutting
@@ -94,15 +94,26 @@ fn status_of(db: State, user: User, roll: RollSummary) -> Status {
   if is_current { :to_approve } else { :to_plan }
 }
 
-// The query is read once, and not for each roll. Its words come folded.
+// The query is read once, and not for each roll.
 fn narrow(edit entries: List<Entry>, query: Query) {
-  (words, checked) = (query.search_words(), query.filter_values("status"))
+  checked = query.filter_values("status")
   wanted = Status.all.filter(status => checked.is_empty() or checked.has(status.name))
   entries.retain(entry => wanted.has(entry.status))
+  keep_matches(edit entries, query.search)
+}
+
+// Keeps the rolls that have each of the words in their number or their fabric.
+fn keep_matches(edit entries: List<Entry>, typed: Str) {
+  // Typing a roll's number, or anything that counts as the same, finds that roll.
+  claim every entry in old entries {
+    if name_key(entry.roll.number) == name_key(typed) { entries.has(entry) }
+  }
+
+  words = Set.of(name_key(typed).words().list().map(word => Text(word)))
   if words.is_empty() { return }
   entries.retain(entry => {
-    text = text_search.fold("{entry.roll.number} {entry.roll.fabric}")
-    words.all(word => text.contains(word))
+    (number, fabric) = (name_key(entry.roll.number), name_key(entry.roll.fabric))
+    words.all(word => number.contains(word) or fabric.contains(word))
   })
 }
 

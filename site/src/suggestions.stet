@@ -1,5 +1,4 @@
 // Which of the fabrics in use a form shows for what's typed.
-import text_search
 import ../../share/names { name_key }
 
 const max_shown = 20
@@ -16,7 +15,8 @@ pub fn narrow(fabrics: [Text], typed: Str) -> List<Text> {
     fabrics.has(fabric) and name_key(fabric).contains(name_key(typed))
   }
 
-  var shown = fabrics.filter(it => text_search.contains(it, typed))
+  wanted = name_key(typed)
+  var shown = fabrics.filter(it => name_key(it).contains(wanted))
   shown.truncate(max_shown)
   shown
 }
