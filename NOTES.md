@@ -1,7 +1,9 @@
 # Notes
 
 ## Open questions
-There are none.
+Each says what the program does today.
+
+1. **Should a fabric that's typed whole be suggested when 20 others that contain it come before it?** It is, in place of the 20th. "Within their limit of 20" could also mean that it may be left out then.
 
 ## Rules that always hold
 

@@ -278,6 +278,17 @@ test "the first 20 that match are shown, and a deleted roll's fabric goes" with 
   })
 }
 
+test "a fabric that's typed whole is shown, though 20 longer ones come before it" with test_tabs {
+  play(() => {
+    elif = inspector()
+    _ = add_rolls(elif, twills(1, 25).map(it => Fabric("Cotton {it}")) + ["Twill"])
+    first_20 = twills(1, 20).map(it => "Cotton {it}")
+    tab = new_roll_form(elif)
+    expect options_for(tab, "twil") == first_20
+    expect options_for(tab, "twill ") == first_20[..19] + ["Twill"]
+  })
+}
+
 test "a long suggestion fits a phone" with test_tabs {
   play(() => {
     elif = inspector()
