@@ -212,6 +212,21 @@ test "each defect is drawn where it is on the roll, with its score" with test_ta
   })
 }
 
+test "where more defects meet than the drawing has lanes, the highest score is on top"
+    with test_tabs {
+  play(() => {
+    elif = inspector()
+    id = add_roll(elif, "R-1", 50)
+    record(elif, id, [hole(10, 4)] + List.filled(4, hole(10.01, 1)))
+    tab = elif.open_tab("/rolls/{id}")
+    highest = tab.bounding_box(css(".cloth .score", text: "4"))
+    expect tab.bounding_boxes(css(".cloth .score", text: "1")).any(it => it.overlaps(highest))
+
+    // The last is painted over the rest.
+    expect tab.texts(css(".cloth .score")) == ["1", "1", "1", "1", "4"]
+  })
+}
+
 test "a long roll is drawn in strips that all have the same scale" with test_tabs {
   play(() => {
     elif = inspector()

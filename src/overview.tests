@@ -1,5 +1,6 @@
 import test_tabs { BrowserTab, css, role, wait }
 import server/scenarios
+import ../share/cloth { Points }
 import ./main { play }
 import ./mill { Mill, add_roll, finish, hole, inspector, open_mill, planning, record }
 import ./rolls { Tag }
@@ -48,6 +49,25 @@ test "a manager sees where each roll has got to, and what it's worth" {
       "R-1 Poplin 40.50 m 14 Approved ₺3,220.00 now",
     ]
     expect (tab.attribute(css(".thumbnail .score-3"), "style") else "").contains("left: 50%")
+  })
+}
+
+test "where two marks overlap in a roll's picture, the higher score is on top" {
+  set_time_limit(120s)
+  (scores, is_reversed) = (each((Points(4), Points(3)), (Points(3), Points(4))), each(false, true))
+  play(() => {
+    elif = inspector()
+    holes = [hole(3.2, scores.0), hole(4, scores.1)]
+    record(
+      elif,
+      add_roll(elif, "R-1", 186.4),
+      if is_reversed { holes.reversed() } else { holes[..] },
+    )
+    tab = elif.open_tab("/")
+    marks = tab.bounding_boxes(css(".thumbnail > span"))
+
+    // The later of two is painted over the earlier.
+    expect marks[0].overlaps(marks[1]) and tab.count(css(".thumbnail > .score-3 + .score-4")) == 1
   })
 }
 
