@@ -4,6 +4,7 @@ import fields
 import extra/data_table { Query, ServerPage }
 import extra/text_order
 import server/backend { User }
+import ../share/cloth { Defect }
 import ../share/names { name_key }
 import ../share/units { Lira, Meters }
 import ./access
@@ -142,9 +143,21 @@ fn listed(db: State, user: User, entry: Entry) -> ListedRoll {
     fabric: roll.fabric,
     length: roll.cloth.length,
     points: roll.cloth.points(),
-    specks: roll.cloth.defects.map(defect => Speck { at: defect.start, points: defect.points }),
+    specks: specks(roll.cloth.defects),
     status,
     worth: plan.map(it => Lira.units(cutting.worth(it.segments))),
     added_at: roll.added_at,
   }
+}
+
+// These are painted in order, each over the ones before it.
+fn specks(defects: [Defect]) -> List<Speck> {
+  claim is_permutation(result, defects.map(it => Speck { at: it.start, points: it.points }))
+
+  // No speck is painted over one with a higher score.
+  claim every later in 0..result.size {
+    every earlier in 0..later { result[earlier].points <= result[later].points }
+  }
+
+  defects.map(defect => Speck { at: defect.start, points: defect.points })
 }

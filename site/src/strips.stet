@@ -64,7 +64,13 @@ pub fn Strip.numbered_meters(self) -> List<Int> {
 pub data Mark { defect: Defect, place: Place, middle: F64, lane: Int }
 
 // Defects that are close together get different lanes, so that their scores don't hide each other.
+// The marks are painted in order, each over the ones before it.
 pub fn Strip.marks(self, defects: [Defect]) -> List<Mark> {
+  // Even when the lanes run out, no mark is painted over one with a higher score.
+  claim every later in 0..result.size {
+    every earlier in 0..later { result[earlier].defect.points <= result[later].defect.points }
+  }
+
   room = @scale / 35
   var marks = List<Mark>(), free_from = List.filled(lane_count, @from - room)
   for defect in defects.filter(it => it.counts_between(@from, @to)).sorted_by(it => it.start) {
