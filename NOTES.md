@@ -81,6 +81,7 @@ Each says what the program does today.
 - An invitation is refused, at its name, if that counts as the same as another account's or waiting invitation's, disabled or not. People's names are compared as buyers' are. Two who already share a name keep working, and an invitation can be sent again under its own name. Each admin whom ADMIN_EMAIL adds is called Admin.
 - "Forgot your password?" works for a waiting invitation, for anyone who knows the address. It mails that address a new link in place of the admin's, with the same name, role and expiry. It sends nothing once the invitation has expired, or to someone who is disabled.
 - Finish inspection changes nothing, and says why, while the form for a new defect holds a start, an end, a score or a note, in any of that browser's tabs. A kind alone doesn't count. What the form holds stays on the device, for that account, until it's recorded or discarded. It doesn't stop a colleague from finishing.
+- Where marks overlap, in the list's picture of a roll or in its drawing, the highest score is on top.
 - A defect's kind and note are for people. Only its place and its points affect the cuts, but any change to it means planning again.
 - Of several plans that are worth the same, the one that gives most to an order with less left than the roll's length is chosen, and then one with the fewest cuts. A piece that fetches the same either way goes to an order before a free sale, and to the older order first.
 - The comparison of buyers and the uncut value follow the rules for plans, with what the orders had left when the plan was made. A buyer who has no use for the roll's fabric is compared at ₺0, and a roll that no buyer wants is planned as scrap.

@@ -159,5 +159,7 @@ fn specks(defects: [Defect]) -> List<Speck> {
     every earlier in 0..later { result[earlier].points <= result[later].points }
   }
 
-  defects.map(defect => Speck { at: defect.start, points: defect.points })
+  defects
+    .map(defect => Speck { at: defect.start, points: defect.points })
+    .sorted_by(it => it.points)
 }

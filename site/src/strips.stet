@@ -81,6 +81,7 @@ pub fn Strip.marks(self, defects: [Defect]) -> List<Mark> {
     marks.push(Mark { defect, place, middle: place.left + place.width / 2.0, lane })
   }
 
+  marks.sort_by(mark => mark.defect.points)
   marks
 }
 
