@@ -6,7 +6,7 @@ A weaving mill's cutting planner. (*Kesim* is Turkish for "cutting".) Inspectors
 
 **A roll only finds its orders if its fabric is typed right,** so the forms for rolls and orders suggest the fabrics that are in use. An inspector is suggested just the rolls' fabrics, since inspectors learn nothing about orders. Managers and admins get the open orders' too.
 
-[NOTES.md](NOTES.md) has the rules, and the questions that the brief left open.
+[NOTES.md](NOTES.md) has the rules, and the questions that the brief left open. [REVIEWS.md](REVIEWS.md) has what past reviews found, and the points that they left for the owner.
 
 ## Starting it
 
@@ -55,17 +55,21 @@ To check a change, run `stet prove --thorough` and `stet test --thorough --scrip
 **What the page is sent:**
 - The parts in the cut list, the drawing and the ticket are the saved plan's, in order, each with its own number, buyer, grade, order, price, points and value. They cover the roll exactly, no piece has more points than it's shown to allow, and the plan's value and meters sold are their sums. They come with that plan's token.
 - The Output page's figures are the sums of the saved plans that were found for its period. Finding those is only tested. Each buyer's grade has one row, with just its own pieces. The rows add up to the value, and with the scrap, to the cloth.
-- The list of fabrics has no blank one, and no two that count as the same. It has every roll's fabric under some spelling and, for a manager or an admin, every open order's. Which of them the form then shows is only tested.
+- The list of fabrics has no blank one, and no two that count as the same. It has every roll's fabric under some spelling and, for a manager or an admin, every open order's.
+- The step that searches the rolls keeps every roll whose number counts as the same as what's typed. Which others it keeps, and the filters, order and pages around it, are only tested.
+- The marks that are made for a roll's picture in the list are one for each defect, with the higher scores after the lower.
 - When an inspector asks to see something, neither the answer nor a refusal depends on the saved buyers, orders or plans, though a roll's history does say that it was planned or approved. That covers the queries listed in src/privacy.stet, which today are all that an inspector can reach.
 
-On the page, it's proved that a drawing's strips cover the roll exactly, at one scale.
+**On the page:**
+- A drawing's strips cover the roll exactly, at one scale. Each lists its marks with the higher scores after the lower.
+- Typing anything that counts as the same as a fabric in the list suggests that fabric. At most 20 are suggested, each contains what's typed, and none that does is left out unless there are 20.
 
 ### Where the proofs stop
 - They take Stet's store and sign-in on trust. They say nothing of a request that crashes or fails a check at run time, which saves nothing.
-- Which spellings count as the same fabric, or as a blank one, is only tested. Every rule above that mentions a fabric relies on it.
+- Which spellings count as the same fabric or number, or as a blank one, is only tested. Every rule above that mentions a fabric or a search relies on it.
 - Apart from approvals and withdrawals, it's only tested that a valid request isn't refused, such as one for a plan or for the list of fabrics.
 - The rules about what's saved cover this build's changes. Rows that an earlier build saved aren't checked against them at a start.
-- The proofs end with the values that the server sends, before the page turns those into words and shapes.
+- The proofs end with the values that the server sends or the page works out, before those are turned into words and shapes. So it's only tested that a later mark is painted over an earlier one.
 
 ## What's checked at run time
 
@@ -86,7 +90,10 @@ The compiler checks that, apart from the server's own rules, only one function c
 - That nobody overwrites a colleague's change to a roll, a defect, a buyer's terms or an order, and that a late Finish or Reopen doesn't undo a newer one.
 - Which names and numbers count as the same, that no two buyers share a name, and that no invitation takes someone else's.
 - That a fabric which nothing uses isn't suggested, and the suggestions' spelling and order, which are compared with a model after generated changes to rolls and orders.
-- That typing narrows the suggestions, that a pick saves what typing would, that the suggestions don't otherwise replace what's typed, and that each form is saved while they're late or lost. [REVIEWS.md](REVIEWS.md) has a case where narrowing hides a fabric, and one where a colleague's approval replaces what's typed.
+- That the form narrows its suggestions by what's in the field, that a pick saves what typing would, that the suggestions don't otherwise replace what's typed, and that each form is saved while they're late or lost.
+- That Finish inspection stops at a defect that's typed but not recorded, and that the form keeps it, after generated entries, changes of tab or screen, reloads and colleagues' work. Only the page knows what's typed, so the server doesn't check this.
+- That "Edit order" keeps what's typed, and saves all of it or none. It's compared with a model after generated entries, approvals, withdrawals and changes, on its order's page of the list and off it.
+- That the cut list and the ticket show each number and name whole, for generated lengths, in windows from 390 to 1,600 px wide and at the widths of A4 and A5.
 - That only an admin changes someone's role, and whom a manager may disable.
 - Who is offered "Delete roll", Enable and the invitation form, and that a refused invitation sends no mail.
 - That a history's entry describes its change rightly.
@@ -95,7 +102,7 @@ The compiler checks that, apart from the server's own rules, only one function c
 - People acting at once. Seven races are run with generated timing. One compares three callers with a model in which they take turns, and in another three calls at a time approve, withdraw, plan and change orders. Another test sends each of a roll's decisions late, after a colleague's.
 - Lost replies, crashes and restarts.
 - The largest roll, of 1,000 defects, with 240 grades and 50 orders on offer, and that a 300 m roll with 50 orders is planned within 3 s.
-- That each screen works when the rolls outgrow a request's memory, and that a long search can't tie up the server. With 80,000 approved rolls, the list took 0.05 s and the output 0.13 s. With 80,000 new ones and 2,000 open orders, the suggestions took 0.02 s, or 0.15 s if no two rolls shared a fabric.
+- That each screen works when the rolls outgrow a request's memory, and that a long search can't tie up the server. With 80,000 approved rolls, the list took 0.05 s and the output 0.13 s. With 80,000 new ones, a search took 0.05 s. With those and 2,000 open orders, the suggestions took 0.02 s, or 0.15 s if no two rolls shared a fabric.
 
 ## How long planning takes
 
@@ -125,7 +132,8 @@ Each order with less left than the roll's length adds a search of its own, which
 | share/cloth.stet, share/grade.stet | How defects count, and what a grade accepts and pays |
 | src/cutting.stet, src/planner.stet | What a sound cutting is, and how the best is found. src/proofs/ has the lemmas |
 | src/order.stet, src/demand.stet, src/fills.stet | What an order is, what a roll can be sold as, and how an approval fills its orders |
-| src/fabrics.stet, site/src/fabric_field.stet | Which fabrics are suggested, and the field that shows them |
+| share/names.stet | Which numbers, fabrics and names count as the same |
+| src/fabrics.stet, site/src/suggestions.stet, site/src/fabric_field.stet | Which fabrics are in use, which of them are suggested, and the field that shows them |
 | src/standing.stet | Whether a plan can still be approved |
 | src/state.stet, src/rules.stet, src/access.stet | What's saved, how it may change, and who may do what |
 | src/decisions.stet | The proofs of what an approval, a withdrawal and a new plan do with the plan that's named |
@@ -133,7 +141,7 @@ Each order with less left than the roll's length adds a search of its own, which
 | src/routes.stet | The files whose queries and mutations the page calls |
 | site/src/app.stet | The page's screens |
 
-The page uses Stet's look, data tables, dialogs, tabs, menus, toasts, tooltips, icons and, to suggest a fabric, the combobox. It leaves out extra/zoomable, because a long roll is wrapped into strips instead, which show all of it at once and can be printed. An order's buyer and grade are plain selects, since a mill has few.
+The page uses Stet's look, data tables, dialogs, tabs, menus, toasts, tooltips, icons, `drafts.Autosave` for a defect that isn't recorded yet and, to suggest a fabric, the combobox. It leaves out extra/zoomable, because a long roll is wrapped into strips instead, which show all of it at once and can be printed. An order's buyer and grade are plain selects, since a mill has few.
 
 ## Putting it online
 Stet's pages are experimental, and `stet doc KNOWN.pages` lists their known bugs.
