@@ -76,11 +76,11 @@ Each says what the program does today.
 - A cut costs nothing and wastes no cloth.
 - Roll numbers, order numbers, fabrics, buyers' names and a buyer's grades' names count as the same if they differ only in case, accents, invisible characters or the width of a gap. If two that are already saved count as the same, neither one's tag or terms can be edited until one is renamed.
 - The forms that add or edit a roll or an order suggest the fabrics that are in use now: those of the rolls and, for a manager or an admin, of the open orders. Each is spelled as on the oldest of those orders, or else as on the oldest roll. They're loaded when the form opens, and again each second while the field has the focus.
-- Typing narrows the suggestions to those that contain the text, ignoring case, accents, invisible characters, the width of a gap and spaces at either end, in it and in them. The first 20 are shown in alphabetical order. Until something is typed, the fabric that a roll already has doesn't narrow them, so a misspelled one can be corrected by a pick.
+- Typing narrows the suggestions to those that contain the text, ignoring case, accents, invisible characters, the width of a gap and spaces at either end, in what's typed and in what's saved. The first 20 are shown in alphabetical order. Until something is typed, the fabric that a roll already has doesn't narrow them, so a misspelled one can be corrected by a pick.
 - A suggestion is picked by mouse or keyboard, which fills the field and doesn't send the form. Any other fabric can be typed, a roll may have none, and the forms work if the suggestions fail to load.
 - An invitation is refused, at its name, if that counts as the same as another account's or waiting invitation's, disabled or not. People's names are compared as buyers' are. Two who already share a name keep working, and an invitation can be sent again under its own name. Each admin whom ADMIN_EMAIL adds is called Admin.
 - "Forgot your password?" works for a waiting invitation, for anyone who knows the address. It mails that address a new link in place of the admin's, with the same name, role and expiry. It sends nothing once the invitation has expired, or to someone who is disabled.
-- Finish inspection changes nothing, and says why, while the form for a new defect holds a start, an end, a score or a note, in any of that browser's tabs. A kind alone doesn't count. What the form holds stays on the device, for that account, until it's recorded or discarded. It doesn't stop a colleague from finishing.
+- Finish inspection changes nothing, and says why, while the form for a new defect holds a start, an end, a score or a note, in any of that browser's tabs. A kind alone doesn't count. What the form holds stays on the device, for that account, until it's recorded or discarded, or hasn't been opened for six months. It doesn't stop a colleague from finishing.
 - Where marks overlap, in the list's picture of a roll or in its drawing, the highest score is on top.
 - A defect's kind and note are for people. Only its place and its points affect the cuts, but any change to it means planning again.
 - Of several plans that are worth the same, the one that gives most to an order with less left than the roll's length is chosen, and then one with the fewest cuts. A piece that fetches the same either way goes to an order before a free sale, and to the older order first.
