@@ -6,7 +6,12 @@ A weaving mill's cutting planner. (*Kesim* is Turkish for "cutting".) Inspectors
 
 **A roll only finds its orders if its fabric is typed right,** so the forms for rolls and orders suggest the fabrics that are in use. An inspector is suggested just the rolls' fabrics, since inspectors learn nothing about orders. Managers and admins get the open orders' too.
 
-[NOTES.md](NOTES.md) has the rules, and the questions that the brief left open. [REVIEWS.md](REVIEWS.md) has what past reviews found, and the points that they left for the owner.
+Kesim's other limits are these:
+- Lengths are in meters, to the centimeter, and money is in Turkish lira. A cut costs nothing and wastes no cloth.
+- A roll is at most 1,000 m long, with at most 1,000 defects. A buyer has from 1 to 12 grades, and an order wants up to 1,000,000 m.
+- A grade that isn't on order only also sells freely: it takes any amount of any fabric, at its own price.
+
+[NOTES.md](NOTES.md) has the rules.
 
 ## Starting it
 
