@@ -1,5 +1,5 @@
 // Scenes get their users from `joined` and `signed_in`, and from people.tests.
-import test_tabs { BrowserTab, open_tab }
+import test_tabs { BrowserTab, css, open_tab }
 import server/scenarios {
   Checkpoint, Reply, TestClient, anonymous, as_user, becomes_true, checkpoint, last_as_reply,
 }
@@ -62,5 +62,23 @@ test "nobody joins without the code that was mailed to their address" with scena
     refusal = if anyone_may_join { "That code is wrong" } else { "You need an invitation" }
     expect post_join("bo", code).contains(refusal)
     expect anonymous().send(Server.account.sign_in("bo@example.com", "a-password")) fails _
+  })
+}
+
+test "the sign-in form offers no way to create an account" with scenarios, test_tabs {
+  play(() => {
+    tab = open_tab("/")
+    expect tab.is_visible("New here? Ask an admin to invite you.")
+    expect tab.texts(css("button, a")) == ["Sign in", "Forgot your password?"]
+  })
+}
+
+test "a stranger's call to join is refused, with or without a code" with scenarios {
+  code = each<Text?>(none, "", "k7qm-2x9d-ht4b")
+  play(() => {
+    joining = Server.account.join("bo", "bo@example.com", "a-password", code)
+    expect anonymous().send(joining) fails e
+      and e.kind is :forbidden
+      and e.message == "You need an invitation to join."
   })
 }

@@ -1,10 +1,10 @@
 // An inspection isn't finished past a defect that's typed but not recorded.
 import calls { Seen }
-import test_tabs { BrowserTab, role, wait }
+import test_tabs { BrowserTab, open_tab, role, wait }
 import server/scenarios { TestClient }
 import ./history
 import ./main { play }
-import ./account { signed_in }
+import ./account { sign_in_by_form, signed_in }
 import ./mill { Mill, add_roll, finish, hole, inspector, open_mill, record, shown }
 import ./rolls
 
@@ -87,6 +87,42 @@ test "a defect that's typed in another of her tabs stops Finish too, but only fo
     first.type(role(:field, "Kind"), "Hole")
     second.click("Finish inspection")
     expect is_finished(elif, id)
+  })
+}
+
+test "a note in another of her tabs stops Finish, unless it's only spaces" {
+  play(() => {
+    elif = inspector()
+    (id, noted_id) = (add_roll(elif, "R-1", 50), add_roll(elif, "R-2", 50))
+    (first, second) = (elif.open_tab("/rolls/{id}"), elif.open_tab("/rolls/{id}"))
+    first.type("Note", "   ")
+    second.click("Finish inspection")
+    expect is_finished(elif, id)
+
+    for tab in [first, second] { tab.visit("/rolls/{noted_id}") }
+    first.type("Note", "Loom oil")
+    expect_finish_stopped(second, elif, noted_id)
+  })
+}
+
+test "a typed defect waits through a sign-out, and a colleague on that browser isn't shown it" {
+  play(() => {
+    (elif, _) = (inspector(), inspector("Can"))
+    id = add_roll(elif, "R-1", 50)
+    tab = open_tab("/rolls/{id}")
+    sign_in_by_form(tab, "Elif", "a-password")
+    tab.type("Starts at (m)", "25.50")
+    tab.click("4 points")
+
+    for name in ["Can", "Elif"] {
+      tab.click("Sign out")
+      sign_in_by_form(tab, name, "a-password")
+      tab.click("R-1")
+      expect tab.value("Starts at (m)") == if name == "Elif" { "25.50" } else { "" }
+      expect tab.is_checked("4 points") == (name == "Elif")
+    }
+
+    expect_finish_stopped(tab, elif, id)
   })
 }
 

@@ -54,6 +54,37 @@ test "an approval leaves a typed fabric, and nothing is saved until she takes th
   })
 }
 
+test "another spelling of a locked fabric stops Save too" {
+  play(() => {
+    Scene { desk, order_id, roll, tab } = start_editing()
+    tab.type("Fabric", "poplin")
+    tab.type(price, "200")
+    roll.approve()
+    wait(1s)
+    expect tab.is_visible("It has 50.00 m filled, so only its price and its meters can be changed.")
+    tab.click("Save")
+    expect errors(tab) == [is_locked] and desk.order(order_id).terms == desk.terms("E-1", 70)
+    wait(1s)
+    tab.click(take_back)
+    tab.click("Save")
+    expect desk.order(order_id).terms == desk.terms("E-1", 70, 200)
+  })
+}
+
+test "a price or meters that can't be read are no locked edit, and outlast taking one back" {
+  field = each(price, "Meters wanted")
+  play(() => {
+    Scene { roll, tab, .. } = start_editing()
+    tab.type("Order number", "E-9")
+    tab.type(field, "lots")
+    roll.approve()
+    wait(1s)
+    tab.click(take_back)
+    expect tab.value("Order number") == "E-1" and tab.value(field) == "lots"
+    expect not tab.is_visible(take_back)
+  })
+}
+
 test "all that she typed is saved once the approval is withdrawn" {
   play(() => {
     Scene { desk, order_id, roll, tab } = start_editing()
@@ -108,6 +139,22 @@ test "the form follows its order to another page of the list" {
     wait(1s)
     tab.click("Save")
     expect desk.order(id).terms == desk.terms("E-1", 90, 130)
+  })
+}
+
+test "an order that's closed, and so moves off the page, keeps its form but isn't saved" {
+  play(() => {
+    desk = open_desk()
+    (_, id) = (desk.add_order("E-1", 70), desk.add_order("E-2", 70))
+    tab = manager("Selin").open_tab("/orders?page_size=1")
+    tab.click("Edit E-2")
+    tab.type(price, "200")
+    desk.close_order(id)
+    wait(1s)
+    expect tab.texts(css("tbody strong"))[0] == "E-1"
+    tab.click("Save")
+    expect errors(tab) == ["Order E-2 has been closed."]
+    expect tab.value(price) == "200" and desk.order(id).terms.price == 120
   })
 }
 

@@ -51,6 +51,28 @@ test "a manager can't give a role, or change their equals or an admin" with scen
   })
 }
 
+test "a manager can't make an inspector a manager" with scenarios {
+  play(() => {
+    ((murat, _), (elif, elif_id)) = (invited("Murat", :manager), invited("Elif"))
+    expect murat.send(Server.people.set_role(elif_id, :manager)) fails e
+      and e.kind is :forbidden
+      and e.message == "You aren't allowed to do that."
+    expect elif.send(Server.account.me()).role is :inspector
+  })
+}
+
+test "the list says whose account each of the staff may change" with scenarios {
+  play(() => {
+    ((murat, _), (ann, _)) = (invited("Murat", :manager), invited("Ann", :admin))
+    _ = (invited("Selin", :manager), invited("Elif"))
+    changeable = [murat, ann].map(who => {
+      who.send(Server.people.list()).filter(it => it.may_change).map(it => it.name).join(" ")
+    })
+
+    expect changeable == ["Elif", "Admin Murat Selin Elif"]
+  })
+}
+
 test "an admin can disable another, even the first, but not themselves" with scenarios {
   play(() => {
     ((ann, ann_id), first) = (invited("ann", :admin), signed_in("admin"))

@@ -4,10 +4,13 @@ import server/scenarios
 import ./main { play }
 import ./mill {
   Mill, add_buyer, add_roll, ege, ege_on_order, pazar, finish, hole, inspector, manager,
-  meters_covered, open_mill, planning, record, shown,
+  meters_covered, open_desk, open_mill, planning, record, shown,
 }
+import ../share/finding { Finding }
 import ../share/grade { Grade }
 import ./buyers { Terms }
+import ./defects
+import ./order { OrderTerms }
 import ./rolls
 
 with scenarios
@@ -120,6 +123,73 @@ test "a manager finds the best cuts, reads them, and approves" with test_tabs {
     tab.click("Withdraw approval")
     tab.click("Withdraw")
     expect tab.is_visible("Approve plan")
+  })
+}
+
+// Ege is the only buyer, and a 30 m roll has a 4-point hole at 14.50 m.
+fn holed_roll() -> Mill {
+  desk = open_desk()
+  for buyer in desk.murat.send(Server.buyers.list()) {
+    desk.murat.send(Server.buyers.delete(Seen.of(buyer)))
+  }
+
+  _ = add_buyer(desk.murat, ege)
+  desk.roll("R-1", 30, findings: [hole(14.5, 4)])
+}
+
+test "a hole is cut out for the only buyer, who is compared with nobody" with test_tabs {
+  play(() => {
+    tab = open_plan(holed_roll())
+    expect tab.texts(css(".stats > div")) == [
+      "Value ₺2,900.00 No buyer would take it uncut",
+      "Pieces 29.00 m 2 pieces, 2 cuts",
+      "Scrap 1.00 m 3.3% of the roll",
+    ]
+    expect tab.texts(css(".cut-list tbody tr")) == [
+      "1 Ege · First 0.00 – 14.00 m 14.00 m 0 of 1 allowed ₺100.00 ₺1,400.00",
+      "Scrap 14.00 – 15.00 m 1.00 m 4 – –",
+      "2 Ege · First 15.00 – 30.00 m 15.00 m 0 of 1 allowed ₺100.00 ₺1,500.00",
+    ]
+    expect tab.count(css(".bids")) == 0
+  })
+}
+
+test "a change to just a defect's note stops the plan, and is described as that" with test_tabs {
+  play(() => {
+    mill = holed_roll()
+    noted = Edit.of(hole(14.5, 4), Finding { ..hole(14.5, 4), note: "Loom oil" })
+    _ = mill.elif.send(Server.defects.correct(mill.roll_id, 1, noted))
+    expect mill.approve() fails e and e.message.starts_with("An inspector has changed this roll")
+
+    entry = "Elif changed the note on a 4-point hole at 14.50 m."
+    tab = open_plan(mill)
+    expect not tab.is_visible("Approve plan") and tab.texts(css(".timeline span")) == [entry]
+    tab.click("History")
+    expect tab.texts(css(".timeline span"))[0] == entry
+  })
+}
+
+fn expect_stopped(tab: BrowserTab, reason: Str, may_replan: Bool = true) {
+  notice = "This plan can't be approved. {reason}"
+  expect becomes_true(5s, () => tab.texts(css(".decision > p")) == [notice])
+  expect tab.is_visible("Plan again") == may_replan
+}
+
+test "a plan that's stopped for several reasons gives just one" with test_tabs {
+  play(() => {
+    desk = open_desk()
+    order_id = desk.add_order("E-1", 70)
+    mill = desk.roll("R-1", 50)
+    tab = open_plan(mill)
+    desk.change_order(order_id, it => OrderTerms { ..it, price: 130 })
+    expect_stopped(tab, "The orders for this fabric have changed since it was made.")
+    desk.murat.send(Server.buyers.set_paused(desk.pazar_id, true))
+    expect_stopped(tab, "The buyers' grades have changed since it was made.")
+    record(mill.elif, mill.roll_id, [hole(5, 1)])
+    expect_stopped(tab, "An inspector has changed the roll since it was made.")
+    mill.elif.send(Server.rolls.reopen(Seen.of(shown(mill.elif, mill.roll_id).version)))
+    reopened = "An inspector has reopened the roll, and hasn't finished yet."
+    expect_stopped(tab, reopened, may_replan: false)
   })
 }
 
