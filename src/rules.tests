@@ -1,7 +1,6 @@
 // These tests break each rule on purpose. The mutations never do, so nothing else would notice if a
 // rule were weakened or removed.
 import server/private_rows { Private }
-import server/saved_state
 import ../share/cloth { defect }
 import ../share/units { Length, Meters }
 import ./cutting { OrderName, offer, piece, scrap }

@@ -146,12 +146,12 @@ pub State is saved_state.Stored {
   staff_role = Role.manager.rank()  // The lowest rank for an export that takes `Staff`.
 
   // This runs after every change, whichever mutation, job or sign-up made it. If a rule is broken,
-  // nothing is saved. `proved require` has `stet prove` show that no mutation can break it.
+  // nothing is saved.
   fn rules(before: State, after: State, edit tx: saved_state.Tx) {
     // A new table won't compile until it's listed here.
     State {
       names: _,
-      rolls,
+      rolls: _,
       buyers: _,
       plans: _,
       orders: _,
@@ -161,133 +161,14 @@ pub State is saved_state.Stored {
       order_revisions: _,
     } = after
 
-    tx.guard_rule(
-      "only an admin sets a name, and only a manager removes one",
-      rules.names_keep_to_roles(before, after, tx.role),
-    )
-
-    has_own_numbers = rolls.all_new_values(
-      before.rolls,
-      roll => name_key(roll.number),
-      key => rolls.count_by(it => it.number, key) == 1,
-    )
-    tx.guard_rule("a roll isn't given another's number", has_own_numbers)
-
-    tx.guard_rule(
-      "an order isn't given another's number",
-      rules.orders_have_own_numbers(before, after),
-    )
-    tx.guard_rule(
-      "an open order's buyer and grade are there",
-      rules.open_orders_have_grades(before, after),
-    )
-
-    kept_orders = tx.keeps_rule(
-      "an order is kept, and so are the terms that it was filled or closed on",
-      rules.orders_are_kept(before, after),
-    )
-    proved require kept_orders
-
-    kept_roll_roles = tx.keeps_rule(
-      "only an inspector changes a roll, and only a manager approves one",
-      rules.rolls_keep_to_roles(before, after, tx.role),
-    )
-    proved require kept_roll_roles
-
-    kept_price_roles = tx.keeps_rule(
-      "only a manager changes a buyer, an order or a plan",
-      rules.prices_keep_to_roles(before, after, tx.role),
-    )
-    proved require kept_price_roles
-
-    kept_cloth_revision = tx.keeps_rule(
-      "a change to the cloth or its fabric makes a new revision",
-      rules.cloth_is_revised(before, after),
-    )
-    proved require kept_cloth_revision
-
-    kept_price_revision = tx.keeps_rule(
-      "a change to the buyers makes a new revision",
-      rules.prices_are_revised(before, after),
-    )
-    proved require kept_price_revision
-
-    kept_order_revisions = tx.keeps_rule(
-      "a change to an order makes a new revision of its fabric",
-      rules.orders_are_revised(before, after),
-    )
-    proved require kept_order_revisions
-
-    kept_current = tx.keeps_rule(
-      "only an up-to-date plan is approved",
-      rules.approved_plans_are_current(before, after),
-    )
-    proved require kept_current
-
-    tx.guard_rule(
-      "each roll fills an order with just its pieces in an approved plan",
-      rules.fills_match_plans(before, after),
-    )
-
-    tx.guard_rule(
-      "an order's filled meters are the sum of what its rolls fill",
-      rules.filled_meters_add_up(before, after),
-    )
-
-    kept_fixed = tx.keeps_rule(
-      "an approved roll and its plan don't change",
-      rules.approved_rolls_are_fixed(before, after),
-    )
-    proved require kept_fixed
-
-    own_signature = Signature { user_id: tx.user_id, at: tx.now }
-    kept_signed = tx.keeps_rule(
-      "an approval is signed by whoever gave it",
-      rules.approvals_are_signed(before, after, own_signature),
-    )
-    proved require kept_signed
-
-    kept_tokens = tx.keeps_rule(
-      "a withdrawal or a change of plan replaces the plan's token",
-      rules.tokens_are_replaced(before, after),
-    )
-    proved require kept_tokens
-
-    kept_planned = tx.keeps_rule(
-      "a roll that has a plan isn't deleted",
-      rules.planned_rolls_are_kept(before, after),
-    )
-    proved require kept_planned
-
-    kept_history = tx.keeps_rule(
-      "a roll's history is never rewritten",
-      rules.history_is_kept(before, after, own_signature),
-    )
-    proved require kept_history
-
-    kept_logged = tx.keeps_rule(
-      "a change to a roll or its plan gets into its history",
-      rules.changes_are_logged(before, after),
-    )
-    proved require kept_logged
-
-    kept_inspections = tx.keeps_rule(
-      "only an admin deletes a colleague's work, or a roll that was ever finished",
-      rules.inspections_are_kept(before, after, tx.role, tx.user_id),
-    )
-    proved require kept_inspections
-
-    kept_finishing = tx.keeps_rule(
-      "a roll's history says that its inspection was finished",
-      rules.finishing_is_logged(before, after),
-    )
-    proved require kept_finishing
-
-    kept_new_plans = tx.keeps_rule(
-      "a plan is made for the present cloth, grades and orders",
-      rules.new_plans_are_current(before, after, own_signature),
-    )
-    proved require kept_new_plans
+    rules.enforce_roles(before, after, edit tx)
+    rules.enforce_numbers(before, after, edit tx)
+    rules.enforce_orders(before, after, edit tx)
+    rules.enforce_revisions(before, after, edit tx)
+    rules.enforce_approvals(before, after, edit tx)
+    rules.enforce_fills(before, after, edit tx)
+    rules.enforce_history(before, after, edit tx)
+    rules.enforce_plans(before, after, edit tx)
 
     // No check could try every other cutting or read every plan, so these are proved and never run.
     // Only the tests that break a rule on purpose skip the proofs.
