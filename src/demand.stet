@@ -13,7 +13,7 @@ pub data Demand { offers: List<Offer>, left: Left }
 pub fn for_fabric(db: State, user: User, fabric: Str) -> Demand {
   claim if succeeds {
     every offer: Offer {
-      result.offers.has(offer) == rules.is_offered(db.buyers, db.orders, fabric, offer)
+      result.offers.has(offer) == rules.is_on_offer_spec(db.buyers, db.orders, fabric, offer)
     }
   }
 
@@ -34,7 +34,7 @@ fn from_orders(db: State, user: User, fabric: Str) -> Demand {
   claim if succeeds {
     every offer: Offer {
       result.offers.has(offer)
-        == (offer.order is not none and rules.is_offered(db.buyers, db.orders, fabric, offer))
+        == (offer.order is not none and rules.is_on_offer_spec(db.buyers, db.orders, fabric, offer))
     }
   }
 
@@ -46,7 +46,7 @@ fn from_orders(db: State, user: User, fabric: Str) -> Demand {
       demand.offers.has(offer)
         == (offer.order is some(name)
           and ids[..done].has(name.id)
-          and rules.is_offered(db.buyers, db.orders, fabric, offer))
+          and rules.is_on_offer_spec(db.buyers, db.orders, fabric, offer))
     }
 
     order = access.order(db, user, id)
@@ -73,13 +73,13 @@ fn offer_for(id: Str, order: Order, buyer: Buyer) -> Offer? {
 fn free_offers(db: State, user: User) -> List<Offer> {
   claim if succeeds {
     every offer in result {
-      offer.order is none and rules.is_offered(db.buyers, db.orders, "", offer)
+      offer.order is none and rules.is_on_offer_spec(db.buyers, db.orders, "", offer)
     }
   }
 
   claim if succeeds {
     every offer: Offer {
-      if offer.order is none and rules.is_offered(db.buyers, db.orders, "", offer) {
+      if offer.order is none and rules.is_on_offer_spec(db.buyers, db.orders, "", offer) {
         result.has(offer)
       }
     }

@@ -71,15 +71,15 @@ fn best_plan(
       and result.roll_revision == roll.revision
       and result.cloth == roll.cloth
       and result.price_revision == db.price_revision
-      and result.order_revision == rules.revision_of(db, roll.fabric)
+      and result.order_revision == rules.order_revision_spec(db, roll.fabric)
   }
 
   claim if succeeds {
-    rules.is_within_orders(db.orders, roll.cloth, result.segments)
+    rules.keeps_to_saved_orders_spec(db.orders, roll.cloth, result.segments)
   }
 
   claim if succeeds {
-    rules.are_offered(db.buyers, db.orders, roll.fabric, only_buyer_id, result.segments)
+    rules.can_be_sold_spec(db.buyers, db.orders, roll.fabric, only_buyer_id, result.segments)
   }
 
   claim if succeeds { rules.is_best(db.buyers, db.orders, roll.fabric, result) }

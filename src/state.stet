@@ -115,7 +115,7 @@ pub type State {
 }
 
 pub fn State.order_revision(self, fabric: Str) -> Int {
-  claim result == rules.revision_of(self, fabric)
+  claim result == rules.order_revision_spec(self, fabric)
 
   @order_revisions.get(key_of_fabric(fabric) else return 0) else 0
 }

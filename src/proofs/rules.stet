@@ -1,18 +1,20 @@
 // Why a waiting plan stays the best for as long as it can be approved. None of this is compiled.
 part of rules
 
-// ## The rules' helpers, for claims
-// Those add numbers and build keys, so a proof doesn't know that they return. It does for these.
+// ## Spec twins
+// A function whose name ends in `_spec` is the twin of the one without that ending, which runs and
+// claims to give the same answer. Those add numbers and build keys, so a proof doesn't know that
+// they return. It does for their twins, so claims use these. Don't merge a pair, or one slip would
+// change both.
+//
 // They test sizes since a proof's text may be longer than any that code can hold.
 
-// `State.order_revision`
-pub spec fn revision_of(db: State, fabric: Str) -> Int {
+pub spec fn order_revision_spec(db: State, fabric: Str) -> Int {
   if fabric.size > Size.max_items() { return 0 }
   if key_of_fabric(fabric) is some(key) { db.order_revisions.row(key) else 0 } else { 0 }
 }
 
-// `is_on_offer`
-pub spec fn is_offered(buyers: Buyers, orders: Orders, fabric: Str, offer: Offer) -> Bool {
+pub spec fn is_on_offer_spec(buyers: Buyers, orders: Orders, fabric: Str, offer: Offer) -> Bool {
   has_present_terms(buyers, orders, offer)
     and if offer.order is some(name) { is_open_for(orders, name.id, fabric) }
 }
@@ -25,8 +27,7 @@ pub spec fn is_open_for(orders: Orders, id: Str, fabric: Str) -> Bool {
     and key_of_fabric(order.terms.fabric) == key
 }
 
-// `can_be_sold`
-pub spec fn are_offered(
+pub spec fn can_be_sold_spec(
   buyers: Buyers,
   orders: Orders,
   fabric: Str,
@@ -35,14 +36,13 @@ pub spec fn are_offered(
 ) -> Bool {
   every segment in segments {
     if segment.offer is some(sold) {
-      is_offered(buyers, orders, fabric, sold)
+      is_on_offer_spec(buyers, orders, fabric, sold)
         and (only_buyer_id is none or only_buyer_id == sold.buyer_id)
     }
   }
 }
 
-// `keeps_to_orders`
-pub spec fn is_within_orders(orders: Orders, cloth: Cloth, segments: [Segment]) -> Bool {
+pub spec fn keeps_to_saved_orders_spec(orders: Orders, cloth: Cloth, segments: [Segment]) -> Bool {
   every segment in segments {
     if segment.offer?.order is some(name) {
       cutting.given(segments, name.id) <= left_of(orders, name.id) and every other in segments {
@@ -98,7 +98,7 @@ spec fn orders_move_on(before: State, after: State) -> Bool {
 }
 
 pub spec fn moves_on(before: State, after: State, order: Order) -> Bool {
-  revision_of(after, order.terms.fabric) > revision_of(before, order.terms.fabric)
+  order_revision_spec(after, order.terms.fabric) > order_revision_spec(before, order.terms.fabric)
 }
 
 spec fn rolls_move_on(before: State, after: State) -> Bool {
@@ -131,9 +131,9 @@ proof fn plan_stays_best(
   claim if is_best_while_current(before, was, plan) { is_best_while_current(after, now, same) }
 
   if now.revision == was.revision {
-    prove revision_of(after, now.fabric) >= revision_of(before, was.fabric)
+    prove order_revision_spec(after, now.fabric) >= order_revision_spec(before, was.fabric)
     if after.price_revision == before.price_revision
-        and revision_of(after, now.fabric) == revision_of(before, was.fabric) {
+        and order_revision_spec(after, now.fabric) == order_revision_spec(before, was.fabric) {
       offers_stay(before, after, was.fabric, now.fabric)
       stays_best(before, after, was.fabric, now.fabric, plan, same)
     }
@@ -143,17 +143,19 @@ proof fn plan_stays_best(
 // The same is on offer, though the orders may have less left.
 spec fn has_only_filled(before: State, after: State, was: Str, now: Str) -> Bool {
   every offer: Offer {
-    is_offered(after.buyers, after.orders, now, offer)
-        == is_offered(before.buyers, before.orders, was, offer)
-      and if is_offered(after.buyers, after.orders, now, offer) and offer.order is some(name) {
-        left_of(after.orders, name.id) <= left_of(before.orders, name.id)
-      }
+    is_on_offer_spec(after.buyers, after.orders, now, offer)
+        == is_on_offer_spec(before.buyers, before.orders, was, offer)
+      and if is_on_offer_spec(after.buyers, after.orders, now, offer)
+          and offer.order is some(name) {
+            left_of(after.orders, name.id) <= left_of(before.orders, name.id)
+          }
   }
 }
 
 proof fn offers_stay(before: State, after: State, was: Str, now: Str) {
   require buyers_move_on(before, after) and after.price_revision == before.price_revision
-  require orders_move_on(before, after) and revision_of(after, now) == revision_of(before, was)
+  require orders_move_on(before, after)
+    and order_revision_spec(after, now) == order_revision_spec(before, was)
   require is_same_fabric(was, now)
   claim has_only_filled(before, after, was, now)
 
@@ -176,8 +178,8 @@ proof fn offers_stay(before: State, after: State, was: Str, now: Str) {
 proof fn stays_best(before: State, after: State, was: Str, now: Str, plan: Plan, same: Plan) {
   require has_only_filled(before, after, was, now)
   require is_same_plan(plan, same)
-  claim if are_offered(before.buyers, before.orders, was, plan.only_buyer_id, plan.segments) {
-    are_offered(after.buyers, after.orders, now, same.only_buyer_id, same.segments)
+  claim if can_be_sold_spec(before.buyers, before.orders, was, plan.only_buyer_id, plan.segments) {
+    can_be_sold_spec(after.buyers, after.orders, now, same.only_buyer_id, same.segments)
   }
 
   claim if is_best(before.buyers, before.orders, was, plan) {

@@ -20,7 +20,7 @@ fn new_plans_are_current(before: State, after: State, own: Signature) -> Bool {
       and plan.order_revision == after.order_revision(roll.fabric)
       and plan.made == own
       and can_be_sold(after.buyers, after.orders, roll.fabric, plan.only_buyer_id, plan.segments)
-      and keeps_to_orders(after.orders, plan.cloth, plan.segments)
+      and keeps_to_saved_orders(after.orders, plan.cloth, plan.segments)
   })
 }
 
@@ -43,7 +43,7 @@ fn can_be_sold(
   only_buyer_id: Text?,
   segments: [Segment],
 ) -> Bool {
-  claim result == are_offered(buyers, orders, fabric, only_buyer_id, segments)
+  claim result == can_be_sold_spec(buyers, orders, fabric, only_buyer_id, segments)
 
   segments.all(segment => {
     sold = segment.offer else return true
@@ -54,7 +54,7 @@ fn can_be_sold(
 
 // These don't ask `demand.for_fabric`, so that a slip there can't be in both.
 fn is_on_offer(buyers: Buyers, orders: Orders, fabric: Str, offer: Offer) -> Bool {
-  claim result == is_offered(buyers, orders, fabric, offer)
+  claim result == is_on_offer_spec(buyers, orders, fabric, offer)
 
   if not has_present_terms(buyers, orders, offer) { return false }
   order = saved_order(orders, (offer.order else return true).id) else return false
@@ -89,9 +89,10 @@ pub fn fits_orders(orders: Orders, segments: [Segment]) -> Bool {
   })
 }
 
-// Of the orders with less left than the roll's length, a plan serves one at most.
-fn keeps_to_orders(orders: Orders, cloth: Cloth, segments: [Segment]) -> Bool {
-  claim result == is_within_orders(orders, cloth, segments)
+// The pieces fit their orders, and serve one nearly full order at most. The planner's claims have
+// the same rule as `cutting.keeps_to_orders`, about the amounts that the planner is given.
+fn keeps_to_saved_orders(orders: Orders, cloth: Cloth, segments: [Segment]) -> Bool {
+  claim result == keeps_to_saved_orders_spec(orders, cloth, segments)
 
   first = segments.first_where(it => is_short(orders, cloth, it))
   fits_orders(orders, segments)
@@ -127,8 +128,8 @@ spec fn is_same_plan(was: Plan, now: Plan) -> Bool {
 spec fn is_current_and_best(db: State, roll: Roll, plan: Plan) -> Bool {
   plan.roll_revision == roll.revision
     and plan.price_revision == db.price_revision
-    and plan.order_revision == revision_of(db, roll.fabric)
-    and are_offered(db.buyers, db.orders, roll.fabric, plan.only_buyer_id, plan.segments)
+    and plan.order_revision == order_revision_spec(db, roll.fabric)
+    and can_be_sold_spec(db.buyers, db.orders, roll.fabric, plan.only_buyer_id, plan.segments)
     and is_best(db.buyers, db.orders, roll.fabric, plan)
 }
 
@@ -145,9 +146,9 @@ pub spec fn current_plans_are_best(db: State) -> Bool {
 spec fn is_best_while_current(db: State, roll: Roll, plan: Plan) -> Bool {
   if plan.price_revision > db.price_revision or plan.roll_revision > roll.revision { return false }
   if plan.roll_revision < roll.revision { return true }
-  if plan.order_revision > revision_of(db, roll.fabric) { return false }
+  if plan.order_revision > order_revision_spec(db, roll.fabric) { return false }
   plan.price_revision < db.price_revision
-    or plan.order_revision < revision_of(db, roll.fabric)
+    or plan.order_revision < order_revision_spec(db, roll.fabric)
     or is_current_and_best(db, roll, plan)
 }
 
@@ -169,6 +170,6 @@ spec fn is_rival(
   other: [Segment],
 ) -> Bool {
   cutting.is_cutting(plan.cloth, other)
-    and are_offered(buyers, orders, fabric, plan.only_buyer_id, other)
-    and is_within_orders(orders, plan.cloth, other)
+    and can_be_sold_spec(buyers, orders, fabric, plan.only_buyer_id, other)
+    and keeps_to_saved_orders_spec(orders, plan.cloth, other)
 }

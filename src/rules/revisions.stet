@@ -5,12 +5,12 @@ part of rules
 pub fn enforce_revisions(before: State, after: State, edit tx: Tx) {
   kept_rolls = tx.keeps_rule(
     "a change to the cloth or its fabric makes a new revision",
-    cloth_is_revised(before, after),
+    rolls_are_revised(before, after),
   )
   proved require kept_rolls
 
   kept_buyers =
-    tx.keeps_rule("a change to the buyers makes a new revision", prices_are_revised(before, after))
+    tx.keeps_rule("a change to the buyers makes a new revision", buyers_are_revised(before, after))
   proved require kept_buyers
 
   kept_orders = tx.keeps_rule(
@@ -20,7 +20,8 @@ pub fn enforce_revisions(before: State, after: State, edit tx: Tx) {
   proved require kept_orders
 }
 
-fn cloth_is_revised(before: State, after: State) -> Bool {
+// Another spelling of the fabric is no change.
+fn rolls_are_revised(before: State, after: State) -> Bool {
   after.rolls.all_changes(before.rolls, (_, old_roll, new_roll) => {
     (some(was), some(now)) = (old_roll, new_roll) else return true
     now.revision > was.revision
@@ -30,7 +31,7 @@ fn cloth_is_revised(before: State, after: State) -> Bool {
   })
 }
 
-fn prices_are_revised(before: State, after: State) -> Bool {
+fn buyers_are_revised(before: State, after: State) -> Bool {
   after.price_revision > before.price_revision
     or (after.price_revision == before.price_revision and has_same_buyers(before, after))
 }

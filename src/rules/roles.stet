@@ -15,7 +15,7 @@ pub fn enforce_roles(before: State, after: State, edit tx: Tx) {
 
   kept_private_rows = tx.keeps_rule(
     "only a manager changes a buyer, an order or a plan",
-    prices_keep_to_roles(before, after, tx.role),
+    buyers_orders_and_plans_keep_to_roles(before, after, tx.role),
   )
   proved require kept_private_rows
 }
@@ -34,7 +34,7 @@ fn rolls_keep_to_roles(before: State, after: State, rank: Int) -> Bool {
   })
 }
 
-fn prices_keep_to_roles(before: State, after: State, rank: Int) -> Bool {
+fn buyers_orders_and_plans_keep_to_roles(before: State, after: State, rank: Int) -> Bool {
   access.may(rank, :manage)
     or (has_same_buyers(before, after)
       and after.orders.all_changes(before.orders, (_, _, _) => false)
