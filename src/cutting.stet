@@ -141,15 +141,15 @@ pub spec fn sells_only(segments: [Segment], offers: [Offer]) -> Bool {
   }
 }
 
-// No order gets more than it has left, and of those with less left than the roll's length, one is
-// served at most.
+// No order gets more than it has left, and one nearly full order is served at most. The store has
+// the same rule as `rules.keeps_to_saved_orders`, about the orders that are saved.
 pub spec fn keeps_to_orders(cloth: Cloth, segments: [Segment], left: Left) -> Bool {
   every segment in segments {
     if segment.offer is some(sold) and sold.order is some(order) {
       given(segments, order.id) <= (left.get(order.id) else 0) and every other in segments {
         if other.offer is some(also)
-            and is_short(sold, cloth, left)
-            and is_short(also, cloth, left) {
+            and is_nearly_full(sold, cloth, left)
+            and is_nearly_full(also, cloth, left) {
           also == sold
         }
       }
@@ -157,6 +157,7 @@ pub spec fn keeps_to_orders(cloth: Cloth, segments: [Segment], left: Left) -> Bo
   }
 }
 
-pub spec fn is_short(offer: Offer, cloth: Cloth, left: Left) -> Bool {
+// An order is *nearly full* if it has less left than the roll's length.
+pub spec fn is_nearly_full(offer: Offer, cloth: Cloth, left: Left) -> Bool {
   offer.order is some(order) and (left.get(order.id) else 0) < cloth.length.units
 }

@@ -5,8 +5,8 @@
 // then the best way from where that ends. So the planner works back from the end of the roll.
 //
 // An order that has the roll's length left can't be overfilled, so it's like any other offer. One
-// with less is a *quota*, and the best way on from a mark then depends on how much of that has been
-// used. A cutting serves one quota at most, so the planner tries each by itself.
+// with less is *nearly full*, and the best way on from a mark then depends on how much that has
+// been given. A cutting serves one nearly full order at most, so the planner tries each by itself.
 part proofs/planner
 
 import ../share/cloth { Cloth, Defect }
@@ -15,8 +15,8 @@ import ./cutting {
   Centimeters, Left, Offer, Segment, is_begun, is_cutting, keeps_to_orders, sells_only,
 }
 
-// Of the ways that are worth the most, this takes those that give most to a quota, and then one
-// with the fewest cuts. Between offers that are as good, it takes the earlier.
+// Of the ways that are worth the most, this takes those that give most to a nearly full order, and
+// then one with the fewest cuts. Between offers that are as good, it takes the earlier.
 pub fn best_cutting(cloth: Cloth, offers: [Offer], left: Left) -> List<Segment> {
   claim is_cutting(cloth, result) and sells_only(result, offers)
   claim keeps_to_orders(cloth, result, left)
@@ -30,7 +30,7 @@ pub fn best_cutting(cloth: Cloth, offers: [Offer], left: Left) -> List<Segment> 
     }
   }
 
-  market = Market(cloth, without_quotas(cloth, offers, left))
+  market = Market(cloth, without_nearly_full(cloth, offers, left))
   var best = best_with(market, none)
   proof is_allowed(cloth, offers, left, market, none, best.segments)
   for done, offer in offers {
@@ -38,13 +38,13 @@ pub fn best_cutting(cloth: Cloth, offers: [Offer], left: Left) -> List<Segment> 
     invariant keeps_to_orders(cloth, best.segments, left)
     invariant is_unbeaten(market, none, best.merit)
     invariant every i in 0..done {
-      is_unbeaten(market, quota_of(cloth, offers[i], left), best.merit)
+      is_unbeaten(market, as_nearly_full(cloth, offers[i], left), best.merit)
     }
 
-    quota = quota_of(cloth, offer, left)
-    if quota is none { continue }
-    found = best_with(market, quota)
-    proof is_allowed(cloth, offers, left, market, quota, found.segments)
+    nearly_full = as_nearly_full(cloth, offer, left)
+    if nearly_full is none { continue }
+    found = best_with(market, nearly_full)
+    proof is_allowed(cloth, offers, left, market, nearly_full, found.segments)
     if found.merit > best.merit { best = found }
   }
 
@@ -63,26 +63,29 @@ pub fn best_cutting(cloth: Cloth, offers: [Offer], left: Left) -> List<Segment> 
 
 // What the best offer for the whole roll in one piece comes to, in kuruş.
 pub fn worth_uncut(cloth: Cloth, offers: [Offer], left: Left) -> Int {
-  best_offer(without_quotas(cloth, offers, left), cloth.length.units, cloth.points()).1
+  best_offer(without_nearly_full(cloth, offers, left), cloth.length.units, cloth.points()).1
 }
 
 fn last_mark(cloth: Cloth) -> Int { cloth.length.units.ceil_div(100) }
 fn position(cloth: Cloth, mark: Int) -> Centimeters { min(mark * 100, cloth.length.units) }
 
-data Quota { offer: Offer, left: Int }
+// The offer for a nearly full order, and how many centimeters that has left.
+data NearlyFull { offer: Offer, left: Int }
 
-fn quota_of(cloth: Cloth, offer: Offer, left: Left) -> Quota? {
+// This doesn't ask `cutting.is_nearly_full`, by which the planner is judged.
+fn as_nearly_full(cloth: Cloth, offer: Offer, left: Left) -> NearlyFull? {
   centimeters = left.get((try offer.order).id) else 0
-  if centimeters < cloth.length.units { Quota { offer, left: centimeters } } else { none }
+  if centimeters < cloth.length.units { NearlyFull { offer, left: centimeters } } else { none }
 }
 
-fn without_quotas(cloth: Cloth, offers: [Offer], left: Left) -> List<Offer> {
-  offers.filter(offer => quota_of(cloth, offer, left) is none)
+fn without_nearly_full(cloth: Cloth, offers: [Offer], left: Left) -> List<Offer> {
+  offers.filter(offer => as_nearly_full(cloth, offer, left) is none)
 }
 
 // ## Comparing cuttings
 // A cutting's *merit* is the sum of its segments'. It's one number, so that the innermost loop is
-// quick. A kuruş outweighs all that a quota could get, and that in turn outweighs all the cuts.
+// quick. A kuruş outweighs all that a nearly full order could get, and that in turn outweighs all
+// the cuts.
 
 const kurus_merit = 10_000_000
 const half_meter_merit = 1_000
@@ -91,14 +94,14 @@ const half_meter_merit = 1_000
 fn merit_of(worth: Int, marks: Int) -> Int { worth * kurus_merit + marks - 1 }
 
 // Only a roll's last piece can have a part of a meter, so any such part can count as a half.
-fn Quota.merit_of(self, length: Int, marks: Int) -> Int {
+fn NearlyFull.merit_of(self, length: Int, marks: Int) -> Int {
   merit_of(@offer.grade.worth(length), marks) + (length / 100 + marks) * half_meter_merit
 }
 
 // ## The search
 
-// The offers that have no quota. `worths[from][to - from]` is the most that they pay for the
-// segment between those marks, which is worked out once for all the quotas.
+// Every offer but those for nearly full orders. `worths[from][to - from]` is the most that they pay
+// for the segment between those marks, which is worked out just once.
 data Market { cloth: Cloth, tally: Tally, offers: List<Offer>, worths: List<List<Int>> }
 
 fn Market.new(cloth: Cloth, take offers: List<Offer>) -> Market {
@@ -131,53 +134,55 @@ fn worths_from(cloth: Cloth, offers: [Offer], tally: Tally, from: Int) -> List<I
 fn Market.length(self, from: Int, to: Int) -> Int { position(@cloth, to) - position(@cloth, from) }
 fn Market.merit(self, from: Int, to: Int) -> Int { merit_of(@worths[from][to - from], to - from) }
 
-// The quota can take this segment if it has used fewer meters than this.
-fn Market.room(self, quota: Quota, from: Int, to: Int) -> Int {
+// The nearly full order can take this segment if it has had fewer meters than this.
+fn Market.room(self, nearly_full: NearlyFull, from: Int, to: Int) -> Int {
   proved require @is_valid() and 0 <= from < to <= last_mark(@cloth)
-  claim every used in 0..=from { (used < result) == has_room(self, quota, from, to, used) }
+  claim every used in 0..=from {
+    (used < result) == has_room(self, nearly_full, from, to, used)
+  }
 
   length = @length(from, to)
-  is_fit = length <= quota.left
-    and quota.offer.grade.accepts(length, @tally.points_between(@cloth, from, to))
-  if is_fit { (quota.left - length) / 100 + 1 } else { 0 }
+  is_fit = length <= nearly_full.left
+    and nearly_full.offer.grade.accepts(length, @tally.points_between(@cloth, from, to))
+  if is_fit { (nearly_full.left - length) / 100 + 1 } else { 0 }
 }
 
-// `merits[mark][used]` is that of the best way on from the mark, once the quota has had `used`
-// meters.
+// `merits[mark][used]` is that of the best way on from the mark, once the nearly full order has
+// had `used` meters.
 type Merits = List<List<Int>>
 
-fn row_size(quota: Quota?, mark: Int) -> Int {
-  if quota is some(it) and it.left > 0 { min(mark, it.left.ceil_div(100)) + 1 } else { 1 }
+fn row_size(nearly_full: NearlyFull?, mark: Int) -> Int {
+  if nearly_full is some(it) and it.left > 0 { min(mark, it.left.ceil_div(100)) + 1 } else { 1 }
 }
 
-fn best_merits(market: Market, quota: Quota?) -> Merits {
+fn best_merits(market: Market, nearly_full: NearlyFull?) -> Merits {
   proved require market.is_valid()
-  claim are_best_from(market, quota, result, 0)
+  claim are_best_from(market, nearly_full, result, 0)
 
   last = last_mark(market.cloth)
   var merits = List.filled(last + 1, List<Int>())
-  merits[last] = List.filled(row_size(quota, last), 0)
+  merits[last] = List.filled(row_size(nearly_full, last), 0)
   for mark in reverse 0..last {
-    invariant are_best_from(market, quota, merits, mark + 1)
+    invariant are_best_from(market, nearly_full, merits, mark + 1)
 
-    merits[mark] = best_row(market, quota, merits, mark)
+    merits[mark] = best_row(market, nearly_full, merits, mark)
   }
 
   merits
 }
 
 // This uses the rows of the later marks.
-fn best_row(market: Market, quota: Quota?, merits: Merits, from: Int) -> List<Int> {
+fn best_row(market: Market, nearly_full: NearlyFull?, merits: Merits, from: Int) -> List<Int> {
   proved require market.is_valid() and 0 <= from < last_mark(market.cloth)
-  proved require are_best_from(market, quota, merits, from + 1)
-  claim is_best_row(market, quota, merits, from, merits.size, result)
+  proved require are_best_from(market, nearly_full, merits, from + 1)
+  claim is_best_row(market, nearly_full, merits, from, merits.size, result)
 
-  var row = List.filled(row_size(quota, from), -1)
+  var row = List.filled(row_size(nearly_full, from), -1)
   for to in from + 1..merits.size {
-    invariant is_best_row(market, quota, merits, from, to, row)
+    invariant is_best_row(market, nearly_full, merits, from, to, row)
 
     raise(edit row, merits[to][..row.size], market.merit(from, to))
-    if quota is some(it) {
+    if nearly_full is some(it) {
       (count, marks) = (min(row.size, market.room(it, from, to)), to - from)
       if count > 0 {
         raise(
@@ -204,21 +209,22 @@ fn raise(edit row: [Int], rest: [Int], gain: Int) {
 
 data Found { segments: List<Segment>, merit: Int }
 
-fn best_with(market: Market, quota: Quota?) -> Found {
-  proved require market.is_valid() and market.leaves_out(quota)
-  claim result.is_sound(market.cloth) and is_within(market, quota, result.segments)
-  claim is_unbeaten(market, quota, result.merit)
+fn best_with(market: Market, nearly_full: NearlyFull?) -> Found {
+  proved require market.is_valid() and market.leaves_out(nearly_full)
+  claim result.is_sound(market.cloth) and is_within(market, nearly_full, result.segments)
+  claim is_unbeaten(market, nearly_full, result.merit)
 
-  merits = best_merits(market, quota)
+  merits = best_merits(market, nearly_full)
   var segments = List<Segment>(), mark = 0, used = 0
   while mark < last_mark(market.cloth) {
-    invariant 0 <= mark <= last_mark(market.cloth) and has_used(market, quota, segments, mark, used)
+    invariant 0 <= mark <= last_mark(market.cloth)
+      and has_used(market, nearly_full, segments, mark, used)
     invariant is_begun(market.cloth, segments, position(market.cloth, mark))
-    invariant is_within(market, quota, segments)
+    invariant is_within(market, nearly_full, segments)
     invariant merits[0][0] - merits[mark][used]
       <= cutting.total(segments) * kurus_merit + mark * most_for_ties
 
-    step = best_step(market, quota, merits, mark, used)
+    step = best_step(market, nearly_full, merits, mark, used)
     segments.push(Segment {
       from: position(market.cloth, mark),
       to: position(market.cloth, step.to),
@@ -229,33 +235,39 @@ fn best_with(market: Market, quota: Quota?) -> Found {
   }
 
   prove every other: List<Segment> {
-    if is_cutting(market.cloth, other) and is_within(market, quota, other) {
+    if is_cutting(market.cloth, other) and is_within(market, nearly_full, other) {
       cutting.total(other) * kurus_merit <= merits[0][0]
     }
   } by {
-    none_is_better(market, quota, merits, other, other.size)
+    none_is_better(market, nearly_full, merits, other, other.size)
   }
 
   Found { segments, merit: merits[0][0] }
 }
 
-// A segment up to the mark `to`, after which the quota has had `used` meters.
+// A segment up to the mark `to`, after which the nearly full order has had `used` meters.
 data Step { to: Int, offer: Offer?, used: Int }
 
 // Finds the first segment that `merits[from][used]` came from.
-fn best_step(market: Market, quota: Quota?, merits: Merits, from: Int, used: Int) -> Step {
-  proved require market.is_valid() and are_best_from(market, quota, merits, 0)
-  proved require 0 <= from < last_mark(market.cloth) and 0 <= used < row_size(quota, from)
-  claim is_possible(market, quota, merits, from, used, result)
+fn best_step(
+  market: Market,
+  nearly_full: NearlyFull?,
+  merits: Merits,
+  from: Int,
+  used: Int,
+) -> Step {
+  proved require market.is_valid() and are_best_from(market, nearly_full, merits, 0)
+  proved require 0 <= from < last_mark(market.cloth) and 0 <= used < row_size(nearly_full, from)
+  claim is_possible(market, nearly_full, merits, from, used, result)
 
   best = merits[from][used]
   for to in from + 1..merits.size {
     invariant every tried in from + 1..to {
-      not is_reached(market, quota, merits, from, tried, used, best)
+      not is_reached(market, nearly_full, merits, from, tried, used, best)
     }
 
     (length, marks) = (market.length(from, to), to - from)
-    if quota is some(it)
+    if nearly_full is some(it)
         and used < market.room(it, from, to)
         and it.merit_of(length, marks) + merits[to][used + marks] == best {
       return Step { to, offer: it.offer, used: used + marks }

@@ -182,7 +182,7 @@ fn offer_for(index: Int, demand: Demand) -> Offer {
   if demand.is_free { terms } else { ordered("{index}", terms) }
 }
 
-// A cutting's worth, what it gives to an order with less left than the roll, and minus its parts.
+// A cutting's worth, what it gives to a nearly full order, and minus its parts.
 type Score = (Int, Int, Int)
 
 // Tries every segment from here on, as scrap and under every offer. `given` is what each has had.
@@ -211,20 +211,20 @@ fn best_score(cloth: Cloth, offers: [Offer], left: Left, from: Int, given: List<
 
 // This is none if the orders' rules are broken.
 fn final_score(length: Int, offers: [Offer], left: Left, given: [Int]) -> Score? {
-  var to_short = 0
+  var to_nearly_full = 0
   for i, sold in offers {
     has_left = left.get((sold.order else continue).id) else 0
     if given[i] > has_left { return none }
     if given[i] > 0 and has_left < length {
-      if to_short > 0 { return none }
-      to_short = given[i]
+      if to_nearly_full > 0 { return none }
+      to_nearly_full = given[i]
     }
   }
 
-  (0, to_short, 0)
+  (0, to_nearly_full, 0)
 }
 
-test "with orders, no other cutting is worth more, gives more to a short one, or has fewer cuts" (
+test "with orders, no other cutting is worth more, gives more to a nearly full one, or has fewer cuts" (
   quarters: Small,
   flaws: List<Flaw>,
   demands: [Demand; 3],
@@ -239,8 +239,8 @@ test "with orders, no other cutting is worth more, gives more to a short one, or
   segments = best_cutting(cloth, offers, left)
   expect cutting.is_sound(cloth, segments)
   given = List.filled_by(3, i => segments.sum(it => it.length_for("{i}")))
-  (_, to_short, _) =
+  (_, to_nearly_full, _) =
     final_score(cloth.length.units, offers, left, given) else panic("an order's rule is broken")
-  expect some((cutting.worth(segments), to_short, -segments.size))
+  expect some((cutting.worth(segments), to_nearly_full, -segments.size))
     == best_score(cloth, offers, left, 0, [0, 0, 0])
 }

@@ -67,14 +67,14 @@ def add_orders(fabric, roll_length):
     """Ten of them want a little less than the roll, which is the slowest to plan, and pay more."""
     buyers = call("buyers/list")
     for number in range(50):
-        is_short = number % 5 == 0
+        is_nearly_full = number % 5 == 0
         call("orders/add", terms={
             "number": f"{fabric} {number}",
             "buyer_id": random.choice(buyers)["id"],
             "grade_id": random.randrange(12),
             "fabric": fabric,
-            "price": random.randint(400, 450) if is_short else random.randint(100, 400),
-            "wanted": roll_length - random.randint(1, 50) if is_short else 1_000_000,
+            "price": random.randint(400, 450) if is_nearly_full else random.randint(100, 400),
+            "wanted": roll_length - random.randint(1, 50) if is_nearly_full else 1_000_000,
         })
 
 

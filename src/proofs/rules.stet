@@ -46,7 +46,7 @@ pub spec fn keeps_to_saved_orders_spec(orders: Orders, cloth: Cloth, segments: [
   every segment in segments {
     if segment.offer?.order is some(name) {
       cutting.given(segments, name.id) <= left_of(orders, name.id) and every other in segments {
-        if is_short(orders, cloth, segment) and is_short(orders, cloth, other) {
+        if is_for_nearly_full(orders, cloth, segment) and is_for_nearly_full(orders, cloth, other) {
           other.offer == segment.offer
         }
       }

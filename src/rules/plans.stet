@@ -94,12 +94,13 @@ pub fn fits_orders(orders: Orders, segments: [Segment]) -> Bool {
 fn keeps_to_saved_orders(orders: Orders, cloth: Cloth, segments: [Segment]) -> Bool {
   claim result == keeps_to_saved_orders_spec(orders, cloth, segments)
 
-  first = segments.first_where(it => is_short(orders, cloth, it))
+  first = segments.first_where(it => is_for_nearly_full(orders, cloth, it))
   fits_orders(orders, segments)
-    and segments.all(it => not is_short(orders, cloth, it) or it.offer == first?.offer)
+    and segments.all(it => not is_for_nearly_full(orders, cloth, it) or it.offer == first?.offer)
 }
 
-fn is_short(orders: Orders, cloth: Cloth, segment: Segment) -> Bool {
+// An order is *nearly full* if it has less left than the roll's length.
+fn is_for_nearly_full(orders: Orders, cloth: Cloth, segment: Segment) -> Bool {
   segment.offer?.order is some(name) and left_of(orders, name.id) < cloth.length.units
 }
 
