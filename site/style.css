@@ -18,7 +18,6 @@ main > .sign-in { margin-top: 10vh }
 .sign-in-again[open] { display: grid; gap: 1rem }
 .sign-in-again > .row { order: -1 }
 .sign-in-again::backdrop { background: var(--background) }
-fieldset[name=code] { display: contents }
 
 /* A defect's score has the same color wherever it's shown, from straw for 1 to madder red for 4. */
 .score-1 { --score: #f3d270; --on-score: #3d2e00 }

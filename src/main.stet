@@ -30,7 +30,9 @@ claim never uses private_rows.read_as except [access.unseal, state.State.rules]
 // package.stet rules out the library's other ways, apart from the admin in the server's settings.
 claim never uses password_reset.invite except [people.Invitation.save]
 claim never uses members.enable except [people.set_disabled]
-claim never uses backend.sign_up_with_code except [account.join]
+
+// Nobody joins by themselves.
+claim never uses backend.sign_up_with_code
 
 fn main() { serve(routes.config()) }
 
