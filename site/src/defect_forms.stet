@@ -8,22 +8,57 @@ import ../../src/defects
 import ./layout { Field }
 import ./words
 
+table Entry | label: Str {
+  start     | "Starts at (m)"
+  end       | "Ends at (m)"
+  kind      | "Kind"
+  points    | "Points"
+  note      | "Note"
+}
+
+// ## A defect that's typed but not recorded
+
+// What this tab's form holds. A draft can only be a var of its form's own view, so the form keeps
+// this up to date.
+var typed_here: List<drafts.Field> = []
+
+// Whether the roll that's on the screen has one, in any of the browser's tabs.
+pub fn has_unrecorded_defect() -> Bool {
+  // A draft belongs to its screen's path, which names the roll, and `has_form` says that its form
+  // is on this screen. No other form here is autosaved, so those are this roll's new defects.
+  in_other_tabs = drafts.all.filter(it => it.has_form).flat_map(it => copy it.unshown)
+  is_begun(@typed_here) or is_begun(in_other_tabs)
+}
+
+// The form always has a kind, so that alone isn't a defect.
+fn is_begun(typed: [drafts.Field]) -> Bool {
+  typed.any(it => it.label != Entry.kind.label and not it.text.is_blank())
+}
+
+// This lists a draft as Autosave lists another tab's, by its fields' labels.
+fn typed_in(draft: Draft<Finding>) -> List<drafts.Field> {
+  Entry.all.map(entry => drafts.Field {
+    label: entry.label,
+    text: match entry {
+      :start => draft.start.text()
+      :end => draft.end.text()
+      :kind => draft.kind.text()
+      :points => draft.points.text()
+      :note => draft.note.text()
+    },
+  })
+}
+
+// ## The forms
+
 // An inspector enters one defect after another, so the focus goes back to the first field.
-pub view NewDefectForm(roll_id: Text, is_hidden: Bool, edit has_unrecorded: Bool) {
+pub view NewDefectForm(roll_id: Text, is_hidden: Bool) {
   var draft = Draft<Finding>.blank()
 
-  // The form always has a kind, so that alone isn't a defect.
-  live is_begun =
-    has_text([@draft.start.text(), @draft.end.text(), @draft.points.text(), @draft.note.text()])
+  task share_typing {
+    restart on @draft
 
-  // Autosave lists what has been typed in the browser's other tabs.
-  live elsewhere = drafts.all.filter(it => it.has_form).flat_map(it => copy it.unshown)
-  live is_begun_elsewhere = has_text(@elsewhere.filter(it => it.label != "Kind").map(it => it.text))
-
-  task report_unrecorded {
-    restart on @is_begun, @is_begun_elsewhere
-
-    @has_unrecorded = @is_begun or @is_begun_elsewhere
+    @typed_here = typed_in(@draft)
   }
 
   <form
@@ -41,15 +76,13 @@ pub view NewDefectForm(roll_id: Text, is_hidden: Bool, edit has_unrecorded: Bool
     <FindingFields finding={edit @draft} form_name="new"/>
     <div class="row buttons">
       <button class="primary">"Record defect"</button>
-      <button type="button" disabled={not @is_begun} on.click={form.reset()}>
+      <button type="button" disabled={not is_begun(typed_in(@draft))} on.click={form.reset()}>
         "Discard defect"
       </button>
     </div>
     <drafts.Autosave name="new defect"/>
   </form>
 }
-
-fn has_text(entries: [Text]) -> Bool { entries.any(it => not it.is_blank()) }
 
 pub view CorrectionDialog(roll_id: Text, defect: Defect, on.close) {
   var draft = Draft.of(Finding(defect))
@@ -76,7 +109,7 @@ pub view CorrectionDialog(roll_id: Text, defect: Defect, on.close) {
 view FindingFields(edit finding: Draft<Finding>, form_name: Literal) {
   <div class="finding">
     <Field
-      label="Starts at (m)"
+      label={Entry.start.label}
       id="{form_name}-start"
       value={edit @finding.start}
       inputmode="decimal"
@@ -84,14 +117,14 @@ view FindingFields(edit finding: Draft<Finding>, form_name: Literal) {
       required
     />
     <Field
-      label="Ends at (m)"
+      label={Entry.end.label}
       value={edit @finding.end}
       inputmode="decimal"
       autocomplete="off"
       placeholder="Same spot"
     />
     <label>
-      "Kind"
+      {Entry.kind.label}
       <select value={edit @finding.kind}>
         for kind in Kind.all {
           <option value={kind.name}>{kind.label}</option>
@@ -99,7 +132,7 @@ view FindingFields(edit finding: Draft<Finding>, form_name: Literal) {
       </select>
     </label>
     <fieldset class="scores">
-      <legend>"Points"</legend>
+      <legend>{Entry.points.label}</legend>
       for points in 1..=4 {
         <label class="score score-{points}">
           <input
@@ -113,6 +146,6 @@ view FindingFields(edit finding: Draft<Finding>, form_name: Literal) {
         </label>
       }
     </fieldset>
-    <Field label="Note" value={edit @finding.note} autocomplete="off"/>
+    <Field label={Entry.note.label} value={edit @finding.note} autocomplete="off"/>
   </div>
 }

@@ -1,4 +1,4 @@
-// A roll's defects, as its inspectors have recorded them.
+// A roll's Defects tab, with what its inspectors have recorded.
 import calls
 import icons { Icon }
 import extra/data_table
@@ -6,11 +6,25 @@ import widgets/dialog
 import ../../share/cloth { Defect }
 import ../../src/defects
 import ../../src/rolls { ShownRoll }
-import ./defect_forms { CorrectionDialog }
+import ./defect_forms { CorrectionDialog, NewDefectForm }
 import ./drawing { RollDrawing }
 import ./words
 
-pub view InspectionSummary(roll: ShownRoll) {
+// Draw this even while another tab is open. It then only hides its form, which goes on holding any
+// defect that stops Finish.
+pub view DefectsTab(roll: ShownRoll, may_edit: Bool, is_open: Bool) {
+  if is_open { <InspectionSummary roll={roll}/> }
+  if may_edit {
+    <NewDefectForm roll_id={roll.id} is_hidden={not is_open}/>
+  }
+
+  // The key closes any correction when the roll is locked, so it can't open again by itself.
+  if is_open {
+    <RecordedDefects key={may_edit} roll={roll} may_edit={may_edit}/>
+  }
+}
+
+view InspectionSummary(roll: ShownRoll) {
   live cloth = roll.cloth
 
   match roll.version.stage {
@@ -32,7 +46,7 @@ pub view InspectionSummary(roll: ShownRoll) {
   </dl>
 }
 
-pub view RecordedDefects(roll: ShownRoll, may_edit: Bool) {
+view RecordedDefects(roll: ShownRoll, may_edit: Bool) {
   live cloth = roll.cloth
   var open_id: Int? = none
 

@@ -8,8 +8,8 @@ import widgets/tabs
 import widgets/toasts
 import ../../src/account
 import ../../src/rolls { ShownRoll }
-import ./defect_forms { NewDefectForm }
-import ./inspection { InspectionSummary, RecordedDefects }
+import ./defect_forms { has_unrecorded_defect }
+import ./inspection { DefectsTab }
 import ./layout { Shell }
 import ./planning { Planning }
 import ./roll_forms { TagDialog }
@@ -31,7 +31,6 @@ view RollScreen(id: Text, edit show: Section? = none) at "/rolls/{id}" in Shell 
   var usual: Section = if @roll.version.stage is :inspecting { :defects } else { :plan }
   live section = @sections.first_where(it => it == (@show else @usual)) else :defects
   live may_edit = @me.may_inspect and @roll.version.stage is not :approved(_)
-  var has_unrecorded_defect = false
 
   <title>"Roll {@roll.tag.number} · Kesim"</title>
   <header>
@@ -42,9 +41,7 @@ view RollScreen(id: Text, edit show: Section? = none) at "/rolls/{id}" in Shell 
         if not @roll.tag.fabric.is_blank() { " · {@roll.tag.fabric}" }
       </p>
     </hgroup>
-    if @may_edit {
-      <InspectorButtons roll={@roll} has_unrecorded_defect={@has_unrecorded_defect}/>
-    }
+    if @may_edit { <InspectorButtons roll={@roll}/> }
   </header>
   <tabs.Tabs
     id="roll"
@@ -56,34 +53,18 @@ view RollScreen(id: Text, edit show: Section? = none) at "/rolls/{id}" in Shell 
     view label(it) { "{it.title}" }
   </tabs.Tabs>
   <tabs.Panel id="roll" class="roll-panel">
-    match @section {
-      :plan => <Planning roll={@roll}/>
-      :defects => <InspectionSummary roll={@roll}/>
-      :history => <History roll_id={id}/>
-    }
-
-    // The other tabs only hide this, since Finish has to know what it holds.
-    if @may_edit {
-      <NewDefectForm
-        roll_id={id}
-        is_hidden={@section is not :defects}
-        has_unrecorded={edit @has_unrecorded_defect}
-      />
-    }
-
-    // The key closes any correction when the roll is locked, so it can't open again by itself.
-    if @section is :defects {
-      <RecordedDefects key={@may_edit} roll={@roll} may_edit={@may_edit}/>
-    }
+    if @section is :plan { <Planning roll={@roll}/> }
+    if @section is :history { <History roll_id={id}/> }
+    <DefectsTab roll={@roll} may_edit={@may_edit} is_open={@section is :defects}/>
   </tabs.Panel>
 }
 
-view InspectorButtons(roll: ShownRoll, has_unrecorded_defect: Bool) {
+view InspectorButtons(roll: ShownRoll) {
   live decision = calls.deciding_on(roll.version)
   var is_editing = false
 
   fn finish() {
-    if has_unrecorded_defect {
+    if has_unrecorded_defect() {
       fail calls.invalid(
         "A defect hasn't been recorded. Record it or discard it, under Defects, before you finish."
       )
