@@ -182,6 +182,22 @@ test "a form doesn't go back to an old price while its moved order is being fetc
   })
 }
 
+test "nor does it go back when its order leaves the page a second time" {
+  play(() => {
+    Scene { desk, order_id, tab, .. } = start_editing()
+    newer_id = desk.add_order("E-2", 70)
+    wait(1s)
+    desk.close_order(newer_id)
+    desk.change_order(order_id, it => OrderTerms { ..it, price: 130 })
+    wait(1s)
+    expect tab.texts(css("tbody strong"))[0] == "E-1"
+    tab.set_network(:late_reply(10s), only: "orders/one")
+    _ = desk.add_order("E-3", 70)
+    wait(1s)
+    expect tab.texts(css("tbody strong"))[0] == "E-3" and tab.value(price) == "130.00"
+  })
+}
+
 // ## Against a model
 
 type Entry = number | buyer | grade | fabric | no_fabric | price

@@ -41,13 +41,6 @@ view OrdersScreen(edit page: Int = 1, edit page_size: Int = 25) at "/orders" in 
   // A dialog keeps its order, since a colleague's change can move that to another page.
   var edited: ListedOrder? = none
   var opened: ListedOrder? = none
-  live edited_row = @found.rows.first_where(it => it.id == @edited?.id).map(it => copy it)
-
-  task remember_edited_row {
-    restart on @edited_row
-
-    if @edited_row is some(row) { @edited = row }
-  }
 
   <title>"Orders · Kesim"</title>
   <header>
@@ -75,28 +68,36 @@ view OrdersScreen(edit page: Int = 1, edit page_size: Int = 25) at "/orders" in 
     <NewOrderDialog buyers={@known_buyers} on.close={@is_adding = false}/>
   }
   if @edited is some(order) {
-    <OrderDialog
-      key={order.id}
-      order={@edited_row else order}
-      buyers={@known_buyers}
-      on.close={@edited = none}
-    />
-    if @edited_row is none { <MovedOrder id={order.id} on.load={@edited = value}/> }
+    <OrderDialog key={order.id} order={order} buyers={@known_buyers} on.close={@edited = none}/>
+    <FollowOrder id={order.id} rows={@found.rows} on.change={@edited = value}/>
   }
   if @opened is some(order) {
     <AllRolls order={order} on.close={@opened = none}/>
   }
 }
 
-// Follows an order that has left the page. One that's on it isn't asked for again, since no form
-// can be sent while a query is loading.
-view MovedOrder(id: Text, on.load: ListedOrder) {
-  live loaded = Server.orders.one(id)
+// Reports each version of an order, whichever page of the list it's on. One that's among `rows`
+// isn't asked for again, since no form can be sent while a query is loading.
+view FollowOrder(id: Text, rows: [ListedOrder], on.change: ListedOrder) {
+  if rows.first_where(it => it.id == id) is some(row) {
+    <ReportOrder order={row} on.change={on.change(value)}/>
+  } else {
+    <FetchOrder id={id} on.change={on.change(value)}/>
+  }
+}
 
+// A view's query always runs, so this one needs a view of its own.
+view FetchOrder(id: Text, on.change: ListedOrder) {
+  live fetched = Server.orders.one(id)
+
+  if @fetched is some(order) { <ReportOrder order={order} on.change={on.change(value)}/> }
+}
+
+view ReportOrder(order: ListedOrder, on.change: ListedOrder) {
   task report {
-    restart on @loaded
+    restart on order
 
-    if @loaded is some(order) { on.load(order) }
+    on.change(order)
   }
 }
 
