@@ -5,6 +5,7 @@ import extra/data_table { Query, ServerPage }
 import server/backend { Tx, User }
 import server/private_rows { Private }
 import ../share/names { name_key }
+import ../share/order_lock
 import ../share/units { Meters }
 import ./access
 import ./order { Names, Order, OrderTerms, number_prefix }
@@ -144,12 +145,19 @@ fn check_terms(db: State, user: User, own_id: Str, terms: OrderTerms) {
 
 fn check_keeps_fills(saved: Order, terms: OrderTerms) {
   if saved.filled == 0 { return }
-  is_filled = "Order {saved.terms.number} has {saved.filled} m filled"
-  if terms != (OrderTerms { ..saved.terms, price: terms.price, wanted: terms.wanted }) {
-    fail calls.invalid("{is_filled}, so only its price and its meters can be changed.")
-  }
-
+  (number, filled) = (saved.terms.number, "{saved.filled} m")
+  has_locked_edit = with_unlocked_from(terms, saved.terms) != saved.terms
+  if has_locked_edit { fail calls.invalid(order_lock.refusal(number, filled)) }
   if terms.wanted < saved.filled {
-    fail calls.invalid("{is_filled}, so it can't want less.", field: "wanted")
+    fail calls.invalid(
+      "Order {number} has {filled} filled, so it can't want less.",
+      field: "wanted",
+    )
   }
+}
+
+// The locked terms of one order, with the price and the meters of another. The form has the same
+// for its draft, in order_forms.stet.
+fn with_unlocked_from(terms: OrderTerms, other: OrderTerms) -> OrderTerms {
+  OrderTerms { ..terms, price: other.price, wanted: other.wanted }
 }

@@ -90,7 +90,9 @@ view FollowOrder(id: Text, rows: [ListedOrder], on.change: ListedOrder) {
 view FetchOrder(id: Text, on.change: ListedOrder) {
   live fetched = Server.orders.one(id)
 
-  if @fetched is some(order) { <ReportOrder order={order} on.change={on.change(value)}/> }
+  if @fetched is some(order) {
+    <ReportOrder order={order} on.change={on.change(value)}/>
+  }
 }
 
 view ReportOrder(order: ListedOrder, on.change: ListedOrder) {
