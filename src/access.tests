@@ -9,7 +9,8 @@ import ./buyers { Terms }
 import ./defects
 import ./main { play }
 import ./mill {
-  add_buyer, add_roll, ege, finish, hole, open_desk, open_mill, pazar, planning, record, shown,
+  add_buyer, add_roll, ege, finish, hole, open_mill_for_orders, open_mill, pazar, planning, record,
+  shown,
 }
 import ./order { OrderTerms }
 import ./orders
@@ -38,21 +39,21 @@ test "an inspector can't tell what a buyer pays, or how a roll will be cut" with
   set_time_limit(5m)
   is_approved = each(true, false)
   two_worlds.run(play, worlds => {
-    mill = open_mill()
+    roll = open_mill().flawed_roll()
     _ = worlds.secretly_either(
-      owner: mill.murat,
-      outsiders: [mill.elif, anonymous()],
-      () => mill.murat.post_call(Server.buyers.add(third_buyer(1))),
-      () => mill.murat.post_call(Server.buyers.add(third_buyer(500))),
+      owner: roll.murat,
+      outsiders: [roll.elif, anonymous()],
+      () => roll.murat.post_call(Server.buyers.add(third_buyer(1))),
+      () => roll.murat.post_call(Server.buyers.add(third_buyer(500))),
     )
 
-    mill.make_plan()
-    correct_a_defect(mill.elif, mill.roll_id)
-    try_each_decision(mill.elif, mill.roll_id)
-    mill.make_plan()
-    if is_approved { mill.approve() }
-    withdrawal = Server.approvals.withdraw(Seen.of(mill.plan().token))
-    expect mill.elif.send(withdrawal) fails e and e.kind is :forbidden
+    roll.make_plan()
+    correct_a_defect(roll.elif, roll.id)
+    try_each_decision(roll.elif, roll.id)
+    roll.make_plan()
+    if is_approved { roll.approve() }
+    withdrawal = Server.approvals.withdraw(Seen.of(roll.plan().token))
+    expect roll.elif.send(withdrawal) fails e and e.kind is :forbidden
   })
 }
 
@@ -63,18 +64,18 @@ fn third_buyer(price: Price) -> Terms {
 test "an inspector can't tell whether there's an order, or whether a roll fills it" with scenarios {
   set_time_limit(5m)
   two_worlds.run(play, worlds => {
-    desk = open_desk()
-    denim = OrderTerms { ..desk.terms("D-7", 500), fabric: "Denim" }
+    mill = open_mill_for_orders()
+    denim = OrderTerms { ..mill.terms("D-7", 500), fabric: "Denim" }
     _ = worlds.secretly_either(
-      owner: desk.murat,
-      outsiders: [desk.elif, anonymous()],
-      () => desk.murat.post_call(Server.orders.add(desk.terms("E-1", 70))),
-      () => desk.murat.post_call(Server.orders.add(denim)),
+      owner: mill.murat,
+      outsiders: [mill.elif, anonymous()],
+      () => mill.murat.post_call(Server.orders.add(mill.terms("E-1", 70))),
+      () => mill.murat.post_call(Server.orders.add(denim)),
     )
 
-    roll = desk.roll("R-1", 50)
-    correct_a_defect(desk.elif, roll.roll_id)
-    try_each_decision(desk.elif, roll.roll_id)
+    roll = mill.planned_roll("R-1", 50)
+    correct_a_defect(mill.elif, roll.id)
+    try_each_decision(mill.elif, roll.id)
     roll.make_plan()
     roll.approve()
     roll.withdraw()

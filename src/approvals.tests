@@ -5,7 +5,8 @@ import ./buyers { Terms }
 import ./defects
 import ./main { play }
 import ./mill {
-  Lag, Mill, correct_fabric, ege, finish, hole, manager, open_mill, record, shown, start_after,
+  Lag, Mill, MillRoll, correct_fabric, ege, finish, hole, manager, open_mill, record, shown,
+  start_after,
 }
 import ./plans
 import ./rolls { Tag }
@@ -14,19 +15,20 @@ with scenarios
 
 const cloth_changed = "An inspector has changed this roll since the plan was made. Plan it again."
 
-fn planned_mill() -> (Mill, Seen<PlanToken>) {
+fn with_plan() -> (Mill, MillRoll, Seen<PlanToken>) {
   mill = open_mill()
-  mill.make_plan()
-  seen = Seen.of(mill.plan().token)
-  (mill, seen)
+  roll = mill.flawed_roll()
+  roll.make_plan()
+  seen = Seen.of(roll.plan().token)
+  (mill, roll, seen)
 }
 
 type Change = add | rescore | remove | remeasure | add_and_remove | fabric | fabric_and_back
 
-fn make_change(mill: Mill, change: Change) {
-  Mill { elif, roll_id, .. } = mill
-  roll = shown(elif, roll_id)
-  first = roll.cloth.defects[0]
+fn make_change(roll: MillRoll, change: Change) {
+  MillRoll { id: roll_id, elif, .. } = roll
+  saved = shown(elif, roll_id)
+  first = saved.cloth.defects[0]
   match change {
     :add => record(elif, roll_id, [hole(5, 1)])
     :rescore => {
@@ -36,8 +38,8 @@ fn make_change(mill: Mill, change: Change) {
     }
     :remove => elif.send(Server.defects.remove(roll_id, Seen.of(first)))
     :remeasure => {
-      _ = elif.send(Server.rolls.correct(roll_id, Edit.of(roll.tag, Tag {
-        ..roll.tag,
+      _ = elif.send(Server.rolls.correct(roll_id, Edit.of(saved.tag, Tag {
+        ..saved.tag,
         length: 40,
       })))
     }
@@ -55,19 +57,19 @@ fn make_change(mill: Mill, change: Change) {
 
 test "a plan isn't approved after any change to the cloth, until it's made again" {
   play(() => {
-    (mill, seen) = planned_mill()
-    make_change(mill, each(Change.all))
-    expect mill.murat.send(Server.approvals.approve(seen)) fails e and e.message == cloth_changed
-    expect mill.approve() fails e and e.message == cloth_changed
-    mill.make_plan()
-    mill.approve()
+    (_, roll, seen) = with_plan()
+    make_change(roll, each(Change.all))
+    expect roll.murat.send(Server.approvals.approve(seen)) fails e and e.message == cloth_changed
+    expect roll.approve() fails e and e.message == cloth_changed
+    roll.make_plan()
+    roll.approve()
   })
 }
 
 test "a plan isn't approved after a buyer is changed, paused, deleted or added" {
   play(() => {
-    (mill, _) = planned_mill()
-    (murat, renamed) = (copy mill.murat, Terms { ..ege, name: "Ege A.Ş." })
+    (mill, roll, _) = with_plan()
+    (murat, renamed) = (copy roll.murat, Terms { ..ege, name: "Ege A.Ş." })
     match each(1..=4) {
       1 => {
         _ = murat.send(Server.buyers.change(mill.ege_id, Edit.of(ege, renamed)))
@@ -77,22 +79,22 @@ test "a plan isn't approved after a buyer is changed, paused, deleted or added" 
       else => { _ = murat.send(Server.buyers.add(renamed)) }
     }
 
-    expect mill.approve() fails e and e.message.starts_with("The buyers' grades have changed")
+    expect roll.approve() fails e and e.message.starts_with("The buyers' grades have changed")
   })
 }
 
 test "a save that changes neither the cloth nor the buyers doesn't spoil a plan" {
   play(() => {
-    (mill, seen) = planned_mill()
-    Mill { elif, murat, roll_id, ege_id, .. } = mill
-    tag = shown(elif, roll_id).tag
-    _ = elif.send(Server.rolls.correct(roll_id, Edit.of(tag, Tag {
+    (mill, roll, seen) = with_plan()
+    Mill { elif, murat, ege_id, .. } = mill
+    tag = shown(elif, roll.id).tag
+    _ = elif.send(Server.rolls.correct(roll.id, Edit.of(tag, Tag {
       ..tag,
       number: "R-2",
       fabric: "poplin",
     })))
 
-    _ = elif.send(Server.defects.correct(roll_id, 1, Edit.of(hole(12.2, 4), hole(12.2, 4))))
+    _ = elif.send(Server.defects.correct(roll.id, 1, Edit.of(hole(12.2, 4), hole(12.2, 4))))
     _ = murat.send(Server.buyers.change(ege_id, Edit.of(ege, ege)))
     murat.send(Server.buyers.set_paused(ege_id, false))
     murat.send(Server.approvals.approve(seen))
@@ -101,60 +103,60 @@ test "a save that changes neither the cloth nor the buyers doesn't spoil a plan"
 
 test "a plan waits while its roll's inspection is reopened" {
   play(() => {
-    (mill, _) = planned_mill()
-    mill.elif.send(Server.rolls.reopen(Seen.of(shown(mill.elif, mill.roll_id).version)))
-    expect mill.approve() fails e and e.message.starts_with("An inspector has reopened this roll.")
-    finish(mill.elif, mill.roll_id)
-    mill.approve()
+    (_, roll, _) = with_plan()
+    roll.elif.send(Server.rolls.reopen(Seen.of(shown(roll.elif, roll.id).version)))
+    expect roll.approve() fails e and e.message.starts_with("An inspector has reopened this roll.")
+    finish(roll.elif, roll.id)
+    roll.approve()
   })
 }
 
 test "a manager doesn't approve a colleague's newer plan unseen" {
   play(() => {
-    (mill, seen) = planned_mill()
+    (mill, roll, seen) = with_plan()
     manager("Selin").send(Server.plans.make(seen, mill.pazar_id))
-    expect mill.murat.send(Server.approvals.approve(seen)) fails e and e.code == "changed_elsewhere"
+    expect roll.murat.send(Server.approvals.approve(seen)) fails e and e.code == "changed_elsewhere"
   })
 }
 
 test "an approval can be withdrawn after its buyer has gone, but not given again" {
   play(() => {
-    (mill, seen) = planned_mill()
-    mill.approve()
-    mill.murat.send(Server.buyers.delete(Seen.of(mill.murat.send(Server.buyers.list())[0])))
-    mill.murat.send(Server.approvals.withdraw(seen))
-    expect mill.approve() fails e and e.message.starts_with("The buyers' grades have changed")
+    (_, roll, seen) = with_plan()
+    roll.approve()
+    roll.murat.send(Server.buyers.delete(Seen.of(roll.murat.send(Server.buyers.list())[0])))
+    roll.murat.send(Server.approvals.withdraw(seen))
+    expect roll.approve() fails e and e.message.starts_with("The buyers' grades have changed")
   })
 }
 
 test "an inspector can't approve or withdraw" {
   play(() => {
-    (mill, seen) = planned_mill()
-    expect mill.elif.send(Server.approvals.approve(seen)) fails e and e.kind is :forbidden
-    mill.approve()
-    expect mill.elif.send(Server.approvals.withdraw(seen)) fails e and e.kind is :forbidden
+    (_, roll, seen) = with_plan()
+    expect roll.elif.send(Server.approvals.approve(seen)) fails e and e.kind is :forbidden
+    roll.approve()
+    expect roll.elif.send(Server.approvals.withdraw(seen)) fails e and e.kind is :forbidden
   })
 }
 
 test "an approved roll is locked through a restart, until the approval is withdrawn" {
   play(() => {
-    (mill, seen) = planned_mill()
-    mill.approve()
+    (_, roll, seen) = with_plan()
+    roll.approve()
     kill()
     start([])
     for change in Change.all {
-      expect make_change(mill, change) fails e and e.message.contains("has been approved")
+      expect make_change(roll, change) fails e and e.message.contains("has been approved")
     }
 
-    expect finish(mill.elif, mill.roll_id) fails e and e.message.contains("has been approved")
-    expect mill.make_plan() fails e and e.message.contains("Withdraw the approval")
-    expect mill.approve() fails e and e.message == "Murat has already approved this roll."
+    expect finish(roll.elif, roll.id) fails e and e.message.contains("has been approved")
+    expect roll.make_plan() fails e and e.message.contains("Withdraw the approval")
+    expect roll.approve() fails e and e.message == "Murat has already approved this roll."
 
-    mill.murat.send(Server.approvals.withdraw(seen))
-    expect mill.murat.send(Server.approvals.withdraw(seen)) fails e
+    roll.murat.send(Server.approvals.withdraw(seen))
+    expect roll.murat.send(Server.approvals.withdraw(seen)) fails e
       and e.message == "This roll is no longer approved."
-    expect mill.murat.send(Server.approvals.approve(seen)) fails e and e.code == "changed_elsewhere"
-    make_change(mill, :add)
+    expect roll.murat.send(Server.approvals.approve(seen)) fails e and e.code == "changed_elsewhere"
+    make_change(roll, :add)
   })
 }
 
@@ -163,20 +165,20 @@ test "if an approval and a new defect arrive together, exactly one of them is sa
 ) {
   set_time_limit(120s)
   play(() => {
-    (mill, seen) = planned_mill()
+    (_, roll, seen) = with_plan()
     simulate(only: [], () => {
       replies = tasks.map_index(2, i => {
         start_after(lags[i])
         if i == 0 {
-          mill.murat.post_call(Server.approvals.approve(seen))
+          roll.murat.post_call(Server.approvals.approve(seen))
         } else {
-          mill.elif.post_call(Server.defects.add(mill.roll_id, hole(5, 4)))
+          roll.elif.post_call(Server.defects.add(roll.id, hole(5, 4)))
         }
       })
 
       expect replies.count(reply => reply.status() == 200) == 1
-      roll = shown(mill.elif, mill.roll_id)
-      expect (roll.version.stage is :approved(_)) == (roll.cloth == mill.plan().cloth)
+      saved = shown(roll.elif, roll.id)
+      expect (saved.version.stage is :approved(_)) == (saved.cloth == roll.plan().cloth)
     })
   })
 }

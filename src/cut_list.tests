@@ -4,7 +4,7 @@ import server/scenarios
 import ../share/grade { Grade }
 import ./buyers { Terms }
 import ./main { play }
-import ./mill { add_buyer, ege_on_order, open_desk }
+import ./mill { add_buyer, ege_on_order, open_mill_for_orders }
 import ./order { OrderTerms }
 import ./orders
 
@@ -24,11 +24,11 @@ test "two orders whose numbers differ only at their ends can be told apart" {
   set_time_limit(120s)
   stem = each("SIP202700012", "SIP202700012".pad_end(39, '0'))
   play(() => {
-    desk = open_desk()
-    _ = (desk.add_order("{stem}3", 10, 130), desk.add_order("{stem}4", 2_000))
-    roll = desk.roll("R-1", 100)
+    mill = open_mill_for_orders()
+    _ = (mill.add_order("{stem}3", 10, 130), mill.add_order("{stem}4", 2_000))
+    roll = mill.planned_roll("R-1", 100)
     expect roll.cuts() == "0.00-10.00 {stem}3, 10.00-100.00 {stem}4 = 12100.00"
-    tab = desk.murat.open_tab("/rolls/{roll.roll_id}")
+    tab = mill.murat.open_tab("/rolls/{roll.id}")
     for width in [390, 780, 820, 940, 1_280] {
       tab.resize(width, 1_000)
       expect_whole(tab, ["1 Order {stem}3 · Ege · First", "2 Order {stem}4 · Ege · First"])
@@ -53,18 +53,18 @@ fn expect_names_whole(
   widths: [Width],
 ) {
   (number, buyer, grade) = ("W".repeat(number_size), "M".repeat(buyer_size), "W".repeat(grade_size))
-  desk = open_desk()
-  buyer_id = add_buyer(desk.murat, Terms {
+  mill = open_mill_for_orders()
+  buyer_id = add_buyer(mill.murat, Terms {
     name: buyer,
     grades: [Grade { ..ege_on_order.grades[0], name: grade }],
   })
 
-  _ = desk.murat.send(Server.orders.add(OrderTerms {
-    ..desk.terms(number, 1_000, 1_000_000),
+  _ = mill.murat.send(Server.orders.add(OrderTerms {
+    ..mill.terms(number, 1_000, 1_000_000),
     buyer_id,
   }))
 
-  tab = desk.murat.open_tab("/rolls/{desk.roll("R-1", 1_000).roll_id}")
+  tab = mill.murat.open_tab("/rolls/{mill.planned_roll("R-1", 1_000).id}")
   pieces = ["1 Order {number} · {buyer} · {grade}"]
   for width in widths {
     tab.resize(width, 1_000)

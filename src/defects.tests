@@ -183,12 +183,12 @@ test "an admin who is typing a defect keeps it when a colleague finishes" with t
 
 test "a click on a locked roll's defect doesn't open it when the lock goes" with test_tabs {
   play(() => {
-    mill = open_mill()
-    mill.make_plan()
-    mill.approve()
-    tab = mill.elif.open_tab("/rolls/{mill.roll_id}")
+    roll = open_mill().flawed_roll()
+    roll.make_plan()
+    roll.approve()
+    tab = roll.elif.open_tab("/rolls/{roll.id}")
     tab.click(css(".cloth .mark:last-child .score"))
-    mill.murat.send(Server.approvals.withdraw(Seen.of(mill.plan().token)))
+    roll.murat.send(Server.approvals.withdraw(Seen.of(roll.plan().token)))
     expect becomes_true(5s, () => tab.is_visible("Reopen inspection"))
     expect tab.count(css("dialog[open]")) == 0
   })

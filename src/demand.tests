@@ -4,18 +4,18 @@ import server/scenarios
 import ../share/grade { Price }
 import ./buyers { Terms }
 import ./main { play }
-import ./mill { correct_fabric, ege, ege_on_order, hole, open_desk }
+import ./mill { correct_fabric, ege, ege_on_order, hole, open_mill_for_orders }
 import ./order { OrderTerms, Wanted }
 
 with scenarios
 
 test "an order takes only its own fabric, however that's spelled" {
   play(() => {
-    desk = open_desk()
-    _ = desk.add_order("E-1", 70)
-    expect desk.roll("D", 50, "Denim").cuts() == "0.00-50.00 Pazar = 2000.00"
-    expect desk.roll("N", 50, "").cuts() == "0.00-50.00 Pazar = 2000.00"
-    expect desk.roll("R-1", 50, "POPLİN").cuts() == "0.00-50.00 E-1 = 6000.00"
+    mill = open_mill_for_orders()
+    _ = mill.add_order("E-1", 70)
+    expect mill.planned_roll("D", 50, "Denim").cuts() == "0.00-50.00 Pazar = 2000.00"
+    expect mill.planned_roll("N", 50, "").cuts() == "0.00-50.00 Pazar = 2000.00"
+    expect mill.planned_roll("R-1", 50, "POPLİN").cuts() == "0.00-50.00 E-1 = 6000.00"
   })
 }
 
@@ -27,19 +27,19 @@ test "an order is filled to the centimeter, and never beyond" {
     (Wanted(9.99), "0.00-52.40 Pazar = 2096.00"),
   )
   play(() => {
-    desk = open_desk()
-    _ = desk.add_order("E-1", wanted)
-    expect desk.roll("R-1", 52.4).cuts() == cuts
+    mill = open_mill_for_orders()
+    _ = mill.add_order("E-1", wanted)
+    expect mill.planned_roll("R-1", 52.4).cuts() == cuts
   })
 }
 
 test "an order may get several pieces, and gets none while its buyer is paused" {
   play(() => {
-    desk = open_desk()
-    _ = desk.add_order("E-1", 50)
-    roll = desk.roll("R-1", 60, findings: [hole(20.5, 4), hole(21.5, 4)])
+    mill = open_mill_for_orders()
+    _ = mill.add_order("E-1", 50)
+    roll = mill.planned_roll("R-1", 60, findings: [hole(20.5, 4), hole(21.5, 4)])
     expect roll.cuts() == "0.00-12.00 E-1, 12.00-22.00 Pazar, 22.00-60.00 E-1 = 6400.00"
-    desk.murat.send(Server.buyers.set_paused(desk.ege_id, true))
+    mill.murat.send(Server.buyers.set_paused(mill.ege_id, true))
     roll.make_plan()
     expect roll.cuts() == "0.00-60.00 Pazar = 2400.00"
   })
@@ -52,53 +52,54 @@ test "a plan serves one order at most that has less left than the roll" {
     (Wanted(500), Price(120), "0.00-20.00 E-1, 20.00-60.00 E-2 = 7200.00"),
   )
   play(() => {
-    desk = open_desk()
-    _ = (desk.add_order("E-1", 20), desk.add_order("E-2", wanted, price))
-    expect desk.roll("R-1", 60).cuts() == cuts
+    mill = open_mill_for_orders()
+    _ = (mill.add_order("E-1", 20), mill.add_order("E-2", wanted, price))
+    expect mill.planned_roll("R-1", 60).cuts() == cuts
   })
 }
 
 test "a piece that fetches the same goes to an order before a free sale, and to the older first" {
   wanted = each(Wanted(500), Wanted(30))
   play(() => {
-    desk = open_desk()
-    _ = desk.murat.send(Server.buyers.change(desk.ege_id, Edit.of(ege_on_order, ege)))
-    older = desk.add_order("Z-9", wanted, 100)
-    _ = desk.add_order("A-1", wanted, 100)
-    desk.change_order(older, it => OrderTerms { ..it, number: "Z-8" })
-    expect desk.roll("R-1", 60).plan().parts[0].sale?.order == "Z-8"
+    mill = open_mill_for_orders()
+    _ = mill.murat.send(Server.buyers.change(mill.ege_id, Edit.of(ege_on_order, ege)))
+    older = mill.add_order("Z-9", wanted, 100)
+    _ = mill.add_order("A-1", wanted, 100)
+    mill.change_order(older, it => OrderTerms { ..it, number: "Z-8" })
+    expect mill.planned_roll("R-1", 60).plan().parts[0].sale?.order == "Z-8"
   })
 }
 
 test "at one price, a nearly full order comes before an older one" {
   play(() => {
-    desk = open_desk()
-    _ = (desk.add_order("E-1", 500), desk.add_order("E-2", 20))
-    expect desk.roll("R-1", 60).cuts() == "0.00-20.00 E-2, 20.00-60.00 E-1 = 7200.00"
+    mill = open_mill_for_orders()
+    _ = (mill.add_order("E-1", 500), mill.add_order("E-2", 20))
+    expect mill.planned_roll("R-1", 60).cuts() == "0.00-20.00 E-2, 20.00-60.00 E-1 = 7200.00"
   })
 }
 
 test "a piece for an order meets its grade as that is now" {
   play(() => {
-    desk = open_desk()
-    _ = desk.add_order("E-1", 70)
+    mill = open_mill_for_orders()
+    _ = mill.add_order("E-1", 70)
     longer = Terms { ..ege, grades: [Grade { ..ege_on_order.grades[0], min_length: 51 }] }
-    _ = desk.murat.send(Server.buyers.change(desk.ege_id, Edit.of(ege_on_order, longer)))
-    expect desk.roll("R-1", 50).cuts() == "0.00-50.00 Pazar = 2000.00"
+    _ = mill.murat.send(Server.buyers.change(mill.ege_id, Edit.of(ege_on_order, longer)))
+    expect mill.planned_roll("R-1", 50).cuts() == "0.00-50.00 Pazar = 2000.00"
   })
 }
 
 test "the comparison, the uncut value and a plan for one buyer keep to what's left" {
   play(() => {
-    desk = open_desk()
-    _ = desk.add_order("E-1", 20)
-    roll = desk.roll("R-1", 50)
-    expect roll.plan().worth_uncut == 2_000 and desk.roll("R-2", 20).plan().worth_uncut == 2_400
+    mill = open_mill_for_orders()
+    _ = mill.add_order("E-1", 20)
+    roll = mill.planned_roll("R-1", 50)
+    expect roll.plan().worth_uncut == 2_000
+      and mill.planned_roll("R-2", 20).plan().worth_uncut == 2_400
     expect roll.plan().bids.map(bid => "{bid.buyer} {bid.sold} {bid.worth}")
       == ["Ege 20.00 2400.00", "Pazar 50.00 2000.00"]
-    roll.make_plan(desk.ege_id)
+    roll.make_plan(mill.ege_id)
     expect roll.cuts() == "0.00-20.00 E-1, 20.00-50.00 scrap = 2400.00"
-    roll.make_plan(desk.pazar_id)
+    roll.make_plan(mill.pazar_id)
     expect roll.cuts() == "0.00-50.00 Pazar = 2000.00"
   })
 }
@@ -110,15 +111,18 @@ type Change = add | reprice | move_to_denim | close | save_unchanged
 test "a change to the orders stops the waiting plans for their fabrics, and no others" {
   change = each(Change.all)
   play(() => {
-    desk = open_desk()
-    id = desk.add_order("E-1", 70)
-    rolls = [desk.roll("P", 50, "poplin"), desk.roll("D", 50, "DENIM"), desk.roll("T", 50, "Twill")]
+    mill = open_mill_for_orders()
+    id = mill.add_order("E-1", 70)
+    rolls = [
+      mill.planned_roll("P", 50, "poplin"), mill.planned_roll("D", 50, "DENIM"),
+      mill.planned_roll("T", 50, "Twill"),
+    ]
     match change {
-      :add => { _ = desk.add_order("E-2", 1) }
-      :reprice => desk.change_order(id, it => OrderTerms { ..it, price: 119 })
-      :move_to_denim => desk.change_order(id, it => OrderTerms { ..it, fabric: "Denim" })
-      :close => desk.close_order(id)
-      :save_unchanged => desk.change_order(id, it => copy it)
+      :add => { _ = mill.add_order("E-2", 1) }
+      :reprice => mill.change_order(id, it => OrderTerms { ..it, price: 119 })
+      :move_to_denim => mill.change_order(id, it => OrderTerms { ..it, fabric: "Denim" })
+      :close => mill.close_order(id)
+      :save_unchanged => mill.change_order(id, it => copy it)
     }
 
     for i, is_stopped in [change is not :save_unchanged, change is :move_to_denim, false] {
@@ -135,16 +139,16 @@ test "a change to the orders stops the waiting plans for their fabrics, and no o
 
 test "respelling a roll's fabric leaves its plan, but changing it and changing it back doesn't" {
   play(() => {
-    desk = open_desk()
-    _ = desk.add_order("E-1", 70)
-    roll = desk.roll("R-1", 50)
-    correct_fabric(desk.elif, roll.roll_id, "poplin")
+    mill = open_mill_for_orders()
+    _ = mill.add_order("E-1", 70)
+    roll = mill.planned_roll("R-1", 50)
+    correct_fabric(mill.elif, roll.id, "poplin")
     if each(true, false) {
       roll.approve()
       expect roll.plan().worth == 6_000
     } else {
-      correct_fabric(desk.elif, roll.roll_id, "Denim")
-      correct_fabric(desk.elif, roll.roll_id, "poplin")
+      correct_fabric(mill.elif, roll.id, "Denim")
+      correct_fabric(mill.elif, roll.id, "poplin")
       expect roll.approve() fails e and e.message.starts_with("An inspector has changed this roll")
     }
   })

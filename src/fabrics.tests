@@ -5,9 +5,7 @@ import extra/data_table { Query }
 import server/scenarios { TestClient, anonymous }
 import ./account { signed_in }
 import ./main { play }
-import ./mill {
-  Desk, Mill, add_buyer, add_roll, correct_fabric, ege_on_order, inspector, open_desk, shown,
-}
+import ./mill { Mill, add_roll, correct_fabric, inspector, open_mill_for_orders, shown }
 import ./order { OrderFabric, OrderTerms }
 import ./rolls
 import ./state { Fabric }
@@ -24,8 +22,8 @@ fn add_rolls(who: TestClient, fabrics: [Fabric]) -> List<Text> {
 }
 
 // Returns the new order's id.
-fn order_fabric(desk: Desk, number: Str, fabric: OrderFabric) -> Text {
-  desk.murat.send(Server.orders.add(OrderTerms { ..desk.terms(number, 70), fabric }))
+fn order_fabric(mill: Mill, number: Str, fabric: OrderFabric) -> Text {
+  mill.murat.send(Server.orders.add(OrderTerms { ..mill.terms(number, 70), fabric }))
 }
 
 fn delete_roll(admin: TestClient, id: Str) {
@@ -52,11 +50,11 @@ test "spellings that count as the same give one suggestion, and blank ones none"
 
 test "an inspector is suggested nothing of an order, not even its spelling" {
   play(() => {
-    desk = open_desk()
-    _ = add_rolls(desk.elif, ["poplin"])
-    _ = (order_fabric(desk, "E-1", "Poplin"), order_fabric(desk, "E-2", "Gabardine"))
-    expect suggested(desk.elif) == ["poplin"]
-    expect suggested(each(desk.murat, signed_in("admin"))) == ["Gabardine", "Poplin"]
+    mill = open_mill_for_orders()
+    _ = add_rolls(mill.elif, ["poplin"])
+    _ = (order_fabric(mill, "E-1", "Poplin"), order_fabric(mill, "E-2", "Gabardine"))
+    expect suggested(mill.elif) == ["poplin"]
+    expect suggested(each(mill.murat, signed_in("admin"))) == ["Gabardine", "Poplin"]
   })
 }
 
@@ -95,35 +93,35 @@ fn first_spellings(uses: [Use]) -> List<Text> {
 test "the suggestions follow every change to the rolls and the orders" (steps: Steps) {
   set_time_limit(120s)
   play(() => {
-    (desk, admin) = (open_desk(), signed_in("admin"))
+    (mill, admin) = (open_mill_for_orders(), signed_in("admin"))
     var on_rolls = List<Use>(), on_orders = List<Use>()
     for number, step in steps {
       match step {
         :add_roll(spelling) => {
-          id = add_roll(desk.elif, "R-{number}", 50, spelling?.text else "")
+          id = add_roll(mill.elif, "R-{number}", 50, spelling?.text else "")
           on_rolls.push(Use { id, spelling })
         }
         :correct_roll(at, spelling) if not on_rolls.is_empty() => {
           edit roll = on_rolls[Int(at) % on_rolls.size]
-          correct_fabric(desk.elif, roll.id, spelling?.text else "")
+          correct_fabric(mill.elif, roll.id, spelling?.text else "")
           roll.spelling = spelling
         }
         :delete_roll(at) if not on_rolls.is_empty() =>
           delete_roll(admin, on_rolls.remove(Int(at) % on_rolls.size).id)
         :add_order(spelling) =>
-          on_orders.push(Use { id: order_fabric(desk, "E-{number}", spelling.text), spelling })
+          on_orders.push(Use { id: order_fabric(mill, "E-{number}", spelling.text), spelling })
         :change_order(at, spelling) if not on_orders.is_empty() => {
           edit order = on_orders[Int(at) % on_orders.size]
-          desk.change_order(order.id, it => OrderTerms { ..it, fabric: spelling.text })
+          mill.change_order(order.id, it => OrderTerms { ..it, fabric: spelling.text })
           order.spelling = spelling
         }
         :close_order(at) if not on_orders.is_empty() =>
-          desk.close_order(on_orders.remove(Int(at) % on_orders.size).id)
+          mill.close_order(on_orders.remove(Int(at) % on_orders.size).id)
         else => {}
       }
 
-      expect suggested(desk.murat) == first_spellings(on_orders + on_rolls)
-      expect suggested(desk.elif) == first_spellings(on_rolls)
+      expect suggested(mill.murat) == first_spellings(on_orders + on_rolls)
+      expect suggested(mill.elif) == first_spellings(on_rolls)
     }
   })
 }
@@ -208,10 +206,10 @@ test "a pick only fills the field, and a roll may have any other fabric, or none
 test "a correction is the same picked as typed, and takes the misspelling away" with test_tabs {
   is_picked = each(true, false)
   play(() => {
-    desk = open_desk()
-    _ = add_rolls(desk.elif, ["Poplin"])
-    roll = desk.roll("R-2", 50, "Popiln")
-    tab = edit_roll_form(desk.elif, roll.roll_id)
+    mill = open_mill_for_orders()
+    _ = add_rolls(mill.elif, ["Poplin"])
+    roll = mill.planned_roll("R-2", 50, "Popiln")
+    tab = edit_roll_form(mill.elif, roll.id)
     tab.click("Fabric")
     expect options(tab) == ["Popiln", "Poplin"]
     if is_picked { pick(tab, "Poplin") } else { expect options_for(tab, "Poplin") == ["Poplin"] }
@@ -219,44 +217,41 @@ test "a correction is the same picked as typed, and takes the misspelling away" 
     expect roll.approve() fails e and e.message.starts_with("An inspector has changed this roll")
     tab.click("History")
     expect tab.texts(css(".timeline span"))[0] == "Elif relabeled the roll as “R-2 Poplin”."
-    expect options_for(new_roll_form(desk.elif), "pop") == ["Poplin"]
+    expect options_for(new_roll_form(mill.elif), "pop") == ["Poplin"]
   })
 }
 
 test "the New order form spells a fabric as its oldest open order does" with test_tabs {
   play(() => {
-    desk = open_desk()
-    _ = add_rolls(desk.elif, ["poplin"])
-    first = order_fabric(desk, "E-1", "Poplin")
-    second = order_fabric(desk, "E-2", "Gabardine")
-    third = order_fabric(desk, "E-3", "GABARDINE")
-    tab = desk.murat.open_tab("/orders")
+    mill = open_mill_for_orders()
+    _ = add_rolls(mill.elif, ["poplin"])
+    first = order_fabric(mill, "E-1", "Poplin")
+    second = order_fabric(mill, "E-2", "Gabardine")
+    third = order_fabric(mill, "E-3", "GABARDINE")
+    tab = mill.murat.open_tab("/orders")
     tab.click("New order")
     tab.click("Fabric")
     expect options(tab) == ["Gabardine", "Poplin"]
-    desk.close_order(second)
+    mill.close_order(second)
     expect becomes_true(5s, () => options(tab) == ["GABARDINE", "Poplin"])
-    desk.close_order(first)
-    desk.close_order(third)
+    mill.close_order(first)
+    mill.close_order(third)
     expect becomes_true(5s, () => options(tab) == ["poplin"])
   })
 }
 
 test "an admin picks an order's fabric for its first roll, which then goes to it" with test_tabs {
   play(() => {
-    admin = signed_in("admin")
-    ege_id = add_buyer(admin, ege_on_order)
-    desk = Desk { elif: inspector(), murat: copy admin, ege_id, pazar_id: "" }
-    _ = order_fabric(desk, "E-1", "Gabardine")
-    expect options_for(new_roll_form(desk.elif), "gab").is_empty()
+    (mill, admin) = (open_mill_for_orders(), signed_in("admin"))
+    _ = order_fabric(mill, "E-1", "Gabardine")
+    expect options_for(new_roll_form(mill.elif), "gab").is_empty()
 
     tab = new_roll_form(admin)
     tab.type("Fabric", "gab")
     pick(tab, "Gabardine")
     tab.click("Add roll")
     tab.click("Finish inspection")
-    roll_id = admin.send(Server.overview.list(Query {})).page.rows[0].id
-    roll = Mill { elif: desk.elif, murat: admin, roll_id, ege_id, pazar_id: "" }
+    roll = mill.roll(admin.send(Server.overview.list(Query {})).page.rows[0].id)
     roll.make_plan()
     expect roll.cuts() == "0.00-50.00 E-1 = 6000.00"
   })
@@ -408,8 +403,8 @@ test "each form is saved while its suggestions are late or lost" with test_tabs 
     (NetworkMode.lost_request(every_time), 40s),
   )
   play(() => {
-    (desk, admin) = (open_desk(), signed_in("admin"))
-    (_, order_id) = (add_rolls(desk.elif, ["Poplin"]), desk.add_order("E-1", 70))
+    (mill, admin) = (open_mill_for_orders(), signed_in("admin"))
+    (_, order_id) = (add_rolls(mill.elif, ["Poplin"]), mill.add_order("E-1", 70))
     tab = admin.open_tab("/")
 
     tab.set_network(fault, only: "fabrics/in_use")
@@ -429,7 +424,7 @@ test "each form is saved while its suggestions are late or lost" with test_tabs 
     tab.click("Orders")
     tab.click("Edit E-1")
     save_fabric(tab, "Pop", fault, pause, "Save")
-    expect desk.order(order_id).terms.fabric == "Pop"
+    expect mill.order(order_id).terms.fabric == "Pop"
 
     tab.set_network(fault, only: "fabrics/in_use")
     tab.click("New order")

@@ -6,7 +6,9 @@ import server/scenarios { Call, kill, start }
 import ./approvals
 import ./buyers { Terms }
 import ./main { play }
-import ./mill { Desk, Lag, Mill, ege_on_order, hole, manager, open_desk, shown, start_after }
+import ./mill {
+  Mill, Lag, MillRoll, ege_on_order, hole, manager, open_mill_for_orders, shown, start_after,
+}
 import ./order { Names, OrderTerms, Wanted }
 import ./output
 import ./overview
@@ -18,49 +20,49 @@ import ./history
 with scenarios
 
 // Reads as "50.00 by R-1 50.00, 20.00 left".
-fn progress(desk: Desk, order_id: Str) -> Text {
-  order = desk.order(order_id)
+fn progress(mill: Mill, order_id: Str) -> Text {
+  order = mill.order(order_id)
   by_rolls = order.latest_rolls.map(it => " by {it.number} {it.length}")
   "{order.filled}{by_rolls.join(" and")}, {order.left} left"
 }
 
 // E-1 wants 70 m, and R-1 has been approved for 50 of them.
-fn partly_filled() -> (Desk, Text, Mill) {
-  desk = open_desk()
-  id = desk.add_order("E-1", 70)
-  first = desk.roll("R-1", 50, "POPLİN")
+fn partly_filled() -> (Mill, Text, MillRoll) {
+  mill = open_mill_for_orders()
+  id = mill.add_order("E-1", 70)
+  first = mill.planned_roll("R-1", 50, "POPLİN")
   first.approve()
-  (desk, id, first)
+  (mill, id, first)
 }
 
 test "approving fills an order, through a restart, and the next roll gets only what's left" {
   play(() => {
-    (desk, id, _) = partly_filled()
+    (mill, id, _) = partly_filled()
     kill()
     start([])
-    expect progress(desk, id) == "50.00 by R-1 50.00, 20.00 left"
-    next = desk.roll("R-2", 50)
+    expect progress(mill, id) == "50.00 by R-1 50.00, 20.00 left"
+    next = mill.planned_roll("R-2", 50)
     expect next.cuts() == "0.00-20.00 E-1, 20.00-50.00 Pazar = 3600.00"
     expect next.plan().worth_uncut == 2_000 and next.plan().bids[0].worth == 2_400
     next.approve()
-    expect progress(desk, id) == "70.00 by R-2 20.00 and by R-1 50.00, 0.00 left"
-    expect desk.order(id).is_open and desk.roll("R-3", 50).plan().worth == 2_000
+    expect progress(mill, id) == "70.00 by R-2 20.00 and by R-1 50.00, 0.00 left"
+    expect mill.order(id).is_open and mill.planned_roll("R-3", 50).plan().worth == 2_000
   })
 }
 
 test "a roll fills each of its orders with all of that order's pieces" {
   play(() => {
-    desk = open_desk()
-    (small, large) = (desk.add_order("E-1", 50), desk.add_order("E-2", 500, 110))
-    roll = desk.roll("R-1", 80, findings: [hole(20.5, 4), hole(21.5, 4), hole(22.5, 4)])
+    mill = open_mill_for_orders()
+    (small, large) = (mill.add_order("E-1", 50), mill.add_order("E-2", 500, 110))
+    roll = mill.planned_roll("R-1", 80, findings: [hole(20.5, 4), hole(21.5, 4), hole(22.5, 4)])
 
     // A piece of 40 m can carry the last spot, so only the two meters before it are lost.
     expect roll.plan().parts.count(part => part.sale?.order is not none) == 4
     roll.approve()
-    expect progress(desk, small) == "50.00 by R-1 50.00, 0.00 left"
-    expect progress(desk, large) == "28.00 by R-1 28.00, 472.00 left"
+    expect progress(mill, small) == "50.00 by R-1 50.00, 0.00 left"
+    expect progress(mill, large) == "28.00 by R-1 28.00, 472.00 left"
     roll.withdraw()
-    expect (progress(desk, small), progress(desk, large))
+    expect (progress(mill, small), progress(mill, large))
       == ("0.00, 50.00 left", "0.00, 500.00 left")
   })
 }
@@ -68,12 +70,12 @@ test "a roll fills each of its orders with all of that order's pieces" {
 test "of two approvals at once that don't both fit, exactly one is saved" (lags: [Lag; 2]) {
   set_time_limit(120s)
   play(() => {
-    desk = open_desk()
-    id = desk.add_order("E-1", 100)
-    rolls = [1, 2, 3].map(number => desk.roll("R-{number}", 40))
-    expect rolls.all(roll => roll.plan().worth == 4_800) and desk.order(id).left == 100
+    mill = open_mill_for_orders()
+    id = mill.add_order("E-1", 100)
+    rolls = [1, 2, 3].map(number => mill.planned_roll("R-{number}", 40))
+    expect rolls.all(roll => roll.plan().worth == 4_800) and mill.order(id).left == 100
     rolls[2].approve()
-    managers = [copy desk.murat, manager("Selin")]
+    managers = [copy mill.murat, manager("Selin")]
     approving = rolls.map(roll => Server.approvals.approve(Seen.of(roll.plan().token)))
     replies = simulate(only: [], () => tasks.map_index(2, i => {
       start_after(lags[i])
@@ -82,7 +84,7 @@ test "of two approvals at once that don't both fit, exactly one is saved" (lags:
 
     expect replies.map(reply => reply.status()).sorted() == [200, 400]
     late = if replies[0].status() == 200 { 1 } else { 0 }
-    expect replies[late].body.contains("Order E-1 has 20.00 m left") and desk.order(id).left == 20
+    expect replies[late].body.contains("Order E-1 has 20.00 m left") and mill.order(id).left == 20
     rolls[late].make_plan()
     expect rolls[late].plan().worth == 3_200
   })
@@ -90,14 +92,14 @@ test "of two approvals at once that don't both fit, exactly one is saved" (lags:
 
 test "a waiting plan whose pieces fit stands, though two of its orders have become nearly full" {
   play(() => {
-    desk = open_desk()
-    small = desk.add_order("E-1", 20)
-    for_pazar = OrderTerms { ..desk.terms("P-1", 70, 110), buyer_id: desk.pazar_id }
-    large = desk.murat.send(Server.orders.add(for_pazar))
-    (waiting, other) = (desk.roll("R-1", 60), desk.roll("R-2", 20))
-    other.make_plan(desk.pazar_id)
+    mill = open_mill_for_orders()
+    small = mill.add_order("E-1", 20)
+    for_pazar = OrderTerms { ..mill.terms("P-1", 70, 110), buyer_id: mill.pazar_id }
+    large = mill.murat.send(Server.orders.add(for_pazar))
+    (waiting, other) = (mill.planned_roll("R-1", 60), mill.planned_roll("R-2", 20))
+    other.make_plan(mill.pazar_id)
     other.approve()
-    expect (desk.order(small).left, desk.order(large).left) == (20, 50)
+    expect (mill.order(small).left, mill.order(large).left) == (20, 50)
     waiting.approve()
     expect waiting.cuts() == "0.00-20.00 E-1, 20.00-60.00 P-1 = 6800.00"
   })
@@ -105,11 +107,11 @@ test "a waiting plan whose pieces fit stands, though two of its orders have beco
 
 test "giving meters back stops that fabric's plans, including the one just withdrawn" {
   play(() => {
-    (desk, id, first) = partly_filled()
-    (second, denim) = (desk.roll("R-2", 50), desk.roll("D-1", 50, "Denim"))
+    (mill, id, first) = partly_filled()
+    (second, denim) = (mill.planned_roll("R-2", 50), mill.planned_roll("D-1", 50, "Denim"))
     expect second.plan().worth == 3_600 and denim.plan().worth == 2_000
     first.withdraw()
-    expect progress(desk, id) == "0.00, 70.00 left"
+    expect progress(mill, id) == "0.00, 70.00 left"
     for roll in [first, second] {
       expect roll.approve() fails e
         and e.message.starts_with("The orders for this fabric have changed")
@@ -123,11 +125,11 @@ test "giving meters back stops that fabric's plans, including the one just withd
 
 test "a closed order is given its meters back, and stays closed" {
   play(() => {
-    (desk, id, first) = partly_filled()
-    desk.close_order(id)
-    waiting = desk.roll("R-2", 50)
+    (mill, id, first) = partly_filled()
+    mill.close_order(id)
+    waiting = mill.planned_roll("R-2", 50)
     first.withdraw()
-    expect progress(desk, id) == "0.00, 70.00 left" and not desk.order(id).is_open
+    expect progress(mill, id) == "0.00, 70.00 left" and not mill.order(id).is_open
     expect first.approve() fails e
       and e.message.starts_with("The orders for this fabric have changed")
     first.make_plan()
@@ -138,8 +140,8 @@ test "a closed order is given its meters back, and stays closed" {
 
 test "a withdrawal that gives nothing back stops no plan" {
   play(() => {
-    (desk, _, _) = partly_filled()
-    (short, waiting) = (desk.roll("R-2", 5), desk.roll("R-3", 50))
+    (mill, _, _) = partly_filled()
+    (short, waiting) = (mill.planned_roll("R-2", 5), mill.planned_roll("R-3", 50))
     short.approve()
     short.withdraw()
     waiting.approve()
@@ -149,49 +151,49 @@ test "a withdrawal that gives nothing back stops no plan" {
 
 test "once an order has meters filled, only its price and meters change" {
   play(() => {
-    (desk, id, first) = partly_filled()
-    was = desk.order(id).terms
+    (mill, id, first) = partly_filled()
+    was = mill.order(id).terms
     for terms in [
       OrderTerms { ..was, fabric: "Denim" },
       OrderTerms { ..was, number: "E-2" },
-      OrderTerms { ..was, buyer_id: desk.pazar_id },
+      OrderTerms { ..was, buyer_id: mill.pazar_id },
     ] {
-      expect desk.change_order(id, _ => copy terms) fails e
+      expect mill.change_order(id, _ => copy terms) fails e
         and e.message
           == "Order E-1 has 50.00 m filled, so only its price and its meters can be changed."
     }
 
-    expect desk.change_order(id, it => OrderTerms { ..it, wanted: 49.99 }) fails e
+    expect mill.change_order(id, it => OrderTerms { ..it, wanted: 49.99 }) fails e
       and e.field == "wanted"
-    desk.change_order(id, it => OrderTerms { ..it, wanted: 50, price: 130 })
+    mill.change_order(id, it => OrderTerms { ..it, wanted: 50, price: 130 })
     expect first.plan().worth == 6_000
-    expect desk.murat.send(Server.output.totals(:ever)).grades
+    expect mill.murat.send(Server.output.totals(:ever)).grades
         .map(it => "{it.buyer} {it.grade} {it.worth}")
       == ["Ege First 6000.00"]
 
-    desk.close_order(id)
-    desk.murat.send(Server.buyers.delete(Seen.of(desk.murat.send(Server.buyers.list())[0])))
-    expect desk.order(id).names == Names { buyer: "Ege", grade: "First" }
-    expect progress(desk, id) == "50.00 by R-1 50.00, 0.00 left"
+    mill.close_order(id)
+    mill.murat.send(Server.buyers.delete(Seen.of(mill.murat.send(Server.buyers.list())[0])))
+    expect mill.order(id).names == Names { buyer: "Ege", grade: "First" }
+    expect progress(mill, id) == "50.00 by R-1 50.00, 0.00 left"
   })
 }
 
 test "an order isn't closed as full by a manager who hasn't seen a withdrawal" {
   play(() => {
-    (desk, id, first) = partly_filled()
-    seen = Seen.of(desk.order(id).version)
+    (mill, id, first) = partly_filled()
+    seen = Seen.of(mill.order(id).version)
     first.withdraw()
-    expect desk.murat.send(Server.orders.close(seen)) fails e and e.code == "changed_elsewhere"
+    expect mill.murat.send(Server.orders.close(seen)) fails e and e.code == "changed_elsewhere"
   })
 }
 
 test "nothing that an inspector is sent about an approved roll names its order" {
   play(() => {
-    (desk, _, first) = partly_filled()
+    (mill, _, first) = partly_filled()
     for reply in [
-      desk.elif.post_call(Server.rolls.one(first.roll_id)),
-      desk.elif.post_call(Server.history.of_roll(first.roll_id)),
-      desk.elif.post_call(Server.overview.list(Query {})),
+      mill.elif.post_call(Server.rolls.one(first.id)),
+      mill.elif.post_call(Server.history.of_roll(first.id)),
+      mill.elif.post_call(Server.overview.list(Query {})),
     ] {
       expect reply.status() == 200 and not reply.body.contains("E-1")
     }
@@ -206,23 +208,23 @@ type Act = approve | withdraw | replan | want_less | want_more | close
 data Caller { act: Act, target: Lag, lag: Lag }
 
 // The call that a manager's screen would make now.
-fn call_for(desk: Desk, rolls: [Mill], order_ids: [Text], caller: Caller) -> Call {
+fn call_for(mill: Mill, rolls: [MillRoll], order_ids: [Text], caller: Caller) -> Call {
   (seen, order) =
-    (Seen.of(rolls[caller.target].plan().token), desk.order(order_ids[caller.target % 2]))
+    (Seen.of(rolls[caller.target].plan().token), mill.order(order_ids[caller.target % 2]))
   wanted: Wanted = if caller.act is :want_less { 45 } else { 200 }
   match caller.act {
-    :approve => desk.murat.new_call(Server.approvals.approve(seen))
-    :withdraw => desk.murat.new_call(Server.approvals.withdraw(seen))
-    :replan => desk.murat.new_call(Server.plans.make(seen, none))
-    :want_less | :want_more => desk.murat.new_call(
+    :approve => mill.murat.new_call(Server.approvals.approve(seen))
+    :withdraw => mill.murat.new_call(Server.approvals.withdraw(seen))
+    :replan => mill.murat.new_call(Server.plans.make(seen, none))
+    :want_less | :want_more => mill.murat.new_call(
       Server.orders.change(order.id, Edit.of(order.terms, OrderTerms { ..order.terms, wanted }))
     )
-    :close => desk.murat.new_call(Server.orders.close(Seen.of(order.version)))
+    :close => mill.murat.new_call(Server.orders.close(Seen.of(order.version)))
   }
 }
 
 // This goes by the cut lists that the page is sent.
-fn approved_for(rolls: [Mill], number: Str) -> Meters {
+fn approved_for(rolls: [MillRoll], number: Str) -> Meters {
   approved = rolls.map(roll => roll.plan()).filter(plan => plan.approved is not none)
   approved.sum(plan => plan.parts.sum(part => if part.sale?.order == number {
     part.to - part.from
@@ -236,12 +238,14 @@ test "whatever managers do at once, orders match the approved plans, and a waiti
 ) {
   set_time_limit(120s)
   play(() => {
-    desk = open_desk()
-    order_ids = [desk.add_order("E-1", 100), desk.add_order("E-2", 55, 110)]
-    rolls = [desk.roll("R-1", 40), desk.roll("R-2", 40.5), desk.roll("R-3", 50)]
+    mill = open_mill_for_orders()
+    order_ids = [mill.add_order("E-1", 100), mill.add_order("E-2", 55, 110)]
+    rolls = [
+      mill.planned_roll("R-1", 40), mill.planned_roll("R-2", 40.5), mill.planned_roll("R-3", 50),
+    ]
     rolls[0].approve()
     for callers in rounds {
-      pressed = callers.map(caller => call_for(desk, rolls, order_ids, caller))
+      pressed = callers.map(caller => call_for(mill, rolls, order_ids, caller))
       replies = simulate(only: [], () => tasks.map_index(callers.size, i => {
         start_after(callers[i].lag)
         pressed[i].send()
@@ -249,7 +253,7 @@ test "whatever managers do at once, orders match the approved plans, and a waiti
 
       // A 500 would mean that a mutation let something through, and only a rule stopped it.
       expect replies.all(reply => reply.status() < 500)
-      for order in order_ids.map(id => desk.order(id)) {
+      for order in order_ids.map(id => mill.order(id)) {
         expect order.filled == approved_for(rolls, order.terms.number)
         expect order.filled == order.latest_rolls.sum(it => it.length)
           and order.filled <= order.terms.wanted
@@ -270,8 +274,8 @@ test "whatever managers do at once, orders match the approved plans, and a waiti
 test "the cut list, the drawing and the ticket name the order, and the ticket no price"
     with test_tabs {
   play(() => {
-    (desk, _, _) = partly_filled()
-    tab = desk.murat.open_tab("/rolls/{desk.roll("R-2", 50).roll_id}")
+    (mill, _, _) = partly_filled()
+    tab = mill.murat.open_tab("/rolls/{mill.planned_roll("R-2", 50).id}")
     expect tab.texts(css(".cut-list tbody tr")) == [
       "1 Order E-1 · Ege · First 0.00 – 20.00 m 20.00 m 0 of 2 allowed ₺120.00 ₺2,400.00",
       "2 Pazar · Seconds 20.00 – 50.00 m 30.00 m 0 of 30 allowed ₺40.00 ₺1,200.00",
@@ -287,20 +291,20 @@ test "the cut list, the drawing and the ticket name the order, and the ticket no
 
 test "a plan's page says when its order has too little left, or has changed" with test_tabs {
   play(() => {
-    desk = open_desk()
-    id = desk.add_order("E-1", 70)
-    (first, second) = (desk.roll("R-1", 50), desk.roll("R-2", 50))
-    tab = desk.murat.open_tab("/rolls/{second.roll_id}")
+    mill = open_mill_for_orders()
+    id = mill.add_order("E-1", 70)
+    (first, second) = (mill.planned_roll("R-1", 50), mill.planned_roll("R-2", 50))
+    tab = mill.murat.open_tab("/rolls/{second.id}")
     first.approve()
     expect becomes_true(5s, () => not tab.is_visible("Approve plan"))
     expect tab.has_text(
       css(".decision"),
       "Order E-1 has 20.00 m left, which is less than this plan gives it.",
     )
-    expect desk.murat.send(Server.overview.list(Query {})).page.rows[0].status is :to_plan
+    expect mill.murat.send(Server.overview.list(Query {})).page.rows[0].status is :to_plan
     tab.click("Plan again")
     expect tab.is_visible("Approve plan") and tab.is_visible("₺3,600.00")
-    desk.close_order(id)
+    mill.close_order(id)
     expect becomes_true(5s, () => not tab.is_visible("Approve plan"))
     expect tab.has_text(
       css(".decision"),
@@ -311,14 +315,14 @@ test "a plan's page says when its order has too little left, or has changed" wit
 
 test "the Orders page shows what's filled and left, and by which rolls" with test_tabs {
   play(() => {
-    desk = open_desk()
-    _ = desk.add_order("E-1", 70)
-    desk.roll("R-1", 10.5).approve()
-    _ = desk.roll("waiting", 10)
-    tab = desk.murat.open_tab("/orders")
+    mill = open_mill_for_orders()
+    _ = mill.add_order("E-1", 70)
+    mill.planned_roll("R-1", 10.5).approve()
+    _ = mill.planned_roll("waiting", 10)
+    tab = mill.murat.open_tab("/orders")
     expect tab.texts(css("tbody tr"))
       == ["E-1 Ege · First Poplin ₺120.00 70.00 m 10.50 m 59.50 m R-1 10.50 m Edit Close"]
-    for number in 2..=4 { desk.roll("R-{number}", 12).approve() }
+    for number in 2..=4 { mill.planned_roll("R-{number}", 12).approve() }
     expect becomes_true(5s, () => tab.is_visible("All 4 rolls"))
     tab.click("All 4 rolls")
     expect tab.texts(css("dialog tbody tr"))
@@ -330,10 +334,10 @@ test "the Orders page shows what's filled and left, and by which rolls" with tes
 
 test "an approval locks all but the price and the meters in an open form" with test_tabs {
   play(() => {
-    desk = open_desk()
-    id = desk.add_order("E-1", 70)
-    roll = desk.roll("R-1", 50)
-    tab = desk.murat.open_tab("/orders")
+    mill = open_mill_for_orders()
+    id = mill.add_order("E-1", 70)
+    roll = mill.planned_roll("R-1", 50)
+    tab = mill.murat.open_tab("/orders")
     tab.click("Edit E-1")
     tab.type("Order number", "E-9")
     tab.type("Meters wanted", "49.99")
@@ -348,6 +352,6 @@ test "an approval locks all but the price and the meters in an open form" with t
       == ["Order E-1 has 50.00 m filled, so it can't want less."]
     tab.type("Meters wanted", "50")
     tab.click("Save")
-    expect progress(desk, id) == "50.00 by R-1 50.00, 0.00 left"
+    expect progress(mill, id) == "50.00 by R-1 50.00, 0.00 left"
   })
 }

@@ -5,7 +5,7 @@ import server/scenarios { TestClient }
 import ./history
 import ./main { play }
 import ./account { sign_in_by_form, signed_in }
-import ./mill { Mill, add_roll, finish, hole, inspector, open_mill, record, shown }
+import ./mill { MillRoll, add_roll, finish, hole, inspector, open_mill, record, shown }
 import ./rolls
 
 with scenarios, test_tabs
@@ -154,26 +154,26 @@ fn enter(tab: BrowserTab, edit typed: Typed, entry: Entry) {
   }
 }
 
-fn take_detour(tab: BrowserTab, mill: Mill, detour: Detour) {
+fn take_detour(tab: BrowserTab, roll: MillRoll, detour: Detour) {
   match detour {
     :history => tab.click("History")
     :plan => tab.click("Cutting plan")
     :another_screen => {
       tab.click("Rolls")
-      tab.click("R-2")
+      tab.click("R-1")
     }
     :reload => tab.reload()
     :colleague_records => {
-      record(mill.elif, mill.roll_id, [hole(3, 1)])
+      record(roll.elif, roll.id, [hole(3, 1)])
       wait(1s)
     }
     :locked_for_a_while => {
-      finish(mill.elif, mill.roll_id)
-      mill.make_plan()
-      mill.approve()
+      finish(roll.elif, roll.id)
+      roll.make_plan()
+      roll.approve()
       wait(1s)
-      mill.withdraw()
-      mill.elif.send(Server.rolls.reopen(Seen.of(shown(mill.elif, mill.roll_id).version)))
+      roll.withdraw()
+      roll.elif.send(Server.rolls.reopen(Seen.of(shown(roll.elif, roll.id).version)))
       wait(1s)
     }
   }
@@ -181,9 +181,9 @@ fn take_detour(tab: BrowserTab, mill: Mill, detour: Detour) {
 
 // This is an admin's page, which has all three tabs.
 fn try_finishing_after(steps: [Step]) {
-  var mill = open_mill()
-  mill.roll_id = add_roll(mill.elif, "R-2", 50)
-  tab = signed_in("admin").open_tab("/rolls/{mill.roll_id}")
+  mill = open_mill()
+  roll = mill.roll(add_roll(mill.elif, "R-1", 50))
+  tab = signed_in("admin").open_tab("/rolls/{roll.id}")
   var typed = Typed {}
   for step in steps {
     match step {
@@ -197,12 +197,12 @@ fn try_finishing_after(steps: [Step]) {
         tab.click(role(:tab, "Defects"))
         tab.type(role(:field, "Kind"), "Hole")
       }
-      :detour(detour) => take_detour(tab, mill, detour)
+      :detour(detour) => take_detour(tab, roll, detour)
     }
   }
 
   if typed != (Typed {}) {
-    expect_finish_stopped(tab, mill.elif, mill.roll_id)
+    expect_finish_stopped(tab, roll.elif, roll.id)
     tab.click(role(:tab, "Defects"))
     expect typed == Typed {
       start: tab.value("Starts at (m)"),
@@ -217,8 +217,8 @@ fn try_finishing_after(steps: [Step]) {
   // The first press after a colleague's change is stopped, to show them that.
   has_news = steps.any(it => it is :detour(:colleague_records | :locked_for_a_while))
   tab.click("Finish inspection")
-  if has_news and not is_finished(mill.elif, mill.roll_id) { tab.click("Finish inspection") }
-  expect is_finished(mill.elif, mill.roll_id)
+  if has_news and not is_finished(roll.elif, roll.id) { tab.click("Finish inspection") }
+  expect is_finished(roll.elif, roll.id)
 }
 
 test "Finish is stopped exactly while the form holds a defect, which is never lost" (steps: Steps) {

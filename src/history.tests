@@ -38,14 +38,14 @@ test "a roll's history says who did what, newest first" {
 
 test "a plan that's out of date lists what has happened since it was made" {
   play(() => {
-    mill = open_mill()
-    mill.make_plan()
-    record(mill.elif, mill.roll_id, [hole(1, 1)])
-    mill.make_plan()
-    mill.approve()
-    mill.murat.send(Server.approvals.withdraw(Seen.of(mill.plan().token)))
-    record(mill.elif, mill.roll_id, [hole(5, 4)])
-    expect mill.murat.open_tab("/rolls/{mill.roll_id}").texts(css(".timeline span")) == [
+    roll = open_mill().flawed_roll()
+    roll.make_plan()
+    record(roll.elif, roll.id, [hole(1, 1)])
+    roll.make_plan()
+    roll.approve()
+    roll.murat.send(Server.approvals.withdraw(Seen.of(roll.plan().token)))
+    record(roll.elif, roll.id, [hole(5, 4)])
+    expect roll.murat.open_tab("/rolls/{roll.id}").texts(css(".timeline span")) == [
       "Elif recorded a 4-point hole at 5.00 m.",
       "Murat withdrew the approval.",
       "Murat approved the plan.",

@@ -84,52 +84,6 @@ pub const pazar = Terms {
   grades: [Grade { id: 1, name: "Seconds", min_length: 4, price: 40, max_points_per_meter: 0.5 }],
 }
 
-// Returns the new buyer's id.
-pub fn add_buyer(who: TestClient, terms: Terms) -> Text { who.send(Server.buyers.add(terms)) }
-
-// An inspector, a manager, the two buyers, and a roll that has been inspected.
-pub data Mill { elif: TestClient, murat: TestClient, roll_id: Text, ege_id: Text, pazar_id: Text }
-
-// The roll is 40.50 m long, and its best plan is worth 3,220:
-// - 0 to 12 m is clean, and goes to Ege for 1,200.
-// - 12 to 14 m has eight points, and is scrap.
-// - 14 to 30 m has one point, and goes to Ege for 1,600.
-// - The last 10.50 m has five points, and goes to Pazar for 420.
-pub fn open_mill() -> Mill {
-  (elif, murat) = (inspector(), manager())
-  roll_id = add_roll(elif, "R-1", 40.5)
-  record(elif, roll_id, [
-    hole(12.2, 4), stain(13, 14, 4), hole(20.5, 1), stain(30, 33, 4), hole(36.5, 1),
-  ])
-  finish(elif, roll_id)
-  Mill { elif, murat, roll_id, ege_id: add_buyer(murat, ege), pazar_id: add_buyer(murat, pazar) }
-}
-
-// The call that a manager's screen would make now, to plan this roll.
-pub fn planning(who: TestClient, roll_id: Str, only_buyer_id: Text? = none) -> ExportCall<()> {
-  seen = who.send(Server.plans.of_roll(roll_id))?.token else PlanToken { roll_id }
-  Server.plans.make(Seen.of(seen), only_buyer_id)
-}
-
-pub fn Mill.make_plan(self, only_buyer_id: Text? = none) {
-  @murat.send(planning(@murat, @roll_id, only_buyer_id))
-}
-
-pub fn Mill.plan(self) -> ShownPlan {
-  @murat.send(Server.plans.of_roll(@roll_id)) else panic("the roll has no plan")
-}
-
-// Approves the plan as it is now.
-pub fn Mill.approve(self) {
-  @murat.send(Server.approvals.approve(Seen.of(@plan().token)))
-}
-
-pub fn Mill.withdraw(self) {
-  @murat.send(Server.approvals.withdraw(Seen.of(@plan().token)))
-}
-
-// ## Orders
-
 pub const ege_on_order = Terms {
   ..ege,
   grades: [Grade { ..ege.grades[0], is_on_order_only: true }],
@@ -140,60 +94,121 @@ const pazar_by_the_meter = Terms {
   grades: [Grade { ..pazar.grades[0], min_length: 1, max_points_per_meter: 1 }],
 }
 
-// A mill with no rolls yet, where Ege buys on order only, and Pazar takes almost anything for 40.
-pub data Desk { elif: TestClient, murat: TestClient, ege_id: Text, pazar_id: Text }
+// Returns the new buyer's id.
+pub fn add_buyer(who: TestClient, terms: Terms) -> Text { who.send(Server.buyers.add(terms)) }
 
-pub fn open_desk() -> Desk {
+// The call that a manager's screen would make now, to plan this roll.
+pub fn planning(who: TestClient, roll_id: Str, only_buyer_id: Text? = none) -> ExportCall<()> {
+  seen = who.send(Server.plans.of_roll(roll_id))?.token else PlanToken { roll_id }
+  Server.plans.make(Seen.of(seen), only_buyer_id)
+}
+
+// ## A mill
+
+// An inspector, a manager and two buyers. It starts with no rolls or orders.
+pub data Mill { elif: TestClient, murat: TestClient, ege_id: Text, pazar_id: Text }
+
+pub fn open_mill() -> Mill { open_with(ege, pazar) }
+
+// Here Ege buys on order only, and Pazar takes almost anything for 40.
+pub fn open_mill_for_orders() -> Mill { open_with(ege_on_order, pazar_by_the_meter) }
+
+fn open_with(for_ege: Terms, for_pazar: Terms) -> Mill {
   (elif, murat) = (inspector(), manager())
-  (ege_id, pazar_id) = (add_buyer(murat, ege_on_order), add_buyer(murat, pazar_by_the_meter))
-  Desk { elif, murat, ege_id, pazar_id }
+  (ege_id, pazar_id) = (add_buyer(murat, for_ege), add_buyer(murat, for_pazar))
+  Mill { elif, murat, ege_id, pazar_id }
 }
 
-// An order for Ege's First, in poplin.
-pub fn Desk.terms(self, number: Str, wanted: Wanted, price: Price = 120) -> OrderTerms {
-  OrderTerms { number, buyer_id: @ege_id, grade_id: 1, fabric: "Poplin", price, wanted }
-}
+// ## Its rolls
 
-// Returns the new order's id.
-pub fn Desk.add_order(self, number: Str, wanted: Wanted, price: Price = 120) -> Text {
-  @murat.send(Server.orders.add(@terms(number, wanted, price)))
-}
+// One roll, with the inspector and the manager who work on it.
+pub data MillRoll { id: Text, elif: TestClient, murat: TestClient }
 
-pub fn Desk.order(self, id: Str) -> ListedOrder {
-  listed = @murat.send(Server.orders.list(Query { page_size: 100 })).rows
-  copy (listed.first_where(it => it.id == id) else panic("that order isn't listed"))
-}
+pub fn Mill.roll(self, id: Str) -> MillRoll { MillRoll { id, elif: @elif, murat: @murat } }
 
-pub fn Desk.change_order(self, id: Str, change: fn(OrderTerms) -> OrderTerms) {
-  terms = @order(id).terms
-  _ = @murat.send(Server.orders.change(id, Edit.of(terms, change(terms))))
-}
-
-pub fn Desk.close_order(self, id: Str) {
-  @murat.send(Server.orders.close(Seen.of(@order(id).version)))
-}
-
-// Has a roll inspected and planned.
-pub fn Desk.roll(
+pub fn Mill.inspected_roll(
   self,
   number: RollNumber,
   length: Length,
   fabric: Fabric = "Poplin",
   findings: [Finding] = [],
-) -> Mill {
-  roll_id = add_roll(@elif, number, length, fabric)
-  record(@elif, roll_id, findings)
-  finish(@elif, roll_id)
-  mill = Mill { elif: @elif, murat: @murat, roll_id, ege_id: @ege_id, pazar_id: @pazar_id }
-  mill.make_plan()
-  mill
+) -> MillRoll {
+  id = add_roll(@elif, number, length, fabric)
+  record(@elif, id, findings)
+  finish(@elif, id)
+  @roll(id)
+}
+
+pub fn Mill.planned_roll(
+  self,
+  number: RollNumber,
+  length: Length,
+  fabric: Fabric = "Poplin",
+  findings: [Finding] = [],
+) -> MillRoll {
+  roll = @inspected_roll(number, length, fabric, findings)
+  roll.make_plan()
+  roll
+}
+
+// R-1 has been inspected, and is 40.50 m long. At `open_mill`, its best plan is worth 3,220:
+// - 0 to 12 m is clean, and goes to Ege for 1,200.
+// - 12 to 14 m has eight points, and is scrap.
+// - 14 to 30 m has one point, and goes to Ege for 1,600.
+// - The last 10.50 m has five points, and goes to Pazar for 420.
+pub fn Mill.flawed_roll(self) -> MillRoll {
+  findings = [hole(12.2, 4), stain(13, 14, 4), hole(20.5, 1), stain(30, 33, 4), hole(36.5, 1)]
+  @inspected_roll("R-1", 40.5, findings: findings)
+}
+
+pub fn MillRoll.make_plan(self, only_buyer_id: Text? = none) {
+  @murat.send(planning(@murat, @id, only_buyer_id))
+}
+
+pub fn MillRoll.plan(self) -> ShownPlan {
+  @murat.send(Server.plans.of_roll(@id)) else panic("the roll has no plan")
+}
+
+// Approves the plan as it is now.
+pub fn MillRoll.approve(self) {
+  @murat.send(Server.approvals.approve(Seen.of(@plan().token)))
+}
+
+pub fn MillRoll.withdraw(self) {
+  @murat.send(Server.approvals.withdraw(Seen.of(@plan().token)))
 }
 
 // Reads as "0.00-20.00 E-1, 20.00-50.00 Pazar = 3600.00", with the buyer's name for a free sale.
-pub fn Mill.cuts(self) -> Text {
+pub fn MillRoll.cuts(self) -> Text {
   made = @plan()
   parts = made.parts.map(
     part => "{part.from}-{part.to} {part.sale?.order else part.sale?.buyer else "scrap"}"
   )
   "{parts.join(", ")} = {made.worth}"
+}
+
+// ## Its orders
+
+// An order for Ege's First, in poplin.
+pub fn Mill.terms(self, number: Str, wanted: Wanted, price: Price = 120) -> OrderTerms {
+  OrderTerms { number, buyer_id: @ege_id, grade_id: 1, fabric: "Poplin", price, wanted }
+}
+
+// Returns the new order's id.
+pub fn Mill.add_order(self, number: Str, wanted: Wanted, price: Price = 120) -> Text {
+  @murat.send(Server.orders.add(@terms(number, wanted, price)))
+}
+
+pub fn Mill.order(self, id: Str) -> ListedOrder {
+  listed = @murat.send(Server.orders.list(Query { page_size: 100 })).rows
+  copy (listed.first_where(it => it.id == id) else panic("that order isn't listed"))
+}
+
+pub fn Mill.change_order(self, id: Str, change: fn(OrderTerms) -> OrderTerms) {
+  terms = @order(id).terms
+  _ = @murat.send(Server.orders.change(id, Edit.of(terms, change(terms))))
+}
+
+pub fn Mill.close_order(self, id: Str) {
+  @murat.send(Server.orders.close(Seen.of(@order(id).version)))
 }

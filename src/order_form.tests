@@ -5,7 +5,7 @@ import server/scenarios
 import ../share/grade { Grade }
 import ./buyers { Terms }
 import ./main { play }
-import ./mill { Desk, Mill, ege_on_order, manager, open_desk }
+import ./mill { Mill, MillRoll, ege_on_order, manager, open_mill_for_orders }
 import ./order { OrderTerms }
 
 with scenarios, test_tabs
@@ -18,23 +18,23 @@ fn errors(tab: BrowserTab) -> List<Text> { tab.texts(css(".form-error, .field-er
 
 // Selin has the form for E-1 open, which wants 70 m at 120. Murat can approve a 50 m roll for it.
 // Her list has one order to a page, so any new one moves E-1 off it.
-data Scene { desk: Desk, order_id: Text, roll: Mill, tab: BrowserTab }
+data Scene { mill: Mill, order_id: Text, roll: MillRoll, tab: BrowserTab }
 
 fn start_editing() -> Scene {
-  desk = open_desk()
+  mill = open_mill_for_orders()
   first = ege_on_order.grades[0]
   two_grades = Terms { name: "Ege", grades: [first, Grade { ..first, id: 2, name: "Second" }] }
-  _ = desk.murat.send(Server.buyers.change(desk.ege_id, Edit.of(ege_on_order, two_grades)))
-  order_id = desk.add_order("E-1", 70)
-  roll = desk.roll("R-1", 50)
+  _ = mill.murat.send(Server.buyers.change(mill.ege_id, Edit.of(ege_on_order, two_grades)))
+  order_id = mill.add_order("E-1", 70)
+  roll = mill.planned_roll("R-1", 50)
   tab = manager("Selin").open_tab("/orders?page_size=1")
   tab.click("Edit E-1")
-  Scene { desk, order_id, roll, tab }
+  Scene { mill, order_id, roll, tab }
 }
 
 test "an approval leaves a typed fabric, and nothing is saved until she takes that back" {
   play(() => {
-    Scene { desk, order_id, roll, tab } = start_editing()
+    Scene { mill, order_id, roll, tab } = start_editing()
     tab.type("Fabric", "Gabardine")
     tab.type(price, "200")
     roll.approve()
@@ -42,32 +42,32 @@ test "an approval leaves a typed fabric, and nothing is saved until she takes th
     expect tab.value("Fabric") == "Gabardine" and tab.value(price) == "200"
     for _ in 0..2 {
       tab.click("Save")
-      expect errors(tab) == [is_locked] and desk.order(order_id).terms == desk.terms("E-1", 70)
+      expect errors(tab) == [is_locked] and mill.order(order_id).terms == mill.terms("E-1", 70)
       wait(1s)
     }
 
     tab.click(take_back)
     expect tab.value("Fabric") == "Poplin" and tab.value(price) == "200"
     tab.click("Save")
-    order = desk.order(order_id)
-    expect order.terms == desk.terms("E-1", 70, 200) and order.filled == 50
+    order = mill.order(order_id)
+    expect order.terms == mill.terms("E-1", 70, 200) and order.filled == 50
   })
 }
 
 test "another spelling of a locked fabric stops Save too" {
   play(() => {
-    Scene { desk, order_id, roll, tab } = start_editing()
+    Scene { mill, order_id, roll, tab } = start_editing()
     tab.type("Fabric", "poplin")
     tab.type(price, "200")
     roll.approve()
     wait(1s)
     expect tab.is_visible("It has 50.00 m filled, so only its price and its meters can be changed.")
     tab.click("Save")
-    expect errors(tab) == [is_locked] and desk.order(order_id).terms == desk.terms("E-1", 70)
+    expect errors(tab) == [is_locked] and mill.order(order_id).terms == mill.terms("E-1", 70)
     wait(1s)
     tab.click(take_back)
     tab.click("Save")
-    expect desk.order(order_id).terms == desk.terms("E-1", 70, 200)
+    expect mill.order(order_id).terms == mill.terms("E-1", 70, 200)
   })
 }
 
@@ -87,7 +87,7 @@ test "a price or meters that can't be read are no locked edit, and outlast takin
 
 test "all that she typed is saved once the approval is withdrawn" {
   play(() => {
-    Scene { desk, order_id, roll, tab } = start_editing()
+    Scene { mill, order_id, roll, tab } = start_editing()
     tab.type("Fabric", "Gabardine")
     tab.type(price, "200")
     roll.approve()
@@ -96,37 +96,37 @@ test "all that she typed is saved once the approval is withdrawn" {
     wait(1s)
     expect tab.value("Fabric") == "Gabardine" and tab.value(price) == "200"
     tab.click("Save")
-    expect desk.order(order_id).terms
-      == OrderTerms { ..desk.terms("E-1", 70, 200), fabric: "Gabardine" }
+    expect mill.order(order_id).terms
+      == OrderTerms { ..mill.terms("E-1", 70, 200), fabric: "Gabardine" }
   })
 }
 
 test "an approval doesn't stop a new price" {
   play(() => {
-    Scene { desk, order_id, roll, tab } = start_editing()
+    Scene { mill, order_id, roll, tab } = start_editing()
     tab.type(price, "200")
     roll.approve()
     wait(1s)
     expect not tab.is_visible(take_back)
     tab.click("Save")
-    expect desk.order(order_id).terms == desk.terms("E-1", 70, 200)
+    expect mill.order(order_id).terms == mill.terms("E-1", 70, 200)
   })
 }
 
 test "the form follows its order to another page of the list" {
   is_added_first = each(true, false)
   play(() => {
-    desk = open_desk()
-    id = desk.add_order("E-1", 70)
-    for number in 2..=25 { _ = desk.add_order("E-{number}", 70) }
+    mill = open_mill_for_orders()
+    id = mill.add_order("E-1", 70)
+    for number in 2..=25 { _ = mill.add_order("E-{number}", 70) }
     tab = manager("Selin").open_tab("/orders")
     tab.click("Edit E-1")
     tab.type("Meters wanted", "90")
     for adds in [is_added_first, not is_added_first] {
       if adds {
-        _ = desk.add_order("E-26", 70)
+        _ = mill.add_order("E-26", 70)
       } else {
-        desk.change_order(id, it => OrderTerms { ..it, price: 130 })
+        mill.change_order(id, it => OrderTerms { ..it, price: 130 })
       }
 
       wait(1s)
@@ -135,48 +135,48 @@ test "the form follows its order to another page of the list" {
     expect not tab.is_visible("Edit E-1")
     expect tab.value(price) == "130.00" and tab.value("Meters wanted") == "90"
     tab.click("Save")
-    expect desk.order(id).terms == desk.terms("E-1", 70, 130)
+    expect mill.order(id).terms == mill.terms("E-1", 70, 130)
     wait(1s)
     tab.click("Save")
-    expect desk.order(id).terms == desk.terms("E-1", 90, 130)
+    expect mill.order(id).terms == mill.terms("E-1", 90, 130)
   })
 }
 
 test "an order that's closed, and so moves off the page, keeps its form but isn't saved" {
   play(() => {
-    desk = open_desk()
-    (_, id) = (desk.add_order("E-1", 70), desk.add_order("E-2", 70))
+    mill = open_mill_for_orders()
+    (_, id) = (mill.add_order("E-1", 70), mill.add_order("E-2", 70))
     tab = manager("Selin").open_tab("/orders?page_size=1")
     tab.click("Edit E-2")
     tab.type(price, "200")
-    desk.close_order(id)
+    mill.close_order(id)
     wait(1s)
     expect tab.texts(css("tbody strong"))[0] == "E-1"
     tab.click("Save")
     expect errors(tab) == ["Order E-2 has been closed."]
-    expect tab.value(price) == "200" and desk.order(id).terms.price == 120
+    expect tab.value(price) == "200" and mill.order(id).terms.price == 120
   })
 }
 
 test "a form whose order is on the page waits for nothing more" {
   play(() => {
-    Scene { desk, order_id, tab, .. } = start_editing()
+    Scene { mill, order_id, tab, .. } = start_editing()
     tab.click("Cancel")
     tab.set_network(:late_reply(10s), only: "orders/one", optional: true)
     tab.click("Edit E-1")
     tab.type(price, "200")
     tab.click("Save")
-    expect desk.order(order_id).terms.price == 200
+    expect mill.order(order_id).terms.price == 200
   })
 }
 
 test "a form doesn't go back to an old price while its moved order is being fetched" {
   play(() => {
-    Scene { desk, order_id, tab, .. } = start_editing()
-    desk.change_order(order_id, it => OrderTerms { ..it, price: 130 })
+    Scene { mill, order_id, tab, .. } = start_editing()
+    mill.change_order(order_id, it => OrderTerms { ..it, price: 130 })
     wait(1s)
     tab.set_network(:late_reply(10s), only: "orders/one")
-    _ = desk.add_order("E-2", 70)
+    _ = mill.add_order("E-2", 70)
     wait(1s)
     expect not tab.is_visible("Edit E-1") and tab.value(price) == "130.00"
   })
@@ -184,15 +184,15 @@ test "a form doesn't go back to an old price while its moved order is being fetc
 
 test "nor does it go back when its order leaves the page a second time" {
   play(() => {
-    Scene { desk, order_id, tab, .. } = start_editing()
-    newer_id = desk.add_order("E-2", 70)
+    Scene { mill, order_id, tab, .. } = start_editing()
+    newer_id = mill.add_order("E-2", 70)
     wait(1s)
-    desk.close_order(newer_id)
-    desk.change_order(order_id, it => OrderTerms { ..it, price: 130 })
+    mill.close_order(newer_id)
+    mill.change_order(order_id, it => OrderTerms { ..it, price: 130 })
     wait(1s)
     expect tab.texts(css("tbody strong"))[0] == "E-1"
     tab.set_network(:late_reply(10s), only: "orders/one")
-    _ = desk.add_order("E-3", 70)
+    _ = mill.add_order("E-3", 70)
     wait(1s)
     expect tab.texts(css("tbody strong"))[0] == "E-3" and tab.value(price) == "130.00"
   })
@@ -238,9 +238,9 @@ fn enter(scene: Scene, edit given: Shown, entry: Entry) {
     }
     :buyer => {
       tab.type("Buyer", "Pazar")
-      (given.buyer, given.grade) = (copy scene.desk.pazar_id, "1")
+      (given.buyer, given.grade) = (copy scene.mill.pazar_id, "1")
     }
-    :grade => if given.buyer == scene.desk.ege_id {
+    :grade => if given.buyer == scene.mill.ege_id {
       tab.type("Grade", "Second")
       given.grade = "2"
     }
@@ -258,8 +258,8 @@ fn enter(scene: Scene, edit given: Shown, entry: Entry) {
 
 fn save_after(steps: [Step]) {
   scene = start_editing()
-  Scene { desk, order_id, roll, tab } = scene
-  var saved = Shown(desk.order(order_id).terms), is_filled = false
+  Scene { mill, order_id, roll, tab } = scene
+  var saved = Shown(mill.order(order_id).terms), is_filled = false
   var given = Shown { ..saved, price: "150.25" }
   tab.type(price, given.price)
   for number, step in steps {
@@ -282,13 +282,13 @@ fn save_after(steps: [Step]) {
         given = taken_back
       }
       :add_order => {
-        _ = desk.add_order("New {number}", 70, 100)
+        _ = mill.add_order("New {number}", 70, 100)
         wait(1s)
         expect not tab.is_visible("Edit E-1")
       }
       :change_meters => {
-        desk.change_order(order_id, it => OrderTerms { ..it, wanted: it.wanted + 1 })
-        saved = Shown(desk.order(order_id).terms)
+        mill.change_order(order_id, it => OrderTerms { ..it, wanted: it.wanted + 1 })
+        saved = Shown(mill.order(order_id).terms)
         given.wanted = saved.wanted
         wait(1s)
       }
@@ -307,17 +307,17 @@ fn save_after(steps: [Step]) {
   } else {
     // A colleague's change stops one press, to show it.
     if steps.has(:change_meters) {
-      expect Shown(desk.order(order_id).terms) == saved
+      expect Shown(mill.order(order_id).terms) == saved
       wait(1s)
       tab.click("Save")
     }
 
-    expect Shown(desk.order(order_id).terms) == given and not tab.is_visible("Save")
+    expect Shown(mill.order(order_id).terms) == given and not tab.is_visible("Save")
     return
   }
 
   expect errors(tab) == [refusal]
-  expect shown_in(tab) == given and Shown(desk.order(order_id).terms) == saved
+  expect shown_in(tab) == given and Shown(mill.order(order_id).terms) == saved
 }
 
 test "the form keeps all that it's given, and Save saves all of that or none" (steps: Steps) {

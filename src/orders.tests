@@ -4,7 +4,7 @@ import ../share/grade { Grade }
 import ./buyers { Terms }
 import ./fabrics
 import ./main { play }
-import ./mill { Desk, add_roll, ege_on_order, manager, open_desk, pazar }
+import ./mill { Mill, add_roll, ege_on_order, manager, open_mill_for_orders, pazar }
 
 with scenarios
 
@@ -14,20 +14,20 @@ fn delete_ege(who: TestClient) {
 
 test "anything in an order can be changed while nothing is filled" {
   play(() => {
-    desk = open_desk()
-    id = desk.add_order("E-1", 70)
-    expect desk.order(id).names == Names { buyer: "Ege", grade: "First" }
+    mill = open_mill_for_orders()
+    id = mill.add_order("E-1", 70)
+    expect mill.order(id).names == Names { buyer: "Ege", grade: "First" }
     terms = OrderTerms {
       number: "P-1",
-      buyer_id: desk.pazar_id,
+      buyer_id: mill.pazar_id,
       grade_id: 1,
       fabric: "Denim",
       price: 55.5,
       wanted: 1_000_000,
     }
 
-    desk.change_order(id, _ => copy terms)
-    order = desk.order(id)
+    mill.change_order(id, _ => copy terms)
+    order = mill.order(id)
     expect order.terms == terms and order.names == Names { buyer: "Pazar", grade: "Seconds" }
     expect order.filled == 0 and order.left == 1_000_000 and order.is_open
   })
@@ -35,10 +35,10 @@ test "anything in an order can be changed while nothing is filled" {
 
 test "an order needs a number of its own, a fabric, and one of its buyer's grades" {
   play(() => {
-    desk = open_desk()
-    desk.close_order(desk.add_order("E-1", 70))
-    id = desk.add_order("E-2", 70)
-    fair = desk.terms("E-3", 70)
+    mill = open_mill_for_orders()
+    mill.close_order(mill.add_order("E-1", 70))
+    id = mill.add_order("E-2", 70)
+    fair = mill.terms("E-3", 70)
     (terms, message) = each(
       (OrderTerms { ..fair, number: " e-1" }, "There's already an order E-1."),
       (OrderTerms { ..fair, number: " \u{301}" }, "Enter a number."),
@@ -47,25 +47,25 @@ test "an order needs a number of its own, a fabric, and one of its buyer's grade
       (OrderTerms { ..fair, buyer_id: "gone" }, "Someone has deleted that buyer."),
     )
 
-    expect desk.murat.send(Server.orders.add(terms)) fails e and e.message == message
-    expect desk.change_order(id, _ => copy terms) fails e and e.message == message
+    expect mill.murat.send(Server.orders.add(terms)) fails e and e.message == message
+    expect mill.change_order(id, _ => copy terms) fails e and e.message == message
   })
 }
 
 test "numbers that are longer than an index's keys are told apart by their ends" {
   play(() => {
-    (desk, long) = (open_desk(), "x".repeat(10_000))
-    _ = (desk.add_order("{long}a", 70), desk.add_order("{long}b", 70))
-    expect desk.add_order("{long}A", 70) fails e and e.field == "number"
+    (mill, long) = (open_mill_for_orders(), "x".repeat(10_000))
+    _ = (mill.add_order("{long}a", 70), mill.add_order("{long}b", 70))
+    expect mill.add_order("{long}A", 70) fails e and e.field == "number"
   })
 }
 
 test "a manager doesn't overwrite or close a colleague's change that they haven't seen" {
   play(() => {
-    (desk, selin) = (open_desk(), manager("Selin"))
-    id = desk.add_order("E-1", 70)
-    seen = desk.order(id)
-    desk.change_order(id, it => OrderTerms { ..it, price: 130 })
+    (mill, selin) = (open_mill_for_orders(), manager("Selin"))
+    id = mill.add_order("E-1", 70)
+    seen = mill.order(id)
+    mill.change_order(id, it => OrderTerms { ..it, price: 130 })
     stale = Edit.of(seen.terms, OrderTerms { ..seen.terms, wanted: 80 })
     expect selin.send(Server.orders.change(id, stale)) fails e and e.code == "changed_elsewhere"
     expect selin.send(Server.orders.close(Seen.of(seen.version))) fails e
@@ -75,21 +75,21 @@ test "a manager doesn't overwrite or close a colleague's change that they haven'
 
 test "an order is closed for good" {
   play(() => {
-    desk = open_desk()
-    id = desk.add_order("E-1", 70)
-    desk.close_order(id)
+    mill = open_mill_for_orders()
+    id = mill.add_order("E-1", 70)
+    mill.close_order(id)
     closed = "Order E-1 has been closed."
-    expect desk.close_order(id) fails e and e.message == closed
-    expect desk.change_order(id, it => OrderTerms { ..it, price: 130 }) fails e
+    expect mill.close_order(id) fails e and e.message == closed
+    expect mill.change_order(id, it => OrderTerms { ..it, price: 130 }) fails e
       and e.message == closed
   })
 }
 
 test "a buyer or a grade isn't deleted until its orders are closed, which keep its name" {
   play(() => {
-    desk = open_desk()
-    Desk { murat, ege_id, .. } = desk
-    id = desk.add_order("E-1", 70)
+    mill = open_mill_for_orders()
+    Mill { murat, ege_id, .. } = mill
+    id = mill.add_order("E-1", 70)
     (first, second) = (ege_on_order.grades[0], Grade { ..pazar.grades[0], id: 2 })
     expect delete_ege(murat) fails e
       and e.message == "Ege's First has an open order, E-1. Close that first."
@@ -102,23 +102,23 @@ test "a buyer or a grade isn't deleted until its orders are closed, which keep i
     renamed = Terms { name: "Ege A.Ş.", grades: [Grade { ..first, name: "Top" }] }
     _ = murat.send(Server.buyers.change(ege_id, Edit.of(ege_on_order, both)))
     _ = murat.send(Server.buyers.change(ege_id, Edit.of(both, renamed)))
-    expect desk.order(id).names == Names { buyer: "Ege A.Ş.", grade: "Top" }
+    expect mill.order(id).names == Names { buyer: "Ege A.Ş.", grade: "Top" }
 
-    desk.close_order(id)
+    mill.close_order(id)
     delete_ege(murat)
-    expect desk.order(id).names == Names { buyer: "Ege A.Ş.", grade: "Top" }
+    expect mill.order(id).names == Names { buyer: "Ege A.Ş.", grade: "Top" }
   })
 }
 
 test "open orders are listed first, the newest at the top, a page at a time" {
   play(() => {
-    desk = open_desk()
+    mill = open_mill_for_orders()
     for number in 1..=5 {
-      id = desk.add_order("E-{number}", 70)
-      if number % 2 == 0 { desk.close_order(id) }
+      id = mill.add_order("E-{number}", 70)
+      if number % 2 == 0 { mill.close_order(id) }
     }
 
-    pages = [1, 2].map(page => desk.murat.send(Server.orders.list(Query { page, page_size: 3 })))
+    pages = [1, 2].map(page => mill.murat.send(Server.orders.list(Query { page, page_size: 3 })))
     expect pages.map(it => it.rows.map(row => Text(row.terms.number)).join(" "))
       == ["E-5 E-3 E-1", "E-4 E-2"]
     expect pages[1].total == 5
@@ -127,9 +127,9 @@ test "open orders are listed first, the newest at the top, a page at a time" {
 
 test "an inspector can't see or change an order" {
   play(() => {
-    desk = open_desk()
-    ListedOrder { id, terms, version, .. } = desk.order(desk.add_order("E-1", 70))
-    elif = copy desk.elif
+    mill = open_mill_for_orders()
+    ListedOrder { id, terms, version, .. } = mill.order(mill.add_order("E-1", 70))
+    elif = copy mill.elif
     expect elif.send(Server.orders.list(Query {})) fails e and e.kind is :forbidden
     expect elif.send(Server.fabrics.in_use()).is_empty()
     expect elif.send(Server.orders.one(each(id, "none"))) fails e and e.kind is :forbidden
@@ -147,13 +147,13 @@ fn rows(tab: BrowserTab) -> List<Text> { tab.texts(css("tbody tr")) }
 
 test "a manager enters an order, with a fabric that the form suggests" with test_tabs {
   play(() => {
-    desk = open_desk()
+    mill = open_mill_for_orders()
     for i, fabric in ["Poplin", "", "POPLİN", "Denim", "Fine poplin"] {
-      _ = add_roll(desk.elif, "R-{i}", 50, fabric)
+      _ = add_roll(mill.elif, "R-{i}", 50, fabric)
     }
 
-    expect desk.murat.send(Server.fabrics.in_use()) == ["Denim", "Fine poplin", "Poplin"]
-    tab = desk.murat.open_tab("/")
+    expect mill.murat.send(Server.fabrics.in_use()) == ["Denim", "Fine poplin", "Poplin"]
+    tab = mill.murat.open_tab("/")
     tab.click("Orders")
     expect tab.is_visible("There are no orders yet.")
     tab.click("New order")
@@ -177,9 +177,9 @@ test "a manager enters an order, with a fabric that the form suggests" with test
 
 test "a manager changes an order, and closes it" with test_tabs {
   play(() => {
-    desk = open_desk()
-    _ = (desk.add_order("E-1", 70), desk.add_order("E-2", 30))
-    tab = desk.murat.open_tab("/orders")
+    mill = open_mill_for_orders()
+    _ = (mill.add_order("E-1", 70), mill.add_order("E-2", 30))
+    tab = mill.murat.open_tab("/orders")
     tab.click("Edit E-2")
     tab.type("Order number", "e-1")
     tab.click("Save")
@@ -198,9 +198,9 @@ test "a manager changes an order, and closes it" with test_tabs {
 
 test "an inspector has no Orders page" with test_tabs {
   play(() => {
-    desk = open_desk()
-    _ = desk.add_order("E-1", 70)
-    tab = desk.elif.open_tab("/")
+    mill = open_mill_for_orders()
+    _ = mill.add_order("E-1", 70)
+    tab = mill.elif.open_tab("/")
     expect not tab.is_visible("Orders")
     tab.visit("/orders")
     expect tab.is_visible("Only a manager can work with buyers, prices and plans.")

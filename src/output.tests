@@ -5,28 +5,21 @@ import ../share/grade { Grade }
 import ./approvals
 import ./buyers { Terms }
 import ./main { play }
-import ./mill { Mill, add_roll, ege, finish, open_mill }
+import ./mill { ege, open_mill }
 
 with scenarios, test_tabs
-
-// Has a clean roll of 20 m inspected and planned.
-fn next_roll(mill: Mill, number: state.RollNumber) -> Mill {
-  next = Mill { ..mill, roll_id: add_roll(mill.elif, number, 20) }
-  finish(next.elif, next.roll_id)
-  next.make_plan()
-  next
-}
 
 test "the output adds up the approved plans, each at its own prices" {
   play(() => {
     mill = open_mill()
-    mill.make_plan()
-    mill.approve()
+    roll = mill.flawed_roll()
+    roll.make_plan()
+    roll.approve()
     dearer = Terms { ..ege, grades: [Grade { ..ege.grades[0], price: 110 }] }
     _ = mill.murat.send(Server.buyers.change(mill.ege_id, Edit.of(ege, dearer)))
-    next_roll(mill, "R-2").approve()
-    _ = next_roll(mill, "waiting")
-    withdrawn = next_roll(mill, "withdrawn")
+    mill.planned_roll("R-2", 20).approve()
+    _ = mill.planned_roll("waiting", 20)
+    withdrawn = mill.planned_roll("withdrawn", 20)
     withdrawn.approve()
     mill.murat.send(Server.approvals.withdraw(Seen.of(withdrawn.plan().token)))
 
@@ -44,9 +37,10 @@ test "the output adds up the approved plans, each at its own prices" {
 test "a roll counts from when it was approved, and an inspector sees none of it" {
   play(() => {
     mill = open_mill()
-    mill.make_plan()
-    mill.approve()
-    later = next_roll(mill, "R-2")
+    roll = mill.flawed_roll()
+    roll.make_plan()
+    roll.approve()
+    later = mill.planned_roll("R-2", 20)
     wait(144h)
     later.approve()
     wait(25h)

@@ -2,7 +2,7 @@ import test_tabs { BrowserTab, css, role, wait }
 import server/scenarios
 import ../share/cloth { Points }
 import ./main { play }
-import ./mill { Mill, add_roll, finish, hole, inspector, open_mill, planning, record }
+import ./mill { Mill, add_roll, hole, inspector, open_mill, record }
 import ./rolls { Tag }
 
 with scenarios, test_tabs
@@ -11,16 +11,12 @@ with scenarios, test_tabs
 // being inspected.
 fn busy_mill() -> Mill {
   mill = open_mill()
-  mill.make_plan()
-  mill.approve()
-  ids = [
-    add_roll(mill.elif, "R-2", 20),
-    add_roll(mill.elif, "R-3", 30),
-    add_roll(mill.elif, "R-4", 15.25),
-  ]
-  for id in ids { finish(mill.elif, id) }
-  for id in ids[..2] { mill.murat.send(planning(mill.murat, id)) }
-  record(mill.elif, ids[1], [hole(15, 3)])
+  approved = mill.flawed_roll()
+  approved.make_plan()
+  approved.approve()
+  _ = mill.planned_roll("R-2", 20)
+  record(mill.elif, mill.planned_roll("R-3", 30).id, [hole(15, 3)])
+  _ = mill.inspected_roll("R-4", 15.25)
   _ = add_roll(mill.elif, "R-10", 60)
   mill
 }

@@ -10,7 +10,7 @@ import ./buyers
 import ./defects
 import ./history
 import ./main { play }
-import ./mill { Lag, Mill, hole, open_mill, planning, shown, start_after }
+import ./mill { Lag, Mill, MillRoll, hole, open_mill, planning, shown, start_after }
 import ./plan_view { PlanToken }
 import ./plans
 import ./rolls { Version }
@@ -22,7 +22,8 @@ type Act = approve | withdraw | replan | pause_buyer | record | rescore | reopen
 data Caller { act: Act, lag: Lag }
 
 fn send(mill: Mill, token: PlanToken, version: Version, act: Act) -> Reply {
-  Mill { elif, murat, roll_id, pazar_id, .. } = mill
+  Mill { elif, murat, pazar_id, .. } = mill
+  roll_id = token.roll_id
   match act {
     :approve => murat.post_call(Server.approvals.approve(Seen.of(token)))
     :withdraw => murat.post_call(Server.approvals.withdraw(Seen.of(token)))
@@ -90,8 +91,8 @@ fn in_turn(callers: [Caller], order: [Int], is_approved: Bool) -> (List<Bool>, O
 }
 
 // Oldest first.
-fn logged_acts(mill: Mill) -> List<Act> {
-  events = mill.elif.send(Server.history.of_roll(mill.roll_id))
+fn logged_acts(roll: MillRoll) -> List<Act> {
+  events = roll.elif.send(Server.history.of_roll(roll.id))
   events.reversed().filter_map(event => act_of(event.what))
 }
 
@@ -116,21 +117,22 @@ test "people who act at once get what they would by taking turns" (
   set_time_limit(120s)
   play(() => {
     mill = open_mill()
-    mill.make_plan()
-    if is_approved { mill.approve() }
-    (plan, roll, logged) = (mill.plan(), shown(mill.elif, mill.roll_id), logged_acts(mill).size)
+    roll = mill.flawed_roll()
+    roll.make_plan()
+    if is_approved { roll.approve() }
+    (plan, saved, logged) = (roll.plan(), shown(roll.elif, roll.id), logged_acts(roll).size)
     replies = simulate(only: [], () => tasks.map_index(callers.size, i => {
       start_after(callers[i].lag)
-      send(mill, plan.token, roll.version, callers[i].act)
+      send(mill, plan.token, saved.version, callers[i].act)
     }))
 
     // A 500 would mean that a mutation let something through, and only a rule stopped it.
     expect replies.all(reply => reply.status() < 500)
     outcome = Outcome {
-      is_approved: mill.plan().approved is not none,
-      is_current: mill.plan().standing is :current,
-      points: shown(mill.elif, mill.roll_id).cloth.points(),
-      history: logged_acts(mill)[logged..],
+      is_approved: roll.plan().approved is not none,
+      is_current: roll.plan().standing is :current,
+      points: shown(roll.elif, roll.id).cloth.points(),
+      history: logged_acts(roll)[logged..],
     }
 
     found = (replies.map(reply => reply.status() == 200), outcome)
@@ -149,15 +151,15 @@ table Button | is_about_plan: Bool {
 }
 
 // The buttons that an admin has for this roll now, each with the call that it makes.
-fn buttons(mill: Mill) -> List<(Button, ExportCall<()>)> {
-  version = Seen.of(shown(mill.elif, mill.roll_id).version)
-  plan = mill.murat.send(Server.plans.of_roll(mill.roll_id))
+fn buttons(roll: MillRoll) -> List<(Button, ExportCall<()>)> {
+  version = Seen.of(shown(roll.elif, roll.id).version)
+  plan = roll.murat.send(Server.plans.of_roll(roll.id))
   match version.value.stage {
     :inspecting => [(:finish, Server.rolls.finish(version))]
     :inspected => {
       var all: List<(Button, ExportCall<()>)> = [
         (:reopen, Server.rolls.reopen(version)),
-        (:plan, planning(mill.murat, mill.roll_id)),
+        (:plan, planning(roll.murat, roll.id)),
       ]
       if plan is some(made) {
         all.push((:approve, Server.approvals.approve(Seen.of(made.token))))
@@ -165,7 +167,7 @@ fn buttons(mill: Mill) -> List<(Button, ExportCall<()>)> {
 
       all
     }
-    :approved(_) => [(:withdraw, Server.approvals.withdraw(Seen.of(mill.plan().token)))]
+    :approved(_) => [(:withdraw, Server.approvals.withdraw(Seen.of(roll.plan().token)))]
   }
 }
 
@@ -173,8 +175,8 @@ fn buttons(mill: Mill) -> List<(Button, ExportCall<()>)> {
 type Choice = Int where 0 <= it < 6
 type Choices = List<Choice> where it.size <= 4
 
-fn choose(mill: Mill, choice: Choice) -> (Button, ExportCall<()>) {
-  all = buttons(mill)
+fn choose(roll: MillRoll, choice: Choice) -> (Button, ExportCall<()>) {
+  all = buttons(roll)
   all[choice % all.size]
 }
 
@@ -185,20 +187,20 @@ test "a late press never undoes a colleague's decision, even one that was taken 
 ) {
   set_time_limit(120s)
   play(() => {
-    (mill, admin) = (open_mill(), signed_in("admin"))
-    for choice in earlier { admin.send(choose(mill, choice).1) }
-    (pressed, late_call) = choose(mill, late)
+    (roll, admin) = (open_mill().flawed_roll(), signed_in("admin"))
+    for choice in earlier { admin.send(choose(roll, choice).1) }
+    (pressed, late_call) = choose(roll, late)
 
     var is_overtaken = false
     for choice in meanwhile {
-      (button, call) = choose(mill, choice)
+      (button, call) = choose(roll, choice)
       admin.send(call)
       if button.is_about_plan == pressed.is_about_plan { is_overtaken = true }
     }
 
     // A decision about something else only matters if it has taken the button away.
-    is_offered = buttons(mill).any(it => it.0 == pressed)
-    reply = (if pressed.is_about_plan { mill.murat } else { mill.elif }).post_call(late_call)
+    is_offered = buttons(roll).any(it => it.0 == pressed)
+    reply = (if pressed.is_about_plan { roll.murat } else { roll.elif }).post_call(late_call)
     expect reply.status() < 500
     expect (reply.status() == 200) == (is_offered and not is_overtaken)
   })
@@ -209,8 +211,8 @@ test "a late press never undoes a colleague's decision, even one that was taken 
 // This takes an inspected roll through every stage, and back to where it was.
 const round: List<Button> = [:plan, :approve, :withdraw, :reopen, :finish]
 
-fn press(mill: Mill, who: TestClient, wanted: Button) {
-  (_, call) = buttons(mill).first_where(it => it.0 == wanted) else panic("that button isn't there")
+fn press(roll: MillRoll, who: TestClient, wanted: Button) {
+  (_, call) = buttons(roll).first_where(it => it.0 == wanted) else panic("that button isn't there")
   who.send(call)
 }
 
@@ -218,15 +220,15 @@ test "no colleague's decision changes someone's tab, or opens a dialog" with tes
   set_time_limit(120s)
   (watcher, steps_before) = (each("admin", "Murat", "Elif"), each(0, 2, 4))
   play(() => {
-    (mill, admin) = (open_mill(), signed_in("admin"))
-    for button in round[..steps_before] { press(mill, admin, button) }
-    tab = signed_in(watcher).open_tab("/rolls/{mill.roll_id}")
+    (roll, admin) = (open_mill().flawed_roll(), signed_in("admin"))
+    for button in round[..steps_before] { press(roll, admin, button) }
+    tab = signed_in(watcher).open_tab("/rolls/{roll.id}")
     chosen = tab.texts(css("[role=tab][aria-selected=true]"))
     expect chosen.size == 1
     for i in 0..round.size {
       // Such a click opens nothing at the time, so it mustn't later either.
       if not tab.is_visible("Record defect") { tab.click(css(".cloth .mark:last-child .score")) }
-      press(mill, admin, round[(steps_before + i) % round.size])
+      press(roll, admin, round[(steps_before + i) % round.size])
       wait(3s)
       expect tab.texts(css("[role=tab][aria-selected=true]")) == chosen
       expect tab.count(css("dialog[open]")) == 0

@@ -228,12 +228,12 @@ test "nobody deletes a planned roll, or is offered that" with scenarios, test_ta
   set_time_limit(120s)
   is_approved = each(false, true)
   play(() => {
-    (works, admin) = (open_mill(), signed_in("admin"))
-    works.make_plan()
-    if is_approved { works.approve() }
-    for who in [works.elif, works.murat, admin] { expect not is_offered_delete(who, works.roll_id) }
-    for who in [works.elif, admin] {
-      expect delete_roll(who, works.roll_id) fails e
+    (roll, admin) = (open_mill().flawed_roll(), signed_in("admin"))
+    roll.make_plan()
+    if is_approved { roll.approve() }
+    for who in [roll.elif, roll.murat, admin] { expect not is_offered_delete(who, roll.id) }
+    for who in [roll.elif, admin] {
+      expect delete_roll(who, roll.id) fails e
         and e.message == "A manager has planned this roll, so it can't be deleted."
     }
   })

@@ -4,7 +4,7 @@ import extra/data_table { Query }
 import server/scenarios
 import ../share/finding { Finding }
 import ./main { play_with }
-import ./mill { Mill, add_roll, finish, hole, inspector, open_mill, record }
+import ./mill { MillRoll, add_roll, hole, inspector, open_mill }
 import ./order { OrderTerms }
 import ./orders
 import ./output { Period }
@@ -15,9 +15,10 @@ with scenarios
 const small_memory = http.Config { ..config(), memory: 1 << 20 }
 const roll_count = 100
 
-// Its approved rolls have 1.6 MB of notes, and their plans have the same again.
-fn old_mill() -> Mill {
-  var mill = open_mill()
+// Its approved rolls have 1.6 MB of notes, and their plans have the same again. Returns the newest.
+fn old_mill() -> MillRoll {
+  mill = open_mill()
+  var roll = mill.flawed_roll()
   terms = OrderTerms {
     number: "P-1",
     buyer_id: mill.pazar_id,
@@ -30,20 +31,17 @@ fn old_mill() -> Mill {
   _ = mill.murat.send(Server.orders.add(terms))
   noted = Finding { ..hole(1, 1), note: "🧵".repeat(200) }
   for number in 0..roll_count {
-    mill.roll_id = add_roll(mill.elif, "Old {number}", 20)
-    record(mill.elif, mill.roll_id, List.filled(20, noted))
-    finish(mill.elif, mill.roll_id)
-    mill.make_plan()
-    mill.approve()
+    roll = mill.planned_roll("Old {number}", 20, findings: List.filled(20, noted))
+    roll.approve()
   }
 
-  mill
+  roll
 }
 
 test "every screen still works when the rolls and plans outgrow a request's memory" {
   set_time_limit(120s)
   play_with(small_memory, () => {
-    Mill { elif, murat, roll_id, .. } = old_mill()
+    MillRoll { id: roll_id, elif, murat } = old_mill()
     for who in [elif, murat] {
       for sort in ["", "number", "fabric", "-length", "points", "status"] {
         expect who.send(Server.overview.list(Query { search: "old", sort })).page.total
