@@ -1,16 +1,15 @@
-import calls { Edit, Seen }
+import calls { Edit }
 import server/access_test { Customer }
 import server/scenarios { TestClient, anonymous }
 import server/two_worlds
 import ./account { signed_in }
 import ../share/grade { Grade, Price }
-import ./approvals
 import ./buyers { Terms }
 import ./defects
 import ./main { play }
 import ./mill {
-  add_buyer, add_roll, ege, finish, hole, open_mill_for_orders, open_mill, pazar, planning, record,
-  shown,
+  add_buyer, add_roll, delete_roll, ege, finish, hole, open_mill, open_mill_for_orders, pazar,
+  planning, record, reopen, shown,
 }
 import ./order { OrderTerms }
 import ./orders
@@ -52,8 +51,7 @@ test "an inspector can't tell what a buyer pays, or how a roll will be cut" with
     try_each_decision(roll.elif, roll.id)
     roll.make_plan()
     if is_approved { roll.approve() }
-    withdrawal = Server.approvals.withdraw(Seen.of(roll.plan().token))
-    expect roll.elif.send(withdrawal) fails e and e.kind is :forbidden
+    expect roll.elif.send(roll.withdrawal()) fails e and e.kind is :forbidden
   })
 }
 
@@ -88,10 +86,10 @@ test "an inspector can't tell whether there's an order, or whether a roll fills 
 fn try_each_decision(who: TestClient, roll_id: Str) {
   roll = shown(who, roll_id)
   _ = who.send(Server.rolls.correct(roll_id, Edit.of(roll.tag, roll.tag)))
-  expect who.send(Server.rolls.delete(Seen.of(roll.version))) fails e and e.kind is :invalid
-  who.send(Server.rolls.reopen(Seen.of(roll.version)))
+  expect delete_roll(who, roll_id) fails e and e.kind is :invalid
+  reopen(who, roll_id)
   finish(who, roll_id)
-  who.send(Server.rolls.delete(Seen.of(shown(who, add_roll(who, "spare", 10)).version)))
+  delete_roll(who, add_roll(who, "spare", 10))
 }
 
 // The tests can't make up an edit that fits a saved defect, so they're shown one.

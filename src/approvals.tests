@@ -5,8 +5,8 @@ import ./buyers { Terms }
 import ./defects
 import ./main { play }
 import ./mill {
-  Lag, Mill, MillRoll, correct_fabric, ege, finish, hole, manager, open_mill, record, shown,
-  start_after,
+  Lag, Mill, MillRoll, correct_fabric, delete_buyer, ege, finish, hole, manager, open_mill, record,
+  reopen, shown, start_after,
 }
 import ./plans
 import ./rolls { Tag }
@@ -75,7 +75,7 @@ test "a plan isn't approved after a buyer is changed, paused, deleted or added" 
         _ = murat.send(Server.buyers.change(mill.ege_id, Edit.of(ege, renamed)))
       }
       2 => murat.send(Server.buyers.set_paused(mill.ege_id, true))
-      3 => murat.send(Server.buyers.delete(Seen.of(murat.send(Server.buyers.list())[0])))
+      3 => delete_buyer(murat, mill.ege_id)
       else => { _ = murat.send(Server.buyers.add(renamed)) }
     }
 
@@ -104,7 +104,7 @@ test "a save that changes neither the cloth nor the buyers doesn't spoil a plan"
 test "a plan waits while its roll's inspection is reopened" {
   play(() => {
     (_, roll, _) = with_plan()
-    roll.elif.send(Server.rolls.reopen(Seen.of(shown(roll.elif, roll.id).version)))
+    reopen(roll.elif, roll.id)
     expect roll.approve() fails e and e.message.starts_with("An inspector has reopened this roll.")
     finish(roll.elif, roll.id)
     roll.approve()
@@ -121,9 +121,9 @@ test "a manager doesn't approve a colleague's newer plan unseen" {
 
 test "an approval can be withdrawn after its buyer has gone, but not given again" {
   play(() => {
-    (_, roll, seen) = with_plan()
+    (mill, roll, seen) = with_plan()
     roll.approve()
-    roll.murat.send(Server.buyers.delete(Seen.of(roll.murat.send(Server.buyers.list())[0])))
+    delete_buyer(mill.murat, mill.ege_id)
     roll.murat.send(Server.approvals.withdraw(seen))
     expect roll.approve() fails e and e.message.starts_with("The buyers' grades have changed")
   })

@@ -1,11 +1,10 @@
 import tasks
 import test_tabs { BrowserTab, becomes_true, css, open_blank_tab, role, wait }
 import server/scenarios
-import ./approvals
 import ./account { sign_in_by_form, signed_in }
 import ./main { play }
 import ./mill {
-  Lag, add_roll, hole, inspector, manager, meters_covered, finish, open_mill, record, shown, stain,
+  Lag, add_roll, finish, hole, inspector, manager, meters_covered, open_mill, record, shown, stain,
   start_after,
 }
 
@@ -188,7 +187,7 @@ test "a click on a locked roll's defect doesn't open it when the lock goes" with
     roll.approve()
     tab = roll.elif.open_tab("/rolls/{roll.id}")
     tab.click(css(".cloth .mark:last-child .score"))
-    roll.murat.send(Server.approvals.withdraw(Seen.of(roll.plan().token)))
+    roll.withdraw()
     expect becomes_true(5s, () => tab.is_visible("Reopen inspection"))
     expect tab.count(css("dialog[open]")) == 0
   })

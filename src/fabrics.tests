@@ -1,13 +1,11 @@
-import calls { Seen }
 import test_server { NetworkMode, every_time }
 import test_tabs { BrowserTab, becomes_true, css, wait }
 import extra/data_table { Query }
 import server/scenarios { TestClient, anonymous }
 import ./account { signed_in }
 import ./main { play }
-import ./mill { Mill, add_roll, correct_fabric, inspector, open_mill_for_orders, shown }
+import ./mill { Mill, add_roll, correct_fabric, delete_roll, inspector, open_mill_for_orders }
 import ./order { OrderFabric, OrderTerms }
-import ./rolls
 import ./state { Fabric }
 import ./orders
 import ./overview
@@ -24,10 +22,6 @@ fn add_rolls(who: TestClient, fabrics: [Fabric]) -> List<Text> {
 // Returns the new order's id.
 fn order_fabric(mill: Mill, number: Str, fabric: OrderFabric) -> Text {
   mill.murat.send(Server.orders.add(OrderTerms { ..mill.terms(number, 70), fabric }))
-}
-
-fn delete_roll(admin: TestClient, id: Str) {
-  admin.send(Server.rolls.delete(Seen.of(shown(admin, id).version)))
 }
 
 test "spellings that count as the same give one suggestion, and blank ones none" {

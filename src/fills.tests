@@ -4,10 +4,9 @@ import test_tabs { becomes_true, css, wait }
 import extra/data_table { Query }
 import server/scenarios { Call, kill, start }
 import ./approvals
-import ./buyers { Terms }
 import ./main { play }
 import ./mill {
-  Mill, Lag, MillRoll, ege_on_order, hole, manager, open_mill_for_orders, shown, start_after,
+  Lag, Mill, MillRoll, delete_buyer, hole, manager, open_mill_for_orders, start_after,
 }
 import ./order { Names, OrderTerms, Wanted }
 import ./output
@@ -172,7 +171,7 @@ test "once an order has meters filled, only its price and meters change" {
       == ["Ege First 6000.00"]
 
     mill.close_order(id)
-    mill.murat.send(Server.buyers.delete(Seen.of(mill.murat.send(Server.buyers.list())[0])))
+    delete_buyer(mill.murat, mill.ege_id)
     expect mill.order(id).names == Names { buyer: "Ege", grade: "First" }
     expect progress(mill, id) == "50.00 by R-1 50.00, 0.00 left"
   })

@@ -1,12 +1,10 @@
 // An inspection isn't finished past a defect that's typed but not recorded.
-import calls { Seen }
 import test_tabs { BrowserTab, open_tab, role, wait }
 import server/scenarios { TestClient }
 import ./history
 import ./main { play }
 import ./account { sign_in_by_form, signed_in }
-import ./mill { MillRoll, add_roll, finish, hole, inspector, open_mill, record, shown }
-import ./rolls
+import ./mill { MillRoll, add_roll, finish, hole, inspector, open_mill, record, reopen, shown }
 
 with scenarios, test_tabs
 
@@ -173,7 +171,7 @@ fn take_detour(tab: BrowserTab, roll: MillRoll, detour: Detour) {
       roll.approve()
       wait(1s)
       roll.withdraw()
-      roll.elif.send(Server.rolls.reopen(Seen.of(shown(roll.elif, roll.id).version)))
+      reopen(roll.elif, roll.id)
       wait(1s)
     }
   }

@@ -3,9 +3,8 @@ import test_tabs { css }
 import server/scenarios
 import ./defects
 import ./main { play }
-import ./mill { add_roll, finish, hole, inspector, open_mill, record, shown, stain }
+import ./mill { add_roll, finish, hole, inspector, open_mill, record, reopen, shown, stain }
 import ./rolls { Tag }
-import ./approvals
 
 with scenarios, test_tabs
 
@@ -19,7 +18,7 @@ test "a roll's history says who did what, newest first" {
     retagged = Tag { number: "R-3", fabric: "Twill", length: 31.5 }
     _ = elif.send(Server.rolls.correct(id, Edit.of(shown(elif, id).tag, retagged)))
     finish(elif, id)
-    can.send(Server.rolls.reopen(Seen.of(shown(can, id).version)))
+    reopen(can, id)
 
     tab = elif.open_tab("/rolls/{id}")
     tab.click("History")
@@ -43,7 +42,7 @@ test "a plan that's out of date lists what has happened since it was made" {
     record(roll.elif, roll.id, [hole(1, 1)])
     roll.make_plan()
     roll.approve()
-    roll.murat.send(Server.approvals.withdraw(Seen.of(roll.plan().token)))
+    roll.withdraw()
     record(roll.elif, roll.id, [hole(5, 4)])
     expect roll.murat.open_tab("/rolls/{roll.id}").texts(css(".timeline span")) == [
       "Elif recorded a 4-point hole at 5.00 m.",

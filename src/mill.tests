@@ -64,6 +64,14 @@ pub fn finish(who: TestClient, roll_id: Str) {
   who.send(Server.rolls.finish(Seen.of(shown(who, roll_id).version)))
 }
 
+pub fn reopen(who: TestClient, roll_id: Str) {
+  who.send(Server.rolls.reopen(Seen.of(shown(who, roll_id).version)))
+}
+
+pub fn delete_roll(who: TestClient, roll_id: Str) {
+  who.send(Server.rolls.delete(Seen.of(shown(who, roll_id).version)))
+}
+
 // How many milliseconds late a caller is in a race. A long scene is only tried in about ten orders,
 // but one whose lags are generated gets a new order with each of its hundreds of inputs.
 pub type Lag = Int where 0 <= it <= 2
@@ -96,6 +104,12 @@ const pazar_by_the_meter = Terms {
 
 // Returns the new buyer's id.
 pub fn add_buyer(who: TestClient, terms: Terms) -> Text { who.send(Server.buyers.add(terms)) }
+
+pub fn delete_buyer(who: TestClient, id: Str) {
+  listed = who.send(Server.buyers.list())
+  buyer = listed.first_where(it => it.id == id) else panic("that buyer isn't listed")
+  who.send(Server.buyers.delete(Seen.of(buyer)))
+}
 
 // The call that a manager's screen would make now, to plan this roll.
 pub fn planning(who: TestClient, roll_id: Str, only_buyer_id: Text? = none) -> ExportCall<()> {
@@ -174,9 +188,12 @@ pub fn MillRoll.approve(self) {
   @murat.send(Server.approvals.approve(Seen.of(@plan().token)))
 }
 
-pub fn MillRoll.withdraw(self) {
-  @murat.send(Server.approvals.withdraw(Seen.of(@plan().token)))
+// The call that a manager's screen would make now, to withdraw the approval.
+pub fn MillRoll.withdrawal(self) -> ExportCall<()> {
+  Server.approvals.withdraw(Seen.of(@plan().token))
 }
+
+pub fn MillRoll.withdraw(self) { @murat.send(@withdrawal()) }
 
 // Reads as "0.00-20.00 E-1, 20.00-50.00 Pazar = 3600.00", with the buyer's name for a free sale.
 pub fn MillRoll.cuts(self) -> Text {

@@ -1,16 +1,12 @@
 import test_tabs { BrowserTab, css }
-import server/scenarios { TestClient }
+import server/scenarios
 import ../share/grade { Grade }
 import ./buyers { Terms }
 import ./fabrics
 import ./main { play }
-import ./mill { Mill, add_roll, ege_on_order, manager, open_mill_for_orders, pazar }
+import ./mill { Mill, add_roll, delete_buyer, ege_on_order, manager, open_mill_for_orders, pazar }
 
 with scenarios
-
-fn delete_ege(who: TestClient) {
-  who.send(Server.buyers.delete(Seen.of(who.send(Server.buyers.list())[0])))
-}
 
 test "anything in an order can be changed while nothing is filled" {
   play(() => {
@@ -91,7 +87,7 @@ test "a buyer or a grade isn't deleted until its orders are closed, which keep i
     Mill { murat, ege_id, .. } = mill
     id = mill.add_order("E-1", 70)
     (first, second) = (ege_on_order.grades[0], Grade { ..pazar.grades[0], id: 2 })
-    expect delete_ege(murat) fails e
+    expect delete_buyer(murat, ege_id) fails e
       and e.message == "Ege's First has an open order, E-1. Close that first."
     without_first = Edit.of(ege_on_order, Terms { name: "Ege", grades: [second] })
     expect murat.send(Server.buyers.change(ege_id, without_first)) fails e
@@ -105,7 +101,7 @@ test "a buyer or a grade isn't deleted until its orders are closed, which keep i
     expect mill.order(id).names == Names { buyer: "Ege A.Ş.", grade: "Top" }
 
     mill.close_order(id)
-    delete_ege(murat)
+    delete_buyer(murat, ege_id)
     expect mill.order(id).names == Names { buyer: "Ege A.Ş.", grade: "Top" }
   })
 }

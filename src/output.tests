@@ -1,8 +1,7 @@
-import calls { Edit, Seen }
+import calls { Edit }
 import test_tabs { css, wait }
 import server/scenarios
 import ../share/grade { Grade }
-import ./approvals
 import ./buyers { Terms }
 import ./main { play }
 import ./mill { ege, open_mill }
@@ -21,7 +20,7 @@ test "the output adds up the approved plans, each at its own prices" {
     _ = mill.planned_roll("waiting", 20)
     withdrawn = mill.planned_roll("withdrawn", 20)
     withdrawn.approve()
-    mill.murat.send(Server.approvals.withdraw(Seen.of(withdrawn.plan().token)))
+    withdrawn.withdraw()
 
     tab = mill.murat.open_tab("/output")
     expect tab.texts(css(".stats > div")) == [

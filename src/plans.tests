@@ -1,17 +1,17 @@
-import calls { Edit, Seen }
+import calls { Edit }
 import test_tabs { BrowserTab, becomes_true, css, wait }
 import server/scenarios
 import ./main { play }
 import ./mill {
-  MillRoll, add_buyer, add_roll, ege, ege_on_order, pazar, finish, hole, inspector, manager,
-  meters_covered, open_mill_for_orders, open_mill, planning, record, shown,
+  MillRoll, add_buyer, add_roll, delete_buyer, delete_roll, ege, ege_on_order, finish, hole,
+  inspector, manager, meters_covered, open_mill, open_mill_for_orders, pazar, planning, record,
+  reopen,
 }
 import ../share/finding { Finding }
 import ../share/grade { Grade }
 import ./buyers { Terms }
 import ./defects
 import ./order { OrderTerms }
-import ./rolls
 
 with scenarios
 
@@ -94,7 +94,7 @@ test "an inspector can't make or see a plan, or delete a roll that has one" {
     expect elif.send(planning(murat, roll_id)) fails e and e.kind is :forbidden
     murat.send(planning(murat, roll_id))
     expect elif.send(Server.plans.of_roll(roll_id)) fails e and e.kind is :forbidden
-    expect elif.send(Server.rolls.delete(Seen.of(shown(elif, roll_id).version))) fails e
+    expect delete_roll(elif, roll_id) fails e
       and e.message == "A manager has planned this roll, so it can't be deleted."
   })
 }
@@ -130,12 +130,8 @@ test "a manager finds the best cuts, reads them, and approves" with test_tabs {
 
 // Ege is the only buyer, and a 30 m roll has a 4-point hole at 14.50 m.
 fn holed_roll() -> MillRoll {
-  mill = open_mill_for_orders()
-  for buyer in mill.murat.send(Server.buyers.list()) {
-    mill.murat.send(Server.buyers.delete(Seen.of(buyer)))
-  }
-
-  _ = add_buyer(mill.murat, ege)
+  mill = open_mill()
+  delete_buyer(mill.murat, mill.pazar_id)
   mill.planned_roll("R-1", 30, findings: [hole(14.5, 4)])
 }
 
@@ -189,7 +185,7 @@ test "a plan that's stopped for several reasons gives just one" with test_tabs {
     expect_stopped(tab, "The buyers' grades have changed since it was made.")
     record(roll.elif, roll.id, [hole(5, 1)])
     expect_stopped(tab, "An inspector has changed the roll since it was made.")
-    roll.elif.send(Server.rolls.reopen(Seen.of(shown(roll.elif, roll.id).version)))
+    reopen(roll.elif, roll.id)
     reopened = "An inspector has reopened the roll, and hasn't finished yet."
     expect_stopped(tab, reopened, may_replan: false)
   })

@@ -167,7 +167,7 @@ fn buttons(roll: MillRoll) -> List<(Button, ExportCall<()>)> {
 
       all
     }
-    :approved(_) => [(:withdraw, Server.approvals.withdraw(Seen.of(roll.plan().token)))]
+    :approved(_) => [(:withdraw, roll.withdrawal())]
   }
 }
 

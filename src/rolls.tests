@@ -5,7 +5,9 @@ import ./account { signed_in }
 import ./defects
 import ./history
 import ./main { play }
-import ./mill { Lag, add_roll, hole, inspector, manager, open_mill, record, shown, start_after }
+import ./mill {
+  Lag, add_roll, delete_roll, hole, inspector, manager, open_mill, record, shown, start_after,
+}
 import ./people { invited }
 
 const poplin = Tag { number: "R-1", fabric: "Poplin", length: 30.5 }
@@ -135,7 +137,7 @@ test "a late Finish doesn't undo a colleague's reopening" with scenarios {
     id = add_roll(elif, "R-1", 30.5)
     late = Server.rolls.finish(Seen.of(shown(elif, id).version))
     can.send(late)
-    can.send(Server.rolls.reopen(Seen.of(shown(can, id).version)))
+    mill.reopen(can, id)
     expect elif.send(late) fails e and e.code == "changed_elsewhere"
   })
 }
@@ -168,10 +170,6 @@ test "a correction doesn't undo a colleague's new length unseen" with scenarios 
 // ## Deleting
 
 const ask_an_admin = "You can only delete a roll that you alone have worked on, and that has never been finished. Ask an admin."
-
-fn delete_roll(who: TestClient, id: Str) {
-  who.send(Server.rolls.delete(Seen.of(shown(who, id).version)))
-}
 
 fn is_offered_delete(who: TestClient, id: Str) -> Bool {
   tab = who.open_tab("/rolls/{id}")
@@ -215,7 +213,7 @@ test "reopening an inspection doesn't make its roll deletable again" with scenar
     ayse = inspector("Ayse")
     id = add_roll(ayse, "R-3", 30)
     mill.finish(ayse, id)
-    ayse.send(Server.rolls.reopen(Seen.of(shown(ayse, id).version)))
+    mill.reopen(ayse, id)
     expect delete_roll(ayse, id) fails e and e.message == ask_an_admin
     expect not is_offered_delete(ayse, id)
     expect ayse.send(Server.history.of_roll(id)).map(it => it.what)

@@ -15,8 +15,9 @@ with scenarios
 const small_memory = http.Config { ..config(), memory: 1 << 20 }
 const roll_count = 100
 
-// Its approved rolls have 1.6 MB of notes, and their plans have the same again. Returns the newest.
-fn old_mill() -> MillRoll {
+// These approved rolls have 1.6 MB of notes, and their plans have the same again. Returns the
+// newest.
+fn add_old_rolls() -> MillRoll {
   mill = open_mill()
   var roll = mill.flawed_roll()
   terms = OrderTerms {
@@ -41,7 +42,7 @@ fn old_mill() -> MillRoll {
 test "every screen still works when the rolls and plans outgrow a request's memory" {
   set_time_limit(120s)
   play_with(small_memory, () => {
-    MillRoll { id: roll_id, elif, murat } = old_mill()
+    MillRoll { id: roll_id, elif, murat } = add_old_rolls()
     for who in [elif, murat] {
       for sort in ["", "number", "fabric", "-length", "points", "status"] {
         expect who.send(Server.overview.list(Query { search: "old", sort })).page.total
