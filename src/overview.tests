@@ -1,6 +1,7 @@
 import test_tabs { BrowserTab, css, role, wait }
 import server/scenarios
 import ../share/cloth { Points }
+import ./disguises { Disguise }
 import ./main { play }
 import ./mill { Mill, add_roll, hole, inspector, open_mill, record }
 import ./rolls { Tag }
@@ -114,45 +115,6 @@ test "an invisible character hides no roll from the search" {
       expect numbers(tab) == ["R-78"]
     }
   })
-}
-
-table Invisible    | text: Str {
-  zero_width_space | "\u{200b}"
-  joiner           | "\u{200d}"
-  byte_order_mark  | "\u{feff}"
-  soft_hyphen      | "\u{ad}"
-  direction_mark   | "\u{200e}"
-}
-
-table Gap  | text: Str {
-  space    | " "
-  double   | "  "
-  no_break | "\u{a0}"
-  wide     | "\u{3000}"
-  tab      | "\t"
-}
-
-// A way to write a text of two words, which still counts as the same.
-data Disguise {
-  before: Gap?,
-  gap: Gap,
-  after: Gap?,
-  is_capitals: Bool,
-  hidden: [(u8, Invisible)?; 3],
-}
-
-fn Disguise.of(self, text: Str) -> Text {
-  cased = if @is_capitals { text.upper_ascii().replace("I", "İ") } else { Text(text) }
-  var parts = List<Text>()
-  for c in "{@before?.text else ""}{cased.replace(" ", @gap.text)}{@after?.text else ""}".chars {
-    parts.push("{c}")
-  }
-
-  for (at, invisible) in @hidden.filter_map(it => it) {
-    parts.insert(Int(at) % (parts.size + 1), invisible.text)
-  }
-
-  parts.join("")
 }
 
 test "whatever is refused as a roll's number finds just that roll, and so does its fabric" (
