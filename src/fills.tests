@@ -1,6 +1,6 @@
 import calls { Edit, Seen }
 import tasks
-import test_tabs { becomes_true, css, wait }
+import test_tabs { becomes_true, css }
 import extra/data_table { Query }
 import server/scenarios { Call, kill, start }
 import ./approvals
@@ -203,8 +203,10 @@ test "nothing that an inspector is sent about an approved roll names its order" 
 
 type Act = approve | withdraw | replan | want_less | want_more | close
 
-// `target` picks one of three rolls, or of two orders.
-data Caller { act: Act, target: Lag, lag: Lag }
+// This picks one of three rolls, or of two orders.
+type Target = Int where 0 <= it < 3
+
+data Caller { act: Act, target: Target, lag: Lag }
 
 // The call that a manager's screen would make now.
 fn call_for(mill: Mill, rolls: [MillRoll], order_ids: [Text], caller: Caller) -> Call {
@@ -328,29 +330,5 @@ test "the Orders page shows what's filled and left, and by which rolls" with tes
       == ["R-4 12.00 m", "R-3 12.00 m", "R-2 12.00 m", "R-1 10.50 m"]
     tab.click("R-1")
     expect tab.is_visible("Roll R-1")
-  })
-}
-
-test "an approval locks all but the price and the meters in an open form" with test_tabs {
-  play(() => {
-    mill = open_mill_for_orders()
-    id = mill.add_order("E-1", 70)
-    roll = mill.planned_roll("R-1", 50)
-    tab = mill.murat.open_tab("/orders")
-    tab.click("Edit E-1")
-    tab.type("Order number", "E-9")
-    tab.type("Meters wanted", "49.99")
-    roll.approve()
-    expect becomes_true(5s, () => tab.is_disabled("Fabric"))
-    expect tab.value("Order number") == "E-9" and tab.is_disabled("Buyer")
-    wait(1s)
-    tab.click("Use saved number, buyer, grade and fabric")
-    expect tab.value("Order number") == "E-1"
-    tab.click("Save")
-    expect tab.texts(css(".field-error"))
-      == ["Order E-1 has 50.00 m filled, so it can't want less."]
-    tab.type("Meters wanted", "50")
-    tab.click("Save")
-    expect progress(mill, id) == "50.00 by R-1 50.00, 0.00 left"
   })
 }

@@ -1,6 +1,6 @@
 // "Edit order" keeps what's typed, and saves all of it or none, whatever colleagues do meanwhile.
 import calls { Edit }
-import test_tabs { BrowserTab, css, wait }
+import test_tabs { BrowserTab, becomes_true, css, wait }
 import server/scenarios
 import ../share/grade { Grade }
 import ./buyers { Terms }
@@ -51,6 +51,28 @@ test "an approval leaves a typed fabric, and nothing is saved until she takes th
     tab.click("Save")
     order = mill.order(order_id)
     expect order.terms == mill.terms("E-1", 70, 200) and order.filled == 50
+  })
+}
+
+test "an approval locks all but the price and the meters in an open form" {
+  play(() => {
+    Scene { mill, order_id, roll, tab } = start_editing()
+    tab.type("Order number", "E-9")
+    tab.type("Meters wanted", "49.99")
+    roll.approve()
+    expect becomes_true(5s, () => tab.is_disabled("Fabric"))
+    expect tab.value("Order number") == "E-9" and tab.is_disabled("Buyer")
+    wait(1s)
+    tab.click(take_back)
+    expect tab.value("Order number") == "E-1"
+    tab.click("Save")
+    expect tab.texts(css(".field-error"))
+      == ["Order E-1 has 50.00 m filled, so it can't want less."]
+    tab.type("Meters wanted", "50")
+    tab.click("Save")
+    order = mill.order(order_id)
+    expect order.filled == 50 and order.left == 0
+    expect order.latest_rolls.map(it => "{it.number} {it.length}") == ["R-1 50.00"]
   })
 }
 
