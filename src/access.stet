@@ -1,7 +1,9 @@
 // Who may do what. Queries and mutations get their rows from these functions, and don't test the
-// user themselves.
+// user themselves. Stet's own code also refuses anyone below a manager in an export that takes
+// `Staff`, and keeps a change to an account to those that `may_change_account` allows.
 import calls
 import server/backend { User }
+import server/members { Member }
 import server/private_rows { Private }
 import ./history { Event }
 import ./order { Fill, Order }
@@ -11,7 +13,7 @@ import ./roles { Role }
 import ./rules
 import ./state { Buyer, Roll, RollSummary, State, key_of_fabric }
 
-pub type Job = inspect | manage | administer
+pub type Job = inspect | manage | administer | give_roles
 
 // Whoever answers for a roll's value can't improve it by taking a defect away, so a manager doesn't
 // inspect.
@@ -25,7 +27,7 @@ table does(role: Role, job: Job) -> Bool {
 pub fn may(rank: Int, job: Job) -> Bool {
   // The rules and the mutations both ask this, so only these claims would notice a slip in it.
   claim if job is :manage { result == (rank >= Role.manager.rank()) }
-  claim if job is :administer { result == (rank >= Role.admin.rank()) }
+  claim if job is :administer | :give_roles { result == (rank >= Role.admin.rank()) }
   claim if job is :inspect {
     result == (rank < Role.manager.rank() or rank >= Role.admin.rank())
   }
@@ -37,10 +39,18 @@ table refusal(job: Job) -> Str {
   :inspect    => "Only an inspector can change what's recorded about a roll."
   :manage     => "Only a manager can work with buyers, prices and plans."
   :administer => "Only an admin can invite someone or enable an account. Ask an admin."
+  :give_roles => "You aren't allowed to do that."
 }
 
 pub fn permit(user: User, job: Job) {
   if not may(user.role, job) { fail calls.forbidden(refusal(job)) }
+}
+
+// Anyone may change the account of someone below them, and admins each other's, but nobody their
+// own.
+pub fn may_change_account(user: User, member: Member) -> Bool {
+  member.role < user.role
+    or (member.role == user.role and may(user.role, :administer) and member.id != user.id)
 }
 
 // Everyone at the mill may see every roll. All of them wouldn't fit in a request's memory, so this

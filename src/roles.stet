@@ -1,6 +1,5 @@
 // Each account has one role, which is saved as its rank (`user.role`). An export that takes `Staff`
 // in place of `User` refuses anyone below a manager. access.stet says what each role may do.
-import calls
 
 pub type Role = inspector | manager | admin
 
@@ -19,8 +18,4 @@ pub fn with_rank(rank: Int) -> Role {
   } else {
     :inspector
   }
-}
-
-pub fn check_at_least(rank: Int, least: Role) {
-  if rank < least.rank() { fail calls.forbidden("You aren't allowed to do that.") }
 }
