@@ -14,3 +14,9 @@ pub fn name_key(name: Str) -> Text {
 
   visible.words().list().join(" ")
 }
+
+// A roll whose fabric isn't given has no key, and so no order is for it.
+pub fn key_of_fabric(fabric: Str) -> Text? {
+  key = name_key(fabric)
+  if key.is_empty() { none } else { key }
+}

@@ -5,13 +5,14 @@ import calls
 import server/backend { User }
 import server/members { Member }
 import server/private_rows { Private }
+import ../share/names { key_of_fabric }
 import ./history { Event }
 import ./order { Fill, Order }
 import ./plan { Plan }
 import ./roles
 import ./roles { Role }
 import ./rules
-import ./state { Buyer, Roll, RollSummary, State, key_of_fabric }
+import ./state { Buyer, Roll, RollSummary, State }
 
 pub type Job = inspect | manage | administer | give_roles
 

@@ -1,19 +1,19 @@
 // Other ways to write a text, which all count as the same.
 
 pub table Invisible | text: Str {
-  zero_width_space | "\u{200b}"
-  joiner           | "\u{200d}"
-  byte_order_mark  | "\u{feff}"
-  soft_hyphen      | "\u{ad}"
-  direction_mark   | "\u{200e}"
+  zero_width_space  | "\u{200b}"
+  joiner            | "\u{200d}"
+  byte_order_mark   | "\u{feff}"
+  soft_hyphen       | "\u{ad}"
+  direction_mark    | "\u{200e}"
 }
 
 pub table Space | text: Str {
-  plain    | " "
-  no_break | "\u{a0}"
-  thin     | "\u{2009}"
-  wide     | "\u{3000}"
-  tab      | "\t"
+  plain         | " "
+  no_break      | "\u{a0}"
+  thin          | "\u{2009}"
+  wide          | "\u{3000}"
+  tab           | "\t"
 }
 
 // From one to three spaces of one kind.

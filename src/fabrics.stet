@@ -1,10 +1,10 @@
 // The fabrics that a form suggests.
 import server/backend { User }
-import ../share/names { name_key }
+import ../share/names { key_of_fabric, name_key }
 import ./access
 import ./roles { Role }
 import ./rules
-import ./state { State, key_of_fabric }
+import ./state { State }
 
 // In alphabetical order, each as it's spelled on its oldest open order, or else on its oldest roll.
 export query in_use(user: User, db: State) -> List<Text> {

@@ -2,9 +2,8 @@
 import server/private_rows { Private }
 import server/store
 import ../share/grade { Price }
-import ../share/names { name_key }
+import ../share/names { key_of_fabric, name_key }
 import ../share/units { Length, Meters }
-import ./state { key_of_fabric }
 
 pub type OrderNumber = Text where not it.is_blank(), "Enter a number."
 

@@ -4,12 +4,12 @@ import fields
 import extra/data_table { Query, ServerPage }
 import server/backend { Tx, User }
 import server/private_rows { Private }
-import ../share/names { name_key }
+import ../share/names { key_of_fabric, name_key }
 import ../share/order_lock
 import ../share/units { Meters }
 import ./access
 import ./order { Names, Order, OrderTerms, number_prefix }
-import ./state { State, key_of_fabric, office }
+import ./state { State, office }
 
 // What the decision to close an order depends on.
 pub data OrderVersion { id: Text, terms: OrderTerms, filled: Meters }

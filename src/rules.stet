@@ -12,13 +12,13 @@ import server/saved_state { Tx }
 import server/store
 import ../share/cloth { Cloth }
 import ../share/grade { Grade }
-import ../share/names { name_key }
+import ../share/names { key_of_fabric, name_key }
 import ./access
 import ./cutting
 import ./cutting { Offer, Segment }
 import ./order { Fill, Fills, Order, OrderTerms, Orders, number_prefix }
 import ./plan { Plan, Signature }
-import ./state { Buyer, Roll, State, key_of_fabric }
+import ./state { Buyer, Roll, State }
 
 pub type Buyers = store.Table<Text, Private<Buyer>>
 

@@ -6,7 +6,7 @@ import server/saved_state
 import server/store
 import ../share/cloth { Cloth }
 import ../share/grade { Grade, max_grades }
-import ../share/names { name_key }
+import ../share/names { key_of_fabric, name_key }
 import ../share/units { Meters }
 import ./access
 import ./history { Event }
@@ -73,12 +73,6 @@ pub RollIndexes is store.Indexes<Text, Roll> {
     @number.add(name_key(roll.number))
     if roll.stage is :approved(signature) { @approved_at.add(signature.at) }
   }
-}
-
-// A roll whose fabric isn't given has no key, and so no order is for it.
-pub fn key_of_fabric(fabric: Str) -> Text? {
-  key = name_key(fabric)
-  if key.is_empty() { none } else { key }
 }
 
 pub type BuyerName = Text
