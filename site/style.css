@@ -74,13 +74,11 @@ dialog.wide-dialog form { max-width: none }
 .share > progress { width: 8rem }
 
 /* On a tablet, the figures close up to leave room for the names. Their columns are still fixed,
-   since only the rows in view are drawn. */
+   since only the rows in view are drawn. plan_tables.stet has the widths. */
 @media screen and (48rem < width <= 70rem) {
   .cut-list table { min-width: 0 }
   .cut-list .numeric { padding-inline-start: 0; white-space: normal; overflow-wrap: anywhere }
-  .cut-list th:nth-child(2) { width: 8.5rem }
-  .cut-list th:is(:nth-child(3), :nth-child(5)) { width: 5.25rem }
-  .cut-list th:is(:nth-child(4), :nth-child(6)) { width: 6.75rem }
+  .cut-list th { width: var(--tablet-width) }
 }
 
 @media screen and (max-width: 40rem) {
@@ -90,7 +88,7 @@ dialog.wide-dialog form { max-width: none }
 
 /* A printed plan is the cutting ticket. It goes to the shop floor, so it has no money on it. */
 @media print {
-  .money, .bids, .cut-list tr > :nth-last-child(-n + 2) { display: none !important }
+  .money, .bids { display: none !important }
   .shell > header, .decision > button, [role=tablist] { display: none }
   .cut-list :is(th, td) { width: auto; min-width: 0 }
 }

@@ -4,45 +4,79 @@ import ../../src/plan_view { Part, ShownBid, ShownPlan }
 import ./drawing
 import ./words
 
-// The order is that of the cuts, so it can't be sorted. A printout leaves out the last two columns.
+// The cut list's columns. `width` is in pixels, and the one that has none takes the rest. A
+// printout leaves out the money.
+table CutColumn | label: Str  | width: data_table.Width? | tablet_width: Literal | is_money: Bool {
+  piece         | "Piece"     | none                     | "auto"                | false
+  span          | "From – to" | 180                      | "8.5rem"              | false
+  length        | "Length"    | 120                      | "5.25rem"             | false
+  points        | "Points"    | 170                      | "6.75rem"             | false
+  price         | "Per meter" | 130                      | "5.25rem"             | true
+  worth         | "Value"     | 150                      | "6.75rem"             | true
+}
+
+fn CutColumn.named(field: Str) -> CutColumn {
+  CutColumn.from_name(field) else panic("that's one of the cut list's columns")
+}
+
+// The order is that of the cuts, so no column can be sorted by.
+fn CutColumn.in_table(self) -> data_table.Column {
+  data_table.column(
+    @name,
+    @label,
+    width: @width,
+    numeric: self is not :piece,
+    cell_class: if self is :piece { "wrap" } else if @is_money { "money" } else { none },
+    has_data: false,
+  )
+}
+
 pub view CutList(plan: ShownPlan) {
-  live columns = [
-    data_table.column("piece", "Piece", cell_class: "wrap", has_data: false),
-    data_table.column("from", "From – to", sortable: false, width: 180),
-    data_table.column("length", "Length", width: 120, numeric: true, has_data: false),
-    data_table.column("points", "Points", sortable: false, width: 170),
-    data_table.column("price", "Per meter", width: 130, numeric: true, has_data: false),
-    data_table.column("worth", "Value", sortable: false, width: 150),
-  ]
+  live columns = CutColumn.all.map(it => it.in_table())
   live table = data_table.table(plan.parts, part => "{part.from}", @columns, is_paged: false)
 
   <section class="cut-list">
     <h2>"Cut list"</h2>
     <data_table.Table table={@table} label="Cut list">
+      view header(_, column) { <CutHeader column={CutColumn.named(column.field)}/> }
       view cell(part, field) {
-        <PartCell part={part} field={field} hue={drawing.hue(plan.parts, part)}/>
+        <PartCell part={part} column={CutColumn.named(field)} hue={drawing.hue(plan.parts, part)}/>
       }
     </data_table.Table>
   </section>
 }
 
-view PartCell(part: Part, field: Text, hue: Int) {
-  match (field, part.sale) {
-    ("piece", some(sale)) => <span class="piece-name">
+// The table's own header takes no class or style, so CSS could only find it by its position.
+view CutHeader(column: CutColumn) {
+  <th
+    scope="col"
+    aria-label={column.label}
+    class.numeric={column is not :piece}
+    class.money={column.is_money}
+    style.--width={if column.width is some(pixels) { "{pixels}px" } else { "auto" }}
+    style.--tablet-width={column.tablet_width}
+  >
+    <span>{column.label}</span>
+  </th>
+}
+
+view PartCell(part: Part, column: CutColumn, hue: Int) {
+  match (column, part.sale) {
+    (:piece, some(sale)) => <span class="piece-name">
       <span class="piece-number grade-{hue}">"{sale.number}"</span>
       " {words.sold_as(sale)}"
     </span>
-    ("piece", none) => <span class="piece-name muted">
+    (:piece, none) => <span class="piece-name muted">
       <span class="piece-number scrap"></span>"Scrap"
     </span>
-    ("from", _) => "{words.span(part.from, part.to)}"
-    ("length", _) => "{words.meters(part.to - part.from)}"
-    ("points", some(sale)) => <span>
+    (:span, _) => "{words.span(part.from, part.to)}"
+    (:length, _) => "{words.meters(part.to - part.from)}"
+    (:points, some(sale)) => <span>
       "{part.points}" <span class="muted">" of {sale.points_allowed} allowed"</span>
     </span>
-    ("points", none) => "{part.points}"
-    ("price", some(sale)) => "{words.lira(sale.price)}"
-    ("worth", some(_)) => <strong>{words.lira(part.worth)}</strong>
+    (:points, none) => "{part.points}"
+    (:price, some(sale)) => "{words.lira(sale.price)}"
+    (:worth, some(_)) => <strong>{words.lira(part.worth)}</strong>
     else => "–"
   }
 }
