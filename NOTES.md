@@ -14,7 +14,7 @@
 - Typing anything that counts as the same as a roll's number finds that roll in the search. Typing anything that counts as the same as a fabric in use suggests that fabric. No fabric is suggested twice, and a blank one never is.
 
 ### Nobody's work is lost
-- Nobody overwrites or removes a colleague's change without having seen it, and a manager approves or replaces only the plan that they were shown. A Finish, a Reopen or an approval that arrives late is refused, even if the roll is back at the stage that it was sent from.
+- Nobody overwrites or removes a colleague's change without having seen it, and a manager approves or replaces only the plan that they were shown. A Finish, a Reopen or an approval that a colleague's has overtaken is refused, even if the colleague's has since been undone.
 - What's typed is never replaced unasked, whether by a suggestion or by a colleague's change, and an order's form saves all that it holds or none of it. Picking a suggestion saves exactly what typing it would.
 - Nobody finishes an inspection past a defect that they've typed, without recording or discarding it.
 - A roll's history says who did what and when, and is never rewritten. An approval is signed by whoever gave it.
