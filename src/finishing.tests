@@ -88,6 +88,19 @@ test "a defect that's typed in another of her tabs stops Finish too, but only fo
   })
 }
 
+test "a typed defect doesn't follow her to another roll in the same tab" {
+  play(() => {
+    elif = inspector()
+    (id, other_id) = (add_roll(elif, "R-1", 50), add_roll(elif, "R-2", 50))
+    tab = elif.open_tab("/rolls/{id}")
+    tab.click("2 points")
+    tab.click("Rolls")
+    tab.click("R-2")
+    tab.click("Finish inspection")
+    expect is_finished(elif, other_id)
+  })
+}
+
 test "a note in another of her tabs stops Finish, unless it's only spaces" {
   play(() => {
     elif = inspector()

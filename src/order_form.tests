@@ -1,12 +1,14 @@
 // "Edit order" keeps what's typed, and saves all of it or none, whatever colleagues do meanwhile.
 import calls { Edit }
-import test_tabs { BrowserTab, becomes_true, css, wait }
+import test_tabs { BrowserTab, becomes_true, css, open_blank_tab, wait }
 import server/scenarios
 import ../share/grade { Grade }
+import ./account { sign_in_by_form }
 import ./buyers { Terms }
 import ./main { play }
-import ./mill { Mill, MillRoll, ege_on_order, manager, open_mill_for_orders }
+import ./mill { Mill, MillRoll, add_buyer, ege_on_order, manager, open_mill_for_orders }
 import ./order { OrderTerms }
+import ./orders
 
 with scenarios, test_tabs
 
@@ -104,6 +106,30 @@ test "a price or meters that can't be read are no locked edit, and outlast takin
     tab.click(take_back)
     expect tab.value("Order number") == "E-1" and tab.value(field) == "lots"
     expect not tab.is_visible(take_back)
+  })
+}
+
+test "a locked edit is taken back in a Turkish browser too, whatever the grade's id" {
+  play(() => {
+    mill = open_mill_for_orders()
+    grade = Grade { ..ege_on_order.grades[0], id: 1 << 50 }
+    buyer_id = add_buyer(mill.murat, Terms { name: "Bursa", grades: [grade] })
+    terms = OrderTerms { ..mill.terms("B-1", 1_070.5, 1_200.5), buyer_id, grade_id: grade.id }
+    order_id = mill.murat.send(Server.orders.add(terms))
+    roll = mill.planned_roll("R-1", 50)
+    tab = open_blank_tab()
+    tab.set_language("tr")
+    tab.visit("/orders")
+    sign_in_by_form(tab, "Murat", "a-password")
+    tab.click("Edit B-1")
+    tab.type("Buyer", "Pazar")
+    tab.type(price, "1300,25")
+    roll.approve()
+    wait(1s)
+    tab.click(take_back)
+    expect tab.value("Grade") == "{grade.id}" and not tab.is_visible(take_back)
+    tab.click("Save")
+    expect mill.order(order_id).terms == OrderTerms { ..terms, price: 1_300.25 }
   })
 }
 
