@@ -4,15 +4,15 @@ import ../../src/plan_view { Part, ShownBid, ShownPlan }
 import ./drawing
 import ./words
 
-// The cut list's columns. `width` is in pixels, and the one that has none takes the rest. A
-// printout leaves out the money.
-table CutColumn | label: Str  | width: data_table.Width? | tablet_width: Literal | is_money: Bool {
-  piece         | "Piece"     | none                     | "auto"                | false
-  span          | "From – to" | 180                      | "8.5rem"              | false
-  length        | "Length"    | 120                      | "5.25rem"             | false
-  points        | "Points"    | 170                      | "6.75rem"             | false
-  price         | "Per meter" | 130                      | "5.25rem"             | true
-  worth         | "Value"     | 150                      | "6.75rem"             | true
+// The cut list's columns. The one that has no width takes the rest. A printout leaves out the
+// money.
+table CutColumn | label: Str  | pixels: data_table.Width? | tablet_rems: F64? | is_money: Bool {
+  piece         | "Piece"     | none                      | none              | false
+  span          | "From – to" | 180                       | 8.5               | false
+  length        | "Length"    | 120                       | 5.25              | false
+  points        | "Points"    | 170                       | 6.75              | false
+  price         | "Per meter" | 130                       | 5.25              | true
+  worth         | "Value"     | 150                       | 6.75              | true
 }
 
 fn CutColumn.named(field: Str) -> CutColumn {
@@ -24,7 +24,7 @@ fn CutColumn.in_table(self) -> data_table.Column {
   data_table.column(
     @name,
     @label,
-    width: @width,
+    width: @pixels,
     numeric: self is not :piece,
     cell_class: if self is :piece { "wrap" } else if @is_money { "money" } else { none },
     has_data: false,
@@ -48,16 +48,20 @@ pub view CutList(plan: ShownPlan) {
 
 // The table's own header takes no class or style, so CSS could only find it by its position.
 view CutHeader(column: CutColumn) {
-  <th
-    scope="col"
-    aria-label={column.label}
-    class.numeric={column is not :piece}
-    class.money={column.is_money}
-    style.--width={if column.width is some(pixels) { "{pixels}px" } else { "auto" }}
-    style.--tablet-width={column.tablet_width}
-  >
-    <span>{column.label}</span>
-  </th>
+  if column.pixels is some(pixels) and column.tablet_rems is some(rems) {
+    <th
+      scope="col"
+      aria-label={column.label}
+      class="numeric"
+      class.money={column.is_money}
+      style.--width="{pixels}px"
+      style.--tablet-width="{rems}rem"
+    >
+      <span>{column.label}</span>
+    </th>
+  } else {
+    <th scope="col" aria-label={column.label}><span>{column.label}</span></th>
+  }
 }
 
 view PartCell(part: Part, column: CutColumn, hue: Int) {
